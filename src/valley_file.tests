@@ -1,0 +1,61 @@
+const smallest = "ground 0 900\nground 1200 300\nclimate 1900 2 4\nclimate 1910 3 6\n"
+
+test "the ground and the climate change evenly between their points" {
+  valley = parse(smallest + "climate 1914 1 6")
+  bed = valley.bed()
+  expect bed.size == 120 and bed[0].is_near(897.5, 1e-9) and bed[119].is_near(302.5, 1e-9)
+  expect valley.climate_in(1900) == Climate { snowfall: 2.0, warmth: 4.0 }
+  expect valley.climate_in(1905) == Climate { snowfall: 2.5, warmth: 5.0 }
+  expect valley.climate_in(1913) == Climate { snowfall: 1.5, warmth: 6.0 }
+  expect valley.climate_in(1914) == Climate { snowfall: 1.0, warmth: 6.0 }
+}
+
+test "comments, blank lines and a Windows editor's marks are skipped" {
+  valley = parse("\u{FEFF}# Ours\r\n\r\n  title\tValley  #2\r\n" + smallest)
+  expect valley.title == "Valley #2"
+}
+
+fn mistake_in(text: Str) -> Text {
+  _ = parse(text) catch e {
+    return if e.line is some(line) { "{line}: {e.message}" } else { e.message }
+  }
+
+  "no mistake"
+}
+
+test "a bad line is refused with its number" {
+  for (line, message) in [
+    ("ground 1300", "expected: ground DISTANCE HEIGHT"),
+    ("ground 1200 200", "each distance must be greater than the one before"),
+    ("ground 1e7 200", "the distance must be a number from 0 to 1000000 (meters)"),
+    ("ground 1300 nan", "the height must be a number from -1000 to 10000 (meters)"),
+    ("climate 1920 2", "expected: climate YEAR SNOWFALL WARMTH"),
+    ("climate 1910 2 4", "each year must be later than the one before"),
+    ("climate 100001 2 4", "the year must be a whole number from -100000 to 100000"),
+    ("climate 1920 -1 4", "the snowfall must be a number from 0 to 50 (meters a year)"),
+    ("climate 1920 2 hot", "the warmth must be a number from -50 to 50 (°C)"),
+    ("title", "expected: title WORDS"),
+    ("title a\u{1}b", "there's a character that can't be printed"),
+    ("glacier 3", "a line must begin with title, ground or climate"),
+  ] {
+    expect mistake_in(smallest + line) == "5: {message}"
+  }
+
+  expect mistake_in("title a\ntitle b") == "2: there's a title already"
+  expect mistake_in("ground 5 900") == "1: the ground must begin at distance 0, the valley's head"
+}
+
+test "a file that doesn't describe a whole valley is refused" {
+  expect mistake_in("") == "the valley needs at least two ground lines"
+  expect mistake_in("ground 0 9\nground 500 1") == "the history needs at least two climate lines"
+  expect mistake_in(smallest.replace("1200", "99")) == "the valley must be at least 100 meters long"
+  expect mistake_in(smallest + "ground 1300 901").starts_with("the valley's foot is above its head")
+}
+
+test "a damaged file is read or refused, without a panic" (position: u16, new_byte: u8?) {
+  var bytes = copy smallest.bytes
+  index = Int(position) % bytes.size
+  if new_byte is some(byte) { bytes[index] = byte } else { bytes.truncate(index) }
+  valley = parse(bytes.utf8_lossy()) catch _ { return }
+  expect valley.bed().all(height => height.is_finite())
+}
