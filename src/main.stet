@@ -2,6 +2,8 @@
 import cli
 import io
 import system
+import ./glacier { Glacier }
+import ./report
 import ./valley { Valley }
 import ./valley_file
 
@@ -25,7 +27,9 @@ fn read_valley(file: cli.FileOrDash) -> Valley {
 
 fn run(options: Options) {
   valley = read_valley(options.file)
-  output = "{valley.title}, {valley.first_year()} to {valley.last_year()}\n"
+  var glacier = Glacier(valley)
+  while glacier.year < valley.last_year() { glacier.pass_year() }
+  output = report.report(glacier)
   io.with_stdout(add => add(output)) catch e { fail Failure.write_failed("{e}") }
 }
 

@@ -1,0 +1,119 @@
+// How ice flows: the shallow-ice approximation, along a valley of even width.
+//
+// Thick ice is so quick to level itself that explicit steps would have to be minutes long. So each
+// step solves for the flow at its own end, with the flow law taken as linear over the step.
+import ./ice { Ice, from_meters, to_meters }
+import ./valley { Cell, cell_count }
+
+// The flux in m² a year is softness × depth⁵ × sin³(slope), by Glen's law for temperate ice.
+const softness = 1.2e-5
+
+// A step may take this share of a cell's ice across each of its edges, and change its thickness
+// by this many meters. Beyond that the linear law isn't accurate.
+const max_share_moved = 0.4
+const max_change = 2.0
+
+// A step lasts a whole number of ticks.
+pub const ticks_per_year = 1 << 16
+const max_step_ticks = ticks_per_year / 8
+
+pub data Terrain { bed: List<F64>, cell_width: F64 }
+
+// The flux across a cell's lower edge, and how it changes for each meter that the surface rises
+// in that cell and in the next.
+data Edge { flux: F64, by_own: F64, by_next: F64 }
+
+fn edge_below(terrain: Terrain, ice: Ice, cell: Cell) -> Edge {
+  bed = terrain.bed[cell]
+  surface = bed + ice.meters(cell)
+
+  // Ice that passes the valley's foot is gone, so the ground beyond is always bare.
+  is_last = cell + 1 == cell_count
+  next_bed = if is_last { bed } else { terrain.bed[cell + 1] }
+  next_surface = if is_last { bed } else { next_bed + ice.meters(cell + 1) }
+
+  // Only ice that stands above both beds can cross, so a hollow fills before it spills.
+  depth = max(surface, next_surface) - max(bed, next_bed)
+  slope = (surface - next_surface) / terrain.cell_width
+  cosine = 1.0 / (1.0 + slope * slope).sqrt()
+  sine = slope * cosine
+  ease = softness * depth.powi(4) * sine * sine
+  by_depth = 5.0 * ease * sine
+  by_drop = 3.0 * ease * depth * cosine.powi(3) / terrain.cell_width
+  Edge {
+    flux: ease * depth * sine,
+    by_own: by_drop + max(by_depth, 0.0),
+    by_next: min(by_depth, 0.0) - by_drop,
+  }
+}
+
+// Returns the meters of thickness that cross each edge, where `rate` is the step's years over the
+// cell width. The cells' rises form a tridiagonal system, which the Thomas algorithm solves.
+fn crossings(edges: [Edge], rate: F64) -> List<F64> {
+  var rises = List.filled(cell_count + 1, 0.0), couplings = List.filled(cell_count, 0.0)
+  var above = Edge { flux: 0.0, by_own: 0.0, by_next: 0.0 }, rise = 0.0, coupling = 0.0
+  for cell, below in edges {
+    pivot = 1.0 + rate * (below.by_own - above.by_next + above.by_own * coupling)
+    rise = rate * (above.flux - below.flux + above.by_own * rise) / pivot
+    coupling = rate * below.by_next / pivot
+    rises[cell] = rise
+    couplings[cell] = coupling
+    above = below
+  }
+
+  for cell in reverse 0..cell_count { rises[cell] -= couplings[cell] * rises[cell + 1] }
+
+  List.filled_by(cell_count, cell => {
+    edge = edges[cell]
+    rate * (edge.flux + edge.by_own * rises[cell] + edge.by_next * rises[cell + 1])
+  })
+}
+
+// The cell that ice comes from, when it crosses the edge below `cell`.
+pub fn source(cell: Cell, crossing: F64) -> Cell {
+  if crossing < 0.0 and cell + 1 < cell_count { cell + 1 } else { cell }
+}
+
+fn is_gentle(ice: Ice, crossed: [F64]) -> Bool {
+  var entered = 0.0
+  for cell, left in crossed {
+    // A micrometer of slack keeps rounding on bare ground from shortening the step.
+    allowed = max_share_moved * ice.meters(source(cell, left)) + to_meters(1)
+    if left.abs() > allowed or (entered - left).abs() > max_change { return false }
+    entered = left
+  }
+
+  true
+}
+
+// Returns the longest accurate step of at most `ticks_left`, and what crosses each edge in it.
+fn plan_step(terrain: Terrain, ice: Ice, ticks_left: Int) -> (Int, List<F64>) {
+  edges = List.filled_by(cell_count, cell => edge_below(terrain, ice, cell))
+  var ticks = min(ticks_left, max_step_ticks)
+  loop {
+    crossed = crossings(edges, F64(ticks) / F64(ticks_per_year) / terrain.cell_width)
+    if ticks == 1 or is_gentle(ice, crossed) { return (ticks, crossed) }
+    ticks /= 2
+  }
+}
+
+// What one step did: each cell's thickness before it, and the thickness that crossed each cell's
+// lower edge, in meters.
+pub data Motion { ticks: Int, before: List<F64>, crossed: List<F64> }
+
+pub fn Motion.years(self) -> F64 { F64(@ticks) / F64(ticks_per_year) }
+
+pub fn step(edit ice: Ice, terrain: Terrain, ticks_left: Int) -> Motion {
+  // Flowing makes no ice and destroys none.
+  claim ice.snowed == old ice.snowed and ice.melted == old ice.melted
+  claim ice.departed >= old ice.departed
+
+  before = ice.thickness.map(amount => to_meters(amount))
+  (ticks, wanted) = plan_step(terrain, ice, ticks_left)
+  var crossed = List<F64>()
+  for cell in 0..cell_count {
+    crossed.push(to_meters(ice.pass_on(cell, from_meters(wanted[cell]))))
+  }
+
+  Motion { ticks, before, crossed }
+}

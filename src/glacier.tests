@@ -1,0 +1,69 @@
+import ./samples { Rough, at_end, ramp, watch }
+
+// A slow model of the ramp in floats, by tiny explicit steps. It shares nothing with the solver.
+fn plain_ramp(years: Int, snowfall: F64, warmth: F64) -> List<F64> {
+  steps_per_year = 400
+  step = 1.0 / F64(steps_per_year)
+  var thickness = List.filled(121, 0.0)
+  for _ in 0..years * steps_per_year {
+    var inflow = 0.0
+    for cell in 0..120 {
+      slope = (5.0 + thickness[cell] - thickness[cell + 1]) / 25.0
+      outflow = 1.2e-5 * thickness[cell].powi(5) * (slope / slope.hypot(1.0)).powi(3)
+      above_foot = 597.5 - 5.0 * F64(cell) + thickness[cell]
+      balance = snowfall - 1.6 * max(warmth - 0.0065 * above_foot, 0.0)
+      thickness[cell] = max(thickness[cell] + step * (balance + (inflow - outflow) / 25.0), 0.0)
+      inflow = outflow
+    }
+  }
+
+  thickness
+}
+
+test "a growing glacier matches a plain model" {
+  glacier = at_end(ramp("climate 0 4 5\nclimate 70 4 5"))
+  model = plain_ramp(70, 4.0, 5.0)
+  expect model[20] > 50.0 and model[110] == 0.0
+  error = List.filled_by(120, cell => (glacier.ice.meters(cell) - model[cell]).abs()).sum()
+  expect error < 0.005 * model.sum()
+}
+
+test "a glacier settles under a steady climate, retreats in warmth, and can vanish" {
+  valley =
+    ramp("climate 0 4 5.4\nclimate 700 4 5.4\nclimate 701 4 6\nclimate 750 4 6\nclimate 790 0 12")
+  var fronts: List<F64> = [0.0]
+  glacier = watch(valley, now => fronts.push(now.front()))
+  expect fronts[50] < fronts[100] and (fronts[700] - fronts[680]).abs() < 1.0
+  expect fronts[750] < fronts[700] - 300.0
+  expect glacier.front() == 0.0 and glacier.ice.melted == glacier.ice.snowed
+}
+
+test "in deep cold all the snow ends up leaving by the foot" {
+  var departed: List<Int> = [0]
+  glacier = watch(ramp("climate 0 3 -9\nclimate 150 3 -9"), now => departed.push(now.ice.departed))
+  expect glacier.ice.melted == 0
+  expect (F64(glacier.ice.snowed) / 120e6).is_near(450.0, 0.01)
+  expect (F64(departed[150] - departed[149]) / 120e6).is_near(3.0, 0.01)
+}
+
+test "ice fills a deep hollow with a smooth surface, and spills over its lip" {
+  glacier = at_end(samples.valley_of("""
+    ground 0 2000
+    ground 800 1000
+    ground 1600 1500
+    ground 3000 1200
+    climate 0 5 -5
+    climate 200 5 -5
+    """))
+  surface = List.filled_by(120, cell => glacier.terrain.bed[cell] + glacier.ice.meters(cell))
+  expect glacier.ice.meters(32) > 500.0 and glacier.ice.departed > 0
+  for cell in 1..120 { expect surface[cell] < surface[cell - 1] }
+}
+
+test "in any valley, the ice is what fell, less what melted or left" (rough: Rough) {
+  _ = watch(rough.valley(), glacier => {
+    ice = glacier.ice
+    expect ice.thickness.all(amount => amount >= 0)
+    expect ice.thickness.sum() == ice.snowed - ice.melted - ice.departed
+  })
+}

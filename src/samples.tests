@@ -1,0 +1,59 @@
+// Valleys that the tests of several modules share.
+import ./glacier { Glacier }
+import ./valley { Valley }
+import ./valley_file
+
+const larch_file: [u8] = embed "../examples/larch.valley"
+
+pub fn valley_of(text: Str) -> Valley {
+  valley_file.parse(text) catch e { panic("a sample valley is valid") }
+}
+
+pub fn larch() -> Valley { valley_of(larch_file.utf8_lossy()) }
+
+// An even slope, 3 km long, under the given climate lines.
+pub fn ramp(lines: Str) -> Valley { valley_of("ground 0 1600\nground 3000 1000\n{lines}") }
+
+// Calls `check` after each year of the history, and returns the glacier at its end.
+pub fn watch(valley: Valley, check: fn(Glacier)) -> Glacier {
+  var glacier = Glacier(valley)
+  while glacier.year < valley.last_year() {
+    glacier.pass_year()
+    check(glacier)
+  }
+
+  glacier
+}
+
+pub fn at_end(valley: Valley) -> Glacier {
+  watch(valley, _ => {})
+}
+
+type Rise = Int where -6 <= it <= 2
+type Snowfall = Int where 0 <= it <= 12
+type Warmth = Int where -5 <= it <= 20
+type Length = tiny | short | long
+
+// A generated valley with cliffs, flats and hollows, and twelve years of wild weather.
+pub data Rough { length: Length, rises: [Rise; 5], climates: [(Snowfall, Warmth); 3] }
+
+pub fn Rough.valley(self) -> Valley {
+  spacing = match @length {
+    :tiny => 100
+    :short => 700
+    :long => 20_000
+  }
+
+  var text = "ground 0 3000\n", height = 3000
+  for index, rise in @rises {
+    height += rise * 60
+    text.add("ground {(index + 1) * spacing} {height}\n")
+  }
+
+  text.add("ground {6 * spacing} {min(height, 3000)}\n")
+  for index, (snowfall, warmth) in @climates {
+    text.add("climate {index * 6} {snowfall} {warmth}\n")
+  }
+
+  valley_of(text)
+}
