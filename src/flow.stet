@@ -3,7 +3,7 @@
 // Thick ice is so quick to level itself that explicit steps would have to be minutes long. So each
 // step solves for the flow at its own end, with the flow law taken as linear over the step.
 import ./ice { Ice, from_meters, to_meters }
-import ./valley { Cell, cell_count }
+import ./valley { Cell, blend, cell_count }
 
 // The flux in m² a year is softness × depth⁵ × sin³(slope), by Glen's law for temperate ice.
 const softness = 1.2e-5
@@ -116,4 +116,40 @@ pub fn step(edit ice: Ice, terrain: Terrain, ticks_left: Int) -> Motion {
   }
 
   Motion { ticks, before, crossed }
+}
+
+// Part of the flow is the whole depth sliding over the bed. The rest is the ice bending, which
+// carries the top along fastest.
+const sliding_share = 0.4
+
+// Returns the speed at a height, as a multiple of the mean speed. Heights here are shares of the
+// thickness, from 0 at the bed to 1 at the surface.
+pub fn speed_at(height: F64) -> F64 {
+  sliding_share + (1.0 - sliding_share) * 1.25 * (1.0 - (1.0 - height).powi(4))
+}
+
+// Returns the share of the flux that passes below a height, which is the integral of `speed_at`.
+pub fn flux_below(height: F64) -> F64 {
+  bending = 1.25 * height - 0.25 * (1.0 - (1.0 - height).powi(5))
+  sliding_share * height + (1.0 - sliding_share) * bending
+}
+
+// Returns how many cells the ice traveled, on average over its depth, at a cell's lower edge.
+pub fn Motion.travel_below(self, cell: Cell) -> F64 {
+  thickness = @before[source(cell, @crossed[cell])]
+  if thickness > 0.0 { @crossed[cell] / thickness } else { 0.0 }
+}
+
+// The same, at a place that's counted in cells from the valley's head.
+pub fn Motion.travel(self, place: F64) -> F64 {
+  cell = place.floor().to_int(0, cell_count - 1) else panic("the place is in the valley")
+  above = if cell == 0 { 0.0 } else { @travel_below(cell - 1) }
+  blend(above, @travel_below(cell), place - F64(cell))
+}
+
+// Returns where ice that was at `height` is after the step, in meters above the bed. It rests on
+// what was below it, along with what flowed in below it.
+pub fn Motion.meters_above_bed(self, cell: Cell, height: F64) -> F64 {
+  entered = if cell == 0 { 0.0 } else { @crossed[cell - 1] }
+  height * @before[cell] + flux_below(height) * (entered - @crossed[cell])
 }

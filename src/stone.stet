@@ -1,0 +1,114 @@
+// One stone, and how the ice buries, carries, uncovers and drops it.
+import ./flow { Motion }
+import ./ice { Ice, per_meter }
+import ./valley { Cell, Year, cell_count }
+
+// Positions count millionths of a cell from the valley's head.
+pub const per_cell = 1_000_000
+pub const valley_end = cell_count * per_cell
+pub type Position = Int where 0 <= it < valley_end
+
+// A buried stone's height above the bed, in millionths of the ice's thickness.
+const surface_level = 1_000_000
+pub type Level = Int where 0 < it < surface_level
+
+// Thinner ice than this can't carry a stone. It takes much more to pick one up again, so that a
+// winter's snow doesn't carry off a ridge.
+const carrying_thickness = per_meter
+const plucking_thickness = 10 * per_meter
+const plucked_level = surface_level / 20
+
+pub type Place = on_ice | in_ice(Level) | on_ground(Arrival)
+
+// How a stone came to be on the ground. Only a deposited one was left by melting ice.
+pub type Arrival = fell | deposited(Year) | reached_foot
+
+pub data Stone { position: Position, place: Place }
+
+pub fn Stone.cell(self) -> Cell { @position / per_cell }
+
+// A stone that's on the ice or inside it has ice where it is.
+pub spec fn is_supported(stone: Stone, thickness: [Int]) -> Bool {
+  stone.place is :on_ground(_)
+    or (thickness.size == cell_count and thickness[stone.position / per_cell] > 0)
+}
+
+// Converts meters from the valley's head. The foot itself counts as part of the last cell.
+pub fn position_at(distance: F64, cell_width: F64) -> Position {
+  (distance / cell_width * F64(per_cell)).to_int_clamped(0, valley_end - 1)
+}
+
+pub fn distance_of(position: Int, cell_width: F64) -> F64 {
+  F64(position) / F64(per_cell) * cell_width
+}
+
+pub fn Stone.fallen_at(position: Position, ice: Ice) -> Stone {
+  claim is_supported(result, ice.thickness) and result.position == position
+  claim result.place is :on_ice | :on_ground(:fell)
+
+  has_ice = ice.thickness[position / per_cell] >= carrying_thickness
+  Stone { position, place: if has_ice { :on_ice } else { :on_ground(:fell) } }
+}
+
+// Returns the stone's height as a share of the ice's thickness: 0 at the bed, and 1 on top.
+pub fn Stone.height(self) -> F64 {
+  match @place {
+    :on_ice => 1.0
+    :in_ice(level) => F64(level) / F64(surface_level)
+    :on_ground(_) => 0.0
+  }
+}
+
+fn place_at(height: F64) -> Place {
+  claim result is not :on_ground(_)
+
+  level = (height * F64(surface_level)).round().to_int_clamped(1, surface_level)
+  if level == surface_level { :on_ice } else { :in_ice(level) }
+}
+
+// Returns the position that a carried stone reaches in a step, which may be past the valley's end.
+fn Stone.drift(self, motion: Motion) -> Int {
+  cells = motion.travel(F64(@position) / F64(per_cell)) * flow.speed_at(@height())
+  distance = (cells * F64(per_cell)).round().to_int() else panic("ice moves a finite distance")
+
+  // The valley's head is a wall, which no ice crosses.
+  max(@position + distance, 0)
+}
+
+// Returns where a stone is after a step in which the ice moved by `motion`, and the weather then
+// left it as `ice`.
+pub fn Stone.after_step(self, motion: Motion, ice: Ice, year: Year) -> Stone {
+  claim is_supported(result, ice.thickness)
+
+  // A stone on the ground stays as it is, unless ice covers it and takes it in where it lies.
+  claim if @place is :on_ground(_) {
+    result == self or (result.position == @position and result.place is :in_ice(_))
+  }
+
+  // A stone becomes a deposit only by being carried to where the ice is all but gone, and it's
+  // dated to that year.
+  claim if result != self and result.place is :on_ground(:deposited(date)) {
+    date == year and @place is not :on_ground(_) and ice.thickness[result.cell()] < per_meter
+  }
+
+  if @place is :on_ground(arrival) {
+    is_plucked = arrival is not :reached_foot and ice.thickness[@cell()] >= plucking_thickness
+    return if is_plucked {
+      Stone { position: @position, place: :in_ice(plucked_level) }
+    } else {
+      self
+    }
+  }
+
+  position = Position.of(@drift(motion))
+    else return Stone { position: valley_end - 1, place: :on_ground(:reached_foot) }
+  cell = position / per_cell
+  if ice.thickness[cell] < carrying_thickness {
+    return Stone { position, place: :on_ground(:deposited(year)) }
+  }
+
+  // The weather only adds or takes ice at the top, so it leaves a stone's meters above the bed as
+  // they were. Snow buries it, and melting brings the surface down to it.
+  meters = motion.meters_above_bed(cell, @height())
+  Stone { position, place: place_at(meters / ice.meters(cell)) }
+}
