@@ -16,12 +16,30 @@ ground 4000          2080
 
 # Snowfall is in meters of ice a year. Warmth is the summer's temperature at the foot, in °C.
 #       year  snowfall  warmth
-climate 1700  4.2       3.6
-climate 1750  4.2       4.4
-climate 1820  4.2       4.5
-climate 1830  3.9       4.9
-climate 1885  3.9       4.8
-climate 1895  3.7       5.2
-climate 1950  3.7       5.1
-climate 1960  3.6       5.5
-climate 2000  3.6       5.5
+climate 1500  5.0       4.9
+climate 1600  5.0       4.85
+climate 1620  5.0       5.1
+climate 1660  5.0       5.2
+climate 1710  5.0       5.1
+climate 1720  4.4       5.9
+climate 1740  4.4       5.9
+climate 1750  5.0       5.15
+climate 1775  4.8       5.35
+climate 1820  4.8       5.4
+climate 1830  4.2       6.1
+climate 1850  4.2       6.1
+climate 1860  4.8       5.3
+climate 1890  4.6       5.55
+climate 1935  4.6       5.55
+climate 1955  4.2       5.8
+climate 2000  4.0       5.9
+
+# Stones fall from the cliffs along this stretch, evenly over the whole history.
+#        from (m)  to (m)  stones
+rockfall 150       1000    400
+
+# Marked stones are colored, and their stories are told.
+#     year  distance (m)  name
+stone 1590  600           Ruby
+stone 1690  300           Amber
+stone 1820  450           Jade

@@ -5,8 +5,9 @@
 import ./ice { Ice, from_meters, to_meters }
 import ./valley { Cell, blend, cell_count }
 
-// The flux in m² a year is softness × depth⁵ × sin³(slope), by Glen's law for temperate ice.
-const softness = 1.2e-5
+// The flux in m² a year is softness × depth⁵ × sin³(slope). This is Glen's law for temperate ice,
+// raised to allow for sliding.
+const softness = 3.6e-5
 
 // A step may take this share of a cell's ice across each of its edges, and change its thickness
 // by this many meters. Beyond that the linear law isn't accurate.

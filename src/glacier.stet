@@ -1,7 +1,10 @@
 // A glacier in its valley, which starts bare and is taken through the history a year at a time.
 import ./flow { Terrain, ticks_per_year }
 import ./ice { Ice }
+import ./rockfall { Fall }
+import ./stone { Stone, is_supported, position_at }
 import ./valley { Valley, Year, cell_count }
+import ./valley_file { Scenario }
 import ./weather { Weather }
 
 pub type Glacier {
@@ -9,11 +12,42 @@ pub type Glacier {
   pub readonly terrain: Terrain,
   pub readonly year: Year,  // the one that's about to begin
   pub readonly ice: Ice,
+  pub readonly falls: List<Fall>,
+  pub readonly stones: List<Stone?>,  // one for each fall, which is none until it happens
+}
+  claim @stones.size == @falls.size
+  claim every index in 0..@stones.size {
+    (@stones[index] is not none) == (@falls[index].year <= @year)
+  }
+  claim all_supported(@stones, @ice.thickness)
+
+spec fn all_supported(stones: [Stone?], thickness: [Int]) -> Bool {
+  every entry in stones {
+    if entry is some(stone) { is_supported(stone, thickness) }
+  }
 }
 
-pub fn Glacier.new(valley: Valley) -> Glacier {
+// Returns the stones, along with those that are due to fall by `year`.
+fn with_fallen(
+  stones: [Stone?],
+  falls: [Fall],
+  year: Year,
+  ice: Ice,
+  cell_width: F64,
+) -> List<Stone?> {
+  List.filled_by(stones.size, index => {
+    if stones[index] is not none or falls[index].year > year { return stones[index] }
+    Stone.fallen_at(position_at(falls[index].distance, cell_width), ice)
+  })
+}
+
+pub fn Glacier.new(scenario: Scenario) -> Glacier {
+  (valley, falls) = (scenario.valley, scenario.falls)
   terrain = Terrain { bed: valley.bed(), cell_width: valley.cell_width() }
-  Glacier { valley, terrain, year: valley.first_year(), ice: Ice.new() }
+  (year, ice) = (valley.first_year(), Ice.new())
+  unfallen: List<Stone?> = List.filled(falls.size, none)
+  stones = with_fallen(unfallen, falls, year, ice, terrain.cell_width)
+  Glacier { valley, terrain, year, ice, falls, stones }
 }
 
 pub fn Glacier.weather(self) -> Weather {
@@ -30,10 +64,12 @@ pub fn Glacier.pass_year(edit self) {
   while ticks_left > 0 {
     motion = flow.step(edit @ice, @terrain, ticks_left)
     weather.act_on(edit @ice, @terrain.bed, motion.years())
+    @stones = @stones.map(entry => entry.map(stone => stone.after_step(motion, @ice, @year)))
     ticks_left -= motion.ticks
   }
 
   @year += 1
+  @stones = with_fallen(@stones, @falls, @year, @ice, @terrain.cell_width)
 }
 
 // Returns how far down the valley the ice reaches, in meters. The last cell counts in part, by how

@@ -1,4 +1,5 @@
-import ./samples { Rough, at_end, ramp, watch }
+import ./samples { Rough, at_end, larch, ramp, watch }
+import ./stone { distance_of }
 
 // A slow model of the ramp in floats, by tiny explicit steps. It shares nothing with the solver.
 fn plain_ramp(years: Int, snowfall: F64, warmth: F64) -> List<F64> {
@@ -9,7 +10,7 @@ fn plain_ramp(years: Int, snowfall: F64, warmth: F64) -> List<F64> {
     var inflow = 0.0
     for cell in 0..120 {
       slope = (5.0 + thickness[cell] - thickness[cell + 1]) / 25.0
-      outflow = 1.2e-5 * thickness[cell].powi(5) * (slope / slope.hypot(1.0)).powi(3)
+      outflow = 3.6e-5 * thickness[cell].powi(5) * (slope / slope.hypot(1.0)).powi(3)
       above_foot = 597.5 - 5.0 * F64(cell) + thickness[cell]
       balance = snowfall - 1.6 * max(warmth - 0.0065 * above_foot, 0.0)
       thickness[cell] = max(thickness[cell] + step * (balance + (inflow - outflow) / 25.0), 0.0)
@@ -29,10 +30,10 @@ test "a growing glacier matches a plain model" {
 }
 
 test "a glacier settles under a steady climate, retreats in warmth, and can vanish" {
-  valley =
+  scenario =
     ramp("climate 0 4 5.4\nclimate 700 4 5.4\nclimate 701 4 6\nclimate 750 4 6\nclimate 790 0 12")
   var fronts: List<F64> = [0.0]
-  glacier = watch(valley, now => fronts.push(now.front()))
+  glacier = watch(scenario, now => fronts.push(now.front()))
   expect fronts[50] < fronts[100] and (fronts[700] - fronts[680]).abs() < 1.0
   expect fronts[750] < fronts[700] - 300.0
   expect glacier.front() == 0.0 and glacier.ice.melted == glacier.ice.snowed
@@ -47,7 +48,7 @@ test "in deep cold all the snow ends up leaving by the foot" {
 }
 
 test "ice fills a deep hollow with a smooth surface, and spills over its lip" {
-  glacier = at_end(samples.valley_of("""
+  glacier = at_end(samples.scenario_of("""
     ground 0 2000
     ground 800 1000
     ground 1600 1500
@@ -61,9 +62,62 @@ test "ice fills a deep hollow with a smooth surface, and spills over its lip" {
 }
 
 test "in any valley, the ice is what fell, less what melted or left" (rough: Rough) {
-  _ = watch(rough.valley(), glacier => {
+  _ = watch(rough.scenario(), glacier => {
     ice = glacier.ice
     expect ice.thickness.all(amount => amount >= 0)
     expect ice.thickness.sum() == ice.snowed - ice.melted - ice.departed
   })
+}
+
+test "in any valley, every stone that has fallen is somewhere" (rough: Rough) {
+  _ = watch(rough.scenario(), glacier => {
+    for index, fall in glacier.falls {
+      expect (glacier.stones[index] is not none) == (fall.year <= glacier.year)
+      if glacier.stones[index] is some(stone) and stone.place is not :on_ground(_) {
+        expect glacier.ice.meters(stone.cell()) >= 1.0
+      }
+    }
+  })
+}
+
+test "while the front retreats, the stones in the ice still go downhill" {
+  var before = Glacier(larch()), retreating_years = 0
+  _ = watch(larch(), now => {
+    var moved = 0
+    for index, earlier in before.stones {
+      if earlier is some(was) and now.stones[index] is some(stone) {
+        expect stone.position >= was.position
+        if stone.position > was.position { moved += 1 }
+      }
+    }
+
+    if now.front() < before.front() - 1.0 {
+      retreating_years += 1
+      expect moved > 30
+    }
+
+    before = now
+  })
+
+  expect retreating_years > 40
+}
+
+test "in a settled glacier, the higher a stone lands, the deeper it goes and the later it's out" {
+  scenario = ramp("climate 0 4 5.4\nclimate 700 4 5.4\nstone 400 200 high\nstone 400 700 low")
+  var lowest = [1.0, 1.0], uncovered = [0, 0]
+  glacier = watch(
+    scenario,
+    now => for index in 0..2 {
+      if now.stones[300 + index] is some(stone) and stone.place is :in_ice(_) {
+        lowest[index] = min(lowest[index], stone.height())
+        uncovered[index] = stone.position
+      }
+    },
+  )
+
+  expect lowest[0] < lowest[1] < 0.9 and uncovered[0] > uncovered[1]
+  for stone in glacier.stones[300..] {
+    expect stone?.place is some(:on_ground(:deposited(_)))
+    expect (distance_of(stone?.position else 0, 25.0) - glacier.front()).abs() < 50.0
+  }
 }

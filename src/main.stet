@@ -4,8 +4,7 @@ import io
 import system
 import ./glacier { Glacier }
 import ./report
-import ./valley { Valley }
-import ./valley_file
+import ./valley_file { Scenario }
 
 // Animates a valley glacier, the layers inside it and the stones that it carries.
 data Options {
@@ -16,7 +15,7 @@ Options is cli.Cli { file as "VALLEY" }
 
 type Failure = bad_input(Text) | write_failed(Text)
 
-fn read_valley(file: cli.FileOrDash) -> Valley {
+fn read_scenario(file: cli.FileOrDash) -> Scenario {
   bytes = io.reader_or_stdin(file.path()).read_all() catch e { fail Failure.bad_input("{e}") }
   text = bytes.utf8() else fail Failure.bad_input("{file.text()}: this isn't UTF-8 text")
   valley_file.parse(text) catch mistake {
@@ -26,9 +25,8 @@ fn read_valley(file: cli.FileOrDash) -> Valley {
 }
 
 fn run(options: Options) {
-  valley = read_valley(options.file)
-  var glacier = Glacier(valley)
-  while glacier.year < valley.last_year() { glacier.pass_year() }
+  var glacier = Glacier(read_scenario(options.file))
+  while glacier.year < glacier.valley.last_year() { glacier.pass_year() }
   output = report.report(glacier)
   io.with_stdout(add => add(output)) catch e { fail Failure.write_failed("{e}") }
 }

@@ -1,23 +1,22 @@
 // Valleys that the tests of several modules share.
 import ./glacier { Glacier }
-import ./valley { Valley }
-import ./valley_file
+import ./valley_file { Scenario }
 
 const larch_file: [u8] = embed "../examples/larch.valley"
 
-pub fn valley_of(text: Str) -> Valley {
+pub fn scenario_of(text: Str) -> Scenario {
   valley_file.parse(text) catch e { panic("a sample valley is valid") }
 }
 
-pub fn larch() -> Valley { valley_of(larch_file.utf8_lossy()) }
+pub fn larch() -> Scenario { scenario_of(larch_file.utf8_lossy()) }
 
 // An even slope, 3 km long, under the given climate lines.
-pub fn ramp(lines: Str) -> Valley { valley_of("ground 0 1600\nground 3000 1000\n{lines}") }
+pub fn ramp(lines: Str) -> Scenario { scenario_of("ground 0 1600\nground 3000 1000\n{lines}") }
 
 // Calls `check` after each year of the history, and returns the glacier at its end.
-pub fn watch(valley: Valley, check: fn(Glacier)) -> Glacier {
-  var glacier = Glacier(valley)
-  while glacier.year < valley.last_year() {
+pub fn watch(scenario: Scenario, check: fn(Glacier)) -> Glacier {
+  var glacier = Glacier(scenario)
+  while glacier.year < scenario.valley.last_year() {
     glacier.pass_year()
     check(glacier)
   }
@@ -25,8 +24,8 @@ pub fn watch(valley: Valley, check: fn(Glacier)) -> Glacier {
   glacier
 }
 
-pub fn at_end(valley: Valley) -> Glacier {
-  watch(valley, _ => {})
+pub fn at_end(scenario: Scenario) -> Glacier {
+  watch(scenario, _ => {})
 }
 
 type Rise = Int where -6 <= it <= 2
@@ -37,7 +36,7 @@ type Length = tiny | short | long
 // A generated valley with cliffs, flats and hollows, and twelve years of wild weather.
 pub data Rough { length: Length, rises: [Rise; 5], climates: [(Snowfall, Warmth); 3] }
 
-pub fn Rough.valley(self) -> Valley {
+pub fn Rough.scenario(self) -> Scenario {
   spacing = match @length {
     :tiny => 100
     :short => 700
@@ -55,5 +54,5 @@ pub fn Rough.valley(self) -> Valley {
     text.add("climate {index * 6} {snowfall} {warmth}\n")
   }
 
-  valley_of(text)
+  scenario_of(text)
 }

@@ -1,5 +1,8 @@
 // Reads the ranger's file, which has one fact on each line. README.md describes it.
+import ./rockfall { Fall, StoneCount }
 import ./valley { Climate, ClimatePoint, GroundPoint, Valley, Year }
+
+pub data Scenario { valley: Valley, falls: List<Fall> }
 
 // A mistake has no line when it's about the file as a whole.
 pub data Mistake { line: Int?, message: Text }
@@ -79,19 +82,6 @@ fn Draft.add_climate(edit self, words: [Str]) {
   @history.push(ClimatePoint { year, climate })
 }
 
-fn Draft.add_line(edit self, line: Str) {
-  words = line.words().list()
-  keyword = words.first() else return
-  if keyword.starts_with("#") { return }
-
-  match keyword {
-    "title" => @set_title(words[1..])
-    "ground" => @add_ground(words[1..])
-    "climate" => @add_climate(words[1..])
-    else => fail BadLine { message: "a line must begin with title, ground or climate" }
-  }
-}
-
 fn file_mistake(message: Str) -> Mistake { Mistake { line: none, message } }
 
 fn Draft.finish(self) -> Valley {
@@ -120,11 +110,91 @@ fn Draft.finish(self) -> Valley {
   valley
 }
 
-pub fn parse(text: Str) -> Valley {
-  var draft = Draft {}
-  for index, line in text.trim_prefix("\u{FEFF}").lines() {
-    draft.add_line(line) catch e { fail Mistake { line: index + 1, message: e.message } }
+fn parse_distance_in(valley: Valley, word: Str) -> F64 {
+  distance = Quantity.distance.parse(word)
+  if distance > valley.length() {
+    fail BadLine { message: "the valley is only {valley.length()} meters long" }
   }
 
+  distance
+}
+
+fn parse_rockfall(valley: Valley, words: [Str]) -> List<Fall> {
+  [from_word, to_word, count_word] = words
+    else fail BadLine { message: "expected: rockfall FROM TO STONES" }
+  (from, to) = (parse_distance_in(valley, from_word), parse_distance_in(valley, to_word))
+  if from > to {
+    fail BadLine { message: "the smaller distance must come first" }
+  }
+
+  if count_word.to_int() is some(number) and StoneCount.of(number) is some(count) {
+    return rockfall.scatter(valley, from, to, count)
+  }
+
+  fail BadLine { message: "the number of stones must be a whole number from 0 to 10000" }
+}
+
+fn parse_marked_stone(valley: Valley, words: [Str]) -> Fall {
+  if words.size < 3 {
+    fail BadLine { message: "expected: stone YEAR DISTANCE NAME" }
+  }
+
+  year = parse_year(words[0])
+  if not (valley.first_year() <= year <= valley.last_year()) {
+    fail BadLine { message: "the history runs from {valley.first_year()} to {valley.last_year()}" }
+  }
+
+  Fall { year, distance: parse_distance_in(valley, words[1]), name: parse_name(words[2..]) }
+}
+
+type Keyword = title | ground | climate | rockfall | stone
+
+// Passes on the keyword and the other words of each line that isn't blank or a comment.
+fn each_fact(text: Str, handle: fn(Keyword, [Str]) fails BadLine) {
+  for index, line in text.trim_prefix("\u{FEFF}").lines() {
+    words = line.words().list()
+    if words.is_empty() or words[0].starts_with("#") { continue }
+
+    keyword = Keyword.from_name(words[0]) else fail Mistake {
+      line: index + 1,
+      message: "a line must begin with title, ground, climate, rockfall or stone",
+    }
+
+    handle(keyword, words[1..]) catch e { fail Mistake { line: index + 1, message: e.message } }
+  }
+}
+
+fn parse_valley(text: Str) -> Valley {
+  var draft = Draft {}
+  each_fact(text, (keyword, words) => match keyword {
+    :title => draft.set_title(words)
+    :ground => draft.add_ground(words)
+    :climate => draft.add_climate(words)
+    :rockfall | :stone => {}
+  })
+
   draft.finish()
+}
+
+// Stones are read in a second pass, since they have to fit the whole valley and its history.
+fn parse_falls(text: Str, valley: Valley) -> List<Fall> {
+  var plain = List<Fall>(), marked = List<Fall>(), has_rockfall = false
+  each_fact(text, (keyword, words) => match keyword {
+    :rockfall => {
+      plain.append(parse_rockfall(valley, words))
+      has_rockfall = true
+    }
+    :stone => marked.push(parse_marked_stone(valley, words))
+    :title | :ground | :climate => {}
+  })
+
+  if not has_rockfall { plain = rockfall.usual_rockfall(valley) }
+  if marked.is_empty() { marked = rockfall.usual_marked_stones(valley) }
+
+  plain + marked
+}
+
+pub fn parse(text: Str) -> Scenario {
+  valley = parse_valley(text)
+  Scenario { valley, falls: parse_falls(text, valley) }
 }

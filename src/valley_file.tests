@@ -1,7 +1,7 @@
 const smallest = "ground 0 900\nground 1200 300\nclimate 1900 2 4\nclimate 1910 3 6\n"
 
 test "the ground and the climate change evenly between their points" {
-  valley = parse(smallest + "climate 1914 1 6")
+  valley = parse(smallest + "climate 1914 1 6").valley
   bed = valley.bed()
   expect bed.size == 120 and bed[0].is_near(897.5, 1e-9) and bed[119].is_near(302.5, 1e-9)
   expect valley.climate_in(1900) == Climate { snowfall: 2.0, warmth: 4.0 }
@@ -11,8 +11,20 @@ test "the ground and the climate change evenly between their points" {
 }
 
 test "comments, blank lines and a Windows editor's marks are skipped" {
-  valley = parse("\u{FEFF}# Ours\r\n\r\n  title\tValley  #2\r\n" + smallest)
+  valley = parse("\u{FEFF}# Ours\r\n\r\n  title\tValley  #2\r\n" + smallest).valley
   expect valley.title == "Valley #2"
+}
+
+test "stones fall where and when the file says" {
+  falls = parse("stone 1910 1200 Big Ann\nrockfall 100 300 5\n" + smallest).falls
+  expect falls.map(fall => fall.year) == [1900, 1902, 1904, 1906, 1908, 1910]
+  expect falls[..5].all(fall => 100.0 <= fall.distance <= 300.0 and fall.name is none)
+  expect falls[5] == Fall { year: 1910, distance: 1200.0, name: "Big Ann" }
+}
+
+test "a file that names no stones gets the usual ones" {
+  expect parse(smallest).falls.size == 303
+  expect parse(smallest + "rockfall 0 0 0").falls.map(fall => fall.name else "") == ["A", "B", "C"]
 }
 
 fn mistake_in(text: Str) -> Text {
@@ -36,7 +48,13 @@ test "a bad line is refused with its number" {
     ("climate 1920 2 hot", "the warmth must be a number from -50 to 50 (°C)"),
     ("title", "expected: title WORDS"),
     ("title a\u{1}b", "there's a character that can't be printed"),
-    ("glacier 3", "a line must begin with title, ground or climate"),
+    ("rockfall 0 300", "expected: rockfall FROM TO STONES"),
+    ("rockfall 300 0 9", "the smaller distance must come first"),
+    ("rockfall 0 1201 9", "the valley is only 1200 meters long"),
+    ("rockfall 0 300 10001", "the number of stones must be a whole number from 0 to 10000"),
+    ("stone 1905 80", "expected: stone YEAR DISTANCE NAME"),
+    ("stone 1911 80 Ann", "the history runs from 1900 to 1910"),
+    ("glacier 3", "a line must begin with title, ground, climate, rockfall or stone"),
   ] {
     expect mistake_in(smallest + line) == "5: {message}"
   }
@@ -53,9 +71,9 @@ test "a file that doesn't describe a whole valley is refused" {
 }
 
 test "a damaged file is read or refused, without a panic" (position: u16, new_byte: u8?) {
-  var bytes = copy smallest.bytes
+  var bytes = concat([smallest, "rockfall 0 300 9\nstone 1905 80 Ann"])
   index = Int(position) % bytes.size
   if new_byte is some(byte) { bytes[index] = byte } else { bytes.truncate(index) }
-  valley = parse(bytes.utf8_lossy()) catch _ { return }
-  expect valley.bed().all(height => height.is_finite())
+  scenario = parse(bytes.utf8_lossy()) catch _ { return }
+  expect scenario.valley.bed().all(height => height.is_finite())
 }
