@@ -1,0 +1,119 @@
+// Finds and dates the ridges of stones, as a geologist would: from what lies on the ground.
+import ./stone { Stone, per_cell }
+
+// A ridge is a stretch this long, or shorter.
+pub const ridge_width = 3 * per_cell
+
+// A heap that gathered more quickly than this doesn't mark a pause.
+const min_pause_years = 10
+
+pub type MinStones = Int where it >= 1
+pub const usual_min_stones = 15
+
+// `from` and `to` are the positions of its first and last stones.
+pub data Ridge { from: Int, to: Int, stones: Int, first_year: Int, last_year: Int }
+
+// The claims are in terms of these, and not of the lists that the search uses.
+pub spec fn lies_in(entry: Stone?, ridge: Ridge) -> Bool {
+  entry is some(stone)
+    and stone.place is :on_ground(:deposited(_))
+    and ridge.from <= stone.position <= ridge.to
+}
+
+pub spec fn date_of(entry: Stone?) -> Int {
+  if entry is some(stone) and stone.place is :on_ground(:deposited(year)) { year } else { 0 }
+}
+
+// The ridge's label tells the truth: that many deposited stones lie there, and its years are the
+// earliest and the latest of theirs.
+pub spec fn is_true_to(ridge: Ridge, stones: [Stone?]) -> Bool {
+  ridge.stones == stones.count(entry => lies_in(entry, ridge))
+    and (every entry in stones {
+      if lies_in(entry, ridge) { ridge.first_year <= date_of(entry) <= ridge.last_year }
+    })
+    and (any entry in stones { lies_in(entry, ridge) and date_of(entry) == ridge.first_year })
+    and (any entry in stones { lies_in(entry, ridge) and date_of(entry) == ridge.last_year })
+}
+
+// Counts and dates the deposited stones in a stretch, if it has any.
+fn survey(stones: [Stone?], from: Int, to: Int) -> Ridge? {
+  claim if result is some(ridge) {
+    is_true_to(ridge, stones) and ridge.from == from and ridge.to == to
+  }
+
+  var ridge = Ridge { from, to, stones: 0, first_year: 0, last_year: 0 }
+  for index, entry in stones {
+    invariant ridge.from == from and ridge.to == to
+    invariant ridge.stones == stones[..index].count(each => lies_in(each, ridge))
+    invariant ridge.stones == 0 or is_true_to(ridge, stones[..index])
+
+    stone = entry else continue
+    :on_ground(:deposited(year)) = stone.place else continue
+    if stone.position < from or stone.position > to { continue }
+
+    if ridge.stones == 0 or year < ridge.first_year { ridge.first_year = year }
+    if ridge.stones == 0 or year > ridge.last_year { ridge.last_year = year }
+    ridge.stones += 1
+  }
+
+  if ridge.stones == 0 { none } else { ridge }
+}
+
+data Stretch { from: Int, to: Int, stones: Int }
+
+// Returns the stretches that stand out from the ground on both sides, leaving out any that
+// overlap a fuller one. A front that retreats steadily leaves an even sheet of
+// stones, which has no such stretch however many it holds.
+fn heaps(stones: [Stone?]) -> List<Stretch> {
+  positions = stones
+    .filter_map(entry => if entry?.place is some(:on_ground(:deposited(_))) {
+      entry?.position
+    } else {
+      none
+    })
+    .sorted()
+
+  var stretches = List<Stretch>()
+  for from in positions {
+    (start, end) = (count_before(positions, from), count_before(positions, from + ridge_width))
+    around =
+      count_before(positions, from + 2 * ridge_width) - count_before(positions, from - ridge_width)
+    inside = end - start
+
+    // It has three times the mean of its two flanks.
+    if 2 * inside >= 3 * (around - inside) {
+      stretches.push(Stretch { from, to: positions[end - 1], stones: inside })
+    }
+  }
+
+  var chosen = List<Stretch>()
+  for stretch in stretches.sorted_by(each => (-each.stones, each.to - each.from)) {
+    if chosen.all(other => stretch.to < other.from or other.to < stretch.from) {
+      chosen.push(stretch)
+    }
+  }
+
+  chosen
+}
+
+fn count_before(positions: [Int], limit: Int) -> Int {
+  positions.partition_point(position => position < limit)
+}
+
+// Returns the ridges from the foot of the valley up, which is the order that they were left in.
+pub fn find(stones: [Stone?], min_stones: MinStones) -> List<Ridge> {
+  claim every ridge in result { is_true_to(ridge, stones) and ridge.stones >= min_stones }
+  claim every ridge in result { ridge.last_year - ridge.first_year >= 10 }
+
+  var ridges = List<Ridge>()
+  for heap in heaps(stones).sorted_by(each => -each.from) {
+    ridge = survey(stones, heap.from, heap.to) else panic("a heap has stones")
+    if ridge.stones >= min_stones and ridge.last_year - ridge.first_year >= min_pause_years {
+      ridges.push(ridge)
+    }
+  }
+
+  ridges
+}
+
+pub fn Ridge.middle(self) -> Int { (@from + @to) / 2 }

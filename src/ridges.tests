@@ -1,0 +1,66 @@
+import ./samples { at_end, larch, ramp, watch }
+import ./stone { Arrival, distance_of }
+
+// Returns stones that lie close together from the start of a cell, one for each year from 1800.
+fn heap_at(cell: Int, count: Int) -> List<Stone?> {
+  List.filled_by(count, index => lying(cell * per_cell + index, :deposited(1800 + index)))
+}
+
+fn lying(position: Int, arrival: Arrival) -> Stone? {
+  Stone { position, place: :on_ground(arrival) }
+}
+
+test "a ridge needs enough stones" {
+  expect find([], 1) == [] and find(heap_at(50, 14), 15) == []
+  expect find(heap_at(50, 15), 15)
+    == [Ridge { from: 50_000_000, to: 50_000_014, stones: 15, first_year: 1800, last_year: 1814 }]
+}
+
+test "only stones that the ice deposited count" {
+  others = [
+    none,
+    lying(50_000_001, :fell),
+    lying(50_000_002, :reached_foot),
+    Stone { position: 50_000_003, place: :on_ice },
+    Stone { position: 50_000_004, place: :in_ice(9) },
+  ]
+  expect find(heap_at(50, 14) + others, 15) == []
+}
+
+test "a heap that was dumped at once isn't a pause, and nor is an even sheet" {
+  expect find(heap_at(50, 10), 1) == [] and find(heap_at(50, 11), 1).size == 1
+  sheet = List.filled_by(900, index => lying(index * per_cell / 20, :deposited(2000 - index)))
+  expect find(sheet, 1) == []
+}
+
+test "ridges are listed from the foot up, in whatever order the stones come" {
+  stones = heap_at(119, 20) + heap_at(0, 30) + heap_at(60, 20)
+  expect find(stones, 15).map(ridge => ridge.from / per_cell) == [119, 60, 0]
+  expect find(stones.reversed(), 15) == find(stones, 15)
+}
+
+test "the example's three ridges are where its front stood in their years" {
+  var fronts = Map<Int, F64>()
+  glacier = watch(larch(), now => fronts[now.year] = now.front())
+  ridges = find(glacier.stones, usual_min_stones)
+  expect ridges.size == 3
+  for ridge in ridges {
+    distance = distance_of(ridge.middle(), glacier.terrain.cell_width)
+    for year in ridge.first_year..=ridge.last_year {
+      expect ((fronts.get(year) else panic("it's in the history")) - distance).abs() < 100.0
+    }
+  }
+}
+
+test "a glacier that advances over its ridge wipes it out" {
+  pause = "climate 0 4 5.5\nclimate 400 4 5.5\nclimate 410 4 6\nclimate 480 4 6\n"
+  expect find(at_end(ramp(pause)).stones, usual_min_stones).size >= 1
+  advanced = at_end(ramp(pause + "climate 490 4 0\nclimate 600 4 0"))
+  expect advanced.ice.departed > 0 and find(advanced.stones, 1) == []
+}
+
+test "no stone is counted in two ridges" (piles: List<(u8, u8)>) {
+  stones = piles.flat_map(((cell, count)) => heap_at(Int(cell) % 20, Int(count) % 40))
+  ridges = find(stones, 1)
+  for index in 1..ridges.size { expect ridges[index].to < ridges[index - 1].from }
+}
