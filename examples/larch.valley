@@ -40,6 +40,6 @@ rockfall 150       1000    400
 
 # Marked stones are colored, and their stories are told.
 #     year  distance (m)  name
-stone 1590  600           Ruby
-stone 1690  300           Amber
-stone 1820  450           Jade
+stone 1560  600           Ruby
+stone 1690  200           Amber
+stone 1780  400           Jade

@@ -2,13 +2,17 @@
 import cli
 import io
 import system
-import ./glacier { Glacier }
+import ./chronicle
 import ./report
+import ./ridges { MinStones }
+import ./valley { Year }
 import ./valley_file { Scenario }
 
 // Animates a valley glacier, the layers inside it and the stones that it carries.
 data Options {
   file: cli.FileOrDash,  // the valley and its history, or - for standard input
+  year: Year?,  // stop the history at this year
+  ridge_stones: MinStones = ridges.usual_min_stones,  // the fewest stones that make a ridge
 }
 
 Options is cli.Cli { file as "VALLEY" }
@@ -25,9 +29,14 @@ fn read_scenario(file: cli.FileOrDash) -> Scenario {
 }
 
 fn run(options: Options) {
-  var glacier = Glacier(read_scenario(options.file))
-  while glacier.year < glacier.valley.last_year() { glacier.pass_year() }
-  output = report.report(glacier)
+  scenario = read_scenario(options.file)
+  (first_year, last_year) = (scenario.valley.first_year(), scenario.valley.last_year())
+  year = options.year else last_year
+  if year < first_year or year > last_year {
+    fail Failure.bad_input("--year must be in the history, from {first_year} to {last_year}")
+  }
+
+  output = report.report(chronicle.record(scenario, year, options.ridge_stones))
   io.with_stdout(add => add(output)) catch e { fail Failure.write_failed("{e}") }
 }
 

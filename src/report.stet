@@ -1,8 +1,16 @@
 // Tells the glacier's story in plain text.
+import ./chronicle { Chronicle, Story }
 import ./glacier { Glacier }
 import ./ice { to_meters }
+import ./stone { Place, distance_of }
 
 pub fn whole(number: F64) -> Text { number.to_fixed(0).with_commas() }
+
+fn row(label: Str, value: Str) -> Text { "  {label.pad_end(16)}{value.pad_start(12)}\n" }
+
+fn distance_text(glacier: Glacier, position: Int) -> Text {
+  "{whole(distance_of(position, glacier.terrain.cell_width))} m"
+}
 
 fn ice_account(glacier: Glacier) -> Text {
   ice = glacier.ice
@@ -14,13 +22,67 @@ fn ice_account(glacier: Glacier) -> Text {
     ("remains", ice.thickness.sum()),
   ] {
     volume = to_meters(amount) * glacier.terrain.cell_width
-    text.add("  {label.pad_end(16)}{whole(volume).pad_start(12)}\n")
+    text.add(row(label, whole(volume)))
   }
 
   text
 }
 
-pub fn report(glacier: Glacier) -> Text {
+fn place_text(place: Place) -> Str {
+  match place {
+    :on_ice => "on the ice"
+    :in_ice(_) => "inside the ice"
+    :on_ground(_) => "on the ground"
+  }
+}
+
+fn stone_account(glacier: Glacier) -> Text {
+  places = glacier.stones.filter_map(entry => entry?.place)
+  var text = "Stones, of {places.size.with_commas()} that have fallen:\n"
+  for example in [Place.on_ice, :in_ice(1), :on_ground(:fell)] {
+    label = place_text(example)
+    text.add(row(label, places.count(place => place_text(place) == label).with_commas()))
+  }
+
+  text
+}
+
+fn ridge_list(chronicle: Chronicle) -> Text {
+  if chronicle.ridges.is_empty() {
+    return "There is no ridge of {chronicle.min_stones.with_commas()} or more stones.\n"
+  }
+
+  var text = "Ridges, where the front paused:\n"
+  for ridge in chronicle.ridges {
+    distance = distance_text(chronicle.glacier, ridge.middle())
+    text.add(
+      "  {ridge.first_year} to {ridge.last_year}: {ridge.stones.with_commas()} stones at {distance}\n"
+    )
+  }
+
+  text
+}
+
+fn story_text(glacier: Glacier, story: Story) -> Text {
+  fall = glacier.falls[story.index]
+  stone = glacier.stones[story.index] else return "{story.name} won't fall until {fall.year}."
+  var text = "{story.name} fell at {whole(fall.distance)} m in {fall.year}"
+  if story.buried is some(year) { text.add(", was buried in {year}") }
+  if story.uncovered is some(year) { text.add(", came out in {year}") }
+
+  distance = distance_text(glacier, stone.position)
+  ending = match stone.place {
+    :on_ground(:deposited(year)) => "was left at {distance} in {year}"
+    :on_ground(:reached_foot) => "was carried to the valley's foot"
+    :on_ground(:fell) => "lies where it fell"
+    :on_ice | :in_ice(_) => "is now {place_text(stone.place)} at {distance}"
+  }
+
+  "{text}, and {ending}."
+}
+
+pub fn report(chronicle: Chronicle) -> Text {
+  glacier = chronicle.glacier
   front = if glacier.front() > 0.0 {
     "The front is {whole(glacier.front())} m from the valley's head."
   } else {
@@ -28,5 +90,8 @@ pub fn report(glacier: Glacier) -> Text {
   }
 
   heading = "{glacier.valley.title}, {glacier.valley.first_year()} to {glacier.year}\n{front}\n"
-  [heading, ice_account(glacier)].join("\n")
+  var stories = "Marked stones:\n"
+  for story in chronicle.stories { stories.add("  {story_text(glacier, story)}\n") }
+
+  [heading, ice_account(glacier), stone_account(glacier), ridge_list(chronicle), stories].join("\n")
 }
