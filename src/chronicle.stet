@@ -34,7 +34,7 @@ pub fn record(scenario: Scenario, last_year: Year, min_stones: MinStones) -> Chr
 
   while glacier.year < last_year {
     year = glacier.year
-    glacier.pass_year()
+    glacier.pass_year((_, _) => {})
     for edit story in stories {
       if glacier.stones[story.index] is some(stone) { story.observe(stone, year) }
     }

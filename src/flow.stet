@@ -109,7 +109,7 @@ pub fn step(edit ice: Ice, terrain: Terrain, ticks_left: Int) -> Motion {
   claim ice.snowed == old ice.snowed and ice.melted == old ice.melted
   claim ice.departed >= old ice.departed
 
-  before = ice.thickness.map(amount => to_meters(amount))
+  before = ice.all_meters()
   (ticks, wanted) = plan_step(terrain, ice, ticks_left)
   var crossed = List<F64>()
   for cell in 0..cell_count {

@@ -1,5 +1,5 @@
 // A glacier in its valley, which starts bare and is taken through the history a year at a time.
-import ./flow { Terrain, ticks_per_year }
+import ./flow { Motion, Terrain, ticks_per_year }
 import ./ice { Ice }
 import ./rockfall { Fall }
 import ./stone { Stone, is_supported, position_at }
@@ -54,7 +54,8 @@ pub fn Glacier.weather(self) -> Weather {
   Weather { climate: @valley.climate_in(@year), foot_height: @valley.foot().height }
 }
 
-pub fn Glacier.pass_year(edit self) {
+// `follow` is told of each step: how the ice moved, and how the weather then left it.
+pub fn Glacier.pass_year(edit self, follow: fn(Motion, Ice)) {
   require @year < @valley.last_year()
   claim @ice.snowed >= old @ice.snowed and @ice.melted >= old @ice.melted
   claim @ice.departed >= old @ice.departed
@@ -65,6 +66,7 @@ pub fn Glacier.pass_year(edit self) {
     motion = flow.step(edit @ice, @terrain, ticks_left)
     weather.act_on(edit @ice, @terrain.bed, motion.years())
     @stones = @stones.map(entry => entry.map(stone => stone.after_step(motion, @ice, @year)))
+    follow(motion, @ice)
     ticks_left -= motion.ticks
   }
 

@@ -31,6 +31,8 @@ pub fn Ice.new() -> Ice {
 
 pub fn Ice.meters(self, cell: Cell) -> F64 { to_meters(@thickness[cell]) }
 
+pub fn Ice.all_meters(self) -> List<F64> { @thickness.map(amount => to_meters(amount)) }
+
 // Snow falls on a cell, and then as much melts as the warmth allows, or all that's there.
 pub fn Ice.weather(edit self, cell: Cell, snow: Amount, thaw: Amount) {
   claim @thickness[cell] == max(old @thickness[cell] + snow - thaw, 0)

@@ -17,7 +17,7 @@ pub fn ramp(lines: Str) -> Scenario { scenario_of("ground 0 1600\nground 3000 10
 pub fn watch(scenario: Scenario, check: fn(Glacier)) -> Glacier {
   var glacier = Glacier(scenario)
   while glacier.year < scenario.valley.last_year() {
-    glacier.pass_year()
+    glacier.pass_year((_, _) => {})
     check(glacier)
   }
 
