@@ -4,6 +4,7 @@ import ./ridges { MinStones, Ridge, is_true_to }
 import ./stone { Stone }
 import ./valley { Year }
 import ./valley_file { Scenario }
+import ./view { round_step }
 
 // When a marked stone was first buried, and when it first came back to the surface.
 pub data Story { index: Int, name: Text, buried: Year? = none, uncovered: Year? = none }
@@ -13,8 +14,23 @@ fn Story.observe(edit self, stone: Stone, year: Year) {
   if stone.place is :on_ice and @buried is not none and @uncovered is none { @uncovered = year }
 }
 
+// The valley as a year begins. Thicknesses and heights are in meters.
+pub data Frame { year: Year, thickness: List<F64>, snow_line: F64? }
+
+// A long history has a frame only every few years, and the picture glides between them.
+const max_frame_gaps = 100
+
+fn frame_of(glacier: Glacier) -> Frame {
+  Frame {
+    year: glacier.year,
+    thickness: glacier.ice.all_meters(),
+    snow_line: glacier.weather().snow_line(),
+  }
+}
+
 pub type Chronicle {
-  pub readonly glacier: Glacier,  // as it is at the end
+  pub readonly glacier: Glacier,     // as it is at the end
+  pub readonly frames: List<Frame>,  // from the first year to the last
   pub readonly stories: List<Story>,
   pub readonly ridges: List<Ridge>,
   pub readonly min_stones: MinStones,
@@ -32,14 +48,20 @@ pub fn record(scenario: Scenario, last_year: Year, min_stones: MinStones) -> Chr
     if fall.name is some(name) { stories.push(Story { index, name }) }
   }
 
+  frame_years = round_step(F64(last_year - glacier.year) / F64(max_frame_gaps))
+  var frames: List<Frame> = [frame_of(glacier)]
   while glacier.year < last_year {
     year = glacier.year
     glacier.pass_year((_, _) => {})
     for edit story in stories {
       if glacier.stones[story.index] is some(stone) { story.observe(stone, year) }
     }
+
+    if glacier.year % frame_years == 0 or glacier.year == last_year {
+      frames.push(frame_of(glacier))
+    }
   }
 
   found = ridges.find(glacier.stones, min_stones)
-  Chronicle { glacier, stories, ridges: found, min_stones }
+  Chronicle { glacier, frames, stories, ridges: found, min_stones }
 }

@@ -3,6 +3,7 @@ import cli
 import io
 import system
 import ./chronicle
+import ./picture
 import ./report
 import ./ridges { MinStones }
 import ./valley { Year }
@@ -11,11 +12,14 @@ import ./valley_file { Scenario }
 // Animates a valley glacier, the layers inside it and the stones that it carries.
 data Options {
   file: cli.FileOrDash,  // the valley and its history, or - for standard input
+  out: cli.File?,  // save to this file, in place of printing
+  still: Bool,  // draw only the last year, with no animation
+  report: Bool,  // tell the story in text, in place of a picture
   year: Year?,  // stop the history at this year
   ridge_stones: MinStones = ridges.usual_min_stones,  // the fewest stones that make a ridge
-}
+} where not (still and report), "choose only one of --still and --report"
 
-Options is cli.Cli { file as "VALLEY" }
+Options is cli.Cli { file as "VALLEY", out as "-o --out" }
 
 type Failure = bad_input(Text) | write_failed(Text)
 
@@ -28,16 +32,27 @@ fn read_scenario(file: cli.FileOrDash) -> Scenario {
   }
 }
 
+fn would_overwrite_input(options: Options) -> Bool {
+  input = options.file.path() else return false
+  output = options.out else return false
+  io.is_same_file(input, output.path()) catch e { fail Failure.write_failed("{e}") }
+}
+
 fn run(options: Options) {
   scenario = read_scenario(options.file)
+  if would_overwrite_input(options) { fail Failure.bad_input("--out is the valley file itself") }
+
   (first_year, last_year) = (scenario.valley.first_year(), scenario.valley.last_year())
   year = options.year else last_year
   if year < first_year or year > last_year {
     fail Failure.bad_input("--year must be in the history, from {first_year} to {last_year}")
   }
 
-  output = report.report(chronicle.record(scenario, year, options.ridge_stones))
-  io.with_stdout(add => add(output)) catch e { fail Failure.write_failed("{e}") }
+  record = chronicle.record(scenario, year, options.ridge_stones)
+  output = if options.report { report.report(record) } else { picture.draw(record, options.still) }
+  io.save_or_print(options.out?.path(), add => add(output)) catch e {
+    fail Failure.write_failed("{e}")
+  }
 }
 
 fn report_error(exit_code: u8, message: Str) -> u8 {

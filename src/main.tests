@@ -1,5 +1,5 @@
 // These tests run the real main on a simulated machine.
-import server/scenarios { CommandResult, run_command }
+import server/scenarios { CommandResult, read_file, run_command }
 
 const short_valley = """
   title Short
@@ -19,7 +19,7 @@ fn refusal(message: Str) -> CommandResult {
 
 test "a valley is read from a file or from standard input" with scenarios {
   with_tool(() => {
-    expect run_command("short").stdout.starts_with("Short, 1900 to 1910\n")
+    expect run_command("short --report").stdout.starts_with("Short, 1900 to 1910\n")
     expect run_command("-", input: short_valley) == run_command("short")
   })
 }
@@ -61,8 +61,28 @@ test "the report accounts for the ice and the stones" with scenarios {
 
     """
   with_tool(() => {
-    expect run_command("- --year 1910 --ridge-stones 7", input: cold)
+    expect run_command("- --report --year 1910 --ridge-stones 7", input: cold)
       == CommandResult { stdout: expected }
+  })
+}
+
+test "the picture is printed or saved, and a still has no animation" with scenarios {
+  with_tool(() => {
+    printed = run_command("short").stdout
+    expect printed.starts_with("<svg ")
+      and printed.ends_with("</svg>\n")
+      and printed.contains("<animate")
+    expect run_command("short -o a.svg") == CommandResult {} and read_file("a.svg") == printed
+    expect not run_command("short --still").stdout.contains("<animate")
+    expect run_command("short --year 1900") == run_command("short --year 1900 --still")
+  })
+}
+
+test "the valley file is never overwritten, and a failed save is reported" with scenarios {
+  with_tool(() => {
+    expect run_command("short -o ./short") == refusal("--out is the valley file itself")
+    expect read_file("short") == short_valley
+    expect run_command("short -o no/a.svg").exit_code == 3
   })
 }
 
@@ -74,6 +94,8 @@ test "bad input is refused, and says where" with scenarios {
       == refusal("--year must be in the history, from 1900 to 1910")
     expect run_command("short --ridge-stones 0")
       == refusal("--ridge-stones must be at least 1 (see --help)")
+    expect run_command("short --still --report")
+      == refusal("choose only one of --still and --report (see --help)")
     expect run_command("-", input: "") == refusal("-: the valley needs at least two ground lines")
   })
 }

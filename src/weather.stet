@@ -13,6 +13,13 @@ fn Weather.yearly_thaw(self, height: F64) -> F64 {
   melt_per_degree * max(warmth, 0.0)
 }
 
+// Returns the height above which more snow falls than melts, or none if no snow falls.
+pub fn Weather.snow_line(self) -> F64? {
+  if @climate.snowfall == 0.0 { return none }
+
+  @foot_height + (@climate.warmth - @climate.snowfall / melt_per_degree) / cooling_per_meter
+}
+
 pub fn Weather.act_on(self, edit ice: Ice, bed: [F64], years: F64) {
   claim ice.snowed >= old ice.snowed and ice.melted >= old ice.melted
   claim ice.departed == old ice.departed
@@ -30,4 +37,5 @@ test "ice gathers on high ground, and melts on low ground" {
   bed[1] = 1400.0
   weather.act_on(edit ice, bed, 0.5)
   expect ice.thickness[..3] == [1_000_000, 480_000, 0]
+  expect weather.yearly_thaw(weather.snow_line() else 0.0).is_near(2.0, 1e-9)
 }

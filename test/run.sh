@@ -3,5 +3,5 @@
 set -eu
 example="$(dirname "$0")/../examples/larch.valley"
 
-"$PROGRAM" "$example" | grep -qF 'Larch Valley, 1500 to 2000'
+"$PROGRAM" "$example" --report | grep -qF 'Larch Valley, 1500 to 2000'
 "$PROGRAM" --help | grep -q usage

@@ -1,0 +1,50 @@
+// Puts the whole SVG together.
+import markup
+import ./chronicle { Chronicle }
+import ./ice_picture
+import ./landscape
+import ./timeline { Timeline }
+import ./view { View, bottom, left, page_width, right, top }
+
+const style: Html = embed "style.html"
+const page_height = 680.0
+
+// A flat, bare valley is still given this many meters of height to show.
+const min_relief = 50.0
+
+fn view_of(chronicle: Chronicle) -> View {
+  bed = chronicle.glacier.terrain.bed
+  low = bed.min() else panic("a valley has cells")
+  var high = low + min_relief
+  for frame in chronicle.frames {
+    for cell, height in bed { high = max(high, height + frame.thickness[cell]) }
+  }
+
+  View { bed, length: chronicle.glacier.valley.length(), low, high }
+}
+
+pub fn draw(chronicle: Chronicle, is_still: Bool) -> Text {
+  (frames, view) = (chronicle.frames, view_of(chronicle))
+  timeline = if is_still {
+    Timeline.still()
+  } else {
+    Timeline.through(frames.map(frame => Int(frame.year)))
+  }
+
+  page: Html = """
+    <svg xmlns='http://www.w3.org/2000/svg' viewBox='0 0 {page_width} {page_height}'>
+    <title>{chronicle.glacier.valley.title}</title>
+    {style}
+    <rect width='{page_width}' height='{page_height}' fill='#faf7f0'/>
+    <clipPath id='scene'><rect x='{left}' y='{top}' width='{right - left}' height='{bottom - top}'/></clipPath>
+    <g clip-path='url(#scene)'>
+    {landscape.backdrop(view, frames, timeline)}
+    {ice_picture.draw(view, frames, timeline)}
+    {landscape.ground(view)}
+    </g>
+    {landscape.scales(view)}
+    </svg>
+
+    """
+  page.xml()
+}

@@ -1,0 +1,11 @@
+<style>
+text { font-family: Helvetica, Arial, 'Liberation Sans', sans-serif; font-size: 16px; fill: #26323b }
+path { stroke-linejoin: round }
+.small { font-size: 12.5px }
+.large { font-size: 30px; font-weight: bold }
+.middle { text-anchor: middle }
+.end { text-anchor: end }
+.tick { fill: none; stroke: #77808a }
+.ice { fill: #f4fbff }
+.surface { fill: none; stroke: #2c6f9e; stroke-width: 6 }
+</style>

@@ -1,0 +1,82 @@
+// Animates SVG elements through a series of frames, by SMIL, which needs no script.
+//
+// An element's own attributes always describe the last frame. So a viewer that can't animate shows
+// how the history ends, and a still is the same picture with the animations left out.
+import markup
+import ./view { Point }
+
+const playing_seconds = 45
+const resting_seconds = 5  // on the last frame, before it starts again
+
+// `times` has each frame's share of the way through the loop, and is empty for a still.
+pub type Timeline { times: List<F64> }
+
+pub fn Timeline.still() -> Timeline { Timeline { times: [] } }
+
+// `years` has each frame's year, in rising order.
+pub fn Timeline.through(years: [Int]) -> Timeline {
+  if years.size < 2 { return Timeline.still() }
+
+  span = F64(years[years.size - 1] - years[0])
+  playing_share = F64(playing_seconds) / F64(playing_seconds + resting_seconds)
+  Timeline { times: years.map(year => F64(year - years[0]) / span * playing_share) }
+}
+
+pub fn Timeline.is_still(self) -> Bool { @times.is_empty() }
+
+pub table Attribute | opening: Literal                                      | glides: Bool {
+  shape             | "animate attributeName='d'"                           | true
+  dashes            | "animate attributeName='stroke-dashoffset'"           | true
+  position          | "animateTransform attributeName='transform' type='translate'" | true
+  display           | "animate attributeName='display' calcMode='discrete'" | false
+}
+
+const value_characters =
+  ascii_set_where(c => c is 'a'..='z' | 'A'..='Z' | '0'..='9' | ' ' | '.' | '-')
+
+// Returns an animation that gives an attribute these values, one for each frame from `first` on.
+// The attribute keeps the first value until then, and the last one afterward.
+pub fn Timeline.animate(self, attribute: Attribute, values: [Text], first: Size = 0) -> Html {
+  // Html takes no data in `values`, so this is what makes it safe to go around its escaping.
+  require values.all(value => value.skip(0, value_characters) == value.size)
+
+  if @is_still() or values.all(value => value == values[0]) { return "" }
+
+  var keys = List<(F64, Str)>()
+  if first > 0 { keys.push((0.0, values[0])) }
+  for index, value in values {
+    is_repeat = index > 0 and value == values[index - 1]
+    is_about_to_glide = attribute.glides and index + 1 < values.size and value != values[index + 1]
+    if not is_repeat or is_about_to_glide { keys.push((@times[first + index], value)) }
+  }
+
+  if attribute.glides { keys.push((1.0, values[values.size - 1])) }
+
+  times = keys.map(key => key.0.round_to(5).without_exponent()).join(";")
+  markup.any_html(
+    "<{attribute.opening} dur='{playing_seconds + resting_seconds}s' repeatCount='indefinite'"
+      + " keyTimes='{times}' values='{keys.map(key => key.1).join(";")}'/>"
+  )
+}
+
+// Displays the content only during the frames that are marked true.
+pub fn Timeline.show(self, is_shown: [Bool], content: Html) -> Html {
+  values: List<Text> = is_shown.map(is_on => if is_on { "inline" } else { "none" })
+  is_shown_last = is_shown[is_shown.size - 1]
+  animation = @animate(:display, values)
+  if animation.text().is_empty() {
+    return if is_shown_last { content } else { "" }
+  }
+
+  if is_shown_last {
+    "<g>{animation}{content}</g>"
+  } else {
+    "<g display='none'>{animation}{content}</g>"
+  }
+}
+
+// Moves the content through these places, one for each frame from `first` on.
+pub fn Timeline.move(self, places: [Point], content: Html, first: Size = 0) -> Html {
+  values = places.map(place => place.text())
+  "<g transform='translate({values[values.size - 1]})'>{@animate(:position, values, first)}{content}</g>"
+}

@@ -1,0 +1,25 @@
+fn five_frames() -> Timeline { Timeline.through([1900, 1910, 1920, 1930, 1945]) }
+
+fn keys_of(animation: Html) -> Text { animation.text().cut_text("keyTimes=").1 else "none" }
+
+test "a value that stays the same is given only at the ends of its stay" {
+  expect keys_of(five_frames().animate(:dashes, ["1", "1", "1", "2", "2"]))
+    == "'0;0.4;0.6;1' values='1;1;2;2'/>"
+  expect keys_of(five_frames().animate(:dashes, ["1", "2"], first: 2))
+    == "'0;0.4;0.6;1' values='1;1;2;2'/>"
+  expect keys_of(five_frames().animate(:dashes, ["1", "1"])) == "none"
+}
+
+test "content is displayed in just its frames" {
+  shown = five_frames().show([false, true, true, false, false], "<a></a>")
+  expect shown.text().starts_with("<g display='none'>")
+  expect keys_of(shown) == "'0;0.2;0.6' values='none;inline;none'/><a></a></g>"
+}
+
+test "a still has only the last frame" {
+  still = Timeline.still()
+  expect still.show([true, false], "<a></a>").text() == ""
+  expect still.show([false, true], "<a></a>").text() == "<a></a>"
+  expect still.move([Point { x: 1.0, y: 2.0 }, Point { x: 3.04, y: 4.5 }], "").text()
+    == "<g transform='translate(3 4.5)'></g>"
+}

@@ -1,0 +1,99 @@
+// Where things in the valley go in the picture.
+import ./valley { blend, cell_count }
+
+pub const page_width = 1200.0
+
+// The edges of the scene, which is the valley's part of the page.
+pub const left = 80.0
+pub const right = 1160.0
+pub const top = 96.0
+pub const bottom = 640.0
+
+// Room for mountains above the highest ice, and for labels below the lowest ground.
+const sky_room = 44.0
+const ground_room = 76.0
+
+pub const cell_pixels = (right - left) / F64(cell_count)
+
+pub data Point { x: F64, y: F64 }
+
+pub fn number(value: F64) -> Text { "{value.round_to(1) + 0.0}" }  // Adding 0 turns -0 into 0.
+
+pub fn Point.text(self) -> Text { "{number(@x)} {number(@y)}" }
+
+pub fn path_through(points: [Point]) -> Text { "M" + points.map(point => point.text()).join("L") }
+
+// `low` and `high` are the heights that the scene has to show, in meters.
+pub data View { bed: List<F64>, length: F64, low: F64, high: F64 }
+
+pub fn View.pixels_per_meter(self) -> F64 {
+  (bottom - ground_room - top - sky_room) / (@high - @low)
+}
+
+pub fn View.x(self, distance: F64) -> F64 { blend(left, right, distance / @length) }
+
+pub fn View.y(self, height: F64) -> F64 {
+  bottom - ground_room - (height - @low) * @pixels_per_meter()
+}
+
+// Reads a value that's given for the middle of each cell, as the drawn outlines do.
+pub fn sample(values: [F64], x: F64) -> F64 {
+  place = ((x - left) / cell_pixels - 0.5).clamp(0.0, F64(cell_count - 1))
+  cell = place.floor().to_int_clamped(0, cell_count - 2)
+  blend(values[cell], values[cell + 1], place - F64(cell))
+}
+
+pub fn View.ground_y(self, x: F64) -> F64 { @y(sample(@bed, x)) }
+
+// Outlines make up most of the file. So they're in small whole steps, and are drawn inside a group
+// that scales them down by this much.
+pub const outline_scale = 0.25
+
+fn steps(pixels: F64) -> Int {
+  (pixels / outline_scale).round().to_int() else panic("it's on the page")
+}
+
+// Returns a line that's `heights` meters above the bed, from the valley's head across `cells`
+// cells.
+pub fn View.outline(self, heights: [F64], cells: Int = cell_count) -> Text {
+  var y = steps(@y(@bed[0] + heights[0]))
+  var path = "M{steps(left)} {y}l{steps(cell_pixels / 2.0)} 0"
+  for cell in 1..cells {
+    next = steps(@y(@bed[cell] + heights[cell]))
+    path.add(" {steps(cell_pixels)}{if next < y { "" } else { " " }}{next - y}")
+    y = next
+  }
+
+  if cells == cell_count { path.add("H{steps(right)}") }
+
+  path
+}
+
+// Closes an outline along the bottom of the scene, so that it can be filled.
+pub fn filled(outline: Str) -> Text { "{outline}V{steps(bottom)}H{steps(left)}Z" }
+
+// Returns the smallest of 1, 2, 5, 10, 20, 50 and so on that's at least `wanted`.
+pub fn round_step(wanted: F64) -> Int {
+  var power = 1
+  loop {
+    for digit in [1, 2, 5] {
+      if F64(digit * power) >= wanted { return digit * power }
+    }
+
+    power *= 10
+  }
+}
+
+expect [0.0, 1.1, 5.0, 501.0].map(wanted => round_step(wanted)) == [1, 2, 5, 1000]
+
+test "an outline and a sample agree on where the ground is" {
+  view = View {
+    bed: List.filled_by(cell_count, cell => F64(cell % 2)),
+    length: 120.0,
+    low: 0.0,
+    high: 424.0,
+  }
+
+  expect view.outline(List.filled(cell_count, 0.0), cells: 3) == "M320 2256l18 0 36-4 36 4"
+  expect view.ground_y(view.x(1.5)) == 563.0 and view.ground_y(view.x(2.0)) == 563.5
+}
