@@ -1,5 +1,6 @@
 // Runs the history, and keeps what the report and the picture need from along the way.
 import ./glacier { Glacier }
+import ./layers { Layer, Layers }
 import ./ridges { MinStones, Ridge, is_true_to }
 import ./stone { Stone }
 import ./valley { Year }
@@ -15,15 +16,19 @@ fn Story.observe(edit self, stone: Stone, year: Year) {
 }
 
 // The valley as a year begins. Thicknesses and heights are in meters.
-pub data Frame { year: Year, thickness: List<F64>, snow_line: F64? }
+pub data Frame { year: Year, thickness: List<F64>, layers: List<Layer>, snow_line: F64? }
 
 // A long history has a frame only every few years, and the picture glides between them.
 const max_frame_gaps = 100
 
-fn frame_of(glacier: Glacier) -> Frame {
+// A history of more years than this gets a layer only every few years.
+const max_layers = 500
+
+fn frame_of(glacier: Glacier, layers: Layers) -> Frame {
   Frame {
     year: glacier.year,
     thickness: glacier.ice.all_meters(),
+    layers: layers.oldest_first,
     snow_line: glacier.weather().snow_line(),
   }
 }
@@ -31,6 +36,7 @@ fn frame_of(glacier: Glacier) -> Frame {
 pub type Chronicle {
   pub readonly glacier: Glacier,     // as it is at the end
   pub readonly frames: List<Frame>,  // from the first year to the last
+  pub readonly layer_years: Int,     // the years from one layer to the next
   pub readonly stories: List<Story>,
   pub readonly ridges: List<Ridge>,
   pub readonly min_stones: MinStones,
@@ -43,25 +49,27 @@ pub fn record(scenario: Scenario, last_year: Year, min_stones: MinStones) -> Chr
   require scenario.valley.first_year() <= last_year <= scenario.valley.last_year()
   claim result.min_stones == min_stones
 
-  var glacier = Glacier(scenario), stories = List<Story>()
+  var glacier = Glacier(scenario), layers = Layers(), stories = List<Story>()
   for index, fall in scenario.falls {
     if fall.name is some(name) { stories.push(Story { index, name }) }
   }
 
   frame_years = round_step(F64(last_year - glacier.year) / F64(max_frame_gaps))
-  var frames: List<Frame> = [frame_of(glacier)]
+  layer_years = round_step(F64(last_year - glacier.year) / F64(max_layers))
+  var frames: List<Frame> = [frame_of(glacier, layers)]
   while glacier.year < last_year {
     year = glacier.year
-    glacier.pass_year((_, _) => {})
+    if year % layer_years == 0 { layers.lay(year, glacier.ice) }
+    glacier.pass_year((motion, ice) => layers.follow(motion, ice))
     for edit story in stories {
       if glacier.stones[story.index] is some(stone) { story.observe(stone, year) }
     }
 
     if glacier.year % frame_years == 0 or glacier.year == last_year {
-      frames.push(frame_of(glacier))
+      frames.push(frame_of(glacier, layers))
     }
   }
 
   found = ridges.find(glacier.stones, min_stones)
-  Chronicle { glacier, frames, stories, ridges: found, min_stones }
+  Chronicle { glacier, frames, layer_years, stories, ridges: found, min_stones }
 }

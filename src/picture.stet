@@ -39,7 +39,7 @@ pub fn draw(chronicle: Chronicle, is_still: Bool) -> Text {
     <clipPath id='scene'><rect x='{left}' y='{top}' width='{right - left}' height='{bottom - top}'/></clipPath>
     <g clip-path='url(#scene)'>
     {landscape.backdrop(view, frames, timeline)}
-    {ice_picture.draw(view, frames, timeline)}
+    {ice_picture.draw(view, chronicle, timeline)}
     {landscape.ground(view)}
     </g>
     {landscape.scales(view)}

@@ -7,5 +7,7 @@ path { stroke-linejoin: round }
 .end { text-anchor: end }
 .tick { fill: none; stroke: #77808a }
 .ice { fill: #f4fbff }
+.blue { fill: #bfe2f6 }
+.layer { fill: none; stroke: #3d86b8; stroke-width: 1.1; stroke-opacity: .6 }
 .surface { fill: none; stroke: #2c6f9e; stroke-width: 6 }
 </style>
