@@ -31,8 +31,10 @@ climate 1850  4.2       6.1
 climate 1860  4.8       5.3
 climate 1890  4.6       5.55
 climate 1935  4.6       5.55
-climate 1955  4.2       5.8
-climate 2000  4.0       5.9
+climate 1945  4.2       5.9
+climate 1970  4.2       5.9
+climate 1980  4.6       5.55
+climate 2000  4.6       5.55
 
 # Stones fall from the cliffs along this stretch, evenly over the whole history.
 #        from (m)  to (m)  stones
@@ -41,5 +43,5 @@ rockfall 150       1000    400
 # Marked stones are colored, and their stories are told.
 #     year  distance (m)  name
 stone 1560  600           Ruby
-stone 1690  200           Amber
+stone 1650  450           Amber
 stone 1780  400           Jade

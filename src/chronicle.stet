@@ -16,7 +16,13 @@ fn Story.observe(edit self, stone: Stone, year: Year) {
 }
 
 // The valley as a year begins. Thicknesses and heights are in meters.
-pub data Frame { year: Year, thickness: List<F64>, layers: List<Layer>, snow_line: F64? }
+pub data Frame {
+  year: Year,
+  thickness: List<F64>,
+  layers: List<Layer>,
+  stones: List<Stone?>,
+  snow_line: F64?,
+}
 
 // A long history has a frame only every few years, and the picture glides between them.
 const max_frame_gaps = 100
@@ -29,6 +35,7 @@ fn frame_of(glacier: Glacier, layers: Layers) -> Frame {
     year: glacier.year,
     thickness: glacier.ice.all_meters(),
     layers: layers.oldest_first,
+    stones: glacier.stones,
     snow_line: glacier.weather().snow_line(),
   }
 }

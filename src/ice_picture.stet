@@ -14,11 +14,6 @@ const lined_layers = 60
 
 const too_thin_to_see = 0.01  // meters
 
-// Returns a path that takes each of these shapes in turn, from frame `first` on.
-fn morph(timeline: Timeline, class: Str, shapes: [Text], first: Size = 0) -> Html {
-  "<path class='{class}' d='{shapes[shapes.size - 1]}'>{timeline.animate(:shape, shapes, first)}</path>"
-}
-
 // Returns the meters of ice in each cell that are older than `year`, or none if it has all gone.
 fn older_ice(frame: Frame, year: Int) -> List<F64>? {
   if year >= frame.year { return frame.thickness }
@@ -75,7 +70,7 @@ fn draw_band(
     frames.size,
     index => index >= first and older_ice(frames[index], end_year) is not none,
   )
-  timeline.show(is_shown, morph(timeline, class, shapes, first))
+  timeline.show(is_shown, timeline.morph(class, shapes, first))
 }
 
 // Draws the buried surface of `year` as a line, until `last_year`.
@@ -100,7 +95,7 @@ fn draw_line(view: View, frames: [Frame], timeline: Timeline, year: Int, last_ye
     List.filled_by(frames.size, index => first <= index and (index + 1 < end or end == frames.size))
   timeline.show(
     is_shown,
-    morph(timeline, "layer", stages.map(heights => view.outline(heights, cells)), first),
+    timeline.morph("layer", stages.map(heights => view.outline(heights, cells)), first),
   )
 }
 
@@ -122,13 +117,13 @@ pub fn draw(view: View, chronicle: Chronicle, timeline: Timeline) -> Html {
     parts.push(draw_line(view, frames, timeline, year, year + lined_layers * layer_years))
   }
 
-  parts.push(morph(timeline, "surface", frames.map(frame => view.outline(frame.thickness))))
+  parts.push(timeline.morph("surface", frames.map(frame => view.outline(frame.thickness))))
   "<g transform='scale({outline_scale})'>{parts}</g>"
 }
 
 test "the ice that's older than a year is all of it at first, and none of it at last" {
   layers: List<Layer> = [Layer { year: 1910, heights: [1.0] }, Layer { year: 1911, heights: [2.0] }]
-  frame = Frame { year: 1912, thickness: [3.0], layers, snow_line: none }
+  frame = Frame { year: 1912, thickness: [3.0], layers, stones: [], snow_line: none }
   expect [1909, 1910, 1911, 1912, 1920].map(year => older_ice(frame, year)?.first() else 0.0)
     == [0.0, 1.0, 2.0, 3.0, 3.0]
 }

@@ -3,6 +3,7 @@ import markup
 import ./chronicle { Chronicle }
 import ./ice_picture
 import ./landscape
+import ./stone_picture
 import ./timeline { Timeline }
 import ./view { View, bottom, left, page_width, right, top }
 
@@ -40,8 +41,9 @@ pub fn draw(chronicle: Chronicle, is_still: Bool) -> Text {
     <g clip-path='url(#scene)'>
     {landscape.backdrop(view, frames, timeline)}
     {ice_picture.draw(view, chronicle, timeline)}
-    {landscape.ground(view)}
     </g>
+    {stone_picture.draw_ground_and_stones(view, chronicle, timeline)}
+    {stone_picture.draw_ridge_labels(view, chronicle, timeline)}
     {landscape.scales(view)}
     </svg>
 

@@ -54,7 +54,7 @@ fn ridge_list(chronicle: Chronicle) -> Text {
 
   var text = "Ridges, where the front paused:\n"
   for ridge in chronicle.ridges {
-    distance = distance_text(chronicle.glacier, ridge.middle())
+    distance = distance_text(chronicle.glacier, ridge.middle)
     text.add(
       "  {ridge.first_year} to {ridge.last_year}: {ridge.stones.with_commas()} stones at {distance}\n"
     )

@@ -10,8 +10,8 @@ const min_pause_years = 10
 pub type MinStones = Int where it >= 1
 pub const usual_min_stones = 15
 
-// `from` and `to` are the positions of its first and last stones.
-pub data Ridge { from: Int, to: Int, stones: Int, first_year: Int, last_year: Int }
+// `from`, `middle` and `to` are the positions of its first, middle and last stones.
+pub data Ridge { from: Int, middle: Int, to: Int, stones: Int, first_year: Int, last_year: Int }
 
 // The claims are in terms of these, and not of the lists that the search uses.
 pub spec fn lies_in(entry: Stone?, ridge: Ridge) -> Bool {
@@ -36,12 +36,12 @@ pub spec fn is_true_to(ridge: Ridge, stones: [Stone?]) -> Bool {
 }
 
 // Counts and dates the deposited stones in a stretch, if it has any.
-fn survey(stones: [Stone?], from: Int, to: Int) -> Ridge? {
+fn survey(stones: [Stone?], from: Int, middle: Int, to: Int) -> Ridge? {
   claim if result is some(ridge) {
     is_true_to(ridge, stones) and ridge.from == from and ridge.to == to
   }
 
-  var ridge = Ridge { from, to, stones: 0, first_year: 0, last_year: 0 }
+  var ridge = Ridge { from, middle, to, stones: 0, first_year: 0, last_year: 0 }
   for index, entry in stones {
     invariant ridge.from == from and ridge.to == to
     invariant ridge.stones == stones[..index].count(each => lies_in(each, ridge))
@@ -59,7 +59,7 @@ fn survey(stones: [Stone?], from: Int, to: Int) -> Ridge? {
   if ridge.stones == 0 { none } else { ridge }
 }
 
-data Stretch { from: Int, to: Int, stones: Int }
+data Stretch { from: Int, middle: Int, to: Int, stones: Int }
 
 // Returns the stretches that stand out from the ground on both sides, leaving out any that
 // overlap a fuller one. A front that retreats steadily leaves an even sheet of
@@ -82,7 +82,12 @@ fn heaps(stones: [Stone?]) -> List<Stretch> {
 
     // It has three times the mean of its two flanks.
     if 2 * inside >= 3 * (around - inside) {
-      stretches.push(Stretch { from, to: positions[end - 1], stones: inside })
+      stretches.push(Stretch {
+        from,
+        middle: positions[(start + end) / 2],
+        to: positions[end - 1],
+        stones: inside,
+      })
     }
   }
 
@@ -107,7 +112,7 @@ pub fn find(stones: [Stone?], min_stones: MinStones) -> List<Ridge> {
 
   var ridges = List<Ridge>()
   for heap in heaps(stones).sorted_by(each => -each.from) {
-    ridge = survey(stones, heap.from, heap.to) else panic("a heap has stones")
+    ridge = survey(stones, heap.from, heap.middle, heap.to) else panic("a heap has stones")
     if ridge.stones >= min_stones and ridge.last_year - ridge.first_year >= min_pause_years {
       ridges.push(ridge)
     }
@@ -115,5 +120,3 @@ pub fn find(stones: [Stone?], min_stones: MinStones) -> List<Ridge> {
 
   ridges
 }
-
-pub fn Ridge.middle(self) -> Int { (@from + @to) / 2 }

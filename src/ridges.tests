@@ -12,8 +12,16 @@ fn lying(position: Int, arrival: Arrival) -> Stone? {
 
 test "a ridge needs enough stones" {
   expect find([], 1) == [] and find(heap_at(50, 14), 15) == []
-  expect find(heap_at(50, 15), 15)
-    == [Ridge { from: 50_000_000, to: 50_000_014, stones: 15, first_year: 1800, last_year: 1814 }]
+  expect find(heap_at(50, 15), 15) == [
+    Ridge {
+      from: 50_000_000,
+      middle: 50_000_007,
+      to: 50_000_014,
+      stones: 15,
+      first_year: 1800,
+      last_year: 1814,
+    },
+  ]
 }
 
 test "only stones that the ice deposited count" {
@@ -45,9 +53,11 @@ test "the example's three ridges are where its front stood in their years" {
   ridges = find(glacier.stones, usual_min_stones)
   expect ridges.size == 3
   for ridge in ridges {
-    distance = distance_of(ridge.middle(), glacier.terrain.cell_width)
+    width = glacier.terrain.cell_width
+    (from, to) = (distance_of(ridge.from, width), distance_of(ridge.to, width))
     for year in ridge.first_year..=ridge.last_year {
-      expect ((fronts.get(year) else panic("it's in the history")) - distance).abs() < 100.0
+      front = fronts.get(year) else panic("it's in the history")
+      expect from - width < front < to + width
     }
   }
 }

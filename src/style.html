@@ -10,4 +10,11 @@ path { stroke-linejoin: round }
 .blue { fill: #bfe2f6 }
 .layer { fill: none; stroke: #3d86b8; stroke-width: 1.1; stroke-opacity: .6 }
 .surface { fill: none; stroke: #2c6f9e; stroke-width: 6 }
+.rubble { fill: #c4a277 }
+.marked { stroke: #fff; stroke-width: 1.5 }
+.name { font-size: 14px; font-weight: bold; text-anchor: middle; stroke: #fff; stroke-width: 3; stroke-linejoin: round; paint-order: stroke }
+.trail { fill: none; stroke-width: 1.5; stroke-opacity: .7 }
+.leader { fill: none; stroke: #ffe9b8 }
+.ridge text { fill: #ffe9b8; text-anchor: middle }
+.dates { font-weight: bold }
 </style>

@@ -80,3 +80,8 @@ pub fn Timeline.move(self, places: [Point], content: Html, first: Size = 0) -> H
   values = places.map(place => place.text())
   "<g transform='translate({values[values.size - 1]})'>{@animate(:position, values, first)}{content}</g>"
 }
+
+// Returns a path that takes these shapes in turn, one for each frame from `first` on.
+pub fn Timeline.morph(self, class: Str, shapes: [Text], first: Size = 0) -> Html {
+  "<path class='{class}' d='{shapes[shapes.size - 1]}'>{@animate(:shape, shapes, first)}</path>"
+}

@@ -1,0 +1,188 @@
+// Draws the stones, the paths of the marked ones, and the ridges' labels.
+import markup
+import ./chronicle { Chronicle, Frame }
+import ./landscape { ground }
+import ./ridges { Ridge }
+import ./stone { Stone, valley_end }
+import ./timeline { Timeline }
+import ./valley { blend, cell_count }
+import ./view {
+  Point, View, cell_pixels, filled, left, number, outline_scale, path_through, right, sample,
+}
+
+const plain_colors: List<Text> = ["#2f2a27", "#4a3f38", "#3b3d42"]
+const marked_colors: List<Text> = ["#d81e3f", "#e08600", "#0b8f5a", "#8a3ffc", "#d6339b", "#0a66c2"]
+
+fn x_of(position: Int) -> F64 { blend(left, right, F64(position) / F64(valley_end)) }
+
+// Stones are drawn far larger than life, and smaller when there are many, so that heaps stay low.
+fn radius_for(stones: Int) -> F64 { 2.4 * (450.0 / F64(max(stones, 450))).sqrt() }
+
+// Each stone on the ground brings some rubble, which spreads this many pixels to either side.
+const rubble_reach = 24.0
+
+// `mounds` has the rubble's height in each cell, in pixels.
+fn add_rubble(edit mounds: [F64], x: F64, radius: F64) {
+  peak = 2.8 * radius * radius / rubble_reach
+  for cell, edit height in mounds {
+    away = (left + (F64(cell) + 0.5) * cell_pixels - x).abs()
+    height += peak * max(1.0 - away / rubble_reach, 0.0)
+  }
+}
+
+// Earlier arrivals go under later ones, so that a heap only grows at the top.
+fn arrival_order(stone: Stone?) -> Int {
+  if stone?.place is some(:on_ground(:deposited(year))) { year } else { Int.min_value() }
+}
+
+// Where each stone that has fallen is drawn in a frame, and the mounds that they lie in.
+data Arrangement { points: List<Point?>, mounds: List<F64> }
+
+// `at_end` has the stones as the history leaves them.
+fn arrange(view: View, frame: Frame, at_end: [Stone?], radius: F64) -> Arrangement {
+  var points: List<Point?> = List.filled(frame.stones.size, none)
+  var mounds = List.filled(cell_count, 0.0)
+  indexes = List.filled_by(frame.stones.size, index => index)
+  for index in indexes.sorted_by(each => arrival_order(frame.stones[each])) {
+    stone = frame.stones[index] else continue
+    var x = x_of(stone.position)
+
+    // Stones tumble down a mound's far side, so that they don't stand in a column. One that will
+    // be picked up again doesn't, since it would then seem to go back uphill.
+    if stone.place is :on_ground(_) and at_end[index] == stone {
+      x = min(x + F64(index * 3 % 7) / 6.0 * min(sample(mounds, x), rubble_reach), right)
+    }
+
+    lift = match stone.place {
+      :on_ice => radius
+      :in_ice(_) => 0.0
+      :on_ground(_) => radius + sample(mounds, x)
+    }
+
+    height = sample(view.bed, x) + stone.height() * sample(frame.thickness, x)
+    points[index] = Point { x, y: view.y(height) - lift }
+    if stone.place is :on_ground(_) { add_rubble(edit mounds, x, radius) }
+  }
+
+  Arrangement { points, mounds }
+}
+
+fn draw_mounds(view: View, arrangements: [Arrangement], timeline: Timeline) -> Html {
+  shapes = arrangements.map(each => {
+    filled(view.outline(each.mounds.map(pixels => pixels / view.pixels_per_meter())))
+  })
+
+  "<g transform='scale({outline_scale})'>{timeline.morph("rubble", shapes)}</g>"
+}
+
+// Shows the content from the frame in which a stone has fallen, and moves it along the stone's
+// track.
+fn follow(timeline: Timeline, frame_count: Size, track: [Point], content: Html) -> Html {
+  first = frame_count - track.size
+  timeline.show(
+    List.filled_by(frame_count, index => index >= first),
+    timeline.move(track, content, first),
+  )
+}
+
+// Draws a line that grows along a track, by sliding one long dash into view.
+fn trail(timeline: Timeline, frame_count: Size, track: [Point], color: Str) -> Html {
+  var remaining = List.filled(track.size, 0.0)
+  for index in reverse 1..track.size {
+    (from, to) = (track[index - 1], track[index])
+    remaining[index - 1] = remaining[index] + (to.x - from.x).hypot(to.y - from.y)
+  }
+
+  growth =
+    timeline.animate(:dashes, remaining.map(length => number(length)), frame_count - track.size)
+  dash = "{number(remaining[0])} {number(remaining[0] + 9.0)}"
+  "<path class='trail' stroke='{color}' stroke-dasharray='{dash}' d='{path_through(track)}'>{growth}</path>"
+}
+
+// Flags take turns among three heights, so that stones in one ridge don't hide each other's names.
+fn flag(name: Str, color: Str, turn: Int) -> Html {
+  y = -12 - 15 * (turn % 3)
+  """
+    <path d='M0 0V{y + 3}' stroke='{color}'/><circle class='marked' r='5' fill='{color}'/>
+    <text class='name' y='{y}'>{name}</text>
+    """
+}
+
+// The ground is drawn here, since it goes over the mounds and under the stones.
+pub fn draw_ground_and_stones(view: View, chronicle: Chronicle, timeline: Timeline) -> Html {
+  (falls, frame_count) = (chronicle.glacier.falls, chronicle.frames.size)
+  radius = radius_for(falls.size)
+  arrangements =
+    chronicle.frames.map(frame => arrange(view, frame, chronicle.glacier.stones, radius))
+  var plain = List<Html>(), trails = List<Html>(), marked = List<Html>(), marks_used = 0
+  for index, fall in falls {
+    track = arrangements.filter_map(each => each.points[index])
+    if track.is_empty() { continue }
+
+    if fall.name is some(name) {
+      color = marked_colors[marks_used % marked_colors.size]
+      trails.push(trail(timeline, frame_count, track, color))
+      marked.push(follow(timeline, frame_count, track, flag(name, color, marks_used)))
+      marks_used += 1
+    } else {
+      color = plain_colors[index % plain_colors.size]
+      dot: Html = "<circle class='stone' r='{radius.round_to(2)}' fill='{color}'/>"
+      plain.push(follow(timeline, frame_count, track, dot))
+    }
+  }
+
+  "{draw_mounds(view, arrangements, timeline)}{ground(view)}{trails}{plain}{marked}"
+}
+
+const label_width = 104.0
+
+// Moves labels apart until they're `gap` from each other and inside the scene. They go right to
+// left.
+fn spread(wanted: [F64], gap: F64) -> List<F64> {
+  var xs = copy wanted, limit = right - gap / 2.0
+  for edit x in xs {
+    x = min(x, limit)
+    limit = x - gap
+  }
+
+  limit = left + gap / 2.0
+  for index in reverse 0..xs.size {
+    xs[index] = max(xs[index], limit)
+    limit = xs[index] + gap
+  }
+
+  xs
+}
+
+fn ridge_label(view: View, ridge: Ridge, x: F64, scale: F64) -> Html {
+  ridge_x = x_of(ridge.middle)
+  foot = Point { x: ridge_x, y: view.ground_y(ridge_x) + 2.0 }
+  reach = label_width * scale / 2.0
+  label = Point {
+    x,
+    y: max(foot.y, max(view.ground_y(x - reach), view.ground_y(x + reach))) + 18.0,
+  }
+
+  """
+    <path class='leader' d='{path_through([foot, label])}'/>
+    <g class='ridge' transform='translate({label.text()}) scale({scale.round_to(2)})'>
+    <text y='17' class='dates'>{ridge.first_year} to {ridge.last_year}</text>
+    <text y='33' class='small'>ridge of {ridge.stones.with_commas()} stones</text></g>
+    """
+}
+
+// A label appears once the last of its ridge's stones is lying there.
+pub fn draw_ridge_labels(view: View, chronicle: Chronicle, timeline: Timeline) -> Html {
+  ridges = chronicle.ridges
+  gap = min(label_width, (right - left) / F64(max(ridges.size, 1)))
+  xs = spread(ridges.map(ridge => x_of(ridge.middle)), gap)
+  labels = List.filled_by(
+    ridges.size,
+    index => timeline.show(
+      chronicle.frames.map(frame => frame.year > ridges[index].last_year),
+      ridge_label(view, ridges[index], xs[index], gap / label_width),
+    ),
+  )
+
+  "{labels}"
+}

@@ -1,0 +1,76 @@
+import ./chronicle
+import ./samples { larch }
+
+fn level_view() -> View {
+  View { bed: List.filled(cell_count, 0.0), length: 1200.0, low: 0.0, high: 424.0 }
+}
+
+test "stones that land in one place pile up, the latest on top" {
+  stones: List<Stone?> = List.filled_by(30, index => Stone {
+    position: 60_500_000,
+    place: :on_ground(:deposited(1900 - index)),
+  })
+
+  frame = Frame {
+    year: 0,
+    thickness: List.filled(cell_count, 0.0),
+    layers: [],
+    stones,
+    snow_line: none,
+  }
+
+  heap = arrange(level_view(), frame, List.filled(30, none), 2.4)
+  expect heap.points.filter_map(point => point?.y).is_sorted()
+  expect heap.mounds[60] > 20.0 > heap.mounds[61] > heap.mounds[62] > 0.0 and heap.mounds[63] == 0.0
+}
+
+test "no stone in the example's picture ever goes back up the valley" {
+  var xs = List.filled(403, 0.0)
+  record = chronicle.record(larch(), 2000, 15)
+  for frame in record.frames {
+    for index, entry in arrange(level_view(), frame, record.glacier.stones, 2.4).points {
+      point = entry else continue
+      expect point.x >= xs[index]
+      xs[index] = point.x
+    }
+  }
+}
+
+test "a stone is drawn on the ice, inside it or on the ground, as it is" {
+  stones: List<Stone?> = [
+    Stone { position: 9_000_000, place: :on_ice },
+    Stone { position: 9_000_000, place: :in_ice(250_000) },
+    Stone { position: 9_000_000, place: :on_ground(:fell) },
+    none,
+  ]
+  frame = Frame {
+    year: 0,
+    thickness: List.filled(cell_count, 100.0),
+    layers: [],
+    stones,
+    snow_line: none,
+  }
+
+  ground = level_view().y(0.0)
+  expect arrange(level_view(), frame, stones, 2.0).points
+      .map(point => point.map(at => ground - at.y))
+    == [102.0, 25.0, 2.0, none]
+}
+
+test "labels are moved apart, and kept in the scene" {
+  expect spread([1150.0, 1140.0, 600.0, 95.0, 90.0], 100.0) == [1110.0, 1010.0, 600.0, 230.0, 130.0]
+}
+
+test "the example's picture has every stone, and a label for just its ridges" {
+  record = chronicle.record(larch(), 2000, 35)
+  stones = draw_ground_and_stones(level_view(), record, Timeline.still()).text()
+  expect stones.count("class='stone'") == 400 and stones.count("class='marked'") == 3
+
+  labels = draw_ridge_labels(level_view(), record, Timeline.still()).text()
+  expect record.ridges.size == 2 and labels.count("class='ridge'") == 2
+  for ridge in record.ridges {
+    expect labels.contains(
+      ">{ridge.first_year} to {ridge.last_year}</text>\n<text y='33' class='small'>ridge of {ridge.stones} stones<"
+    )
+  }
+}
