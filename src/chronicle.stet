@@ -21,7 +21,8 @@ pub data Frame {
   thickness: List<F64>,
   layers: List<Layer>,
   stones: List<Stone?>,
-  snow_line: F64?,
+  snow_line: F64? = none,
+  ice_speed: F64 = 0.0,  // of the fastest ice, in meters a year
 }
 
 // A long history has a frame only every few years, and the picture glides between them.
@@ -30,19 +31,21 @@ const max_frame_gaps = 100
 // A history of more years than this gets a layer only every few years.
 const max_layers = 500
 
-fn frame_of(glacier: Glacier, layers: Layers) -> Frame {
+fn frame_of(glacier: Glacier, layers: Layers, ice_speed: F64) -> Frame {
   Frame {
     year: glacier.year,
     thickness: glacier.ice.all_meters(),
     layers: layers.oldest_first,
     stones: glacier.stones,
     snow_line: glacier.weather().snow_line(),
+    ice_speed,
   }
 }
 
 pub type Chronicle {
   pub readonly glacier: Glacier,     // as it is at the end
   pub readonly frames: List<Frame>,  // from the first year to the last
+  pub readonly fronts: List<F64>,    // how far the ice reached, as each year began
   pub readonly layer_years: Int,     // the years from one layer to the next
   pub readonly stories: List<Story>,
   pub readonly ridges: List<Ridge>,
@@ -63,20 +66,26 @@ pub fn record(scenario: Scenario, last_year: Year, min_stones: MinStones) -> Chr
 
   frame_years = round_step(F64(last_year - glacier.year) / F64(max_frame_gaps))
   layer_years = round_step(F64(last_year - glacier.year) / F64(max_layers))
-  var frames: List<Frame> = [frame_of(glacier, layers)]
+  var frames: List<Frame> = [frame_of(glacier, layers, 0.0)]
+  var fronts: List<F64> = [glacier.front()], ice_speed = 0.0
   while glacier.year < last_year {
     year = glacier.year
     if year % layer_years == 0 { layers.lay(year, glacier.ice) }
-    glacier.pass_year((motion, ice) => layers.follow(motion, ice))
+    glacier.pass_year((motion, ice) => {
+      layers.follow(motion, ice)
+      ice_speed = motion.top_speed() * scenario.valley.cell_width()
+    })
+
+    fronts.push(glacier.front())
     for edit story in stories {
       if glacier.stones[story.index] is some(stone) { story.observe(stone, year) }
     }
 
     if glacier.year % frame_years == 0 or glacier.year == last_year {
-      frames.push(frame_of(glacier, layers))
+      frames.push(frame_of(glacier, layers, ice_speed))
     }
   }
 
   found = ridges.find(glacier.stones, min_stones)
-  Chronicle { glacier, frames, layer_years, stories, ridges: found, min_stones }
+  Chronicle { glacier, frames, fronts, layer_years, stories, ridges: found, min_stones }
 }

@@ -148,6 +148,14 @@ pub fn Motion.travel(self, place: F64) -> F64 {
   blend(above, @travel_below(cell), place - F64(cell))
 }
 
+// Returns the greatest speed of the surface, in cells a year.
+pub fn Motion.top_speed(self) -> F64 {
+  var farthest = 0.0
+  for cell in 0..cell_count { farthest = max(farthest, @travel_below(cell).abs()) }
+
+  farthest * speed_at(1.0) / @years()
+}
+
 // Returns where ice that was at `height` is after the step, in meters above the bed. It rests on
 // what was below it, along with what flowed in below it.
 pub fn Motion.meters_above_bed(self, cell: Cell, height: F64) -> F64 {

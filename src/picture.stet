@@ -1,5 +1,7 @@
 // Puts the whole SVG together.
 import markup
+import ./captions
+import ./charts
 import ./chronicle { Chronicle }
 import ./ice_picture
 import ./landscape
@@ -8,7 +10,7 @@ import ./timeline { Timeline }
 import ./view { View, bottom, left, page_width, right, top }
 
 const style: Html = embed "style.html"
-const page_height = 680.0
+const page_height = 810.0
 
 // A flat, bare valley is still given this many meters of height to show.
 const min_relief = 50.0
@@ -45,6 +47,8 @@ pub fn draw(chronicle: Chronicle, is_still: Bool) -> Text {
     {stone_picture.draw_ground_and_stones(view, chronicle, timeline)}
     {stone_picture.draw_ridge_labels(view, chronicle, timeline)}
     {landscape.scales(view)}
+    {captions.draw(view, chronicle, timeline)}
+    {charts.draw(chronicle, timeline)}
     </svg>
 
     """

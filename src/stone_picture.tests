@@ -11,13 +11,7 @@ test "stones that land in one place pile up, the latest on top" {
     place: :on_ground(:deposited(1900 - index)),
   })
 
-  frame = Frame {
-    year: 0,
-    thickness: List.filled(cell_count, 0.0),
-    layers: [],
-    stones,
-    snow_line: none,
-  }
+  frame = Frame { year: 0, thickness: List.filled(cell_count, 0.0), layers: [], stones }
 
   heap = arrange(level_view(), frame, List.filled(30, none), 2.4)
   expect heap.points.filter_map(point => point?.y).is_sorted()
@@ -43,13 +37,7 @@ test "a stone is drawn on the ice, inside it or on the ground, as it is" {
     Stone { position: 9_000_000, place: :on_ground(:fell) },
     none,
   ]
-  frame = Frame {
-    year: 0,
-    thickness: List.filled(cell_count, 100.0),
-    layers: [],
-    stones,
-    snow_line: none,
-  }
+  frame = Frame { year: 0, thickness: List.filled(cell_count, 100.0), layers: [], stones }
 
   ground = level_view().y(0.0)
   expect arrange(level_view(), frame, stones, 2.0).points

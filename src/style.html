@@ -3,6 +3,10 @@ text { font-family: Helvetica, Arial, 'Liberation Sans', sans-serif; font-size: 
 path { stroke-linejoin: round }
 .small { font-size: 12.5px }
 .large { font-size: 30px; font-weight: bold }
+.status { font-size: 20px; font-weight: bold }
+.advancing { fill: #1a66a3 }
+.retreating { fill: #c2410c }
+.paused { fill: #6b5a4b }
 .middle { text-anchor: middle }
 .end { text-anchor: end }
 .tick { fill: none; stroke: #77808a }
@@ -17,4 +21,6 @@ path { stroke-linejoin: round }
 .leader { fill: none; stroke: #ffe9b8 }
 .ridge text { fill: #ffe9b8; text-anchor: middle }
 .dates { font-weight: bold }
+.plot { fill: none; stroke-width: 2 }
+.cursor { stroke: #e08600; stroke-width: 2 }
 </style>

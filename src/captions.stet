@@ -1,0 +1,88 @@
+// The words above the scene, which set the front's motion beside the ice's.
+import markup
+import ./chronicle { Chronicle, Frame }
+import ./ice_picture { layers_per_band }
+import ./report { whole }
+import ./timeline { Timeline }
+import ./view { View, left, right, top }
+
+// The front's speed is taken over this many years before and after, since it moves in jerks.
+const smoothing_years = 4
+
+// Returns meters a year, which is negative in a retreat. `fronts` has a distance for each year.
+fn front_speed(fronts: [F64], index: Int) -> F64 {
+  (from, to) = (max(index - smoothing_years, 0), min(index + smoothing_years, fronts.size - 1))
+  if from == to { 0.0 } else { (fronts[to] - fronts[from]) / F64(to - from) }
+}
+
+fn speed_text(speed: F64) -> Text {
+  "{if speed < 9.95 { speed.to_fixed(1) } else { whole(speed) }} m a year"
+}
+
+// A front that takes over ten years to cross a cell has paused.
+fn front_caption(speed: F64, cell_width: F64) -> Html {
+  if speed.abs() < cell_width / 10.0 {
+    "<tspan class='paused'>■ The front has paused</tspan>"
+  } else if speed > 0.0 {
+    "<tspan class='advancing'>► The front is advancing {speed_text(speed)}</tspan>"
+  } else {
+    "<tspan class='retreating'>◄ The front is melting back {speed_text(-speed)}</tspan>"
+  }
+}
+
+fn ice_caption(speed: F64) -> Html {
+  if speed < 0.05 {
+    "<tspan class='paused'>■ The ice is barely moving</tspan>"
+  } else {
+    "<tspan class='advancing'>► The ice is flowing downhill at up to {speed_text(speed)}</tspan>"
+  }
+}
+
+fn frame_caption(chronicle: Chronicle, frame: Frame) -> Html {
+  year: Html = "<text x='{right}' y='46' class='large end'>{frame.year}</text>"
+  if frame.thickness.all(meters => meters == 0.0) {
+    return "{year}<text x='{left}' y='80' class='status'>There is no ice</text>"
+  }
+
+  speed = front_speed(chronicle.fronts, frame.year - chronicle.frames[0].year)
+  front = front_caption(speed, chronicle.glacier.terrain.cell_width)
+  """
+    {year}<text x='{left}' y='80' class='status'>{ice_caption(frame.ice_speed)}</text>
+    <text x='{left + 560.0}' y='80' class='status'>{front}</text>
+    """
+}
+
+fn key(view: View, layer_years: Int) -> Html {
+  stretch = view.pixels_per_meter() * view.length / (right - left)
+  lines: List<Text> = [
+    "Each fine layer in the ice is {layer_years.with_noun("year", "years")} of snow, and each band is {(layer_years * layers_per_band).with_commas()}.",
+    "The mountains are white where snow outlasts the summer.",
+    "Heights are drawn at {stretch.round_to(if stretch < 1.0 { 3 } else { 1 })} times the scale of distances.",
+  ]
+  rows: List<Html> = List.filled_by(lines.size, index => {
+    "<text x='{right - 12.0}' y='{top + 22.0 + 17.0 * F64(index)}' class='small end'>{lines[index]}</text>"
+  })
+
+  "{rows}"
+}
+
+// A title of more characters than this is set smaller, to stay clear of the year.
+const title_room = 52
+
+pub fn draw(view: View, chronicle: Chronicle, timeline: Timeline) -> Html {
+  frames = chronicle.frames
+  captions = List.filled_by(
+    frames.size,
+    index => timeline.show(
+      List.filled_by(frames.size, other => other == index),
+      frame_caption(chronicle, frames[index]),
+    ),
+  )
+
+  title = chronicle.glacier.valley.title
+  scale = (F64(title_room) / F64(max(title.char_count(), title_room))).round_to(3)
+  """
+    <text transform='translate({left} 46) scale({scale})' class='large'>{title}</text>
+    {key(view, chronicle.layer_years)}{captions}
+    """
+}

@@ -1,0 +1,31 @@
+import ./chronicle
+import ./samples { larch }
+
+// Works out the fastest surface speed from the glacier's shape alone.
+fn speed_by_law(record: Chronicle, frame: Frame) -> F64 {
+  (bed, thickness) = (record.glacier.terrain.bed, frame.thickness)
+  speeds = List.filled_by(119, cell => {
+    drop = bed[cell] + thickness[cell] - bed[cell + 1] - thickness[cell + 1]
+    1.15 * 3.6e-5 * thickness[cell].powi(4) * (drop / drop.hypot(4000.0 / 120.0)).powi(3)
+  })
+
+  speeds.max() else 0.0
+}
+
+test "the captions set the front's motion beside the ice's" {
+  record = chronicle.record(larch(), 1850, 15)
+  for (year, front) in [(1620, "is advancing"), (1800, "has paused"), (1850, "is melting back")] {
+    frame = record.frames.first_where(each => each.year == year) else panic("there's a frame")
+    caption = frame_caption(record, frame)
+    expect caption.text().contains("The front {front}")
+    expect caption.text().contains("The ice is flowing downhill")
+    expect (frame.ice_speed / speed_by_law(record, frame)).is_near(1.0, 0.02)
+  }
+
+  expect frame_caption(record, record.frames[0]).text().contains("There is no ice")
+}
+
+test "the front's speed is in meters a year, up to both ends of the history" {
+  fronts = List.filled_by(20, year => 900.0 - 3.0 * F64(year))
+  expect front_speed(fronts, each(0, 10, 19)) == -3.0 and front_speed([5.0], 0) == 0.0
+}

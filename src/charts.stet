@@ -1,0 +1,86 @@
+// Small charts of the whole history, below the scene, with a cursor at the year that's showing.
+import markup
+import ./chronicle { Chronicle }
+import ./timeline { Timeline }
+import ./view { Point, bottom, left, path_through, right }
+
+const width = 300.0
+const height = 70.0
+const max_points = 300
+
+// `values` has one for each year of the chronicle.
+data Series { title: Str, color: Str, places: Int, values: List<F64> }
+
+// Returns a line through the values, from `low` at the chart's bottom to `high` at its top. One
+// that never changes goes across the middle.
+fn plot(values: [F64], low: F64, high: F64) -> List<Point> {
+  gaps = min(values.size - 1, max_points)
+  List.filled_by(gaps + 1, index => {
+    value = values[index * (values.size - 1) / gaps]
+    share = if high > low { (value - low) / (high - low) } else { 0.5 }
+    Point { x: width * F64(index) / F64(gaps), y: height * (1.0 - share) }
+  })
+}
+
+fn chart(chronicle: Chronicle, timeline: Timeline, series: Series, x: F64) -> Html {
+  (first_year, last_year) = (chronicle.frames[0].year, chronicle.glacier.year)
+  low = series.values.min() else panic("a history has years")
+  high = series.values.max() else panic("a history has years")
+  cursor_places = chronicle.frames.map(frame => Point {
+    x: width * F64(frame.year - first_year) / F64(last_year - first_year),
+    y: 0.0,
+  })
+
+  cursor: Html = "<path d='M0 -3V{height + 3.0}' class='cursor'/>"
+  """
+    <g transform='translate({x} {bottom + 62.0})'>
+    <text y='-10' class='dates'>{series.title}</text>
+    <rect y='-3' width='{width}' height='{height + 6.0}' fill='#fff' stroke='#ddd6c8'/>
+    <path d='{path_through(plot(series.values, low, high))}' class='plot' stroke='{series.color}'/>
+    <text x='-6' y='7' class='small end'>{high.to_fixed(series.places).with_commas()}</text>
+    <text x='-6' y='{height + 2.0}' class='small end'>{low.to_fixed(series.places).with_commas()}</text>
+    <text y='{height + 19.0}' class='small'>{first_year}</text>
+    <text x='{width}' y='{height + 19.0}' class='small end'>{last_year}</text>
+    {timeline.move(cursor_places, cursor)}</g>
+    """
+}
+
+pub fn draw(chronicle: Chronicle, timeline: Timeline) -> Html {
+  if chronicle.frames.size < 2 { return "" }  // No time has passed.
+
+  valley = chronicle.glacier.valley
+  climates =
+    List.filled_by(chronicle.fronts.size, index => valley.climate_in(valley.first_year() + index))
+  all_series = [
+    Series {
+      title: "Snowfall (m of ice a year)",
+      color: "#3d86b8",
+      places: 1,
+      values: climates.map(each => each.snowfall),
+    },
+    Series {
+      title: "Summer warmth (°C)",
+      color: "#c2410c",
+      places: 1,
+      values: climates.map(each => each.warmth),
+    },
+    Series {
+      title: "Length of the glacier (m)",
+      color: "#26323b",
+      places: 0,
+      values: chronicle.fronts,
+    },
+  ]
+
+  spacing = (right - left - width) / F64(all_series.size - 1)
+  charts = List.filled_by(
+    all_series.size,
+    index => chart(chronicle, timeline, all_series[index], left + spacing * F64(index)),
+  )
+  "{charts}"
+}
+
+test "a plot fills its chart, and a steady one is level" {
+  expect path_through(plot([1.0, 3.0, 2.0], 1.0, 3.0)) == "M0 70L150 0L300 35"
+  expect path_through(plot([2.0, 2.0], 2.0, 2.0)) == "M0 35L300 35"
+}
