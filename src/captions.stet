@@ -4,6 +4,7 @@ import ./chronicle { Chronicle, Frame }
 import ./ice_picture { layers_per_band }
 import ./report { whole }
 import ./timeline { Timeline }
+import ./valley { cell_count }
 import ./view { View, left, right, top }
 
 // The front's speed is taken over this many years before and after, since it moves in jerks.
@@ -45,7 +46,12 @@ fn frame_caption(chronicle: Chronicle, frame: Frame) -> Html {
   }
 
   speed = front_speed(chronicle.fronts, frame.year - chronicle.frames[0].year)
-  front = front_caption(speed, chronicle.glacier.terrain.cell_width)
+  front: Html = if frame.thickness[cell_count - 1] > 0.0 {
+    "<tspan class='advancing'>► The ice runs on out of the valley</tspan>"
+  } else {
+    front_caption(speed, chronicle.glacier.terrain.cell_width)
+  }
+
   """
     {year}<text x='{left}' y='80' class='status'>{ice_caption(frame.ice_speed)}</text>
     <text x='{left + 560.0}' y='80' class='status'>{front}</text>

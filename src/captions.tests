@@ -1,5 +1,5 @@
 import ./chronicle
-import ./samples { larch }
+import ./samples { larch, ramp }
 
 // Works out the fastest surface speed from the glacier's shape alone.
 fn speed_by_law(record: Chronicle, frame: Frame) -> F64 {
@@ -23,6 +23,11 @@ test "the captions set the front's motion beside the ice's" {
   }
 
   expect frame_caption(record, record.frames[0]).text().contains("There is no ice")
+}
+
+test "ice that fills the valley isn't said to have paused" {
+  record = chronicle.record(ramp("climate 0 3 -9\nclimate 40 3 -9"), 40, 15)
+  expect frame_caption(record, record.frames[40]).text().contains("runs on out of the valley")
 }
 
 test "the front's speed is in meters a year, up to both ends of the history" {

@@ -6,7 +6,8 @@ pub data Fall { year: Year, distance: F64, name: Text? = none }
 
 pub type StoneCount = Int where 0 <= it <= 10_000
 
-// Steps of the golden ratio fill a stretch evenly over any run of years, with no visible pattern.
+// Steps of the golden ratio fill a stretch evenly over any run of years. Random places would
+// leave chance clumps, which could pass for ridges.
 const golden_ratio = 0.6180339887498949
 
 // Returns the year in which `part` of `whole` equal parts of the history have passed.

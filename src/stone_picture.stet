@@ -18,15 +18,17 @@ fn x_of(position: Int) -> F64 { blend(left, right, F64(position) / F64(valley_en
 // Stones are drawn far larger than life, and smaller when there are many, so that heaps stay low.
 fn radius_for(stones: Int) -> F64 { 2.4 * (450.0 / F64(max(stones, 450))).sqrt() }
 
-// Each stone on the ground brings some rubble, which spreads this many pixels to either side.
-const rubble_reach = 24.0
+// Each stone on the ground brings some rubble, which spreads at least this many pixels to either
+// side, and farther from the top of a high mound.
+const min_rubble_reach = 24.0
 
 // `mounds` has the rubble's height in each cell, in pixels.
 fn add_rubble(edit mounds: [F64], x: F64, radius: F64) {
-  peak = 2.8 * radius * radius / rubble_reach
+  reach = max(min_rubble_reach, 1.4 * sample(mounds, x))
+  peak = 2.8 * radius * radius / reach
   for cell, edit height in mounds {
     away = (left + (F64(cell) + 0.5) * cell_pixels - x).abs()
-    height += peak * max(1.0 - away / rubble_reach, 0.0)
+    height += peak * max(1.0 - away / reach, 0.0)
   }
 }
 
@@ -47,21 +49,24 @@ fn arrange(view: View, frame: Frame, at_end: [Stone?], radius: F64) -> Arrangeme
     stone = frame.stones[index] else continue
     var x = x_of(stone.position)
 
+    // Stones that reached the foot are no ridge, so they aren't drawn as one.
+    is_heaped = stone.place is :on_ground(:fell) | :on_ground(:deposited(_))
+
     // Stones tumble down a mound's far side, so that they don't stand in a column. One that will
     // be picked up again doesn't, since it would then seem to go back uphill.
-    if stone.place is :on_ground(_) and at_end[index] == stone {
-      x = min(x + F64(index * 3 % 7) / 6.0 * min(sample(mounds, x), rubble_reach), right)
+    if is_heaped and at_end[index] == stone {
+      x = min(x + F64(index * 37 % 101) / 100.0 * sample(mounds, x), right)
     }
 
     lift = match stone.place {
-      :on_ice => radius
+      :on_ice | :on_ground(:reached_foot) => radius
       :in_ice(_) => 0.0
       :on_ground(_) => radius + sample(mounds, x)
     }
 
     height = sample(view.bed, x) + stone.height() * sample(frame.thickness, x)
     points[index] = Point { x, y: view.y(height) - lift }
-    if stone.place is :on_ground(_) { add_rubble(edit mounds, x, radius) }
+    if is_heaped { add_rubble(edit mounds, x, radius) }
   }
 
   Arrangement { points, mounds }

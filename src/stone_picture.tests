@@ -6,16 +6,33 @@ fn level_view() -> View {
 }
 
 test "stones that land in one place pile up, the latest on top" {
-  stones: List<Stone?> = List.filled_by(30, index => Stone {
+  stones: List<Stone?> = List.filled_by(24, index => Stone {
     position: 60_500_000,
     place: :on_ground(:deposited(1900 - index)),
   })
 
   frame = Frame { year: 0, thickness: List.filled(cell_count, 0.0), layers: [], stones }
 
-  heap = arrange(level_view(), frame, List.filled(30, none), 2.4)
+  heap = arrange(level_view(), frame, List.filled(24, none), 2.4)
   expect heap.points.filter_map(point => point?.y).is_sorted()
-  expect heap.mounds[60] > 20.0 > heap.mounds[61] > heap.mounds[62] > 0.0 and heap.mounds[63] == 0.0
+  expect heap.mounds[60].is_near(24.0 * 0.672, 1e-6)
+  expect heap.mounds[60] > heap.mounds[61] > heap.mounds[62] > 0.0 and heap.mounds[63] == 0.0
+}
+
+test "a great heap spreads out, and stones that reached the foot make none" {
+  heaped: List<Stone?> =
+    List.filled(400, Stone { position: 60_500_000, place: :on_ground(:deposited(0)) })
+  gone: List<Stone?> =
+    List.filled(50, Stone { position: valley_end - 1, place: :on_ground(:reached_foot) })
+  frame = Frame {
+    year: 0,
+    thickness: List.filled(cell_count, 0.0),
+    layers: [],
+    stones: heaped + gone,
+  }
+
+  mounds = arrange(level_view(), frame, frame.stones, 2.4).mounds
+  expect mounds.all(height => height < 90.0) and mounds[119] == 0.0
 }
 
 test "no stone in the example's picture ever goes back up the valley" {
