@@ -15,3 +15,21 @@
 4. A ridge is labeled only where the ice really left enough stones, and its dates are theirs.
 5. A retreating glacier doesn't slide back: its ice and its stones keep going downhill.
 6. The layers never cross, and they stay inside the ice.
+
+## Other rules
+- The valley has an even width, and is simulated as 120 columns. Finer detail in the profile is lost.
+- Ice flows down its own surface, so it can climb out of a hollow, or run toward the head from a hump.
+- Ice under 1 m thick drops its stones. Ice of 10 m picks up the stones under it, so an advance wipes
+  out the ridges that it covers.
+- Only the ridges that are there in the last year are labeled, each from when its last stone came.
+- A ridge is at most 3 columns wide, holds three times as many stones as the same width beside it
+  does on average, and took at least 10 years to gather. A stone that fell on bare ground doesn't
+  count, unless the ice later carried it.
+- The front is the end of the lowest ice. If the glacier breaks in two, another edge of the ice that
+  stands still can leave a ridge too.
+- The caption says that the front has paused when it would take over 10 years to cross a column.
+- A history of over 100 years has a frame every 2, 5, 10 or more years, and things glide in straight
+  lines between frames. One of over 500 years has a layer every few years too, and the key says so.
+- The newest 60 layers are drawn as lines, and all of them as bands of ten.
+- Stones and their mounds are drawn far larger than life, and don't affect the ice.
+- `--out` may not name the valley file.
