@@ -43,7 +43,6 @@ fn survey(stones: [Stone?], from: Int, middle: Int, to: Int) -> Ridge? {
 
   var ridge = Ridge { from, middle, to, stones: 0, first_year: 0, last_year: 0 }
   for index, entry in stones {
-    invariant ridge.from == from and ridge.to == to
     invariant ridge.stones == stones[..index].count(each => lies_in(each, ridge))
     invariant ridge.stones == 0 or is_true_to(ridge, stones[..index])
 
