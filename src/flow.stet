@@ -2,8 +2,8 @@
 //
 // Thick ice is so quick to level itself that explicit steps would have to be minutes long. So each
 // step solves for the flow at its own end, with the flow law taken as linear over the step.
-import ./ice { Ice, from_meters, to_meters }
-import ./valley { Cell, blend, cell_count }
+import ./ice { Ice, from_meters, has_sign_of, to_meters }
+import ./valley { Cell, cell_count }
 
 // The flux in m² a year is softness × depth⁵ × sin³(slope). This is Glen's law for temperate ice,
 // raised to allow for sliding.
@@ -102,6 +102,15 @@ fn plan_step(terrain: Terrain, ice: Ice, ticks_left: Int) -> (Int, List<F64>) {
 // lower edge, in meters.
 pub data Motion { ticks: Int, before: List<F64>, crossed: List<F64> }
 
+// Ice crossed one of the cell's two edges toward the valley's head, or toward its foot.
+pub spec fn ran_up(motion: Motion, cell: Int) -> Bool {
+  (motion.crossed.get(cell - 1) else 0.0) < 0.0 or (motion.crossed.get(cell) else 0.0) < 0.0
+}
+
+pub spec fn ran_down(motion: Motion, cell: Int) -> Bool {
+  (motion.crossed.get(cell - 1) else 0.0) > 0.0 or (motion.crossed.get(cell) else 0.0) > 0.0
+}
+
 pub fn Motion.years(self) -> F64 { F64(@ticks) / F64(ticks_per_year) }
 
 pub fn step(edit ice: Ice, terrain: Terrain, ticks_left: Int) -> Motion {
@@ -109,10 +118,25 @@ pub fn step(edit ice: Ice, terrain: Terrain, ticks_left: Int) -> Motion {
   claim ice.snowed == old ice.snowed and ice.melted == old ice.melted
   claim ice.departed >= old ice.departed
 
+  // The motion, which stones and layers follow, has each edge crossed the way that the ice went.
+  claim result.crossed.size == cell_count
+  claim every cell in 0..cell_count {
+    has_sign_of(result.crossed[cell], (old ice).held_down_to(cell) - ice.held_down_to(cell))
+  }
+
   before = ice.all_meters()
   (ticks, wanted) = plan_step(terrain, ice, ticks_left)
   var crossed = List<F64>()
   for cell in 0..cell_count {
+    invariant crossed.size == cell
+    invariant every later in cell..cell_count {
+      ice.held_down_to(later) == (old ice).held_down_to(later)
+    }
+
+    invariant every done in 0..cell {
+      has_sign_of(crossed[done], (old ice).held_down_to(done) - ice.held_down_to(done))
+    }
+
     crossed.push(to_meters(ice.pass_on(cell, from_meters(wanted[cell]))))
   }
 
@@ -126,6 +150,8 @@ const sliding_share = 0.4
 // Returns the speed at a height, as a multiple of the mean speed. Heights here are shares of the
 // thickness, from 0 at the bed to 1 at the surface.
 pub fn speed_at(height: F64) -> F64 {
+  claim if 0.0 <= height <= 1.0 { 0.0 < result < 2.0 }
+
   sliding_share + (1.0 - sliding_share) * 1.25 * (1.0 - (1.0 - height).powi(4))
 }
 
@@ -137,15 +163,21 @@ pub fn flux_below(height: F64) -> F64 {
 
 // Returns how many cells the ice traveled, on average over its depth, at a cell's lower edge.
 pub fn Motion.travel_below(self, cell: Cell) -> F64 {
+  claim if result < 0.0 { @crossed[cell] < 0.0 }
+  claim if result > 0.0 { @crossed[cell] > 0.0 }
+
   thickness = @before[source(cell, @crossed[cell])]
   if thickness > 0.0 { @crossed[cell] / thickness } else { 0.0 }
 }
 
-// The same, at a place that's counted in cells from the valley's head.
-pub fn Motion.travel(self, place: F64) -> F64 {
-  cell = place.floor().to_int(0, cell_count - 1) else panic("the place is in the valley")
+// The same, at `share` of the way from a cell's upper edge to its lower one.
+pub fn Motion.travel(self, cell: Cell, share: F64) -> F64 {
+  require 0.0 <= share <= 1.0
+  claim if result < 0.0 { ran_up(self, cell) }
+  claim if result > 0.0 { ran_down(self, cell) }
+
   above = if cell == 0 { 0.0 } else { @travel_below(cell - 1) }
-  blend(above, @travel_below(cell), place - F64(cell))
+  above * (1.0 - share) + @travel_below(cell) * share
 }
 
 // Returns the greatest speed of the surface, in cells a year.

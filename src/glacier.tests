@@ -102,6 +102,22 @@ test "while the front retreats, the stones in the ice still go downhill" {
   expect retreating_years > 40
 }
 
+test "stones on the two sides of a hump are carried apart" {
+  hump = samples.scenario_of("""
+    ground 0 1200
+    ground 1000 1600
+    ground 3000 1000
+    climate 0 4 5
+    climate 60 4 5
+    rockfall 0 0 0
+    stone 20 700 behind
+    stone 20 1400 ahead
+    """)
+  distances =
+    at_end(hump).stones.filter_map(stone => stone?.position).map(at => distance_of(at, 25.0))
+  expect distances[0] < 600.0 and distances[1] > 1500.0
+}
+
 test "in a settled glacier, the higher a stone lands, the deeper it goes and the later it's out" {
   scenario = ramp("climate 0 4 5.4\nclimate 700 4 5.4\nstone 400 200 high\nstone 400 700 low")
   var lowest = [1.0, 1.0], uncovered = [0, 0]

@@ -7,7 +7,15 @@ pub const per_meter = 1_000_000
 
 pub type Amount = Int where it >= 0
 
-pub fn to_meters(amount: Int) -> F64 { F64(amount) / F64(per_meter) }
+pub spec fn has_sign_of(meters: F64, amount: Int) -> Bool {
+  (meters > 0.0) == (amount > 0) and (meters < 0.0) == (amount < 0)
+}
+
+pub fn to_meters(amount: Int) -> F64 {
+  claim has_sign_of(result, amount)
+
+  F64(amount) / F64(per_meter)
+}
 
 pub fn from_meters(meters: F64) -> Int {
   (meters * F64(per_meter)).round().to_int() else panic("an amount of ice is finite")
@@ -33,6 +41,9 @@ pub fn Ice.meters(self, cell: Cell) -> F64 { to_meters(@thickness[cell]) }
 
 pub fn Ice.all_meters(self) -> List<F64> { @thickness.map(amount => to_meters(amount)) }
 
+// All the ice from the valley's head to a cell's lower edge.
+pub spec fn Ice.held_down_to(self, cell: Cell) -> Int { @thickness[..cell + 1].sum() }
+
 // Snow falls on a cell, and then as much melts as the warmth allows, or all that's there.
 pub fn Ice.weather(edit self, cell: Cell, snow: Amount, thaw: Amount) {
   claim @thickness[cell] == max(old @thickness[cell] + snow - thaw, 0)
@@ -57,6 +68,11 @@ pub fn Ice.pass_on(edit self, cell: Cell, wanted: Int) -> Int {
     @thickness[cell + 1] == old @thickness[cell + 1] + result and @departed == old @departed
   } else {
     result >= 0 and @departed == old @departed + result
+  }
+
+  // Nothing crosses any other edge.
+  claim every other in 0..cell_count {
+    @held_down_to(other) == (old self).held_down_to(other) - if other == cell { result } else { 0 }
   }
 
   is_last = cell + 1 == cell_count

@@ -52,6 +52,8 @@ pub fn Stone.fallen_at(position: Position, ice: Ice) -> Stone {
 
 // Returns the stone's height as a share of the ice's thickness: 0 at the bed, and 1 on top.
 pub fn Stone.height(self) -> F64 {
+  claim 0.0 <= result <= 1.0
+
   match @place {
     :on_ice => 1.0
     :in_ice(level) => F64(level) / F64(surface_level)
@@ -68,7 +70,11 @@ fn place_at(height: F64) -> Place {
 
 // Returns the position that a carried stone reaches in a step, which may be past the valley's end.
 fn Stone.drift(self, motion: Motion) -> Int {
-  cells = motion.travel(F64(@position) / F64(per_cell)) * flow.speed_at(@height())
+  claim if result < @position { flow.ran_up(motion, @position / per_cell) }
+  claim if result > @position { flow.ran_down(motion, @position / per_cell) }
+
+  share = F64(@position % per_cell) / F64(per_cell)
+  cells = motion.travel(@cell(), share) * flow.speed_at(@height())
   distance = (cells * F64(per_cell)).round().to_int() else panic("ice moves a finite distance")
 
   // The valley's head is a wall, which no ice crosses.
@@ -79,6 +85,10 @@ fn Stone.drift(self, motion: Motion) -> Int {
 // left it as `ice`.
 pub fn Stone.after_step(self, motion: Motion, ice: Ice, year: Year) -> Stone {
   claim is_supported(result, ice.thickness)
+
+  // A stone only moves the way that ice crossed an edge of its cell.
+  claim if result.position < @position { flow.ran_up(motion, @position / per_cell) }
+  claim if result.position > @position { flow.ran_down(motion, @position / per_cell) }
 
   // A stone on the ground stays as it is, unless ice covers it and takes it in where it lies.
   claim if @place is :on_ground(_) {

@@ -23,6 +23,20 @@ test "a stone on top outruns one at the bed" {
   expect step_from(:in_ice(1), 100) == Stone { position: 5_040_000, place: :in_ice(1) }
 }
 
+test "a stone goes toward the head if its ice does, and slows where two flows meet" {
+  backward = Motion { ..creep(), crossed: List.filled(cell_count, -10.0) }
+  stone = Stone { position: 5_250_000, place: :on_ice }
+  expect stone.after_step(backward, slab(100), 1850).position == 5_135_000
+
+  // The stone is a quarter of the way across its cell, so the upper edge counts three times over.
+  meeting = Motion {
+    ..creep(),
+    crossed: List.filled_by(cell_count, cell => if cell < 5 { 10.0 } else { -10.0 }),
+  }
+
+  expect stone.after_step(meeting, slab(100), 1850).position == 5_307_500
+}
+
 test "snow buries a stone, and melting uncovers it and then drops it" {
   expect step_from(:on_ice, 125).place == :in_ice(800_000)
   expect step_from(:in_ice(800_000), 90).place == :in_ice(888_889)
