@@ -27,10 +27,28 @@ pub data Stone { position: Position, place: Place }
 
 pub fn Stone.cell(self) -> Cell { @position / per_cell }
 
-// A stone that's on the ice or inside it has ice where it is.
+// A stone that's on the ice or inside it has at least a meter of ice where it is.
 pub spec fn is_supported(stone: Stone, thickness: [Int]) -> Bool {
   stone.place is :on_ground(_)
-    or (thickness.size == cell_count and thickness[stone.position / per_cell] > 0)
+    or (thickness.size == cell_count and thickness[stone.position / per_cell] >= per_meter)
+}
+
+pub spec fn is_overrun(stone: Stone, thickness: [Int]) -> Bool {
+  (thickness.get(stone.position / per_cell) else 0) >= 10 * per_meter
+}
+
+// What can happen to a stone in `year`. It doesn't fall twice or come back from the foot, and if
+// it's laid down, it has that date.
+pub spec fn may_become(before: Stone, after: Stone, year: Int) -> Bool {
+  if after == before { return true }
+  if before.place is :on_ground(:reached_foot) { return false }
+
+  match after.place {
+    :on_ground(:fell) => false
+    :on_ground(:deposited(date)) => date == year
+    :on_ground(:reached_foot) => after.position == valley_end - 1
+    :on_ice | :in_ice(_) => true
+  }
 }
 
 // Converts meters from the valley's head. The foot itself counts as part of the last cell.
@@ -90,10 +108,13 @@ pub fn Stone.after_step(self, motion: Motion, ice: Ice, year: Year) -> Stone {
   claim if result.position < @position { flow.ran_up(motion, @position / per_cell) }
   claim if result.position > @position { flow.ran_down(motion, @position / per_cell) }
 
-  // A stone on the ground stays as it is, unless ice covers it and takes it in where it lies.
-  claim if @place is :on_ground(_) {
-    result == self or (result.position == @position and result.place is :in_ice(_))
+  // A stone on the ground stays as it is, unless 10 m of ice covers it and takes it in where it
+  // lies.
+  claim if @place is :on_ground(_) and result != self {
+    result.position == @position and result.place is :in_ice(_) and is_overrun(self, ice.thickness)
   }
+
+  claim may_become(self, result, year)
 
   // A stone becomes a deposit only by being carried to where the ice is all but gone, and it's
   // dated to that year.
