@@ -1,7 +1,7 @@
 // Runs the history, and keeps what the report and the picture need from along the way.
 import ./glacier { Glacier }
 import ./layers { Layer, Layers }
-import ./ridges { MinStones, Ridge, is_true_to }
+import ./ridges { MinStones, Ridge, is_true_to, lies_in }
 import ./stone { Stone }
 import ./valley { Year }
 import ./valley_file { Scenario }
@@ -54,10 +54,38 @@ pub type Chronicle {
   claim every ridge in @ridges {
     is_true_to(ridge, @glacier.stones) and ridge.stones >= @min_stones
   }
+  claim every frame in @frames { has_deposits_of(frame, @glacier.stones) }
+  claim @frames.last() is some(last)
+    and last.year == @glacier.year
+    and last.stones == @glacier.stones
+
+// Each of these stones that was deposited before the frame's year is already lying there in it.
+spec fn has_deposits_of(frame: Frame, stones: [Stone?]) -> Bool {
+  frame.stones.size == stones.size and every index in 0..stones.size {
+    if stones[index] is some(stone)
+        and stone.place is :on_ground(:deposited(date))
+        and date < frame.year {
+      frame.stones[index] == stones[index]
+    }
+  }
+}
+
+// Returns whether a ridge is labeled in each frame: it is once the last of its stones has come.
+pub fn Chronicle.labeled_frames(self, ridge: Ridge) -> List<Bool> {
+  require @ridges.has(ridge)
+  claim result.size == @frames.size and result.last() == true
+  claim every index in 0..@frames.size {
+    if result[index] {
+      @frames[index].stones.count(entry => lies_in(entry, ridge)) >= ridge.stones >= @min_stones
+    }
+  }
+
+  @frames.map(frame => frame.year > ridge.last_year)
+}
 
 pub fn record(scenario: Scenario, last_year: Year, min_stones: MinStones) -> Chronicle {
   require scenario.valley.first_year() <= last_year <= scenario.valley.last_year()
-  claim result.min_stones == min_stones
+  claim result.min_stones == min_stones and result.glacier.year == last_year
 
   var glacier = Glacier(scenario), layers = Layers(), stories = List<Story>()
   for index, fall in scenario.falls {
@@ -69,6 +97,15 @@ pub fn record(scenario: Scenario, last_year: Year, min_stones: MinStones) -> Chr
   var frames: List<Frame> = [frame_of(glacier, layers, 0.0)]
   var fronts: List<F64> = [glacier.front()], ice_speed = 0.0
   while glacier.year < last_year {
+    invariant glacier.year <= last_year
+    invariant glacier.year < last_year
+      or (frames.last() is some(last)
+        and last.year == glacier.year
+        and last.stones == glacier.stones)
+    invariant every frame in frames {
+      frame.year <= glacier.year and has_deposits_of(frame, glacier.stones)
+    }
+
     year = glacier.year
     if year % layer_years == 0 { layers.lay(year, glacier.ice) }
     glacier.pass_year((motion, ice) => {

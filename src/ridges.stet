@@ -38,7 +38,7 @@ pub spec fn is_true_to(ridge: Ridge, stones: [Stone?]) -> Bool {
 // Counts and dates the deposited stones in a stretch, if it has any.
 fn survey(stones: [Stone?], from: Int, middle: Int, to: Int) -> Ridge? {
   claim if result is some(ridge) {
-    is_true_to(ridge, stones) and ridge.from == from and ridge.to == to
+    is_true_to(ridge, stones) and ridge.from == from and ridge.middle == middle and ridge.to == to
   }
 
   var ridge = Ridge { from, middle, to, stones: 0, first_year: 0, last_year: 0 }
@@ -58,7 +58,8 @@ fn survey(stones: [Stone?], from: Int, middle: Int, to: Int) -> Ridge? {
   if ridge.stones == 0 { none } else { ridge }
 }
 
-data Stretch { from: Int, middle: Int, to: Int, stones: Int }
+type Stretch { from: Int, middle: Int, to: Int, stones: Int }
+  claim @from <= @middle <= @to < @from + ridge_width
 
 // Returns the stretches that stand out from the ground on both sides, leaving out any that
 // overlap a fuller one. A front that retreats steadily leaves an even sheet of
@@ -101,6 +102,11 @@ fn heaps(stones: [Stone?]) -> List<Stretch> {
 }
 
 fn count_before(positions: [Int], limit: Int) -> Int {
+  claim 0 <= result <= positions.size
+  claim if positions.is_sorted() {
+    every index in 0..positions.size { (positions[index] < limit) == (index < result) }
+  }
+
   positions.partition_point(position => position < limit)
 }
 
@@ -108,6 +114,11 @@ fn count_before(positions: [Int], limit: Int) -> Int {
 pub fn find(stones: [Stone?], min_stones: MinStones) -> List<Ridge> {
   claim every ridge in result { is_true_to(ridge, stones) and ridge.stones >= min_stones }
   claim every ridge in result { ridge.last_year - ridge.first_year >= 10 }
+
+  // Its stones lie within three cells, and its middle, where its label points, is among them.
+  claim every ridge in result {
+    ridge.from <= ridge.middle <= ridge.to < ridge.from + 3 * per_cell
+  }
 
   var ridges = List<Ridge>()
   for heap in heaps(stones).sorted_by(each => -each.from) {

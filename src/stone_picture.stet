@@ -176,7 +176,6 @@ fn ridge_label(view: View, ridge: Ridge, x: F64, scale: F64) -> Html {
     """
 }
 
-// A label appears once the last of its ridge's stones is lying there.
 pub fn draw_ridge_labels(view: View, chronicle: Chronicle, timeline: Timeline) -> Html {
   ridges = chronicle.ridges
   gap = min(label_width, (right - left) / F64(max(ridges.size, 1)))
@@ -184,7 +183,7 @@ pub fn draw_ridge_labels(view: View, chronicle: Chronicle, timeline: Timeline) -
   labels = List.filled_by(
     ridges.size,
     index => timeline.show(
-      chronicle.frames.map(frame => frame.year > ridges[index].last_year),
+      chronicle.labeled_frames(ridges[index]),
       ridge_label(view, ridges[index], xs[index], gap / label_width),
     ),
   )
