@@ -50,7 +50,7 @@ fn numbers_in(text: Str) -> List<F64> {
   text.replace("-", " -").words().map(word => number_in(word))
 }
 
-fn mix(from: F64, to: F64, share: F64) -> F64 { from * (1.0 - share) + to * share }
+fn mix(from: F64, to: F64, share: F64) -> F64 { from + (to - from) * share }
 
 // A time is a share of the way through the loop.
 pub type Movie { elements: List<Element> }

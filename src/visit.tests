@@ -2,7 +2,7 @@
 import ./chronicle { Chronicle, Frame }
 import ./picture
 import ./playback { Movie, number_in, y_at }
-import ./samples { larch }
+import ./samples { Rough, larch }
 import ./view { Point }
 
 // Outlines are drawn in steps of a quarter pixel, and the scales are read to a tenth.
@@ -93,11 +93,112 @@ fn Visit.check_pace(self) {
   })
 }
 
+// Returns each stone that falls, as its index and its circle. The marked ones come last in both.
+fn Visit.circles(self) -> List<(Int, Int)> {
+  stones = @record.glacier.stones
+  fallen = List.filled_by(stones.size, index => index).filter(index => stones[index] is not none)
+  circles = @movie.all("class", "stone") + @movie.all("class", "marked")
+  expect circles.size == fallen.size
+  List.filled_by(fallen.size, at => (fallen[at], circles[at]))
+}
+
+// Each stone is shown from its fall on, and is on the ice, inside it or on the ground.
+fn Visit.check_stones(self) {
+  circles = @circles()
+  @each_frame((frame, time) => {
+    (surface, rubble) = (@outline("surface", time), @outline("rubble", time))
+    for (index, circle) in circles {
+      expect @movie.is_shown(circle, time) == (@record.glacier.falls[index].year <= frame.year)
+      stone = frame.stones[index] else continue
+      at = @movie.place(circle, time)
+      (ground, top, mound) = (y_at(@ground, at.x), y_at(surface, at.x), y_at(rubble, at.x))
+      off = at.x - @x_of(stone.position)
+      match stone.place {
+        :on_ice => expect off.abs() < slack and rests_on(at, top, top)
+        :in_ice(level) => {
+          expect off.abs() < slack
+          expect at.y.is_near(ground + (top - ground) * F64(level) / 1e6, slack)
+        }
+        :on_ground(_) => {
+          // It may have tumbled down its mound, by no more than the mound's height.
+          x = @x_of(stone.position)
+          expect -slack < off < y_at(@ground, x) - y_at(rubble, x) + slack
+          expect rests_on(at, ground, mound)
+        }
+      }
+    }
+  })
+}
+
+// Whether a stone is drawn resting on something that's between two heights on the page.
+fn rests_on(stone: Point, low: F64, high: F64) -> Bool { high - 2.4 - slack < stone.y < low }
+
+// Looks at each frame and halfway to the next. This is for valleys whose ice only runs down.
+fn Visit.check_no_stone_goes_back(self) {
+  times =
+    List.filled_by(2 * @times.size - 1, half => (@times[half / 2] + @times[(half + 1) / 2]) / 2.0)
+  for (_, circle) in @circles() {
+    shown = times.filter(time => @movie.is_shown(circle, time))
+    expect shown.map(time => @movie.place(circle, time).x).is_sorted()
+  }
+}
+
+// Returns the point that's `length` along a line.
+fn along(line: [Point], length: F64) -> Point {
+  var left = length
+  for index in 1..line.size {
+    (from, to) = (line[index - 1], line[index])
+    step = (to.x - from.x).hypot(to.y - from.y)
+    if left < step {
+      return Point {
+        x: from.x + (to.x - from.x) * left / step,
+        y: from.y + (to.y - from.y) * left / step,
+      }
+    }
+
+    left -= step
+  }
+
+  line[line.size - 1]
+}
+
+// A marked stone carries its own name, and its trail's dash ends where the stone is.
+fn Visit.check_marked_stones(self) {
+  falls = @record.glacier.falls
+  marked = @circles().filter(((index, _)) => falls[index].name is not none)
+  (names, trails) = (@movie.all("class", "name"), @movie.all("class", "trail"))
+  expect names.size == marked.size and trails.size == marked.size
+  for at, (index, circle) in marked {
+    expect @movie.text(names[at]) == falls[index].name
+    expect @movie.attribute(trails[at], "stroke") == @movie.attribute(circle, "fill")
+    dash = number_in(@movie.attribute(trails[at], "stroke-dasharray").cut(' ').0)
+    @each_frame((frame, time) => {
+      drawn = dash - @movie.number(trails[at], "stroke-dashoffset", time)
+      if frame.stones[index] is none {
+        expect drawn == 0.0
+      } else {
+        (stone, end) = (@movie.place(circle, time), along(@movie.corners(trails[at], time), drawn))
+        expect @movie.place(names[at], time) == stone
+        expect (end.x - stone.x).hypot(end.y - stone.y) < 1.0
+      }
+    })
+  }
+}
+
 fn Visit.check(self) {
   @check_pace()
   @check_ice()
+  @check_stones()
+  @check_marked_stones()
 }
 
 test "the example's time-lapse shows what happened" {
-  Visit(chronicle.record(larch(), 2000, 15)).check()
+  visit = Visit(chronicle.record(larch(), each(1723, 2000), 15))
+  visit.check()
+  visit.check_no_stone_goes_back()
+}
+
+test "in any valley, the time-lapse shows what happened" (rough: Rough) {
+  set_time_limit(120s)
+  Visit(chronicle.record(rough.scenario(), 12, 3)).check()
 }
