@@ -185,11 +185,55 @@ fn Visit.check_marked_stones(self) {
   }
 }
 
+// Each ridge has a label, which points at it, and is shown from when its last stone came.
+fn Visit.check_labels(self) {
+  (leaders, labels) = (@movie.all("class", "leader"), @movie.all("class", "ridge"))
+  expect leaders.size == @record.ridges.size and labels.size == @record.ridges.size
+  for index, ridge in @record.ridges {
+    (leader, label) = (leaders[index], labels[index])
+    expect @movie.text(label + 1) == "{ridge.first_year} to {ridge.last_year}"
+    expect @movie.text(label + 2) == "ridge of {ridge.stones.with_commas()} stones"
+
+    [foot, end] = @movie.corners(leader, none) else panic("a leader is one line")
+    expect foot.x.is_near(@x_of(ridge.middle), slack) and end == @movie.place(label, none)
+    expect 0.0 < foot.y - y_at(@ground, foot.x) < 3.0
+    @each_frame((frame, time) => {
+      expect @movie.is_shown(label, time) == (frame.year > ridge.last_year)
+      expect @movie.is_shown(leader, time) == @movie.is_shown(label, time)
+    })
+  }
+}
+
+// This goes by the picture alone: as a label appears, the stones that it counts are lying within
+// three cells of where it points, or have tumbled from there, and they never move again.
+fn Visit.check_no_label_is_empty(self) {
+  circles = @circles()
+  for leader in @movie.all("class", "leader") {
+    (time, x) = (@movie.entrance(leader), @movie.corners(leader, none)[0].x)
+    rubble = @outline("rubble", time)
+    tumble =
+      rubble.filter(at => (at.x - x).abs() < 36.0).map(at => y_at(@ground, at.x) - at.y).max()
+    lying = circles.count(((_, circle)) => {
+      at = @movie.place(circle, time)
+      @movie.is_shown(circle, time)
+        and x - 27.0 < at.x < x + 27.0 + (tumble else 0.0)
+        and at.x == @movie.place(circle, none).x
+    })
+
+    said = number_in(
+      @movie.text(leader + 3).trim_prefix("ridge of ").trim_suffix(" stones").replace(",", "")
+    )
+    expect F64(lying) >= said >= F64(@record.min_stones)
+  }
+}
+
 fn Visit.check(self) {
   @check_pace()
   @check_ice()
   @check_stones()
   @check_marked_stones()
+  @check_labels()
+  @check_no_label_is_empty()
 }
 
 test "the example's time-lapse shows what happened" {
@@ -201,4 +245,20 @@ test "the example's time-lapse shows what happened" {
 test "in any valley, the time-lapse shows what happened" (rough: Rough) {
   set_time_limit(120s)
   Visit(chronicle.record(rough.scenario(), 12, 3)).check()
+}
+
+test "a still is the time-lapse's last frame" {
+  record = chronicle.record(larch(), each(1723, 2000), 15)
+  (still, movie) = (Movie(picture.draw(record, true)), Movie(picture.draw(record, false)))
+  for class in [
+    "stone", "marked", "ridge", "leader", "surface", "rubble", "layer", "ice", "ice blue",
+  ] {
+    expect look_at(still, class, none) == look_at(movie, class, 0.999)
+  }
+}
+
+fn look_at(movie: Movie, class: Str, time: F64?) -> List<(Point, List<Point>)> {
+  movie.all("class", class)
+    .filter(id => movie.is_shown(id, time))
+    .map(id => (movie.place(id, time), movie.corners(id, time)))
 }
