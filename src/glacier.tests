@@ -1,4 +1,4 @@
-import ./samples { Rough, at_end, larch, ramp, watch }
+import ./samples { Lasting, Rough, at_end, larch, ramp, watch }
 import ./stone { distance_of }
 
 // A slow model of the ramp in floats, by tiny explicit steps. It shares nothing with the solver.
@@ -100,6 +100,27 @@ test "while the front retreats, the stones in the ice still go downhill" {
   })
 
   expect retreating_years > 40
+}
+
+test "in any valley that falls all the way, ice and stones only go down it" (lasting: Lasting) {
+  set_time_limit(120s)
+  var glacier = Glacier(lasting.scenario())
+  while glacier.year < glacier.valley.last_year() {
+    before = copy glacier
+    glacier.pass_year((motion, _) => { expect motion.crossed.all(meters => meters >= 0.0) })
+    is_retreating = glacier.front() < before.front()
+    for index, earlier in before.stones {
+      was = earlier else continue
+      stone = glacier.stones[index] else panic("no stone is lost")
+      expect stone.position >= was.position
+
+      // Thinner ice may creep too slowly to tell, and ice at the head's wall stands still.
+      is_flowing = before.ice.meters(was.cell()) > 30.0 and was.position > 0
+      if is_retreating and is_flowing and was.place is not :on_ground(_) {
+        expect stone.position > was.position or stone.place == :on_ground(:reached_foot)
+      }
+    }
+  }
 }
 
 test "stones on the two sides of a hump are carried apart" {

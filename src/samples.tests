@@ -56,3 +56,42 @@ pub fn Rough.scenario(self) -> Scenario {
 
   scenario_of(text)
 }
+
+type Tenths = Int where 0 <= it <= 10
+
+// A spell of steady climate: how long it lasts, and how high its snow line is.
+pub data Spell { length: Tenths, warmth: Tenths }
+
+// A generated valley that falls all the way, with centuries of spells in which a glacier can grow,
+// pause, retreat and advance again.
+pub data Lasting {
+  length: Tenths,
+  drops: [Tenths; 4],
+  snowfall: Tenths,
+  spells: [Spell; 4],
+  rockfall: (Tenths, Tenths),
+}
+
+pub fn Lasting.text(self) -> Text {
+  spacing = 400 + 80 * @length
+  var text = "ground 0 3000\n", relief = 0
+  for index, drop in @drops {
+    relief += 60 + 25 * drop
+    text.add("ground {(index + 1) * spacing} {3000 - relief}\n")
+  }
+
+  snowfall = F64(12 - @snowfall)
+  var year = -100
+  for spell in @spells {
+    snow_line = F64(relief) * (0.7 + 0.04 * F64(spell.warmth))
+    warmth = snowfall / 1.6 + 0.0065 * snow_line
+    text.add("climate {year} {snowfall} {warmth}\n")
+    year += 100 - 8 * spell.length
+    text.add("climate {year - 5} {snowfall} {warmth}\n")
+  }
+
+  from = spacing * @rockfall.0 / 5
+  text + "rockfall {from} {from + spacing * @rockfall.1 / 5} 300\n"
+}
+
+pub fn Lasting.scenario(self) -> Scenario { scenario_of(@text()) }
