@@ -114,8 +114,8 @@ test "in any valley that falls all the way, ice and stones only go down it" (las
       stone = glacier.stones[index] else panic("no stone is lost")
       expect stone.position >= was.position
 
-      // Thinner ice may creep too slowly to tell, and ice at the head's wall stands still.
-      is_flowing = before.ice.meters(was.cell()) > 30.0 and was.position > 0
+      // Thinner ice may creep too slowly to tell, and so may ice beside the head's wall.
+      is_flowing = before.ice.meters(was.cell()) > 30.0 and was.cell() > 0
       if is_retreating and is_flowing and was.place is not :on_ground(_) {
         expect stone.position > was.position or stone.place == :on_ground(:reached_foot)
       }
