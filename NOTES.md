@@ -6,13 +6,16 @@
   ridge, since the front didn't pause there.
 - **How many stones are enough for a ridge?** The spec doesn't say. It's 15, unless the ranger
   chooses another number.
+- **What counts as a pause?** The spec doesn't say. It's 10 years with the ice's edge beside the
+  heap. They needn't be in a row, so a front that keeps coming back to one place makes a ridge there.
 
 ## Rules that must always hold
 1. Ice is never less than nothing thick.
 2. The amount of ice changes only by snow, by melting, or by leaving at the valley's foot.
 3. Every stone that has fallen is on the ice, inside it or on the ground. None is lost, and none is
    left hanging where the ice has gone.
-4. A ridge is labeled only where the ice really left enough stones, and its dates are theirs.
+4. A ridge is labeled only where the ice paused and really left enough stones, and its dates are
+   theirs.
 5. A retreating glacier doesn't slide back: its ice and its stones keep going downhill.
 6. The layers never cross, and they stay inside the ice.
 
@@ -25,6 +28,8 @@
 - A ridge is at most 3 columns wide, holds three times as many stones as the same width beside it
   does on average, and took at least 10 years to gather. A stone that fell on bare ground doesn't
   count, unless the ice later carried it.
+- A heap is a ridge only if the ice ended within a column of it in at least 10 of its years.
+  Otherwise it's drawn, but has no label and isn't in the report.
 - The front is the end of the lowest ice. If the glacier breaks in two, another edge of the ice that
   stands still can leave a ridge too.
 - The caption says that the front has paused when it would take over 10 years to cross a column.

@@ -1,6 +1,7 @@
 // Runs the history, and keeps what the report and the picture need from along the way.
 import ./glacier { Glacier }
 import ./layers { Layer, Layers }
+import ./margins { Margins }
 import ./ridges { MinStones, Ridge, is_true_to, lies_in }
 import ./stone { Stone }
 import ./valley { Year }
@@ -96,6 +97,8 @@ pub fn record(scenario: Scenario, last_year: Year, min_stones: MinStones) -> Chr
   layer_years = round_step(F64(last_year - glacier.year) / F64(max_layers))
   var frames: List<Frame> = [frame_of(glacier, layers, 0.0)]
   var fronts: List<F64> = [glacier.front()], ice_speed = 0.0
+  var margins = Margins(glacier.year)
+  margins.note(glacier.ice)
   while glacier.year < last_year {
     invariant glacier.year <= last_year
     invariant glacier.year < last_year
@@ -114,6 +117,7 @@ pub fn record(scenario: Scenario, last_year: Year, min_stones: MinStones) -> Chr
     })
 
     fronts.push(glacier.front())
+    margins.note(glacier.ice)
     for edit story in stories {
       if glacier.stones[story.index] is some(stone) { story.observe(stone, year) }
     }
@@ -124,5 +128,6 @@ pub fn record(scenario: Scenario, last_year: Year, min_stones: MinStones) -> Chr
   }
 
   found = ridges.find(glacier.stones, min_stones)
+    .filter(ridge => margins.years_beside(ridge) >= ridges.min_pause_years)
   Chronicle { glacier, frames, fronts, layer_years, stories, ridges: found, min_stones }
 }

@@ -5,7 +5,7 @@ import ./stone { Stone, per_cell }
 pub const ridge_width = 3 * per_cell
 
 // A heap that gathered more quickly than this doesn't mark a pause.
-const min_pause_years = 10
+pub const min_pause_years = 10
 
 pub type MinStones = Int where it >= 1
 pub const usual_min_stones = 15

@@ -1,5 +1,7 @@
-import ./samples { at_end, larch, ramp, watch }
+import ./rockfall
+import ./samples { Lasting, at_end, larch, ramp, watch }
 import ./stone { Arrival, distance_of }
+import ./valley { ClimatePoint }
 
 // Returns stones that lie close together from the start of a cell, one for each year from 1800.
 fn heap_at(cell: Int, count: Int) -> List<Stone?> {
@@ -59,6 +61,28 @@ test "the example's three ridges are where its front stood in their years" {
       front = fronts.get(year) else panic("it's in the history")
       expect from - width < front < to + width
     }
+  }
+}
+
+test "a front that settles leaves a ridge, in any valley" (lasting: Lasting) {
+  set_time_limit(120s)
+  var scenario = lasting.scenario(), fronts = List<F64>()
+  last = scenario.valley.history[scenario.valley.history.size - 1]
+  scenario.valley.history.push(ClimatePoint { ..last, year: last.year + 300 })
+  scenario.falls = rockfall.scatter(scenario.valley, 200.0, 300.0, 300)
+  glacier = watch(scenario, now => fronts.push(now.front()))
+  (front, width) = (glacier.front(), glacier.terrain.cell_width)
+
+  // A front that's still creeping forward can wipe out its own ridge.
+  has_settled = fronts.last_items(100).all(each => front <= each < front + width / 2.0)
+
+  // A slow glacier may not have brought its stones that far yet.
+  arrived = glacier.stones
+    .filter_map(stone => stone?.position)
+    .count(position => (distance_of(position, width) - front).abs() < width)
+  if has_settled and arrived >= 30 and 500.0 < front < glacier.valley.length() - 2.0 * width {
+    expect find(glacier.stones, usual_min_stones)
+      .any(ridge => (distance_of(ridge.middle, width) - front).abs() < 3.0 * width)
   }
 }
 

@@ -1,0 +1,63 @@
+import ./samples { Lasting, ramp }
+import ./stone { distance_of }
+
+fn whole_record(scenario: Scenario, min_stones: MinStones) -> Chronicle {
+  record(scenario, scenario.valley.last_year(), min_stones)
+}
+
+// Returns how many of the years that a ridge's dates span began with the front this near to it.
+fn years_near(chronicle: Chronicle, ridge: Ridge, cells: F64) -> Int {
+  (width, start) = (chronicle.glacier.terrain.cell_width, chronicle.frames[0].year)
+  (from, to) = (distance_of(ridge.from, width), distance_of(ridge.to, width))
+  chronicle.fronts[ridge.first_year - start..ridge.last_year - start + 2].count(
+    front => from - cells * width <= front <= to + cells * width
+  )
+}
+
+test "two quick thaws in one place leave a heap, but no ridge" {
+  thaws = ramp("""
+    climate 0 2 0
+    climate 30 2 0
+    climate 31 0 15
+    climate 60 0 15
+    climate 61 2 0
+    climate 64 2 0
+    climate 65 0 15
+    climate 100 0 15
+    rockfall 1500 1550 300
+    """)
+  chronicle = whole_record(thaws, 15)
+  [heap] = ridges.find(chronicle.glacier.stones, 15) else panic("there's one heap")
+  expect heap.stones > 100 and years_near(chronicle, heap, 2.0) == 1
+  expect chronicle.ridges == []
+}
+
+// The program counts the front's last cell as whole, so its own limit of one cell is up to two
+// here.
+test "in any valley that falls all the way, a ridge is just where the front stood" (
+  lasting: Lasting,
+) {
+  set_time_limit(120s)
+  chronicle = whole_record(lasting.scenario(), 5)
+  for ridge in chronicle.ridges { expect years_near(chronicle, ridge, 2.0) >= 10 }
+
+  for heap in ridges.find(chronicle.glacier.stones, 5) {
+    if years_near(chronicle, heap, 0.0) >= 10 { expect chronicle.ridges.has(heap) }
+  }
+}
+
+test "the upper piece of a broken glacier leaves a ridge too" {
+  broken = samples.scenario_of("""
+    ground 0 1600
+    ground 1500 1000
+    ground 2500 1650
+    ground 3000 1500
+    climate 0 6 3.5
+    climate 300 6 3.5
+    rockfall 50 150 200
+    """)
+  chronicle = whole_record(broken, 15)
+  expect chronicle.ridges.any(
+    ridge => ridge.to < 60_000_000 and years_near(chronicle, ridge, 20.0) == 0
+  )
+}
