@@ -37,25 +37,47 @@ fn arrival_order(stone: Stone?) -> Int {
   if stone?.place is some(:on_ground(:deposited(year))) { year } else { Int.min_value() }
 }
 
+fn in_arrival_order(stones: [Stone?]) -> List<Int> {
+  List.filled_by(stones.size, index => index).sorted_by(index => arrival_order(stones[index]))
+}
+
+// Stones that reached the foot are no ridge, so they aren't drawn as one.
+fn is_heaped(stone: Stone) -> Bool { stone.place is :on_ground(:fell) | :on_ground(:deposited(_)) }
+
+// A stone as the history leaves it, and where across the page it then lies.
+data Rest { stone: Stone, x: F64 }
+
+// Stones tumble down a mound's far side, so that they don't stand in a column. One that will be
+// picked up again doesn't, since it would then seem to go back uphill. For the same reason, how far
+// is worked out just once: a mound shrinks when the ice takes some of it.
+fn rests_of(at_end: [Stone?], radius: F64) -> List<Rest?> {
+  var rests: List<Rest?> = List.filled(at_end.size, none)
+  var mounds = List.filled(cell_count, 0.0)
+  for index in in_arrival_order(at_end) {
+    stone = at_end[index] else continue
+    if not is_heaped(stone) { continue }
+
+    dropped = x_of(stone.position)
+    x = min(dropped + F64(index * 37 % 101) / 100.0 * sample(mounds, dropped), right)
+    rests[index] = Rest { stone, x }
+    add_rubble(edit mounds, x, radius)
+  }
+
+  rests
+}
+
 // Where each stone that has fallen is drawn in a frame, and the mounds that they lie in.
 data Arrangement { points: List<Point?>, mounds: List<F64> }
 
-// `at_end` has the stones as the history leaves them.
-fn arrange(view: View, frame: Frame, at_end: [Stone?], radius: F64) -> Arrangement {
+fn arrange(view: View, frame: Frame, rests: [Rest?], radius: F64) -> Arrangement {
   var points: List<Point?> = List.filled(frame.stones.size, none)
   var mounds = List.filled(cell_count, 0.0)
-  indexes = List.filled_by(frame.stones.size, index => index)
-  for index in indexes.sorted_by(each => arrival_order(frame.stones[each])) {
+  for index in in_arrival_order(frame.stones) {
     stone = frame.stones[index] else continue
-    var x = x_of(stone.position)
-
-    // Stones that reached the foot are no ridge, so they aren't drawn as one.
-    is_heaped = stone.place is :on_ground(:fell) | :on_ground(:deposited(_))
-
-    // Stones tumble down a mound's far side, so that they don't stand in a column. One that will
-    // be picked up again doesn't, since it would then seem to go back uphill.
-    if is_heaped and at_end[index] == stone {
-      x = min(x + F64(index * 37 % 101) / 100.0 * sample(mounds, x), right)
+    x = if rests[index] is some(rest) and rest.stone == stone {
+      rest.x
+    } else {
+      x_of(stone.position)
     }
 
     lift = match stone.place {
@@ -66,7 +88,7 @@ fn arrange(view: View, frame: Frame, at_end: [Stone?], radius: F64) -> Arrangeme
 
     height = sample(view.bed, x) + stone.height() * sample(frame.thickness, x)
     points[index] = Point { x, y: view.y(height) - lift }
-    if is_heaped { add_rubble(edit mounds, x, radius) }
+    if is_heaped(stone) { add_rubble(edit mounds, x, radius) }
   }
 
   Arrangement { points, mounds }
@@ -117,8 +139,8 @@ fn flag(name: Str, color: Str, turn: Int) -> Html {
 pub fn draw_ground_and_stones(view: View, chronicle: Chronicle, timeline: Timeline) -> Html {
   (falls, frame_count) = (chronicle.glacier.falls, chronicle.frames.size)
   radius = radius_for(falls.size)
-  arrangements =
-    chronicle.frames.map(frame => arrange(view, frame, chronicle.glacier.stones, radius))
+  rests = rests_of(chronicle.glacier.stones, radius)
+  arrangements = chronicle.frames.map(frame => arrange(view, frame, rests, radius))
   var plain = List<Html>(), trails = List<Html>(), marked = List<Html>(), marks_used = 0
   for index, fall in falls {
     track = arrangements.filter_map(each => each.points[index])

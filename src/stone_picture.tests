@@ -31,15 +31,16 @@ test "a great heap spreads out, and stones that reached the foot make none" {
     stones: heaped + gone,
   }
 
-  mounds = arrange(level_view(), frame, frame.stones, 2.4).mounds
+  mounds = arrange(level_view(), frame, rests_of(frame.stones, 2.4), 2.4).mounds
   expect mounds.all(height => height < 90.0) and mounds[119] == 0.0
 }
 
 test "no stone in the example's picture ever goes back up the valley" {
   var xs = List.filled(403, 0.0)
   record = chronicle.record(larch(), 2000, 15)
+  rests = rests_of(record.glacier.stones, 2.4)
   for frame in record.frames {
-    for index, entry in arrange(level_view(), frame, record.glacier.stones, 2.4).points {
+    for index, entry in arrange(level_view(), frame, rests, 2.4).points {
       point = entry else continue
       expect point.x >= xs[index]
       xs[index] = point.x
@@ -57,7 +58,7 @@ test "a stone is drawn on the ice, inside it or on the ground, as it is" {
   frame = Frame { year: 0, thickness: List.filled(cell_count, 100.0), layers: [], stones }
 
   ground = level_view().y(0.0)
-  expect arrange(level_view(), frame, stones, 2.0).points
+  expect arrange(level_view(), frame, rests_of(stones, 2.0), 2.0).points
       .map(point => point.map(at => ground - at.y))
     == [102.0, 25.0, 2.0, none]
 }

@@ -2,7 +2,7 @@
 import ./chronicle { Chronicle, Frame }
 import ./picture
 import ./playback { Movie, number_in, y_at }
-import ./samples { Rough, larch }
+import ./samples { Lasting, Rough, Spell, larch }
 import ./view { Point }
 
 // Outlines are drawn in steps of a quarter pixel, and the scales are read to a tenth.
@@ -104,7 +104,7 @@ fn Visit.circles(self) -> List<(Int, Int)> {
 
 // Each stone is shown from its fall on, and is on the ice, inside it or on the ground.
 fn Visit.check_stones(self) {
-  circles = @circles()
+  (circles, last_rubble) = (@circles(), @outline("rubble", none))
   @each_frame((frame, time) => {
     (surface, rubble) = (@outline("surface", time), @outline("rubble", time))
     for (index, circle) in circles {
@@ -120,9 +120,9 @@ fn Visit.check_stones(self) {
           expect at.y.is_near(ground + (top - ground) * F64(level) / 1e6, slack)
         }
         :on_ground(_) => {
-          // It may have tumbled down its mound, by no more than the mound's height.
-          x = @x_of(stone.position)
-          expect -slack < off < y_at(@ground, x) - y_at(rubble, x) + slack
+          // It may have tumbled down its mound, by no more than that comes to be high.
+          x = at.x - max(off, 0.0)
+          expect -slack < off < y_at(@ground, x) - y_at(last_rubble, x) + slack
           expect rests_on(at, ground, mound)
         }
       }
@@ -210,7 +210,7 @@ fn Visit.check_no_label_is_empty(self) {
   circles = @circles()
   for leader in @movie.all("class", "leader") {
     (time, x) = (@movie.entrance(leader), @movie.corners(leader, none)[0].x)
-    rubble = @outline("rubble", time)
+    rubble = @outline("rubble", none)
     tumble =
       rubble.filter(at => (at.x - x).abs() < 36.0).map(at => y_at(@ground, at.x) - at.y).max()
     lying = circles.count(((_, circle)) => {
@@ -245,6 +245,29 @@ test "the example's time-lapse shows what happened" {
 test "in any valley, the time-lapse shows what happened" (rough: Rough) {
   set_time_limit(120s)
   Visit(chronicle.record(rough.scenario(), 12, 3)).check()
+}
+
+fn watch_lasting(lasting: Lasting) {
+  scenario = lasting.scenario()
+  visit = Visit(chronicle.record(scenario, scenario.valley.last_year(), 5))
+  visit.check()
+  visit.check_no_stone_goes_back()
+}
+
+test "over centuries in any falling valley, no stone is seen to go back" (lasting: Lasting) {
+  set_time_limit(120s)
+  watch_lasting(lasting)
+}
+
+test "stones stay where they lie when the ice takes part of their mound" {
+  cold = Spell { length: 0, warmth: 0 }
+  watch_lasting(Lasting {
+    length: 0,
+    drops: [0, 4, 0, 0],
+    snowfall: 0,
+    spells: [cold, cold, cold, Spell { length: 0, warmth: 1 }],
+    rockfall: (10, 7),
+  })
 }
 
 test "a still is the time-lapse's last frame" {
