@@ -1,6 +1,6 @@
 // Runs the history, and keeps what the report and the picture need from along the way.
 import ./glacier { Glacier }
-import ./layers { Layer, Layers }
+import ./layers { Layer, Layers, are_stacked }
 import ./margins { Margins }
 import ./ridges { MinStones, Ridge, is_true_to, lies_in }
 import ./stone { Stone }
@@ -56,6 +56,7 @@ pub type Chronicle {
     is_true_to(ridge, @glacier.stones) and ridge.stones >= @min_stones
   }
   claim every frame in @frames { has_deposits_of(frame, @glacier.stones) }
+  claim every frame in @frames { are_stacked(frame.layers, frame.thickness) }
   claim @frames.last() is some(last)
     and last.year == @glacier.year
     and last.stones == @glacier.stones
@@ -101,6 +102,7 @@ pub fn record(scenario: Scenario, last_year: Year, min_stones: MinStones) -> Chr
   margins.note(glacier.ice)
   while glacier.year < last_year {
     invariant glacier.year <= last_year
+    invariant every frame in frames { are_stacked(frame.layers, frame.thickness) }
     invariant glacier.year < last_year
       or (frames.last() is some(last)
         and last.year == glacier.year
@@ -116,6 +118,7 @@ pub fn record(scenario: Scenario, last_year: Year, min_stones: MinStones) -> Chr
       ice_speed = motion.top_speed() * scenario.valley.cell_width()
     })
 
+    prove are_stacked(layers.oldest_first, glacier.ice.all_meters())
     fronts.push(glacier.front())
     margins.note(glacier.ice)
     for edit story in stories {

@@ -35,6 +35,35 @@ test "in any valley, the layers stay in order inside the ice" (rough: Rough) {
   )
 }
 
+// `follow` holds the layers in order whatever they do, so this tries the flow without it.
+test "in any valley, the flow itself loses none of a layer's ice, and crosses no two" (
+  rough: Rough,
+) {
+  scenario = rough.scenario()
+  var glacier = Glacier(scenario)
+  while glacier.year < scenario.valley.last_year() {
+    glacier.pass_year((motion, _) => {
+      var below = List.filled(cell_count, 0.0)
+      for share in [0.1, 0.5, 0.9, 1.0] {
+        var layer = Layer { year: 0, heights: motion.before.map(meters => meters * share) }
+        layer.flow(motion)
+
+        // The lower ice is slower, so less than its share of what left the valley was its own.
+        lost = motion.before.sum() * share - layer.heights.sum()
+        expect -1e-6 < lost < motion.crossed[cell_count - 1] * share + 1e-6
+        for cell in 0..cell_count { expect layer.heights[cell] > below[cell] - 1e-5 }
+        below = layer.heights
+      }
+
+      // A layer at the surface moves just as the ice did.
+      for cell in 0..cell_count {
+        entered = if cell == 0 { 0.0 } else { motion.crossed[cell - 1] }
+        expect below[cell].is_near(motion.before[cell] + entered - motion.crossed[cell], 1e-5)
+      }
+    })
+  }
+}
+
 // Stones and layers are moved by different methods, so each is a check on the other.
 test "a buried stone stays in the layer of the year that it fell" {
   var years_buried = 0
