@@ -93,6 +93,55 @@ fn Visit.check_pace(self) {
   })
 }
 
+// Returns the lines or the bands that are showing, as their heights on the page in each cell that
+// they reach.
+fn Visit.showing(self, ids: [Int], time: F64) -> List<List<F64>> {
+  ids.filter(id => @movie.is_shown(id, time)).map(id => {
+    corners = @movie.corners(id, time)
+    end = corners.find_where(corner => corner.y == 640.0) else corners.size  // A band's bottom.
+    corners[1..min(end, 121)].map(corner => corner.y)
+  })
+}
+
+// The layers stay in order between the ground and the surface, even as they glide. There are many,
+// so this looks at only every fifth frame, and halfway to the next.
+fn Visit.check_layer_order(self) {
+  lines = @movie.all("class", "layer")
+  bands = (@movie.all("class", "ice") + @movie.all("class", "ice blue")).sorted().reversed()
+  for index in 0..@times.size - 1 by 5 {
+    for time in [@times[index], (@times[index] + @times[index + 1]) / 2.0] {
+      surface = @outline("surface", time)
+      for oldest_first in [lines, bands] {
+        var floor = @ground[1..121].map(corner => corner.y)
+        for ys in @showing(oldest_first, time) {
+          for cell, y in ys {
+            expect surface[cell + 1].y - slack < y < floor[cell] + slack
+            floor[cell] = y
+          }
+        }
+      }
+    }
+  }
+}
+
+// Each of the newest layers that's well inside the ice somewhere is drawn, just where it is. Frames
+// may be ten layers apart, so the oldest ten of the 60 may be gone already.
+fn Visit.check_layer_heights(self) {
+  (lines, bed) = (@movie.all("class", "layer"), @record.glacier.terrain.bed)
+  for index in 0..@times.size by 5 {
+    (frame, drawn) = (@record.frames[index], @showing(lines, @times[index]))
+    for layer in frame.layers.filter(each => each.year > frame.year - 50 * @record.layer_years) {
+      ys = List.filled_by(120, cell => @up.at(bed[cell] + layer.heights[cell]))
+      inside = List
+        .filled_by(120, cell => cell)
+        .filter(cell => 0.1 < layer.heights[cell] < frame.thickness[cell] - 0.1)
+      expect inside.is_empty() or drawn.any(line => {
+        inside.all(cell => line.get(cell) is some(y) and y.is_near(ys[cell], slack))
+      })
+    }
+  }
+}
+
 // Returns each stone that falls, as its index and its circle. The marked ones come last in both.
 fn Visit.circles(self) -> List<(Int, Int)> {
   stones = @record.glacier.stones
@@ -230,6 +279,8 @@ fn Visit.check_no_label_is_empty(self) {
 fn Visit.check(self) {
   @check_pace()
   @check_ice()
+  @check_layer_order()
+  @check_layer_heights()
   @check_stones()
   @check_marked_stones()
   @check_labels()
