@@ -1,0 +1,63 @@
+import ./chronicle
+import ./samples { Rough, larch, ramp, watch }
+
+// Returns the number that a line ends with.
+fn figure(text: Str, label: Str) -> F64 {
+  line = text.lines().first_where(each => each.starts_with("  {label} ")) else panic("it's there")
+  (line.words().last() else "").replace(",", "").to_float() else panic("it ends with a number")
+}
+
+test "in any valley, the report's accounts are the glacier's, and add up" (rough: Rough) {
+  record = chronicle.record(rough.scenario(), 12, 3)
+  (text, glacier) = (report(record), record.glacier)
+  figures =
+    ["fell as snow", "melted", "left the valley", "remains"].map(label => figure(text, label))
+  expect (figures[0] - figures[1] - figures[2]).is_near(figures[3], 2.0)
+  for index, amount in [glacier.ice.snowed, glacier.ice.melted, glacier.ice.departed] {
+    expect figures[index].is_near(F64(amount) / 120e6 * glacier.valley.length(), 0.501)
+  }
+
+  places = glacier.stones.filter_map(stone => stone?.place)
+  expect figure(text, "on the ice") == F64(places.count(place => place is :on_ice))
+  expect figure(text, "inside the ice") == F64(places.count(place => place is :in_ice(_)))
+  expect figure(text, "on the ground") == F64(places.count(place => place is :on_ground(_)))
+}
+
+// The example is 4 km long.
+fn meters(position: Int) -> Text { ((position + 15_000) / 30_000).with_commas() }
+
+test "the example's ridges and stories are told as they happened" {
+  var places = List<List<Place?>>()
+  glacier = watch(larch(), now => places.push(now.stones[400..].map(stone => stone?.place)))
+  record = chronicle.record(larch(), 2000, 15)
+  lines = report(record).lines().map(line => "{line.trim()}")
+  for ridge in record.ridges {
+    years = "{ridge.first_year} to {ridge.last_year}"
+    expect lines.has("{years}: {ridge.stones} stones at {meters(ridge.middle)} m")
+  }
+
+  for index, fall in [
+    "Ruby fell at 600 m in 1560",
+    "Amber fell at 450 m in 1650",
+    "Jade fell at 400 m in 1780",
+  ] {
+    buried = places.find_where(each => each[index] is some(:in_ice(_))) else panic("it's buried")
+    hidden =
+      places.find_last_where(each => each[index] is some(:in_ice(_))) else panic("it's buried")
+    carried =
+      places.find_last_where(each => each[index] is some(:on_ice)) else panic("it comes out")
+    distance = meters(glacier.stones[400 + index]?.position else 0)
+    expect lines.has(
+      "{fall}, was buried in {1500 + buried}, came out in {1501 + hidden}, "
+        + "and was left at {distance} m in {1501 + carried}."
+    )
+  }
+}
+
+test "a stone that the ice never took, or took out of the valley, is said to be" {
+  bare = report(chronicle.record(ramp("climate 0 0 9\nclimate 5 0 9\nstone 1 80 Ann"), 5, 15))
+  expect bare.contains("Ann fell at 80 m in 1, and lies where it fell.\n")
+
+  cold = report(chronicle.record(ramp("climate 0 9 -9\nclimate 30 9 -9\nstone 9 2900 Bo"), 30, 15))
+  expect cold.contains(", and was carried to the valley's foot.\n")
+}
