@@ -276,6 +276,40 @@ fn Visit.check_no_label_is_empty(self) {
   }
 }
 
+// The third chart is of the glacier's length, from none to its greatest. The cursors keep pace.
+fn Visit.check_charts(self) {
+  (cursors, plots) = (@movie.all("class", "cursor"), @movie.all("class", "plot"))
+  expect cursors.size == 3 and plots.size == 3
+  (fronts, first_year) = (@record.fronts, @record.frames[0].year)
+  lines = plots.map(plot => @movie.corners(plot, none))
+  @each_frame(
+    (frame, time) => for index, line in lines {
+      share = F64(frame.year - first_year) / F64(fronts.size - 1)
+      expect @movie.place(cursors[index], time).x.is_near(line[0].x + 300.0 * share, slack)
+    }
+  )
+
+  longest = fronts.max() else 0.0
+  if longest > 0.0 {
+    for index, corner in lines[2] {
+      front = fronts[index * (fronts.size - 1) / (lines[2].size - 1)]
+      expect (lines[2][0].y - corner.y).is_near(70.0 * front / longest, slack)
+    }
+  }
+}
+
+// The mountains are white down to where a year's snow just melts, if that's in the scene.
+fn Visit.check_snow_line(self) {
+  (snow, valley) = (@movie.only("fill", "url(#snow)"), @record.glacier.valley)
+  @each_frame((frame, time) => {
+    climate = valley.climate_in(frame.year)
+    y = @up.at(valley.foot().height + (climate.warmth - climate.snowfall / 1.6) / 0.0065)
+    if climate.snowfall > 0.0 and 96.0 < y < 640.0 {
+      expect @movie.place(snow, time).y.is_near(y, slack)
+    }
+  })
+}
+
 fn Visit.check(self) {
   @check_pace()
   @check_ice()
@@ -285,6 +319,8 @@ fn Visit.check(self) {
   @check_marked_stones()
   @check_labels()
   @check_no_label_is_empty()
+  @check_charts()
+  @check_snow_line()
 }
 
 test "the example's time-lapse shows what happened" {
