@@ -38,21 +38,38 @@ The example takes under a second, and makes a file of 5 MB. A real valley's 200,
 a quarter of a minute, and a very short, steep and snowy one is far slower for each year.
 
 ## What's proved, and what's tested
-Proved, for every valley and history:
+Proved of the simulation, for every valley and history:
 - The ice is never less than nothing thick, and its total is exactly what fell as snow, less what
   melted and what left by the foot. Flowing adds nothing to the snow or the melt.
 - From its year on, each stone is on the ice, inside it or on the ground, and in the first two cases
-  there is ice where it is.
-- A step makes a stone a deposit only if the stone was being carried, and is now where the ice is
-  under a meter thick. It leaves a stone on the ground as it is, or takes it into the ice there.
-- Each ridge that's found has at least the required number of deposited stones. Its count is exactly
-  the deposited stones that lie there, and its years are the earliest and the latest of theirs.
+  there's at least a meter of ice where it is.
+- Once a stone has fallen, only the steps of the flow move it. In each, it can only go the way that
+  ice really crossed an edge of its column. So in a year when no ice runs toward the head, no stone
+  does. That the ice itself runs downhill, and how far a stone goes, are only tested.
+- A stone on the ground keeps its place and its date until 10 m of ice covers it. It becomes a
+  deposit only by being carried to where the ice is under a meter thick, and is dated to that year.
+- Each ridge has at least the required number of deposited stones, within three columns. Its count is
+  exactly the deposited stones that lie there, its years are the earliest and the latest of theirs,
+  and its middle is between the first stone and the last.
+- The frames that are chosen for a ridge's label include the last one, and in each of them at least
+  as many deposited stones lie there as the label says.
+- In every frame, the layers are in order between the bed and the surface. That holds because each
+  step clamps them, and says nothing of how they move.
+
+The proofs stop at the frames and the ridges. Nothing is proved about the file's reader, the SVG or
+the report, or about turning the file's meters into columns and back.
 
 Only tested:
-- How much ice falls, melts and moves, which is compared with a slow, plain model.
-- That the example's stones keep going downhill while its front retreats.
-- That the layers stay in order inside the ice, and that a buried stone stays in its year's layer.
-- That ridges are found at all, and are where the front stood.
-- Reading the file, and all of the report and the picture, including the text of the ridges' labels.
+- How much ice falls, melts and moves, and where its layers and stones go. They're compared with a
+  slow, plain model for 60 years, in generated valleys with humps, hollows and a changing climate.
+  The ice and the layers have to agree to 1.5%, and all but 3 of 60 stones to about 3%.
+- That ice and stones only go downhill, and keep going in a retreat, over centuries in generated
+  valleys that fall all the way.
+- In those valleys, that each ridge is where the front stood, and that a settled front leaves one.
+- What a visitor sees. A small SVG player in the tests plays the finished time-lapse of the example
+  and of generated valleys, and reads back the ice, the layers, the stones, their trails and the
+  ridges' labels. No test uses a real browser.
+- Reading the file, the report and the captions.
 
-Arithmetic and indexes that the compiler couldn't prove safe are checked as the program runs.
+Checked as the program runs: that a layer's height is a number, and any arithmetic, index or
+`require` that the compiler couldn't prove safe.
