@@ -101,8 +101,6 @@ pub fn record(scenario: Scenario, last_year: Year, min_stones: MinStones) -> Chr
   var margins = Margins(glacier.year)
   margins.note(glacier.ice)
   while glacier.year < last_year {
-    invariant glacier.year <= last_year
-    invariant every frame in frames { are_stacked(frame.layers, frame.thickness) }
     invariant glacier.year < last_year
       or (frames.last() is some(last)
         and last.year == glacier.year

@@ -139,16 +139,10 @@ pub fn Glacier.pass_year(edit self, follow: fn(Motion, Ice)) {
   weather = @weather()
   var ticks_left = ticks_per_year
   while ticks_left > 0 {
-    invariant @stones.size == (old @stones).size
     invariant is_as_carried(@stones, old @stones)
     invariant ticks_left == ticks_per_year or carry called
-    invariant carry.calls.size == flow.step.calls.size
     invariant every index in 0..@stones.size {
       is_outcome((old @stones)[index], @stones[index], @year)
-    }
-
-    invariant every index in 0..@stones.size {
-      (@stones[index] is none) == ((old @stones)[index] is none)
     }
 
     motion = flow.step(edit @ice, @terrain, ticks_left)

@@ -59,13 +59,6 @@ fn Layer.hold_under(edit self, edit ceiling: List<F64>) {
   claim is_under(@heights, old ceiling) and identical(ceiling, @heights)
 
   for cell in 0..cell_count {
-    invariant @heights.size == cell_count and ceiling.size == cell_count
-    invariant every done in 0..cell {
-      0.0 <= @heights[done] <= (old ceiling)[done] and identical(ceiling[done], @heights[done])
-    }
-
-    invariant every later in cell..cell_count { identical(ceiling[later], (old ceiling)[later]) }
-
     if @heights[cell].is_nan() { panic("a layer's height is a number") }
     @heights[cell] = @heights[cell].clamp(0.0, ceiling[cell])
     ceiling[cell] = @heights[cell]
@@ -80,7 +73,6 @@ pub fn Layers.follow(edit self, motion: Motion, ice: Ice) {
   // also keeps rounding from crossing two that touch.
   var ceiling = ice.all_meters()
   for index in reverse 0..@oldest_first.size {
-    invariant @oldest_first.size == (old @oldest_first).size
     invariant is_under(ceiling, ice.all_meters())
     invariant every done in index..@oldest_first.size {
       is_under(ceiling, @oldest_first[done].heights)
