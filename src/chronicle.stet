@@ -2,7 +2,7 @@
 import ./glacier { Glacier }
 import ./layers { Layer, Layers, are_stacked }
 import ./margins { Margins }
-import ./ridges { MinStones, Ridge, is_true_to, lies_in }
+import ./ridges { MinStones, Ridge, is_compact, is_true_to, lies_in }
 import ./stone { Stone }
 import ./valley { Year }
 import ./valley_file { Scenario }
@@ -55,6 +55,7 @@ pub type Chronicle {
   claim every ridge in @ridges {
     is_true_to(ridge, @glacier.stones) and ridge.stones >= @min_stones
   }
+  claim every ridge in @ridges { is_compact(ridge) }
   claim every frame in @frames { has_deposits_of(frame, @glacier.stones) }
   claim every frame in @frames { are_stacked(frame.layers, frame.thickness) }
   claim @frames.last() is some(last)

@@ -35,6 +35,11 @@ pub spec fn is_true_to(ridge: Ridge, stones: [Stone?]) -> Bool {
     and (any entry in stones { lies_in(entry, ridge) and date_of(entry) == ridge.last_year })
 }
 
+// Its stones lie within three cells, and its middle, where its label points, is among them.
+pub spec fn is_compact(ridge: Ridge) -> Bool {
+  ridge.from <= ridge.middle <= ridge.to < ridge.from + 3 * per_cell
+}
+
 // Counts and dates the deposited stones in a stretch, if it has any.
 fn survey(stones: [Stone?], from: Int, middle: Int, to: Int) -> Ridge? {
   claim if result is some(ridge) {
@@ -114,11 +119,7 @@ fn count_before(positions: [Int], limit: Int) -> Int {
 pub fn find(stones: [Stone?], min_stones: MinStones) -> List<Ridge> {
   claim every ridge in result { is_true_to(ridge, stones) and ridge.stones >= min_stones }
   claim every ridge in result { ridge.last_year - ridge.first_year >= 10 }
-
-  // Its stones lie within three cells, and its middle, where its label points, is among them.
-  claim every ridge in result {
-    ridge.from <= ridge.middle <= ridge.to < ridge.from + 3 * per_cell
-  }
+  claim every ridge in result { is_compact(ridge) }
 
   var ridges = List<Ridge>()
   for heap in heaps(stones).sorted_by(each => -each.from) {
