@@ -37,4 +37,4 @@
   lines between frames. One of over 500 years has a layer every few years too, and the key says so.
 - The newest 60 layers are drawn as lines, and all of them as bands of ten.
 - Stones and their mounds are drawn far larger than life, and don't affect the ice.
-- `--out` may not name the valley file.
+- `--out` may not name the valley file, even if that comes by `<`.

@@ -32,16 +32,26 @@ fn read_scenario(file: cli.FileOrDash) -> Scenario {
   }
 }
 
+// Standard input can be a file too, but only says so until it's read.
+fn stat_of_input(file: cli.FileOrDash) -> io.Stat? {
+  if file.path() is some(path) {
+    return io.stat(path) catch e { fail Failure.bad_input("{e}") }
+  }
+
+  if Stdin.stat_file() is :ok(stat) { stat } else { none }
+}
+
 fn would_overwrite_input(options: Options) -> Bool {
-  input = options.file.path() else return false
-  output = options.out else return false
-  io.is_same_file(input, output.path()) catch e { fail Failure.write_failed("{e}") }
+  out = options.out else return false
+  input = stat_of_input(options.file) else return false
+  output = io.stat(out.path()) catch e { fail Failure.write_failed("{e}") }
+  output is some(stat) and stat.is_same_file(input)
 }
 
 fn run(options: Options) {
-  scenario = read_scenario(options.file)
   if would_overwrite_input(options) { fail Failure.bad_input("--out is the valley file itself") }
 
+  scenario = read_scenario(options.file)
   (first_year, last_year) = (scenario.valley.first_year(), scenario.valley.last_year())
   year = options.year else last_year
   if year < first_year or year > last_year {
