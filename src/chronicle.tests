@@ -32,6 +32,25 @@ test "two quick thaws in one place leave a heap, but no ridge" {
   expect chronicle.ridges == []
 }
 
+test "a front that melts steadily back through a clump of stones leaves no ridge" {
+  steady = ramp("""
+    climate 0 2 4.7
+    climate 10 2 4.5
+    climate 40 2 5.2
+    climate 140 2 3.9
+    climate 240 2 4.3
+    climate 300 2 4.6
+    climate 330 2 4.7
+    rockfall 890 890 300
+    """)
+  chronicle = whole_record(steady, 15)
+  for year in 290..330 {
+    expect chronicle.fronts[year + 1] < chronicle.fronts[year] - 2.5
+  }
+
+  expect chronicle.ridges.filter(ridge => ridge.first_year >= 300) == []
+}
+
 // The program counts the front's last cell as whole, so its own limit of one cell is up to two
 // here.
 test "in any valley that falls all the way, a ridge is just where the front stood" (
