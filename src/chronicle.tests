@@ -14,6 +14,24 @@ fn years_near(chronicle: Chronicle, ridge: Ridge, cells: F64) -> Int {
   )
 }
 
+// Returns the least that the front moved, in cells, in any ten years that it spent at the ridge and
+// that overlap the ridge's own.
+fn least_move_at(chronicle: Chronicle, ridge: Ridge) -> F64 {
+  width = chronicle.glacier.terrain.cell_width
+  var least = F64.infinity()
+  for index in 0..chronicle.fronts.size - 10 {
+    year = chronicle.frames[0].year + index
+    if year > ridge.last_year or year + 10 <= ridge.first_year { continue }
+
+    cells = chronicle.fronts[index..index + 11].map(front => front / width).sorted()
+    if F64(ridge.from) / 1e6 - 1.0 <= cells[0] <= F64(ridge.to) / 1e6 + 1.0 {
+      least = min(least, cells[10] - cells[0])
+    }
+  }
+
+  least
+}
+
 test "two quick thaws in one place leave a heap, but no ridge" {
   thaws = ramp("""
     climate 0 2 0
@@ -62,6 +80,31 @@ test "in any valley that falls all the way, a ridge is just where the front stoo
 
   for heap in ridges.find(chronicle.glacier.stones, 5) {
     if years_near(chronicle, heap, 0.0) >= 10 { expect chronicle.ridges.has(heap) }
+  }
+}
+
+type Tenths = Int where 0 <= it <= 10
+
+// Stones heap up on bare ground, an advance carries them off in a clump, and the climate wanders.
+// So the front may drop them at any pace.
+data Wandering { spot: Tenths, cold: Tenths, warmths: [Tenths; 3] }
+
+fn Wandering.scenario(self) -> Scenario {
+  (spot, cold) = (300 + 100 * @spot, 4.8 + 0.04 * F64(@cold))
+  var text = "rockfall {spot} {spot} 200\nclimate 0 4 9\nclimate 100 4 9\n"
+  text.add("climate 101 4 {cold}\nclimate 190 4 {cold}\n")
+  for index, warmth in @warmths {
+    text.add("climate {220 + 40 * index} 4 {5.3 + 0.06 * F64(warmth)}\n")
+  }
+
+  ramp(text)
+}
+
+test "however the front wanders, a heap is a ridge just if it paused there" (wandering: Wandering) {
+  set_time_limit(120s)
+  chronicle = whole_record(wandering.scenario(), 5)
+  for heap in ridges.find(chronicle.glacier.stones, 5) {
+    expect chronicle.ridges.has(heap) == (least_move_at(chronicle, heap) < 1.0)
   }
 }
 
