@@ -6,8 +6,9 @@
   ridge, since the front didn't pause there.
 - **How many stones are enough for a ridge?** The spec doesn't say. It's 15, unless the ranger
   chooses another number.
-- **What counts as a pause?** The spec doesn't say. It's 10 years with the ice's edge beside the
-  heap. They needn't be in a row, so a front that keeps coming back to one place makes a ridge there.
+- **What counts as a pause?** The spec doesn't say. It's 10 years in a row in which the front moves
+  less than a column. So a front that keeps coming back to one place, but never stays, leaves a heap
+  with no label. The alternative is to add up its visits.
 
 ## Rules that must always hold
 1. Ice is never less than nothing thick.
@@ -28,8 +29,8 @@
 - A ridge is at most 3 columns wide, holds three times as many stones as the same width beside it
   does on average, and took at least 10 years to gather. A stone that fell on bare ground doesn't
   count, unless the ice later carried it.
-- A heap is a ridge only if the ice ended within a column of it in at least 10 of its years.
-  Otherwise it's drawn, but has no label and isn't in the report.
+- A heap is a ridge only if the front paused within a column of it, and the pause overlaps its
+  years. Otherwise it's drawn, but has no label and isn't in the report.
 - The front is the end of the lowest ice. If the glacier breaks in two, another edge of the ice that
   stands still can leave a ridge too.
 - The caption says that the front has paused when it would take over 10 years to cross a column.

@@ -65,7 +65,8 @@ Only tested:
   The ice and the layers have to agree to 1.5%, and all but 3 of 60 stones to about 3%.
 - That ice and stones only go downhill, and keep going in a retreat, over centuries in generated
   valleys that fall all the way.
-- In those valleys, that each ridge is where the front stood, and that a settled front leaves one.
+- In those valleys, that a heap is a ridge just if the front paused there, and that a settled front
+  leaves one.
 - What a visitor sees. A small SVG player in the tests plays the finished time-lapse of the example
   and of generated valleys, and reads back the ice, the layers, the stones, their trails and the
   ridges' labels. No test uses a real browser.

@@ -129,7 +129,6 @@ pub fn record(scenario: Scenario, last_year: Year, min_stones: MinStones) -> Chr
     }
   }
 
-  found = ridges.find(glacier.stones, min_stones)
-    .filter(ridge => margins.years_beside(ridge) >= ridges.min_pause_years)
+  found = ridges.find(glacier.stones, min_stones).filter(ridge => margins.has_paused_at(ridge))
   Chronicle { glacier, frames, fronts, layer_years, stories, ridges: found, min_stones }
 }

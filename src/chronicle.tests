@@ -69,18 +69,17 @@ test "a front that melts steadily back through a clump of stones leaves no ridge
   expect chronicle.ridges.filter(ridge => ridge.first_year >= 300) == []
 }
 
-// The program counts the front's last cell as whole, so its own limit of one cell is up to two
-// here.
+fn check_pauses(scenario: Scenario) {
+  chronicle = whole_record(scenario, 5)
+  expect chronicle.ridges
+    == ridges.find(chronicle.glacier.stones, 5).filter(heap => least_move_at(chronicle, heap) < 1.0)
+}
+
 test "in any valley that falls all the way, a ridge is just where the front stood" (
   lasting: Lasting,
 ) {
   set_time_limit(120s)
-  chronicle = whole_record(lasting.scenario(), 5)
-  for ridge in chronicle.ridges { expect years_near(chronicle, ridge, 2.0) >= 10 }
-
-  for heap in ridges.find(chronicle.glacier.stones, 5) {
-    if years_near(chronicle, heap, 0.0) >= 10 { expect chronicle.ridges.has(heap) }
-  }
+  check_pauses(lasting.scenario())
 }
 
 type Tenths = Int where 0 <= it <= 10
@@ -102,10 +101,7 @@ fn Wandering.scenario(self) -> Scenario {
 
 test "however the front wanders, a heap is a ridge just if it paused there" (wandering: Wandering) {
   set_time_limit(120s)
-  chronicle = whole_record(wandering.scenario(), 5)
-  for heap in ridges.find(chronicle.glacier.stones, 5) {
-    expect chronicle.ridges.has(heap) == (least_move_at(chronicle, heap) < 1.0)
-  }
+  check_pauses(wandering.scenario())
 }
 
 test "the upper piece of a broken glacier leaves a ridge too" {

@@ -156,11 +156,8 @@ pub fn Glacier.pass_year(edit self, follow: fn(Motion, Ice)) {
   @stones = with_fallen(@stones, @falls, @year, @ice, @terrain.cell_width)
 }
 
-// Returns how far down the valley the ice reaches, in meters. The last cell counts in part, by how
-// thick it is beside the one above, so that the front moves smoothly.
+// Returns how far down the valley the ice reaches, in meters.
 pub fn Glacier.front(self) -> F64 {
   last = @ice.thickness.find_last_where(amount => amount > 0) else return 0.0
-  thickness = @ice.meters(last)
-  full = max(thickness, @ice.meters(max(last - 1, 0)) * 0.75)
-  (F64(last) + thickness / full) * @terrain.cell_width
+  (F64(last) + @ice.share_covered(last, max(last - 1, 0))) * @terrain.cell_width
 }

@@ -41,6 +41,12 @@ pub fn Ice.meters(self, cell: Cell) -> F64 { to_meters(@thickness[cell]) }
 
 pub fn Ice.all_meters(self) -> List<F64> { @thickness.map(amount => to_meters(amount)) }
 
+// The cell at an end of the ice counts as covered in part, by how thick it is beside the one behind
+// it, so that the end moves smoothly.
+pub fn Ice.share_covered(self, end: Cell, behind: Cell) -> F64 {
+  @meters(end) / max(@meters(end), @meters(behind) * 0.75)
+}
+
 // All the ice from the valley's head to a cell's lower edge.
 pub spec fn Ice.held_down_to(self, cell: Cell) -> Int { @thickness[..cell + 1].sum() }
 

@@ -1,32 +1,48 @@
 // Where the ice has ended, year by year. Stones alone can't tell a pause from a front that swept
-// past twice, and dropped some each time.
+// past twice, or that melted steadily back through a clump of them.
 import ./ice { Ice }
-import ./ridges { Ridge }
+import ./ridges { Ridge, min_pause_years }
 import ./stone { per_cell }
 import ./valley { Year, cell_count }
 
-// `yearly` has the positions at which ice met bare ground, as each year began. There are more
-// than one if the glacier is in pieces.
-pub type Margins { first_year: Year, yearly: List<List<Int>> = [] }
+// `yearly` has the places at which ice met bare ground as each year began, in cells from the head.
+// There are more than one if the glacier is in pieces.
+pub type Margins { first_year: Year, yearly: List<List<F64>> = [] }
 
 pub fn Margins.new(first_year: Year) -> Margins { Margins { first_year } }
 
 // Adds the next year.
 pub fn Margins.note(edit self, ice: Ice) {
-  var positions = List<Int>()
+  var edges = List<F64>()
   for cell in 1..cell_count {
-    if (ice.thickness[cell - 1] > 0) != (ice.thickness[cell] > 0) {
-      positions.push(cell * per_cell)
+    (has_ice_above, has_ice) = (ice.thickness[cell - 1] > 0, ice.thickness[cell] > 0)
+    if has_ice_above and not has_ice {
+      edges.push(F64(cell - 1) + ice.share_covered(cell - 1, max(cell - 2, 0)))
+    } else if has_ice and not has_ice_above {
+      edges.push(F64(cell + 1) - ice.share_covered(cell, min(cell + 1, cell_count - 1)))
     }
   }
 
-  @yearly.push(positions)
+  @yearly.push(edges)
 }
 
-// Counts the times that the ice ended within a cell of a ridge, from the start of its first year
-// to the end of its last.
-pub fn Margins.years_beside(self, ridge: Ridge) -> Int {
-  @yearly[ridge.first_year - @first_year..ridge.last_year - @first_year + 2].count(
-    positions => positions.any(at => ridge.from - per_cell <= at <= ridge.to + per_cell)
-  )
+// Returns whether the ice ended within a cell of a ridge, and moved less than a cell, in some ten
+// years that overlap the ridge's own.
+pub fn Margins.has_paused_at(self, ridge: Ridge) -> Bool {
+  (from, to) = (F64(ridge.from) / F64(per_cell) - 1.0, F64(ridge.to) / F64(per_cell) + 1.0)
+  earliest = max(ridge.first_year - @first_year - min_pause_years + 1, 0)
+  latest = min(ridge.last_year - @first_year, @yearly.size - min_pause_years - 1)
+  for start in earliest..latest + 1 {
+    years = @yearly[start..start + min_pause_years + 1]
+    if years.any(edges => edges.any(edge => from <= edge <= to and stays_by(years, edge))) {
+      return true
+    }
+  }
+
+  false
+}
+
+// Whether every year has an edge in the cell's width that begins at `low`.
+fn stays_by(years: [List<F64>], low: F64) -> Bool {
+  years.all(edges => edges.any(edge => low <= edge < low + 1.0))
 }

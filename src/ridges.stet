@@ -4,7 +4,7 @@ import ./stone { Stone, per_cell }
 // A ridge is a stretch this long, or shorter.
 pub const ridge_width = 3 * per_cell
 
-// A heap that gathered more quickly than this doesn't mark a pause.
+// A pause lasts this long, and so a heap that gathered more quickly doesn't mark one.
 pub const min_pause_years = 10
 
 pub type MinStones = Int where it >= 1
