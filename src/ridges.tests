@@ -86,6 +86,15 @@ test "a front that settles leaves a ridge, in any valley" (lasting: Lasting) {
   }
 }
 
+test "two pauses of centuries, 100 m apart, leave two ridges" {
+  steps = ramp("climate 0 4 5.4\nclimate 500 4 5.4\nclimate 501 4 5.45\nclimate 800 4 5.45")
+  var fronts = List<F64>()
+  glacier = watch(steps, now => fronts.push(now.front()))
+  expect fronts[300..500].all(front => 2275.0 < front <= 2300.0)
+  expect fronts[650..].all(front => 2175.0 < front <= 2200.0)
+  expect find(glacier.stones, usual_min_stones).map(ridge => ridge.middle / per_cell) == [92, 88]
+}
+
 test "a glacier that advances over its ridge wipes it out" {
   pause = "climate 0 4 5.5\nclimate 400 4 5.5\nclimate 410 4 6\nclimate 480 4 6\n"
   expect find(at_end(ramp(pause)).stones, usual_min_stones).size >= 1
