@@ -8,6 +8,19 @@ fn heap_at(cell: Int, count: Int) -> List<Stone?> {
   List.filled_by(count, index => lying(cell * per_cell + index, :deposited(1800 + index)))
 }
 
+// Returns so many stones in each cell, spread across it, and over the years.
+fn sheet_of(counts: [Int]) -> List<Stone?> {
+  var stones = List<Stone?>()
+  for cell, count in counts {
+    for index in 0..count {
+      position = cell * per_cell + (2 * index + 1) * per_cell / (2 * count)
+      stones.push(lying(position, :deposited(1800 + 20 * index)))
+    }
+  }
+
+  stones
+}
+
 fn lying(position: Int, arrival: Arrival) -> Stone? {
   Stone { position, place: :on_ground(arrival) }
 }
@@ -106,4 +119,35 @@ test "no stone is counted in two ridges" (piles: List<(u8, u8)>) {
   stones = piles.flat_map(((cell, count)) => heap_at(Int(cell) % 20, Int(count) % 40))
   ridges = find(stones, 1)
   for index in 1..ridges.size { expect ridges[index].to < ridges[index - 1].from }
+}
+
+type Gap = Int where 3 <= it <= 7
+type PileSize = Int where 20 <= it <= 200
+
+test "each pile is one whole ridge, however near and great its neighbors" (
+  piles: [(Gap, PileSize); 4],
+  has_scatter: Bool,
+) {
+  var stones = List<Stone?>(), cells = List<Int>(), cell = 40
+  for (gap, size) in piles {
+    cell += gap
+    cells.push(cell)
+    stones.append(heap_at(cell, size))
+  }
+
+  if has_scatter { stones.append(sheet_of([1; 120])) }
+
+  ridges = find(stones, usual_min_stones).reversed()
+  expect ridges.size == piles.size
+  for index, ridge in ridges {
+    start = cells[index] * per_cell
+    expect ridge.from <= start and start + piles[index].1 - 1 <= ridge.to
+  }
+}
+
+type Uneven = Int where 4 <= it <= 9
+
+test "a sheet that's only uneven has no ridge, away from its ends" (counts: [Uneven; 30]) {
+  ridges = find(sheet_of(counts.map(count => Int(count))), 1)
+  expect ridges.all(ridge => ridge.from < 3 * per_cell or ridge.to >= 27 * per_cell)
 }
