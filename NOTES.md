@@ -26,9 +26,10 @@
 - Ice under 1 m thick drops its stones. Ice of 10 m picks up the stones under it, so an advance wipes
   out the ridges that it covers.
 - Only the ridges that are there in the last year are labeled, each from when its last stone came.
-- A ridge is at most 3 columns wide, holds three times as many stones as the same width beside it
-  does on average, and took at least 10 years to gather. A stone that fell on bare ground doesn't
-  count, unless the ice later carried it.
+- A ridge is up to 3 whole columns, holds three times as many stones as the 3 columns on either side
+  do on average, and took at least 10 years to gather. Another heap in those columns isn't counted
+  against it, but two heaps within 3 columns are one ridge.
+- A stone that fell on bare ground is no part of a ridge, unless the ice later carried it.
 - A heap is a ridge only if the front paused within a column of it, and the pause overlaps its
   years. Otherwise it's drawn, but has no label and isn't in the report.
 - The front is the end of the lowest ice. If the glacier breaks in two, another edge of the ice that

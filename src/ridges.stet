@@ -1,8 +1,9 @@
 // Finds and dates the ridges of stones, as a geologist would: from what lies on the ground.
 import ./stone { Stone, per_cell }
+import ./valley { cell_count }
 
-// A ridge is a stretch this long, or shorter.
-pub const ridge_width = 3 * per_cell
+// A ridge is a stretch of this many cells, or fewer.
+const ridge_cells = 3
 
 // A pause lasts this long, and so a heap that gathered more quickly doesn't mark one.
 pub const min_pause_years = 10
@@ -64,7 +65,7 @@ fn survey(stones: [Stone?], from: Int, middle: Int, to: Int) -> Ridge? {
 }
 
 type Stretch { from: Int, middle: Int, to: Int, stones: Int }
-  claim @from <= @middle <= @to < @from + ridge_width
+  claim @from <= @middle <= @to < @from + ridge_cells * per_cell
 
 // Returns the stretches that stand out from the ground on both sides, leaving out any that
 // overlap a fuller one. A front that retreats steadily leaves an even sheet of
@@ -78,21 +79,24 @@ fn heaps(stones: [Stone?]) -> List<Stretch> {
     })
     .sorted()
 
+  // Most stones are dropped just where the ice ends, at a cell's edge. So a stretch is of whole
+  // cells, since any other could split one heap and take in part of the next.
   var stretches = List<Stretch>()
-  for from in positions {
-    (start, end) = (count_before(positions, from), count_before(positions, from + ridge_width))
-    around =
-      count_before(positions, from + 2 * ridge_width) - count_before(positions, from - ridge_width)
-    inside = end - start
+  for first in 0..cell_count {
+    for cells in 1..=ridge_cells {
+      start = count_before(positions, first * per_cell)
+      end = count_before(positions, (first + cells) * per_cell)
+      flanks = flank(positions, first - ridge_cells) + flank(positions, first + cells)
 
-    // It has three times the mean of its two flanks.
-    if 2 * inside >= 3 * (around - inside) {
-      stretches.push(Stretch {
-        from,
-        middle: positions[(start + end) / 2],
-        to: positions[end - 1],
-        stones: inside,
-      })
+      // It has three times the mean of its two flanks.
+      if start < end and 2 * (end - start) >= 3 * flanks {
+        stretches.push(Stretch {
+          from: positions[start],
+          middle: positions[(start + end) / 2],
+          to: positions[end - 1],
+          stones: end - start,
+        })
+      }
     }
   }
 
@@ -104,6 +108,19 @@ fn heaps(stones: [Stone?]) -> List<Stretch> {
   }
 
   chosen
+}
+
+// Counts the stones in a ridge's width from a cell on. If one cell there has as many as all would
+// at the rate of the emptiest, that's another heap, and only that rate counts. The rate has a stone
+// added, since a gap in a thin sheet is just chance.
+fn flank(positions: [Int], first: Int) -> Int {
+  counts = List.filled_by(ridge_cells, index => {
+    from = (first + index) * per_cell
+    count_before(positions, from + per_cell) - count_before(positions, from)
+  })
+
+  background = ridge_cells * ((counts.min() else panic("a flank has cells")) + 1)
+  if counts.any(count => count >= background) { background } else { counts.sum() }
 }
 
 fn count_before(positions: [Int], limit: Int) -> Int {

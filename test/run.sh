@@ -12,8 +12,8 @@ example="$(dirname "$0")/../examples/larch.valley"
 "$PROGRAM" - < "$example" | cmp - larch.svg
 
 grep -qF 'Larch Valley, 1500 to 2000' report.txt
-grep -qF '1778 to 1840: 41 stones' report.txt
-grep -qF '>1778 to 1840<' larch.svg
+grep -qF '1778 to 1838: 40 stones' report.txt
+grep -qF '>1778 to 1838<' larch.svg
 [ "$(grep -c "class='ridge'" larch.svg)" = 3 ]
 [ "$(grep -c "class='ridge'" poster.svg)" = 1 ]
 
