@@ -34,3 +34,14 @@ test "the front's speed is in meters a year, up to both ends of the history" {
   fronts = List.filled_by(20, year => 900.0 - 3.0 * F64(year))
   expect front_speed(fronts, each(0, 10, 19)) == -3.0 and front_speed([5.0], 0) == 0.0
 }
+
+test "a front that stands still between a first snow and a sudden thaw is said to have paused" {
+  thaw = ramp("climate 0 4 5\nclimate 20 4 5\nclimate 21 0 15\nclimate 26 0 15")
+  record = chronicle.record(thaw, 26, 15)
+  expect record.fronts[1..22].all(front => front.is_near(1062.0, 1.0))
+  for frame in record.frames[1..21] {
+    expect frame_caption(record, frame).text().contains("The front has paused")
+  }
+
+  expect frame_caption(record, record.frames[21]).text().contains("The front is melting back")
+}
