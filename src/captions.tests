@@ -1,5 +1,5 @@
 import ./chronicle
-import ./samples { larch, ramp }
+import ./samples { Rough, larch, ramp }
 
 // Works out the fastest surface speed from the glacier's shape alone.
 fn speed_by_law(record: Chronicle, frame: Frame) -> F64 {
@@ -44,4 +44,17 @@ test "a front that stands still between a first snow and a sudden thaw is said t
   }
 
   expect frame_caption(record, record.frames[21]).text().contains("The front is melting back")
+}
+
+// A caption is on show while its year passes, and the last one follows the year before it.
+test "in any valley, the front's caption agrees with what it's seen to do" (rough: Rough) {
+  record = chronicle.record(rough.scenario(), 12, 3)
+  for frame in record.frames {
+    year = min(frame.year, 11)
+    cells = (record.fronts[year + 1] - record.fronts[year]) / record.glacier.terrain.cell_width
+    caption = frame_caption(record, frame)
+    if caption.text().contains("is advancing") { expect cells > 0.02 }
+    if caption.text().contains("is melting back") { expect cells < -0.02 }
+    if caption.text().contains("has paused") { expect cells.abs() < 0.5 }
+  }
 }
