@@ -10,10 +10,22 @@ import ./view { View, left, right, top }
 // The front's speed is taken over this many years before and after, since it moves in jerks.
 const smoothing_years = 4
 
+// A jerk changes the speed by up to this factor. The smoothing may do no more than that, or a
+// sudden thaw would show in the years around it.
+const max_jerk = 3.0
+
 // Returns meters a year, which is negative in a retreat. `fronts` has a distance for each year.
 fn front_speed(fronts: [F64], index: Int) -> F64 {
+  if fronts.size < 2 { return 0.0 }
+
   (from, to) = (max(index - smoothing_years, 0), min(index + smoothing_years, fronts.size - 1))
-  if from == to { 0.0 } else { (fronts[to] - fronts[from]) / F64(to - from) }
+  mean = (fronts[to] - fronts[from]) / F64(to - from)
+
+  // The last frame has no year to come, so it goes by the one before.
+  next = min(index + 1, fronts.size - 1)
+  moved = fronts[next] - fronts[next - 1]
+  (slowest, fastest) = (moved / max_jerk, moved * max_jerk)
+  mean.clamp(min(slowest, fastest), max(slowest, fastest))
 }
 
 fn speed_text(speed: F64) -> Text {
