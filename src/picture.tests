@@ -1,5 +1,7 @@
 import ./chronicle
+import ./playback { Movie }
 import ./samples { Rough, ramp }
+import ./view { Point }
 
 fn attribute(tag: Str, name: Str) -> Text {
   rest = tag.cut_text(" {name}='").1 else panic("the animation has that attribute")
@@ -47,4 +49,47 @@ test "each year's layer is drawn, and a long history's key says how many years a
 
   long = draw(chronicle.record(ramp("climate -600 0 5\nclimate 600 0 5"), 600, 15), true)
   expect long.contains("is 5 years of snow, and each band is 50.")
+}
+
+// Helvetica Bold's widths from ' ' to '~', in thousandths of its size. Arial's are the same.
+const glyph_widths: List<Int> = [
+  278, 333, 474, 556, 556, 889, 722, 238, 333, 333, 389, 584, 278, 333, 278, 278, 556, 556, 556,
+  556, 556, 556, 556, 556, 556, 556, 333, 333, 584, 584, 584, 611, 975, 722, 722, 722, 722, 667,
+  611, 778, 722, 278, 556, 722, 611, 833, 722, 778, 667, 778, 722, 667, 611, 722, 667, 944, 667,
+  667, 611, 333, 278, 333, 584, 556, 333, 556, 611, 556, 611, 556, 333, 611, 611, 278, 278, 556,
+  278, 889, 611, 611, 611, 611, 389, 556, 333, 611, 556, 778, 556, 556, 500, 389, 280, 389, 584,
+]
+
+fn set_width(text: Str, size: F64) -> F64 {
+  F64(text.bytes.sum(byte => glyph_widths[Int(byte) - 32])) / 1000.0 * size
+}
+
+// Draws a valley under the widest years, with a stone at the given distance.
+fn movie_with(title: Str, name: Str, distance: Int) -> Movie {
+  history = "climate -100000 0 5\nclimate -99999 0 5\nrockfall 0 0 0"
+  scenario = ramp("title {title}\n{history}\nstone -100000 {distance} {name}")
+  Movie(draw(chronicle.record(scenario, -99999, 15), false))
+}
+
+fn check_title(title: Str) {
+  movie = movie_with(title, "A", 0)
+  end = movie.place(movie.only("class", "large"), none, Point { x: set_width(title, 30.0), y: 0.0 })
+  for year in movie.all("class", "large end") {
+    expect end.x < movie.number(year, "x") - set_width(movie.text(year), 30.0)
+  }
+}
+
+fn check_name(name: Str, distance: Int) {
+  movie = movie_with("A", name, distance)
+  (middle, half) = (movie.place(movie.only("class", "name"), none).x, set_width(name, 14.0) / 2.0)
+  expect middle - half >= 0.0 and middle + half <= 1200.0
+  expect (middle - movie.place(movie.only("class", "marked"), none).x).abs() < half + 20.0
+}
+
+test "a title in capitals stays clear of the year" {
+  check_title("THE GREAT WESTERN MOUNTAIN MEADOW GLACIER OF WYOMING")
+}
+
+test "the name of a stone at the valley's foot is all on the page" {
+  check_name("The great granite boulder", 3000)
 }
