@@ -93,3 +93,17 @@ test "a title in capitals stays clear of the year" {
 test "the name of a stone at the valley's foot is all on the page" {
   check_name("The great granite boulder", 3000)
 }
+
+type Glyph = Int where 33 <= it <= 126
+type Repeats = Int where 1 <= it <= 30
+type Distance = Int where 0 <= it <= 3000
+
+test "whatever the ranger writes can be read in full" (
+  glyphs: [Glyph; 2],
+  repeats: Repeats,
+  distance: Distance,
+) {
+  words = glyphs.map(glyph => u8(glyph)).utf8_lossy().repeat(repeats)
+  check_title(words)
+  check_name(words, distance)
+}
