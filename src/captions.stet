@@ -5,7 +5,7 @@ import ./ice_picture { layers_per_band }
 import ./report { whole }
 import ./timeline { Timeline }
 import ./valley { cell_count }
-import ./view { View, left, right, top }
+import ./view { View, left, right, text_width, top }
 
 // The front's speed is taken over this many years before and after, since it moves in jerks.
 const smoothing_years = 4
@@ -84,8 +84,8 @@ fn key(view: View, layer_years: Int) -> Html {
   "{rows}"
 }
 
-// A title of more characters than this is set smaller, to stay clear of the year.
-const title_room = 52
+// A title that's wider than this is set smaller, to stay clear of the longest year.
+const title_room = 950.0
 
 pub fn draw(view: View, chronicle: Chronicle, timeline: Timeline) -> Html {
   frames = chronicle.frames
@@ -98,7 +98,7 @@ pub fn draw(view: View, chronicle: Chronicle, timeline: Timeline) -> Html {
   )
 
   title = chronicle.glacier.valley.title
-  scale = (F64(title_room) / F64(max(title.char_count(), title_room))).round_to(3)
+  scale = (title_room / max(text_width(title, 30.0), title_room)).round_to(3)
   """
     <text transform='translate({left} 46) scale({scale})' class='large'>{title}</text>
     {key(view, chronicle.layer_years)}{captions}

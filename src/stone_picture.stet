@@ -7,7 +7,8 @@ import ./stone { Stone, valley_end }
 import ./timeline { Timeline }
 import ./valley { blend, cell_count }
 import ./view {
-  Point, View, cell_pixels, filled, left, number, outline_scale, path_through, right, sample,
+  Point, View, cell_pixels, filled, left, number, outline_scale, page_width, path_through, right,
+  sample, text_width,
 }
 
 const plain_colors: List<Text> = ["#2f2a27", "#4a3f38", "#3b3d42"]
@@ -127,11 +128,22 @@ fn trail(timeline: Timeline, frame_count: Size, track: [Point], color: Str) -> H
 }
 
 // Flags take turns among three heights, so that stones in one ridge don't hide each other's names.
-fn flag(name: Str, color: Str, turn: Int) -> Html {
+// A name shifts sideways where it would run off the page.
+fn flag(
+  timeline: Timeline,
+  frame_count: Size,
+  track: [Point],
+  name: Str,
+  color: Str,
+  turn: Int,
+) -> Html {
   y = -12 - 15 * (turn % 3)
+  reach = min(text_width(name, 14.0) + 4.0, page_width) / 2.0
+  shifts = track.map(at => Point { x: at.x.clamp(reach, page_width - reach) - at.x, y: 0.0 })
+  text: Html = "<text class='name' y='{y}'>{name}</text>"
   """
     <path d='M0 0V{y + 3}' stroke='{color}'/><circle class='marked' r='5' fill='{color}'/>
-    <text class='name' y='{y}'>{name}</text>
+    {timeline.move(shifts, text, frame_count - track.size)}
     """
 }
 
@@ -149,7 +161,8 @@ pub fn draw_ground_and_stones(view: View, chronicle: Chronicle, timeline: Timeli
     if fall.name is some(name) {
       color = marked_colors[marks_used % marked_colors.size]
       trails.push(trail(timeline, frame_count, track, color))
-      marked.push(follow(timeline, frame_count, track, flag(name, color, marks_used)))
+      mark = flag(timeline, frame_count, track, name, color, marks_used)
+      marked.push(follow(timeline, frame_count, track, mark))
       marks_used += 1
     } else {
       color = plain_colors[index % plain_colors.size]

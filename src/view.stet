@@ -23,6 +23,27 @@ pub fn Point.text(self) -> Text { "{number(@x)} {number(@y)}" }
 
 pub fn path_through(points: [Point]) -> Text { "M" + points.map(point => point.text()).join("L") }
 
+// The widths from ' ' to '~' in the bold fonts that style.html asks for, in thousandths of the
+// size.
+const glyph_widths: List<Int> = [
+  278, 333, 474, 556, 556, 889, 722, 238, 333, 333, 389, 584, 278, 333, 278, 278, 556, 556, 556,
+  556, 556, 556, 556, 556, 556, 556, 333, 333, 584, 584, 584, 611, 975, 722, 722, 722, 722, 667,
+  611, 778, 722, 278, 556, 722, 611, 833, 722, 778, 667, 778, 722, 667, 611, 722, 667, 944, 667,
+  667, 611, 333, 278, 333, 584, 556, 333, 556, 611, 556, 611, 556, 333, 611, 611, 278, 278, 556,
+  278, 889, 611, 611, 611, 611, 389, 556, 333, 611, 556, 778, 556, 556, 500, 389, 280, 389, 584,
+]
+
+// Returns how many pixels wide a bold line is. Beyond ASCII it's a generous guess, in which the
+// scripts from East Asia's on are square.
+pub fn text_width(text: Str, font_size: F64) -> F64 {
+  var width = 0
+  for char in text.chars {
+    width += glyph_widths.get(Int(char) - 32) else if char < '\u{2E80}' { 750 } else { 1000 }
+  }
+
+  F64(width) / 1000.0 * font_size
+}
+
 // `low` and `high` are the heights that the scene has to show, in meters.
 pub data View { bed: List<F64>, length: F64, low: F64, high: F64 }
 
