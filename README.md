@@ -41,13 +41,14 @@ a quarter of a minute, and a very short, steep and snowy one is far slower for e
 Proved of the simulation, for every valley and history:
 - The ice is never less than nothing thick, and its total is exactly what fell as snow, less what
   melted and what left by the foot. Flowing adds nothing to the snow or the melt.
-- From its year on, each stone is on the ice, inside it or on the ground, and in the first two cases
-  there's at least a meter of ice where it is.
+- From its year on, each stone that was read from the file is on the ice, inside it or on the ground,
+  and in the first two cases there's at least a meter of ice where it is. That holds in every frame.
 - Once a stone has fallen, only the steps of the flow move it. In each, it can only go the way that
   ice really crossed an edge of its column. So in a year when no ice runs toward the head, no stone
   does. That the ice itself runs downhill, and how far a stone goes, are only tested.
 - A stone on the ground keeps its place and its date until 10 m of ice covers it. It becomes a
-  deposit only by being carried to where the ice is under a meter thick, and is dated to that year.
+  deposit only if it was on or in the ice, and is now where that's under a meter thick. It's dated to
+  that year.
 - Each ridge has at least the required number of deposited stones, within three columns. Its count is
   exactly the deposited stones that lie there, its years are the earliest and the latest of theirs,
   and its middle is between the first stone and the last.

@@ -3,8 +3,9 @@ import ./glacier { Glacier }
 import ./layers { Layer, Layers, are_stacked }
 import ./margins { Margins }
 import ./ridges { MinStones, Ridge, is_compact, is_true_to, lies_in }
-import ./stone { Stone }
-import ./valley { Year }
+import ./rockfall { Fall }
+import ./stone { Stone, per_cell }
+import ./valley { Year, cell_count }
 import ./valley_file { Scenario }
 import ./view { round_step }
 
@@ -33,6 +34,8 @@ const max_frame_gaps = 100
 const max_layers = 500
 
 fn frame_of(glacier: Glacier, layers: Layers, ice_speed: F64) -> Frame {
+  claim has_every_stone(result, glacier.falls)
+
   Frame {
     year: glacier.year,
     thickness: glacier.ice.all_meters(),
@@ -56,11 +59,27 @@ pub type Chronicle {
     is_true_to(ridge, @glacier.stones) and ridge.stones >= @min_stones
   }
   claim every ridge in @ridges { is_compact(ridge) }
+  claim every frame in @frames { has_every_stone(frame, @glacier.falls) }
   claim every frame in @frames { has_deposits_of(frame, @glacier.stones) }
   claim every frame in @frames { are_stacked(frame.layers, frame.thickness) }
   claim @frames.last() is some(last)
     and last.year == @glacier.year
     and last.stones == @glacier.stones
+
+// The frame has just the stones that have fallen by its year, and none is hanging where it shows
+// less than a meter of ice.
+spec fn has_every_stone(frame: Frame, falls: [Fall]) -> Bool {
+  frame.stones.size == falls.size
+    and frame.thickness.size == cell_count
+    and every index in 0..falls.size {
+      if frame.stones[index] is some(stone) {
+        falls[index].year <= frame.year
+          and (stone.place is :on_ground(_) or frame.thickness[stone.position / per_cell] >= 1.0)
+      } else {
+        falls[index].year > frame.year
+      }
+    }
+}
 
 // Each of these stones that was deposited before the frame's year is already lying there in it.
 spec fn has_deposits_of(frame: Frame, stones: [Stone?]) -> Bool {
@@ -89,6 +108,7 @@ pub fn Chronicle.labeled_frames(self, ridge: Ridge) -> List<Bool> {
 pub fn record(scenario: Scenario, last_year: Year, min_stones: MinStones) -> Chronicle {
   require scenario.valley.first_year() <= last_year <= scenario.valley.last_year()
   claim result.min_stones == min_stones and result.glacier.year == last_year
+  claim identical(result.glacier.falls, scenario.falls)
 
   var glacier = Glacier(scenario), layers = Layers(), stories = List<Story>()
   for index, fall in scenario.falls {
@@ -106,6 +126,8 @@ pub fn record(scenario: Scenario, last_year: Year, min_stones: MinStones) -> Chr
       or (frames.last() is some(last)
         and last.year == glacier.year
         and last.stones == glacier.stones)
+    invariant identical(glacier.falls, scenario.falls)
+    invariant every frame in frames { has_every_stone(frame, glacier.falls) }
     invariant every frame in frames {
       frame.year <= glacier.year and has_deposits_of(frame, glacier.stones)
     }

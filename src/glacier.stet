@@ -55,6 +55,8 @@ fn with_fallen(
 }
 
 pub fn Glacier.new(scenario: Scenario) -> Glacier {
+  claim identical(result.falls, scenario.falls)
+
   (valley, falls) = (scenario.valley, scenario.falls)
   terrain = Terrain { bed: valley.bed(), cell_width: valley.cell_width() }
   (year, ice) = (valley.first_year(), Ice.new())

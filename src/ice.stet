@@ -13,6 +13,7 @@ pub spec fn has_sign_of(meters: F64, amount: Int) -> Bool {
 
 pub fn to_meters(amount: Int) -> F64 {
   claim has_sign_of(result, amount)
+  claim if amount >= per_meter { result >= 1.0 }
 
   F64(amount) / F64(per_meter)
 }
