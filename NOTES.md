@@ -9,6 +9,9 @@
 - **What counts as a pause?** The spec doesn't say. It's 10 years in a row in which the front moves
   less than a column. So a front that keeps coming back to one place, but never stays, leaves a heap
   with no label. The alternative is to add up its visits.
+- **Should a front that creeps forward push its ridge ahead of it?** It picks the stones up, and
+  drops them again a column on. So the label can be gone for a decade or two, and the new one's dates
+  leave out the earlier years. Pushing would keep the ridge, but move stones that are on the ground.
 
 ## Rules that must always hold
 1. Ice is never less than nothing thick.
@@ -39,5 +42,6 @@
 - A history of over 100 years has a frame every 2, 5, 10 or more years, and things glide in straight
   lines between frames. One of over 500 years has a layer every few years too, and the key says so.
 - The newest 60 layers are drawn as lines, and all of them as bands of ten.
-- Stones and their mounds are drawn far larger than life, and don't affect the ice.
+- Stones and their mounds are drawn far larger than life, and don't affect the ice. A great mound at
+  the very top of the valley can cover the caption.
 - `--out` may not name the valley file, even if that comes by `<`.

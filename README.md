@@ -68,10 +68,13 @@ Only tested:
   valleys that fall all the way.
 - In those valleys, that a heap is a ridge just if the front paused there, and that a settled front
   leaves one.
+- That piles of stones three or more columns apart are found as separate ridges, if the ground
+  between is nearly bare. The proofs would allow finding none.
 - What a visitor sees. A small SVG player in the tests plays the finished time-lapse of the example
   and of generated valleys, and reads back the ice, the layers, the stones, their trails and the
   ridges' labels. No test uses a real browser.
-- Reading the file, the report and the captions.
+- Reading the file, the report and the captions, and that the title and the stones' names fit.
+- That `-o` refuses the valley file.
 
 Checked as the program runs: that a layer's height is a number, and any arithmetic, index or
 `require` that the compiler couldn't prove safe.
