@@ -1,5 +1,6 @@
 // These tests run the real main on a simulated machine.
 import server/scenarios { CommandResult, read_file, run_command }
+import ./samples { long_ramp, pausing_twice }
 
 const short_valley = """
   title Short
@@ -98,4 +99,118 @@ test "bad input is refused, and says where" with scenarios {
       == refusal("choose only one of --still and --report (see --help)")
     expect run_command("-", input: "") == refusal("-: the valley needs at least two ground lines")
   })
+}
+
+fn check_report(history: Str, expected: Str, options: Str = "") {
+  with_tool(() => {
+    expect run_command("- --report{options}", input: long_ramp(history))
+      == CommandResult { stdout: expected }
+  })
+}
+
+test "stones that the front dropped in passing don't date the ridge of its return" with scenarios {
+  history = """
+    climate 0 3 6.3
+    climate 250 3 6.3
+    climate 260 3 7.2
+    climate 340 3 7.2
+    climate 350 3 6.5
+    climate 500 3 6.5
+    stone 100 400 X
+    """
+  expected = """
+    The glacier's conveyor belt, 0 to 500
+    The front is 3,744 m from the valley's head.
+
+    Ice, in cubic meters for each meter of the valley's width:
+      fell as snow       7,500,000
+      melted             7,149,536
+      left the valley            0
+      remains              350,464
+
+    Stones, of 301 that have fallen:
+      on the ice                24
+      inside the ice            41
+      on the ground            236
+
+    Ridges, where the front paused:
+      189 to 264: 97 stones at 4,042 m
+      473 to 499: 129 stones at 3,750 m
+
+    Marked stones:
+      X fell at 400 m in 100, was buried in 100, came out in 206, and was left at 4,042 m in 228.
+
+    """
+  check_report(history, expected)
+}
+
+test "two visits to one place leave two ridges, if each has enough stones" with scenarios {
+  expected = """
+    The glacier's conveyor belt, 0 to 670
+    The front is 2,804 m from the valley's head.
+
+    Ice, in cubic meters for each meter of the valley's width:
+      fell as snow      10,050,000
+      melted             9,834,124
+      left the valley            0
+      remains              215,876
+
+    Stones, of 303 that have fallen:
+      on the ice                16
+      inside the ice            20
+      on the ground            267
+
+    Ridges, where the front paused:
+      194 to 255: 65 stones at 4,000 m
+      529 to 634: 178 stones at 4,000 m
+
+    Marked stones:
+      A fell at 400 m in 134, was buried in 134, came out in 239, and was left at 4,000 m in 534.
+      B fell at 400 m in 268, was buried in 268, came out in 374, and was left at 4,000 m in 536.
+      C fell at 400 m in 402, was buried in 402, came out in 507, and was left at 4,000 m in 533.
+
+    """
+  check_report(pausing_twice, expected)
+
+  without_older = expected.replace("  194 to 255: 65 stones at 4,000 m\n", "")
+  check_report(pausing_twice, without_older, " --ridge-stones 66")
+}
+
+test "a front that wobbles by less than three columns divides no ridge" with scenarios {
+  history = """
+    climate 0 3 6.24
+    climate 250 3 6.24
+    climate 260 3 6.3
+    climate 410 3 6.3
+    climate 420 3 6.4
+    climate 500 3 6.4
+    climate 510 3 6.31
+    climate 590 3 6.31
+    """
+  expected = """
+    The glacier's conveyor belt, 0 to 590
+    The front is 3,997 m from the valley's head.
+
+    Ice, in cubic meters for each meter of the valley's width:
+      fell as snow       8,850,000
+      melted             8,465,468
+      left the valley            0
+      remains              384,532
+
+    Stones, of 303 that have fallen:
+      on the ice                15
+      inside the ice            37
+      on the ground            251
+
+    Ridges, where the front paused:
+      184 to 267: 79 stones at 4,125 m
+      278 to 589: 172 stones at 4,034 m
+
+    Marked stones:
+      A fell at 400 m in 118, was buried in 118, came out in 225, and was left at 4,125 m in 246.
+      B fell at 400 m in 236, was buried in 236, came out in 342, and was left at 4,042 m in 364.
+      C fell at 400 m in 354, was buried in 354, came out in 458, and was left at 4,000 m in 554.
+
+    """
+  check_report(history, expected)
 }

@@ -13,6 +13,23 @@ pub fn larch() -> Scenario { scenario_of(larch_file.utf8_lossy()) }
 // An even slope, 3 km long, under the given climate lines.
 pub fn ramp(lines: Str) -> Scenario { scenario_of("ground 0 1600\nground 3000 1000\n{lines}") }
 
+// The same for a slope of 5 km, as a file.
+pub fn long_ramp(lines: Str) -> Text { "ground 0 3000\nground 5000 2000\n{lines}" }
+
+// On the long ramp, the front pauses at 4,000 m, melts far back, and returns to pause there again.
+pub const pausing_twice = """
+  climate 0 3 6.33
+  climate 250 3 6.33
+  climate 260 3 7.09
+  climate 300 3 7.09
+  climate 310 3 6.47
+  climate 460 3 6.47
+  climate 470 3 6.32
+  climate 620 3 6.32
+  climate 630 3 7.27
+  climate 670 3 7.27
+  """
+
 // Calls `check` after each year of the history, and returns the glacier at its end.
 pub fn watch(scenario: Scenario, check: fn(Glacier)) -> Glacier {
   var glacier = Glacier(scenario)
