@@ -1,7 +1,10 @@
+import ./chronicle
+import ./ice { Ice }
 import ./rockfall
 import ./samples { Lasting, at_end, larch, ramp, watch }
 import ./stone { Arrival, distance_of }
 import ./valley { ClimatePoint }
+import ./valley_file { Scenario }
 
 // Returns stones that lie close together from the start of a cell, one for each year from 1800.
 fn heap_at(cell: Int, count: Int) -> List<Stone?> {
@@ -155,4 +158,105 @@ type Uneven = Int where 4 <= it <= 9
 test "a sheet that's only uneven has no ridge, away from its ends" (counts: [Uneven; 30]) {
   ridges = find(sheet_of(counts.map(count => Int(count))), 1)
   expect ridges.all(ridge => ridge.from < 3 * per_cell or ridge.to >= 27 * per_cell)
+}
+
+// The rest is a slow, plain model of visits. Places are in cells from the valley's head.
+fn edges_of(ice: Ice) -> List<F64> {
+  var edges = List<F64>()
+  for cell in 0..120 {
+    if ice.thickness[cell] == 0 { continue }
+    if ice.thickness.get(cell + 1) == 0 {
+      edges.push(F64(cell) + ice.share_covered(cell, max(cell - 1, 0)))
+    }
+
+    if ice.thickness.get(cell - 1) == 0 {
+      edges.push(F64(cell + 1) - ice.share_covered(cell, min(cell + 1, 119)))
+    }
+  }
+
+  edges
+}
+
+data Deposit { year: Int, position: Int }
+
+// What a ridge's label and its line in the report say.
+data Label { first_year: Int, last_year: Int, stones: Int, middle: Int }
+
+fn label_of(visit: [Deposit]) -> Label {
+  years = visit.map(each => each.year).sorted()
+  Label {
+    first_year: years[0],
+    last_year: years[years.size - 1],
+    stones: visit.size,
+    middle: visit.map(each => each.position).sorted()[visit.size / 2],
+  }
+}
+
+fn is_within(cells: F64, edge: F64, deposits: [Deposit]) -> Bool {
+  deposits.any(each => (F64(each.position) / 1e6 - edge).abs() <= cells)
+}
+
+// `edges` has those of each new year, from year 0. Two of a heap's stones are of one visit if the
+// ice had been away from it at equally many new years when they came.
+fn visits_in(stones: [Stone?], edges: [List<F64>]) -> List<List<Deposit>> {
+  deposits = stones.filter_map(entry => {
+    stone = try entry
+    :on_ground(:deposited(year)) = stone.place else return none
+    Deposit { year, position: stone.position }
+  })
+
+  var visits = List<List<Deposit>>()
+  for heap in heaps(stones).sorted_by(each => -each.from) {
+    own = deposits
+      .filter(each => heap.from <= each.position <= heap.to)
+      .sorted_by(each => each.year)
+    is_away = edges.map(year => not year.any(edge => is_within(3.0, edge, own)))
+    for _, visit in own.group_by(each => is_away[..each.year + 1].count(away => away)) {
+      visits.push(visit)
+    }
+  }
+
+  visits
+}
+
+fn check_visits(scenario: Scenario, min_stones: MinStones) {
+  var edges: List<List<F64>> = [[]]
+  glacier = watch(scenario, now => edges.push(edges_of(now.ice)))
+  labels = chronicle.record(scenario, glacier.year, min_stones).ridges.map(ridge => Label {
+    first_year: ridge.first_year,
+    last_year: ridge.last_year,
+    stones: ridge.stones,
+    middle: ridge.middle,
+  })
+
+  visits = visits_in(glacier.stones, edges).map(visit => label_of(visit))
+  expect labels == visits.filter(visit => labels.has(visit))
+}
+
+type Tenths = Int where 0 <= it <= 10
+type Warming = Int where -4 <= it <= 10
+
+// The front pauses, melts back by anything from a wobble to hundreds of meters, and advances
+// again to about where it was. It may stop short of its old stones, among them or past them.
+data Returning { thaw: Tenths, thaw_years: Tenths, warmth: Warming, stay: Tenths }
+
+fn Returning.scenario(self) -> Scenario {
+  (thaw, back) = (6.2 - 0.07 * F64(@thaw), 5.43 + 0.015 * F64(@warmth))
+  turn = 255 - 4 * @thaw_years
+  ramp("""
+    rockfall 1400 1900 200
+    climate 0 4 5.4
+    climate 200 4 5.4
+    climate 205 4 {thaw}
+    climate {turn} 4 {thaw}
+    climate {turn + 5} 4 {back}
+    climate {turn + 170 - 8 * @stay} 4 {back}
+    """)
+}
+
+test "however the front retreats and returns, the ice stayed by each ridge through its years" (
+  returning: Returning,
+) {
+  set_time_limit(120s)
+  check_visits(returning.scenario(), 3)
 }
