@@ -18,10 +18,12 @@
 2. The amount of ice changes only by snow, by melting, or by leaving at the valley's foot.
 3. Every stone that has fallen is on the ice, inside it or on the ground. None is lost, and none is
    left hanging where the ice has gone.
-4. A ridge is labeled only where the ice paused and really left enough stones, and its dates are
-   theirs.
+4. A ridge is labeled only where the ice paused and really left that many stones in those years, and
+   no stone counts in two ridges.
 5. A retreating glacier doesn't slide back: its ice and its stones keep going downhill.
 6. The layers never cross, and they stay inside the ice.
+7. At every new year between a ridge's first stone and its last, the ice ended within three columns
+   of its heap.
 
 ## Other rules
 - The valley has an even width, and is simulated as 120 columns. Finer detail in the profile is lost.
@@ -29,12 +31,18 @@
 - Ice under 1 m thick drops its stones. Ice of 10 m picks up the stones under it, so an advance wipes
   out the ridges that it covers.
 - Only the ridges that are there in the last year are labeled, each from when its last stone came.
-- A ridge is up to 3 whole columns, holds three times as many stones as the 3 columns on either side
-  do on average, and took at least 10 years to gather. Another heap in those columns isn't counted
-  against it, but two heaps within 3 columns are one ridge.
+- A heap is up to 3 whole columns, and holds three times as many stones as the 3 columns on either
+  side do on average. Another heap in those columns isn't counted against it, but two within 3
+  columns are one heap.
+- Two of a heap's stones are of different visits if, at any new year between their arrivals, no edge
+  of the ice was within 3 columns of the heap's stones. An edge is where ice meets bare ground, so
+  the valley's two ends are none.
+- Each visit is judged alone, and a ridge's count, dates and middle are those of its visit's stones.
+  Ridges are listed from the foot up, and those of one heap from the oldest on.
+- A ridge took at least 10 years to gather.
 - A stone that fell on bare ground is no part of a ridge, unless the ice later carried it.
-- A heap is a ridge only if the front paused within a column of it, and the pause overlaps its
-  years. Otherwise it's drawn, but has no label and isn't in the report.
+- A visit leaves a ridge only if the front paused within a column of its stones, and the pause
+  overlaps their years. Otherwise they're drawn, but have no label and aren't in the report.
 - The front is the end of the lowest ice. If the glacier breaks in two, another edge of the ice that
   stands still can leave a ridge too.
 - The caption says that the front has paused when it would take over 10 years to cross a column. Its

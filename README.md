@@ -49,9 +49,13 @@ Proved of the simulation, for every valley and history:
 - A stone on the ground keeps its place and its date until 10 m of ice covers it. It becomes a
   deposit only if it was on or in the ice, and is now where that's under a meter thick. It's dated to
   that year.
-- Each ridge has at least the required number of deposited stones, within three columns. Its count is
-  exactly the deposited stones that lie there, its years are the earliest and the latest of theirs,
-  and its middle is between the first stone and the last.
+- Each ridge has at least the required number of stones, in a heap under three columns wide. Its
+  count is exactly the stones of that heap that were deposited in its years, and some came in its
+  first year and in its last. Its middle is in the heap. No stone counts in two ridges.
+- Each ridge is one whole visit, going by the yearly record of the ice's edges. The ice was near its
+  heap at every new year between its first stone and its last, and was away at some new year between
+  those and any other stone of the heap. That the record is right, and that near means three
+  columns, are only tested.
 - The frames that are chosen for a ridge's label include the last one, and in each of them at least
   as many deposited stones lie there as the label says.
 - In every frame, the layers are in order between the bed and the surface. That holds because each
@@ -68,6 +72,8 @@ Only tested:
   valleys that fall all the way.
 - In those valleys, that a heap is a ridge just if the front paused there, and that a settled front
   leaves one.
+- Each ridge's dates, count and middle, against a plain model of visits, in generated histories that
+  retreat and advance again.
 - That piles of stones three or more columns apart are found as separate ridges, if the ground
   between is nearly bare. The proofs would allow finding none.
 - What a visitor sees. A small SVG player in the tests plays the finished time-lapse of the example

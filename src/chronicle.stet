@@ -2,7 +2,7 @@
 import ./glacier { Glacier }
 import ./layers { Layer, Layers, are_stacked }
 import ./margins { Margins }
-import ./ridges { MinStones, Ridge, is_compact, is_true_to, lies_in }
+import ./ridges { MinStones, Ridge, are_apart, is_compact, is_one_visit, is_true_to, lies_in }
 import ./rockfall { Fall }
 import ./stone { Stone, per_cell }
 import ./valley { Year, cell_count }
@@ -50,7 +50,8 @@ pub type Chronicle {
   pub readonly glacier: Glacier,     // as it is at the end
   pub readonly frames: List<Frame>,  // from the first year to the last
   pub readonly fronts: List<F64>,    // how far the ice reached, as each year began
-  pub readonly layer_years: Int,     // the years from one layer to the next
+  pub readonly margins: Margins,
+  pub readonly layer_years: Int,  // the years from one layer to the next
   pub readonly stories: List<Story>,
   pub readonly ridges: List<Ridge>,
   pub readonly min_stones: MinStones,
@@ -58,7 +59,10 @@ pub type Chronicle {
   claim every ridge in @ridges {
     is_true_to(ridge, @glacier.stones) and ridge.stones >= @min_stones
   }
-  claim every ridge in @ridges { is_compact(ridge) }
+  claim every ridge in @ridges {
+    is_compact(ridge) and is_one_visit(ridge, @glacier.stones, @margins)
+  }
+  claim are_apart(@ridges)
   claim every frame in @frames { has_every_stone(frame, @glacier.falls) }
   claim every frame in @frames { has_deposits_of(frame, @glacier.stones) }
   claim every frame in @frames { are_stacked(frame.layers, frame.thickness) }
@@ -151,6 +155,7 @@ pub fn record(scenario: Scenario, last_year: Year, min_stones: MinStones) -> Chr
     }
   }
 
-  found = ridges.find(glacier.stones, min_stones).filter(ridge => margins.has_paused_at(ridge))
-  Chronicle { glacier, frames, fronts, layer_years, stories, ridges: found, min_stones }
+  found =
+    ridges.find(glacier.stones, margins, min_stones).filter(ridge => margins.has_paused_at(ridge))
+  Chronicle { glacier, frames, fronts, margins, layer_years, stories, ridges: found, min_stones }
 }

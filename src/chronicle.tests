@@ -1,4 +1,4 @@
-import ./samples { Lasting, ramp }
+import ./samples { Lasting, ever_near, ramp }
 import ./stone { distance_of }
 
 fn whole_record(scenario: Scenario, min_stones: MinStones) -> Chronicle {
@@ -45,7 +45,7 @@ test "two quick thaws in one place leave a heap, but no ridge" {
     rockfall 1500 1550 300
     """)
   chronicle = whole_record(thaws, 15)
-  [heap] = ridges.find(chronicle.glacier.stones, 15) else panic("there's one heap")
+  [heap] = ridges.find(chronicle.glacier.stones, ever_near(), 15) else panic("there's one heap")
   expect heap.stones > 100 and years_near(chronicle, heap, 2.0) == 1
   expect chronicle.ridges == []
 }
@@ -71,8 +71,8 @@ test "a front that melts steadily back through a clump of stones leaves no ridge
 
 fn check_pauses(scenario: Scenario) {
   chronicle = whole_record(scenario, 5)
-  expect chronicle.ridges
-    == ridges.find(chronicle.glacier.stones, 5).filter(heap => least_move_at(chronicle, heap) < 1.0)
+  expect chronicle.ridges == ridges.find(chronicle.glacier.stones, chronicle.margins, 5)
+    .filter(heap => least_move_at(chronicle, heap) < 1.0)
 }
 
 test "in any valley that falls all the way, a ridge is just where the front stood" (

@@ -1,9 +1,12 @@
 // Where the ice has ended, year by year. Stones alone can't tell a pause from a front that swept
 // past twice, or that melted steadily back through a clump of them.
 import ./ice { Ice }
-import ./ridges { Ridge, min_pause_years }
+import ./ridges { Ridge, Stretch, min_pause_years }
 import ./stone { per_cell }
 import ./valley { Year, cell_count }
+
+// The ice's visit to a heap ends when it has no edge within this many cells.
+const visit_cells = 3.0
 
 // `yearly` has the places at which ice met bare ground as each year began, in cells from the head.
 // There are more than one if the glacier is in pieces.
@@ -24,6 +27,29 @@ pub fn Margins.note(edit self, ice: Ice) {
   }
 
   @yearly.push(edges)
+}
+
+// Returns whether the ice ended within three cells of a heap as a year began.
+pub fn Margins.was_near(self, heap: Stretch, year: Int) -> Bool {
+  if year < @first_year or year >= @first_year + @yearly.size { return false }
+
+  (from, to) = (F64(heap.from) / F64(per_cell), F64(heap.to) / F64(per_cell))
+  @yearly[year - @first_year].any(edge => from - visit_cells <= edge <= to + visit_cells)
+}
+
+// Returns the last year of the visit to a heap that's under way in `year`.
+pub fn Margins.end_of_visit(self, heap: Stretch, year: Year) -> Year {
+  claim result >= year and not @was_near(heap, result + 1)
+  claim every each in year..result { @was_near(heap, each + 1) }
+
+  var last = year
+  while @was_near(heap, last + 1) {
+    invariant last >= year and every each in year..last { @was_near(heap, each + 1) }
+
+    last += 1
+  }
+
+  last
 }
 
 // Returns whether the ice ended within a cell of a ridge, and moved less than a cell, in some ten

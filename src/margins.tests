@@ -12,7 +12,16 @@ fn margins_of(ice_in: fn(Int) -> Ice) -> Margins {
 }
 
 fn ridge_in(first_year: Int, last_year: Int) -> Ridge {
-  Ridge { from: 50_500_000, middle: 51_000_000, to: 51_500_000, stones: 15, first_year, last_year }
+  (from, to) = (50_500_000, 51_500_000)
+  Ridge {
+    heap: Stretch { from, to },
+    from,
+    middle: 51_000_000,
+    to,
+    stones: 15,
+    first_year,
+    last_year,
+  }
 }
 
 test "either end of the ice counts, if it's within a cell of the ridge" {
@@ -49,5 +58,23 @@ test "an end that wobbles across a cell's edge has paused, and one that swings a
     })
 
     expect margins.has_paused_at(ridge_in(-10, 39)) == has_paused
+  }
+}
+
+test "a visit lasts while either end of the ice is within three cells, at each new year" {
+  heap = Stretch { from: 50_000_000, to: 51_000_000 }
+  for (from, to, is_near) in [
+    (0, 46, false),
+    (0, 47, true),
+    (0, 54, true),
+    (0, 55, false),
+    (54, 90, true),
+    (55, 90, false),
+    (0, 0, false),
+    (0, 120, false),
+  ] {
+    margins = margins_of(year => if year == 20 { ice_over(from, to) } else { ice_over(0, 50) })
+    expect margins.end_of_visit(heap, -10) == if is_near { 40 } else { 19 }
+    expect margins.end_of_visit(heap, 20) == 40
   }
 }

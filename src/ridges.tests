@@ -1,7 +1,8 @@
 import ./chronicle
+import ./glacier { Glacier }
 import ./ice { Ice }
 import ./rockfall
-import ./samples { Lasting, at_end, larch, ramp, watch }
+import ./samples { Lasting, ever_near, larch, ramp, watch }
 import ./stone { Arrival, distance_of }
 import ./valley { ClimatePoint }
 import ./valley_file { Scenario }
@@ -28,10 +29,29 @@ fn lying(position: Int, arrival: Arrival) -> Stone? {
   Stone { position, place: :on_ground(arrival) }
 }
 
+const everywhere: Margins = ever_near()
+
+fn find_undivided(stones: [Stone?], min_stones: MinStones) -> List<Ridge> {
+  find(stones, everywhere, min_stones)
+}
+
+// Like `watch`, but returns where the ice has ended too.
+fn watch_margins(scenario: Scenario, check: fn(Glacier)) -> (Glacier, Margins) {
+  var margins = Margins(scenario.valley.first_year())
+  margins.note(Ice.new())
+  glacier = watch(scenario, now => {
+    margins.note(now.ice)
+    check(now)
+  })
+
+  (glacier, margins)
+}
+
 test "a ridge needs enough stones" {
-  expect find([], 1) == [] and find(heap_at(50, 14), 15) == []
-  expect find(heap_at(50, 15), 15) == [
+  expect find_undivided([], 1) == [] and find_undivided(heap_at(50, 14), 15) == []
+  expect find_undivided(heap_at(50, 15), 15) == [
     Ridge {
+      heap: Stretch { from: 50_000_000, to: 50_000_014 },
       from: 50_000_000,
       middle: 50_000_007,
       to: 50_000_014,
@@ -50,25 +70,25 @@ test "only stones that the ice deposited count" {
     Stone { position: 50_000_003, place: :on_ice },
     Stone { position: 50_000_004, place: :in_ice(9) },
   ]
-  expect find(heap_at(50, 14) + others, 15) == []
+  expect find_undivided(heap_at(50, 14) + others, 15) == []
 }
 
 test "a heap that was dumped at once isn't a pause, and nor is an even sheet" {
-  expect find(heap_at(50, 10), 1) == [] and find(heap_at(50, 11), 1).size == 1
+  expect find_undivided(heap_at(50, 10), 1) == [] and find_undivided(heap_at(50, 11), 1).size == 1
   sheet = List.filled_by(900, index => lying(index * per_cell / 20, :deposited(2000 - index)))
-  expect find(sheet, 1) == []
+  expect find_undivided(sheet, 1) == []
 }
 
 test "ridges are listed from the foot up, in whatever order the stones come" {
   stones = heap_at(119, 20) + heap_at(0, 30) + heap_at(60, 20)
-  expect find(stones, 15).map(ridge => ridge.from / per_cell) == [119, 60, 0]
-  expect find(stones.reversed(), 15) == find(stones, 15)
+  expect find_undivided(stones, 15).map(ridge => ridge.from / per_cell) == [119, 60, 0]
+  expect find_undivided(stones.reversed(), 15) == find_undivided(stones, 15)
 }
 
 test "the example's three ridges are where its front stood in their years" {
   var fronts = Map<Int, F64>()
-  glacier = watch(larch(), now => fronts[now.year] = now.front())
-  ridges = find(glacier.stones, usual_min_stones)
+  (glacier, margins) = watch_margins(larch(), now => fronts[now.year] = now.front())
+  ridges = find(glacier.stones, margins, usual_min_stones)
   expect ridges.size == 3
   var years_away = List<Int>()
   for ridge in ridges {
@@ -91,7 +111,7 @@ test "a front that settles leaves a ridge, in any valley" (lasting: Lasting) {
   last = scenario.valley.history[scenario.valley.history.size - 1]
   scenario.valley.history.push(ClimatePoint { ..last, year: last.year + 300 })
   scenario.falls = rockfall.scatter(scenario.valley, 200.0, 300.0, 300)
-  glacier = watch(scenario, now => fronts.push(now.front()))
+  (glacier, margins) = watch_margins(scenario, now => fronts.push(now.front()))
   (front, width) = (glacier.front(), glacier.terrain.cell_width)
 
   // A front that's still creeping forward can wipe out its own ridge.
@@ -102,7 +122,7 @@ test "a front that settles leaves a ridge, in any valley" (lasting: Lasting) {
     .filter_map(stone => stone?.position)
     .count(position => (distance_of(position, width) - front).abs() < width)
   if has_settled and arrived >= 30 and 500.0 < front < glacier.valley.length() - 2.0 * width {
-    expect find(glacier.stones, usual_min_stones)
+    expect find(glacier.stones, margins, usual_min_stones)
       .any(ridge => (distance_of(ridge.middle, width) - front).abs() < 3.0 * width)
   }
 }
@@ -110,22 +130,24 @@ test "a front that settles leaves a ridge, in any valley" (lasting: Lasting) {
 test "two pauses of centuries, 100 m apart, leave two ridges" {
   steps = ramp("climate 0 4 5.4\nclimate 500 4 5.4\nclimate 501 4 5.45\nclimate 800 4 5.45")
   var fronts = List<F64>()
-  glacier = watch(steps, now => fronts.push(now.front()))
+  (glacier, margins) = watch_margins(steps, now => fronts.push(now.front()))
   expect fronts[300..500].all(front => 2275.0 < front <= 2300.0)
   expect fronts[650..].all(front => 2175.0 < front <= 2200.0)
-  expect find(glacier.stones, usual_min_stones).map(ridge => ridge.middle / per_cell) == [92, 88]
+  expect find(glacier.stones, margins, usual_min_stones).map(ridge => ridge.middle / per_cell)
+    == [92, 88]
 }
 
 test "a glacier that advances over its ridge wipes it out" {
   pause = "climate 0 4 5.5\nclimate 400 4 5.5\nclimate 410 4 6\nclimate 480 4 6\n"
-  expect find(at_end(ramp(pause)).stones, usual_min_stones).size >= 1
-  advanced = at_end(ramp(pause + "climate 490 4 0\nclimate 600 4 0"))
-  expect advanced.ice.departed > 0 and find(advanced.stones, 1) == []
+  (paused, margins) = watch_margins(ramp(pause), _ => {})
+  expect find(paused.stones, margins, usual_min_stones).size >= 1
+  (advanced, _) = watch_margins(ramp(pause + "climate 490 4 0\nclimate 600 4 0"), _ => {})
+  expect advanced.ice.departed > 0 and heaps(advanced.stones) == []
 }
 
 test "no stone is counted in two ridges" (piles: List<(u8, u8)>) {
   stones = piles.flat_map(((cell, count)) => heap_at(Int(cell) % 20, Int(count) % 40))
-  ridges = find(stones, 1)
+  ridges = find_undivided(stones, 1)
   for index in 1..ridges.size { expect ridges[index].to < ridges[index - 1].from }
 }
 
@@ -145,7 +167,7 @@ test "each pile is one whole ridge, however near and great its neighbors" (
 
   if has_scatter { stones.append(sheet_of([1; 120])) }
 
-  ridges = find(stones, usual_min_stones).reversed()
+  ridges = find_undivided(stones, usual_min_stones).reversed()
   expect ridges.size == piles.size
   for index, ridge in ridges {
     start = cells[index] * per_cell
@@ -156,7 +178,7 @@ test "each pile is one whole ridge, however near and great its neighbors" (
 type Uneven = Int where 4 <= it <= 9
 
 test "a sheet that's only uneven has no ridge, away from its ends" (counts: [Uneven; 30]) {
-  ridges = find(sheet_of(counts.map(count => Int(count))), 1)
+  ridges = find_undivided(sheet_of(counts.map(count => Int(count))), 1)
   expect ridges.all(ridge => ridge.from < 3 * per_cell or ridge.to >= 27 * per_cell)
 }
 
@@ -176,8 +198,6 @@ fn edges_of(ice: Ice) -> List<F64> {
 
   edges
 }
-
-data Deposit { year: Int, position: Int }
 
 // What a ridge's label and its line in the report say.
 data Label { first_year: Int, last_year: Int, stones: Int, middle: Int }
@@ -206,7 +226,7 @@ fn visits_in(stones: [Stone?], edges: [List<F64>]) -> List<List<Deposit>> {
   })
 
   var visits = List<List<Deposit>>()
-  for heap in heaps(stones).sorted_by(each => -each.from) {
+  for heap in heaps(stones) {
     own = deposits
       .filter(each => heap.from <= each.position <= heap.to)
       .sorted_by(each => each.year)

@@ -1,5 +1,7 @@
 // Valleys that the tests of several modules share.
 import ./glacier { Glacier }
+import ./ice { Ice }
+import ./margins { Margins }
 import ./valley_file { Scenario }
 
 const larch_file: [u8] = embed "../examples/larch.valley"
@@ -43,6 +45,14 @@ pub fn watch(scenario: Scenario, check: fn(Glacier)) -> Glacier {
 
 pub fn at_end(scenario: Scenario) -> Glacier {
   watch(scenario, _ => {})
+}
+
+// Ice that has an edge in every cell from the year 0 to 2000, so that no heap is divided.
+pub fn ever_near() -> Margins {
+  var ice = Ice.new(), margins = Margins(0)
+  for cell in 0..60 { ice.weather(2 * cell, 1, 0) }
+  for _ in 0..=2000 { margins.note(ice) }
+  margins
 }
 
 type Rise = Int where -6 <= it <= 2

@@ -2,7 +2,7 @@
 import ./chronicle { Chronicle, Frame }
 import ./picture
 import ./playback { Movie, number_in, y_at }
-import ./samples { Lasting, Rough, Spell, larch }
+import ./samples { Lasting, Rough, Spell, larch, long_ramp, pausing_twice, scenario_of }
 import ./view { Point }
 
 // Outlines are drawn in steps of a quarter pixel, and the scales are read to a tenth.
@@ -327,6 +327,13 @@ test "the example's time-lapse shows what happened" {
   visit = Visit(chronicle.record(larch(), each(1723, 2000), 15))
   visit.check()
   visit.check_no_stone_goes_back()
+}
+
+test "two ridges of one heap are each labeled from their own last stone on" {
+  visit = Visit(chronicle.record(scenario_of(long_ramp(pausing_twice)), 670, 15))
+  expect visit.record.ridges.map(ridge => ridge.last_year) == [255, 634]
+  visit.check_labels()
+  visit.check_no_label_is_empty()
 }
 
 test "in any valley, the time-lapse shows what happened" (rough: Rough) {
