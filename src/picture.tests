@@ -1,6 +1,6 @@
 import ./chronicle
 import ./playback { Movie }
-import ./samples { Rough, ramp }
+import ./samples { Rough, long_ramp, pausing_twice, ramp, scenario_of }
 import ./view { Point }
 
 fn attribute(tag: Str, name: Str) -> Text {
@@ -107,3 +107,24 @@ test "whatever the ranger writes can be read in full" (
   check_title(words)
   check_name(words, distance)
 }
+
+// A count is in the plain font, whose digits and comma are as wide as the bold one's.
+fn half_width_of_label(movie: Movie, label: Int) -> F64 {
+  count = movie.text(label + 2).trim_prefix("ridge of ").trim_suffix(" stones")
+  max(set_width(movie.text(label + 1), 16.0), 6.837 * 12.5 + set_width(count, 12.5)) / 2.0
+}
+
+// The two labels are in the scene, and are more than a space apart.
+fn check_two_labels(history: Str) {
+  scenario = scenario_of(long_ramp(history))
+  movie = Movie(draw(chronicle.record(scenario, scenario.valley.last_year(), 15), true))
+  spans = movie.all("class", "ridge").map(label => {
+    half = half_width_of_label(movie, label)
+    [-half, half].map(x => movie.place(label, none, Point { x, y: 0.0 }).x)
+  })
+
+  [first, second] = spans.sorted_by(span => span[0]) else panic("there are two ridges")
+  expect 80.0 <= first[0] and first[1] + 5.0 < second[0] and second[1] <= 1160.0
+}
+
+test "the labels of two ridges in one heap don't run together" { check_two_labels(pausing_twice) }
