@@ -128,3 +128,13 @@ fn check_two_labels(history: Str) {
 }
 
 test "the labels of two ridges in one heap don't run together" { check_two_labels(pausing_twice) }
+
+test "labels side by side can be read, however long their years and counts" {
+  (start, stones) = each((1000, 100), (-100_000, 100), (0, 2000))
+  climates = pausing_twice.lines().map(line => {
+    (year, rest) = line.trim_prefix("climate ").cut(' ')
+    "climate {start + (year.to_int() else panic("it's a year"))} {rest else ""}\n"
+  })
+
+  check_two_labels("{climates.join("")}rockfall 150 1500 {stones}")
+}

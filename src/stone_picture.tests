@@ -80,3 +80,17 @@ test "the example's picture has every stone, and a label for just its ridges" {
     )
   }
 }
+
+type Pixel = Int where 80 <= it <= 1160
+
+// An older ridge is listed first even if it's the higher of its heap's two.
+test "labels keep their ridges' order from left to right, so no leaders cross" (
+  pixels: [Pixel; 4],
+) {
+  xs = spread(pixels.map(pixel => F64(pixel)), 100.0)
+  for one in 0..4 {
+    for other in 0..4 {
+      if pixels[one] < pixels[other] { expect xs[one] + 100.0 <= xs[other] }
+    }
+  }
+}
