@@ -174,19 +174,26 @@ pub fn draw_ground_and_stones(view: View, chronicle: Chronicle, timeline: Timeli
   "{draw_mounds(view, arrangements, timeline)}{ground(view)}{trails}{plain}{marked}"
 }
 
-const label_width = 104.0
+fn dates_text(ridge: Ridge) -> Text { "{ridge.first_year} to {ridge.last_year}" }
+fn count_text(ridge: Ridge) -> Text { "ridge of {ridge.stones.with_commas()} stones" }
 
-// Moves labels apart until they're `gap` from each other and inside the scene. They go right to
-// left.
+// This includes the space between it and the next.
+fn label_width(ridge: Ridge) -> F64 {
+  max(text_width(dates_text(ridge), 16.0), text_width(count_text(ridge), 12.5)) + 8.0
+}
+
+// Moves labels apart until they're `gap` from each other and inside the scene. They keep their
+// order across it.
 fn spread(wanted: [F64], gap: F64) -> List<F64> {
+  right_to_left = List.filled_by(wanted.size, index => index).sorted_by(index => -wanted[index])
   var xs = copy wanted, limit = right - gap / 2.0
-  for edit x in xs {
-    x = min(x, limit)
-    limit = x - gap
+  for index in right_to_left {
+    xs[index] = min(xs[index], limit)
+    limit = xs[index] - gap
   }
 
   limit = left + gap / 2.0
-  for index in reverse 0..xs.size {
+  for index in right_to_left.reversed() {
     xs[index] = max(xs[index], limit)
     limit = xs[index] + gap
   }
@@ -194,10 +201,10 @@ fn spread(wanted: [F64], gap: F64) -> List<F64> {
   xs
 }
 
-fn ridge_label(view: View, ridge: Ridge, x: F64, scale: F64) -> Html {
+fn ridge_label(view: View, ridge: Ridge, x: F64, gap: F64, scale: F64) -> Html {
   ridge_x = x_of(ridge.middle)
   foot = Point { x: ridge_x, y: view.ground_y(ridge_x) + 2.0 }
-  reach = label_width * scale / 2.0
+  reach = gap / 2.0
   label = Point {
     x,
     y: max(foot.y, max(view.ground_y(x - reach), view.ground_y(x + reach))) + 18.0,
@@ -206,20 +213,21 @@ fn ridge_label(view: View, ridge: Ridge, x: F64, scale: F64) -> Html {
   """
     <path class='leader' d='{path_through([foot, label])}'/>
     <g class='ridge' transform='translate({label.text()}) scale({scale.round_to(2)})'>
-    <text y='17' class='dates'>{ridge.first_year} to {ridge.last_year}</text>
-    <text y='33' class='small'>ridge of {ridge.stones.with_commas()} stones</text></g>
+    <text y='17' class='dates'>{dates_text(ridge)}</text>
+    <text y='33' class='small'>{count_text(ridge)}</text></g>
     """
 }
 
 pub fn draw_ridge_labels(view: View, chronicle: Chronicle, timeline: Timeline) -> Html {
   ridges = chronicle.ridges
-  gap = min(label_width, (right - left) / F64(max(ridges.size, 1)))
+  widest = ridges.map(ridge => label_width(ridge)).max() else return ""
+  gap = min(widest, (right - left) / F64(ridges.size))
   xs = spread(ridges.map(ridge => x_of(ridge.middle)), gap)
   labels = List.filled_by(
     ridges.size,
     index => timeline.show(
       chronicle.labeled_frames(ridges[index]),
-      ridge_label(view, ridges[index], xs[index], gap / label_width),
+      ridge_label(view, ridges[index], xs[index], gap, gap / widest),
     ),
   )
 
