@@ -214,3 +214,41 @@ test "a front that wobbles by less than three columns divides no ridge" with sce
     """
   check_report(history, expected)
 }
+
+test "a great ridge that was put down in under ten years is listed" with scenarios {
+  history = """
+    climate 0 3 6.42
+    climate 250 3 6.42
+    climate 260 3 6.46
+    climate 340 3 6.46
+    climate 350 3 6.55
+    climate 500 3 6.55
+    climate 510 3 6.23
+    climate 590 3 6.23
+    """
+  expected = """
+    The glacier's conveyor belt, 0 to 590
+    The front is 4,120 m from the valley's head.
+
+    Ice, in cubic meters for each meter of the valley's width:
+      fell as snow       8,850,000
+      melted             8,450,676
+      left the valley            0
+      remains              399,324
+
+    Stones, of 303 that have fallen:
+      on the ice                15
+      inside the ice            39
+      on the ground            249
+
+    Ridges, where the front paused:
+      581 to 589: 249 stones at 4,125 m
+
+    Marked stones:
+      A fell at 400 m in 118, was buried in 118, came out in 221, and was left at 4,125 m in 587.
+      B fell at 400 m in 236, was buried in 236, came out in 339, and was left at 4,125 m in 587.
+      C fell at 400 m in 354, was buried in 354, came out in 455, and was left at 4,125 m in 581.
+
+    """
+  check_report(history, expected)
+}
