@@ -175,6 +175,14 @@ test "each pile is one whole ridge, however near and great its neighbors" (
   }
 }
 
+type Years = Int where 1 <= it <= 30
+
+test "a pile is found however quickly it gathered" (size: PileSize, years: Years) {
+  stones = List.filled_by(size, index => lying(50 * per_cell, :deposited(1800 + index % years)))
+  expect find_undivided(stones, 15).map(ridge => (ridge.stones, ridge.first_year, ridge.last_year))
+    == [(size, 1800, 1799 + min(years, size))]
+}
+
 type Uneven = Int where 4 <= it <= 9
 
 test "a sheet that's only uneven has no ridge, away from its ends" (counts: [Uneven; 30]) {
@@ -239,6 +247,25 @@ fn visits_in(stones: [Stone?], edges: [List<F64>]) -> List<List<Deposit>> {
   visits
 }
 
+// Some eleven new years in a row, which overlap the visit's own, have an edge in one cell's width,
+// and that begins within a cell of its stones.
+fn has_pause(visit: [Deposit], edges: [List<F64>]) -> Bool {
+  (label, cells) = (label_of(visit), visit.map(each => F64(each.position) / 1e6).sorted())
+  for start in 0..edges.size - 10 {
+    if start > label.last_year or start + 10 <= label.first_year { continue }
+
+    years = edges[start..start + 11]
+    for low in years.flat_map(year => year) {
+      if cells[0] - 1.0 <= low <= cells[cells.size - 1] + 1.0
+          and years.all(year => year.any(edge => low <= edge < low + 1.0)) {
+        return true
+      }
+    }
+  }
+
+  false
+}
+
 fn check_visits(scenario: Scenario, min_stones: MinStones) {
   var edges: List<List<F64>> = [[]]
   glacier = watch(scenario, now => edges.push(edges_of(now.ice)))
@@ -249,8 +276,10 @@ fn check_visits(scenario: Scenario, min_stones: MinStones) {
     middle: ridge.middle,
   })
 
-  visits = visits_in(glacier.stones, edges).map(visit => label_of(visit))
-  expect labels == visits.filter(visit => labels.has(visit))
+  expect labels
+    == visits_in(glacier.stones, edges)
+      .filter(visit => visit.size >= min_stones and has_pause(visit, edges))
+      .map(visit => label_of(visit))
 }
 
 type Tenths = Int where 0 <= it <= 10
@@ -274,7 +303,7 @@ fn Returning.scenario(self) -> Scenario {
     """)
 }
 
-test "however the front retreats and returns, the ice stayed by each ridge through its years" (
+test "however the front retreats and returns, the ridges are the visits in which it paused" (
   returning: Returning,
 ) {
   set_time_limit(120s)
