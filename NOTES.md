@@ -39,7 +39,7 @@
   the valley's two ends are none.
 - Each visit is judged alone, and a ridge's count, dates and middle are those of its visit's stones.
   Ridges are listed from the foot up, and those of one heap from the oldest on.
-- A ridge took at least 10 years to gather.
+- A ridge may gather in any time, and one of a single year reads "581 to 581".
 - A stone that fell on bare ground is no part of a ridge, unless the ice later carried it.
 - A visit leaves a ridge only if the front paused within a column of its stones, and the pause
   overlaps their years. Otherwise they're drawn, but have no label and aren't in the report.

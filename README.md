@@ -72,8 +72,9 @@ Only tested:
   valleys that fall all the way.
 - In those valleys, that a heap is a ridge just if the front paused there, and that a settled front
   leaves one.
-- Each ridge's dates, count and middle, against a plain model of visits, in generated histories that
-  retreat and advance again.
+- That the ridges are just the visits with enough stones and a pause, and have their dates, count
+  and middle. They're compared with a plain model, in generated histories that retreat and advance
+  again.
 - That piles of stones three or more columns apart are found as separate ridges, if the ground
   between is nearly bare. The proofs would allow finding none.
 - What a visitor sees. A small SVG player in the tests plays the finished time-lapse of the example

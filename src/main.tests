@@ -251,4 +251,8 @@ test "a great ridge that was put down in under ten years is listed" with scenari
 
     """
   check_report(history, expected)
+  with_tool(() => {
+    expect run_command("- --report --year 582", input: long_ramp(history)).stdout
+      .contains("paused:\n  581 to 581: 75 stones at 4,125 m\n\n")
+  })
 }

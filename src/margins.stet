@@ -1,9 +1,11 @@
 // Where the ice has ended, year by year. Stones alone can't tell a pause from a front that swept
 // past twice, or that melted steadily back through a clump of them.
 import ./ice { Ice }
-import ./ridges { Ridge, Stretch, min_pause_years }
+import ./ridges { Ridge, Stretch }
 import ./stone { per_cell }
 import ./valley { Year, cell_count }
+
+const min_pause_years = 10
 
 // The ice's visit to a heap ends when it has no edge within this many cells.
 const visit_cells = 3.0

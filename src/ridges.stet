@@ -7,9 +7,6 @@ import ./valley { Year, cell_count }
 // A ridge is a stretch of this many cells, or fewer.
 const ridge_cells = 3
 
-// A pause lasts this long, and so a heap that gathered more quickly doesn't mark one.
-pub const min_pause_years = 10
-
 pub type MinStones = Int where it >= 1
 pub const usual_min_stones = 15
 
@@ -278,7 +275,6 @@ fn count_before(positions: [Int], limit: Int) -> Int {
 // Returns the ridges from the foot of the valley up, and those of one heap from the oldest on.
 pub fn find(stones: [Stone?], margins: Margins, min_stones: MinStones) -> List<Ridge> {
   claim every ridge in result { is_true_to(ridge, stones) and ridge.stones >= min_stones }
-  claim every ridge in result { ridge.last_year - ridge.first_year >= 10 }
   claim every ridge in result { is_compact(ridge) and is_one_visit(ridge, stones, margins) }
   claim are_apart(result)
 
@@ -301,9 +297,7 @@ pub fn find(stones: [Stone?], margins: Margins, min_stones: MinStones) -> List<R
         every later in at..visits.size { is_before(each, visits[later]) }
       }
 
-      if ridge.stones >= min_stones and ridge.last_year - ridge.first_year >= min_pause_years {
-        ridges.push(ridge)
-      }
+      if ridge.stones >= min_stones { ridges.push(ridge) }
     }
   }
 

@@ -73,8 +73,7 @@ test "only stones that the ice deposited count" {
   expect find_undivided(heap_at(50, 14) + others, 15) == []
 }
 
-test "a heap that was dumped at once isn't a pause, and nor is an even sheet" {
-  expect find_undivided(heap_at(50, 10), 1) == [] and find_undivided(heap_at(50, 11), 1).size == 1
+test "an even sheet is no ridge" {
   sheet = List.filled_by(900, index => lying(index * per_cell / 20, :deposited(2000 - index)))
   expect find_undivided(sheet, 1) == []
 }
