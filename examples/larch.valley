@@ -28,7 +28,7 @@ climate 1775  4.8       5.35
 climate 1820  4.8       5.4
 climate 1830  4.2       6.1
 climate 1850  4.2       6.1
-climate 1860  4.8       5.3
+climate 1860  4.8       5.2
 climate 1890  4.6       5.55
 climate 1935  4.6       5.55
 climate 1945  4.2       5.9

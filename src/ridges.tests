@@ -89,19 +89,14 @@ test "the example's three ridges are where its front stood in their years" {
   (glacier, margins) = watch_margins(larch(), now => fronts[now.year] = now.front())
   ridges = find(glacier.stones, margins, usual_min_stones)
   expect ridges.size == 3
-  var years_away = List<Int>()
   for ridge in ridges {
     width = glacier.terrain.cell_width
     (from, to) = (distance_of(ridge.from, width), distance_of(ridge.to, width))
     for year in ridge.first_year..=ridge.last_year {
       front = fronts.get(year) else panic("it's in the history")
-      expect from - 1.5 * width < front < to + width
-      if front <= from - width { years_away.push(year) }
+      expect from - width < front < to + width
     }
   }
-
-  // The third has two stones from when the front went just past it, before coming back to stay.
-  expect years_away == List.filled_by(12, index => 1889 + index)
 }
 
 test "a front that settles leaves a ridge, in any valley" (lasting: Lasting) {
