@@ -1,5 +1,5 @@
 import ./chronicle
-import ./samples { Rough, larch, ramp }
+import ./samples { Rough, larch, ramp, scenario_of }
 
 // Works out the fastest surface speed from the glacier's shape alone.
 fn speed_by_law(record: Chronicle, frame: Frame) -> F64 {
@@ -57,4 +57,17 @@ test "in any valley, the front's caption agrees with what it's seen to do" (roug
     if caption.text().contains("is melting back") { expect cells < -0.02 }
     if caption.text().contains("has paused") { expect cells.abs() < 0.5 }
   }
+}
+
+test "ice that runs fastest toward the valley's head has an arrow that way" {
+  divide = scenario_of("""
+    ground 0 2000
+    ground 5000 3000
+    ground 6000 2000
+    climate 0 3 7.2
+    climate 150 3 7.2
+    """)
+  record = chronicle.record(divide, 150, 15)
+  caption = frame_caption(record, record.frames[record.frames.size - 1])
+  expect caption.text().contains(">◄ The ice is flowing downhill at up to 21 m a year<")
 }
