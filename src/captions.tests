@@ -1,5 +1,7 @@
 import ./chronicle
+import ./glacier { Glacier }
 import ./samples { Rough, larch, ramp, scenario_of }
+import ./valley_file { Scenario }
 
 // Works out the fastest surface speed from the glacier's shape alone.
 fn speed_by_law(record: Chronicle, frame: Frame) -> F64 {
@@ -70,4 +72,36 @@ test "ice that runs fastest toward the valley's head has an arrow that way" {
   record = chronicle.record(divide, 150, 15)
   caption = frame_caption(record, record.frames[record.frames.size - 1])
   expect caption.text().contains(">◄ The ice is flowing downhill at up to 21 m a year<")
+}
+
+// A frame's caption is of the step that led up to it.
+fn check_arrows(scenario: Scenario) {
+  record = chronicle.record(scenario, 12, 3)
+  var glacier = Glacier(scenario), travels = List<F64>()
+  for frame in record.frames[1..] {
+    glacier.pass_year((motion, _) => {
+      travels = List.filled_by(120, cell => motion.travel_below(cell))
+    })
+
+    caption = frame_caption(record, frame)
+    if caption.text().contains("The ice is flowing") {
+      goes_up = travels.any(up => travels.all(other => -up > other))
+      expect caption.text().contains("{if goes_up { "◄" } else { "►" }} The ice is flowing")
+    } else {
+      // The longest step is an eighth of a year, and the surface is faster than the mean.
+      expect frame.thickness.all(meters => meters == 0.0)
+        or travels.all(cells => cells.abs() * glacier.terrain.cell_width * 8.0 < 0.05)
+    }
+  }
+}
+
+test "in any valley, the ice's arrow points the way that the fastest ice goes" (rough: Rough) {
+  check_arrows(rough.scenario())
+}
+
+type Peak = Int where 1 <= it <= 11
+
+test "wherever a divide is, the arrow is that of its faster side" (peak: Peak) {
+  profile = "ground 0 2000\nground {500 * peak} 3000\nground 6000 2000"
+  check_arrows(scenario_of("{profile}\nclimate 0 8 6\nclimate 12 8 6"))
 }
