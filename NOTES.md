@@ -47,6 +47,8 @@
   stands still can leave a ridge too.
 - The caption says that the front has paused when it would take over 10 years to cross a column. Its
   speed is a mean over 4 years each way, but is within a factor of 3 of that year's own move.
+- The arrow of the flowing ice's caption is ◄ when the fastest ice runs toward the head, and ►
+  otherwise.
 - A history of over 100 years has a frame every 2, 5, 10 or more years, and things glide in straight
   lines between frames. One of over 500 years has a layer every few years too, and the key says so.
 - The newest 60 layers are drawn as lines, and all of them as bands of ten.

@@ -43,11 +43,12 @@ fn front_caption(speed: F64, cell_width: F64) -> Html {
   }
 }
 
-fn ice_caption(speed: F64) -> Html {
+fn ice_caption(velocity: F64) -> Html {
+  (speed, arrow) = (velocity.abs(), if velocity < 0.0 { "◄" } else { "►" })
   if speed < 0.05 {
     "<tspan class='paused'>■ The ice is barely moving</tspan>"
   } else {
-    "<tspan class='advancing'>► The ice is flowing downhill at up to {speed_text(speed)}</tspan>"
+    "<tspan class='advancing'>{arrow} The ice is flowing downhill at up to {speed_text(speed)}</tspan>"
   }
 }
 
@@ -65,7 +66,7 @@ fn frame_caption(chronicle: Chronicle, frame: Frame) -> Html {
   }
 
   """
-    {year}<text x='{left}' y='80' class='status'>{ice_caption(frame.ice_speed)}</text>
+    {year}<text x='{left}' y='80' class='status'>{ice_caption(frame.ice_velocity)}</text>
     <text x='{left + 560.0}' y='80' class='status'>{front}</text>
     """
 }

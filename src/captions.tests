@@ -21,7 +21,7 @@ test "the captions set the front's motion beside the ice's" {
     caption = frame_caption(record, frame)
     expect caption.text().contains("The front {front}")
     expect caption.text().contains("The ice is flowing downhill")
-    expect (frame.ice_speed / speed_by_law(record, frame)).is_near(1.0, 0.02)
+    expect (frame.ice_velocity / speed_by_law(record, frame)).is_near(1.0, 0.02)
   }
 
   expect frame_caption(record, record.frames[0]).text().contains("There is no ice")

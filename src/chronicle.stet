@@ -24,7 +24,7 @@ pub data Frame {
   layers: List<Layer>,
   stones: List<Stone?>,
   snow_line: F64? = none,
-  ice_speed: F64 = 0.0,  // of the fastest ice, in meters a year
+  ice_velocity: F64 = 0.0,  // of the fastest ice, in meters a year toward the foot
 }
 
 // A long history has a frame only every few years, and the picture glides between them.
@@ -33,7 +33,7 @@ const max_frame_gaps = 100
 // A history of more years than this gets a layer only every few years.
 const max_layers = 500
 
-fn frame_of(glacier: Glacier, layers: Layers, ice_speed: F64) -> Frame {
+fn frame_of(glacier: Glacier, layers: Layers, ice_velocity: F64) -> Frame {
   claim has_every_stone(result, glacier.falls)
 
   Frame {
@@ -42,7 +42,7 @@ fn frame_of(glacier: Glacier, layers: Layers, ice_speed: F64) -> Frame {
     layers: layers.oldest_first,
     stones: glacier.stones,
     snow_line: glacier.weather().snow_line(),
-    ice_speed,
+    ice_velocity,
   }
 }
 
@@ -122,7 +122,7 @@ pub fn record(scenario: Scenario, last_year: Year, min_stones: MinStones) -> Chr
   frame_years = round_step(F64(last_year - glacier.year) / F64(max_frame_gaps))
   layer_years = round_step(F64(last_year - glacier.year) / F64(max_layers))
   var frames: List<Frame> = [frame_of(glacier, layers, 0.0)]
-  var fronts: List<F64> = [glacier.front()], ice_speed = 0.0
+  var fronts: List<F64> = [glacier.front()], ice_velocity = 0.0
   var margins = Margins(glacier.year)
   margins.note(glacier.ice)
   while glacier.year < last_year {
@@ -140,7 +140,7 @@ pub fn record(scenario: Scenario, last_year: Year, min_stones: MinStones) -> Chr
     if year % layer_years == 0 { layers.lay(year, glacier.ice) }
     glacier.pass_year((motion, ice) => {
       layers.follow(motion, ice)
-      ice_speed = motion.top_speed() * scenario.valley.cell_width()
+      ice_velocity = motion.top_velocity() * scenario.valley.cell_width()
     })
 
     prove are_stacked(layers.oldest_first, glacier.ice.all_meters())
@@ -151,7 +151,7 @@ pub fn record(scenario: Scenario, last_year: Year, min_stones: MinStones) -> Chr
     }
 
     if glacier.year % frame_years == 0 or glacier.year == last_year {
-      frames.push(frame_of(glacier, layers, ice_speed))
+      frames.push(frame_of(glacier, layers, ice_velocity))
     }
   }
 

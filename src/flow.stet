@@ -180,11 +180,17 @@ pub fn Motion.travel(self, cell: Cell, share: F64) -> F64 {
   above * (1.0 - share) + @travel_below(cell) * share
 }
 
-// Returns the greatest speed of the surface, in cells a year.
-pub fn Motion.top_speed(self) -> F64 {
-  var farthest = 0.0
-  for cell in 0..cell_count { farthest = max(farthest, @travel_below(cell).abs()) }
+// Returns how the fastest part of the surface moves, in cells a year. That's negative if it runs
+// toward the head, and faster than any runs toward the foot.
+pub fn Motion.top_velocity(self) -> F64 {
+  var up = 0.0, down = 0.0
+  for cell in 0..cell_count {
+    travel = @travel_below(cell)
+    up = min(up, travel)
+    down = max(down, travel)
+  }
 
+  farthest = if -up > down { up } else { down }
   farthest * speed_at(1.0) / @years()
 }
 
