@@ -1,6 +1,7 @@
 import ./chronicle
 import ./playback { Movie }
 import ./samples { Rough, long_ramp, pausing_twice, ramp, scenario_of }
+import ./valley_file { Scenario }
 import ./view { Point }
 
 fn attribute(tag: Str, name: Str) -> Text {
@@ -137,4 +138,15 @@ test "labels side by side can be read, however long their years and counts" {
   })
 
   check_two_labels("{climates.join("")}rockfall 150 1500 {stones}")
+}
+
+// Returns the top and the bottom of each chart's scale.
+fn chart_scales(scenario: Scenario) -> List<Text> {
+  movie = Movie(draw(chronicle.record(scenario, scenario.valley.last_year(), 15), true))
+  movie.all("x", "-6").map(id => movie.text(id))
+}
+
+test "a dry valley's snowfall doesn't read as none" {
+  dry = scenario_of(long_ramp("climate 0 0.04 1\nclimate 500 0.02 1"))
+  expect chart_scales(dry)[..4] == ["0.04", "0.02", "1.0", "1.0"]
 }
