@@ -150,3 +150,43 @@ test "a dry valley's snowfall doesn't read as none" {
   dry = scenario_of(long_ramp("climate 0 0.04 1\nclimate 500 0.02 1"))
   expect chart_scales(dry)[..4] == ["0.04", "0.02", "1.0", "1.0"]
 }
+
+// Returns what the ends of a scale should read, given in ten-thousandths.
+fn fitting_scale(ends: [Int]) -> List<Text> {
+  (high, low) = (max(ends[0], ends[1]), min(ends[0], ends[1]))
+  for (places, unit) in [(1, 1000), (2, 100), (3, 10)] {
+    shown = [high, low].map(end => end.sign() * ((end.abs() + unit / 2) / unit))
+    is_clear = (shown[0] == shown[1]) == (high == low)
+      and (shown[0] == 0) == (high == 0)
+      and (shown[1] == 0) == (low == 0)
+    if is_clear or places == 3 {
+      return shown.map(end => (F64(end * unit) / 1e4).to_fixed(places))
+    }
+  }
+
+  panic("three places are always taken")
+}
+
+type Digit = Int where -4 <= it <= 4
+type Power = Int where 0 <= it <= 4
+
+// Two values that are close to zero, to each other or to neither, and never halfway between marks.
+data Ends { base: Digit, steps: [(Digit, Power); 2] }
+
+fn Ends.in_ten_thousandths(self) -> List<Int> {
+  [0, 1].map(at => @base / 2 * 10_000 + @steps[at].0 * Int(10).pow(@steps[at].1))
+}
+
+test "a scale has the fewest decimals that tell its ends from each other and from zero" (
+  snow: Ends,
+  warmth: Ends,
+) {
+  (snows, warmths) = (snow.in_ten_thousandths().map(end => end.abs()), warmth.in_ten_thousandths())
+  lines = [0, 1].map(year => {
+    "climate {year} {(F64(snows[year]) / 1e4).to_fixed(4)} {(F64(warmths[year]) / 1e4).to_fixed(4)}\n"
+  })
+
+  scales = chart_scales(ramp("{lines.join("")}rockfall 0 0 0"))
+  expect scales[..4] == fitting_scale(snows) + fitting_scale(warmths)
+  expect not scales[4].contains(".")
+}
