@@ -54,4 +54,6 @@
 - The newest 60 layers are drawn as lines, and all of them as bands of ten.
 - Stones and their mounds are drawn far larger than life, and don't affect the ice. A great mound at
   the very top of the valley can cover the caption.
+- The snowfall's and the warmth's scales have 1 to 3 decimals: the fewest at which unequal ends read
+  differently, and neither reads as zero unless it is. If none will do they have 3, and never -0.000.
 - `--out` may not name the valley file, even if that comes by `<`.

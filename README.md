@@ -80,7 +80,8 @@ Only tested:
 - What a visitor sees. A small SVG player in the tests plays the finished time-lapse of the example
   and of generated valleys, and reads back the ice, the layers, the stones, their trails and the
   ridges' labels. No test uses a real browser.
-- Reading the file, the report and the captions, and that the title and the stones' names fit.
+- Reading the file, the report, the captions and the charts' scales, and that the title, the stones'
+  names and the ridges' labels fit.
 - That `-o` refuses the valley file.
 
 Checked as the program runs: that a layer's height is a number, and any arithmetic, index or
