@@ -179,6 +179,27 @@ fn Visit.check_stones(self) {
   })
 }
 
+// The scene is from 96 to 640 down the page. Each mound is inside it, and no taller than a
+// fifteenth of it, up to the tops of its stones.
+fn Visit.check_mounds(self) {
+  (circles, tallest) = (@circles(), (640.0 - 96.0) / 15.0)
+  @each_frame((frame, time) => {
+    for corner in @outline("rubble", time)[..122] {
+      expect corner.y >= 96.0 and y_at(@ground, corner.x) - corner.y <= tallest
+    }
+
+    for (index, circle) in circles {
+      if frame.stones[index]?.place is not some(:on_ground(_)) { continue }
+
+      // A marked stone has a white rim.
+      rim = if @record.glacier.falls[index].name is none { 0.0 } else { 0.75 }
+      at = @movie.place(circle, time)
+      top = at.y - @movie.number(circle, "r") - rim
+      expect top >= 96.0 and y_at(@ground, at.x) - top <= tallest and 80.0 <= at.x <= 1160.0
+    }
+  })
+}
+
 // Whether a stone is drawn resting on something that's between two heights on the page.
 fn rests_on(stone: Point, low: F64, high: F64) -> Bool { high - 2.4 - slack < stone.y < low }
 
@@ -378,4 +399,9 @@ fn look_at(movie: Movie, class: Str, time: F64?) -> List<(Point, List<Point>)> {
   movie.all("class", class)
     .filter(id => movie.is_shown(id, time))
     .map(id => (movie.place(id, time), movie.corners(id, time)))
+}
+
+test "a great mound at the valley's head stays below the caption" {
+  bare = scenario_of(long_ramp("climate 0 3 10\nclimate 100 3 10\nrockfall 100 150 450"))
+  Visit(chronicle.record(bare, 100, 15)).check_mounds()
 }
