@@ -180,22 +180,29 @@ fn Visit.check_stones(self) {
 }
 
 // The scene is from 96 to 640 down the page. Each mound is inside it, and no taller than a
-// fifteenth of it, up to the tops of its stones.
+// fifteenth of it, up to the tops of its stones. None of them tumbles over the scene's side, or has
+// its name above it.
 fn Visit.check_mounds(self) {
   (circles, tallest) = (@circles(), (640.0 - 96.0) / 15.0)
+  names = @movie.all("class", "name")
   @each_frame((frame, time) => {
     for corner in @outline("rubble", time)[..122] {
       expect corner.y >= 96.0 and y_at(@ground, corner.x) - corner.y <= tallest
     }
 
     for (index, circle) in circles {
-      if frame.stones[index]?.place is not some(:on_ground(_)) { continue }
+      stone = frame.stones[index] else continue
+      if stone.place is not :on_ground(_) { continue }
 
-      // A marked stone has a white rim.
-      rim = if @record.glacier.falls[index].name is none { 0.0 } else { 0.75 }
+      // A marked stone has a white rim, and its name comes next.
+      name = names.first_where(id => circle < id <= circle + 2)
+      radius = @movie.number(circle, "r") + if name is none { 0.0 } else { 0.75 }
       at = @movie.place(circle, time)
-      top = at.y - @movie.number(circle, "r") - rim
-      expect top >= 96.0 and y_at(@ground, at.x) - top <= tallest and 80.0 <= at.x <= 1160.0
+      expect at.y - radius >= 96.0 and y_at(@ground, at.x) - (at.y - radius) <= tallest
+      expect 80.0 <= at.x < max(1160.0 - radius, @x_of(stone.position)) + slack
+      if name is some(id) {
+        expect @movie.place(id, time).y + @movie.number(id, "y") - 14.0 > 96.0 - slack
+      }
     }
   })
 }
@@ -337,6 +344,7 @@ fn Visit.check(self) {
   @check_layer_order()
   @check_layer_heights()
   @check_stones()
+  @check_mounds()
   @check_marked_stones()
   @check_labels()
   @check_no_label_is_empty()
@@ -404,4 +412,44 @@ fn look_at(movie: Movie, class: Str, time: F64?) -> List<(Point, List<Point>)> {
 test "a great mound at the valley's head stays below the caption" {
   bare = scenario_of(long_ramp("climate 0 3 10\nclimate 100 3 10\nrockfall 100 150 450"))
   Visit(chronicle.record(bare, 100, 15)).check_mounds()
+}
+
+type Spot = Int where 0 <= it <= 10
+type Twenties = Int where 1 <= it <= 30
+
+// Stones fall in one place on bare ground, and three marked ones land on top of them.
+fn pile(spot: Spot, stones: Int, is_level: Bool) -> Visit {
+  distance = 100 * spot
+  scenario = scenario_of("""
+    ground 0 3000
+    ground 1000 {if is_level { 3000 } else { 2000 }}
+    climate 0 0 10
+    climate 4 0 10
+    rockfall {distance} {distance} {stones}
+    {"stone 3 {distance} Top\n".repeat(3)}
+    """)
+  Visit(chronicle.record(scenario, 4, 15))
+}
+
+test "wherever a mound is and however great, it's low and inside the scene" (
+  spot: Spot,
+  twenties: Twenties,
+  is_level: Bool,
+) {
+  visit = pile(spot, 20 * twenties, is_level)
+  visit.check_mounds()
+  visit.check_stones()
+  visit.check_marked_stones()
+}
+
+test "a fuller heap looks bigger" {
+  var last_height = 0.0, last_area = 0.0
+  for stones in [5, 15, 30, 60, 120, 240, 440] {
+    visit = pile(5, stones, false)
+    heights = visit.outline("rubble", none)[1..121].map(at => y_at(visit.ground, at.x) - at.y)
+    (height, area) = (heights.max() else 0.0, heights.sum())
+    expect height > last_height and area > 1.3 * last_area
+    last_height = height
+    last_area = area
+  }
 }
