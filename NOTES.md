@@ -52,8 +52,10 @@
 - A history of over 100 years has a frame every 2, 5, 10 or more years, and things glide in straight
   lines between frames. One of over 500 years has a layer every few years too, and the key says so.
 - The newest 60 layers are drawn as lines, and all of them as bands of ten.
-- Stones and their mounds are drawn far larger than life, and don't affect the ice. A great mound at
-  the very top of the valley can cover the caption.
+- Stones and their mounds are drawn far larger than life, and don't affect the ice. In every frame a
+  mound and its stones are inside the scene, and no taller than a fifteenth of it. A fuller one is
+  wider, and a little taller. A stone at either very end of the valley is centered there.
+- A lying stone's name hangs below it, if it would otherwise rise out of the scene.
 - The snowfall's and the warmth's scales have 1 to 3 decimals: the fewest at which unequal ends read
   differently, and neither reads as zero unless it is. If none will do they have 3, and never -0.000.
 - `--out` may not name the valley file, even if that comes by `<`.

@@ -78,8 +78,8 @@ Only tested:
 - That piles of stones three or more columns apart are found as separate ridges, if the ground
   between is nearly bare. The proofs would allow finding none.
 - What a visitor sees. A small SVG player in the tests plays the finished time-lapse of the example
-  and of generated valleys, and reads back the ice, the layers, the stones, their trails and the
-  ridges' labels. No test uses a real browser.
+  and of generated valleys, and reads back the ice, the layers, the stones, their trails, their
+  mounds' size and the ridges' labels. No test uses a real browser.
 - Reading the file, the report, the captions and the charts' scales, and that the title, the stones'
   names and the ridges' labels fit.
 - That `-o` refuses the valley file.

@@ -7,8 +7,8 @@ import ./stone { Stone, valley_end }
 import ./timeline { Timeline }
 import ./valley { blend, cell_count }
 import ./view {
-  Point, View, cell_pixels, filled, left, number, outline_scale, page_width, path_through, right,
-  sample, text_width,
+  Point, View, bottom, cell_pixels, filled, left, number, outline_scale, page_width, path_through,
+  right, sample, text_width, top,
 }
 
 const plain_colors: List<Text> = ["#2f2a27", "#4a3f38", "#3b3d42"]
@@ -16,20 +16,48 @@ const marked_colors: List<Text> = ["#d81e3f", "#e08600", "#0b8f5a", "#8a3ffc", "
 
 fn x_of(position: Int) -> F64 { blend(left, right, F64(position) / F64(valley_end)) }
 
+const max_radius = 2.4
+
+// A marked stone reaches this far from its center, with its rim.
+const marked_reach = 5.75
+
 // Stones are drawn far larger than life, and smaller when there are many, so that heaps stay low.
-fn radius_for(stones: Int) -> F64 { 2.4 * (450.0 / F64(max(stones, 450))).sqrt() }
+fn radius_for(stones: Int) -> F64 { max_radius * (450.0 / F64(max(stones, 450))).sqrt() }
+
+// With a marked stone on top, this is a fifteenth of the scene. There's more room than that above
+// the highest ground.
+const max_mound_height = (bottom - top) / 15.0 - max_radius - marked_reach
+
+// Rubble that's piled higher than this is drawn ever more flattened. So a fuller mound is always
+// taller, but never reaches the limit.
+const unflattened_height = 18.0
+
+fn flattened(piled: F64) -> F64 {
+  if piled <= unflattened_height { return piled }
+
+  (excess, room) = (piled - unflattened_height, max_mound_height - unflattened_height)
+  unflattened_height + room * excess / (excess + room)
+}
+
+// The rubble in each cell, in pixels: how high it's piled, and how high it's drawn.
+data Mounds {
+  piled: List<F64> = List.filled(cell_count, 0.0),
+  heights: List<F64> = List.filled(cell_count, 0.0),
+}
 
 // Each stone on the ground brings some rubble, which spreads at least this many pixels to either
-// side, and farther from the top of a high mound.
+// side, and farther from the top of a high pile.
 const min_rubble_reach = 24.0
 
-// `mounds` has the rubble's height in each cell, in pixels.
-fn add_rubble(edit mounds: [F64], x: F64, radius: F64) {
-  reach = max(min_rubble_reach, 1.4 * sample(mounds, x))
+fn Mounds.add_rubble(edit self, x: F64, radius: F64) {
+  reach = max(min_rubble_reach, 1.4 * sample(@piled, x))
   peak = 2.8 * radius * radius / reach
-  for cell, edit height in mounds {
+  for cell in 0..cell_count {
     away = (left + (F64(cell) + 0.5) * cell_pixels - x).abs()
-    height += peak * max(1.0 - away / reach, 0.0)
+    if away < reach {
+      @piled[cell] += peak * (1.0 - away / reach)
+      @heights[cell] = flattened(@piled[cell])
+    }
   }
 }
 
@@ -53,15 +81,16 @@ data Rest { stone: Stone, x: F64 }
 // is worked out just once: a mound shrinks when the ice takes some of it.
 fn rests_of(at_end: [Stone?], radius: F64) -> List<Rest?> {
   var rests: List<Rest?> = List.filled(at_end.size, none)
-  var mounds = List.filled(cell_count, 0.0)
+  var mounds = Mounds {}
   for index in in_arrival_order(at_end) {
     stone = at_end[index] else continue
     if not is_heaped(stone) { continue }
 
     dropped = x_of(stone.position)
-    x = min(dropped + F64(index * 37 % 101) / 100.0 * sample(mounds, dropped), right)
+    tumbled = dropped + F64(index * 37 % 101) / 100.0 * sample(mounds.heights, dropped)
+    x = max(dropped, min(tumbled, right - marked_reach))
     rests[index] = Rest { stone, x }
-    add_rubble(edit mounds, x, radius)
+    mounds.add_rubble(x, radius)
   }
 
   rests
@@ -72,7 +101,7 @@ data Arrangement { points: List<Point?>, mounds: List<F64> }
 
 fn arrange(view: View, frame: Frame, rests: [Rest?], radius: F64) -> Arrangement {
   var points: List<Point?> = List.filled(frame.stones.size, none)
-  var mounds = List.filled(cell_count, 0.0)
+  var mounds = Mounds {}
   for index in in_arrival_order(frame.stones) {
     stone = frame.stones[index] else continue
     x = if rests[index] is some(rest) and rest.stone == stone {
@@ -84,15 +113,15 @@ fn arrange(view: View, frame: Frame, rests: [Rest?], radius: F64) -> Arrangement
     lift = match stone.place {
       :on_ice | :on_ground(:reached_foot) => radius
       :in_ice(_) => 0.0
-      :on_ground(_) => radius + sample(mounds, x)
+      :on_ground(_) => radius + sample(mounds.heights, x)
     }
 
     height = sample(view.bed, x) + stone.height() * sample(frame.thickness, x)
     points[index] = Point { x, y: view.y(height) - lift }
-    if is_heaped(stone) { add_rubble(edit mounds, x, radius) }
+    if is_heaped(stone) { mounds.add_rubble(x, radius) }
   }
 
-  Arrangement { points, mounds }
+  Arrangement { points, mounds: mounds.heights }
 }
 
 fn draw_mounds(view: View, arrangements: [Arrangement], timeline: Timeline) -> Html {
@@ -128,22 +157,35 @@ fn trail(timeline: Timeline, frame_count: Size, track: [Point], color: Str) -> H
 }
 
 // Flags take turns among three heights, so that stones in one ridge don't hide each other's names.
-// A name shifts sideways where it would run off the page.
+// A name shifts sideways where it would run off the page, and hangs below a lying stone where it
+// would rise out of the scene. `is_lying` has an item for each point of the track.
 fn flag(
   timeline: Timeline,
   frame_count: Size,
   track: [Point],
+  is_lying: [Bool],
   name: Str,
   color: Str,
   turn: Int,
 ) -> Html {
-  y = -12 - 15 * (turn % 3)
-  reach = min(text_width(name, 14.0) + 4.0, page_width) / 2.0
-  shifts = track.map(at => Point { x: at.x.clamp(reach, page_width - reach) - at.x, y: 0.0 })
-  text: Html = "<text class='name' y='{y}'>{name}</text>"
+  (pole, font_size) = (F64(9 + 15 * (turn % 3)), 14.0)
+  (above, below) = (-pole - 3.0, pole + font_size - 1.0)
+  reach = min(text_width(name, font_size) + 4.0, page_width) / 2.0
+  var poles = List<Text>(), shifts = List<Point>()
+  for index, at in track {
+    hangs = is_lying[index] and at.y + above - font_size < top
+    poles.push("M0 0V{if hangs { pole } else { -pole }}")
+    shifts.push(Point {
+      x: at.x.clamp(reach, page_width - reach) - at.x,
+      y: if hangs { below - above } else { 0.0 },
+    })
+  }
+
+  first = frame_count - track.size
+  text: Html = "<text class='name' y='{above}'>{name}</text>"
   """
-    <path d='M0 0V{y + 3}' stroke='{color}'/><circle class='marked' r='5' fill='{color}'/>
-    {timeline.move(shifts, text, frame_count - track.size)}
+    <g stroke='{color}'>{timeline.morph("pole", poles, first)}</g><circle class='marked' r='5' fill='{color}'/>
+    {timeline.move(shifts, text, first)}
     """
 }
 
@@ -161,7 +203,10 @@ pub fn draw_ground_and_stones(view: View, chronicle: Chronicle, timeline: Timeli
     if fall.name is some(name) {
       color = marked_colors[marks_used % marked_colors.size]
       trails.push(trail(timeline, frame_count, track, color))
-      mark = flag(timeline, frame_count, track, name, color, marks_used)
+      is_lying = chronicle.frames
+        .filter_map(frame => frame.stones[index]?.place)
+        .map(place => place is :on_ground(_))
+      mark = flag(timeline, frame_count, track, is_lying, name, color, marks_used)
       marked.push(follow(timeline, frame_count, track, mark))
       marks_used += 1
     } else {
