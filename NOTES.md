@@ -1,17 +1,7 @@
 # Notes
 
 ## Open questions
-- **What happens to a stone when its ice leaves the valley?** The spec lets ice leave, but gives a
-  stone only three places. So the stone stays on the ground at the valley's foot. It's no part of a
-  ridge, since the front didn't pause there.
-- **How many stones are enough for a ridge?** The spec doesn't say. It's 15, unless the ranger
-  chooses another number.
-- **What counts as a pause?** The spec doesn't say. It's 10 years in a row in which the front moves
-  less than a column. So a front that keeps coming back to one place, but never stays, leaves a heap
-  with no label. The alternative is to add up its visits.
-- **Should a front that creeps forward push its ridge ahead of it?** It picks the stones up, and
-  drops them again a column on. So the label can be gone for a decade or two, and the new one's dates
-  leave out the earlier years. Pushing would keep the ridge, but move stones that are on the ground.
+None.
 
 ## Rules that must always hold
 1. Ice is never less than nothing thick.
@@ -30,6 +20,9 @@
 - Ice flows down its own surface, so it can climb out of a hollow, or run toward the head from a hump.
 - Ice under 1 m thick drops its stones. Ice of 10 m picks up the stones under it, so an advance wipes
   out the ridges that it covers.
+- A front that creeps forward picks its stones up too, and doesn't push them. So a ridge's label can
+  be gone for a decade or two.
+- A stone whose ice leaves the valley stays on the ground at the foot, and is in no ridge.
 - Only the ridges that are there in the last year are labeled, each from when its last stone came.
 - A heap is up to 3 whole columns, and holds three times as many stones as the 3 columns on either
   side do on average. Another heap in those columns isn't counted against it, but two within 3
@@ -43,6 +36,8 @@
 - A stone that fell on bare ground is no part of a ridge, unless the ice later carried it.
 - A visit leaves a ridge only if the front paused within a column of its stones, and the pause
   overlaps their years. Otherwise they're drawn, but have no label and aren't in the report.
+- A pause is 10 years in a row in which the front moves less than a column. Separate stays aren't
+  added up.
 - The front is the end of the lowest ice. If the glacier breaks in two, another edge of the ice that
   stands still can leave a ridge too.
 - The caption says that the front has paused when it would take over 10 years to cross a column. Its

@@ -15,7 +15,12 @@ Build it with `stet build`, which writes tmp/main. Then:
 Open the time-lapse in a web browser, where it loops every 50 seconds. A viewer that can't animate
 shows its last year. `--year` stops the history early, and `--ridge-stones` sets how many stones
 make a ridge (15 by default). Without `-o` the output is printed, and `-` reads the valley from
-standard input. The exit code is 2 for bad input, and 3 if the output can't be written.
+standard input. The exit code is 2 for bad input, and 3 if the output can't be written. A closed
+pipe exits 141.
+
+A ridge is dated by when its stones were last put down. A front that creeps forward picks them up
+and drops them again, so a ridge can be far younger than the pause that gathered it. If the ice
+leaves a heap and comes back, each visit that paused and left enough stones is a ridge of its own.
 
 ## The valley file
 Start from [examples/larch.valley](examples/larch.valley). Each line is one of these, or is blank,
@@ -57,7 +62,7 @@ Proved of the simulation, for every valley and history:
   those and any other stone of the heap. That the record is right, and that near means three
   columns, are only tested.
 - The frames that are chosen for a ridge's label include the last one, and in each of them at least
-  as many deposited stones lie there as the label says.
+  as many stones of its years lie in its heap as the label says.
 - In every frame, the layers are in order between the bed and the surface. That holds because each
   step clamps them, and says nothing of how they move.
 
@@ -70,13 +75,13 @@ Only tested:
   The ice and the layers have to agree to 1.5%, and all but 3 of 60 stones to about 3%.
 - That ice and stones only go downhill, and keep going in a retreat, over centuries in generated
   valleys that fall all the way.
-- In those valleys, that a heap is a ridge just if the front paused there, and that a settled front
+- In those valleys, that a visit leaves a ridge just if the front paused there, and that a settled front
   leaves one.
 - That the ridges are just the visits with enough stones and a pause, and have their dates, count
   and middle. They're compared with a plain model, in generated histories that retreat and advance
   again.
 - That piles of stones three or more columns apart are found as separate ridges, if the ground
-  between is nearly bare. The proofs would allow finding none.
+  between is nearly bare. The proofs would allow finding none, or leaving out a visit.
 - What a visitor sees. A small SVG player in the tests plays the finished time-lapse of the example
   and of generated valleys, and reads back the ice, the layers, the stones, their trails, their
   mounds' size and the ridges' labels. No test uses a real browser.
