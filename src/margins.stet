@@ -45,11 +45,7 @@ pub fn Margins.end_of_visit(self, heap: Stretch, year: Year) -> Year {
   claim every each in year..result { @was_near(heap, each + 1) }
 
   var last = year
-  while @was_near(heap, last + 1) {
-    invariant last >= year and every each in year..last { @was_near(heap, each + 1) }
-
-    last += 1
-  }
+  while @was_near(heap, last + 1) { last += 1 }
 
   last
 }

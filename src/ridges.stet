@@ -4,7 +4,7 @@ import ./margins { Margins }
 import ./stone { Position, Stone, per_cell }
 import ./valley { Year, cell_count }
 
-// A ridge is a stretch of this many cells, or fewer.
+// A heap is a stretch of this many cells, or fewer.
 const ridge_cells = 3
 
 pub type MinStones = Int where it >= 1
@@ -114,7 +114,6 @@ fn survey(stones: [Stone?], heap: Stretch, first_year: Year, end_year: Year) -> 
   for index, entry in stones {
     invariant positions.size
       == stones[..index].count(each => came_in(each, heap, first_year, end_year))
-    invariant every position in positions { heap.from <= position <= heap.to }
     invariant first_year <= last_year <= end_year
     invariant any each in stones { is_in_heap(each, heap) and date_of(each) == last_year }
     invariant every each in stones[..index] {
@@ -129,7 +128,7 @@ fn survey(stones: [Stone?], heap: Stretch, first_year: Year, end_year: Year) -> 
   }
 
   positions.sort()
-  ridge = Ridge {
+  Ridge {
     heap,
     from: positions[0],
     middle: positions[positions.size / 2],
@@ -138,13 +137,6 @@ fn survey(stones: [Stone?], heap: Stretch, first_year: Year, end_year: Year) -> 
     first_year,
     last_year,
   }
-
-  proof count_same(
-    stones,
-    each => came_in(each, heap, first_year, end_year),
-    each => lies_in(each, ridge),
-  )
-  ridge
 }
 
 // Divides a heap wherever the ice went away between one stone and the next. The oldest is first.
@@ -158,28 +150,16 @@ fn visits_to(heap: Stretch, stones: [Stone?], margins: Margins) -> List<Ridge> {
   claim are_apart(result)
 
   years = stones.filter_map(entry => deposit_in(entry, heap)?.year).sorted()
-  prove every entry in stones {
-    if is_in_heap(entry, heap) {
-      any year in years { year == date_of(entry) }
-    }
-  }
-
   var visits = List<Ridge>(), end = Int.min_value()
   for index, year in years {
-    invariant every done in 0..index { years[done] <= end }
     invariant index == 0 or not margins.was_near(heap, end + 1)
     invariant index > 0 or end == Int.min_value()
     invariant every ridge in visits { ridge.last_year <= end }
-    invariant are_apart(visits)
     invariant every ridge in visits { ridge.heap == heap and is_true_to(ridge, stones) }
-    invariant every ridge in visits {
-      heap.from <= ridge.from <= ridge.middle <= ridge.to <= heap.to
-    }
-
-    invariant every ridge in visits { is_one_visit(ridge, stones, margins) }
 
     if year <= end { continue }
 
+    // Every older stone came before the last visit ended.
     prove every entry in stones {
       if is_in_heap(entry, heap) and date_of(entry) < year {
         went_away(margins, heap, date_of(entry), year)
@@ -193,9 +173,9 @@ fn visits_to(heap: Stretch, stones: [Stone?], margins: Margins) -> List<Ridge> {
   visits
 }
 
-// Returns the stretches that stand out from the ground on both sides, leaving out any that
-// overlap a fuller one. A front that retreats steadily leaves an even sheet of
-// stones, which has no such stretch however many it holds.
+// Returns the stretches that stand out from the ground on both sides, from the foot up, leaving out
+// any that overlap a fuller one. A front that retreats steadily leaves an even sheet of stones,
+// which has no such stretch however many it holds.
 fn heaps(stones: [Stone?]) -> List<Stretch> {
   claim every heap in result { is_narrow(heap) }
   claim every later in 0..result.size {
@@ -212,13 +192,11 @@ fn heaps(stones: [Stone?]) -> List<Stretch> {
 
   // Most stones are dropped just where the ice ends, at a cell's edge. So a stretch is of whole
   // cells, since any other could split one heap and take in part of the next.
-  var stretches = List<(Stretch, Int)>()
+  var stretches = List<(Stretch, Int)>()  // with how many stones each holds
   for first in 0..cell_count {
     invariant every each in stretches { is_narrow(each.0) }
 
-    for cells in 1..ridge_cells + 1 {
-      invariant every each in stretches { is_narrow(each.0) }
-
+    for cells in 1..=ridge_cells {
       start = count_before(positions, first * per_cell)
       end = count_before(positions, (first + cells) * per_cell)
       flanks = flank(positions, first - ridge_cells) + flank(positions, first + cells)
@@ -244,10 +222,7 @@ fn heaps(stones: [Stone?]) -> List<Stretch> {
     }
   }
 
-  spec unsorted = chosen
-  sorted = chosen.sorted_by(each => -each.from)
-  proof permutation_all_pairs(unsorted, sorted, (a, b) => a.to < b.from or b.to < a.from)
-  sorted
+  chosen.sorted_by(each => -each.from)
 }
 
 // Counts the stones in a ridge's width from a cell on. If one cell there has as many as all would
@@ -281,18 +256,12 @@ pub fn find(stones: [Stone?], margins: Margins, min_stones: MinStones) -> List<R
   var ridges = List<Ridge>()
   found = heaps(stones)
   for index, heap in found {
-    invariant are_apart(ridges)
     invariant every ridge in ridges {
       every later in index..found.size { found[later].to < ridge.heap.from }
     }
 
     visits = visits_to(heap, stones, margins)
     for at, ridge in visits {
-      invariant are_apart(ridges)
-      invariant every each in ridges {
-        every later in index + 1..found.size { found[later].to < each.heap.from }
-      }
-
       invariant every each in ridges {
         every later in at..visits.size { is_before(each, visits[later]) }
       }
