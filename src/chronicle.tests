@@ -1,4 +1,4 @@
-import ./samples { Lasting, ever_near, ramp }
+import ./samples { Lasting, Spell, ever_near, ramp }
 import ./stone { distance_of }
 
 fn whole_record(scenario: Scenario, min_stones: MinStones) -> Chronicle {
@@ -24,6 +24,10 @@ fn least_move_at(chronicle: Chronicle, ridge: Ridge) -> F64 {
     if year > ridge.last_year or year + 10 <= ridge.first_year { continue }
 
     cells = chronicle.fronts[index..index + 11].map(front => front / width).sorted()
+
+    // There's no front while the ice runs on out of the valley's last cell.
+    if cells[10] > 119.0 + 1e-9 { continue }
+
     if F64(ridge.from) / 1e6 - 1.0 <= cells[0] <= F64(ridge.to) / 1e6 + 1.0 {
       least = min(least, cells[10] - cells[0])
     }
@@ -79,6 +83,20 @@ test "in any valley that falls all the way, a ridge is just where the front stoo
   lasting: Lasting,
 ) {
   set_time_limit(120s)
+  check_pauses(lasting.scenario())
+}
+
+test "ice that stops running out of the valley hasn't paused at the foot" {
+  (cold, mild) = (Spell { length: 0, warmth: 0 }, Spell { length: 0, warmth: 1 })
+  lasting = Lasting {
+    length: 2,
+    drops: [2, 4, 0, 9],
+    snowfall: 0,
+    spells: [mild, cold, cold, Spell { length: 9, warmth: 1 }],
+    rockfall: (0, 1),
+  }
+
+  expect whole_record(lasting.scenario(), 5).ridges == []
   check_pauses(lasting.scenario())
 }
 
