@@ -14,6 +14,8 @@ None.
 6. The layers never cross, and they stay inside the ice.
 7. At every new year between a ridge's first stone and its last, the ice ended within three columns
    of its heap.
+8. Starting later, landmarks and notes never change what happens to the ice or stones in any year.
+9. A landmark is reported under ice in exactly the shown years when it was.
 
 ## Other rules
 - The valley has an even width, and is simulated as 120 columns. Finer detail in the profile is lost.
@@ -44,13 +46,30 @@ None.
   speed is a mean over 4 years each way, but is within a factor of 3 of that year's own move.
 - The arrow of the flowing ice's caption is ◄ when the fastest ice runs toward the head, and ►
   otherwise.
-- A history of over 100 years has a frame every 2, 5, 10 or more years, and things glide in straight
-  lines between frames. One of over 500 years has a layer every few years too, and the key says so.
-- The newest 60 layers are drawn as lines, and all of them as bands of ten.
+- Over 100 years shown have a frame every 2, 5, 10 or more years, and things glide in straight lines
+  between frames. Over 500 have a layer every few years too, and the key says so. A note's first
+  shown year and the year after its last have frames as well.
+- The newest 60 layers are drawn as lines, and all of them as bands of ten. Ice from over 1,000
+  layers before `--from` has the wider bands that it would have without it, and the key says so.
+- With `--from`, the report's heading, its ice account and its landmarks are of the years shown, and
+  its stones and ridges are of the whole history. Each row of the account is rounded alone.
+- A marked stone's trail goes back to where the ice first carried it, even before `--from`. It's
+  faint and dashed in each frame in which the stone is on the ground.
 - Stones and their mounds are drawn far larger than life, and don't affect the ice. In every frame a
   mound and its stones are inside the scene, and no taller than a fifteenth of it. A fuller one is
   wider, and a little taller. A stone at either very end of the valley is centered there.
 - A lying stone's name hangs below it, if it would otherwise rise out of the scene.
 - The snowfall's and the warmth's scales have 1 to 3 decimals: the fewest at which unequal ends read
   differently, and neither reads as zero unless it is. If none will do they have 3, and never -0.000.
+- The chart of the glacier's length is level if its ends read the same, in whole meters.
+- A landmark is under ice in a year if its column has at least a meter as that year begins. A
+  boundary belongs to the column farther from the head, and the foot to the last. Landmarks are
+  reported from the head down, with ties in file order.
+- A landmark's name is inside the scene, and clear of the other landmarks' names, the ridges' labels
+  and the key. It's in the free place nearest to the sky over its post, and a line joins the two.
+- The length of a landmark's name or a note is in Unicode code points, with one space between words.
+- A note is up just while the clock shows one of its years, and for at least five seconds. The rest
+  on the last year counts. Only its own years are slowed, and the others keep their pace.
+- A note is in the rock if it fits where nothing else is drawn in any year shown. Otherwise it's
+  between the scene and the charts, and the page is taller. Its letters are always 18 px.
 - `--out` may not name the valley file, even if that comes by `<`.
