@@ -76,6 +76,7 @@ fn key(view: View, layer_years: Int) -> Html {
   lines: List<Text> = [
     "Each fine layer in the ice is {layer_years.with_noun("year", "years")} of snow, and each band is {(layer_years * layers_per_band).with_commas()}.",
     "The mountains are white where snow outlasts the summer.",
+    "A trail is a marked stone's path, dashed while it lies on the ground.",
     "Heights are drawn at {stretch.round_to(if stretch < 1.0 { 3 } else { 1 })} times the scale of distances.",
   ]
   rows: List<Html> = List.filled_by(lines.size, index => {

@@ -52,6 +52,11 @@ test "each year's layer is drawn, and a long history's key says how many years a
   expect long.contains("is 5 years of snow, and each band is 50.")
 }
 
+test "the key explains the trails" {
+  still = draw(chronicle.record(ramp("climate 0 4 5\nclimate 5 4 5"), 5, 15), true)
+  expect still.contains("path, dashed while it lies on the ground.")
+}
+
 // Helvetica Bold's widths from ' ' to '~', in thousandths of its size. Arial's are the same.
 const glyph_widths: List<Int> = [
   278, 333, 474, 556, 556, 889, 722, 238, 333, 333, 389, 584, 278, 333, 278, 278, 556, 556, 556,

@@ -142,18 +142,45 @@ fn follow(timeline: Timeline, frame_count: Size, track: [Point], content: Html) 
   )
 }
 
-// Draws a line that grows along a track, by sliding one long dash into view.
-fn trail(timeline: Timeline, frame_count: Size, track: [Point], color: Str) -> Html {
+// Returns short dashes that cover just this length, and begin and end with a dash.
+fn short_dashes(length: F64) -> Text {
+  (dash, gap) = (5.0, 4.0)
+  count = (length / (dash + gap)).floor().to_int() else panic("a trail has a length")
+  number(length - F64(count) * (dash + gap)) + " {gap} {dash}".repeat(count)
+}
+
+// Draws a line that grows along a track, by sliding its dashes into view. It's one long dash while
+// the ice has the stone, and faint short ones while that lies on the ground. `is_lying` has an item
+// for each point of the track.
+fn trail(
+  timeline: Timeline,
+  frame_count: Size,
+  track: [Point],
+  is_lying: [Bool],
+  color: Str,
+) -> Html {
   var remaining = List.filled(track.size, 0.0)
   for index in reverse 1..track.size {
     (from, to) = (track[index - 1], track[index])
     remaining[index - 1] = remaining[index] + (to.x - from.x).hypot(to.y - from.y)
   }
 
-  growth =
-    timeline.animate(:dashes, remaining.map(length => number(length)), frame_count - track.size)
-  dash = "{number(remaining[0])} {number(remaining[0] + 9.0)}"
-  "<path class='trail' stroke='{color}' stroke-dasharray='{dash}' d='{path_through(track)}'>{growth}</path>"
+  first = frame_count - track.size
+  growth = timeline.animate(:dashes, remaining.map(length => number(length)), first)
+  lines = [false, true].map(is_old => {
+    (class, dashes) = if is_old {
+      ("trail old", short_dashes(remaining[0]))
+    } else {
+      ("trail", number(remaining[0]))
+    }
+
+    timeline.show(
+      List.filled_by(frame_count, index => (index >= first and is_lying[index - first]) == is_old),
+      "<path class='{class}' stroke='{color}' stroke-dasharray='{dashes} {number(remaining[0] + 9.0)}' d='{path_through(track)}'>{growth}</path>",
+    )
+  })
+
+  "{lines}"
 }
 
 // Flags take turns among three heights, so that stones in one ridge don't hide each other's names.
@@ -202,10 +229,10 @@ pub fn draw_ground_and_stones(view: View, chronicle: Chronicle, timeline: Timeli
 
     if fall.name is some(name) {
       color = marked_colors[marks_used % marked_colors.size]
-      trails.push(trail(timeline, frame_count, track, color))
       is_lying = chronicle.frames
         .filter_map(frame => frame.stones[index]?.place)
         .map(place => place is :on_ground(_))
+      trails.push(trail(timeline, frame_count, track, is_lying, color))
       mark = flag(timeline, frame_count, track, is_lying, name, color, marks_used)
       marked.push(follow(timeline, frame_count, track, mark))
       marks_used += 1

@@ -18,6 +18,7 @@ path { stroke-linejoin: round }
 .marked { stroke: #fff; stroke-width: 1.5 }
 .name { font-size: 14px; font-weight: bold; text-anchor: middle; stroke: #fff; stroke-width: 3; stroke-linejoin: round; paint-order: stroke }
 .trail { fill: none; stroke-width: 1.5; stroke-opacity: .7 }
+.old { stroke-opacity: .4 }
 .leader { fill: none; stroke: #ffe9b8 }
 .ridge text { fill: #ffe9b8; text-anchor: middle }
 .dates { font-weight: bold }

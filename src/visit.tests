@@ -239,18 +239,36 @@ fn along(line: [Point], length: F64) -> Point {
   line[line.size - 1]
 }
 
-// A marked stone carries its own name, and its trail's dash ends where the stone is.
+// Returns the trails that are showing, which are one for each marked stone.
+fn Visit.trails(self, time: F64?) -> List<Int> {
+  (@movie.all("class", "trail") + @movie.all("class", "trail old")).sorted()
+    .filter(id => @movie.is_shown(id, time))
+}
+
+// A marked stone carries its own name, and its trail's dashes end where the stone is. They're short
+// and faint just while it's on the ground.
 fn Visit.check_marked_stones(self) {
   falls = @record.glacier.falls
   marked = @circles().filter(((index, _)) => falls[index].name is not none)
-  (names, trails) = (@movie.all("class", "name"), @movie.all("class", "trail"))
-  expect names.size == marked.size and trails.size == marked.size
+  names = @movie.all("class", "name")
+  expect names.size == marked.size
   for at, (index, circle) in marked {
     expect @movie.text(names[at]) == falls[index].name
-    expect @movie.attribute(trails[at], "stroke") == @movie.attribute(circle, "fill")
-    dash = number_in(@movie.attribute(trails[at], "stroke-dasharray").cut(' ').0)
     @each_frame((frame, time) => {
-      drawn = dash - @movie.number(trails[at], "stroke-dashoffset", time)
+      trails = @trails(time)
+      expect trails.size == marked.size
+      expect @movie.attribute(trails[at], "stroke") == @movie.attribute(circle, "fill")
+
+      // The last gap is longer than the whole trail.
+      pattern =
+        @movie.attribute(trails[at], "stroke-dasharray").words().map(word => number_in(word))
+      dashes = pattern[..pattern.size - 1]
+      expect pattern.size % 2 == 0 and pattern[dashes.size] > dashes.sum()
+      is_lying = frame.stones[index]?.place is some(:on_ground(_))
+      expect (@movie.attribute(trails[at], "class") == "trail old") == is_lying
+      expect if is_lying { dashes.all(length => length <= 9.0) } else { dashes.size == 1 }
+
+      drawn = dashes.sum() - @movie.number(trails[at], "stroke-dashoffset", time)
       if frame.stones[index] is none {
         expect drawn == 0.0
       } else {
@@ -373,6 +391,14 @@ test "two ridges of one heap are each labeled from their own last stone on" {
   visit.check_no_label_is_empty()
 }
 
+test "a trail is dashed while its stone lies, and whole again when the ice takes that back" {
+  visit = Visit(chronicle.record(scenario_of(long_ramp(pausing_twice)), 670, 15))
+  visit.check_marked_stones()
+  var classes = visit.times.map(time => visit.movie.attribute(visit.trails(time)[0], "class"))
+  classes.dedup()
+  expect classes == ["trail", "trail old", "trail", "trail old"]
+}
+
 test "in any valley, the time-lapse shows what happened" (rough: Rough) {
   set_time_limit(120s)
   Visit(chronicle.record(rough.scenario(), 12, 3)).check()
@@ -405,7 +431,8 @@ test "a still is the time-lapse's last frame" {
   record = chronicle.record(larch(), each(1723, 2000), 15)
   (still, movie) = (Movie(picture.draw(record, true)), Movie(picture.draw(record, false)))
   for class in [
-    "stone", "marked", "ridge", "leader", "surface", "rubble", "layer", "ice", "ice blue",
+    "stone", "marked", "ridge", "leader", "surface", "rubble", "layer", "ice", "ice blue", "trail",
+    "trail old",
   ] {
     expect look_at(still, class, none) == look_at(movie, class, 0.999)
   }
