@@ -58,7 +58,7 @@ fn frame_caption(chronicle: Chronicle, frame: Frame) -> Html {
     return "{year}<text x='{left}' y='80' class='status'>There is no ice</text>"
   }
 
-  speed = front_speed(chronicle.fronts, frame.year - chronicle.frames[0].year)
+  speed = front_speed(chronicle.fronts, frame.year - chronicle.glacier.valley.first_year())
   front: Html = if frame.thickness[cell_count - 1] > 0.0 {
     "<tspan class='advancing'>► The ice runs on out of the valley</tspan>"
   } else {

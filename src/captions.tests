@@ -27,6 +27,16 @@ test "the captions set the front's motion beside the ice's" {
   expect frame_caption(record, record.frames[0]).text().contains("There is no ice")
 }
 
+test "starting later changes no year's caption" {
+  (later, in_full) =
+    (chronicle.record(larch(), 1850, 15, 1725), chronicle.record(larch(), 1850, 15))
+  for frame in later.frames {
+    if in_full.frames.first_where(each => each.year == frame.year) is some(same) {
+      expect frame_caption(later, frame).text() == frame_caption(in_full, same).text()
+    }
+  }
+}
+
 test "ice that fills the valley isn't said to have paused" {
   record = chronicle.record(ramp("climate 0 3 -9\nclimate 40 3 -9"), 40, 15)
   expect frame_caption(record, record.frames[40]).text().contains("runs on out of the valley")

@@ -1,4 +1,4 @@
-// Small charts of the whole history, below the scene, with a cursor at the year that's showing.
+// Small charts of the years shown, below the scene, with a cursor at the year that's showing.
 import markup
 import ./chronicle { Chronicle }
 import ./timeline { Timeline }
@@ -8,7 +8,7 @@ const width = 300.0
 const height = 70.0
 const max_points = 300
 
-// `values` has one for each year of the chronicle. Its scale has `places` decimals, or up to
+// `values` has one for each year shown. Its scale has `places` decimals, or up to
 // `max_places` if it needs them.
 data Series { title: Str, color: Str, places: Int, max_places: Int, values: List<F64> }
 
@@ -61,12 +61,21 @@ fn chart(chronicle: Chronicle, timeline: Timeline, series: Series, x: F64) -> Ht
     """
 }
 
+// A settled front still creeps by millimeters, which would otherwise fill its chart.
+fn level_if_steady(lengths: [F64]) -> List<F64> {
+  if lengths.all(length => length.round() == lengths[0].round()) {
+    List.filled(lengths.size, lengths[0])
+  } else {
+    lengths
+  }
+}
+
 pub fn draw(chronicle: Chronicle, timeline: Timeline) -> Html {
   if chronicle.frames.size < 2 { return "" }  // No time has passed.
 
-  valley = chronicle.glacier.valley
-  climates =
-    List.filled_by(chronicle.fronts.size, index => valley.climate_in(valley.first_year() + index))
+  (valley, first_year) = (chronicle.glacier.valley, chronicle.frames[0].year)
+  fronts = chronicle.fronts[first_year - valley.first_year()..]
+  climates = List.filled_by(fronts.size, index => valley.climate_in(first_year + index))
   all_series = [
     Series {
       title: "Snowfall (m of ice a year)",
@@ -87,7 +96,7 @@ pub fn draw(chronicle: Chronicle, timeline: Timeline) -> Html {
       color: "#26323b",
       places: 0,
       max_places: 0,
-      values: chronicle.fronts,
+      values: level_if_steady(fronts),
     },
   ]
 

@@ -1,5 +1,6 @@
 // Runs the history, and keeps what the report and the picture need from along the way.
 import ./glacier { Glacier }
+import ./ice { Ice }
 import ./layers { Layer, Layers, are_stacked }
 import ./margins { Margins }
 import ./ridges { MinStones, Ridge, are_apart, is_compact, is_one_visit, is_true_to, lies_in }
@@ -27,10 +28,10 @@ pub data Frame {
   ice_velocity: F64 = 0.0,  // of the fastest ice, in meters a year toward the foot
 }
 
-// A long history has a frame only every few years, and the picture glides between them.
+// Many years shown have a frame only every few years, and the picture glides between them.
 const max_frame_gaps = 100
 
-// A history of more years than this gets a layer only every few years.
+// If more years than this are shown, there's a layer only every few years.
 const max_layers = 500
 
 fn frame_of(glacier: Glacier, layers: Layers, ice_velocity: F64) -> Frame {
@@ -48,8 +49,9 @@ fn frame_of(glacier: Glacier, layers: Layers, ice_velocity: F64) -> Frame {
 
 pub type Chronicle {
   pub readonly glacier: Glacier,     // as it is at the end
-  pub readonly frames: List<Frame>,  // from the first year to the last
-  pub readonly fronts: List<F64>,    // how far the ice reached, as each year began
+  pub readonly frames: List<Frame>,  // from the first year shown to the last
+  pub readonly opening: Ice?,        // in the first year shown, if that year was chosen
+  pub readonly fronts: List<F64>,    // how far the ice reached, as each year of the history began
   pub readonly margins: Margins,
   pub readonly layer_years: Int,  // the years from one layer to the next
   pub readonly stories: List<Story>,
@@ -109,8 +111,15 @@ pub fn Chronicle.labeled_frames(self, ridge: Ridge) -> List<Bool> {
   @frames.map(frame => frame.year > ridge.last_year)
 }
 
-pub fn record(scenario: Scenario, last_year: Year, min_stones: MinStones) -> Chronicle {
+// The years before `from` happen all the same, but have no frames.
+pub fn record(
+  scenario: Scenario,
+  last_year: Year,
+  min_stones: MinStones,
+  from: Year? = none,
+) -> Chronicle {
   require scenario.valley.first_year() <= last_year <= scenario.valley.last_year()
+  require scenario.valley.first_year() <= (from else last_year) <= last_year
   claim result.min_stones == min_stones and result.glacier.year == last_year
   claim identical(result.glacier.falls, scenario.falls)
 
@@ -119,17 +128,12 @@ pub fn record(scenario: Scenario, last_year: Year, min_stones: MinStones) -> Chr
     if fall.name is some(name) { stories.push(Story { index, name }) }
   }
 
-  frame_years = round_step(F64(last_year - glacier.year) / F64(max_frame_gaps))
-  layer_years = round_step(F64(last_year - glacier.year) / F64(max_layers))
-  var frames: List<Frame> = [frame_of(glacier, layers, 0.0)]
-  var fronts: List<F64> = [glacier.front()], ice_velocity = 0.0
+  first_shown = from else glacier.year
+  frame_years = round_step(F64(last_year - first_shown) / F64(max_frame_gaps))
+  layer_years = round_step(F64(last_year - first_shown) / F64(max_layers))
+  var frames = List<Frame>(), opening: Ice? = none, fronts = List<F64>(), ice_velocity = 0.0
   var margins = Margins(glacier.year)
-  margins.note(glacier.ice)
-  while glacier.year < last_year {
-    invariant glacier.year < last_year
-      or (frames.last() is some(last)
-        and last.year == glacier.year
-        and last.stones == glacier.stones)
+  loop {
     invariant identical(glacier.falls, scenario.falls)
     invariant every frame in frames { has_every_stone(frame, glacier.falls) }
     invariant every frame in frames {
@@ -137,6 +141,17 @@ pub fn record(scenario: Scenario, last_year: Year, min_stones: MinStones) -> Chr
     }
 
     year = glacier.year
+    fronts.push(glacier.front())
+    margins.note(glacier.ice)
+    if year == from { opening = glacier.ice }
+    if year == first_shown
+        or year == last_year
+        or (year > first_shown and year % frame_years == 0) {
+      frames.push(frame_of(glacier, layers, ice_velocity))
+    }
+
+    if year == last_year { break }
+
     if year % layer_years == 0 { layers.lay(year, glacier.ice) }
     glacier.pass_year((motion, ice) => {
       layers.follow(motion, ice)
@@ -144,18 +159,22 @@ pub fn record(scenario: Scenario, last_year: Year, min_stones: MinStones) -> Chr
     })
 
     prove are_stacked(layers.oldest_first, glacier.ice.all_meters())
-    fronts.push(glacier.front())
-    margins.note(glacier.ice)
     for edit story in stories {
       if glacier.stones[story.index] is some(stone) { story.observe(stone, year) }
-    }
-
-    if glacier.year % frame_years == 0 or glacier.year == last_year {
-      frames.push(frame_of(glacier, layers, ice_velocity))
     }
   }
 
   found =
     ridges.find(glacier.stones, margins, min_stones).filter(ridge => margins.has_paused_at(ridge))
-  Chronicle { glacier, frames, fronts, margins, layer_years, stories, ridges: found, min_stones }
+  Chronicle {
+    glacier,
+    frames,
+    opening,
+    fronts,
+    margins,
+    layer_years,
+    stories,
+    ridges: found,
+    min_stones,
+  }
 }

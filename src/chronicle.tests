@@ -1,4 +1,4 @@
-import ./samples { Lasting, Spell, ever_near, ramp }
+import ./samples { Lasting, Rough, Spell, ever_near, ramp }
 import ./stone { distance_of }
 
 fn whole_record(scenario: Scenario, min_stones: MinStones) -> Chronicle {
@@ -136,4 +136,22 @@ test "the upper piece of a broken glacier leaves a ridge too" {
   expect chronicle.ridges.any(
     ridge => ridge.to < 60_000_000 and years_near(chronicle, ridge, 20.0) == 0
   )
+}
+
+type Start = Int where 0 <= it <= 12
+
+test "in any valley, starting later only leaves out the earlier frames" (
+  rough: Rough,
+  from: Start,
+) {
+  (later, in_full) = (record(rough.scenario(), 12, 3, from), record(rough.scenario(), 12, 3))
+  expect later.frames == in_full.frames[from..]
+  expect later.ridges == in_full.ridges and later.fronts == in_full.fronts
+}
+
+test "frames and layers are spaced by the years shown" {
+  scenario = ramp("climate 0 0 5\nclimate 3000 0 5")
+  late = record(scenario, 3000, 15, 2849)
+  expect late.frames[..3].map(frame => frame.year) == [2849, 2850, 2852] and late.layer_years == 1
+  expect record(scenario, 3000, 15, 2000).layer_years == 2
 }

@@ -102,7 +102,7 @@ fn draw_line(view: View, frames: [Frame], timeline: Timeline, year: Int, last_ye
 // The ground has to be drawn afterward, since it hides what these shapes fill below the bed.
 pub fn draw(view: View, chronicle: Chronicle, timeline: Timeline) -> Html {
   (frames, layer_years) = (chronicle.frames, chronicle.layer_years)
-  (first_year, last_year) = (frames[0].year, chronicle.glacier.year)
+  (first_year, last_year) = (chronicle.glacier.valley.first_year(), chronicle.glacier.year)
   var parts = List<Html>()
 
   // Each band fills all the ice below it, so the older ones are painted over the younger.
@@ -114,7 +114,8 @@ pub fn draw(view: View, chronicle: Chronicle, timeline: Timeline) -> Html {
 
   for layer in first_year.floor_div(layer_years) + 1..last_year.ceil_div(layer_years) {
     year = layer * layer_years
-    parts.push(draw_line(view, frames, timeline, year, year + lined_layers * layer_years))
+    until = year + lined_layers * layer_years
+    if until >= frames[0].year { parts.push(draw_line(view, frames, timeline, year, until)) }
   }
 
   parts.push(timeline.morph("surface", frames.map(frame => view.outline(frame.thickness))))

@@ -15,6 +15,7 @@ data Options {
   out: cli.File?,  // save to this file, in place of printing
   still: Bool,  // draw only the last year, with no animation
   report: Bool,  // tell the story in text, in place of a picture
+  from: Year?,  // show only the years from this one on
   year: Year?,  // stop the history at this year
   ridge_stones: MinStones = ridges.usual_min_stones,  // the fewest stones that make a ridge
 } where not (still and report), "choose only one of --still and --report"
@@ -58,7 +59,11 @@ fn run(options: Options) {
     fail Failure.bad_input("--year must be in the history, from {first_year} to {last_year}")
   }
 
-  record = chronicle.record(scenario, year, options.ridge_stones)
+  if options.from is some(from) and not (first_year <= from <= year) {
+    fail Failure.bad_input("--from must be from {first_year} to the last year shown, {year}")
+  }
+
+  record = chronicle.record(scenario, year, options.ridge_stones, options.from)
   output = if options.report { report.report(record) } else { picture.draw(record, options.still) }
   io.save_or_print(options.out?.path(), add => add(output)) catch e {
     fail Failure.write_failed("{e}")

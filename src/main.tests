@@ -1,6 +1,6 @@
 // These tests run the real main on a simulated machine.
 import server/scenarios { CommandResult, read_file, run_command }
-import ./samples { long_ramp, pausing_twice }
+import ./samples { long_ramp, pausing_twice, returning }
 
 const short_valley = """
   title Short
@@ -109,15 +109,6 @@ fn check_report(history: Str, expected: Str, options: Str = "") {
 }
 
 test "stones that the front dropped in passing don't date the ridge of its return" with scenarios {
-  history = """
-    climate 0 3 6.3
-    climate 250 3 6.3
-    climate 260 3 7.2
-    climate 340 3 7.2
-    climate 350 3 6.5
-    climate 500 3 6.5
-    stone 100 400 X
-    """
   expected = """
     The glacier's conveyor belt, 0 to 500
     The front is 3,744 m from the valley's head.
@@ -141,7 +132,7 @@ test "stones that the front dropped in passing don't date the ridge of its retur
       X fell at 400 m in 100, was buried in 100, came out in 206, and was left at 4,042 m in 228.
 
     """
-  check_report(history, expected)
+  check_report(returning, expected)
 }
 
 test "two visits to one place leave two ridges, if each has enough stones" with scenarios {
@@ -255,4 +246,49 @@ test "a great ridge that was put down in under ten years is listed" with scenari
     expect run_command("- --report --year 582", input: long_ramp(history)).stdout
       .contains("paused:\n  581 to 581: 75 stones at 4,125 m\n\n")
   })
+}
+
+test "--from is any year from the history's first to the last one shown" with scenarios {
+  with_tool(() => {
+    for from in [1899, 1906] {
+      expect run_command("short --from {from} --year 1905")
+        == refusal("--from must be from 1900 to the last year shown, 1905")
+    }
+
+    for from in ["1911", "100001", "soon"] {
+      refused = run_command("short --from {from}")
+      expect refused.exit_code == 2 and refused.stderr.contains("--from")
+    }
+
+    expect run_command("short --from 1900") == run_command("short")
+    expect run_command("short --from 1905").stdout.contains("<animate")
+    expect run_command("short --from 1910") == run_command("short --from 1910 --still")
+  })
+}
+
+test "with --from, even the history's first year has ice at the start" with scenarios {
+  expected = """
+    The glacier's conveyor belt, 0 to 300
+    The front is 2,893 m from the valley's head.
+
+    Ice, in cubic meters for each meter of the valley's width:
+      at the start               0
+      fell as snow       4,500,000
+      melted             4,271,734
+      left the valley            0
+      remains              228,266
+
+    Stones, of 182 that have fallen:
+      on the ice                22
+      inside the ice            30
+      on the ground            130
+
+    Ridges, where the front paused:
+      189 to 264: 97 stones at 4,042 m
+
+    Marked stones:
+      X fell at 400 m in 100, was buried in 100, came out in 206, and was left at 4,042 m in 228.
+
+    """
+  check_report(returning, expected, " --from 0 --year 300")
 }

@@ -151,6 +151,17 @@ fn chart_scales(scenario: Scenario) -> List<Text> {
   movie.all("x", "-6").map(id => movie.text(id))
 }
 
+test "the charts are of the years shown, and a settled glacier's length is level" {
+  scenario = ramp("climate 0 9 5\nclimate 100 4 5.4\nclimate 1500 4 5.4\nclimate 1600 3 7")
+  late = Movie(draw(chronicle.record(scenario, 1550, 15, 1400), true))
+  expect late.all("x", "-6")[..4].map(id => late.text(id)) == ["4.0", "3.5", "6.2", "5.4"]
+  expect late.all("y", "89").map(id => late.text(id))[..2] == ["1400", "1550"]
+
+  settled = Movie(draw(chronicle.record(scenario, 1000, 15, 700), true))
+  line = settled.corners(settled.all("class", "plot")[2], none)
+  expect line.all(corner => corner.y == line[0].y)
+}
+
 test "a dry valley's snowfall doesn't read as none" {
   dry = scenario_of(long_ramp("climate 0 0.04 1\nclimate 500 0.02 1"))
   expect chart_scales(dry)[..4] == ["0.04", "0.02", "1.0", "1.0"]

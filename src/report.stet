@@ -1,7 +1,7 @@
 // Tells the glacier's story in plain text.
 import ./chronicle { Chronicle, Story }
 import ./glacier { Glacier }
-import ./ice { to_meters }
+import ./ice { Ice, to_meters }
 import ./stone { Place, distance_of }
 
 pub fn whole(number: F64) -> Text { number.to_fixed(0).with_commas() }
@@ -12,15 +12,18 @@ fn distance_text(glacier: Glacier, position: Int) -> Text {
   "{whole(distance_of(position, glacier.terrain.cell_width))} m"
 }
 
-fn ice_account(glacier: Glacier) -> Text {
-  ice = glacier.ice
-  var text = "Ice, in cubic meters for each meter of the valley's width:\n"
-  for (label, amount) in [
-    ("fell as snow", ice.snowed),
-    ("melted", ice.melted),
-    ("left the valley", ice.departed),
+fn ice_account(glacier: Glacier, opening: Ice?) -> Text {
+  (ice, start) = (glacier.ice, opening else Ice.new())
+  var rows: List<(Str, Int)> = [
+    ("fell as snow", ice.snowed - start.snowed),
+    ("melted", ice.melted - start.melted),
+    ("left the valley", ice.departed - start.departed),
     ("remains", ice.thickness.sum()),
-  ] {
+  ]
+  if opening is not none { rows.insert(0, ("at the start", start.thickness.sum())) }
+
+  var text = "Ice, in cubic meters for each meter of the valley's width:\n"
+  for (label, amount) in rows {
     volume = to_meters(amount) * glacier.terrain.cell_width
     text.add(row(label, whole(volume)))
   }
@@ -89,9 +92,10 @@ pub fn report(chronicle: Chronicle) -> Text {
     "There is no ice."
   }
 
-  heading = "{glacier.valley.title}, {glacier.valley.first_year()} to {glacier.year}\n{front}\n"
+  heading = "{glacier.valley.title}, {chronicle.frames[0].year} to {glacier.year}\n{front}\n"
   var stories = "Marked stones:\n"
   for story in chronicle.stories { stories.add("  {story_text(glacier, story)}\n") }
 
-  [heading, ice_account(glacier), stone_account(glacier), ridge_list(chronicle), stories].join("\n")
+  ice = ice_account(glacier, chronicle.opening)
+  [heading, ice, stone_account(glacier), ridge_list(chronicle), stories].join("\n")
 }

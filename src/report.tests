@@ -23,6 +23,24 @@ test "in any valley, the report's accounts are the glacier's, and add up" (rough
   expect figure(text, "on the ground") == F64(places.count(place => place is :on_ground(_)))
 }
 
+type Start = Int where 0 <= it <= 12
+
+test "a later start counts the ice from then on, and the stones as before" (
+  rough: Rough,
+  from: Start,
+) {
+  text = report(chronicle.record(rough.scenario(), 12, 3, from))
+  until_then = report(chronicle.record(rough.scenario(), from, 3))
+  in_full = report(chronicle.record(rough.scenario(), 12, 3))
+  expect text.lines()[0].ends_with(", {from} to 12")
+  expect figure(text, "at the start") == figure(until_then, "remains")
+  for label in ["fell as snow", "melted", "left the valley"] {
+    expect figure(text, label).is_near(figure(in_full, label) - figure(until_then, label), 1.001)
+  }
+
+  expect text.cut_text("remains").1 == in_full.cut_text("remains").1
+}
+
 // The example is 4 km long.
 fn meters(position: Int) -> Text { ((position + 15_000) / 30_000).with_commas() }
 

@@ -18,6 +18,18 @@ pub fn ramp(lines: Str) -> Scenario { scenario_of("ground 0 1600\nground 3000 10
 // The same for a slope of 5 km, as a file.
 pub fn long_ramp(lines: Str) -> Text { "ground 0 3000\nground 5000 2000\n{lines}" }
 
+// On the long ramp, the front pauses, melts far back, and comes most of the way again.
+pub const returning = """
+  climate 0 3 6.3
+  climate 250 3 6.3
+  climate 260 3 7.2
+  climate 340 3 7.2
+  climate 350 3 6.5
+  climate 500 3 6.5
+  stone 100 400 X
+
+  """
+
 // On the long ramp, the front pauses at 4,000 m, melts far back, and returns to pause there again.
 pub const pausing_twice = """
   climate 0 3 6.33

@@ -330,11 +330,13 @@ fn Visit.check_no_label_is_empty(self) {
   }
 }
 
-// The third chart is of the glacier's length, from none to its greatest. The cursors keep pace.
+// The third chart is of the glacier's length, from its least to its greatest in the years shown, or
+// level if those are the same in whole meters. The cursors keep pace.
 fn Visit.check_charts(self) {
   (cursors, plots) = (@movie.all("class", "cursor"), @movie.all("class", "plot"))
   expect cursors.size == 3 and plots.size == 3
-  (fronts, first_year) = (@record.fronts, @record.frames[0].year)
+  first_year = @record.frames[0].year
+  fronts = @record.fronts.last_items(@record.glacier.year - first_year + 1)
   lines = plots.map(plot => @movie.corners(plot, none))
   @each_frame(
     (frame, time) => for index, line in lines {
@@ -343,12 +345,13 @@ fn Visit.check_charts(self) {
     }
   )
 
-  longest = fronts.max() else 0.0
-  if longest > 0.0 {
-    for index, corner in lines[2] {
-      front = fronts[index * (fronts.size - 1) / (lines[2].size - 1)]
-      expect (lines[2][0].y - corner.y).is_near(70.0 * front / longest, slack)
-    }
+  (shortest, longest) = (fronts.min() else 0.0, fronts.max() else 0.0)
+  floor = @movie.place(plots[2], none).y + 70.0
+  for index, corner in lines[2] {
+    front = fronts[index * (fronts.size - 1) / (lines[2].size - 1)]
+    is_level = shortest.round() == longest.round()
+    share = if is_level { 0.5 } else { (front - shortest) / (longest - shortest) }
+    expect (floor - corner.y).is_near(70.0 * share, slack)
   }
 }
 
@@ -404,6 +407,23 @@ test "in any valley, the time-lapse shows what happened" (rough: Rough) {
   Visit(chronicle.record(rough.scenario(), 12, 3)).check()
 }
 
+type Start = Int where 0 <= it <= 11
+
+test "in any valley, a time-lapse that starts later shows what happened" (
+  rough: Rough,
+  from: Start,
+) {
+  set_time_limit(120s)
+  Visit(chronicle.record(rough.scenario(), 12, 3, from)).check()
+}
+
+test "the example can open on its retreat, with the ridges that it has by then" {
+  visit = Visit(chronicle.record(larch(), 2000, 15, 1841))
+  visit.check()
+  visit.check_no_stone_goes_back()
+  expect visit.movie.all("class", "ridge").count(id => visit.movie.is_shown(id, 0.0)) == 2
+}
+
 fn watch_lasting(lasting: Lasting) {
   scenario = lasting.scenario()
   visit = Visit(chronicle.record(scenario, scenario.valley.last_year(), 5))
@@ -435,6 +455,14 @@ test "a still is the time-lapse's last frame" {
     "trail old",
   ] {
     expect look_at(still, class, none) == look_at(movie, class, 0.999)
+  }
+}
+
+test "a later start has as many layers, bands and stones as the whole history left" {
+  later = Movie(picture.draw(chronicle.record(larch(), 1700, 15, 1700), false))
+  in_full = Movie(picture.draw(chronicle.record(larch(), 1700, 15), true))
+  for class in ["stone", "marked", "layer", "ice", "ice blue"] {
+    expect look_at(later, class, none).size == look_at(in_full, class, none).size
   }
 }
 
