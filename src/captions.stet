@@ -1,7 +1,6 @@
 // The words above the scene, which set the front's motion beside the ice's.
 import markup
 import ./chronicle { Chronicle, Frame }
-import ./ice_picture { layers_per_band }
 import ./report { whole }
 import ./timeline { Timeline }
 import ./valley { cell_count }
@@ -71,14 +70,21 @@ fn frame_caption(chronicle: Chronicle, frame: Frame) -> Html {
     """
 }
 
-fn key(view: View, layer_years: Int) -> Html {
+fn key(view: View, chronicle: Chronicle) -> Html {
+  layering = chronicle.layering
   stretch = view.pixels_per_meter() * view.length / (right - left)
-  lines: List<Text> = [
-    "Each fine layer in the ice is {layer_years.with_noun("year", "years")} of snow, and each band is {(layer_years * layers_per_band).with_commas()}.",
+  var lines: List<Text> = [
+    "Each fine layer in the ice is {layering.layer_years.with_noun("year", "years")} of snow, and each band is {layering.band_years().with_commas()}.",
     "The mountains are white where snow outlasts the summer.",
     "A trail is a marked stone's path, dashed while it lies on the ground.",
     "Heights are drawn at {stretch.round_to(if stretch < 1.0 { 3 } else { 1 })} times the scale of distances.",
   ]
+  has_old_ice = chronicle.frames[0].layers.any(layer => layer.year <= layering.old_until())
+  if has_old_ice and layering.old_band_years > layering.band_years() {
+    years = layering.old_band_years.with_commas()
+    lines.insert(1, "In ice from before {layering.old_until()}, each band is {years} years.")
+  }
+
   rows: List<Html> = List.filled_by(lines.size, index => {
     "<text x='{right - 12.0}' y='{top + 22.0 + 17.0 * F64(index)}' class='small end'>{lines[index]}</text>"
   })
@@ -103,6 +109,6 @@ pub fn draw(view: View, chronicle: Chronicle, timeline: Timeline) -> Html {
   scale = (title_room / max(text_width(title, 30.0), title_room)).round_to(3)
   """
     <text transform='translate({left} 46) scale({scale})' class='large'>{title}</text>
-    {key(view, chronicle.layer_years)}{captions}
+    {key(view, chronicle)}{captions}
     """
 }

@@ -1,6 +1,7 @@
 // Runs the history, and keeps what the report and the picture need from along the way.
 import ./glacier { Glacier }
 import ./ice { Ice }
+import ./layering { Layering }
 import ./layers { Layer, Layers, are_stacked }
 import ./margins { Margins }
 import ./ridges { MinStones, Ridge, are_apart, is_compact, is_one_visit, is_true_to, lies_in }
@@ -31,9 +32,6 @@ pub data Frame {
 // Many years shown have a frame only every few years, and the picture glides between them.
 const max_frame_gaps = 100
 
-// If more years than this are shown, there's a layer only every few years.
-const max_layers = 500
-
 fn frame_of(glacier: Glacier, layers: Layers, ice_velocity: F64) -> Frame {
   claim has_every_stone(result, glacier.falls)
 
@@ -53,7 +51,7 @@ pub type Chronicle {
   pub readonly opening: Ice?,        // in the first year shown, if that year was chosen
   pub readonly fronts: List<F64>,    // how far the ice reached, as each year of the history began
   pub readonly margins: Margins,
-  pub readonly layer_years: Int,  // the years from one layer to the next
+  pub readonly layering: Layering,
   pub readonly stories: List<Story>,
   pub readonly ridges: List<Ridge>,
   pub readonly min_stones: MinStones,
@@ -130,7 +128,7 @@ pub fn record(
 
   first_shown = from else glacier.year
   frame_years = round_step(F64(last_year - first_shown) / F64(max_frame_gaps))
-  layer_years = round_step(F64(last_year - first_shown) / F64(max_layers))
+  layering = Layering(glacier.year, first_shown, last_year)
   var frames = List<Frame>(), opening: Ice? = none, fronts = List<F64>(), ice_velocity = 0.0
   var margins = Margins(glacier.year)
   loop {
@@ -152,7 +150,7 @@ pub fn record(
 
     if year == last_year { break }
 
-    if year % layer_years == 0 { layers.lay(year, glacier.ice) }
+    if layering.has_layer(year) { layers.lay(year, glacier.ice) }
     glacier.pass_year((motion, ice) => {
       layers.follow(motion, ice)
       ice_velocity = motion.top_velocity() * scenario.valley.cell_width()
@@ -172,7 +170,7 @@ pub fn record(
     opening,
     fronts,
     margins,
-    layer_years,
+    layering,
     stories,
     ridges: found,
     min_stones,

@@ -152,6 +152,7 @@ test "in any valley, starting later only leaves out the earlier frames" (
 test "frames and layers are spaced by the years shown" {
   scenario = ramp("climate 0 0 5\nclimate 3000 0 5")
   late = record(scenario, 3000, 15, 2849)
-  expect late.frames[..3].map(frame => frame.year) == [2849, 2850, 2852] and late.layer_years == 1
-  expect record(scenario, 3000, 15, 2000).layer_years == 2
+  expect late.frames[..3].map(frame => frame.year) == [2849, 2850, 2852]
+    and late.layering.layer_years == 1
+  expect record(scenario, 3000, 15, 2000).layering.layer_years == 2
 }

@@ -6,12 +6,6 @@ import ./timeline { Timeline }
 import ./valley { Cell, cell_count }
 import ./view { View, filled, outline_scale }
 
-pub const layers_per_band = 10
-
-// Deeper layers than this are squeezed too thin to tell apart, and only their bands are drawn.
-// Their lines would make the file four times the size.
-const lined_layers = 60
-
 const too_thin_to_see = 0.01  // meters
 
 // Returns the meters of ice in each cell that are older than `year`, or none if it has all gone.
@@ -101,21 +95,25 @@ fn draw_line(view: View, frames: [Frame], timeline: Timeline, year: Int, last_ye
 
 // The ground has to be drawn afterward, since it hides what these shapes fill below the bed.
 pub fn draw(view: View, chronicle: Chronicle, timeline: Timeline) -> Html {
-  (frames, layer_years) = (chronicle.frames, chronicle.layer_years)
+  (frames, layering) = (chronicle.frames, chronicle.layering)
   (first_year, last_year) = (chronicle.glacier.valley.first_year(), chronicle.glacier.year)
   var parts = List<Html>()
 
   // Each band fills all the ice below it, so the older ones are painted over the younger.
-  band_years = layer_years * layers_per_band
-  for band in reverse first_year.floor_div(band_years)..last_year.ceil_div(band_years) {
-    class = if band % 2 == 0 { "ice" } else { "ice blue" }
-    parts.push(draw_band(view, frames, timeline, band * band_years, (band + 1) * band_years, class))
+  var end_year = last_year, is_blue = last_year.ceil_div(layering.band_years()) % 2 == 0
+  for year in reverse first_year..last_year {
+    if year > first_year and not layering.begins_band(year) { continue }
+
+    class = if is_blue { "ice blue" } else { "ice" }
+    parts.push(draw_band(view, frames, timeline, year, end_year, class))
+    end_year = year
+    is_blue = not is_blue
   }
 
-  for layer in first_year.floor_div(layer_years) + 1..last_year.ceil_div(layer_years) {
-    year = layer * layer_years
-    until = year + lined_layers * layer_years
-    if until >= frames[0].year { parts.push(draw_line(view, frames, timeline, year, until)) }
+  for year in first_year + 1..last_year {
+    if layering.has_line(year) {
+      parts.push(draw_line(view, frames, timeline, year, layering.end_of_line(year)))
+    }
   }
 
   parts.push(timeline.morph("surface", frames.map(frame => view.outline(frame.thickness))))

@@ -52,6 +52,24 @@ test "each year's layer is drawn, and a long history's key says how many years a
   expect long.contains("is 5 years of snow, and each band is 50.")
 }
 
+test "ice that's far older than a late start has bands too, and the key says how wide" {
+  // This ice hardly moves and never melts, so it keeps every band.
+  cold = scenario_of("""
+    ground 0 9
+    ground 900000 9
+    climate 0 0.05 -9
+    climate 1300 0.05 -9
+    rockfall 0 0 0
+    """)
+  still = draw(chronicle.record(cold, 1300, 15, 1290), true)
+  expect still.count("class='layer'") == 60 and still.count("class='ice") == 6 + 101
+  expect still.contains("is 1 year of snow, and each band is 10.")
+  expect still.contains("In ice from before 290, each band is 50 years.")
+
+  younger = draw(chronicle.record(cold, 1000, 15, 990), true)
+  expect younger.count("class='ice") == 100 and not younger.contains("In ice from before")
+}
+
 test "the key explains the trails" {
   still = draw(chronicle.record(ramp("climate 0 4 5\nclimate 5 4 5"), 5, 15), true)
   expect still.contains("path, dashed while it lies on the ground.")

@@ -130,7 +130,9 @@ fn Visit.check_layer_heights(self) {
   (lines, bed) = (@movie.all("class", "layer"), @record.glacier.terrain.bed)
   for index in 0..@times.size by 5 {
     (frame, drawn) = (@record.frames[index], @showing(lines, @times[index]))
-    for layer in frame.layers.filter(each => each.year > frame.year - 50 * @record.layer_years) {
+    for layer in frame.layers.filter(
+      each => each.year > frame.year - 50 * @record.layering.layer_years
+    ) {
       ys = List.filled_by(120, cell => @up.at(bed[cell] + layer.heights[cell]))
       inside = List
         .filled_by(120, cell => cell)
