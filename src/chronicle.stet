@@ -9,10 +9,34 @@ import ./rockfall { Fall }
 import ./stone { Stone, per_cell }
 import ./valley { Year, cell_count }
 import ./valley_file { Scenario }
-import ./view { round_step }
+import ./view { round_step, sample, x_of }
+
+// A place that the ice carried a stone through. Its height is in meters above the sea.
+pub data Waypoint { stone: Stone, height: F64 }
+
+const waypoint_gap = per_cell / 4
 
 // When a marked stone was first buried, and when it first came back to the surface.
-pub data Story { index: Int, name: Text, buried: Year? = none, uncovered: Year? = none }
+pub data Story {
+  index: Int,
+  name: Text,
+  buried: Year? = none,
+  uncovered: Year? = none,
+  earlier_trail: List<Waypoint> = [],  // from before the first frame
+}
+
+fn Story.extend_trail(edit self, glacier: Glacier) {
+  stone = glacier.stones[@index] else return
+  if stone.place is :on_ground(_) { return }
+  if @earlier_trail.last() is some(last)
+      and (stone.position - last.stone.position).abs() < waypoint_gap {
+    return
+  }
+
+  x = x_of(stone.position)
+  height = sample(glacier.terrain.bed, x) + stone.height() * sample(glacier.ice.all_meters(), x)
+  @earlier_trail.push(Waypoint { stone, height })
+}
 
 fn Story.observe(edit self, stone: Stone, year: Year) {
   if stone.place is :in_ice(_) and @buried is none { @buried = year }
@@ -149,6 +173,10 @@ pub fn record(
     }
 
     if year == last_year { break }
+
+    if year < first_shown {
+      for edit story in stories { story.extend_trail(glacier) }
+    }
 
     if layering.has_layer(year) { layers.lay(year, glacier.ice) }
     glacier.pass_year((motion, ice) => {

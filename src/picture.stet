@@ -23,6 +23,10 @@ fn view_of(chronicle: Chronicle) -> View {
     for cell, height in bed { high = max(high, height + frame.thickness[cell]) }
   }
 
+  for story in chronicle.stories {
+    for waypoint in story.earlier_trail { high = max(high, waypoint.height) }
+  }
+
   View { bed, length: chronicle.glacier.valley.length(), low, high }
 }
 

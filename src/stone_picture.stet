@@ -1,20 +1,18 @@
 // Draws the stones, the paths of the marked ones, and the ridges' labels.
 import markup
-import ./chronicle { Chronicle, Frame }
+import ./chronicle { Chronicle, Frame, Story }
 import ./landscape { ground }
 import ./ridges { Ridge }
-import ./stone { Stone, valley_end }
+import ./stone { Stone }
 import ./timeline { Timeline }
-import ./valley { blend, cell_count }
+import ./valley { cell_count }
 import ./view {
   Point, View, bottom, cell_pixels, filled, left, number, outline_scale, page_width, path_through,
-  right, sample, text_width, top,
+  right, sample, text_width, top, x_of,
 }
 
 const plain_colors: List<Text> = ["#2f2a27", "#4a3f38", "#3b3d42"]
 const marked_colors: List<Text> = ["#d81e3f", "#e08600", "#0b8f5a", "#8a3ffc", "#d6339b", "#0a66c2"]
-
-fn x_of(position: Int) -> F64 { blend(left, right, F64(position) / F64(valley_end)) }
 
 const max_radius = 2.4
 
@@ -142,6 +140,13 @@ fn follow(timeline: Timeline, frame_count: Size, track: [Point], content: Html) 
   )
 }
 
+fn earlier_track(view: View, story: Story, radius: F64) -> List<Point> {
+  story.earlier_trail.map(waypoint => Point {
+    x: x_of(waypoint.stone.position),
+    y: view.y(waypoint.height) - if waypoint.stone.place is :on_ice { radius } else { 0.0 },
+  })
+}
+
 // Returns short dashes that cover just this length, and begin and end with a dash.
 fn short_dashes(length: F64) -> Text {
   (dash, gap) = (5.0, 4.0)
@@ -151,7 +156,8 @@ fn short_dashes(length: F64) -> Text {
 
 // Draws a line that grows along a track, by sliding its dashes into view. It's one long dash while
 // the ice has the stone, and faint short ones while that lies on the ground. `is_lying` has an item
-// for each point of the track.
+// for each frame since the stone fell. Those are the track's last points, and any others are from
+// before the first frame.
 fn trail(
   timeline: Timeline,
   frame_count: Size,
@@ -165,8 +171,9 @@ fn trail(
     remaining[index - 1] = remaining[index] + (to.x - from.x).hypot(to.y - from.y)
   }
 
-  first = frame_count - track.size
-  growth = timeline.animate(:dashes, remaining.map(length => number(length)), first)
+  first = frame_count - is_lying.size
+  offsets = remaining.last_items(is_lying.size).map(length => number(length))
+  growth = timeline.animate(:dashes, offsets, first)
   lines = [false, true].map(is_old => {
     (class, dashes) = if is_old {
       ("trail old", short_dashes(remaining[0]))
@@ -232,7 +239,10 @@ pub fn draw_ground_and_stones(view: View, chronicle: Chronicle, timeline: Timeli
       is_lying = chronicle.frames
         .filter_map(frame => frame.stones[index]?.place)
         .map(place => place is :on_ground(_))
-      trails.push(trail(timeline, frame_count, track, is_lying, color))
+      story = chronicle.stories.first_where(each => each.index == index)
+        else panic("a marked stone has a story")
+      whole_track = earlier_track(view, story, radius) + track
+      trails.push(trail(timeline, frame_count, whole_track, is_lying, color))
       mark = flag(timeline, frame_count, track, is_lying, name, color, marks_used)
       marked.push(follow(timeline, frame_count, track, mark))
       marks_used += 1

@@ -1,5 +1,6 @@
 import ./chronicle
 import ./samples { larch }
+import ./stone { valley_end }
 
 fn level_view() -> View {
   View { bed: List.filled(cell_count, 0.0), length: 1200.0, low: 0.0, high: 424.0 }

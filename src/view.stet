@@ -1,4 +1,5 @@
 // Where things in the valley go in the picture.
+import ./stone { valley_end }
 import ./valley { blend, cell_count }
 
 pub const page_width = 1200.0
@@ -52,6 +53,8 @@ pub fn View.pixels_per_meter(self) -> F64 {
 }
 
 pub fn View.x(self, distance: F64) -> F64 { blend(left, right, distance / @length) }
+
+pub fn x_of(position: Int) -> F64 { blend(left, right, F64(position) / F64(valley_end)) }
 
 pub fn View.y(self, height: F64) -> F64 {
   bottom - ground_room - (height - @low) * @pixels_per_meter()

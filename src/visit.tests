@@ -2,7 +2,7 @@
 import ./chronicle { Chronicle, Frame }
 import ./picture
 import ./playback { Movie, number_in, y_at }
-import ./samples { Lasting, Rough, Spell, larch, long_ramp, pausing_twice, scenario_of }
+import ./samples { Lasting, Rough, Spell, larch, long_ramp, pausing_twice, scenario_of, watch }
 import ./view { Point }
 
 // Outlines are drawn in steps of a quarter pixel, and the scales are read to a tenth.
@@ -424,6 +424,52 @@ test "the example can open on its retreat, with the ridges that it has by then" 
   visit.check()
   visit.check_no_stone_goes_back()
   expect visit.movie.all("class", "ridge").count(id => visit.movie.is_shown(id, 0.0)) == 2
+}
+
+// Returns how far a point is from the nearest part of a line.
+fn distance_to(line: [Point], point: Point) -> F64 {
+  var least = F64.infinity()
+  for index in 1..line.size {
+    (from, to) = (line[index - 1], line[index])
+    (across, down) = (to.x - from.x, to.y - from.y)
+    reach = (point.x - from.x) * across + (point.y - from.y) * down
+    share = (reach / max(across * across + down * down, 1e-9)).clamp(0.0, 1.0)
+    least = min(least, (from.x + share * across - point.x).hypot(from.y + share * down - point.y))
+  }
+
+  least
+}
+
+test "a later start opens on trails that go wherever the ice has carried their stones" {
+  // By 560 the ice has all gone, so the trails are far higher than anything else.
+  scenario = scenario_of("""
+    ground 0 2100
+    ground 5000 2000
+    climate 0 3 1.9
+    climate 400 3 1.9
+    climate 450 0 9
+    climate 600 0 9
+    rockfall 0 0 0
+    stone 200 400 X
+    """)
+  visit = Visit(chronicle.record(scenario, 600, 15, each(300, 560)))
+  visit.check_marked_stones()
+  trail = visit.movie.corners(visit.trails(0.0)[0], 0.0)
+  expect trail.all(corner => corner.y > 96.0)
+
+  var years_carried = 0
+  _ = watch(scenario, now => {
+    if now.year < visit.record.frames[0].year
+        and now.stones[0] is some(stone)
+        and stone.place is not :on_ground(_) {
+      meters = now.terrain.bed[stone.cell()] + stone.height() * now.ice.meters(stone.cell())
+      at = Point { x: visit.x_of(stone.position), y: visit.up.at(meters) }
+      expect distance_to(trail, at) < 6.0
+      years_carried += 1
+    }
+  })
+
+  expect years_carried >= 100
 }
 
 fn watch_lasting(lasting: Lasting) {
