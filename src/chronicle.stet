@@ -1,6 +1,7 @@
 // Runs the history, and keeps what the report and the picture need from along the way.
 import ./glacier { Glacier }
 import ./ice { Ice }
+import ./landmarks { Landmark }
 import ./layering { Layering }
 import ./layers { Layer, Layers, are_stacked }
 import ./margins { Margins }
@@ -77,6 +78,8 @@ pub type Chronicle {
   pub readonly margins: Margins,
   pub readonly layering: Layering,
   pub readonly stories: List<Story>,
+  pub readonly landmarks: List<Landmark>,
+  pub readonly depths: List<List<Int>>,  // of the ice at each landmark, as each year shown began
   pub readonly ridges: List<Ridge>,
   pub readonly min_stones: MinStones,
 }
@@ -154,7 +157,7 @@ pub fn record(
   frame_years = round_step(F64(last_year - first_shown) / F64(max_frame_gaps))
   layering = Layering(glacier.year, first_shown, last_year)
   var frames = List<Frame>(), opening: Ice? = none, fronts = List<F64>(), ice_velocity = 0.0
-  var margins = Margins(glacier.year)
+  var margins = Margins(glacier.year), depths = List<List<Int>>()
   loop {
     invariant identical(glacier.falls, scenario.falls)
     invariant every frame in frames { has_every_stone(frame, glacier.falls) }
@@ -172,11 +175,13 @@ pub fn record(
       frames.push(frame_of(glacier, layers, ice_velocity))
     }
 
-    if year == last_year { break }
-
     if year < first_shown {
       for edit story in stories { story.extend_trail(glacier) }
+    } else {
+      depths.push(scenario.landmarks.map(landmark => glacier.ice.thickness[landmark.cell]))
     }
+
+    if year == last_year { break }
 
     if layering.has_layer(year) { layers.lay(year, glacier.ice) }
     glacier.pass_year((motion, ice) => {
@@ -200,6 +205,8 @@ pub fn record(
     margins,
     layering,
     stories,
+    landmarks: scenario.landmarks,
+    depths,
     ridges: found,
     min_stones,
   }

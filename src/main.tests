@@ -101,6 +101,13 @@ test "bad input is refused, and says where" with scenarios {
   })
 }
 
+const four_landmarks = """
+  landmark 3300 Pine
+  landmark 3300 Bench
+  landmark 5000 Gate
+  landmark 0 Pass
+  """
+
 fn check_report(history: Str, expected: Str, options: Str = "") {
   with_tool(() => {
     expect run_command("- --report{options}", input: long_ramp(history))
@@ -133,6 +140,16 @@ test "stones that the front dropped in passing don't date the ridge of its retur
 
     """
   check_report(returning, expected)
+
+  cover = """
+    Landmarks:
+      Pass at 0 m: under ice 1 to 500; up to 76 m deep.
+      Pine at 3,300 m: under ice 96 to 284, 388 to 500; up to 91 m deep.
+      Bench at 3,300 m: under ice 96 to 284, 388 to 500; up to 91 m deep.
+      Gate at 5,000 m: not under ice in these years.
+
+    """
+  check_report(returning + four_landmarks, "{expected}\n{cover}")
 }
 
 test "two visits to one place leave two ridges, if each has enough stones" with scenarios {
@@ -291,4 +308,37 @@ test "with --from, even the history's first year has ice at the start" with scen
 
     """
   check_report(returning, expected, " --from 0 --year 300")
+}
+
+test "the report of a single year counts only that year's ice" with scenarios {
+  expected = """
+    The glacier's conveyor belt, 320 to 320
+    The front is 2,695 m from the valley's head.
+
+    Ice, in cubic meters for each meter of the valley's width:
+      at the start         216,777
+      fell as snow               0
+      melted                     0
+      left the valley            0
+      remains              216,777
+
+    Stones, of 194 that have fallen:
+      on the ice                28
+      inside the ice            30
+      on the ground            136
+
+    Ridges, where the front paused:
+      189 to 264: 97 stones at 4,042 m
+
+    Marked stones:
+      X fell at 400 m in 100, was buried in 100, came out in 206, and was left at 4,042 m in 228.
+
+    Landmarks:
+      Pass at 0 m: under ice 320 to 320; up to 71 m deep.
+      Pine at 3,300 m: not under ice in these years.
+      Bench at 3,300 m: not under ice in these years.
+      Gate at 5,000 m: not under ice in these years.
+
+    """
+  check_report(returning + four_landmarks, expected, " --from 320 --year 320")
 }

@@ -2,6 +2,7 @@
 import ./chronicle { Chronicle, Story }
 import ./glacier { Glacier }
 import ./ice { Ice, to_meters }
+import ./landmarks { spans_under_ice }
 import ./stone { Place, distance_of }
 
 pub fn whole(number: F64) -> Text { number.to_fixed(0).with_commas() }
@@ -84,6 +85,25 @@ fn story_text(glacier: Glacier, story: Story) -> Text {
   "{text}, and {ending}."
 }
 
+fn cover_text(depths: [Int], first_year: Int) -> Text {
+  spans = spans_under_ice(depths, first_year)
+  if spans.is_empty() { return "not under ice in these years" }
+
+  years = spans.map(span => "{span.first} to {span.last}").join(", ")
+  deepest = depths.max() else panic("a span has years")
+  "under ice {years}; up to {whole(to_meters(deepest))} m deep"
+}
+
+fn landmark_list(chronicle: Chronicle) -> Text {
+  var text = "Landmarks:\n"
+  for index, landmark in chronicle.landmarks {
+    cover = cover_text(chronicle.depths.map(year => year[index]), chronicle.frames[0].year)
+    text.add("  {landmark.name} at {whole(landmark.distance)} m: {cover}.\n")
+  }
+
+  text
+}
+
 pub fn report(chronicle: Chronicle) -> Text {
   glacier = chronicle.glacier
   front = if glacier.front() > 0.0 {
@@ -97,5 +117,8 @@ pub fn report(chronicle: Chronicle) -> Text {
   for story in chronicle.stories { stories.add("  {story_text(glacier, story)}\n") }
 
   ice = ice_account(glacier, chronicle.opening)
-  [heading, ice, stone_account(glacier), ridge_list(chronicle), stories].join("\n")
+  var parts: List<Text> = [heading, ice, stone_account(glacier), ridge_list(chronicle), stories]
+  if not chronicle.landmarks.is_empty() { parts.push(landmark_list(chronicle)) }
+
+  parts.join("\n")
 }

@@ -1,5 +1,5 @@
 import ./chronicle
-import ./samples { Rough, larch, ramp, watch }
+import ./samples { Lasting, Rough, larch, ramp, scenario_of, watch }
 
 // Returns the number that a line ends with.
 fn figure(text: Str, label: Str) -> F64 {
@@ -78,4 +78,52 @@ test "a stone that the ice never took, or took out of the valley, is said to be"
 
   cold = report(chronicle.record(ramp("climate 0 9 -9\nclimate 30 9 -9\nstone 9 2900 Bo"), 30, 15))
   expect cold.contains(", and was carried to the valley's foot.\n")
+}
+
+// Returns each year of a line such as "Pine at 3,300 m: under ice 96 to 284, 388 to 500; up to …".
+fn years_in(line: Str) -> List<Int> {
+  spans = line.cut_text(": under ice ").1 else return []
+  var years = List<Int>()
+  for span in spans.cut(';').0.split(',') {
+    [first, last] = span.words().filter_map(word => word.to_int()) else panic("it has two years")
+    expect years.last() != first - 1
+    for year in first..=last { years.push(year) }
+  }
+
+  years
+}
+
+type Percent = Int where 0 <= it <= 100
+
+test "over centuries, a landmark is said to be under ice in just the shown years when it was" (
+  lasting: Lasting,
+  places: [Percent; 3],
+  ends: [Percent; 2],
+) {
+  set_time_limit(120s)
+  valley = lasting.scenario().valley
+  length = valley.length().to_int() else panic("it's whole")
+  distances = places.map(place => length * place / 100).sorted()
+  years = ends.map(end => -100 + (valley.last_year() + 100) * end / 100).sorted()
+  posts = distances.map(distance => "landmark {distance} Post\n").join("")
+  text = report(chronicle.record(scenario_of(lasting.text() + posts), years[1], 5, years[0]))
+
+  // This glacier knows nothing of the landmarks or of the later start.
+  var shown = List<(Int, List<F64>)>()
+  _ = watch(lasting.scenario(), now => {
+    if years[0] <= now.year <= years[1] { shown.push((now.year, now.ice.all_meters())) }
+  })
+
+  for index, line in text.lines().last_items(3) {
+    cell = min(distances[index] * 120 / length, 119)
+    covered = shown.filter(((_, meters)) => meters[cell] >= 1.0)
+    expect years_in(line) == covered.map(each => each.0)
+    ending = if covered.map(each => each.1[cell]).max() is some(deepest) {
+      "; up to {deepest.round()} m deep."
+    } else {
+      " m: not under ice in these years."
+    }
+
+    expect line.ends_with(ending)
+  }
 }

@@ -1,8 +1,10 @@
 // Reads the ranger's file, which has one fact on each line. README.md describes it.
+import ./landmarks { Landmark, cell_at }
 import ./rockfall { Fall, StoneCount }
 import ./valley { Climate, ClimatePoint, GroundPoint, Valley, Year }
 
-pub data Scenario { valley: Valley, falls: List<Fall> }
+// The landmarks are in order from the head down.
+pub data Scenario { valley: Valley, falls: List<Fall>, landmarks: List<Landmark> }
 
 // A mistake has no line when it's about the file as a whole.
 pub data Mistake { line: Int?, message: Text }
@@ -10,6 +12,8 @@ pub data Mistake { line: Int?, message: Text }
 type BadLine { message: Text }
 
 const min_length = 100.0
+const max_landmarks = 12
+const max_landmark_characters = 30
 
 // These ranges are far wider than any real valley needs.
 table Quantity | low: F64 | high: F64   | unit: Str {
@@ -147,7 +151,21 @@ fn parse_marked_stone(valley: Valley, words: [Str]) -> Fall {
   Fall { year, distance: parse_distance_in(valley, words[1]), name: parse_name(words[2..]) }
 }
 
-type Keyword = title | ground | climate | rockfall | stone
+fn parse_landmark(valley: Valley, words: [Str]) -> Landmark {
+  if words.size < 2 { fail BadLine { message: "expected: landmark DISTANCE NAME" } }
+
+  distance = parse_distance_in(valley, words[0]) + 0.0  // Adding 0 turns -0 into 0.
+  name = parse_name(words[1..])
+  if name.char_count() > max_landmark_characters {
+    fail BadLine {
+      message: "a landmark's name may have up to {max_landmark_characters} characters",
+    }
+  }
+
+  Landmark { name, distance, cell: cell_at(distance, valley.length()) }
+}
+
+type Keyword = title | ground | climate | rockfall | stone | landmark
 
 // Passes on the keyword and the other words of each line that isn't blank or a comment.
 fn each_fact(text: Str, handle: fn(Keyword, [Str]) fails BadLine) {
@@ -157,7 +175,7 @@ fn each_fact(text: Str, handle: fn(Keyword, [Str]) fails BadLine) {
 
     keyword = Keyword.from_name(words[0]) else fail Mistake {
       line: index + 1,
-      message: "a line must begin with title, ground, climate, rockfall or stone",
+      message: "a line must begin with title, ground, climate, rockfall, stone or landmark",
     }
 
     handle(keyword, words[1..]) catch e { fail Mistake { line: index + 1, message: e.message } }
@@ -170,31 +188,37 @@ fn parse_valley(text: Str) -> Valley {
     :title => draft.set_title(words)
     :ground => draft.add_ground(words)
     :climate => draft.add_climate(words)
-    :rockfall | :stone => {}
+    :rockfall | :stone | :landmark => {}
   })
 
   draft.finish()
 }
 
-// Stones are read in a second pass, since they have to fit the whole valley and its history.
-fn parse_falls(text: Str, valley: Valley) -> List<Fall> {
+pub fn parse(text: Str) -> Scenario {
+  valley = parse_valley(text)
+
+  // The rest is read in a second pass, since it has to fit the whole valley and its history.
   var plain = List<Fall>(), marked = List<Fall>(), has_rockfall = false
+  var landmarks = List<Landmark>()
   each_fact(text, (keyword, words) => match keyword {
     :rockfall => {
       plain.append(parse_rockfall(valley, words))
       has_rockfall = true
     }
     :stone => marked.push(parse_marked_stone(valley, words))
+    :landmark => {
+      if landmarks.size == max_landmarks {
+        fail BadLine { message: "a valley may have up to {max_landmarks} landmarks" }
+      }
+
+      landmarks.push(parse_landmark(valley, words))
+    }
     :title | :ground | :climate => {}
   })
 
   if not has_rockfall { plain = rockfall.usual_rockfall(valley) }
   if marked.is_empty() { marked = rockfall.usual_marked_stones(valley) }
 
-  plain + marked
-}
-
-pub fn parse(text: Str) -> Scenario {
-  valley = parse_valley(text)
-  Scenario { valley, falls: parse_falls(text, valley) }
+  landmarks.sort_by(landmark => landmark.distance)
+  Scenario { valley, falls: plain + marked, landmarks }
 }

@@ -54,13 +54,27 @@ test "a bad line is refused with its number" {
     ("rockfall 0 300 10001", "the number of stones must be a whole number from 0 to 10000"),
     ("stone 1905 80", "expected: stone YEAR DISTANCE NAME"),
     ("stone 1911 80 Ann", "the history runs from 1900 to 1910"),
-    ("glacier 3", "a line must begin with title, ground, climate, rockfall or stone"),
+    ("landmark 80", "expected: landmark DISTANCE NAME"),
+    ("landmark -1 Hut", "the distance must be a number from 0 to 1000000 (meters)"),
+    ("landmark 1200.5 Hut", "the valley is only 1200 meters long"),
+    ("landmark 80 {"é".repeat(31)}", "a landmark's name may have up to 30 characters"),
+    ("landmark 80 a\u{1}b", "there's a character that can't be printed"),
+    ("glacier 3", "a line must begin with title, ground, climate, rockfall, stone or landmark"),
   ] {
     expect mistake_in(smallest + line) == "5: {message}"
   }
 
   expect mistake_in("title a\ntitle b") == "2: there's a title already"
   expect mistake_in("ground 5 900") == "1: the ground must begin at distance 0, the valley's head"
+}
+
+test "up to 12 landmarks are read from the head down, with ties in the file's order" {
+  lines =
+    "landmark 1200 Gate\nlandmark 300 Pine\nlandmark -0 {"é".repeat(30)}\nlandmark 300 A  <b>\n"
+  expect parse(lines + smallest).landmarks.map(each => "{each.name} {each.distance} {each.cell}")
+    == ["{"é".repeat(30)} 0 0", "Pine 300 30", "A <b> 300 30", "Gate 1200 119"]
+  expect parse(smallest + lines.repeat(3)).landmarks.size == 12
+  expect mistake_in(smallest + lines.repeat(4)) == "17: a valley may have up to 12 landmarks"
 }
 
 test "a file that doesn't describe a whole valley is refused" {
@@ -71,7 +85,7 @@ test "a file that doesn't describe a whole valley is refused" {
 }
 
 test "a damaged file is read or refused, without a panic" (position: u16, new_byte: u8?) {
-  var bytes = concat([smallest, "rockfall 0 300 9\nstone 1905 80 Ann"])
+  var bytes = concat([smallest, "rockfall 0 300 9\nstone 1905 80 Ann\nlandmark 90 Hut"])
   index = Int(position) % bytes.size
   if new_byte is some(byte) { bytes[index] = byte } else { bytes.truncate(index) }
   scenario = parse(bytes.utf8_lossy()) catch _ { return }
