@@ -4,7 +4,7 @@ import ./chronicle { Chronicle, Frame }
 import ./report { whole }
 import ./timeline { Timeline }
 import ./valley { cell_count }
-import ./view { View, left, right, text_width, top }
+import ./view { Area, View, left, right, text_width, top }
 
 // The front's speed is taken over this many years before and after, since it moves in jerks.
 const smoothing_years = 4
@@ -70,7 +70,7 @@ fn frame_caption(chronicle: Chronicle, frame: Frame) -> Html {
     """
 }
 
-fn key(view: View, chronicle: Chronicle) -> Html {
+fn key_lines(view: View, chronicle: Chronicle) -> List<Text> {
   layering = chronicle.layering
   stretch = view.pixels_per_meter() * view.length / (right - left)
   var lines: List<Text> = [
@@ -85,8 +85,21 @@ fn key(view: View, chronicle: Chronicle) -> Html {
     lines.insert(1, "In ice from before {layering.old_until()}, each band is {years} years.")
   }
 
+  lines
+}
+
+fn key_baseline(line: Int) -> F64 { top + 22.0 + 17.0 * F64(line) }
+
+pub fn key_area(view: View, chronicle: Chronicle) -> Area {
+  lines = key_lines(view, chronicle)
+  width = lines.map(line => text_width(line, 12.5)).max() else panic("the key has lines")
+  Area { left: right - 12.0 - width, top, right, bottom: key_baseline(lines.size - 1) + 5.0 }
+}
+
+fn key(view: View, chronicle: Chronicle) -> Html {
+  lines = key_lines(view, chronicle)
   rows: List<Html> = List.filled_by(lines.size, index => {
-    "<text x='{right - 12.0}' y='{top + 22.0 + 17.0 * F64(index)}' class='small end'>{lines[index]}</text>"
+    "<text x='{right - 12.0}' y='{key_baseline(index)}' class='small end'>{lines[index]}</text>"
   })
 
   "{rows}"

@@ -4,6 +4,7 @@ import ./captions
 import ./charts
 import ./chronicle { Chronicle }
 import ./ice_picture
+import ./landmark_picture
 import ./landscape
 import ./stone_picture
 import ./timeline { Timeline }
@@ -38,6 +39,8 @@ pub fn draw(chronicle: Chronicle, is_still: Bool) -> Text {
     Timeline.through(frames.map(frame => Int(frame.year)))
   }
 
+  labels = stone_picture.ridge_label_areas(view, chronicle)
+  signposts = landmark_picture.place(view, chronicle, labels + [captions.key_area(view, chronicle)])
   page: Html = """
     <svg xmlns='http://www.w3.org/2000/svg' viewBox='0 0 {page_width} {page_height}'>
     <title>{chronicle.glacier.valley.title}</title>
@@ -50,6 +53,7 @@ pub fn draw(chronicle: Chronicle, is_still: Bool) -> Text {
     </g>
     {stone_picture.draw_ground_and_stones(view, chronicle, timeline)}
     {stone_picture.draw_ridge_labels(view, chronicle, timeline)}
+    {landmark_picture.draw(signposts)}
     {landscape.scales(view)}
     {captions.draw(view, chronicle, timeline)}
     {charts.draw(chronicle, timeline)}

@@ -1,8 +1,8 @@
 import ./chronicle
-import ./playback { Movie }
+import ./playback { Movie, y_at }
 import ./samples { Rough, long_ramp, pausing_twice, ramp, scenario_of }
 import ./valley_file { Scenario }
-import ./view { Point }
+import ./view { Area, Point }
 
 fn attribute(tag: Str, name: Str) -> Text {
   rest = tag.cut_text(" {name}='").1 else panic("the animation has that attribute")
@@ -161,6 +161,96 @@ test "labels side by side can be read, however long their years and counts" {
   })
 
   check_two_labels("{climates.join("")}rockfall 150 1500 {stones}")
+}
+
+fn unescaped(text: Str) -> Text {
+  text
+    .replace("&lt;", "<")
+    .replace("&gt;", ">")
+    .replace("&quot;", "\"")
+    .replace("&#39;", "'")
+    .replace("&amp;", "&")
+}
+
+// Returns where a line of text is on the page. `anchor` is the share of it that's left of its x.
+fn area_of_text(movie: Movie, id: Int, size: F64, anchor: F64) -> Area {
+  (x, y) = (movie.number(id, "x"), movie.number(id, "y"))
+  width = set_width(unescaped(movie.text(id)), size)
+  from = movie.place(id, none, Point { x: x - anchor * width, y: y - 0.9 * size })
+  to = movie.place(id, none, Point { x: x + (1.0 - anchor) * width, y: y + 0.22 * size })
+  Area { left: from.x, top: from.y, right: to.x, bottom: to.y }
+}
+
+fn are_clear(one: Area, other: Area) -> Bool {
+  max(one.left, other.left) >= min(one.right, other.right)
+    or max(one.top, other.top) >= min(one.bottom, other.bottom)
+}
+
+fn is_in_scene(area: Area) -> Bool {
+  80.0 <= area.left and area.right <= 1160.0 and 96.0 <= area.top and area.bottom <= 640.0
+}
+
+// Returns each line of the key and of the ridges' labels.
+fn key_and_labels(movie: Movie) -> List<Area> {
+  key = movie.all("x", "1148").map(id => area_of_text(movie, id, 12.5, 1.0))
+  expect key.size >= 4
+  key + movie.all("class", "ridge").flat_map(label => {
+    [area_of_text(movie, label + 1, 16.0, 0.5), area_of_text(movie, label + 2, 12.5, 0.5)]
+  })
+}
+
+// Each post stands on the ground, in front of the ice and the mounds. A line joins it to its name,
+// which is in the scene and clear of the others, the labels and the key.
+fn check_landmarks(scenario: Scenario) {
+  movie = Movie(draw(chronicle.record(scenario, scenario.valley.last_year(), 3), true))
+  (posts, signs) = (movie.all("class", "post"), movie.all("class", "sign"))
+  expect posts.size == scenario.landmarks.size and signs.size == posts.size
+  ground = movie.corners(movie.only("stroke", "#6b5a4b"), none)
+  var taken = key_and_labels(movie)
+  for index, landmark in scenario.landmarks {
+    foot = movie.corners(posts[index], none)[0]
+    x = 80.0 + 1080.0 * (landmark.distance / scenario.valley.length())
+    expect foot.x.is_near(x, 0.1)
+    expect y_at(ground, x).is_near(foot.y, 0.2)
+    expect posts[index] > max(movie.only("class", "surface"), movie.only("class", "rubble"))
+
+    name = area_of_text(movie, signs[index] + 2, 13.0, 0.5)
+    expect unescaped(movie.text(signs[index] + 2)) == landmark.name
+    expect is_in_scene(name) and taken.all(other => are_clear(name, other))
+    taken.push(name)
+
+    [start, end] = movie.corners(posts[index] - 1, none) else panic("a tether is one line")
+    expect start.x == foot.x and name.top < end.y < name.bottom
+    expect name.left - 5.0 < end.x < name.right + 5.0
+  }
+}
+
+type Twentieths = Int where 0 <= it <= 20
+
+// Landmarks that are spread over a stretch of a valley, or share one place.
+data Posts { ends: [Twentieths; 2], names: [(Glyph, Repeats); 12] }
+
+fn Posts.lines(self, length: F64) -> Text {
+  var text = ""
+  for index, (glyph, repeats) in @names {
+    share = F64(@ends[0] * index + @ends[1] * (11 - index)) / 220.0
+    text.add("landmark {length * share} {[u8(glyph)].utf8_lossy().repeat(repeats)}\n")
+  }
+
+  text
+}
+
+test "in any valley, every landmark has its post, and a name that can be read" (
+  rough: Rough,
+  posts: Posts,
+) {
+  check_landmarks(scenario_of(rough.text() + posts.lines(rough.scenario().valley.length())))
+}
+
+test "twelve of the widest names fit at the head, by the ridges' labels, or under the key" {
+  posts = "landmark {each(0, 4000, 5000)} {"@".repeat(30)}\n".repeat(12)
+  profile = each(long_ramp(""), "ground 0 2000\nground 4500 3000\nground 5000 2000\n")
+  check_landmarks(scenario_of("{profile}{pausing_twice}\n{posts}"))
 }
 
 // Returns the top and the bottom of each chart's scale.

@@ -75,7 +75,7 @@ type Length = tiny | short | long
 // A generated valley with cliffs, flats and hollows, and twelve years of wild weather.
 pub data Rough { length: Length, rises: [Rise; 5], climates: [(Snowfall, Warmth); 3] }
 
-pub fn Rough.scenario(self) -> Scenario {
+pub fn Rough.text(self) -> Text {
   spacing = match @length {
     :tiny => 100
     :short => 700
@@ -93,8 +93,10 @@ pub fn Rough.scenario(self) -> Scenario {
     text.add("climate {index * 6} {snowfall} {warmth}\n")
   }
 
-  scenario_of(text)
+  text
 }
+
+pub fn Rough.scenario(self) -> Scenario { scenario_of(@text()) }
 
 type Tenths = Int where 0 <= it <= 10
 

@@ -7,8 +7,8 @@ import ./stone { Stone }
 import ./timeline { Timeline }
 import ./valley { cell_count }
 import ./view {
-  Point, View, bottom, cell_pixels, filled, left, number, outline_scale, page_width, path_through,
-  right, sample, text_width, top, x_of,
+  Area, Point, View, bottom, cell_pixels, filled, left, number, outline_scale, page_width,
+  path_through, right, sample, text_width, top, x_of,
 }
 
 const plain_colors: List<Text> = ["#2f2a27", "#4a3f38", "#3b3d42"]
@@ -283,35 +283,41 @@ fn spread(wanted: [F64], gap: F64) -> List<F64> {
   xs
 }
 
-fn ridge_label(view: View, ridge: Ridge, x: F64, gap: F64, scale: F64) -> Html {
-  ridge_x = x_of(ridge.middle)
-  foot = Point { x: ridge_x, y: view.ground_y(ridge_x) + 2.0 }
-  reach = gap / 2.0
-  label = Point {
-    x,
-    y: max(foot.y, max(view.ground_y(x - reach), view.ground_y(x + reach))) + 18.0,
-  }
+// `at` is the middle of a label's top.
+data Label { ridge: Ridge, foot: Point, at: Point, width: F64, scale: F64 }
 
+fn place_labels(view: View, ridges: [Ridge]) -> List<Label> {
+  widest = ridges.map(ridge => label_width(ridge)).max() else return []
+  gap = min(widest, (right - left) / F64(ridges.size))
+  xs = spread(ridges.map(ridge => x_of(ridge.middle)), gap)
+  List.filled_by(ridges.size, index => {
+    (x, ridge_x, reach) = (xs[index], x_of(ridges[index].middle), gap / 2.0)
+    foot = Point { x: ridge_x, y: view.ground_y(ridge_x) + 2.0 }
+    y = max(foot.y, max(view.ground_y(x - reach), view.ground_y(x + reach))) + 18.0
+    Label { ridge: ridges[index], foot, at: Point { x, y }, width: gap, scale: gap / widest }
+  })
+}
+
+pub fn ridge_label_areas(view: View, chronicle: Chronicle) -> List<Area> {
+  place_labels(view, chronicle.ridges).map(label => Area {
+    left: label.at.x - label.width / 2.0,
+    top: label.at.y,
+    right: label.at.x + label.width / 2.0,
+    bottom: label.at.y + 38.0 * label.scale,
+  })
+}
+
+fn Label.draw(self) -> Html {
   """
-    <path class='leader' d='{path_through([foot, label])}'/>
-    <g class='ridge' transform='translate({label.text()}) scale({scale.round_to(2)})'>
-    <text y='17' class='dates'>{dates_text(ridge)}</text>
-    <text y='33' class='small'>{count_text(ridge)}</text></g>
+    <path class='leader' d='{path_through([@foot, @at])}'/>
+    <g class='ridge' transform='translate({@at.text()}) scale({@scale.round_to(2)})'>
+    <text y='17' class='dates'>{dates_text(@ridge)}</text>
+    <text y='33' class='small'>{count_text(@ridge)}</text></g>
     """
 }
 
 pub fn draw_ridge_labels(view: View, chronicle: Chronicle, timeline: Timeline) -> Html {
-  ridges = chronicle.ridges
-  widest = ridges.map(ridge => label_width(ridge)).max() else return ""
-  gap = min(widest, (right - left) / F64(ridges.size))
-  xs = spread(ridges.map(ridge => x_of(ridge.middle)), gap)
-  labels = List.filled_by(
-    ridges.size,
-    index => timeline.show(
-      chronicle.labeled_frames(ridges[index]),
-      ridge_label(view, ridges[index], xs[index], gap, gap / widest),
-    ),
-  )
-
+  labels = place_labels(view, chronicle.ridges)
+    .map(label => timeline.show(chronicle.labeled_frames(label.ridge), label.draw()))
   "{labels}"
 }

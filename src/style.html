@@ -19,6 +19,10 @@ path { stroke-linejoin: round }
 .name { font-size: 14px; font-weight: bold; text-anchor: middle; stroke: #fff; stroke-width: 3; stroke-linejoin: round; paint-order: stroke }
 .trail { fill: none; stroke-width: 1.5; stroke-opacity: .7 }
 .old { stroke-opacity: .4 }
+.post { fill: #3a2412; stroke: #fff; stroke-width: 1 }
+.tether { fill: none; stroke: #3a2412 }
+.sign rect { fill: #fff6dc; stroke: #3a2412 }
+.sign text { font-size: 13px; font-weight: bold; text-anchor: middle }
 .leader { fill: none; stroke: #ffe9b8 }
 .ridge text { fill: #ffe9b8; text-anchor: middle }
 .dates { font-weight: bold }

@@ -18,6 +18,12 @@ pub const cell_pixels = (right - left) / F64(cell_count)
 
 pub data Point { x: F64, y: F64 }
 
+pub data Area { left: F64, top: F64, right: F64, bottom: F64 }
+
+pub fn Area.overlaps(self, other: Area) -> Bool {
+  @left < other.right and other.left < @right and @top < other.bottom and other.top < @bottom
+}
+
 pub fn number(value: F64) -> Text { "{value.round_to(1) + 0.0}" }  // Adding 0 turns -0 into 0.
 
 pub fn Point.text(self) -> Text { "{number(@x)} {number(@y)}" }
@@ -43,6 +49,11 @@ pub fn text_width(text: Str, font_size: F64) -> F64 {
   }
 
   F64(width) / 1000.0 * font_size
+}
+
+// Returns a width that a bold line stays within, even if it's all of letters such as Æ, or emoji.
+pub fn room_for(text: Str, font_size: F64) -> F64 {
+  text_width(text, font_size) + 0.3 * font_size * F64(text.char_list().count(char => char > '~'))
 }
 
 // `low` and `high` are the heights that the scene has to show, in meters.
