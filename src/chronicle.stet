@@ -5,6 +5,7 @@ import ./landmarks { Landmark }
 import ./layering { Layering }
 import ./layers { Layer, Layers, are_stacked }
 import ./margins { Margins }
+import ./notes { Note }
 import ./ridges { MinStones, Ridge, are_apart, is_compact, is_one_visit, is_true_to, lies_in }
 import ./rockfall { Fall }
 import ./stone { Stone, per_cell }
@@ -78,6 +79,7 @@ pub type Chronicle {
   pub readonly margins: Margins,
   pub readonly layering: Layering,
   pub readonly stories: List<Story>,
+  pub readonly notes: List<Note>,
   pub readonly landmarks: List<Landmark>,
   pub readonly depths: List<List<Int>>,  // of the ice at each landmark, as each year shown began
   pub readonly ridges: List<Ridge>,
@@ -169,16 +171,15 @@ pub fn record(
     fronts.push(glacier.front())
     margins.note(glacier.ice)
     if year == from { opening = glacier.ice }
-    if year == first_shown
-        or year == last_year
-        or (year > first_shown and year % frame_years == 0) {
-      frames.push(frame_of(glacier, layers, ice_velocity))
-    }
-
     if year < first_shown {
       for edit story in stories { story.extend_trail(glacier) }
     } else {
       depths.push(scenario.landmarks.map(landmark => glacier.ice.thickness[landmark.cell]))
+      has_frame = year == first_shown
+        or year == last_year
+        or year % frame_years == 0
+        or scenario.notes.any(note => note.turns_in(year))
+      if has_frame { frames.push(frame_of(glacier, layers, ice_velocity)) }
     }
 
     if year == last_year { break }
@@ -205,6 +206,7 @@ pub fn record(
     margins,
     layering,
     stories,
+    notes: scenario.notes,
     landmarks: scenario.landmarks,
     depths,
     ridges: found,

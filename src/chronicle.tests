@@ -156,3 +156,30 @@ test "frames and layers are spaced by the years shown" {
     and late.layering.layer_years == 1
   expect record(scenario, 3000, 15, 2000).layering.layer_years == 2
 }
+
+test "a note has a frame as it goes up, and one as it comes down" {
+  notes = "note 0 900 A\nnote 1011 1011 B\nnote 1013 1039 C\nnote 1999 2500 D"
+  years = record(ramp("climate 0 0 5\nclimate 3000 0 5\n{notes}"), 2000, 15, 1001).frames
+    .map(frame => frame.year)
+  expect years[..9] == [1001, 1010, 1011, 1012, 1013, 1020, 1030, 1040, 1050]
+  expect years.last_items(3) == [1990, 1999, 2000]
+}
+
+test "landmarks, notes and a later start change no year's ice or stones" (
+  lasting: Lasting,
+  from: Start,
+) {
+  set_time_limit(120s)
+  talk = "landmark 900 Hut\nnote -99 -99 A\nnote -61 -34 B\n"
+  told = samples.scenario_of(lasting.text() + talk)
+  chronicle = record(told, told.valley.last_year(), 5, 6 * from - 99)
+  var frames_seen = 0
+  _ = samples.watch(lasting.scenario(), now => {
+    if chronicle.frames.first_where(each => each.year == now.year) is some(frame) {
+      expect frame.thickness == now.ice.all_meters() and frame.stones == now.stones
+      frames_seen += 1
+    }
+  })
+
+  expect frames_seen == chronicle.frames.size
+}

@@ -307,7 +307,8 @@ test "with --from, even the history's first year has ice at the start" with scen
       X fell at 400 m in 100, was buried in 100, came out in 206, and was left at 4,042 m in 228.
 
     """
-  check_report(returning, expected, " --from 0 --year 300")
+  notes = "note 0 10 Snow gathers.\nnote 11 500 The ice flows.\n"
+  check_report(returning + notes, expected, " --from 0 --year 300")
 }
 
 test "the report of a single year counts only that year's ice" with scenarios {

@@ -36,7 +36,7 @@ pub fn draw(chronicle: Chronicle, is_still: Bool) -> Text {
   timeline = if is_still {
     Timeline.still()
   } else {
-    Timeline.through(frames.map(frame => Int(frame.year)))
+    Timeline.through(frames.map(frame => Int(frame.year)), chronicle.notes)
   }
 
   labels = stone_picture.ridge_label_areas(view, chronicle)

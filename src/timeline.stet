@@ -3,23 +3,55 @@
 // An element's own attributes always describe the last frame. So a viewer that can't animate shows
 // how the history ends, and a still is the same picture with the animations left out.
 import markup
+import ./notes { Note }
 import ./view { Point }
 
-const playing_seconds = 45
-const resting_seconds = 5  // on the last frame, before it starts again
+const playing_seconds = 45.0  // unless notes slow it
+const resting_seconds = 5.0   // on the last frame, before it starts again
+const usual_seconds = playing_seconds + resting_seconds
+
+// This is a little over five, since the times are rounded.
+const note_seconds = 5.01
 
 // `times` has each frame's share of the way through the loop, and is empty for a still.
-pub type Timeline { times: List<F64> }
+pub type Timeline { times: List<F64>, seconds: F64 = usual_seconds }
 
 pub fn Timeline.still() -> Timeline { Timeline { times: [] } }
 
+// Returns the seconds to add to each frame, so that every note is up for long enough. `times` has
+// the frames' shares of the way through the usual loop.
+fn delays_for(notes: [Note], years: [Int], times: [F64]) -> List<F64> {
+  ends = times[1..] + [1.0]
+  lengths = List.filled_by(times.size, index => (ends[index] - times[index]) * usual_seconds)
+  var delays = List.filled(times.size, 0.0)
+  for note in notes {
+    frames = List.filled_by(years.size, index => index).filter(index => note.has_year(years[index]))
+    seconds = frames.sum(index => lengths[index])
+    if seconds >= note_seconds { continue }
+
+    for index in frames {
+      delays[index] = lengths[index] * (note_seconds / seconds - 1.0)
+    }
+  }
+
+  delays
+}
+
 // `years` has each frame's year, in rising order.
-pub fn Timeline.through(years: [Int]) -> Timeline {
+pub fn Timeline.through(years: [Int], notes: [Note] = []) -> Timeline {
   if years.size < 2 { return Timeline.still() }
 
   span = F64(years[years.size - 1] - years[0])
-  playing_share = F64(playing_seconds) / F64(playing_seconds + resting_seconds)
-  Timeline { times: years.map(year => F64(year - years[0]) / span * playing_share) }
+  times = years.map(year => F64(year - years[0]) / span * (playing_seconds / usual_seconds))
+  delays = delays_for(notes, years, times)
+  seconds = usual_seconds + delays.sum()
+  Timeline {
+    times: List.filled_by(
+      times.size,
+      index => times[index] * (usual_seconds / seconds) + delays[..index].sum() / seconds,
+    ),
+    seconds,
+  }
 }
 
 pub fn Timeline.is_still(self) -> Bool { @times.is_empty() }
@@ -54,7 +86,7 @@ pub fn Timeline.animate(self, attribute: Attribute, values: [Text], first: Size 
 
   times = keys.map(key => key.0.round_to(5).without_exponent()).join(";")
   markup.any_html(
-    "<{attribute.opening} dur='{playing_seconds + resting_seconds}s' repeatCount='indefinite'"
+    "<{attribute.opening} dur='{@seconds.round_to(3)}s' repeatCount='indefinite'"
       + " keyTimes='{times}' values='{keys.map(key => key.1).join(";")}'/>"
   )
 }

@@ -23,3 +23,22 @@ test "a still has only the last frame" {
   expect still.move([Point { x: 1.0, y: 2.0 }, Point { x: 3.04, y: 4.5 }], "").text()
     == "<g transform='translate(3 4.5)'></g>"
 }
+
+fn note(first_year: Int, last_year: Int) -> Note { Note { first_year, last_year, words: "Hi" } }
+
+// Returns how many seconds each frame lasts.
+fn lengths_with(notes: [Note]) -> List<F64> {
+  timeline = Timeline.through([1900, 1901, 1903, 1910, 1945], notes)
+  ends = timeline.times[1..] + [1.0]
+  List.filled_by(5, index => ((ends[index] - timeline.times[index]) * timeline.seconds).round_to(2))
+}
+
+test "a short note slows its own frames evenly, and no others" {
+  expect lengths_with([]) == [1.0, 2.0, 7.0, 35.0, 5.0]
+  expect lengths_with([note(1890, 1902)]) == [1.67, 3.34, 7.0, 35.0, 5.0]
+  expect lengths_with([note(1901, 1902), note(1900, 1900)]) == [5.01, 5.01, 7.0, 35.0, 5.0]
+}
+
+test "a note that's long enough, or isn't shown, slows nothing" {
+  expect lengths_with([note(1903, 1909), note(1910, 1950), note(1800, 1899)]) == lengths_with([])
+}

@@ -1,10 +1,16 @@
 // Reads the ranger's file, which has one fact on each line. README.md describes it.
 import ./landmarks { Landmark, cell_at }
+import ./notes { Note }
 import ./rockfall { Fall, StoneCount }
 import ./valley { Climate, ClimatePoint, GroundPoint, Valley, Year }
 
 // The landmarks are in order from the head down.
-pub data Scenario { valley: Valley, falls: List<Fall>, landmarks: List<Landmark> }
+pub data Scenario {
+  valley: Valley,
+  falls: List<Fall>,
+  landmarks: List<Landmark>,
+  notes: List<Note>,
+}
 
 // A mistake has no line when it's about the file as a whole.
 pub data Mistake { line: Int?, message: Text }
@@ -14,6 +20,8 @@ type BadLine { message: Text }
 const min_length = 100.0
 const max_landmarks = 12
 const max_landmark_characters = 30
+const max_notes = 20
+const max_note_characters = 160
 
 // These ranges are far wider than any real valley needs.
 table Quantity | low: F64 | high: F64   | unit: Str {
@@ -33,7 +41,7 @@ fn parse_year(word: Str) -> Year {
   fail BadLine { message: "the year must be a whole number from -100000 to 100000" }
 }
 
-// Joins the words of a title or a name, which end up in the picture and on the terminal.
+// Joins the words of a title, a name or a note, which end up in the picture and on the terminal.
 fn parse_name(words: [Str]) -> Text {
   name = words.join(" ")
   if name.chars.any(char => char.is_unsafe_to_print() or Int(char) is 0xFFFE | 0xFFFF) {
@@ -123,6 +131,15 @@ fn parse_distance_in(valley: Valley, word: Str) -> F64 {
   distance
 }
 
+fn parse_year_in(valley: Valley, word: Str) -> Year {
+  year = parse_year(word)
+  if not (valley.first_year() <= year <= valley.last_year()) {
+    fail BadLine { message: "the history runs from {valley.first_year()} to {valley.last_year()}" }
+  }
+
+  year
+}
+
 fn parse_rockfall(valley: Valley, words: [Str]) -> List<Fall> {
   [from_word, to_word, count_word] = words
     else fail BadLine { message: "expected: rockfall FROM TO STONES" }
@@ -143,11 +160,7 @@ fn parse_marked_stone(valley: Valley, words: [Str]) -> Fall {
     fail BadLine { message: "expected: stone YEAR DISTANCE NAME" }
   }
 
-  year = parse_year(words[0])
-  if not (valley.first_year() <= year <= valley.last_year()) {
-    fail BadLine { message: "the history runs from {valley.first_year()} to {valley.last_year()}" }
-  }
-
+  year = parse_year_in(valley, words[0])
   Fall { year, distance: parse_distance_in(valley, words[1]), name: parse_name(words[2..]) }
 }
 
@@ -165,7 +178,26 @@ fn parse_landmark(valley: Valley, words: [Str]) -> Landmark {
   Landmark { name, distance, cell: cell_at(distance, valley.length()) }
 }
 
-type Keyword = title | ground | climate | rockfall | stone | landmark
+fn parse_note(valley: Valley, words: [Str], earlier: [Note]) -> Note {
+  if words.size < 3 { fail BadLine { message: "expected: note FROM TO WORDS" } }
+
+  (first_year, last_year) = (parse_year_in(valley, words[0]), parse_year_in(valley, words[1]))
+  if first_year > last_year { fail BadLine { message: "the earlier year must come first" } }
+
+  note = Note { first_year, last_year, words: parse_name(words[2..]) }
+  if note.words.char_count() > max_note_characters {
+    fail BadLine { message: "a note may have up to {max_note_characters} characters" }
+  }
+
+  if earlier.first_where(each => each.shares_a_year(note)) is some(other) {
+    years = "{other.first_year} to {other.last_year}"
+    fail BadLine { message: "this shares a year with the note for {years}" }
+  }
+
+  note
+}
+
+type Keyword = title | ground | climate | rockfall | stone | landmark | note
 
 // Passes on the keyword and the other words of each line that isn't blank or a comment.
 fn each_fact(text: Str, handle: fn(Keyword, [Str]) fails BadLine) {
@@ -175,7 +207,7 @@ fn each_fact(text: Str, handle: fn(Keyword, [Str]) fails BadLine) {
 
     keyword = Keyword.from_name(words[0]) else fail Mistake {
       line: index + 1,
-      message: "a line must begin with title, ground, climate, rockfall, stone or landmark",
+      message: "a line must begin with title, ground, climate, rockfall, stone, landmark or note",
     }
 
     handle(keyword, words[1..]) catch e { fail Mistake { line: index + 1, message: e.message } }
@@ -188,7 +220,7 @@ fn parse_valley(text: Str) -> Valley {
     :title => draft.set_title(words)
     :ground => draft.add_ground(words)
     :climate => draft.add_climate(words)
-    :rockfall | :stone | :landmark => {}
+    :rockfall | :stone | :landmark | :note => {}
   })
 
   draft.finish()
@@ -199,7 +231,7 @@ pub fn parse(text: Str) -> Scenario {
 
   // The rest is read in a second pass, since it has to fit the whole valley and its history.
   var plain = List<Fall>(), marked = List<Fall>(), has_rockfall = false
-  var landmarks = List<Landmark>()
+  var landmarks = List<Landmark>(), notes = List<Note>()
   each_fact(text, (keyword, words) => match keyword {
     :rockfall => {
       plain.append(parse_rockfall(valley, words))
@@ -213,6 +245,13 @@ pub fn parse(text: Str) -> Scenario {
 
       landmarks.push(parse_landmark(valley, words))
     }
+    :note => {
+      if notes.size == max_notes {
+        fail BadLine { message: "a valley may have up to {max_notes} notes" }
+      }
+
+      notes.push(parse_note(valley, words, notes))
+    }
     :title | :ground | :climate => {}
   })
 
@@ -220,5 +259,5 @@ pub fn parse(text: Str) -> Scenario {
   if marked.is_empty() { marked = rockfall.usual_marked_stones(valley) }
 
   landmarks.sort_by(landmark => landmark.distance)
-  Scenario { valley, falls: plain + marked, landmarks }
+  Scenario { valley, falls: plain + marked, landmarks, notes }
 }

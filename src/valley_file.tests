@@ -59,7 +59,16 @@ test "a bad line is refused with its number" {
     ("landmark 1200.5 Hut", "the valley is only 1200 meters long"),
     ("landmark 80 {"é".repeat(31)}", "a landmark's name may have up to 30 characters"),
     ("landmark 80 a\u{1}b", "there's a character that can't be printed"),
-    ("glacier 3", "a line must begin with title, ground, climate, rockfall, stone or landmark"),
+    ("note 1900 1905", "expected: note FROM TO WORDS"),
+    ("note 1899 1905 Hi", "the history runs from 1900 to 1910"),
+    ("note 1905 1911 Hi", "the history runs from 1900 to 1910"),
+    ("note 1905 1904 Hi", "the earlier year must come first"),
+    ("note 1905 1905 {"é".repeat(161)}", "a note may have up to 160 characters"),
+    ("note 1905 1905 a\u{1}b", "there's a character that can't be printed"),
+    (
+      "glacier 3",
+      "a line must begin with title, ground, climate, rockfall, stone, landmark or note",
+    ),
   ] {
     expect mistake_in(smallest + line) == "5: {message}"
   }
@@ -77,6 +86,29 @@ test "up to 12 landmarks are read from the head down, with ties in the file's or
   expect mistake_in(smallest + lines.repeat(4)) == "17: a valley may have up to 12 landmarks"
 }
 
+test "up to 20 notes are read, in any order" {
+  notes = parse("note 1906 1910 {"é".repeat(160)}\nnote 1900 1905 Ice  & <snow>\n" + smallest).notes
+  expect notes[0].words.char_count() == 160
+  expect notes[1] == Note { first_year: 1900, last_year: 1905, words: "Ice & <snow>" }
+
+  longer = smallest + "climate 2000 2 4\n"
+  lines = List.filled_by(21, index => "note {1950 - index} {1950 - index} Hi\n")
+  expect parse(longer + lines[..20].join("")).notes.size == 20
+  expect mistake_in(longer + lines.join("")) == "26: a valley may have up to 20 notes"
+}
+
+test "of two notes that share a year, the later line is refused" {
+  (first, last) = (each(1900..=1910), each(1900..=1910))
+  if first > last { return }
+
+  mistake = mistake_in("{smallest}note 1904 1906 A\nnote {first} {last} B")
+  if [1904, 1905, 1906].any(year => first <= year <= last) {
+    expect mistake == "6: this shares a year with the note for 1904 to 1906"
+  } else {
+    expect mistake == "no mistake"
+  }
+}
+
 test "a file that doesn't describe a whole valley is refused" {
   expect mistake_in("") == "the valley needs at least two ground lines"
   expect mistake_in("ground 0 9\nground 500 1") == "the history needs at least two climate lines"
@@ -85,7 +117,8 @@ test "a file that doesn't describe a whole valley is refused" {
 }
 
 test "a damaged file is read or refused, without a panic" (position: u16, new_byte: u8?) {
-  var bytes = concat([smallest, "rockfall 0 300 9\nstone 1905 80 Ann\nlandmark 90 Hut"])
+  var bytes =
+    concat([smallest, "rockfall 0 300 9\nstone 1905 80 Ann\nlandmark 90 Hut\nnote 1901 1902 Hi"])
   index = Int(position) % bytes.size
   if new_byte is some(byte) { bytes[index] = byte } else { bytes.truncate(index) }
   scenario = parse(bytes.utf8_lossy()) catch _ { return }
