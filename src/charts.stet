@@ -34,7 +34,7 @@ fn plot(values: [F64], low: F64, high: F64) -> List<Point> {
   })
 }
 
-fn chart(chronicle: Chronicle, timeline: Timeline, series: Series, x: F64) -> Html {
+fn chart(chronicle: Chronicle, timeline: Timeline, series: Series, corner: Point) -> Html {
   (first_year, last_year) = (chronicle.frames[0].year, chronicle.glacier.year)
   low = series.values.min() else panic("a history has years")
   high = series.values.max() else panic("a history has years")
@@ -49,7 +49,7 @@ fn chart(chronicle: Chronicle, timeline: Timeline, series: Series, x: F64) -> Ht
 
   cursor: Html = "<path d='M0 -3V{height + 3.0}' class='cursor'/>"
   """
-    <g transform='translate({x} {bottom + 62.0})'>
+    <g transform='translate({corner.text()})'>
     <text y='-10' class='dates'>{series.title}</text>
     <rect y='-3' width='{width}' height='{height + 6.0}' fill='#fff' stroke='#ddd6c8'/>
     <path d='{path_through(plot(series.values, low, high))}' class='plot' stroke='{series.color}'/>
@@ -70,7 +70,8 @@ fn level_if_steady(lengths: [F64]) -> List<F64> {
   }
 }
 
-pub fn draw(chronicle: Chronicle, timeline: Timeline) -> Html {
+// The charts leave `gap` pixels free below the scene.
+pub fn draw(chronicle: Chronicle, timeline: Timeline, gap: F64) -> Html {
   if chronicle.frames.size < 2 { return "" }  // No time has passed.
 
   (valley, first_year) = (chronicle.glacier.valley, chronicle.frames[0].year)
@@ -103,7 +104,10 @@ pub fn draw(chronicle: Chronicle, timeline: Timeline) -> Html {
   spacing = (right - left - width) / F64(all_series.size - 1)
   charts = List.filled_by(
     all_series.size,
-    index => chart(chronicle, timeline, all_series[index], left + spacing * F64(index)),
+    index => chart(chronicle, timeline, all_series[index], Point {
+      x: left + spacing * F64(index),
+      y: bottom + gap + 62.0,
+    }),
   )
   "{charts}"
 }

@@ -66,7 +66,7 @@ fn place_signs(posts: [Post], obstacles: [Area]) -> List<Area> {
   }
 }
 
-pub type Signpost { post: Post, sign: Area }
+pub type Signpost { post: Post, pub readonly sign: Area }
 
 // The signs stay clear of the obstacles.
 pub fn place(view: View, chronicle: Chronicle, obstacles: [Area]) -> List<Signpost> {
@@ -84,7 +84,7 @@ pub fn place(view: View, chronicle: Chronicle, obstacles: [Area]) -> List<Signpo
 }
 
 // Returns a line from the top of the post to the sign.
-fn Signpost.tether(self) -> List<Point> {
+pub fn Signpost.tether(self) -> List<Point> {
   (foot, sign) = (@post.foot, @sign)
   end = Point {
     x: foot.x.clamp(sign.left + 2.0, sign.right - 2.0),

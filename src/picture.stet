@@ -2,16 +2,17 @@
 import markup
 import ./captions
 import ./charts
-import ./chronicle { Chronicle }
+import ./chronicle { Chronicle, Frame }
 import ./ice_picture
-import ./landmark_picture
+import ./landmark_picture { Signpost }
 import ./landscape
+import ./note_picture { Block, Rock }
 import ./stone_picture
 import ./timeline { Timeline }
 import ./view { View, bottom, left, page_width, right, top }
 
 const style: Html = embed "style.html"
-const page_height = 810.0
+const usual_page_height = 810.0
 
 // A flat, bare valley is still given this many meters of height to show.
 const min_relief = 50.0
@@ -31,6 +32,28 @@ fn view_of(chronicle: Chronicle) -> View {
   View { bed, length: chronicle.glacier.valley.length(), low, high }
 }
 
+// Places the notes that are up in any of these frames.
+fn place_notes(
+  view: View,
+  chronicle: Chronicle,
+  frames: [Frame],
+  signposts: [Signpost],
+) -> List<Block> {
+  notes = chronicle.notes.filter(note => frames.any(frame => note.has_year(frame.year)))
+  if notes.is_empty() { return [] }
+
+  var rock = Rock(view)
+  for area in stone_picture.ridge_label_areas(view, chronicle) { rock.leave_area(area) }
+  for line in stone_picture.leaders(view, chronicle) { rock.leave_line(line) }
+  for line in stone_picture.tracks(view, chronicle) { rock.leave_line(line) }
+  for signpost in signposts {
+    rock.leave_area(signpost.sign)
+    rock.leave_line(signpost.tether())
+  }
+
+  notes.map(note => note_picture.place(note, rock))
+}
+
 pub fn draw(chronicle: Chronicle, is_still: Bool) -> Text {
   (frames, view) = (chronicle.frames, view_of(chronicle))
   timeline = if is_still {
@@ -41,6 +64,10 @@ pub fn draw(chronicle: Chronicle, is_still: Bool) -> Text {
 
   labels = stone_picture.ridge_label_areas(view, chronicle)
   signposts = landmark_picture.place(view, chronicle, labels + [captions.key_area(view, chronicle)])
+  notes =
+    place_notes(view, chronicle, if is_still { frames.last_items(1) } else { frames }, signposts)
+  gap = note_picture.room_below(notes)
+  page_height = usual_page_height + gap
   page: Html = """
     <svg xmlns='http://www.w3.org/2000/svg' viewBox='0 0 {page_width} {page_height}'>
     <title>{chronicle.glacier.valley.title}</title>
@@ -54,9 +81,10 @@ pub fn draw(chronicle: Chronicle, is_still: Bool) -> Text {
     {stone_picture.draw_ground_and_stones(view, chronicle, timeline)}
     {stone_picture.draw_ridge_labels(view, chronicle, timeline)}
     {landmark_picture.draw(signposts)}
+    {note_picture.draw(notes, frames, timeline)}
     {landscape.scales(view)}
     {captions.draw(view, chronicle, timeline)}
-    {charts.draw(chronicle, timeline)}
+    {charts.draw(chronicle, timeline, gap)}
     </svg>
 
     """

@@ -1,6 +1,7 @@
 import ./chronicle
 import ./playback { Movie, y_at }
 import ./samples { Rough, long_ramp, pausing_twice, ramp, scenario_of }
+import ./valley { Year }
 import ./valley_file { Scenario }
 import ./view { Area, Point }
 
@@ -251,6 +252,141 @@ test "twelve of the widest names fit at the head, by the ridges' labels, or unde
   posts = "landmark {each(0, 4000, 5000)} {"@".repeat(30)}\n".repeat(12)
   profile = each(long_ramp(""), "ground 0 2000\nground 4500 3000\nground 5000 2000\n")
   check_landmarks(scenario_of("{profile}{pausing_twice}\n{posts}"))
+}
+
+fn notes_in(movie: Movie) -> List<Int> {
+  (movie.all("class", "note on-rock") + movie.all("class", "note")).sorted()
+}
+
+fn words_of(movie: Movie, note: Int) -> Text {
+  movie.children(note).map(line => unescaped(movie.text(line))).join("").replace(" ", "")
+}
+
+// Each note is up just while the clock shows one of its years, and that's for five seconds or more.
+fn check_note_times(scenario: Scenario, from: Year, last_year: Year) {
+  movie = Movie(draw(chronicle.record(scenario, last_year, 3, from), false))
+  (clocks, drawn) = (movie.all("class", "large end"), notes_in(movie))
+  loop_seconds = movie.seconds else panic("it's animated")
+  times = clocks.map(clock => movie.entrance(clock)) + [1.0]
+  expected = scenario.notes.filter(note => note.first_year <= last_year and note.last_year >= from)
+  expect drawn.map(id => words_of(movie, id)) == expected.map(note => note.words.replace(" ", ""))
+  for index, note in expected {
+    var seconds = 0.0
+    for at, clock in clocks {
+      year = movie.text(clock).to_int() else panic("it's a year")
+      is_due = note.first_year <= year <= note.last_year
+      for time in [times[at], times[at + 1] - 1e-9] {
+        expect movie.is_shown(clock, time) and movie.is_shown(drawn[index], time) == is_due
+      }
+
+      if is_due { seconds += (times[at + 1] - times[at]) * loop_seconds }
+    }
+
+    expect seconds >= 5.0
+  }
+
+  expect 50.0 <= loop_seconds <= 50.0 + 5.02 * F64(expected.size)
+}
+
+type Gap = Int where 0 <= it <= 40
+
+test "wherever notes fall among the frames, each is up in its years, and for long enough" (
+  steps: [(Gap, Gap); 6],
+  from: Gap,
+  cut: Gap,
+) {
+  set_time_limit(120s)
+  var lines = "", year = -250
+  for index, (wait, length) in steps {
+    lines = "note {year + wait} {year + wait + length} Note {index}\n{lines}"
+    year += wait + length + 1
+  }
+
+  end = max(year - 1, -160)
+  history = "climate -250 0 5\nclimate {end} 0 5\nrockfall 0 0 0\n"
+  check_note_times(ramp(history + lines), from - 250, end - cut)
+}
+
+test "twenty notes of a year each all get their time in a long history" {
+  lines = List.filled_by(20, index => "note {index * index * 10} {index * index * 10} N{index}\n")
+  check_note_times(ramp("climate 0 0 5\nclimate 3610 0 5\n{lines.join("")}"), 0, 3610)
+}
+
+test "a still has its year's note, and no other" {
+  scenario = ramp("climate 0 4 5\nclimate 9 4 5\nnote 1 2 One <b> & two\nnote 4 4 Four")
+  for (year, words) in [
+    (0, ""),
+    (1, "One<b>&two"),
+    (2, "One<b>&two"),
+    (3, ""),
+    (4, "Four"),
+    (9, ""),
+  ] {
+    still = Movie(draw(chronicle.record(scenario, year, 15), true))
+    expect notes_in(still).map(id => words_of(still, id)).join("") == words
+  }
+}
+
+// Checks that the scenario's one note is all there, and covers nothing at any time. Returns whether
+// it's in the rock.
+fn check_note_place(scenario: Scenario) -> Bool {
+  record = chronicle.record(scenario, scenario.valley.last_year(), 3)
+  movie = Movie(draw(record, false))
+  [note] = notes_in(movie) else panic("there's one note")
+  expect words_of(movie, note) == scenario.notes[0].words.replace(" ", "")
+  lines = movie.children(note).map(line => area_of_text(movie, line, 18.0, 0.0))
+  if not lines.all(line => is_in_scene(line)) {
+    // It's between the scale of distances and the charts' titles, and the charts are on the page.
+    charts_top = movie.place(movie.all("class", "plot")[0], none).y
+    expect lines.all(line => 80.0 <= line.left and line.right <= 1160.0)
+    expect lines.all(line => 663.0 < line.top and line.bottom < charts_top - 26.0)
+    expect charts_top + 95.0 < movie.number(movie.only("fill", "#faf7f0"), "height")
+    return false
+  }
+
+  ground = movie.corners(movie.only("stroke", "#6b5a4b"), none)
+  signs = movie.all("class", "sign").map(sign => area_of_text(movie, sign + 2, 13.0, 0.5))
+  var taken = key_and_labels(movie) + signs
+  for line in lines {
+    expect y_at(ground, line.left) < line.top and y_at(ground, line.right) < line.top
+    expect ground.all(corner => corner.y < line.top or not (line.left < corner.x < line.right))
+    expect taken.all(other => are_clear(line, other))
+    taken.push(line)
+  }
+
+  for stone in movie.all("class", "marked") {
+    for step in 0..=1000 {
+      at = movie.place(stone, F64(step) / 1000.0)
+      dot = Area { left: at.x - 6.0, top: at.y - 6.0, right: at.x + 6.0, bottom: at.y + 6.0 }
+      expect lines.all(line => are_clear(line, dot))
+    }
+  }
+
+  true
+}
+
+type WordLength = Int where 1 <= it <= 160
+
+test "in any valley, a note of any words is set where it covers nothing" (
+  rough: Rough,
+  posts: Posts,
+  glyph: Glyph,
+  word_length: WordLength,
+  length: WordLength,
+) {
+  set_time_limit(120s)
+  words = "{[u8(glyph)].utf8_lossy().repeat(word_length)} ".repeat(80)
+  landmarks = posts.lines(rough.scenario().valley.length())
+  _ = check_note_place(scenario_of("{rough.text()}{landmarks}note 3 12 {words[..length]}"))
+}
+
+test "a long note is in the rock if there's room, and otherwise below the scene" {
+  note = "note 0 5 {"WWWWWWW ".repeat(20)}"
+  expect check_note_place(scenario_of(long_ramp("{pausing_twice}\n{note}")))
+
+  history = "climate 0 3 1\nclimate 10 3 1\n{note}"
+  expect check_note_place(scenario_of("ground 0 9\nground 900 800\nground 1200 9\n{history}"))
+  expect not check_note_place(scenario_of("ground 0 9\nground 1200 9\n{history}"))
 }
 
 // Returns the top and the bottom of each chart's scale.

@@ -53,7 +53,7 @@ fn numbers_in(text: Str) -> List<F64> {
 fn mix(from: F64, to: F64, share: F64) -> F64 { from + (to - from) * share }
 
 // A time is a share of the way through the loop.
-pub type Movie { elements: List<Element> }
+pub type Movie { elements: List<Element>, pub readonly seconds: F64? }
 
 pub fn Movie.new(svg: Str) -> Movie {
   var elements = List<Element>(), open = List<Int>(), durations = Set<Text>()
@@ -85,8 +85,10 @@ pub fn Movie.new(svg: Str) -> Movie {
     }
   }
 
-  expect open.is_empty() and durations.all(each => each == "50s indefinite")
-  Movie { elements }
+  // All the animations keep time with each other.
+  expect open.is_empty() and durations.size <= 1
+  seconds = durations.keys().first().map(each => number_in(each.trim_suffix("s indefinite")))
+  Movie { elements, seconds }
 }
 
 // Returns the elements that have this attribute, in the order that they're painted.
@@ -97,6 +99,10 @@ pub fn Movie.all(self, attribute: Str, value: Str) -> List<Int> {
 pub fn Movie.only(self, attribute: Str, value: Str) -> Int {
   [id] = @all(attribute, value) else panic("the picture has exactly one")
   id
+}
+
+pub fn Movie.children(self, parent: Int) -> List<Int> {
+  List.filled_by(@elements.size, id => id).filter(id => @elements[id].parent == parent)
 }
 
 pub fn Movie.text(self, id: Int) -> Text { @elements[id].text }

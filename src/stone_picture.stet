@@ -122,6 +122,11 @@ fn arrange(view: View, frame: Frame, rests: [Rest?], radius: F64) -> Arrangement
   Arrangement { points, mounds: mounds.heights }
 }
 
+fn arrange_all(view: View, chronicle: Chronicle, radius: F64) -> List<Arrangement> {
+  rests = rests_of(chronicle.glacier.stones, radius)
+  chronicle.frames.map(frame => arrange(view, frame, rests, radius))
+}
+
 fn draw_mounds(view: View, arrangements: [Arrangement], timeline: Timeline) -> Html {
   shapes = arrangements.map(each => {
     filled(view.outline(each.mounds.map(pixels => pixels / view.pixels_per_meter())))
@@ -223,12 +228,27 @@ fn flag(
     """
 }
 
+// Returns the lines that the stones and the trails follow. They're straight between frames, so
+// they can cut through a hump of the ground.
+pub fn tracks(view: View, chronicle: Chronicle) -> List<List<Point>> {
+  radius = radius_for(chronicle.glacier.falls.size)
+  arrangements = arrange_all(view, chronicle, radius)
+  var all = List.filled_by(
+    chronicle.glacier.falls.size,
+    index => arrangements.filter_map(each => each.points[index]),
+  )
+  for story in chronicle.stories {
+    all.push(earlier_track(view, story, radius) + all[story.index])
+  }
+
+  all
+}
+
 // The ground is drawn here, since it goes over the mounds and under the stones.
 pub fn draw_ground_and_stones(view: View, chronicle: Chronicle, timeline: Timeline) -> Html {
   (falls, frame_count) = (chronicle.glacier.falls, chronicle.frames.size)
   radius = radius_for(falls.size)
-  rests = rests_of(chronicle.glacier.stones, radius)
-  arrangements = chronicle.frames.map(frame => arrange(view, frame, rests, radius))
+  arrangements = arrange_all(view, chronicle, radius)
   var plain = List<Html>(), trails = List<Html>(), marked = List<Html>(), marks_used = 0
   for index, fall in falls {
     track = arrangements.filter_map(each => each.points[index])
@@ -305,6 +325,10 @@ pub fn ridge_label_areas(view: View, chronicle: Chronicle) -> List<Area> {
     right: label.at.x + label.width / 2.0,
     bottom: label.at.y + 38.0 * label.scale,
   })
+}
+
+pub fn leaders(view: View, chronicle: Chronicle) -> List<List<Point>> {
+  place_labels(view, chronicle.ridges).map(label => [label.foot, label.at])
 }
 
 fn Label.draw(self) -> Html {

@@ -23,6 +23,8 @@ path { stroke-linejoin: round }
 .tether { fill: none; stroke: #3a2412 }
 .sign rect { fill: #fff6dc; stroke: #3a2412 }
 .sign text { font-size: 13px; font-weight: bold; text-anchor: middle }
+.note text { font-size: 18px; font-weight: bold }
+.on-rock text { fill: #fff }
 .leader { fill: none; stroke: #ffe9b8 }
 .ridge text { fill: #ffe9b8; text-anchor: middle }
 .dates { font-weight: bold }

@@ -80,6 +80,7 @@ fn Visit.check_ice(self) {
 
 // The history takes the first 45 of the loop's 50 seconds, at an even pace.
 fn Visit.check_pace(self) {
+  expect @movie.seconds == 50.0
   (first_year, last_year) = (@record.frames[0].year, @record.glacier.year)
   for index, frame in @record.frames {
     share = F64(frame.year - first_year) / F64(last_year - first_year)
