@@ -12,15 +12,34 @@ Build it with `stet build`, which writes tmp/main. Then:
     tmp/main examples/larch.valley --still --year 1750 -o poster.svg   # one year, for printing
     tmp/main examples/larch.valley --report                            # the story, as text
 
-Open the time-lapse in a web browser, where it loops every 50 seconds. A viewer that can't animate
-shows its last year. `--year` stops the history early, and `--ridge-stones` sets how many stones
-make a ridge (15 by default). Without `-o` the output is printed, and `-` reads the valley from
-standard input. The exit code is 2 for bad input, and 3 if the output can't be written. A closed
-pipe exits 141.
+Open the time-lapse in a web browser, where it loops every 50 seconds, unless notes slow it. A viewer
+that can't animate shows its last year. `--from` starts later, `--year` stops the history early, and
+`--ridge-stones` sets how many stones make a ridge (15 by default). Without `-o` the output is
+printed, and `-` reads the valley from standard input. The exit code is 2 for bad input, and 3 if
+the output can't be written. A closed pipe exits 141.
 
 A ridge is dated by when its stones were last put down. A front that creeps forward picks them up
 and drops them again, so a ridge can be far younger than the pause that gathered it. If the ice
 leaves a heap and comes back, each visit that paused and left enough stones is a ridge of its own.
+
+## Giving a talk
+[examples/bear.valley](examples/bear.valley) is a talk, with four landmarks and three notes:
+
+    tmp/main examples/bear.valley --from 1850 --year 2025 -o talk.svg
+    tmp/main examples/bear.valley --from 1850 --year 2025 --report
+
+`--from` takes any year from the history's first to the last one shown, which gives a still. The
+earlier years still happen, so this talk opens with stones A and B already in their heap. The clock,
+the charts and the report's account of the ice cover just the years shown. Stones and ridges are
+reported for the whole history.
+
+A landmark is drawn as a named post, and the report says in which of the shown years it had at least
+a meter of ice over it:
+
+    Old bridge at 4,300 m: under ice 1850 to 1908; up to 93 m deep.
+
+A note is up while the clock shows one of its years. If that would be under five seconds, the whole
+time-lapse slows there, and the loop is longer. A still shows its year's note, and the report none.
 
 ## The valley file
 Start from [examples/larch.valley](examples/larch.valley). Each line is one of these, or is blank,
@@ -32,14 +51,16 @@ or is a comment that begins with `#`.
 | `climate YEAR SNOWFALL WARMTH` | Snowfall in meters of ice a year (0 to 50), and the summer's °C at the foot (-50 to 50). Give two or more, in order, from the years -100000 to 100000. The climate changes evenly between them. |
 | `title WORDS` | Optional. |
 | `rockfall FROM TO STONES` | Up to 10000 stones fall between two distances, evenly over the history. With no such line, 300 fall on the upper valley. |
-| `stone YEAR DISTANCE NAME` | A marked stone, with its own color, trail and story. With no such line, three are marked for you. |
+| `stone YEAR DISTANCE NAME` | A marked stone, with its own color, trail and story. With no such line, three are marked for you. Its trail is faint and dashed while it lies on the ground. |
+| `landmark DISTANCE NAME` | A place that visitors know. Give up to 12, with names of up to 30 characters. |
+| `note FROM TO WORDS` | Up to 160 characters to show in those years of the history, both included. Give up to 20, in any order. No two may share a year. |
 
 The valley starts bare, so allow a century or two for the glacier to grow. Each °C melts 1.6 m of
 ice a year, and the air is 0.65 °C cooler for each 100 m of height. A front answers the climate
 decades late, so the clearest ridges come from a warm spell followed by a long, slightly cooler one.
 This is a model for teaching, and not for forecasts.
 
-The example takes under a second, and makes a file of 5 MB. A real valley's 200,000 years take about
+Larch Valley takes under a second, and makes a file of 5 MB. A real valley's 200,000 years take about
 a quarter of a minute, and a very short, steep and snowy one is far slower for each year.
 
 ## What's proved, and what's tested

@@ -343,3 +343,89 @@ test "the report of a single year counts only that year's ice" with scenarios {
     """
   check_report(returning + four_landmarks, expected, " --from 320 --year 320")
 }
+
+const bear_valley = """
+  title Bear Glacier
+  ground 0 3200
+  ground 1000 2850
+  ground 2500 2650
+  ground 3200 2300
+  ground 5000 2100
+  ground 8000 1800
+  climate 1400 2.5 7
+  climate 1850 2.5 7
+  climate 1900 2.4 7.6
+  climate 1930 2.4 7.5
+  climate 1950 2.3 8.2
+  climate 1985 2.4 8.0
+  climate 2025 2.2 9.8
+  climate 2100 2.0 11.5
+  landmark 4300 Old bridge
+  landmark 6500 Visitor center
+  landmark 1500 High hut
+  landmark 3500 Lookout
+  note 1850 1870 The ice has stood at its great ridge for 250 years.
+  note 1911 1911 Stone C comes out on top, after 91 years inside the ice.
+  note 1990 2025 Watch the stones: they still ride downhill as the front melts back.
+
+  """
+
+fn with_bear(text: Str, scene: fn()) {
+  scenarios.run(main, autostart: false, files: [("bear.valley", text)], scene)
+}
+
+test "a talk is reported and drawn for its own years" with scenarios {
+  expected = """
+    Bear Glacier, 1850 to 2025
+    The front is 2,578 m from the valley's head.
+
+    Ice, in cubic meters for each meter of the valley's width:
+      at the start         480,895
+      fell as snow       3,327,200
+      melted             3,635,394
+      left the valley            0
+      remains              172,700
+
+    Stones, of 272 that have fallen:
+      on the ice                18
+      inside the ice             7
+      on the ground            247
+
+    Ridges, where the front paused:
+      1603 to 1883: 166 stones at 4,734 m
+      1975 to 2003: 19 stones at 3,387 m
+
+    Marked stones:
+      A fell at 640 m in 1540, was buried in 1540, came out in 1644, and was left at 4,733 m in 1669.
+      B fell at 640 m in 1680, was buried in 1680, came out in 1785, and was left at 4,734 m in 1808.
+      C fell at 640 m in 1820, was buried in 1820, came out in 1911, and was left at 4,050 m in 1941.
+
+    Landmarks:
+      High hut at 1,500 m: under ice 1850 to 2025; up to 132 m deep.
+      Lookout at 3,500 m: under ice 1850 to 1970; up to 133 m deep.
+      Old bridge at 4,300 m: under ice 1850 to 1908; up to 93 m deep.
+      Visitor center at 6,500 m: not under ice in these years.
+
+    """
+  with_bear(bear_valley, () => {
+    talk = "bear.valley --from 1850 --year 2025"
+    expect run_command("{talk} --report") == CommandResult { stdout: expected }
+    expect run_command("{talk} -o talk.svg") == CommandResult {}
+    expect run_command("bear.valley --from 2026 --year 2025 --report")
+      == refusal("--from must be from 1400 to the last year shown, 2025")
+  })
+}
+
+test "a note that clashes is refused with its line" with scenarios {
+  with_bear(bear_valley + "note 1870 1880 Warmer summers begin.\n", () => {
+    expect run_command("bear.valley --report")
+      == refusal("bear.valley:23: this shares a year with the note for 1850 to 1870")
+  })
+}
+
+test "a landmark beyond the foot is refused with its line" with scenarios {
+  with_bear(bear_valley.cut_text("landmark").0 + "landmark 8001 Car park\n", () => {
+    expect run_command("bear.valley --report")
+      == refusal("bear.valley:16: the valley is only 8000 meters long")
+  })
+}

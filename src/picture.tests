@@ -1,6 +1,6 @@
 import ./chronicle
 import ./playback { Movie, y_at }
-import ./samples { Rough, long_ramp, pausing_twice, ramp, scenario_of }
+import ./samples { Rough, bear, long_ramp, pausing_twice, ramp, scenario_of }
 import ./valley { Year }
 import ./valley_file { Scenario }
 import ./view { Area, Point }
@@ -310,6 +310,11 @@ test "wherever notes fall among the frames, each is up in its years, and for lon
 test "twenty notes of a year each all get their time in a long history" {
   lines = List.filled_by(20, index => "note {index * index * 10} {index * index * 10} N{index}\n")
   check_note_times(ramp("climate 0 0 5\nclimate 3610 0 5\n{lines.join("")}"), 0, 3610)
+}
+
+test "the example talk's notes and landmarks can all be read" {
+  check_note_times(bear(), 1850, 2025)
+  check_landmarks(bear())
 }
 
 test "a still has its year's note, and no other" {

@@ -5,12 +5,15 @@ import ./margins { Margins }
 import ./valley_file { Scenario }
 
 const larch_file: [u8] = embed "../examples/larch.valley"
+const bear_file: [u8] = embed "../examples/bear.valley"
 
 pub fn scenario_of(text: Str) -> Scenario {
   valley_file.parse(text) catch e { panic("a sample valley is valid") }
 }
 
 pub fn larch() -> Scenario { scenario_of(larch_file.utf8_lossy()) }
+
+pub fn bear() -> Scenario { scenario_of(bear_file.utf8_lossy()) }
 
 // An even slope, 3 km long, under the given climate lines.
 pub fn ramp(lines: Str) -> Scenario { scenario_of("ground 0 1600\nground 3000 1000\n{lines}") }

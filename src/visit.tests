@@ -2,7 +2,9 @@
 import ./chronicle { Chronicle, Frame }
 import ./picture
 import ./playback { Movie, number_in, y_at }
-import ./samples { Lasting, Rough, Spell, larch, long_ramp, pausing_twice, scenario_of, watch }
+import ./samples {
+  Lasting, Rough, Spell, bear, larch, long_ramp, pausing_twice, scenario_of, watch,
+}
 import ./view { Point }
 
 // Outlines are drawn in steps of a quarter pixel, and the scales are read to a tenth.
@@ -372,6 +374,11 @@ fn Visit.check_snow_line(self) {
 
 fn Visit.check(self) {
   @check_pace()
+  @check_frames()
+}
+
+// This is all but the pace, which notes change.
+fn Visit.check_frames(self) {
   @check_ice()
   @check_layer_order()
   @check_layer_heights()
@@ -425,6 +432,21 @@ test "the example can open on its retreat, with the ridges that it has by then" 
   visit.check()
   visit.check_no_stone_goes_back()
   expect visit.movie.all("class", "ridge").count(id => visit.movie.is_shown(id, 0.0)) == 2
+}
+
+test "the example talk opens with A and B in their heap, and everything slows together" {
+  visit = Visit(chronicle.record(bear(), 2025, 15, 1850))
+  visit.check_frames()
+  visit.check_no_stone_goes_back()
+
+  movie = visit.movie
+  expect movie.seconds is some(seconds) and seconds > 54.0
+  expect movie.all("class", "post").size == 4 and movie.all("class", "note on-rock").size == 3
+  expect visit.trails(0.0).map(id => movie.attribute(id, "class"))
+    == ["trail old", "trail old", "trail"]
+  for stone in movie.all("class", "marked")[..2] {
+    expect movie.place(stone, 0.0) == movie.place(stone, none)
+  }
 }
 
 // Returns how far a point is from the nearest part of a line.

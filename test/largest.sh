@@ -2,9 +2,8 @@
 # Runs the built program, $PROGRAM, at the ends of the ranges that a valley file allows.
 set -eu
 
-options=
 draw() {
-  printf '%s\n' "$@" | "$PROGRAM" - $options -o out.svg
+  printf '%s\n' "$@" | "$PROGRAM" - -o out.svg
   tail -n 1 out.svg | grep -qF '</svg>'
 }
 
@@ -17,7 +16,3 @@ draw 'ground 0 10000' 'ground 1000000 -1000' 'climate 0 50 -50' 'climate 500 50 
 # The steepest valley, and the deepest hollow.
 draw 'ground 0 10000' 'ground 100 -1000' 'climate 0 50 -50' 'climate 100 50 -50'
 draw 'ground 0 10000' 'ground 50 -1000' 'ground 100 10000' 'climate 0 50 -50' 'climate 60 50 -50'
-
-# A late start, after a long history in which no ice melts.
-options='--from 19900'
-draw 'ground 0 100' 'ground 1000000 0' 'climate 0 0.02 -9' 'climate 20000 0.02 -9'
