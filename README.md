@@ -86,9 +86,14 @@ Proved of the simulation, for every valley and history:
   as many stones of its years lie in its heap as the label says.
 - In every frame, the layers are in order between the bed and the surface. That holds because each
   step clamps them, and says nothing of how they move.
+- Landmarks and notes make no difference to the glacier that a history starts with. Whatever `--from`
+  is, that glacier is taken through every year, in the file's valley and with its stones.
+- A landmark's years under ice are exactly the shown years that began with at least a meter in its
+  column, whether they have a frame or not. Finding its column, its greatest depth and writing them
+  in the report are only tested.
 
-The proofs stop at the frames and the ridges. Nothing is proved about the file's reader, the SVG or
-the report, or about turning the file's meters into columns and back.
+The proofs stop at the frames, the ridges and the landmarks' years. Nothing is proved about the
+file's reader, the SVG or the report, or about turning the file's meters into columns and back.
 
 Only tested:
 - How much ice falls, melts and moves, and where its layers and stones go. They're compared with a
@@ -106,6 +111,11 @@ Only tested:
 - What a visitor sees. A small SVG player in the tests plays the finished time-lapse of the example
   and of generated valleys, and reads back the ice, the layers, the stones, their trails, their
   mounds' size and the ridges' labels. No test uses a real browser.
+- That each frame of a run with `--from`, landmarks and notes has the ice and stones of a run with
+  none, and that a late start opens on the earlier layers and trails.
+- That landmarks' names and notes are in the scene or below it, and clear of what they must be, going
+  by Helvetica's widths. Other letters than ASCII's are given room by a guess. That each note is up
+  in just its years, and for five seconds.
 - Reading the file, the report, the captions and the charts' scales, and that the title, the stones'
   names and the ridges' labels fit.
 - That `-o` refuses the valley file.

@@ -1,7 +1,7 @@
 // Runs the history, and keeps what the report and the picture need from along the way.
-import ./glacier { Glacier }
+import ./glacier { Glacier, may_follow }
 import ./ice { Ice }
-import ./landmarks { Landmark }
+import ./landmarks { Landmark, Span, has_year, spans_under_ice }
 import ./layering { Layering }
 import ./layers { Layer, Layers, are_stacked }
 import ./margins { Margins }
@@ -92,6 +92,8 @@ pub type Chronicle {
     is_compact(ridge) and is_one_visit(ridge, @glacier.stones, @margins)
   }
   claim are_apart(@ridges)
+  claim @frames.size > 0 and @depths.size == @glacier.year - @frames[0].year + 1
+  claim every year in @depths { year.size == @landmarks.size }
   claim every frame in @frames { has_every_stone(frame, @glacier.falls) }
   claim every frame in @frames { has_deposits_of(frame, @glacier.stones) }
   claim every frame in @frames { are_stacked(frame.layers, frame.thickness) }
@@ -125,6 +127,21 @@ spec fn has_deposits_of(frame: Frame, stones: [Stone?]) -> Bool {
   }
 }
 
+// A year's deposits are dated to it, so they change nothing that an earlier frame has to show.
+proof fn keeps_deposits(frames: [Frame], before: [Stone?], after: [Stone?], year: Int) {
+  require before.size == after.size
+  require every frame in frames { frame.year <= year and has_deposits_of(frame, before) }
+  require every index in 0..after.size { may_follow(before[index], after[index], year) }
+
+  require every index in 0..after.size {
+    if before[index] is none and after[index] is some(stone) {
+      stone.place is :on_ice | :on_ground(:fell)
+    }
+  }
+
+  claim every frame in frames { has_deposits_of(frame, after) }
+}
+
 // Returns whether a ridge is labeled in each frame: it is once the last of its stones has come.
 pub fn Chronicle.labeled_frames(self, ridge: Ridge) -> List<Bool> {
   require @ridges.has(ridge)
@@ -138,6 +155,41 @@ pub fn Chronicle.labeled_frames(self, ridge: Ridge) -> List<Bool> {
   @frames.map(frame => frame.year > ridge.last_year)
 }
 
+// Returns the years shown that began with at least a meter of ice on one of the landmarks.
+pub fn Chronicle.years_under_ice(self, landmark: Size) -> List<Span> {
+  require landmark < @landmarks.size
+  claim every index in 0..@depths.size {
+    has_year(result, @frames[0].year + index) == (@depths[index][landmark] >= 1_000_000)
+  }
+
+  claim every span in result { @frames[0].year <= span.first <= span.last <= @glacier.year }
+
+  spans_under_ice(@depths.map(year => year[landmark]), @frames[0].year)
+}
+
+fn depths_at(landmarks: [Landmark], ice: Ice) -> List<Int> {
+  claim are_depths_of(result, landmarks, ice.thickness)
+
+  landmarks.map(landmark => ice.thickness[landmark.cell])
+}
+
+spec fn are_depths_of(depths: [Int], landmarks: [Landmark], thickness: [Int]) -> Bool {
+  depths.size == landmarks.size
+    and every index in 0..landmarks.size { thickness.get(landmarks[index].cell) == depths[index] }
+}
+
+// If the glacier's year is shown, its depths at the landmarks were kept.
+spec fn has_depths_of(
+  depths: [List<Int>],
+  first_shown: Int,
+  landmarks: [Landmark],
+  glacier: Glacier,
+) -> Bool {
+  glacier.year < first_shown
+    or (glacier.year - first_shown < depths.size
+      and are_depths_of(depths[glacier.year - first_shown], landmarks, glacier.ice.thickness))
+}
+
 // The years before `from` happen all the same, but have no frames.
 pub fn record(
   scenario: Scenario,
@@ -149,6 +201,21 @@ pub fn record(
   require scenario.valley.first_year() <= (from else last_year) <= last_year
   claim result.min_stones == min_stones and result.glacier.year == last_year
   claim identical(result.glacier.falls, scenario.falls)
+  claim identical(result.landmarks, scenario.landmarks)
+  claim result.frames[0].year == (from else scenario.valley.first_year())
+
+  // Whatever is shown, the glacier goes through every year of its own valley's history.
+  claim identical(result.glacier.valley, scenario.valley)
+  claim Glacier.pass_year.calls.size == last_year - scenario.valley.first_year()
+
+  // The depths are the glacier's, as it began and after each year.
+  claim every Glacier.new(_) returned glacier {
+    has_depths_of(result.depths, result.frames[0].year, scenario.landmarks, glacier)
+  }
+
+  claim every Glacier.pass_year(glacier, _) returned _ {
+    has_depths_of(result.depths, result.frames[0].year, scenario.landmarks, glacier)
+  }
 
   var glacier = Glacier(scenario), layers = Layers(), stories = List<Story>()
   for index, fall in scenario.falls {
@@ -162,10 +229,31 @@ pub fn record(
   var margins = Margins(glacier.year), depths = List<List<Int>>()
   loop {
     invariant identical(glacier.falls, scenario.falls)
-    invariant every frame in frames { has_every_stone(frame, glacier.falls) }
-    invariant every frame in frames {
-      frame.year <= glacier.year and has_deposits_of(frame, glacier.stones)
+    invariant identical(glacier.valley, scenario.valley) and glacier.year <= last_year
+    invariant Glacier.pass_year.calls.size == glacier.year - scenario.valley.first_year()
+    invariant are_stacked(layers.oldest_first, glacier.ice.all_meters())
+    invariant every frame in frames { are_stacked(frame.layers, frame.thickness) }
+    invariant if glacier.year <= first_shown {
+      frames.size == 0
+    } else {
+      frames.size > 0 and frames[0].year == first_shown
     }
+
+    invariant depths.size == max(glacier.year - first_shown, 0)
+    invariant every each in depths { each.size == scenario.landmarks.size }
+    invariant every Glacier.new(_) returned earlier {
+      (earlier.year == glacier.year and earlier.ice.thickness == glacier.ice.thickness)
+        or has_depths_of(depths, first_shown, scenario.landmarks, earlier)
+    }
+
+    invariant every Glacier.pass_year(earlier, _) returned _ {
+      (earlier.year == glacier.year and earlier.ice.thickness == glacier.ice.thickness)
+        or has_depths_of(depths, first_shown, scenario.landmarks, earlier)
+    }
+
+    invariant every frame in frames { has_every_stone(frame, glacier.falls) }
+    invariant every frame in frames { frame.year <= glacier.year }
+    invariant every frame in frames { has_deposits_of(frame, glacier.stones) }
 
     year = glacier.year
     fronts.push(glacier.front())
@@ -174,7 +262,7 @@ pub fn record(
     if year < first_shown {
       for edit story in stories { story.extend_trail(glacier) }
     } else {
-      depths.push(scenario.landmarks.map(landmark => glacier.ice.thickness[landmark.cell]))
+      depths.push(depths_at(scenario.landmarks, glacier.ice))
       has_frame = year == first_shown
         or year == last_year
         or year % frame_years == 0
@@ -182,8 +270,10 @@ pub fn record(
       if has_frame { frames.push(frame_of(glacier, layers, ice_velocity)) }
     }
 
+    prove every frame in frames { has_deposits_of(frame, glacier.stones) }
     if year == last_year { break }
 
+    spec before = glacier.stones
     if layering.has_layer(year) { layers.lay(year, glacier.ice) }
     glacier.pass_year((motion, ice) => {
       layers.follow(motion, ice)
@@ -191,6 +281,7 @@ pub fn record(
     })
 
     prove are_stacked(layers.oldest_first, glacier.ice.all_meters())
+    proof keeps_deposits(frames, before, glacier.stones, year)
     for edit story in stories {
       if glacier.stones[story.index] is some(stone) { story.observe(stone, year) }
     }

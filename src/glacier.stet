@@ -55,7 +55,8 @@ fn with_fallen(
 }
 
 pub fn Glacier.new(scenario: Scenario) -> Glacier {
-  claim identical(result.falls, scenario.falls)
+  claim identical(result.falls, scenario.falls) and identical(result.valley, scenario.valley)
+  claim result.year == scenario.valley.first_year()
 
   (valley, falls) = (scenario.valley, scenario.falls)
   terrain = Terrain { bed: valley.bed(), cell_width: valley.cell_width() }
@@ -63,6 +64,14 @@ pub fn Glacier.new(scenario: Scenario) -> Glacier {
   unfallen: List<Stone?> = List.filled(falls.size, none)
   stones = with_fallen(unfallen, falls, year, ice, terrain.cell_width)
   Glacier { valley, terrain, year, ice, falls, stones }
+}
+
+// Only `pass_year` changes a glacier, and it goes by nothing else. So if two begin alike, they stay
+// alike.
+pub proof fn landmarks_and_notes_are_ignored(one: Scenario, other: Scenario) {
+  require identical(one.valley, other.valley) and identical(one.falls, other.falls)
+
+  claim identical(Glacier(one), Glacier(other))
 }
 
 pub fn Glacier.weather(self) -> Weather {
@@ -82,6 +91,10 @@ fn carry(stones: [Stone?], motion: Motion, ice: Ice, year: Year) -> List<Stone?>
   stones.map(entry => entry.map(stone => stone.after_step(motion, ice, year)))
 }
 
+pub spec fn may_follow(before: Stone?, after: Stone?, year: Int) -> Bool {
+  if before is some(was) { after is some(stone) and may_become(was, stone, year) }
+}
+
 // The next four are about the steps that `pass_year` has taken so far.
 spec fn has_run_up() -> Bool {
   any flow.step(_, _, _) returned motion { motion.crossed.any(meters => meters < 0.0) }
@@ -93,10 +106,9 @@ spec fn has_overrun(stone: Stone) -> Bool {
 
 // A stone has gone toward the head only if some ice did, and has left the ground only if it was
 // overrun there.
-spec fn is_outcome(before: Stone?, after: Stone?, year: Int) -> Bool {
+spec fn is_outcome(before: Stone?, after: Stone?) -> Bool {
   if before is some(was) {
     after is some(stone)
-      and may_become(was, stone, year)
       and (stone.position >= was.position or has_run_up())
       and (stone == was or was.place is not :on_ground(_) or has_overrun(was))
   }
@@ -127,8 +139,10 @@ pub fn Glacier.pass_year(edit self, follow: fn(Motion, Ice)) {
 
   // A stone that lies still keeps its place and its date.
   claim every index in 0..@stones.size {
-    is_outcome((old @stones)[index], @stones[index], old @year)
+    may_follow((old @stones)[index], @stones[index], old @year)
   }
+
+  claim every index in 0..@stones.size { is_outcome((old @stones)[index], @stones[index]) }
 
   // A new stone lands where the file says.
   claim every index in 0..@stones.size {
@@ -144,8 +158,10 @@ pub fn Glacier.pass_year(edit self, follow: fn(Motion, Ice)) {
     invariant is_as_carried(@stones, old @stones)
     invariant ticks_left == ticks_per_year or carry called
     invariant every index in 0..@stones.size {
-      is_outcome((old @stones)[index], @stones[index], @year)
+      may_follow((old @stones)[index], @stones[index], @year)
     }
+
+    invariant every index in 0..@stones.size { is_outcome((old @stones)[index], @stones[index]) }
 
     motion = flow.step(edit @ice, @terrain, ticks_left)
     weather.act_on(edit @ice, @terrain.bed, motion.years())

@@ -14,11 +14,37 @@ pub data Landmark { name: Text, distance: F64, cell: Cell }
 // Both years are included.
 pub data Span { first: Int, last: Int }
 
+pub spec fn has_year(spans: [Span], year: Int) -> Bool {
+  any span in spans { span.first <= year <= span.last }
+}
+
+// They're in order, and there's a year between each and the next.
+pub spec fn are_separate(spans: [Span]) -> Bool {
+  (every span in spans { span.first <= span.last })
+    and every index in 1..spans.size { spans[index - 1].last + 1 < spans[index].first }
+}
+
 // Returns the runs of years with at least a meter of ice, given its thickness in each year from
 // `first_year` on.
 pub fn spans_under_ice(depths: [Int], first_year: Int) -> List<Span> {
+  claim every index in 0..depths.size {
+    has_year(result, first_year + index) == (depths[index] >= 1_000_000)
+  }
+
+  claim every span in result {
+    first_year <= span.first and span.last < first_year + depths.size
+  }
+
+  claim are_separate(result)
+
   var spans = List<Span>()
   for index, depth in depths {
+    invariant every span in spans { first_year <= span.first and span.last < first_year + index }
+    invariant are_separate(spans)
+    invariant every done in 0..index {
+      has_year(spans, first_year + done) == (depths[done] >= 1_000_000)
+    }
+
     if depth < per_meter { continue }
 
     year = first_year + index

@@ -2,7 +2,6 @@
 import ./chronicle { Chronicle, Story }
 import ./glacier { Glacier }
 import ./ice { Ice, to_meters }
-import ./landmarks { spans_under_ice }
 import ./stone { Place, distance_of }
 
 pub fn whole(number: F64) -> Text { number.to_fixed(0).with_commas() }
@@ -85,20 +84,19 @@ fn story_text(glacier: Glacier, story: Story) -> Text {
   "{text}, and {ending}."
 }
 
-fn cover_text(depths: [Int], first_year: Int) -> Text {
-  spans = spans_under_ice(depths, first_year)
+fn cover_text(chronicle: Chronicle, landmark: Size) -> Text {
+  spans = chronicle.years_under_ice(landmark)
   if spans.is_empty() { return "not under ice in these years" }
 
   years = spans.map(span => "{span.first} to {span.last}").join(", ")
-  deepest = depths.max() else panic("a span has years")
+  deepest = chronicle.depths.map(year => year[landmark]).max() else panic("a span has years")
   "under ice {years}; up to {whole(to_meters(deepest))} m deep"
 }
 
 fn landmark_list(chronicle: Chronicle) -> Text {
   var text = "Landmarks:\n"
   for index, landmark in chronicle.landmarks {
-    cover = cover_text(chronicle.depths.map(year => year[index]), chronicle.frames[0].year)
-    text.add("  {landmark.name} at {whole(landmark.distance)} m: {cover}.\n")
+    text.add("  {landmark.name} at {whole(landmark.distance)} m: {cover_text(chronicle, index)}.\n")
   }
 
   text
