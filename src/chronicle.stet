@@ -60,6 +60,9 @@ const max_frame_gaps = 100
 
 fn frame_of(glacier: Glacier, layers: Layers, ice_velocity: F64) -> Frame {
   claim has_every_stone(result, glacier.falls)
+  claim if are_stacked(layers.oldest_first, glacier.ice.all_meters()) {
+    are_stacked(result.layers, result.thickness)
+  }
 
   Frame {
     year: glacier.year,
@@ -286,6 +289,9 @@ pub fn record(
       if glacier.stones[story.index] is some(stone) { story.observe(stone, year) }
     }
   }
+
+  // The loop is left partway through, so its invariant doesn't cover the last frame.
+  prove every frame in frames { are_stacked(frame.layers, frame.thickness) }
 
   found =
     ridges.find(glacier.stones, margins, min_stones).filter(ridge => margins.has_paused_at(ridge))

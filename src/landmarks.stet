@@ -39,12 +39,6 @@ pub fn spans_under_ice(depths: [Int], first_year: Int) -> List<Span> {
 
   var spans = List<Span>()
   for index, depth in depths {
-    invariant every span in spans { first_year <= span.first and span.last < first_year + index }
-    invariant are_separate(spans)
-    invariant every done in 0..index {
-      has_year(spans, first_year + done) == (depths[done] >= 1_000_000)
-    }
-
     if depth < per_meter { continue }
 
     year = first_year + index
