@@ -1,7 +1,9 @@
 # Notes
 
 ## Open questions
-None.
+- Should a growing ridge be labeled from its very first stone? The spec labels a ridge only where
+  enough stones were deposited, so its label waits until it has `--ridge-stones` of them. A talk that
+  opens sooner has no label there yet, though the report gives that smaller count.
 
 ## Rules that must always hold
 1. Ice is never less than nothing thick.
@@ -16,6 +18,8 @@ None.
    of its heap.
 8. Starting later, landmarks and notes never change what happens to the ice or stones in any year.
 9. A landmark is reported under ice in exactly the shown years when it was.
+10. A label's count never falls, and ends at the report's count for that ridge.
+11. Labeling a ridge early changes nothing of the ice, the stones, or its final dates, count and place.
 
 ## Other rules
 - The valley has an even width, and is simulated as 120 columns. Finer detail in the profile is lost.
@@ -25,7 +29,14 @@ None.
 - A front that creeps forward picks its stones up too, and doesn't push them. So a ridge's label can
   be gone for a decade or two.
 - A stone whose ice leaves the valley stays on the ground at the foot, and is in no ridge.
-- Only the ridges that are there in the last year are labeled, each from when its last stone came.
+- Only the ridges that are there in the last year are labeled, each from the first frame in which it
+  has `--ridge-stones` stones.
+- Until its last stone has come, a label reads "since" its first year, and counts its own stones that
+  were left before the year on the clock. Those that the ice will take back aren't its own, nor are
+  another visit's. A count of one reads "1 stone so far".
+- A label keeps one place, with room for both wordings. It has the same place in a still.
+- With `--from`, a ridge's line in the report says how many of its stones were left before that
+  year, if that's some but not all.
 - A heap is up to 3 whole columns, and holds three times as many stones as the 3 columns on either
   side do on average. Another heap in those columns isn't counted against it, but two within 3
   columns are one heap.
