@@ -31,7 +31,10 @@ leaves a heap and comes back, each visit that paused and left enough stones is a
 `--from` takes any year from the history's first to the last one shown, which gives a still. The
 earlier years still happen, so this talk opens with stones A and B already in their heap. The clock,
 the charts and the report's account of the ice cover just the years shown. Stones and ridges are
-reported for the whole history.
+reported for the whole history. If the talk opens on a ridge that's partly built, its line says how
+far it had got:
+
+    1603 to 1883: 166 stones at 4,734 m, 150 of them before 1850
 
 A landmark is drawn as a named post, and the report says in which of the shown years it had at least
 a meter of ice over it:

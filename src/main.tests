@@ -392,7 +392,7 @@ test "a talk is reported and drawn for its own years" with scenarios {
       on the ground            247
 
     Ridges, where the front paused:
-      1603 to 1883: 166 stones at 4,734 m
+      1603 to 1883: 166 stones at 4,734 m, 150 of them before 1850
       1975 to 2003: 19 stones at 3,387 m
 
     Marked stones:
@@ -414,6 +414,147 @@ test "a talk is reported and drawn for its own years" with scenarios {
     expect run_command("bear.valley --from 2026 --year 2025 --report")
       == refusal("--from must be from 1400 to the last year shown, 2025")
   })
+}
+
+test "the report says how many of a growing ridge's stones came before --from" with scenarios {
+  from_1700 = """
+    Bear Glacier, 1700 to 1900
+    The front is 4,384 m from the valley's head.
+
+    Ice, in cubic meters for each meter of the valley's width:
+      at the start         480,887
+      fell as snow       3,980,400
+      melted             4,050,306
+      left the valley            0
+      remains              410,981
+
+    Stones, of 218 that have fallen:
+      on the ice                18
+      inside the ice            24
+      on the ground            176
+
+    Ridges, where the front paused:
+      1603 to 1883: 166 stones at 4,734 m, 85 of them before 1700
+
+    Marked stones:
+      A fell at 640 m in 1540, was buried in 1540, came out in 1644, and was left at 4,733 m in 1669.
+      B fell at 640 m in 1680, was buried in 1680, came out in 1785, and was left at 4,734 m in 1808.
+      C fell at 640 m in 1820, was buried in 1820, and is now inside the ice at 3,545 m.
+
+    """
+  from_1883 = """
+    Bear Glacier, 1883 to 1900
+    The front is 4,384 m from the valley's head.
+
+    Ice, in cubic meters for each meter of the valley's width:
+      at the start         447,020
+      fell as snow         328,848
+      melted               364,887
+      left the valley            0
+      remains              410,981
+
+    Stones, of 218 that have fallen:
+      on the ice                18
+      inside the ice            24
+      on the ground            176
+
+    Ridges, where the front paused:
+      1603 to 1883: 166 stones at 4,734 m, 163 of them before 1883
+
+    Marked stones:
+      A fell at 640 m in 1540, was buried in 1540, came out in 1644, and was left at 4,733 m in 1669.
+      B fell at 640 m in 1680, was buried in 1680, came out in 1785, and was left at 4,734 m in 1808.
+      C fell at 640 m in 1820, was buried in 1820, and is now inside the ice at 3,545 m.
+
+    """
+  from_1884 = """
+    Bear Glacier, 1884 to 1900
+    The front is 4,384 m from the valley's head.
+
+    Ice, in cubic meters for each meter of the valley's width:
+      at the start         445,178
+      fell as snow         309,376
+      melted               343,573
+      left the valley            0
+      remains              410,981
+
+    Stones, of 218 that have fallen:
+      on the ice                18
+      inside the ice            24
+      on the ground            176
+
+    Ridges, where the front paused:
+      1603 to 1883: 166 stones at 4,734 m
+
+    Marked stones:
+      A fell at 640 m in 1540, was buried in 1540, came out in 1644, and was left at 4,733 m in 1669.
+      B fell at 640 m in 1680, was buried in 1680, came out in 1785, and was left at 4,734 m in 1808.
+      C fell at 640 m in 1820, was buried in 1820, and is now inside the ice at 3,545 m.
+
+    """
+  with_bear(bear_valley.cut_text("landmark").0, () => {
+    for (from, expected) in [(1700, from_1700), (1883, from_1883), (1884, from_1884)] {
+      expect run_command("bear.valley --from {from} --year 1900 --report")
+        == CommandResult { stdout: expected }
+    }
+  })
+}
+
+test "none of a ridge's stones came before its first year" with scenarios {
+  expected = """
+    The glacier's conveyor belt, 189 to 300
+    The front is 2,893 m from the valley's head.
+
+    Ice, in cubic meters for each meter of the valley's width:
+      at the start         386,558
+      fell as snow       1,665,000
+      melted             1,823,292
+      left the valley            0
+      remains              228,266
+
+    Stones, of 182 that have fallen:
+      on the ice                22
+      inside the ice            30
+      on the ground            130
+
+    Ridges, where the front paused:
+      189 to 264: 97 stones at 4,042 m
+
+    Marked stones:
+      X fell at 400 m in 100, was buried in 100, came out in 206, and was left at 4,042 m in 228.
+
+    """
+  check_report(returning, expected, " --from 189 --year 300")
+}
+
+test "an older ridge of the same heap isn't counted among the earlier stones" with scenarios {
+  expected = """
+    The glacier's conveyor belt, 600 to 670
+    The front is 2,804 m from the valley's head.
+
+    Ice, in cubic meters for each meter of the valley's width:
+      at the start         383,408
+      fell as snow       1,050,000
+      melted             1,217,532
+      left the valley            0
+      remains              215,876
+
+    Stones, of 303 that have fallen:
+      on the ice                16
+      inside the ice            20
+      on the ground            267
+
+    Ridges, where the front paused:
+      194 to 255: 65 stones at 4,000 m
+      529 to 634: 178 stones at 4,000 m, 159 of them before 600
+
+    Marked stones:
+      A fell at 400 m in 134, was buried in 134, came out in 239, and was left at 4,000 m in 534.
+      B fell at 400 m in 268, was buried in 268, came out in 374, and was left at 4,000 m in 536.
+      C fell at 400 m in 402, was buried in 402, came out in 507, and was left at 4,000 m in 533.
+
+    """
+  check_report(pausing_twice, expected, " --from 600")
 }
 
 test "a note that clashes is refused with its line" with scenarios {

@@ -56,11 +56,19 @@ fn ridge_list(chronicle: Chronicle) -> Text {
   }
 
   var text = "Ridges, where the front paused:\n"
+  first_shown = chronicle.frames[0].year
   for ridge in chronicle.ridges {
     distance = distance_text(chronicle.glacier, ridge.middle)
     text.add(
-      "  {ridge.first_year} to {ridge.last_year}: {ridge.stones.with_commas()} stones at {distance}\n"
+      "  {ridge.first_year} to {ridge.last_year}: {ridge.stones.with_commas()} stones at {distance}"
     )
+
+    earlier = ridge.stones_before(first_shown, chronicle.glacier.stones)
+    if 0 < earlier < ridge.stones {
+      text.add(", {earlier.with_commas()} of them before {first_shown}")
+    }
+
+    text.add("\n")
   }
 
   text

@@ -1,5 +1,7 @@
 import ./chronicle
-import ./samples { Lasting, Rough, larch, ramp, scenario_of, watch }
+import ./samples { Lasting, Rough, larch, left_before, ramp, scenario_of, watch }
+import ./valley { Year }
+import ./valley_file { Scenario }
 
 // Returns the number that a line ends with.
 fn figure(text: Str, label: Str) -> F64 {
@@ -23,6 +25,24 @@ test "in any valley, the report's accounts are the glacier's, and add up" (rough
   expect figure(text, "on the ground") == F64(places.count(place => place is :on_ground(_)))
 }
 
+// From the ice that remains on, a later start's report is the whole history's, but for the counts
+// of the ridges that were then partly built.
+fn check_stones_and_ridges(scenario: Scenario, from: Year) {
+  last_year = scenario.valley.last_year()
+  record = chronicle.record(scenario, last_year, 3)
+  var expected = report(record).lines().map(line => "{line}")
+  for index, ridge in record.ridges {
+    if not (ridge.first_year < from <= ridge.last_year) { continue }
+
+    heading = expected.find("Ridges, where the front paused:") else panic("there's a ridge")
+    earlier = left_before(from, ridge, record.glacier)
+    expected[heading + 1 + index].add(", {earlier} of them before {from}")
+  }
+
+  text = report(chronicle.record(scenario, last_year, 3, from))
+  expect text.cut_text("remains").1 == "{expected.join("\n")}\n".cut_text("remains").1
+}
+
 type Start = Int where 0 <= it <= 12
 
 test "a later start counts the ice from then on, and the stones as before" (
@@ -38,7 +58,16 @@ test "a later start counts the ice from then on, and the stones as before" (
     expect figure(text, label).is_near(figure(in_full, label) - figure(until_then, label), 1.001)
   }
 
-  expect text.cut_text("remains").1 == in_full.cut_text("remains").1
+  check_stones_and_ridges(rough.scenario(), from)
+}
+
+test "over centuries, just the ridges that were partly built say how far they had got" (
+  lasting: Lasting,
+  start: Percent,
+) {
+  set_time_limit(120s)
+  scenario = lasting.scenario()
+  check_stones_and_ridges(scenario, -100 + (scenario.valley.last_year() + 100) * start / 100)
 }
 
 // The example is 4 km long.

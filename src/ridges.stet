@@ -44,6 +44,10 @@ pub spec fn lies_in(entry: Stone?, ridge: Ridge) -> Bool {
   came_in(entry, ridge.heap, ridge.first_year, ridge.last_year)
 }
 
+pub spec fn came_before(entry: Stone?, ridge: Ridge, year: Int) -> Bool {
+  lies_in(entry, ridge) and date_of(entry) < year
+}
+
 // The ridge's label tells the truth: that many stones were deposited there in those years, and some
 // came in the first year and in the last.
 pub spec fn is_true_to(ridge: Ridge, stones: [Stone?]) -> Bool {
@@ -97,6 +101,23 @@ fn deposit_in(entry: Stone?, heap: Stretch) -> Deposit? {
   } else {
     none
   }
+}
+
+// Counts the ridge's own stones that were left before a year began. `stones` are those that it was
+// found among, so one that the ice took back is never counted.
+pub fn Ridge.stones_before(self, year: Int, stones: [Stone?]) -> Int {
+  claim result == stones.count(entry => came_before(entry, self, year))
+  claim if is_true_to(self, stones) {
+    result <= @stones
+      and (result > 0) == (year > @first_year)
+      and (result == @stones) == (year > @last_year)
+  }
+
+  stones.count(entry => {
+    deposit_in(entry, @heap) is some(deposit)
+      and @first_year <= deposit.year <= @last_year
+      and deposit.year < year
+  })
 }
 
 // Counts and dates the stones that came to a heap from `first_year` to `end_year`.

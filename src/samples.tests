@@ -2,6 +2,7 @@
 import ./glacier { Glacier }
 import ./ice { Ice }
 import ./margins { Margins }
+import ./ridges { Ridge }
 import ./valley_file { Scenario }
 
 const larch_file: [u8] = embed "../examples/larch.valley"
@@ -60,6 +61,17 @@ pub fn watch(scenario: Scenario, check: fn(Glacier)) -> Glacier {
 
 pub fn at_end(scenario: Scenario) -> Glacier {
   watch(scenario, _ => {})
+}
+
+// A plain model of a growing ridge's count. The glacier is as its history ends.
+pub fn left_before(year: Int, ridge: Ridge, glacier: Glacier) -> Int {
+  dates = glacier.stones.filter_map(entry => {
+    stone = try entry
+    :on_ground(:deposited(date)) = stone.place else return none
+    if ridge.from <= stone.position <= ridge.to { date } else { none }
+  })
+
+  dates.count(date => ridge.first_year <= date < min(year, ridge.last_year + 1))
 }
 
 // Ice that has an edge in every cell from the year 0 to 2000, so that no heap is divided.
