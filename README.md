@@ -22,6 +22,10 @@ A ridge is dated by when its stones were last put down. A front that creeps forw
 and drops them again, so a ridge can be far younger than the pause that gathered it. If the ice
 leaves a heap and comes back, each visit that paused and left enough stones is a ridge of its own.
 
+A ridge's label goes up as soon as enough stones have come to make one, and counts them as it grows:
+"since 1603", "ridge of 150 stones so far". After its last stone, and in a still, the label gives its
+dates and its whole count.
+
 ## Giving a talk
 [examples/bear.valley](examples/bear.valley) is a talk, with four landmarks and three notes:
 

@@ -145,17 +145,21 @@ proof fn keeps_deposits(frames: [Frame], before: [Stone?], after: [Stone?], year
   claim every frame in frames { has_deposits_of(frame, after) }
 }
 
-// Returns whether a ridge is labeled in each frame: it is once the last of its stones has come.
-pub fn Chronicle.labeled_frames(self, ridge: Ridge) -> List<Bool> {
+// Returns the count on a ridge's label in each frame. It has no label until enough of its stones
+// have come to make a ridge.
+pub fn Chronicle.label_counts(self, ridge: Ridge) -> List<Int?> {
   require @ridges.has(ridge)
-  claim result.size == @frames.size and result.last() == true
+  claim result.size == @frames.size and result[result.size - 1] == ridge.stones
   claim every index in 0..@frames.size {
-    if result[index] {
-      @frames[index].stones.count(entry => lies_in(entry, ridge)) >= ridge.stones >= @min_stones
+    if result[index] is some(count) {
+      @frames[index].stones.count(entry => lies_in(entry, ridge)) >= count >= @min_stones
     }
   }
 
-  @frames.map(frame => frame.year > ridge.last_year)
+  @frames.map(frame => {
+    count = ridge.stones_before(frame.year, @glacier.stones)
+    if count >= @min_stones { count } else { none }
+  })
 }
 
 // Returns the years shown that began with at least a meter of ice on one of the landmarks.

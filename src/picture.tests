@@ -1,6 +1,6 @@
 import ./chronicle
 import ./playback { Movie, y_at }
-import ./samples { Rough, bear, long_ramp, pausing_twice, ramp, scenario_of }
+import ./samples { Lasting, Rough, bear, larch, long_ramp, pausing_twice, ramp, scenario_of }
 import ./valley { Year }
 import ./valley_file { Scenario }
 import ./view { Area, Point }
@@ -191,19 +191,60 @@ fn is_in_scene(area: Area) -> Bool {
   80.0 <= area.left and area.right <= 1160.0 and 96.0 <= area.top and area.bottom <= 640.0
 }
 
-// Returns each line of the key and of the ridges' labels.
+// Returns each line of the key and of the ridges' labels, in all their wordings.
 fn key_and_labels(movie: Movie) -> List<Area> {
   key = movie.all("x", "1148").map(id => area_of_text(movie, id, 12.5, 1.0))
   expect key.size >= 4
-  key + movie.all("class", "ridge").flat_map(label => {
+  key + movie.labels().flat_map(label => {
     [area_of_text(movie, label + 1, 16.0, 0.5), area_of_text(movie, label + 2, 12.5, 0.5)]
   })
+}
+
+// Whatever a label says, it's in the scene, and clear of all that the others ever say. Returns how
+// many labels there are.
+fn check_wordings(scenario: Scenario, min_stones: Int) -> Int {
+  movie = Movie(draw(chronicle.record(scenario, scenario.valley.last_year(), min_stones), false))
+  lines = movie.labels().flat_map(id => {
+    at = movie.place(id, none)
+    [(at, area_of_text(movie, id + 1, 16.0, 0.5)), (at, area_of_text(movie, id + 2, 12.5, 0.5))]
+  })
+
+  for (at, line) in lines {
+    expect is_in_scene(line)
+    expect lines.all(((other_at, other)) => other_at == at or are_clear(line, other))
+  }
+
+  places = Set.of(lines.map(((at, _)) => at.text()))
+  expect places.size == movie.all("class", "leader").size
+  places.size
+}
+
+test "a growing label fits by the valley's foot, and beside another of its heap" {
+  expect check_wordings(larch(), 15) == 3
+  expect check_wordings(scenario_of(long_ramp(pausing_twice)), 15) == 2
+}
+
+test "growing labels fit when there are too many to set at their full size" {
+  // Each warm spell sends the front back, and the cooler years after it make it pause.
+  spells = List.filled_by(9, step => {
+    (year, warmth) = (150 * step, 5.2 + 0.1 * F64(step))
+    "climate {year} 4 {warmth + 0.2}\nclimate {year + 30} 4 {warmth}\nclimate {year + 149} 4 {warmth}\n"
+  })
+
+  expect check_wordings(ramp("rockfall 100 500 600\n{spells.join("")}"), 3) == 8
+}
+
+test "over centuries in any falling valley, both of a label's wordings can be read" (
+  lasting: Lasting,
+) {
+  set_time_limit(120s)
+  _ = check_wordings(lasting.scenario(), 3)
 }
 
 // Each post stands on the ground, in front of the ice and the mounds. A line joins it to its name,
 // which is in the scene and clear of the others, the labels and the key.
 fn check_landmarks(scenario: Scenario) {
-  movie = Movie(draw(chronicle.record(scenario, scenario.valley.last_year(), 3), true))
+  movie = Movie(draw(chronicle.record(scenario, scenario.valley.last_year(), 3), false))
   (posts, signs) = (movie.all("class", "post"), movie.all("class", "sign"))
   expect posts.size == scenario.landmarks.size and signs.size == posts.size
   ground = movie.corners(movie.only("stroke", "#6b5a4b"), none)

@@ -276,12 +276,26 @@ pub fn draw_ground_and_stones(view: View, chronicle: Chronicle, timeline: Timeli
   "{draw_mounds(view, arrangements, timeline)}{ground(view)}{trails}{plain}{marked}"
 }
 
-fn dates_text(ridge: Ridge) -> Text { "{ridge.first_year} to {ridge.last_year}" }
-fn count_text(ridge: Ridge) -> Text { "ridge of {ridge.stones.with_commas()} stones" }
+// A label's two lines.
+data Wording { dates: Text, count: Text }
 
-// This includes the space between it and the next.
+fn finished_wording(ridge: Ridge) -> Wording {
+  Wording {
+    dates: "{ridge.first_year} to {ridge.last_year}",
+    count: "ridge of {ridge.stones.with_commas()} stones",
+  }
+}
+
+fn growing_wording(ridge: Ridge, count: Int) -> Wording {
+  Wording { dates: "since {ridge.first_year}", count: "ridge of {count.with_noun("stone")} so far" }
+}
+
+fn Wording.width(self) -> F64 { max(text_width(@dates, 16.0), text_width(@count, 12.5)) }
+
+// This is room for all that a label will say, since no count is wider than its last. It includes
+// the space between it and the next.
 fn label_width(ridge: Ridge) -> F64 {
-  max(text_width(dates_text(ridge), 16.0), text_width(count_text(ridge), 12.5)) + 8.0
+  max(finished_wording(ridge).width(), growing_wording(ridge, ridge.stones).width()) + 8.0
 }
 
 // Moves labels apart until they're `gap` from each other and inside the scene. They keep their
@@ -331,17 +345,37 @@ pub fn leaders(view: View, chronicle: Chronicle) -> List<List<Point>> {
   place_labels(view, chronicle.ridges).map(label => [label.foot, label.at])
 }
 
-fn Label.draw(self) -> Html {
+fn Label.draw_wording(self, class: Str, wording: Wording) -> Html {
   """
-    <path class='leader' d='{path_through([@foot, @at])}'/>
-    <g class='ridge' transform='translate({@at.text()}) scale({@scale.round_to(2)})'>
-    <text y='17' class='dates'>{dates_text(@ridge)}</text>
-    <text y='33' class='small'>{count_text(@ridge)}</text></g>
+    <g class='{class}' transform='translate({@at.text()}) scale({@scale.round_to(2)})'>
+    <text y='17' class='dates'>{wording.dates}</text>
+    <text y='33' class='small'>{wording.count}</text></g>
     """
+}
+
+// `counts` has an item for each frame. Text can't be animated, so each count is drawn apart, and is
+// shown in its turn.
+fn Label.draw(self, counts: [Int?], timeline: Timeline) -> Html {
+  var steps = counts.filter_map(count => count)
+  steps.dedup()
+  wordings = steps.map(step => {
+    text = if step < @ridge.stones {
+      @draw_wording("ridge growing", growing_wording(@ridge, step))
+    } else {
+      @draw_wording("ridge", finished_wording(@ridge))
+    }
+
+    timeline.show(counts.map(count => count == step), text)
+  })
+
+  timeline.show(
+    counts.map(count => count is not none),
+    "<path class='leader' d='{path_through([@foot, @at])}'/>\n{wordings}",
+  )
 }
 
 pub fn draw_ridge_labels(view: View, chronicle: Chronicle, timeline: Timeline) -> Html {
   labels = place_labels(view, chronicle.ridges)
-    .map(label => timeline.show(chronicle.labeled_frames(label.ridge), label.draw()))
+    .map(label => label.draw(chronicle.label_counts(label.ridge), timeline))
   "{labels}"
 }

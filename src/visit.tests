@@ -3,7 +3,8 @@ import ./chronicle { Chronicle, Frame }
 import ./picture
 import ./playback { Movie, number_in, y_at }
 import ./samples {
-  Lasting, Rough, Spell, bear, larch, long_ramp, pausing_twice, scenario_of, watch,
+  Lasting, Rough, Spell, bear, larch, left_before, long_ramp, pausing_twice, returning, scenario_of,
+  watch,
 }
 import ./view { Point }
 
@@ -293,45 +294,70 @@ fn Visit.check_marked_stones(self) {
   }
 }
 
-// Each ridge has a label, which points at it, and is shown from when its last stone came.
-fn Visit.check_labels(self) {
-  (leaders, labels) = (@movie.all("class", "leader"), @movie.all("class", "ridge"))
-  expect leaders.size == @record.ridges.size and labels.size == @record.ridges.size
-  for index, ridge in @record.ridges {
-    (leader, label) = (leaders[index], labels[index])
-    expect @movie.text(label + 1) == "{ridge.first_year} to {ridge.last_year}"
-    expect @movie.text(label + 2) == "ridge of {ridge.stones.with_commas()} stones"
+// Returns the wordings of a leader's label that are showing. They come between it and the next.
+fn Visit.wordings(self, leader: Int, time: F64?) -> List<Int> {
+  next = @movie.all("class", "leader").first_where(id => id > leader) else Int.max_value()
+  @movie.labels().filter(id => leader < id < next and @movie.is_shown(id, time))
+}
 
+fn Visit.lines_of(self, wording: Int) -> Text {
+  "{@movie.text(wording + 1)} / {@movie.text(wording + 2)}"
+}
+
+// Each ridge has a label, which points at it from one place. It's shown from when enough of its
+// stones have come, and counts them until the last one has.
+fn Visit.check_labels(self) {
+  leaders = @movie.all("class", "leader")
+  expect leaders.size == @record.ridges.size and @movie.all("class", "ridge").size == leaders.size
+  for index, ridge in @record.ridges {
+    leader = leaders[index]
     [foot, end] = @movie.corners(leader, none) else panic("a leader is one line")
-    expect foot.x.is_near(@x_of(ridge.middle), slack) and end == @movie.place(label, none)
+    expect foot.x.is_near(@x_of(ridge.middle), slack)
     expect 0.0 < foot.y - y_at(@ground, foot.x) < 3.0
     @each_frame((frame, time) => {
-      expect @movie.is_shown(label, time) == (frame.year > ridge.last_year)
-      expect @movie.is_shown(leader, time) == @movie.is_shown(label, time)
+      count = left_before(frame.year, ridge, @record.glacier)
+      noun = if count == 1 { "stone" } else { "stones" }
+      expected: List<Text> = if frame.year > ridge.last_year {
+        ["{ridge.first_year} to {ridge.last_year} / ridge of {ridge.stones.with_commas()} stones"]
+      } else if count >= @record.min_stones {
+        ["since {ridge.first_year} / ridge of {count.with_commas()} {noun} so far"]
+      } else {
+        []
+      }
+
+      shown = @wordings(leader, time)
+      expect shown.map(id => @lines_of(id)) == expected
+      expect shown.all(id => @movie.place(id, time) == end)
+      expect @movie.is_shown(leader, time) == not shown.is_empty()
     })
   }
 }
 
-// This goes by the picture alone: as a label appears, the stones that it counts are lying within
-// three cells of where it points, or have tumbled from there, and they never move again.
+// This goes by the picture alone: whatever a label says, the stones that it counts are lying within
+// three cells of where it points, or have tumbled from there, and they never move again. Once it's
+// up it stays, and its count never falls.
 fn Visit.check_no_label_is_empty(self) {
-  circles = @circles()
+  (circles, rubble) = (@circles(), @outline("rubble", none))
   for leader in @movie.all("class", "leader") {
-    (time, x) = (@movie.entrance(leader), @movie.corners(leader, none)[0].x)
-    rubble = @outline("rubble", none)
+    x = @movie.corners(leader, none)[0].x
     tumble =
       rubble.filter(at => (at.x - x).abs() < 36.0).map(at => y_at(@ground, at.x) - at.y).max()
-    lying = circles.count(((_, circle)) => {
-      at = @movie.place(circle, time)
-      @movie.is_shown(circle, time)
-        and x - 27.0 < at.x < x + 27.0 + (tumble else 0.0)
-        and at.x == @movie.place(circle, none).x
-    })
+    var last_said = 0.0
+    for time in @times.filter(each => each >= @movie.entrance(leader)) {
+      [wording] = @wordings(leader, time) else panic("a label has one wording at a time")
+      said = number_in(@movie.text(wording + 2).words().list()[2].replace(",", ""))
+      if said == last_said { continue }
 
-    said = number_in(
-      @movie.text(leader + 3).trim_prefix("ridge of ").trim_suffix(" stones").replace(",", "")
-    )
-    expect F64(lying) >= said >= F64(@record.min_stones)
+      lying = circles.count(((_, circle)) => {
+        at = @movie.place(circle, time)
+        @movie.is_shown(circle, time)
+          and x - 27.0 < at.x < x + 27.0 + (tumble else 0.0)
+          and at.x == @movie.place(circle, none).x
+      })
+
+      expect F64(lying) >= said >= F64(@record.min_stones) and said > last_said
+      last_said = said
+    }
   }
 }
 
@@ -397,11 +423,50 @@ test "the example's time-lapse shows what happened" {
   visit.check_no_stone_goes_back()
 }
 
-test "two ridges of one heap are each labeled from their own last stone on" {
+test "two ridges of one heap each count their own stones" {
   visit = Visit(chronicle.record(scenario_of(long_ramp(pausing_twice)), 670, 15))
   expect visit.record.ridges.map(ridge => ridge.last_year) == [255, 634]
   visit.check_labels()
   visit.check_no_label_is_empty()
+}
+
+// Returns what the labels say while the clock shows a year.
+fn Visit.labels_in(self, year: Int) -> List<Text> {
+  index = @record.frames.find_where(frame => frame.year == year) else panic("it has a frame")
+  @movie.labels().filter(id => @movie.is_shown(id, @times[index])).map(id => @lines_of(id))
+}
+
+test "Bear's great ridge is counted as it grows" {
+  visit = Visit(chronicle.record(bear(), 1900, 15, 1700))
+  for (year, count) in [(1700, 85), (1850, 150), (1882, 163)] {
+    expect visit.labels_in(year) == ["since 1603 / ridge of {count} stones so far"]
+  }
+
+  for year in [1884, 1900] {
+    expect visit.labels_in(year) == ["1603 to 1883 / ridge of 166 stones"]
+  }
+}
+
+test "a late start can open on a finished ridge, beside one that's growing" {
+  visit = Visit(chronicle.record(scenario_of(long_ramp(pausing_twice)), 670, 15, 600))
+  expect visit.labels_in(600)
+    == ["194 to 255 / ridge of 65 stones", "since 529 / ridge of 159 stones so far"]
+  visit.check_labels()
+}
+
+test "year by year, a label goes up with the stone that makes a ridge, even if that's the first" {
+  visit = Visit(chronicle.record(scenario_of(long_ramp(returning)), 280, each(1, 15, 97), 180))
+  expect visit.record.frames.size == 101
+  expect visit.labels_in(189) == []
+  expect visit.labels_in(265).has("189 to 264 / ridge of 97 stones")
+  visit.check_labels()
+  visit.check_no_label_is_empty()
+}
+
+test "a still's label is a finished one, even while the front still stands there" {
+  still = Movie(picture.draw(chronicle.record(bear(), 1850, 15), true))
+  expect still.labels().flat_map(id => [still.text(id + 1), still.text(id + 2)])
+    == ["1603 to 1849", "ridge of 150 stones"]
 }
 
 test "a trail is dashed while its stone lies, and whole again when the ice takes that back" {

@@ -15,6 +15,7 @@ example="$(dirname "$0")/../examples/larch.valley"
 grep -qF 'Larch Valley, 1500 to 2000' report.txt
 grep -qF '1778 to 1838: 40 stones' report.txt
 grep -qF '>1778 to 1838<' larch.svg
+grep -qF '>ridge of 150 stones so far<' talk.svg
 [ "$(grep -c "class='ridge'" larch.svg)" = 3 ]
 [ "$(grep -c "class='ridge'" poster.svg)" = 1 ]
 [ "$(grep -c "class='post'" talk.svg)" = 4 ]
