@@ -89,8 +89,10 @@ Proved of the simulation, for every valley and history:
   heap at every new year between its first stone and its last, and was away at some new year between
   those and any other stone of the heap. That the record is right, and that near means three
   columns, are only tested.
-- The frames that are chosen for a ridge's label include the last one, and in each of them at least
-  as many stones of its years lie in its heap as the label says.
+- The count for a ridge's label is exactly its own stones that were left before the frame's year, and
+  it has one in just the frames where that's enough for a ridge. The count never falls. It's the
+  ridge's whole count just after its last stone has come, and so in the last frame. In each frame, at
+  least that many stones of its years lie in its heap.
 - In every frame, the layers are in order between the bed and the surface. That holds because each
   step clamps them, and says nothing of how they move.
 - Landmarks and notes make no difference to the glacier that a history starts with. Whatever `--from`
@@ -123,6 +125,8 @@ Only tested:
 - That landmarks' names and notes are in the scene or below it, and clear of what they must be, going
   by Helvetica's widths. Other letters than ASCII's are given room by a guess. That each note is up
   in just its years, and for five seconds.
+- That a ridge's label shows its count in the right words and keeps one place, and that both wordings
+  are in the scene and clear of the other labels. That the report gives the count before `--from`.
 - Reading the file, the report, the captions and the charts' scales, and that the title, the stones'
   names and the ridges' labels fit.
 - That `-o` refuses the valley file.

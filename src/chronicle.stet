@@ -6,7 +6,9 @@ import ./layering { Layering }
 import ./layers { Layer, Layers, are_stacked }
 import ./margins { Margins }
 import ./notes { Note }
-import ./ridges { MinStones, Ridge, are_apart, is_compact, is_one_visit, is_true_to, lies_in }
+import ./ridges {
+  MinStones, Ridge, are_apart, came_before, is_compact, is_one_visit, is_true_to, lies_in,
+}
 import ./rockfall { Fall }
 import ./stone { Stone, per_cell }
 import ./valley { Year, cell_count }
@@ -96,6 +98,7 @@ pub type Chronicle {
   }
   claim are_apart(@ridges)
   claim @frames.size > 0 and @depths.size == @glacier.year - @frames[0].year + 1
+  claim are_in_order(@frames)
   claim every year in @depths { year.size == @landmarks.size }
   claim every frame in @frames { has_every_stone(frame, @glacier.falls) }
   claim every frame in @frames { has_deposits_of(frame, @glacier.stones) }
@@ -103,6 +106,12 @@ pub type Chronicle {
   claim @frames.last() is some(last)
     and last.year == @glacier.year
     and last.stones == @glacier.stones
+
+spec fn are_in_order(frames: [Frame]) -> Bool {
+  every later in 0..frames.size {
+    every earlier in 0..later { frames[earlier].year <= frames[later].year }
+  }
+}
 
 // The frame has just the stones that have fallen by its year, and none is hanging where it shows
 // less than a meter of ice.
@@ -150,6 +159,24 @@ proof fn keeps_deposits(frames: [Frame], before: [Stone?], after: [Stone?], year
 pub fn Chronicle.label_counts(self, ridge: Ridge) -> List<Int?> {
   require @ridges.has(ridge)
   claim result.size == @frames.size and result[result.size - 1] == ridge.stones
+  claim every index in 0..@frames.size {
+    left = @glacier.stones.count(entry => came_before(entry, ridge, @frames[index].year))
+    if left >= @min_stones { result[index] == left } else { result[index] is none }
+  }
+
+  // The count is the whole ridge's just when its last stone has come.
+  claim every index in 0..@frames.size {
+    (result[index] == ridge.stones) == (@frames[index].year > ridge.last_year)
+  }
+
+  // A label never comes down, and its count never falls.
+  claim every later in 0..@frames.size {
+    every earlier in 0..later {
+      if result[earlier] is some(count) { result[later] is some(next) and next >= count }
+    }
+  }
+
+  // It never counts more stones than are lying there, or too few to be a ridge.
   claim every index in 0..@frames.size {
     if result[index] is some(count) {
       @frames[index].stones.count(entry => lies_in(entry, ridge)) >= count >= @min_stones
@@ -260,6 +287,7 @@ pub fn record(
 
     invariant every frame in frames { has_every_stone(frame, glacier.falls) }
     invariant every frame in frames { frame.year <= glacier.year }
+    invariant are_in_order(frames)
     invariant every frame in frames { has_deposits_of(frame, glacier.stones) }
 
     year = glacier.year
