@@ -176,6 +176,8 @@ fn visits_to(heap: Stretch, stones: [Stone?], margins: Margins) -> List<Ridge> {
     invariant index == 0 or not margins.was_near(heap, end + 1)
     invariant index > 0 or end == Int.min_value()
     invariant every ridge in visits { ridge.last_year <= end }
+
+    // A later visit leaves the earlier ones as they were surveyed.
     invariant every ridge in visits { ridge.heap == heap and is_true_to(ridge, stones) }
 
     if year <= end { continue }
