@@ -71,38 +71,40 @@ Larch Valley takes under a second, and makes a file of 5 MB. A real valley's 200
 a quarter of a minute, and a very short, steep and snowy one is far slower for each year.
 
 ## What's proved, and what's tested
-Proved of the simulation, for every valley and history:
-- The ice is never less than nothing thick, and its total is exactly what fell as snow, less what
-  melted and what left by the foot. Flowing adds nothing to the snow or the melt.
-- From its year on, each stone that was read from the file is on the ice, inside it or on the ground,
-  and in the first two cases there's at least a meter of ice where it is. That holds in every frame.
-- Once a stone has fallen, only the steps of the flow move it. In each, it can only go the way that
-  ice really crossed an edge of its column. So in a year when no ice runs toward the head, no stone
-  does. That the ice itself runs downhill, and how far a stone goes, are only tested.
-- A stone on the ground keeps its place and its date until 10 m of ice covers it. It becomes a
-  deposit only if it was on or in the ice, and is now where that's under a meter thick. It's dated to
-  that year.
-- Each ridge has at least the required number of stones, in a heap under three columns wide. Its
-  count is exactly the stones of that heap that were deposited in its years, and some came in its
-  first year and in its last. Its middle is in the heap. No stone counts in two ridges.
-- Each ridge is one whole visit, going by the yearly record of the ice's edges. The ice was near its
-  heap at every new year between its first stone and its last, and was away at some new year between
-  those and any other stone of the heap. That the record is right, and that near means three
-  columns, are only tested.
-- The count for a ridge's label is exactly its own stones that were left before the frame's year, and
-  it has one in just the frames where that's enough for a ridge. The count never falls. It's the
-  ridge's whole count just after its last stone has come, and so in the last frame. In each frame, at
-  least that many stones of its years lie in its heap.
-- In every frame, the layers are in order between the bed and the surface. That holds because each
-  step clamps them, and says nothing of how they move.
-- Landmarks and notes make no difference to the glacier that a history starts with. Whatever `--from`
-  is, that glacier is taken through every year, in the file's valley and with its stones.
-- A landmark's years under ice are exactly the shown years that began with at least a meter in its
-  column, whether they have a frame or not. Finding its column, its greatest depth and writing them
-  in the report are only tested.
+The simulation divides the valley into 120 columns, and the time-lapse is drawn from frames, each of
+which is the valley as a year begins. These are proved for every valley and history.
 
-The proofs stop at the frames, the ridges and the landmarks' years. Nothing is proved about the
-file's reader, the SVG or the report, or about turning the file's meters into columns and back.
+The ice and the stones:
+- The ice is never less than nothing thick. Its total is exactly what fell as snow, less what melted
+  and what left by the foot.
+- Every stone that has fallen is on the ice, inside it or on the ground, in every frame. A stone on
+  or in the ice has at least a meter of ice in its column.
+- A stone only moves the way that ice flows into or out of its column. So in a year when no ice runs
+  toward the head, no stone does. That the ice itself runs downhill is only tested.
+- A stone on the ground keeps its place and its date unless 10 m of ice covers it. It only counts as
+  deposited if the ice had it, and left it where there's under a meter. It's dated to that year.
+- In every frame, the layers are in order between the bed and the surface, because each step of the
+  flow clamps them there.
+- `--from` skips no year of the simulation, and landmarks and notes don't change how it starts. That
+  none of them changes the ice or the stones later on is only tested.
+- A landmark's years under ice are exactly the shown years that began with at least a meter of ice
+  in its column, even those that have no frame. Its greatest depth is only tested.
+
+The ridges that are found, in the last year shown:
+- Each has at least `--ridge-stones` stones, in a heap under three columns wide, and its middle is in
+  that heap. No stone counts in two ridges.
+- Its count is exactly the heap's stones that were deposited in its years. Some came in its first
+  year, and some in its last.
+- It's one whole visit of the ice. An edge of the ice was near the heap at every new year between its
+  first stone and its last, and the heap's other stones came before the ice arrived or after it went
+  away. Where the edges were, and that near means three columns, are only tested.
+- Its label counts exactly its own stones that were left before the frame's year, and is up in just
+  the frames where that's at least `--ridge-stones`. The count never falls, and is never more than
+  the stones that lie there. It reaches the ridge's total in the first frame after the last stone.
+
+It isn't proved that any ridge is found, or that the front paused at one. Nor is it proved that a
+frame has its year's ice and stones exactly as they were simulated. And nothing is proved about
+reading the file, turning its meters into columns and back, or writing the SVG and the report.
 
 Only tested:
 - How much ice falls, melts and moves, and where its layers and stones go. They're compared with a
@@ -116,12 +118,12 @@ Only tested:
   and middle. They're compared with a plain model, in generated histories that retreat and advance
   again.
 - That piles of stones three or more columns apart are found as separate ridges, if the ground
-  between is nearly bare. The proofs would allow finding none, or leaving out a visit.
+  between is nearly bare.
 - What a visitor sees. A small SVG player in the tests plays the finished time-lapse of the example
   and of generated valleys, and reads back the ice, the layers, the stones, their trails, their
   mounds' size and the ridges' labels. No test uses a real browser.
-- That each frame of a run with `--from`, landmarks and notes has the ice and stones of a run with
-  none, and that a late start opens on the earlier layers and trails.
+- That each frame has the ice and stones that were simulated for its year, whatever `--from`, the
+  landmarks and the notes are. That a late start opens on the earlier layers and trails.
 - That landmarks' names and notes are in the scene or below it, and clear of what they must be, going
   by Helvetica's widths. Other letters than ASCII's are given room by a guess. That each note is up
   in just its years, and for five seconds.
