@@ -60,3 +60,46 @@ All but the last two follow NOTES.md.
   2003, and has no label until 1999.
 - **Labels shrink with no limit.** With 14 ridges, a count's letters are 6 px, even in a still.
 - **A landmark's sign can cover a marked stone's name** near the head, where there's little sky.
+
+## 2027-01-09, of 229d07d
+The code is as in the review above, so this one looked elsewhere. Tried: marked stones' trails, names
+and colors; time-lapses paused between frames, in Chromium; the captions' speeds and directions year
+by year, the snow's total and the stories' dates, in 300 random valleys; 490 steady climates, for a
+settled front with no ridge; a climate line for every year; a cliff, a cirque and a high hump; many
+rockfall lines; 10,000 stones over 12,000 years; joined emoji and Persian; CRLF; and `-o` to a pipe,
+to a hard link, and in a run that's killed. Nothing panicked, and only what's below looked wrong.
+"Bear's ground" is the six `ground` lines of examples/bear.valley.
+
+### Bugs, worst first
+1. **In a long history, a marked stone's trail starts far from where it fell, or is missing.** On
+   Bear's ground, give `climate 0 2.5 7 / climate 1850 2.5 7 / climate 2025 2.5 8 /
+   stone 1801 640 Ruby`, and draw it with or without `--still`. The trail should start at 640 m, since
+   NOTES.md says that it "goes back to where the ice first carried it". It starts at 2,075 m, deep in
+   the ice, so it leaves out the burial and over a third of the journey. With `--from 1850` it starts
+   at 640 m. With `climate -10000 2.5 7 / climate 2000 2.5 8 / stone 1610 600 Ruby /
+   stone 1850 600 Jade`, the report has each stone carried about 3 km, but neither has any trail.
+   With `--from 2000` both do.
+
+2. **A fourth marked stone's name hides the first's.** Add `stone 1550 600 Pearl` to the end of
+   examples/larch.valley, and draw it with `--still`. Both names at the ridge at 3,800 m should be
+   legible, since a name is how a visitor tells which stone a story is about, and the sky there is
+   empty. "Pearl" is printed over "Ruby", of which only the letters' tops show.
+
+3. **A seventh marked stone has the first's color.** Add `stone 1570 600 Pearl / stone 1580 600 Opal /
+   stone 1590 600 Onyx / stone 1600 600 Topaz` to the end of examples/larch.valley. README.md gives
+   each marked stone "its own color", and sets no limit on how many there are. Topaz and Ruby, and
+   their trails, are both #d81e3f.
+
+### For the owner to decide
+Both follow NOTES.md.
+- **Between frames, stones fly through the air and sink into the rock.** Pause the time-lapse of bug
+  1's first valley at 41.75 s. Ruby and several plain stones are in the air above the ice, and another
+  is inside the bedrock. Ruby's trail keeps that line through the air, even in a still. Things "glide
+  in straight lines between frames", which are 50 years apart here. But the spec has every stone on
+  the ice, inside it or on the ground, and that's only so at the frames. It could hurt, since it's
+  what a visitor is told to watch.
+- **Repeated rockfall lines make ridges out of a steady retreat.** On Bear's ground, with
+  `climate 1000 2.5 7 / climate 1400 2.5 8.3`, the front melts back 3 to 5 m a year from 1220 on.
+  `rockfall 200 2200 300` gives one ridge, at the farthest advance. The same 300 stones as ten lines
+  of `rockfall 200 2200 30` give two more "where the front paused": 40 stones at 3,671 m, and 51 at
+  3,453 m. Those lines drop their stones ten at a time, and anything under 6.7 m a year is a pause.
