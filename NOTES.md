@@ -1,9 +1,7 @@
 # Notes
 
 ## Open questions
-- Should a growing ridge be labeled from its very first stone? The spec labels a ridge only where
-  enough stones were deposited, so its label waits until it has `--ridge-stones` of them. A talk that
-  opens sooner has no label there yet, though the report gives that smaller count.
+None.
 
 ## Rules that must always hold
 1. Ice is never less than nothing thick.
@@ -30,7 +28,8 @@
   be gone for a decade or two.
 - A stone whose ice leaves the valley stays on the ground at the foot, and is in no ridge.
 - Only the ridges that are there in the last year are labeled, each from the first frame in which it
-  has `--ridge-stones` stones.
+  has `--ridge-stones` stones. A talk that opens sooner has no label there yet, though the report
+  gives that smaller count.
 - Until its last stone has come, a label reads "since" its first year, and counts its own stones that
   were left before the year on the clock. Those that the ice will take back aren't its own, nor are
   another visit's. A count of one reads "1 stone so far".
