@@ -1,6 +1,6 @@
 import ./chronicle
 import ./glacier { Glacier }
-import ./samples { Rough, larch, ramp, scenario_of }
+import ./samples { Rough, big_valley, larch, ramp, scenario_of }
 import ./valley_file { Scenario }
 
 // Works out the fastest surface speed from the glacier's shape alone.
@@ -56,6 +56,20 @@ test "a front that stands still between a first snow and a sudden thaw is said t
   }
 
   expect frame_caption(record, record.frames[21]).text().contains("The front is melting back")
+}
+
+test "a big glacier's steady retreat isn't called a pause" {
+  record = chronicle.record(scenario_of(big_valley), 2000, 15, 1600)
+  expect record.frames.size == 81
+  for frame in record.frames {
+    expect frame_caption(record, frame).text().contains("◄ The front is melting back")
+  }
+}
+
+test "a big glacier that has settled is said to have paused" {
+  record = chronicle.record(scenario_of(big_valley), 1400, 15)
+  last = record.frames[record.frames.size - 1]
+  expect frame_caption(record, last).text().contains("■ The front has paused")
 }
 
 // A caption is on show while its year passes, and the last one follows the year before it.

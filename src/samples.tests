@@ -22,6 +22,15 @@ pub fn ramp(lines: Str) -> Scenario { scenario_of("ground 0 1600\nground 3000 10
 // The same for a slope of 5 km, as a file.
 pub fn long_ramp(lines: Str) -> Text { "ground 0 3000\nground 5000 2000\n{lines}" }
 
+// Its columns are 250 m wide. The front settles by 1400, and melts back steadily from 1600 on.
+pub const big_valley = """
+  ground 0 3500
+  ground 30000 900
+  climate 0 2 12
+  climate 1500 2 12
+  climate 2000 2 15
+  """
+
 // On the long ramp, the front pauses, melts far back, and comes most of the way again.
 pub const returning = """
   climate 0 3 6.3
