@@ -85,6 +85,29 @@ test "in any valley, the front's caption agrees with what it's seen to do" (roug
   }
 }
 
+type Kilometers = Int where 1 <= it <= 100
+type Hundredths = Int where -60 <= it <= 60
+
+// The snow line starts halfway up the valley, and moves steadily. The ice is too thin to flow much,
+// so the front goes from a standstill to many meters a year.
+test "in a valley of any length, a moving front isn't called paused, and a still one is" (
+  length: Kilometers,
+  warming: Hundredths,
+) {
+  profile = "ground 0 3000\nground {1000 * length} 2000\nrockfall 0 0 0"
+  history = "climate 0 1 3.9\nclimate 40 1 {3.9 + F64(warming) / 100.0}"
+  record = chronicle.record(scenario_of("{profile}\n{history}"), 40, 15)
+  limit = min(3.0, F64(1000 * length) / 120.0 / 10.0)
+  for frame in record.frames[5..36] {
+    fronts = record.fronts[frame.year - 4..frame.year + 5]
+    moves = List.filled_by(8, year => fronts[year + 1] - fronts[year])
+    caption = frame_caption(record, frame)
+    if moves.all(meters => meters > limit) { expect caption.text().contains("is advancing") }
+    if moves.all(meters => meters < -limit) { expect caption.text().contains("is melting back") }
+    if moves.all(meters => meters.abs() < limit) { expect caption.text().contains("has paused") }
+  }
+}
+
 test "ice that runs fastest toward the valley's head has an arrow that way" {
   divide = scenario_of("""
     ground 0 2000
