@@ -52,8 +52,9 @@ None.
   added up.
 - The front is the end of the lowest ice. If the glacier breaks in two, another edge of the ice that
   stands still can leave a ridge too.
-- The caption says that the front has paused when it would take over 10 years to cross a column. Its
-  speed is a mean over 4 years each way, but is within a factor of 3 of that year's own move.
+- The caption says that the front has paused when it would take over 10 years to cross a column, and
+  its speed is under 3 m a year. That speed is a mean over 4 years each way, but is within a factor
+  of 3 of that year's own move.
 - The arrow of the flowing ice's caption is ◄ when the fastest ice runs toward the head, and ►
   otherwise.
 - Over 100 years shown have a frame every 2, 5, 10 or more years, and things glide in straight lines

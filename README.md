@@ -18,6 +18,10 @@ that can't animate shows its last year. `--from` starts later, `--year` stops th
 printed, and `-` reads the valley from standard input. The exit code is 2 for bad input, and 3 if
 the output can't be written. A closed pipe exits 141.
 
+The caption says that the front has paused only if it moves under 3 m a year, and would take over
+ten years to cross a 120th of the valley. Otherwise it gives the front's direction and speed. The
+pause that makes a ridge has no such limit in meters.
+
 A ridge is dated by when its stones were last put down. A front that creeps forward picks them up
 and drops them again, so a ridge can be far younger than the pause that gathered it. If the ice
 leaves a heap and comes back, each visit that paused and left enough stones is a ridge of its own.

@@ -31,9 +31,12 @@ fn speed_text(speed: F64) -> Text {
   "{if speed < 9.95 { speed.to_fixed(1) } else { whole(speed) }} m a year"
 }
 
-// A front that takes over ten years to cross a cell has paused.
+const max_paused_speed = 3.0  // meters a year
+
+// A front has paused if it would take over ten years to cross a cell. But a long valley's cells are
+// so wide that a brisk retreat takes that long too.
 fn front_caption(speed: F64, cell_width: F64) -> Html {
-  if speed.abs() < cell_width / 10.0 {
+  if speed.abs() < min(cell_width / 10.0, max_paused_speed) {
     "<tspan class='paused'>■ The front has paused</tspan>"
   } else if speed > 0.0 {
     "<tspan class='advancing'>► The front is advancing {speed_text(speed)}</tspan>"

@@ -75,13 +75,14 @@ test "a big glacier that has settled is said to have paused" {
 // A caption is on show while its year passes, and the last one follows the year before it.
 test "in any valley, the front's caption agrees with what it's seen to do" (rough: Rough) {
   record = chronicle.record(rough.scenario(), 12, 3)
+  limit = min(3.0, record.glacier.terrain.cell_width / 10.0)
   for frame in record.frames {
     year = min(frame.year, 11)
-    cells = (record.fronts[year + 1] - record.fronts[year]) / record.glacier.terrain.cell_width
+    meters = record.fronts[year + 1] - record.fronts[year]
     caption = frame_caption(record, frame)
-    if caption.text().contains("is advancing") { expect cells > 0.02 }
-    if caption.text().contains("is melting back") { expect cells < -0.02 }
-    if caption.text().contains("has paused") { expect cells.abs() < 0.5 }
+    if caption.text().contains("is advancing") { expect meters > 0.2 * limit }
+    if caption.text().contains("is melting back") { expect meters < -0.2 * limit }
+    if caption.text().contains("has paused") { expect meters.abs() < 5.0 * limit }
   }
 }
 
