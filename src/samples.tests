@@ -31,6 +31,27 @@ pub const big_valley = """
   climate 2000 2 15
   """
 
+const bears_ground = """
+  ground 0 3200
+  ground 1000 2850
+  ground 2500 2650
+  ground 3200 2300
+  ground 5000 2100
+  ground 8000 1800
+
+  """
+
+// Its frames are 50 years apart, and a stone can cross the icefall between two of them.
+pub fn long_history() -> Scenario {
+  scenario_of("""
+    {bears_ground}
+    climate 0 2.5 7
+    climate 1850 2.5 7
+    climate 2025 2.5 8
+    stone 1801 640 Ruby
+    """)
+}
+
 // On the long ramp, the front pauses, melts far back, and comes most of the way again.
 pub const returning = """
   climate 0 3 6.3

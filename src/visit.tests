@@ -3,8 +3,8 @@ import ./chronicle { Chronicle, Frame }
 import ./picture
 import ./playback { Movie, number_in, y_at }
 import ./samples {
-  Lasting, Rough, Spell, bear, larch, left_before, long_ramp, pausing_twice, returning, scenario_of,
-  watch,
+  Lasting, Rough, Spell, bear, larch, left_before, long_history, long_ramp, pausing_twice,
+  returning, scenario_of, watch,
 }
 import ./view { Point }
 
@@ -183,6 +183,21 @@ fn Visit.check_stones(self) {
       }
     }
   })
+}
+
+// Whenever it's stopped, each stone is within 5 pixels of the ice, a mound or the ground's surface.
+fn Visit.check_no_stone_strays(self, times: [F64]) {
+  circles = @circles()
+  for time in times {
+    (surface, rubble) = (@outline("surface", time), @outline("rubble", time)[..122])
+    for (_, circle) in circles {
+      if not @movie.is_shown(circle, time) { continue }
+
+      at = @movie.place(circle, time)
+      expect min(y_at(surface, at.x), y_at(rubble, at.x)) - 4.0 < at.y < y_at(@ground, at.x) + 4.0
+        or [surface, rubble, @ground].any(line => distance_to(line, at) < 5.0)
+    }
+  }
 }
 
 // The scene is from 96 to 640 down the page. Each mound is inside it, and no taller than a
@@ -558,6 +573,10 @@ test "a later start opens on trails that go wherever the ice has carried their s
   })
 
   expect years_carried >= 100
+}
+
+test "between the frames of a long history, no stone is in the air or in the rock" {
+  Visit(chronicle.record(long_history(), 2025, 15)).check_no_stone_strays([41.75 / 50.0])
 }
 
 fn watch_lasting(lasting: Lasting) {
