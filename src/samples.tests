@@ -181,3 +181,29 @@ pub fn Lasting.text(self) -> Text {
 }
 
 pub fn Lasting.scenario(self) -> Scenario { scenario_of(@text()) }
+
+// A generated valley with humps, basins and cliffs, whose ice is quick enough to cross some of them
+// between frames. Its glacier grows, and then has two more spells, and its history ends in 505.
+pub data Bumpy { length: Tenths, rises: [Rise; 7], warmths: [Tenths; 3], rockfall: Tenths }
+
+pub fn Bumpy.meters(self) -> Int { 8 * (100 + 20 * @length) }
+
+pub fn Bumpy.text(self) -> Text {
+  var text = "ground 0 3000\n", height = 3000
+  for index, rise in @rises {
+    // The valley falls on the whole, and most of its slopes do.
+    height -= 40 + 25 * if rise % 2 == 0 { rise.abs() } else { -rise.abs() }
+    text.add("ground {(index + 1) * @meters() / 8} {height}\n")
+  }
+
+  foot = min(height - 30, 2900)
+  text.add("ground {@meters()} {foot}\n")
+  for index, warmth in @warmths {
+    snow_line = F64(3000 - foot) * (0.5 + 0.05 * F64(warmth))
+    for year in [170 * index, 170 * index + 165] {
+      text.add("climate {year} 12 {7.5 + 0.0065 * snow_line}\n")
+    }
+  }
+
+  text + "rockfall 0 {@meters() * @rockfall / 10} 60\n"
+}

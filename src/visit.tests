@@ -3,7 +3,7 @@ import ./chronicle { Chronicle, Frame }
 import ./picture
 import ./playback { Movie, number_in, y_at }
 import ./samples {
-  Lasting, Rough, Spell, bear, larch, left_before, long_history, long_ramp, pausing_twice,
+  Bumpy, Lasting, Rough, Spell, bear, larch, left_before, long_history, long_ramp, pausing_twice,
   returning, scenario_of, watch,
 }
 import ./view { Point }
@@ -200,6 +200,26 @@ fn Visit.check_no_stone_strays(self, times: [F64]) {
   }
 }
 
+// Returns the times that divide each gap between frames into equal parts.
+fn Visit.moments(self, parts: Int) -> List<F64> {
+  List.filled_by((@times.size - 1) * parts + 1, index => {
+    (from, to) = (@times[index / parts], @times[index.ceil_div(parts)])
+    from + (to - from) * F64(index % parts) / F64(parts)
+  })
+}
+
+// A plain stone crosses the page at an even pace from one frame to the next, so it never jumps.
+fn Visit.check_stones_glide(self, parts: Int) {
+  times = @moments(parts)
+  for circle in @movie.all("class", "stone") {
+    xs = times.map(time => @movie.place(circle, time).x)
+    for index, x in xs {
+      (from, to) = (xs[index / parts * parts], xs[index.round_up(parts)])
+      expect x.is_near(from + (to - from) * F64(index % parts) / F64(parts), 1.0)
+    }
+  }
+}
+
 // The scene is from 96 to 640 down the page. Each mound is inside it, and no taller than a
 // fifteenth of it, up to the tops of its stones. None of them tumbles over the scene's side, or has
 // its name above it.
@@ -233,8 +253,7 @@ fn rests_on(stone: Point, low: F64, high: F64) -> Bool { high - 2.4 - slack < st
 
 // Looks at each frame and halfway to the next. This is for valleys whose ice only runs down.
 fn Visit.check_no_stone_goes_back(self) {
-  times =
-    List.filled_by(2 * @times.size - 1, half => (@times[half / 2] + @times[(half + 1) / 2]) / 2.0)
+  times = @moments(2)
   for (_, circle) in @circles() {
     shown = times.filter(time => @movie.is_shown(circle, time))
     expect shown.map(time => @movie.place(circle, time).x).is_sorted()
@@ -576,7 +595,34 @@ test "a later start opens on trails that go wherever the ice has carried their s
 }
 
 test "between the frames of a long history, no stone is in the air or in the rock" {
-  Visit(chronicle.record(long_history(), 2025, 15)).check_no_stone_strays([41.75 / 50.0])
+  visit = Visit(chronicle.record(long_history(), 2025, 15))
+  visit.check_no_stone_strays(visit.moments(7) + [41.75 / 50.0])
+  visit.check_stones_glide(3)
+  visit.check_no_stone_goes_back()
+}
+
+test "no stone strays in Bear Glacier's whole history" {
+  visit = Visit(chronicle.record(bear(), 2100, 15))
+  visit.check_no_stone_strays(visit.moments(5))
+}
+
+type Parts = Int where 2 <= it <= 9
+
+test "over any humps and basins, stones keep to the ice and the ground at every moment" (
+  bumpy: Bumpy,
+  parts: Parts,
+) {
+  set_time_limit(120s)
+  visit = Visit(chronicle.record(scenario_of(bumpy.text()), 505, 3))
+  visit.check_no_stone_strays(visit.moments(parts))
+  visit.check_stones_glide(parts)
+}
+
+test "the examples' files are at most half as big again as when stones went in straight lines" {
+  for (scenario, old_size) in [(larch(), 5_019_151), (bear(), 2_879_253)] {
+    record = chronicle.record(scenario, scenario.valley.last_year(), 15)
+    expect picture.draw(record, false).size <= old_size * 3 / 2
+  }
 }
 
 fn watch_lasting(lasting: Lasting) {
@@ -584,6 +630,7 @@ fn watch_lasting(lasting: Lasting) {
   visit = Visit(chronicle.record(scenario, scenario.valley.last_year(), 5))
   visit.check()
   visit.check_no_stone_goes_back()
+  visit.check_no_stone_strays(visit.moments(2))
 }
 
 test "over centuries in any falling valley, no stone is seen to go back" (lasting: Lasting) {
