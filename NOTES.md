@@ -18,6 +18,8 @@ None.
 9. A landmark is reported under ice in exactly the shown years when it was.
 10. A label's count never falls, and ends at the report's count for that ridge.
 11. Labeling a ridge early changes nothing of the ice, the stones, or its final dates, count and place.
+12. Whenever the time-lapse is stopped, every stone is on the ice, inside it or on the ground: its
+    center is within 5 pixels of the ice, a mound or the ground's surface, as those are then drawn.
 
 ## Other rules
 - The valley has an even width, and is simulated as 120 columns. Finer detail in the profile is lost.
@@ -57,9 +59,10 @@ None.
   of 3 of that year's own move.
 - The arrow of the flowing ice's caption is ◄ when the fastest ice runs toward the head, and ►
   otherwise.
-- Over 100 years shown have a frame every 2, 5, 10 or more years, and things glide in straight lines
-  between frames. Over 500 have a layer every few years too, and the key says so. A note's first
-  shown year and the year after its last have frames as well.
+- Over 100 years shown have a frame every 2, 5, 10 or more years, and the ice changes evenly between
+  frames. Over 500 have a layer every few years too, and the key says so. A note's first shown year
+  and the year after its last have frames as well.
+- Between frames, a stone crosses the page at an even pace, and rises and falls with the ice.
 - The newest 60 layers are drawn as lines, and all of them as bands of ten. Ice from over 1,000
   layers before `--from` has the wider bands that it would have without it, and the key says so.
 - With `--from`, the report's heading, its ice account and its landmarks are of the years shown, and

@@ -126,6 +126,7 @@ Only tested:
 - What a visitor sees. A small SVG player in the tests plays the finished time-lapse of the example
   and of generated valleys, and reads back the ice, the layers, the stones, their trails, their
   mounds' size and the ridges' labels. No test uses a real browser.
+- That between frames too, every stone is within 5 pixels of the ice, a mound or the ground.
 - That each frame has the ice and stones that were simulated for its year, whatever `--from`, the
   landmarks and the notes are. That a late start opens on the earlier layers and trails.
 - That landmarks' names and notes are in the scene or below it, and clear of what they must be, going

@@ -45,7 +45,7 @@ fn place_notes(
   var rock = Rock(view)
   for area in stone_picture.ridge_label_areas(view, chronicle) { rock.leave_area(area) }
   for line in stone_picture.leaders(view, chronicle) { rock.leave_line(line) }
-  for line in stone_picture.tracks(view, chronicle) { rock.leave_line(line) }
+  for line in stone_picture.trail_lines(view, chronicle) { rock.leave_line(line) }
   for signpost in signposts {
     rock.leave_area(signpost.sign)
     rock.leave_line(signpost.tether())

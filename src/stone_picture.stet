@@ -1,10 +1,11 @@
 // Draws the stones, the paths of the marked ones, and the ridges' labels.
 import markup
 import ./chronicle { Chronicle, Frame, Story }
+import ./glide { Cover, Gap, Stance, Turn }
 import ./landscape { ground }
 import ./ridges { Ridge }
 import ./stone { Stone }
-import ./timeline { Timeline }
+import ./timeline { Instant, Timeline }
 import ./valley { cell_count }
 import ./view {
   Area, Point, View, bottom, cell_pixels, filled, left, number, outline_scale, page_width,
@@ -135,13 +136,57 @@ fn draw_mounds(view: View, arrangements: [Arrangement], timeline: Timeline) -> H
   "<g transform='scale({outline_scale})'>{timeline.morph("rubble", shapes)}</g>"
 }
 
+fn gaps_between(
+  view: View,
+  frames: [Frame],
+  arrangements: [Arrangement],
+  radius: F64,
+) -> List<Gap> {
+  covers = List.filled_by(frames.size, index => Cover {
+    ice: frames[index].thickness.map(meters => meters * view.pixels_per_meter()),
+    mounds: arrangements[index].mounds,
+  })
+
+  List.filled_by(frames.size - 1, index => Gap(view, covers[index], covers[index + 1], radius))
+}
+
+// Returns the turns that a stone takes between the first two of these frames.
+fn ride(gap: Gap, frames: [Frame], index: Int, from: Point, to: Point) -> List<Turn> {
+  (some(before), some(after)) =
+    (frames[0].stones[index], frames[1].stones[index]) else panic("it has fallen")
+  if before == after and before.place is :on_ground(_) { return [] }
+
+  // A stone is put down where the ice melts away under it, so it gets there on top.
+  level = if after.place is :on_ground(:deposited(_)) { 1.0 } else { after.height() }
+  gap.ride(Stance { at: from, level: before.height() }, Stance { at: to, level })
+}
+
 // Shows the content from the frame in which a stone has fallen, and moves it along the stone's
-// track.
-fn follow(timeline: Timeline, frame_count: Size, track: [Point], content: Html) -> Html {
+// track. `turns_after` is given a frame, and the stone's places in that and the next.
+fn follow(
+  timeline: Timeline,
+  frame_count: Size,
+  track: [Point],
+  content: Html,
+  turns_after: fn(Int, Point, Point) -> List<Turn>,
+) -> Html {
   first = frame_count - track.size
+  var instants = List<Instant>(), places = List<Point>()
+  for index, place in track {
+    frame = first + index
+    instants.push(Instant { frame })
+    places.push(place)
+    if timeline.is_still() or index + 1 == track.size { continue }
+
+    for turn in turns_after(frame, place, track[index + 1]) {
+      instants.push(Instant { frame, share: turn.share })
+      places.push(turn.at)
+    }
+  }
+
   timeline.show(
     List.filled_by(frame_count, index => index >= first),
-    timeline.move(track, content, first),
+    timeline.at(instants).move(places, content),
   )
 }
 
@@ -228,20 +273,13 @@ fn flag(
     """
 }
 
-// Returns the lines that the stones and the trails follow. They're straight between frames, so
-// they can cut through a hump of the ground.
-pub fn tracks(view: View, chronicle: Chronicle) -> List<List<Point>> {
+// Returns the lines that the trails follow, which can cut through a hump of the ground.
+pub fn trail_lines(view: View, chronicle: Chronicle) -> List<List<Point>> {
   radius = radius_for(chronicle.glacier.falls.size)
   arrangements = arrange_all(view, chronicle, radius)
-  var all = List.filled_by(
-    chronicle.glacier.falls.size,
-    index => arrangements.filter_map(each => each.points[index]),
-  )
-  for story in chronicle.stories {
-    all.push(earlier_track(view, story, radius) + all[story.index])
-  }
-
-  all
+  chronicle.stories.map(story => {
+    earlier_track(view, story, radius) + arrangements.filter_map(each => each.points[story.index])
+  })
 }
 
 // The ground is drawn here, since it goes over the mounds and under the stones.
@@ -249,6 +287,7 @@ pub fn draw_ground_and_stones(view: View, chronicle: Chronicle, timeline: Timeli
   (falls, frame_count) = (chronicle.glacier.falls, chronicle.frames.size)
   radius = radius_for(falls.size)
   arrangements = arrange_all(view, chronicle, radius)
+  gaps = gaps_between(view, chronicle.frames, arrangements, radius)
   var plain = List<Html>(), trails = List<Html>(), marked = List<Html>(), marks_used = 0
   for index, fall in falls {
     track = arrangements.filter_map(each => each.points[index])
@@ -264,12 +303,17 @@ pub fn draw_ground_and_stones(view: View, chronicle: Chronicle, timeline: Timeli
       whole_track = earlier_track(view, story, radius) + track
       trails.push(trail(timeline, frame_count, whole_track, is_lying, color))
       mark = flag(timeline, frame_count, track, is_lying, name, color, marks_used)
-      marked.push(follow(timeline, frame_count, track, mark))
+      marked.push(follow(timeline, frame_count, track, mark, (frame, from, to) => {
+        ride(gaps[frame], chronicle.frames[frame..], index, from, to)
+      }))
+
       marks_used += 1
     } else {
       color = plain_colors[index % plain_colors.size]
       dot: Html = "<circle class='stone' r='{radius.round_to(2)}' fill='{color}'/>"
-      plain.push(follow(timeline, frame_count, track, dot))
+      plain.push(follow(timeline, frame_count, track, dot, (frame, from, to) => {
+        ride(gaps[frame], chronicle.frames[frame..], index, from, to)
+      }))
     }
   }
 

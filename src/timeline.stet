@@ -4,6 +4,7 @@
 // how the history ends, and a still is the same picture with the animations left out.
 import markup
 import ./notes { Note }
+import ./valley { blend }
 import ./view { Point }
 
 const playing_seconds = 45.0  // unless notes slow it
@@ -46,15 +47,31 @@ pub fn Timeline.through(years: [Int], notes: [Note] = []) -> Timeline {
   delays = delays_for(notes, years, times)
   seconds = usual_seconds + delays.sum()
   Timeline {
-    times: List.filled_by(
-      times.size,
-      index => times[index] * (usual_seconds / seconds) + delays[..index].sum() / seconds,
-    ),
+    times: List.filled_by(times.size, index => {
+      (times[index] * (usual_seconds / seconds) + delays[..index].sum() / seconds).round_to(5)
+    }),
     seconds,
   }
 }
 
 pub fn Timeline.is_still(self) -> Bool { @times.is_empty() }
+
+// A share of the way from a frame to the next.
+pub data Instant { frame: Size, share: F64 = 0.0 }
+
+// Returns a timeline that keeps time with this one, but has its frames at these instants. Their
+// times are finer, since two frames can be as close as their own times can say.
+pub fn Timeline.at(self, instants: [Instant]) -> Timeline {
+  if @is_still() { return self }
+
+  times = instants.map(instant => {
+    time = @times[instant.frame]
+    if instant.share == 0.0 { return time }
+    blend(time, @times[instant.frame + 1], instant.share).round_to(8)
+  })
+
+  Timeline { times, seconds: @seconds }
+}
 
 pub table Attribute | opening: Literal                                      | glides: Bool {
   shape             | "animate attributeName='d'"                           | true
@@ -75,7 +92,7 @@ pub fn Timeline.animate(self, attribute: Attribute, values: [Text], first: Size 
   if @is_still() or values.all(value => value == values[0]) { return "" }
 
   var keys = List<(F64, Str)>()
-  if first > 0 { keys.push((0.0, values[0])) }
+  if @times[first] > 0.0 { keys.push((0.0, values[0])) }
   for index, value in values {
     is_repeat = index > 0 and value == values[index - 1]
     is_about_to_glide = attribute.glides and index + 1 < values.size and value != values[index + 1]
@@ -84,7 +101,7 @@ pub fn Timeline.animate(self, attribute: Attribute, values: [Text], first: Size 
 
   if attribute.glides { keys.push((1.0, values[values.size - 1])) }
 
-  times = keys.map(key => key.0.round_to(5).without_exponent()).join(";")
+  times = keys.map(key => key.0.without_exponent()).join(";")
   markup.any_html(
     "<{attribute.opening} dur='{@seconds.round_to(3)}s' repeatCount='indefinite'"
       + " keyTimes='{times}' values='{keys.map(key => key.1).join(";")}'/>"

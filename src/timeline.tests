@@ -42,3 +42,15 @@ test "a short note slows its own frames evenly, and no others" {
 test "a note that's long enough, or isn't shown, slows nothing" {
   expect lengths_with([note(1903, 1909), note(1910, 1950), note(1800, 1899)]) == lengths_with([])
 }
+
+test "something can move between frames, and waits at its first place until its time" {
+  instants = [Instant { frame: 1 }, Instant { frame: 1, share: 0.25 }, Instant { frame: 2 }]
+  expect keys_of(five_frames().at(instants).animate(:dashes, ["1", "5", "2"]))
+    == "'0;0.2;0.25;0.4;1' values='1;1;5;2;2'/>"
+}
+
+test "an instant keeps its place between two frames that are very close" {
+  timeline = Timeline.through([0, 100_000, 100_003, 200_000])
+  instants = [Instant { frame: 1 }, Instant { frame: 1, share: 0.4 }, Instant { frame: 2 }]
+  expect timeline.at(instants).times == [0.45, 0.450004, 0.45001]
+}

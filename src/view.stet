@@ -18,6 +18,15 @@ pub const cell_pixels = (right - left) / F64(cell_count)
 
 pub data Point { x: F64, y: F64 }
 
+pub fn Point.distance_to(self, other: Point) -> F64 {
+  (across, down) = (other.x - @x, other.y - @y)
+  (across * across + down * down).sqrt()
+}
+
+pub fn Point.toward(self, other: Point, share: F64) -> Point {
+  Point { x: blend(@x, other.x, share), y: blend(@y, other.y, share) }
+}
+
 pub data Area { left: F64, top: F64, right: F64, bottom: F64 }
 
 pub fn Area.overlaps(self, other: Area) -> Bool {
