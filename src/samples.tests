@@ -52,6 +52,17 @@ pub fn long_history() -> Scenario {
     """)
 }
 
+// Its frames are 200 years apart, and each marked stone makes its whole journey between two.
+pub fn ages() -> Scenario {
+  scenario_of("""
+    {bears_ground}
+    climate -10000 2.5 7
+    climate 2000 2.5 8
+    stone 1610 600 Ruby
+    stone 1850 600 Jade
+    """)
+}
+
 // On the long ramp, the front pauses, melts far back, and comes most of the way again.
 pub const returning = """
   climate 0 3 6.3

@@ -3,8 +3,8 @@ import ./chronicle { Chronicle, Frame }
 import ./picture
 import ./playback { Movie, number_in, y_at }
 import ./samples {
-  Bumpy, Lasting, Rough, Spell, bear, larch, left_before, long_history, long_ramp, pausing_twice,
-  returning, scenario_of, watch,
+  Bumpy, Lasting, Rough, Spell, ages, bear, larch, left_before, long_history, long_ramp,
+  pausing_twice, returning, scenario_of, watch,
 }
 import ./view { Point }
 
@@ -592,6 +592,18 @@ test "a later start opens on trails that go wherever the ice has carried their s
   })
 
   expect years_carried >= 100
+}
+
+test "in a long history, a trail starts where its stone fell" {
+  set_time_limit(120s)
+  (scenario, meters, is_still) = each((long_history(), 640.0, false), (ages(), 600.0, true))
+  record = chronicle.record(scenario, scenario.valley.last_year(), 15)
+  movie = Movie(picture.draw(record, is_still))
+  trails = movie.all("class", "trail old")
+  expect trails.size == record.stories.size
+  for trail in trails {
+    expect movie.corners(trail, none)[0].x.is_near(80.0 + 1080.0 * meters / 8000.0, 0.1)
+  }
 }
 
 test "between the frames of a long history, no stone is in the air or in the rock" {
