@@ -1,11 +1,13 @@
 // These tests watch the finished time-lapse, and set what it shows beside what was simulated.
 import ./chronicle { Chronicle, Frame }
+import ./glacier { Glacier }
 import ./picture
 import ./playback { Movie, number_in, y_at }
 import ./samples {
   Bumpy, Lasting, Rough, Spell, ages, bear, larch, left_before, long_history, long_ramp,
   pausing_twice, returning, scenario_of, watch,
 }
+import ./valley_file { Scenario }
 import ./view { Point }
 
 // Outlines are drawn in steps of a quarter pixel, and the scales are read to a tenth.
@@ -592,6 +594,71 @@ test "a later start opens on trails that go wherever the ice has carried their s
   })
 
   expect years_carried >= 100
+}
+
+// Returns where a stone really is, if the ice has it.
+fn Visit.carried_place(self, glacier: Glacier, index: Int) -> Point? {
+  stone = try glacier.stones[index]
+  if stone.place is :on_ground(_) { return none }
+
+  // The ice and the ground are drawn straight from the middle of one column to the next.
+  middles = (F64(stone.position) / 1e6 - 0.5).clamp(0.0, 118.999999)
+  cell = middles.to_int() else panic("it's a column")
+  heights = [cell, cell + 1].map(each => {
+    glacier.terrain.bed[each] + stone.height() * glacier.ice.meters(each)
+  })
+
+  meters = heights[0] + (heights[1] - heights[0]) * (middles - F64(cell))
+  Point { x: @x_of(stone.position), y: @up.at(meters) }
+}
+
+// Each trail starts where its stone fell, which is where the ice first carried it, and passes every
+// place that the ice had it as a year began. It's all in the scene.
+fn Visit.check_trails_are_true(self, scenario: Scenario) {
+  lines = @trails(none).map(trail => @movie.corners(trail, none))
+  expect lines.size == @record.stories.size
+  for at, story in @record.stories {
+    expect lines[at][0].x.is_near(@across.at(scenario.falls[story.index].distance), 9.0)
+    expect lines[at].all(corner => corner.y > 96.0)
+  }
+
+  _ = watch(
+    scenario,
+    now => for at, story in @record.stories {
+      if @carried_place(now, story.index) is some(place) {
+        expect distance_to(lines[at], place) < 5.0
+      }
+    },
+  )
+}
+
+type BumpyYear = Int where 0 <= it <= 505
+type Tenths = Int where 0 <= it <= 10
+
+test "over any ground, and whatever years are shown, a trail is its stone's real path" (
+  bumpy: Bumpy,
+  falls: [(BumpyYear, Tenths); 3],
+  from: BumpyYear,
+) {
+  set_time_limit(120s)
+  stones = falls.map(((year, spot)) => "stone {year} {bumpy.meters() * spot / 10} X\n")
+  scenario = scenario_of(bumpy.text() + stones.join(""))
+  visit = Visit(chronicle.record(scenario, 505, 3, from))
+  visit.check_trails_are_true(scenario)
+  visit.check_marked_stones()
+  visit.check_no_stone_strays(visit.moments(3))
+}
+
+test "a trail starts where its stone lay, even if the ice takes that far away within a year" {
+  steep = scenario_of("""
+    ground 0 300
+    ground 100 0
+    climate 0 50 -9
+    climate 3 50 -9
+    rockfall 0 0 0
+    stone 0 50 X
+    """)
+  Visit(chronicle.record(steep, 3, 15, each(0, 2))).check_trails_are_true(steep)
 }
 
 test "in a long history, a trail starts where its stone fell" {
