@@ -62,13 +62,15 @@ None.
 - Over 100 years shown have a frame every 2, 5, 10 or more years, and the ice changes evenly between
   frames. Over 500 have a layer every few years too, and the key says so. A note's first shown year
   and the year after its last have frames as well.
-- Between frames, a stone crosses the page at an even pace, and rises and falls with the ice.
+- Between frames, a plain stone crosses the page at an even pace, and rises and falls with the ice. A
+  marked one goes evenly along its trail, but leaves it where the ice isn't then drawn.
 - The newest 60 layers are drawn as lines, and all of them as bands of ten. Ice from over 1,000
   layers before `--from` has the wider bands that it would have without it, and the key says so.
 - With `--from`, the report's heading, its ice account and its landmarks are of the years shown, and
   its stones and ridges are of the whole history. Each row of the account is rounded alone.
-- A marked stone's trail goes back to where the ice first carried it, even before `--from`. It's
-  faint and dashed in each frame in which the stone is on the ground.
+- A marked stone's trail starts where the ice first carried it and follows its real path, however
+  many years are shown, and even before `--from`. It's shown from the stone's first frame, and in each
+  frame it ends at the stone. It's faint and dashed in those in which the stone is on the ground.
 - Stones and their mounds are drawn far larger than life, and don't affect the ice. In every frame a
   mound and its stones are inside the scene, and no taller than a fifteenth of it. A fuller one is
   wider, and a little taller. A stone at either very end of the valley is centered there.

@@ -127,6 +127,7 @@ Only tested:
   and of generated valleys, and reads back the ice, the layers, the stones, their trails, their
   mounds' size and the ridges' labels. No test uses a real browser.
 - That between frames too, every stone is within 5 pixels of the ice, a mound or the ground.
+- That a trail starts where the ice first carried its stone, and follows the stone's real path.
 - That each frame has the ice and stones that were simulated for its year, whatever `--from`, the
   landmarks and the notes are. That a late start opens on the earlier layers and trails.
 - That landmarks' names and notes are in the scene or below it, and clear of what they must be, going

@@ -127,7 +127,7 @@ fn check_arrows(scenario: Scenario) {
   record = chronicle.record(scenario, 12, 3)
   var glacier = Glacier(scenario), travels = List<F64>()
   for frame in record.frames[1..] {
-    glacier.pass_year((motion, _) => {
+    glacier.pass_year((motion, _, _) => {
       travels = List.filled_by(120, cell => motion.travel_below(cell))
     })
 

@@ -15,8 +15,8 @@ import ./valley { Year, cell_count }
 import ./valley_file { Scenario }
 import ./view { round_step, sample, x_of }
 
-// A place that the ice carried a stone through. Its height is in meters above the sea.
-pub data Waypoint { stone: Stone, height: F64 }
+// A place that the ice carried a stone through in a year. Its height is in meters above the sea.
+pub data Waypoint { year: Year, stone: Stone, height: F64 }
 
 const waypoint_gap = per_cell / 4
 
@@ -26,20 +26,19 @@ pub data Story {
   name: Text,
   buried: Year? = none,
   uncovered: Year? = none,
-  earlier_trail: List<Waypoint> = [],  // from before the first frame
+  trail: List<Waypoint> = [],
 }
 
-fn Story.extend_trail(edit self, glacier: Glacier) {
-  stone = glacier.stones[@index] else return
+fn Story.extend_trail(edit self, year: Year, stones: [Stone?], bed: [F64], ice: Ice) {
+  stone = stones[@index] else return
   if stone.place is :on_ground(_) { return }
-  if @earlier_trail.last() is some(last)
-      and (stone.position - last.stone.position).abs() < waypoint_gap {
+  if @trail.last() is some(last) and (stone.position - last.stone.position).abs() < waypoint_gap {
     return
   }
 
   x = x_of(stone.position)
-  height = sample(glacier.terrain.bed, x) + stone.height() * sample(glacier.ice.all_meters(), x)
-  @earlier_trail.push(Waypoint { stone, height })
+  height = sample(bed, x) + stone.height() * sample(ice.all_meters(), x)
+  @trail.push(Waypoint { year, stone, height })
 }
 
 fn Story.observe(edit self, stone: Stone, year: Year) {
@@ -256,7 +255,7 @@ pub fn record(
     if fall.name is some(name) { stories.push(Story { index, name }) }
   }
 
-  first_shown = from else glacier.year
+  (first_shown, bed) = (from else glacier.year, scenario.valley.bed())
   frame_years = round_step(F64(last_year - first_shown) / F64(max_frame_gaps))
   layering = Layering(glacier.year, first_shown, last_year)
   var frames = List<Frame>(), opening: Ice? = none, fronts = List<F64>(), ice_velocity = 0.0
@@ -294,9 +293,7 @@ pub fn record(
     fronts.push(glacier.front())
     margins.note(glacier.ice)
     if year == from { opening = glacier.ice }
-    if year < first_shown {
-      for edit story in stories { story.extend_trail(glacier) }
-    } else {
+    if year >= first_shown {
       depths.push(depths_at(scenario.landmarks, glacier.ice))
       has_frame = year == first_shown
         or year == last_year
@@ -310,7 +307,11 @@ pub fn record(
 
     spec before = glacier.stones
     if layering.has_layer(year) { layers.lay(year, glacier.ice) }
-    glacier.pass_year((motion, ice) => {
+
+    // A trail begins where a stone has just fallen, and quick ice can take it far within a year.
+    for edit story in stories { story.extend_trail(year, glacier.stones, bed, glacier.ice) }
+    glacier.pass_year((motion, ice, stones) => {
+      for edit story in stories { story.extend_trail(year, stones, bed, ice) }
       layers.follow(motion, ice)
       ice_velocity = motion.top_velocity() * scenario.valley.cell_width()
     })

@@ -118,8 +118,9 @@ spec fn is_as_carried(stones: [Stone?], at_first: [Stone?]) -> Bool {
   if carry called { last carry returned carried and carried == stones } else { stones == at_first }
 }
 
-// `follow` is told of each step: how the ice moved, and how the weather then left it.
-pub fn Glacier.pass_year(edit self, follow: fn(Motion, Ice)) {
+// `follow` is told of each step: how the ice moved, how the weather then left it, and where the
+// stones are.
+pub fn Glacier.pass_year(edit self, follow: fn(Motion, Ice, [Stone?])) {
   require @year < @valley.last_year()
   claim @ice.snowed >= old @ice.snowed and @ice.melted >= old @ice.melted
   claim @ice.departed >= old @ice.departed
@@ -166,7 +167,7 @@ pub fn Glacier.pass_year(edit self, follow: fn(Motion, Ice)) {
     motion = flow.step(edit @ice, @terrain, ticks_left)
     weather.act_on(edit @ice, @terrain.bed, motion.years())
     @stones = carry(@stones, motion, @ice, @year)
-    follow(motion, @ice)
+    follow(motion, @ice, @stones)
     ticks_left -= motion.ticks
   }
 

@@ -107,7 +107,7 @@ test "in any valley that falls all the way, ice and stones only go down it" (las
   var glacier = Glacier(lasting.scenario())
   while glacier.year < glacier.valley.last_year() {
     before = copy glacier
-    glacier.pass_year((motion, _) => { expect motion.crossed.all(meters => meters >= 0.0) })
+    glacier.pass_year((motion, _, _) => { expect motion.crossed.all(meters => meters >= 0.0) })
     is_retreating = glacier.front() < before.front()
     for index, earlier in before.stones {
       was = earlier else continue

@@ -1,7 +1,7 @@
 // How a stone gets from one frame to the next. A straight line would take it through the air over a
 // hollow and through the rock of a hump, so it's given turns along the way.
 import ./valley { blend, cell_count }
-import ./view { Point, View, sample }
+import ./view { Point, View, lengths_along, sample }
 
 // Where a stone is, at `share` of the time from one frame to the next.
 pub data Turn { share: F64, at: Point }
@@ -65,6 +65,19 @@ fn Gap.turns(self, pixels: F64, route: fn(F64) -> Point) -> List<Turn> {
     share = F64(step) / F64(steps)
     Turn { share, at: @settle(route(share), share) }
   }))
+}
+
+// Returns the turns of a stone that goes along a line, and so stays at the end of a growing trail.
+pub fn Gap.go_along(self, line: [Point]) -> List<Turn> {
+  lengths = lengths_along(line)
+  whole = lengths[line.size - 1]
+  @turns(whole, share => {
+    next = lengths.partition_point(length => length <= share * whole)
+    if next == line.size { return line[next - 1] }
+
+    part = (share * whole - lengths[next - 1]) / (lengths[next] - lengths[next - 1])
+    line[next - 1].toward(line[next], part)
+  })
 }
 
 // Where a stone is in a frame. `level` is the share of the ice's thickness that it rides at.

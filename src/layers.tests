@@ -9,7 +9,7 @@ fn watch_layers(scenario: Scenario, spacing: Int, check: fn(Glacier, [Layer])) {
   var glacier = Glacier(scenario), layers = Layers()
   while glacier.year < scenario.valley.last_year() {
     if glacier.year % spacing == 0 { layers.lay(glacier.year, glacier.ice) }
-    glacier.pass_year((motion, ice) => layers.follow(motion, ice))
+    glacier.pass_year((motion, ice, _) => layers.follow(motion, ice))
     check(glacier, layers.oldest_first)
   }
 }
@@ -42,7 +42,7 @@ test "in any valley, the flow itself loses none of a layer's ice, and crosses no
   scenario = rough.scenario()
   var glacier = Glacier(scenario)
   while glacier.year < scenario.valley.last_year() {
-    glacier.pass_year((motion, _) => {
+    glacier.pass_year((motion, _, _) => {
       var below = List.filled(cell_count, 0.0)
       for share in [0.1, 0.5, 0.9, 1.0] {
         var layer = Layer { year: 0, heights: motion.before.map(meters => meters * share) }

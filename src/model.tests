@@ -219,7 +219,7 @@ fn compare(scenario: Scenario) -> Model {
       model.drop_pebble(fall.distance)
     }
 
-    glacier.pass_year((motion, ice) => layers.follow(motion, ice))
+    glacier.pass_year((motion, ice, _) => layers.follow(motion, ice))
     model.pass_year(read_off(snowfalls, F64(year)), read_off(warmths, F64(year)))
     most_ice = max(most_ice, model.ice.sum())
     compare_ice(glacier, layers, model, most_ice)

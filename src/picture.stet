@@ -26,7 +26,7 @@ fn view_of(chronicle: Chronicle) -> View {
   }
 
   for story in chronicle.stories {
-    for waypoint in story.earlier_trail { high = max(high, waypoint.height) }
+    for waypoint in story.trail { high = max(high, waypoint.height) }
   }
 
   View { bed, length: chronicle.glacier.valley.length(), low, high }

@@ -93,7 +93,7 @@ pub const pausing_twice = """
 pub fn watch(scenario: Scenario, check: fn(Glacier)) -> Glacier {
   var glacier = Glacier(scenario)
   while glacier.year < scenario.valley.last_year() {
-    glacier.pass_year((_, _) => {})
+    glacier.pass_year((_, _, _) => {})
     check(glacier)
   }
 

@@ -8,8 +8,8 @@ import ./stone { Stone }
 import ./timeline { Instant, Timeline }
 import ./valley { cell_count }
 import ./view {
-  Area, Point, View, bottom, cell_pixels, filled, left, number, outline_scale, page_width,
-  path_through, right, sample, text_width, top, x_of,
+  Area, Point, View, bottom, cell_pixels, filled, left, lengths_along, number, outline_scale,
+  page_width, path_through, right, sample, text_width, top, x_of,
 }
 
 const plain_colors: List<Text> = ["#2f2a27", "#4a3f38", "#3b3d42"]
@@ -150,25 +150,24 @@ fn gaps_between(
   List.filled_by(frames.size - 1, index => Gap(view, covers[index], covers[index + 1], radius))
 }
 
-// Returns the turns that a stone takes between the first two of these frames.
-fn ride(gap: Gap, frames: [Frame], index: Int, from: Point, to: Point) -> List<Turn> {
-  (some(before), some(after)) =
-    (frames[0].stones[index], frames[1].stones[index]) else panic("it has fallen")
-  if before == after and before.place is :on_ground(_) { return [] }
+// Returns the turns that a plain stone takes between two frames.
+fn ride(gap: Gap, before: Stone?, from: Point, after: Stone?, to: Point) -> List<Turn> {
+  (some(was), some(stone)) = (before, after) else panic("it has fallen")
+  if stone == was and stone.place is :on_ground(_) { return [] }
 
   // A stone is put down where the ice melts away under it, so it gets there on top.
-  level = if after.place is :on_ground(:deposited(_)) { 1.0 } else { after.height() }
-  gap.ride(Stance { at: from, level: before.height() }, Stance { at: to, level })
+  level = if stone.place is :on_ground(:deposited(_)) { 1.0 } else { stone.height() }
+  gap.ride(Stance { at: from, level: was.height() }, Stance { at: to, level })
 }
 
 // Shows the content from the frame in which a stone has fallen, and moves it along the stone's
-// track. `turns_after` is given a frame, and the stone's places in that and the next.
+// track. `turns_after` is given a frame, and which of the track's points is that frame's.
 fn follow(
   timeline: Timeline,
   frame_count: Size,
   track: [Point],
   content: Html,
-  turns_after: fn(Int, Point, Point) -> List<Turn>,
+  turns_after: fn(Int, Int) -> List<Turn>,
 ) -> Html {
   first = frame_count - track.size
   var instants = List<Instant>(), places = List<Point>()
@@ -178,7 +177,7 @@ fn follow(
     places.push(place)
     if timeline.is_still() or index + 1 == track.size { continue }
 
-    for turn in turns_after(frame, place, track[index + 1]) {
+    for turn in turns_after(frame, index) {
       instants.push(Instant { frame, share: turn.share })
       places.push(turn.at)
     }
@@ -190,12 +189,36 @@ fn follow(
   )
 }
 
-fn earlier_track(view: View, story: Story, radius: F64) -> List<Point> {
-  story.earlier_trail.map(waypoint => Point {
-    x: x_of(waypoint.stone.position),
-    y: view.y(waypoint.height) - if waypoint.stone.place is :on_ice { radius } else { 0.0 },
-  })
+// A marked stone's whole path. `stops` has which of its points the stone is at, in each frame since
+// it fell.
+data Trail { points: List<Point> = [], stops: List<Int> = [] }
+
+fn trail_of(
+  view: View,
+  story: Story,
+  frames: [Frame],
+  arrangements: [Arrangement],
+  radius: F64,
+) -> Trail {
+  var trail = Trail {}, passed = 0
+  for index, frame in frames {
+    place = arrangements[index].points[story.index] else continue
+    while story.trail.get(passed) is some(waypoint) and waypoint.year < frame.year {
+      lift = if waypoint.stone.place is :on_ice { radius } else { 0.0 }
+      at = Point { x: x_of(waypoint.stone.position), y: view.y(waypoint.height) - lift }
+      trail.points.push(at.rounded())
+      passed += 1
+    }
+
+    trail.stops.push(trail.points.size)
+    trail.points.push(place.rounded())
+  }
+
+  trail
 }
+
+// Returns the part from one stop to the next.
+fn Trail.leg(self, stop: Int) -> [Point] { @points[@stops[stop]..@stops[stop + 1] + 1] }
 
 // Returns short dashes that cover just this length, and begin and end with a dash.
 fn short_dashes(length: F64) -> Text {
@@ -204,36 +227,23 @@ fn short_dashes(length: F64) -> Text {
   number(length - F64(count) * (dash + gap)) + " {gap} {dash}".repeat(count)
 }
 
-// Draws a line that grows along a track, by sliding its dashes into view. It's one long dash while
-// the ice has the stone, and faint short ones while that lies on the ground. `is_lying` has an item
-// for each frame since the stone fell. Those are the track's last points, and any others are from
-// before the first frame.
-fn trail(
-  timeline: Timeline,
-  frame_count: Size,
-  track: [Point],
-  is_lying: [Bool],
-  color: Str,
-) -> Html {
-  var remaining = List.filled(track.size, 0.0)
-  for index in reverse 1..track.size {
-    (from, to) = (track[index - 1], track[index])
-    remaining[index - 1] = remaining[index] + (to.x - from.x).hypot(to.y - from.y)
-  }
-
-  first = frame_count - is_lying.size
-  offsets = remaining.last_items(is_lying.size).map(length => number(length))
-  growth = timeline.animate(:dashes, offsets, first)
+// Draws a line that grows, by sliding its dashes into view. It's one long dash while the ice has
+// the stone, and faint short ones while that lies on the ground. `is_lying` has an item for each
+// stop.
+fn Trail.draw(self, timeline: Timeline, frame_count: Size, is_lying: [Bool], color: Str) -> Html {
+  lengths = lengths_along(@points)
+  (whole, first) = (lengths[lengths.size - 1], frame_count - @stops.size)
+  growth = timeline.animate(:dashes, @stops.map(stop => number(whole - lengths[stop])), first)
   lines = [false, true].map(is_old => {
     (class, dashes) = if is_old {
-      ("trail old", short_dashes(remaining[0]))
+      ("trail old", short_dashes(whole))
     } else {
-      ("trail", number(remaining[0]))
+      ("trail", number(whole))
     }
 
     timeline.show(
-      List.filled_by(frame_count, index => (index >= first and is_lying[index - first]) == is_old),
-      "<path class='{class}' stroke='{color}' stroke-dasharray='{dashes} {number(remaining[0] + 9.0)}' d='{path_through(track)}'>{growth}</path>",
+      List.filled_by(frame_count, index => index >= first and is_lying[index - first] == is_old),
+      "<path class='{class}' stroke='{color}' stroke-dasharray='{dashes} {number(whole + 9.0)}' d='{path_through(@points)}'>{growth}</path>",
     )
   })
 
@@ -277,9 +287,9 @@ fn flag(
 pub fn trail_lines(view: View, chronicle: Chronicle) -> List<List<Point>> {
   radius = radius_for(chronicle.glacier.falls.size)
   arrangements = arrange_all(view, chronicle, radius)
-  chronicle.stories.map(story => {
-    earlier_track(view, story, radius) + arrangements.filter_map(each => each.points[story.index])
-  })
+  chronicle.stories.map(
+    story => trail_of(view, story, chronicle.frames, arrangements, radius).points
+  )
 }
 
 // The ground is drawn here, since it goes over the mounds and under the stones.
@@ -300,19 +310,20 @@ pub fn draw_ground_and_stones(view: View, chronicle: Chronicle, timeline: Timeli
         .map(place => place is :on_ground(_))
       story = chronicle.stories.first_where(each => each.index == index)
         else panic("a marked stone has a story")
-      whole_track = earlier_track(view, story, radius) + track
-      trails.push(trail(timeline, frame_count, whole_track, is_lying, color))
+      trail = trail_of(view, story, chronicle.frames, arrangements, radius)
+      trails.push(trail.draw(timeline, frame_count, is_lying, color))
       mark = flag(timeline, frame_count, track, is_lying, name, color, marks_used)
-      marked.push(follow(timeline, frame_count, track, mark, (frame, from, to) => {
-        ride(gaps[frame], chronicle.frames[frame..], index, from, to)
+      marked.push(follow(timeline, frame_count, track, mark, (frame, stop) => {
+        gaps[frame].go_along(trail.leg(stop))
       }))
 
       marks_used += 1
     } else {
       color = plain_colors[index % plain_colors.size]
       dot: Html = "<circle class='stone' r='{radius.round_to(2)}' fill='{color}'/>"
-      plain.push(follow(timeline, frame_count, track, dot, (frame, from, to) => {
-        ride(gaps[frame], chronicle.frames[frame..], index, from, to)
+      plain.push(follow(timeline, frame_count, track, dot, (frame, stop) => {
+        (before, after) = (chronicle.frames[frame], chronicle.frames[frame + 1])
+        ride(gaps[frame], before.stones[index], track[stop], after.stones[index], track[stop + 1])
       }))
     }
   }

@@ -18,6 +18,9 @@ pub const cell_pixels = (right - left) / F64(cell_count)
 
 pub data Point { x: F64, y: F64 }
 
+// Returns the point as its text gives it.
+pub fn Point.rounded(self) -> Point { Point { x: @x.round_to(1), y: @y.round_to(1) } }
+
 pub fn Point.distance_to(self, other: Point) -> F64 {
   (across, down) = (other.x - @x, other.y - @y)
   (across * across + down * down).sqrt()
@@ -38,6 +41,16 @@ pub fn number(value: F64) -> Text { "{value.round_to(1) + 0.0}" }  // Adding 0 t
 pub fn Point.text(self) -> Text { "{number(@x)} {number(@y)}" }
 
 pub fn path_through(points: [Point]) -> Text { "M" + points.map(point => point.text()).join("L") }
+
+// Returns how far along a line each of its points is.
+pub fn lengths_along(line: [Point]) -> List<F64> {
+  var lengths = List.filled(line.size, 0.0)
+  for index in 1..line.size {
+    lengths[index] = lengths[index - 1] + line[index - 1].distance_to(line[index])
+  }
+
+  lengths
+}
 
 // The widths from ' ' to '~' in the bold fonts that style.html asks for, in thousandths of the
 // size.

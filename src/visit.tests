@@ -281,7 +281,7 @@ fn along(line: [Point], length: F64) -> Point {
   line[line.size - 1]
 }
 
-// Returns the trails that are showing, which are one for each marked stone.
+// Returns the trails that are showing, which are one for each marked stone that has fallen.
 fn Visit.trails(self, time: F64?) -> List<Int> {
   (@movie.all("class", "trail") + @movie.all("class", "trail old")).sorted()
     .filter(id => @movie.is_shown(id, time))
@@ -298,35 +298,49 @@ fn Visit.check_marked_stones(self) {
     expect @movie.text(names[at]) == falls[index].name
     @each_frame((frame, time) => {
       trails = @trails(time)
-      expect trails.size == marked.size
-      expect @movie.attribute(trails[at], "stroke") == @movie.attribute(circle, "fill")
+      fallen = marked.filter(((each, _)) => frame.stones[each] is not none)
+      expect trails.size == fallen.size
+      trail = trails[fallen.find((index, circle)) else return]
+      expect @movie.attribute(trail, "stroke") == @movie.attribute(circle, "fill")
 
       // The last gap is longer than the whole trail.
-      pattern =
-        @movie.attribute(trails[at], "stroke-dasharray").words().map(word => number_in(word))
+      pattern = @movie.attribute(trail, "stroke-dasharray").words().map(word => number_in(word))
       dashes = pattern[..pattern.size - 1]
       expect pattern.size % 2 == 0 and pattern[dashes.size] > dashes.sum()
       is_lying = frame.stones[index]?.place is some(:on_ground(_))
-      expect (@movie.attribute(trails[at], "class") == "trail old") == is_lying
+      expect (@movie.attribute(trail, "class") == "trail old") == is_lying
       expect if is_lying { dashes.all(length => length <= 9.0) } else { dashes.size == 1 }
 
-      drawn = dashes.sum() - @movie.number(trails[at], "stroke-dashoffset", time)
-      if frame.stones[index] is none {
-        expect drawn == 0.0
-      } else {
-        (stone, end) = (@movie.place(circle, time), along(@movie.corners(trails[at], time), drawn))
-        (name, rise) = (@movie.place(names[at], time), -@movie.number(names[at], "y"))
-        expect name.x == stone.x
-        if name.y != stone.y {
-          // With no room above a stone on the ground, its 10-pixel capitals hang as far below.
-          expect frame.stones[index]?.place is some(:on_ground(_))
-          expect stone.y - rise - 14.0 < 96.0 + slack
-            and (name.y - stone.y).is_near(2.0 * rise + 10.0, 1e-6)
-        }
-
-        expect (end.x - stone.x).hypot(end.y - stone.y) < 1.0
+      drawn = dashes.sum() - @movie.number(trail, "stroke-dashoffset", time)
+      (stone, end) = (@movie.place(circle, time), along(@movie.corners(trail, time), drawn))
+      (name, rise) = (@movie.place(names[at], time), -@movie.number(names[at], "y"))
+      expect name.x == stone.x
+      if name.y != stone.y {
+        // With no room above a stone on the ground, its 10-pixel capitals hang as far below.
+        expect frame.stones[index]?.place is some(:on_ground(_))
+        expect stone.y - rise - 14.0 < 96.0 + slack
+          and (name.y - stone.y).is_near(2.0 * rise + 10.0, 1e-6)
       }
+
+      expect (end.x - stone.x).hypot(end.y - stone.y) < 1.0
     })
+  }
+}
+
+// Between frames, a marked stone keeps pace with its trail's end. It's only above or below that
+// where the ice, as it's then drawn, doesn't hold the trail.
+fn Visit.check_trails_keep_up(self) {
+  for time in @moments(3) {
+    surface = @outline("surface", time)
+    circles = @movie.all("class", "marked").filter(id => @movie.is_shown(id, time))
+    for at, trail in @trails(time) {
+      pattern = @movie.attribute(trail, "stroke-dasharray").words().map(word => number_in(word))
+      drawn = pattern[..pattern.size - 1].sum() - @movie.number(trail, "stroke-dashoffset", time)
+      (stone, end) = (@movie.place(circles[at], time), along(@movie.corners(trail, time), drawn))
+      is_held = y_at(surface, end.x) < end.y < y_at(@ground, end.x)
+        and [surface, @ground].all(line => distance_to(line, end) > 2.0)
+      expect stone.x.is_near(end.x, 2.0) and (stone.y.is_near(end.y, 2.0) or not is_held)
+    }
   }
 }
 
@@ -508,7 +522,8 @@ test "a still's label is a finished one, even while the front still stands there
 test "a trail is dashed while its stone lies, and whole again when the ice takes that back" {
   visit = Visit(chronicle.record(scenario_of(long_ramp(pausing_twice)), 670, 15))
   visit.check_marked_stones()
-  var classes = visit.times.map(time => visit.movie.attribute(visit.trails(time)[0], "class"))
+  trails = visit.times.filter_map(time => visit.trails(time).first())
+  var classes = trails.map(trail => visit.movie.attribute(trail, "class"))
   classes.dedup()
   expect classes == ["trail", "trail old", "trail", "trail old"]
 }
@@ -552,7 +567,7 @@ test "the example talk opens with A and B in their heap, and everything slows to
 
 // Returns how far a point is from the nearest part of a line.
 fn distance_to(line: [Point], point: Point) -> F64 {
-  var least = F64.infinity()
+  var least = (line[0].x - point.x).hypot(line[0].y - point.y)
   for index in 1..line.size {
     (from, to) = (line[index - 1], line[index])
     (across, down) = (to.x - from.x, to.y - from.y)
@@ -646,6 +661,7 @@ test "over any ground, and whatever years are shown, a trail is its stone's real
   visit = Visit(chronicle.record(scenario, 505, 3, from))
   visit.check_trails_are_true(scenario)
   visit.check_marked_stones()
+  visit.check_trails_keep_up()
   visit.check_no_stone_strays(visit.moments(3))
 }
 
@@ -677,6 +693,7 @@ test "between the frames of a long history, no stone is in the air or in the roc
   visit = Visit(chronicle.record(long_history(), 2025, 15))
   visit.check_no_stone_strays(visit.moments(7) + [41.75 / 50.0])
   visit.check_stones_glide(3)
+  visit.check_trails_keep_up()
   visit.check_no_stone_goes_back()
 }
 
