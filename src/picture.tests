@@ -1,6 +1,6 @@
 import ./chronicle
 import ./playback { Movie, y_at }
-import ./samples { Lasting, Rough, bear, larch, long_ramp, pausing_twice, ramp, scenario_of }
+import ./samples { Lasting, Rough, basin, bear, larch, long_ramp, pausing_twice, ramp, scenario_of }
 import ./valley { Year }
 import ./valley_file { Scenario }
 import ./view { Area, Point }
@@ -200,6 +200,22 @@ fn key_and_labels(movie: Movie) -> List<Area> {
   })
 }
 
+fn is_below(ground: [Point], area: Area) -> Bool {
+  y_at(ground, area.left) < area.top
+    and y_at(ground, area.right) < area.top
+    and ground.all(corner => corner.y < area.top or not (area.left < corner.x < area.right))
+}
+
+test "a label beside a basin is on the rock" {
+  movie = Movie(draw(chronicle.record(scenario_of(basin), 2000, 15), each(false, true)))
+  ground = movie.corners(movie.only("stroke", "#6b5a4b"), none)
+  expect movie.all("class", "leader").size == 3
+  for id in movie.labels() {
+    expect is_below(ground, area_of_text(movie, id + 1, 16.0, 0.5))
+    expect is_below(ground, area_of_text(movie, id + 2, 12.5, 0.5))
+  }
+}
+
 // Whatever a label says, it's in the scene, and clear of all that the others ever say. Returns how
 // many labels there are.
 fn check_wordings(scenario: Scenario, min_stones: Int) -> Int {
@@ -394,8 +410,7 @@ fn check_note_place(scenario: Scenario) -> Bool {
   signs = movie.all("class", "sign").map(sign => area_of_text(movie, sign + 2, 13.0, 0.5))
   var taken = key_and_labels(movie) + signs
   for line in lines {
-    expect y_at(ground, line.left) < line.top and y_at(ground, line.right) < line.top
-    expect ground.all(corner => corner.y < line.top or not (line.left < corner.x < line.right))
+    expect is_below(ground, line)
     expect taken.all(other => are_clear(line, other))
     taken.push(line)
   }

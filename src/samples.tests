@@ -63,6 +63,21 @@ pub fn ages() -> Scenario {
     """)
 }
 
+// One of its ridges is on the lip of a basin.
+pub const basin = """
+  ground 0 2600
+  ground 1750 2338
+  ground 2000 2100
+  ground 2250 2262
+  ground 4000 2000
+  climate 1000 3 5.0
+  climate 1400 3 5.0
+  climate 1410 3 5.1
+  climate 1700 3 5.1
+  climate 1710 3 5.2
+  climate 2000 3 5.2
+  """
+
 // On the long ramp, the front pauses, melts far back, and comes most of the way again.
 pub const returning = """
   climate 0 3 6.3
