@@ -1,6 +1,8 @@
 import ./chronicle
 import ./playback { Movie, y_at }
-import ./samples { Lasting, Rough, basin, bear, larch, long_ramp, pausing_twice, ramp, scenario_of }
+import ./samples {
+  Bumpy, Lasting, Rough, basin, bear, larch, long_ramp, pausing_twice, ramp, scenario_of,
+}
 import ./valley { Year }
 import ./valley_file { Scenario }
 import ./view { Area, Point }
@@ -187,6 +189,10 @@ fn are_clear(one: Area, other: Area) -> Bool {
     or max(one.top, other.top) >= min(one.bottom, other.bottom)
 }
 
+fn has_point(area: Area, point: Point) -> Bool {
+  area.left < point.x < area.right and area.top < point.y < area.bottom
+}
+
 fn is_in_scene(area: Area) -> Bool {
   80.0 <= area.left and area.right <= 1160.0 and 96.0 <= area.top and area.bottom <= 640.0
 }
@@ -216,8 +222,8 @@ test "a label beside a basin is on the rock" {
   }
 }
 
-// Whatever a label says, it's in the scene, and clear of all that the others ever say. Returns how
-// many labels there are.
+// Whatever a label says, it's in the scene and on plain rock, which no leader crosses. It's clear
+// of all that the others ever say. Returns how many labels there are.
 fn check_wordings(scenario: Scenario, min_stones: Int) -> Int {
   movie = Movie(draw(chronicle.record(scenario, scenario.valley.last_year(), min_stones), false))
   lines = movie.labels().flat_map(id => {
@@ -225,8 +231,15 @@ fn check_wordings(scenario: Scenario, min_stones: Int) -> Int {
     [(at, area_of_text(movie, id + 1, 16.0, 0.5)), (at, area_of_text(movie, id + 2, 12.5, 0.5))]
   })
 
+  ground = movie.corners(movie.only("stroke", "#6b5a4b"), none)
+  leaders = movie.all("class", "leader").flat_map(id => {
+    [foot, end] = movie.corners(id, none) else panic("a leader is one line")
+    List.filled_by(101, step => foot.toward(end, F64(step) / 100.0))
+  })
+
   for (at, line) in lines {
-    expect is_in_scene(line)
+    expect is_in_scene(line) and is_below(ground, line)
+    expect not leaders.any(point => has_point(line, point))
     expect lines.all(((other_at, other)) => other_at == at or are_clear(line, other))
   }
 
@@ -255,6 +268,11 @@ test "over centuries in any falling valley, both of a label's wordings can be re
 ) {
   set_time_limit(120s)
   _ = check_wordings(lasting.scenario(), 3)
+}
+
+test "over any humps and basins, both of a label's wordings can be read" (bumpy: Bumpy) {
+  set_time_limit(120s)
+  _ = check_wordings(scenario_of(bumpy.text()), 3)
 }
 
 // Each post stands on the ground, in front of the ice and the mounds. A line joins it to its name,
