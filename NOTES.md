@@ -35,7 +35,8 @@ None.
 - Until its last stone has come, a label reads "since" its first year, and counts its own stones that
   were left before the year on the clock. Those that the ice will take back aren't its own, nor are
   another visit's. A count of one reads "1 stone so far".
-- A label keeps one place, with room for both wordings. It has the same place in a still.
+- A label keeps one place, with room for both wordings. It has the same place in a still. It's on
+  plain rock: under the lowest ground that it spans, and out of the way of the other labels' leaders.
 - With `--from`, a ridge's line in the report says how many of its stones were left before that
   year, if that's some but not all.
 - A heap is up to 3 whole columns, and holds three times as many stones as the 3 columns on either

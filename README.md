@@ -134,7 +134,8 @@ Only tested:
   by Helvetica's widths. Other letters than ASCII's are given room by a guess. That each note is up
   in just its years, and for five seconds.
 - That a ridge's label shows its count in the right words and keeps one place, and that both wordings
-  are in the scene and clear of the other labels. That the report gives the count before `--from`.
+  are in the scene, on plain rock and clear of the other labels. That the report gives the count
+  before `--from`.
 - Reading the file, the report, the captions and the charts' scales, and that the title, the stones'
   names and the ridges' labels fit.
 - That `-o` refuses the valley file.

@@ -375,25 +375,48 @@ fn spread(wanted: [F64], gap: F64) -> List<F64> {
 // `at` is the middle of a label's top.
 data Label { ridge: Ridge, foot: Point, at: Point, width: F64, scale: F64 }
 
+fn Label.area(self) -> Area {
+  Area {
+    left: @at.x - @width / 2.0,
+    top: @at.y,
+    right: @at.x + @width / 2.0,
+    bottom: @at.y + 38.0 * @scale,
+  }
+}
+
+// Where the leader of a deep label would cross a higher one, that goes down beside it. This ends,
+// since a label only ever goes down to where another is.
+fn lower_out_of_leaders(edit labels: List<Label>) {
+  var has_moved = true
+  while has_moved {
+    has_moved = false
+    for index in 0..labels.size {
+      area = labels[index].area()
+      if labels.first_where(other => area.is_crossed(other.foot, other.at))?.at is some(end) {
+        labels[index].at.y = end.y
+        has_moved = true
+      }
+    }
+  }
+}
+
 fn place_labels(view: View, ridges: [Ridge]) -> List<Label> {
   widest = ridges.map(ridge => label_width(ridge)).max() else return []
   gap = min(widest, (right - left) / F64(ridges.size))
   xs = spread(ridges.map(ridge => x_of(ridge.middle)), gap)
-  List.filled_by(ridges.size, index => {
+  var labels = List.filled_by(ridges.size, index => {
     (x, ridge_x, reach) = (xs[index], x_of(ridges[index].middle), gap / 2.0)
     foot = Point { x: ridge_x, y: view.ground_y(ridge_x) + 2.0 }
-    y = max(foot.y, max(view.ground_y(x - reach), view.ground_y(x + reach))) + 18.0
+    y = max(foot.y, view.lowest_ground_y(x - reach, x + reach)) + 18.0
     Label { ridge: ridges[index], foot, at: Point { x, y }, width: gap, scale: gap / widest }
   })
+
+  lower_out_of_leaders(edit labels)
+  labels
 }
 
 pub fn ridge_label_areas(view: View, chronicle: Chronicle) -> List<Area> {
-  place_labels(view, chronicle.ridges).map(label => Area {
-    left: label.at.x - label.width / 2.0,
-    top: label.at.y,
-    right: label.at.x + label.width / 2.0,
-    bottom: label.at.y + 38.0 * label.scale,
-  })
+  place_labels(view, chronicle.ridges).map(label => label.area())
 }
 
 pub fn leaders(view: View, chronicle: Chronicle) -> List<List<Point>> {

@@ -95,3 +95,20 @@ test "labels keep their ridges' order from left to right, so no leaders cross" (
     }
   }
 }
+
+test "a label that a deeper one's leader would cross goes down beside it" {
+  ridge = chronicle.record(larch(), 1750, 15).ridges[0]
+  var labels = [(490.0, 400.0, 300.0), (530.0, 500.0, 220.0), (700.0, 700.0, 220.0)].map(
+    ((foot, x, y)) => {
+      Label {
+        ridge,
+        foot: Point { x: foot, y: 200.0 },
+        at: Point { x, y },
+        width: 100.0,
+        scale: 1.0,
+      }
+    }
+  )
+  lower_out_of_leaders(edit labels)
+  expect labels.map(label => label.at.y) == [300.0, 300.0, 220.0]
+}

@@ -36,6 +36,24 @@ pub fn Area.overlaps(self, other: Area) -> Bool {
   @left < other.right and other.left < @right and @top < other.bottom and other.top < @bottom
 }
 
+// Whether a straight line passes through the area.
+pub fn Area.is_crossed(self, from: Point, to: Point) -> Bool {
+  bounds = Area {
+    left: min(from.x, to.x),
+    top: min(from.y, to.y),
+    right: max(from.x, to.x),
+    bottom: max(from.y, to.y),
+  }
+
+  if not @overlaps(bounds) { return false }
+
+  // It does if there are corners on both of its sides.
+  sides = [(@left, @top), (@right, @top), (@left, @bottom), (@right, @bottom)].map(
+    ((x, y)) => (x - from.x) * (to.y - from.y) - (y - from.y) * (to.x - from.x)
+  )
+  sides.any(side => side < 0.0) and sides.any(side => side > 0.0)
+}
+
 pub fn number(value: F64) -> Text { "{value.round_to(1) + 0.0}" }  // Adding 0 turns -0 into 0.
 
 pub fn Point.text(self) -> Text { "{number(@x)} {number(@y)}" }
@@ -102,6 +120,16 @@ pub fn sample(values: [F64], x: F64) -> F64 {
 
 pub fn View.ground_y(self, x: F64) -> F64 { @y(sample(@bed, x)) }
 
+// Returns how far down the page the ground gets, anywhere from one x to another.
+pub fn View.lowest_ground_y(self, from: F64, to: F64) -> F64 {
+  var lowest = max(@ground_y(from), @ground_y(to))
+  for cell, height in @bed {
+    if from < left + (F64(cell) + 0.5) * cell_pixels < to { lowest = max(lowest, @y(height)) }
+  }
+
+  lowest
+}
+
 // Outlines make up most of the file. So they're in small whole steps, and are drawn inside a group
 // that scales them down by this much.
 pub const outline_scale = 0.25
@@ -153,4 +181,16 @@ test "an outline and a sample agree on where the ground is" {
 
   expect view.outline(List.filled(cell_count, 0.0), cells: 3) == "M320 2256l18 0 36-4 36 4"
   expect view.ground_y(view.x(1.5)) == 563.0 and view.ground_y(view.x(2.0)) == 563.5
+}
+
+test "a line crosses an area only if it goes inside" {
+  area = Area { left: 0.0, top: 0.0, right: 4.0, bottom: 2.0 }
+  for (from, to, crosses) in [
+    ((2.0, -1.0), (2.0, 3.0), true),
+    ((-1.0, 2.0), (2.0, -1.0), true),
+    ((-2.0, 1.0), (1.0, -2.0), false),
+    ((1.0, -5.0), (2.0, 0.0), false),
+  ] {
+    expect area.is_crossed(Point { x: from.0, y: from.1 }, Point { x: to.0, y: to.1 }) == crosses
+  }
 }
