@@ -1,7 +1,8 @@
 import ./chronicle
 import ./playback { Movie, y_at }
 import ./samples {
-  Bumpy, Lasting, Rough, basin, bear, larch, long_ramp, pausing_twice, ramp, scenario_of,
+  Bumpy, Lasting, Rough, ages, basin, bear, larch, larch_with_pearl, long_ramp, pausing_twice, ramp,
+  scenario_of,
 }
 import ./valley { Year }
 import ./valley_file { Scenario }
@@ -176,11 +177,11 @@ fn unescaped(text: Str) -> Text {
 }
 
 // Returns where a line of text is on the page. `anchor` is the share of it that's left of its x.
-fn area_of_text(movie: Movie, id: Int, size: F64, anchor: F64) -> Area {
+fn area_of_text(movie: Movie, id: Int, size: F64, anchor: F64, time: F64? = none) -> Area {
   (x, y) = (movie.number(id, "x"), movie.number(id, "y"))
   width = set_width(unescaped(movie.text(id)), size)
-  from = movie.place(id, none, Point { x: x - anchor * width, y: y - 0.9 * size })
-  to = movie.place(id, none, Point { x: x + (1.0 - anchor) * width, y: y + 0.22 * size })
+  from = movie.place(id, time, Point { x: x - anchor * width, y: y - 0.9 * size })
+  to = movie.place(id, time, Point { x: x + (1.0 - anchor) * width, y: y + 0.22 * size })
   Area { left: from.x, top: from.y, right: to.x, bottom: to.y }
 }
 
@@ -466,6 +467,13 @@ test "a long note is in the rock if there's room, and otherwise below the scene"
   history = "climate 0 3 1\nclimate 10 3 1\n{note}"
   expect check_note_place(scenario_of("ground 0 9\nground 900 800\nground 1200 9\n{history}"))
   expect not check_note_place(scenario_of("ground 0 9\nground 1200 9\n{history}"))
+}
+
+test "the names of stones in one ridge don't hide each other" {
+  set_time_limit(120s)
+  still = Movie(draw(chronicle.record(each(larch_with_pearl(), ages()), 2000, 15), true))
+  names = still.all("class", "name").map(id => area_of_text(still, id, 14.0, 0.5))
+  for index, name in names { expect names[..index].all(other => are_clear(name, other)) }
 }
 
 // Returns the top and the bottom of each chart's scale.

@@ -14,6 +14,9 @@ pub fn scenario_of(text: Str) -> Scenario {
 
 pub fn larch() -> Scenario { scenario_of(larch_file.utf8_lossy()) }
 
+// Pearl ends up in the same ridge as Ruby.
+pub fn larch_with_pearl() -> Scenario { scenario_of("{larch_file.utf8_lossy()}stone 1550 600 Pearl") }
+
 pub fn bear() -> Scenario { scenario_of(bear_file.utf8_lossy()) }
 
 // An even slope, 3 km long, under the given climate lines.
