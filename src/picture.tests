@@ -469,6 +469,94 @@ test "a long note is in the rock if there's room, and otherwise below the scene"
   expect not check_note_place(scenario_of("ground 0 9\nground 1200 9\n{history}"))
 }
 
+// In every frame, each marked stone's name is in the scene, has a line to its stone, and is clear
+// of the other names, the signs, the labels, the notes and the key. It stays put while its stone
+// does.
+fn check_names(scenario: Scenario, is_still: Bool = false) {
+  movie = Movie(draw(chronicle.record(scenario, scenario.valley.last_year(), 3), is_still))
+  (names, stones) = (movie.all("class", "name"), movie.all("class", "marked"))
+  poles = movie.all("class", "pole")
+  expect names.map(id => unescaped(movie.text(id))) == scenario.falls.filter_map(fall => fall.name)
+
+  signs = movie.all("class", "sign").map(sign => area_of_text(movie, sign + 2, 13.0, 0.5))
+  notes = notes_in(movie).flat_map(note => movie.children(note))
+  fixed = key_and_labels(movie) + signs + notes.map(line => area_of_text(movie, line, 18.0, 0.0))
+  var times: List<F64?> = movie.all("class", "large end").map(clock => some(movie.entrance(clock)))
+  times.push(none)
+  var before: List<(Point, Area)?> = List.filled(names.size, none)
+  for time in times {
+    var taken = copy fixed
+    for index, id in names {
+      expect movie.is_shown(id, time) == movie.is_shown(stones[index], time)
+      if not movie.is_shown(id, time) { continue }
+
+      (stone, name) = (movie.place(stones[index], time), area_of_text(movie, id, 14.0, 0.5, time))
+      expect is_in_scene(name) and taken.all(other => are_clear(name, other))
+      taken.push(name)
+
+      [start, end] = movie.corners(poles[index], time) else panic("a pole is one line")
+      expect start == stone and not has_point(name, stone)
+      expect name.left <= end.x <= name.right and name.top - 1.0 < end.y < name.bottom + 1.0
+
+      if before[index] is some((stone_was, name_was)) and stone_was == stone {
+        expect name == name_was
+      }
+
+      before[index] = (stone, name)
+    }
+  }
+}
+
+test "the examples' names can be read in every frame" {
+  set_time_limit(120s)
+  check_names(each(larch_with_pearl(), bear(), ages()))
+}
+
+type NameLength = Int where 1 <= it <= 20
+
+// A marked stone: when and where it falls, in twentieths of the history and the valley, and its
+// name.
+data Marked { year: Twentieths, distance: Twentieths, glyph: Glyph, length: NameLength }
+
+fn marked_lines(stones: [Marked], years: Int, meters: F64) -> Text {
+  lines = stones.map(stone => {
+    name = [u8(stone.glyph)].utf8_lossy().repeat(stone.length)
+    "stone {years * stone.year / 20} {meters * F64(stone.distance) / 20.0} {name}\n"
+  })
+
+  lines.join("")
+}
+
+test "in any valley, eight names can be read among the landmarks and notes" (
+  rough: Rough,
+  posts: Posts,
+  stones: [Marked; 8],
+  is_still: Bool,
+) {
+  set_time_limit(120s)
+  meters = rough.scenario().valley.length()
+  notes = "note 0 4 {"WWWWWWW ".repeat(20)}\nnote 9 12 Watch the stones.\n"
+  talk = posts.lines(meters) + notes + marked_lines(stones, 12, meters)
+  check_names(scenario_of(rough.text() + talk), is_still)
+}
+
+test "over any humps and basins, eight names can be read as their stones travel" (
+  bumpy: Bumpy,
+  stones: [Marked; 8],
+) {
+  set_time_limit(120s)
+  check_names(scenario_of(bumpy.text() + marked_lines(stones, 505, F64(bumpy.meters()) / 2.0)))
+}
+
+test "eight of the widest names fit in one place, beside twelve of the widest signs" {
+  distance = each(0, 2500, 4500, 5000)
+  profile = each(long_ramp(""), "ground 0 3000\nground 4900 3000\nground 5000 2000\n")
+  history = "climate 0 3 {each(5, 20)}\nclimate 20 3 20\nnote 0 20 {"WWWWWWW ".repeat(20)}\n"
+  posts = "landmark {distance} {"@".repeat(30)}\n".repeat(12)
+  stones = "stone 2 {distance} {"@".repeat(20)}\n".repeat(8)
+  check_names(scenario_of(profile + history + posts + stones))
+}
+
 test "the names of stones in one ridge don't hide each other" {
   set_time_limit(120s)
   still = Movie(draw(chronicle.record(each(larch_with_pearl(), ages()), 2000, 15), true))
