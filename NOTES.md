@@ -75,7 +75,13 @@ None.
 - Stones and their mounds are drawn far larger than life, and don't affect the ice. In every frame a
   mound and its stones are inside the scene, and no taller than a fifteenth of it. A fuller one is
   wider, and a little taller. A stone at either very end of the valley is centered there.
-- A lying stone's name hangs below it, if it would otherwise rise out of the scene.
+- In a still and in every frame, a marked stone's name is inside the scene and joined to its stone by
+  a line. It's clear of the other stones' names, the landmarks' names, the key, and every label and
+  note, even one that isn't up yet. It's above its stone if there's room, and otherwise in a free
+  place nearby, which can be below.
+- A name stays where it is until its stone has moved a pixel, so a passing stone's name gives way.
+  Names glide between frames, and can cross as they do.
+- The first 16 marked stones' names are kept apart, where the scene has room. Any others may overlap.
 - The snowfall's and the warmth's scales have 1 to 3 decimals: the fewest at which unequal ends read
   differently, and neither reads as zero unless it is. If none will do they have 3, and never -0.000.
 - The chart of the glacier's length is level if its ends read the same, in whole meters.

@@ -62,7 +62,7 @@ or is a comment that begins with `#`.
 | `climate YEAR SNOWFALL WARMTH` | Snowfall in meters of ice a year (0 to 50), and the summer's °C at the foot (-50 to 50). Give two or more, in order, from the years -100000 to 100000. The climate changes evenly between them. |
 | `title WORDS` | Optional. |
 | `rockfall FROM TO STONES` | Up to 10000 stones fall between two distances, evenly over the history. With no such line, 300 fall on the upper valley. |
-| `stone YEAR DISTANCE NAME` | A marked stone, with its own color, trail and story. With no such line, three are marked for you. Its trail is faint and dashed while it lies on the ground. |
+| `stone YEAR DISTANCE NAME` | A marked stone, with its own trail and story, in one of six colors. With no such line, three are marked for you. Its trail is faint and dashed while it lies on the ground. Up to eight, with names of up to 20 characters, have their names clear of all other writing. More are accepted, but their names may overlap. |
 | `landmark DISTANCE NAME` | A place that visitors know. Give up to 12, with names of up to 30 characters. |
 | `note FROM TO WORDS` | Up to 160 characters to show in those years of the history, both included. Give up to 20, in any order. No two may share a year. |
 
@@ -133,6 +133,8 @@ Only tested:
 - That landmarks' names and notes are in the scene or below it, and clear of what they must be, going
   by Helvetica's widths. Other letters than ASCII's are given room by a guess. That each note is up
   in just its years, and for five seconds.
+- That in every frame, eight marked stones' names are in the scene, joined to their stones and clear
+  of all other writing, and that a name stays put while its stone does.
 - That a ridge's label shows its count in the right words and keeps one place, and that both wordings
   are in the scene, on plain rock and clear of the other labels. That the report gives the count
   before `--from`.

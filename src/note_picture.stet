@@ -49,7 +49,7 @@ fn wrap(text: Str, width: F64) -> List<Text> {
 // For each cell, how far down the page the plain rock begins. Nothing is drawn from there down.
 pub type Rock { tops: List<F64> }
 
-// A stone's name can hang below it as far as this, if it lies near the top of the scene.
+// The scene down to here is left for the names that hang below stones, where there's little sky.
 const lowest_hanging_name = top + 120.0
 
 pub fn Rock.new(view: View) -> Rock {
@@ -110,11 +110,23 @@ pub type Block { note: Note, lines: List<Text>, corner: Point, is_in_rock: Bool 
 
 fn height_of(lines: [Text]) -> F64 { line_height * F64(lines.size) }
 
+fn width_of(lines: [Text]) -> F64 {
+  lines.map(line => room_for(line, font_size)).max() else panic("a note has words")
+}
+
+pub fn Block.area(self) -> Area {
+  Area {
+    left: @corner.x,
+    top: @corner.y,
+    right: @corner.x + width_of(@lines),
+    bottom: @corner.y + height_of(@lines),
+  }
+}
+
 pub fn place(note: Note, rock: Rock) -> Block {
   for limit in line_widths {
     lines = wrap(note.words, limit)
-    width = lines.map(line => room_for(line, font_size)).max() else panic("a note has words")
-    if rock.find_room(width, height_of(lines)) is some(corner) {
+    if rock.find_room(width_of(lines), height_of(lines)) is some(corner) {
       return Block { note, lines, corner, is_in_rock: true }
     }
   }

@@ -62,10 +62,13 @@ pub fn draw(chronicle: Chronicle, is_still: Bool) -> Text {
     Timeline.through(frames.map(frame => Int(frame.year)), chronicle.notes)
   }
 
-  labels = stone_picture.ridge_label_areas(view, chronicle)
-  signposts = landmark_picture.place(view, chronicle, labels + [captions.key_area(view, chronicle)])
+  // Each kind of writing keeps clear of those before it, and the stones' names come last.
+  var taken = stone_picture.ridge_label_areas(view, chronicle)
+  taken.push(captions.key_area(view, chronicle))
+  signposts = landmark_picture.place(view, chronicle, taken)
   notes =
     place_notes(view, chronicle, if is_still { frames.last_items(1) } else { frames }, signposts)
+  taken += signposts.map(signpost => signpost.sign) + notes.map(note => note.area())
   gap = note_picture.room_below(notes)
   page_height = usual_page_height + gap
   page: Html = """
@@ -78,7 +81,7 @@ pub fn draw(chronicle: Chronicle, is_still: Bool) -> Text {
     {landscape.backdrop(view, frames, timeline)}
     {ice_picture.draw(view, chronicle, timeline)}
     </g>
-    {stone_picture.draw_ground_and_stones(view, chronicle, timeline)}
+    {stone_picture.draw_ground_and_stones(view, chronicle, timeline, taken)}
     {stone_picture.draw_ridge_labels(view, chronicle, timeline)}
     {landmark_picture.draw(signposts)}
     {note_picture.draw(notes, frames, timeline)}

@@ -15,7 +15,9 @@ pub fn scenario_of(text: Str) -> Scenario {
 pub fn larch() -> Scenario { scenario_of(larch_file.utf8_lossy()) }
 
 // Pearl ends up in the same ridge as Ruby.
-pub fn larch_with_pearl() -> Scenario { scenario_of("{larch_file.utf8_lossy()}stone 1550 600 Pearl") }
+pub fn larch_with_pearl() -> Scenario {
+  scenario_of("{larch_file.utf8_lossy()}stone 1550 600 Pearl")
+}
 
 pub fn bear() -> Scenario { scenario_of(bear_file.utf8_lossy()) }
 

@@ -3,13 +3,14 @@ import markup
 import ./chronicle { Chronicle, Frame, Story }
 import ./glide { Cover, Gap, Stance, Turn }
 import ./landscape { ground }
+import ./name_picture { Marked }
 import ./ridges { Ridge }
 import ./stone { Stone }
 import ./timeline { Instant, Timeline }
 import ./valley { cell_count }
 import ./view {
   Area, Point, View, bottom, cell_pixels, filled, left, lengths_along, number, outline_scale,
-  page_width, path_through, right, sample, text_width, top, x_of,
+  path_through, right, sample, text_width, top, x_of,
 }
 
 const plain_colors: List<Text> = ["#2f2a27", "#4a3f38", "#3b3d42"]
@@ -250,39 +251,6 @@ fn Trail.draw(self, timeline: Timeline, frame_count: Size, is_lying: [Bool], col
   "{lines}"
 }
 
-// Flags take turns among three heights, so that stones in one ridge don't hide each other's names.
-// A name shifts sideways where it would run off the page, and hangs below a lying stone where it
-// would rise out of the scene. `is_lying` has an item for each point of the track.
-fn flag(
-  timeline: Timeline,
-  frame_count: Size,
-  track: [Point],
-  is_lying: [Bool],
-  name: Str,
-  color: Str,
-  turn: Int,
-) -> Html {
-  (pole, font_size) = (F64(9 + 15 * (turn % 3)), 14.0)
-  (above, below) = (-pole - 3.0, pole + font_size - 1.0)
-  reach = min(text_width(name, font_size) + 4.0, page_width) / 2.0
-  var poles = List<Text>(), shifts = List<Point>()
-  for index, at in track {
-    hangs = is_lying[index] and at.y + above - font_size < top
-    poles.push("M0 0V{if hangs { pole } else { -pole }}")
-    shifts.push(Point {
-      x: at.x.clamp(reach, page_width - reach) - at.x,
-      y: if hangs { below - above } else { 0.0 },
-    })
-  }
-
-  first = frame_count - track.size
-  text: Html = "<text class='name' y='{above}'>{name}</text>"
-  """
-    <g stroke='{color}'>{timeline.morph("pole", poles, first)}</g><circle class='marked' r='5' fill='{color}'/>
-    {timeline.move(shifts, text, first)}
-    """
-}
-
 // Returns the lines that the trails follow, which can cut through a hump of the ground.
 pub fn trail_lines(view: View, chronicle: Chronicle) -> List<List<Point>> {
   radius = radius_for(chronicle.glacier.falls.size)
@@ -292,42 +260,68 @@ pub fn trail_lines(view: View, chronicle: Chronicle) -> List<List<Point>> {
   )
 }
 
-// The ground is drawn here, since it goes over the mounds and under the stones.
-pub fn draw_ground_and_stones(view: View, chronicle: Chronicle, timeline: Timeline) -> Html {
-  (falls, frame_count) = (chronicle.glacier.falls, chronicle.frames.size)
-  radius = radius_for(falls.size)
-  arrangements = arrange_all(view, chronicle, radius)
-  gaps = gaps_between(view, chronicle.frames, arrangements, radius)
-  var plain = List<Html>(), trails = List<Html>(), marked = List<Html>(), marks_used = 0
-  for index, fall in falls {
-    track = arrangements.filter_map(each => each.points[index])
-    if track.is_empty() { continue }
+// Returns the marked stones' trails, and then the stones with their names.
+fn draw_marked(
+  view: View,
+  chronicle: Chronicle,
+  timeline: Timeline,
+  arrangements: [Arrangement],
+  gaps: [Gap],
+  obstacles: [Area],
+) -> (List<Html>, List<Html>) {
+  (frames, radius) = (chronicle.frames, radius_for(chronicle.glacier.falls.size))
+  stories = chronicle.stories.filter(story => chronicle.glacier.stones[story.index] is not none)
+  stones = stories.map(story => Marked {
+    name: story.name,
+    places: arrangements.map(each => each.points[story.index]?.rounded()),
+  })
 
-    if fall.name is some(name) {
-      color = marked_colors[marks_used % marked_colors.size]
-      is_lying = chronicle.frames
-        .filter_map(frame => frame.stones[index]?.place)
-        .map(place => place is :on_ground(_))
-      story = chronicle.stories.first_where(each => each.index == index)
-        else panic("a marked stone has a story")
-      trail = trail_of(view, story, chronicle.frames, arrangements, radius)
-      trails.push(trail.draw(timeline, frame_count, is_lying, color))
-      mark = flag(timeline, frame_count, track, is_lying, name, color, marks_used)
-      marked.push(follow(timeline, frame_count, track, mark, (frame, stop) => {
-        gaps[frame].go_along(trail.leg(stop))
-      }))
+  flags = name_picture.place(stones, frames.size, obstacles)
+  var trails = List<Html>(), marks = List<Html>()
+  for turn, story in stories {
+    color = marked_colors[turn % marked_colors.size]
+    is_lying = frames
+      .filter_map(frame => frame.stones[story.index]?.place)
+      .map(place => place is :on_ground(_))
+    trail = trail_of(view, story, frames, arrangements, radius)
+    trails.push(trail.draw(timeline, frames.size, is_lying, color))
 
-      marks_used += 1
-    } else {
-      color = plain_colors[index % plain_colors.size]
-      dot: Html = "<circle class='stone' r='{radius.round_to(2)}' fill='{color}'/>"
-      plain.push(follow(timeline, frame_count, track, dot, (frame, stop) => {
-        (before, after) = (chronicle.frames[frame], chronicle.frames[frame + 1])
-        ride(gaps[frame], before.stones[index], track[stop], after.stones[index], track[stop + 1])
-      }))
-    }
+    track = stones[turn].places.filter_map(place => place)
+    mark = name_picture.draw(story.name, color, flags[turn], timeline, frames.size - track.size)
+    marks.push(follow(timeline, frames.size, track, mark, (frame, stop) => {
+      gaps[frame].go_along(trail.leg(stop))
+    }))
   }
 
+  (trails, marks)
+}
+
+// The ground is drawn here, since it goes over the mounds and under the stones. The marked stones'
+// names stay clear of the obstacles.
+pub fn draw_ground_and_stones(
+  view: View,
+  chronicle: Chronicle,
+  timeline: Timeline,
+  obstacles: [Area],
+) -> Html {
+  (falls, frames) = (chronicle.glacier.falls, chronicle.frames)
+  radius = radius_for(falls.size)
+  arrangements = arrange_all(view, chronicle, radius)
+  gaps = gaps_between(view, frames, arrangements, radius)
+  var plain = List<Html>()
+  for index, fall in falls {
+    track = arrangements.filter_map(each => each.points[index])
+    if track.is_empty() or fall.name is not none { continue }
+
+    color = plain_colors[index % plain_colors.size]
+    dot: Html = "<circle class='stone' r='{radius.round_to(2)}' fill='{color}'/>"
+    plain.push(follow(timeline, frames.size, track, dot, (frame, stop) => {
+      (before, after) = (frames[frame].stones[index], frames[frame + 1].stones[index])
+      ride(gaps[frame], before, track[stop], after, track[stop + 1])
+    }))
+  }
+
+  (trails, marked) = draw_marked(view, chronicle, timeline, arrangements, gaps, obstacles)
   "{draw_mounds(view, arrangements, timeline)}{ground(view)}{trails}{plain}{marked}"
 }
 

@@ -70,7 +70,7 @@ test "labels are moved apart, and kept in the scene" {
 
 test "the example's picture has every stone, and a label for just its ridges" {
   record = chronicle.record(larch(), 2000, 35)
-  stones = draw_ground_and_stones(level_view(), record, Timeline.still()).text()
+  stones = draw_ground_and_stones(level_view(), record, Timeline.still(), []).text()
   expect stones.count("class='stone'") == 400 and stones.count("class='marked'") == 3
 
   labels = draw_ridge_labels(level_view(), record, Timeline.still()).text()

@@ -313,15 +313,6 @@ fn Visit.check_marked_stones(self) {
 
       drawn = dashes.sum() - @movie.number(trail, "stroke-dashoffset", time)
       (stone, end) = (@movie.place(circle, time), along(@movie.corners(trail, time), drawn))
-      (name, rise) = (@movie.place(names[at], time), -@movie.number(names[at], "y"))
-      expect name.x == stone.x
-      if name.y != stone.y {
-        // With no room above a stone on the ground, its 10-pixel capitals hang as far below.
-        expect frame.stones[index]?.place is some(:on_ground(_))
-        expect stone.y - rise - 14.0 < 96.0 + slack
-          and (name.y - stone.y).is_near(2.0 * rise + 10.0, 1e-6)
-      }
-
       expect (end.x - stone.x).hypot(end.y - stone.y) < 1.0
     })
   }

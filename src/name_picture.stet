@@ -1,0 +1,192 @@
+// Puts each marked stone's name where it can be read, on a pole that joins it to the stone.
+import markup
+import ./timeline { Timeline }
+import ./view { Area, Point, bottom, left, right, room_for, text_width, top }
+
+const font_size = 14.0
+
+// How far a name reaches above and below its baseline, with its white edge.
+const ascent = 14.0
+const descent = 4.5
+
+// A name keeps this far from the center of a marked stone.
+const stone_room = 6.0
+
+// Any later names take no notice of what's there, since a search of a full scene is slow.
+const max_kept_apart = 16
+
+// `places` has where a marked stone is in each frame, if it has fallen.
+pub data Marked { name: Text, places: List<Point?> }
+
+// A stone that has moved less than a pixel hasn't been seen to move.
+fn is_same_spot(place: Point?, spot: Point) -> Bool {
+  place is some(at) and at.distance_to(spot) < 1.0
+}
+
+// Returns the last frame in which the stone is still at this spot, from `frame` on.
+fn Marked.end_of_stay(self, frame: Int, spot: Point) -> Int {
+  var last = frame
+  while last + 1 < @places.size and is_same_spot(@places[last + 1], spot) { last += 1 }
+
+  last
+}
+
+// A name as it's put up: where its stone is, and the middle of its baseline. Its pole may end up to
+// `reach` from that middle, which is within the letters even if their width was guessed.
+pub type Flag { stone: Point, at: Point, width: F64, reach: F64 }
+
+fn Flag.area(self) -> Area {
+  half = @width / 2.0
+  Area { left: @at.x - half, top: @at.y - ascent, right: @at.x + half, bottom: @at.y + descent }
+}
+
+fn Flag.offset(self) -> Point { Point { x: @at.x - @stone.x, y: @at.y - @stone.y } }
+
+fn Flag.hangs(self) -> Bool { @at.y > @stone.y }
+
+fn Flag.pole_end(self) -> Point {
+  Point {
+    x: @stone.x.clamp(@at.x - @reach, @at.x + @reach),
+    y: @at.y + if @hangs() { -12.0 } else { 3.0 },
+  }
+}
+
+fn Flag.pole_crosses(self, other: Flag) -> Bool { other.area().is_crossed(@stone, @pole_end()) }
+
+// Flags take turns among three heights, so that stones which pass each other seldom have to move
+// their names. A name shifts sideways where it would run out of the scene.
+fn usual_flag(name: Str, turn: Int, stone: Point) -> Flag {
+  width = min(room_for(name, font_size) + 4.0, right - left - 2.0)
+  margin = width / 2.0 + 1.0
+  at = Point {
+    x: min(max(stone.x, left + margin), right - margin),
+    y: stone.y - F64(12 + 15 * (turn % 3)),
+  }
+
+  Flag { stone, at: at.rounded(), width, reach: text_width(name, font_size) / 4.0 }
+}
+
+// A name has to be wholly above or below its stone, or the pole would run through its letters.
+fn Flag.fits(self, obstacles: [Area], others: [Flag]) -> Bool {
+  area = @area()
+  left <= area.left
+    and area.right <= right
+    and top <= area.top
+    and area.bottom <= bottom
+    and (area.bottom <= @stone.y - stone_room or area.top >= @stone.y + stone_room)
+    and not others.any(other => area.overlaps(other.area()))
+    and not obstacles.any(obstacle => area.overlaps(obstacle))
+}
+
+// Returns what counts against a place, as so many more pixels from the usual one. A pole through a
+// name leaves doubt about whose it is, and a name shouldn't swap sides for a small gain.
+fn Flag.drawbacks(self, others: [Flag], earlier: Flag?) -> F64 {
+  crossings = others.count(other => @pole_crosses(other) or other.pole_crosses(self))
+  shift = if earlier is some(flag) { @offset().distance_to(flag.offset()) } else { 0.0 }
+  60.0 * F64(crossings) + shift / 2.0 + if @hangs() { 30.0 } else { 0.0 }
+}
+
+// The places that are tried are this many pixels apart.
+const row_step = 5.0
+const column_step = 8.0
+
+// Counts 0, -1, 1, -2, 2 and so on.
+fn outward(count: Int) -> F64 {
+  F64(if count % 2 == 0 { count / 2 } else { -(count + 1) / 2 })
+}
+
+// Returns the best free place in the scene, if there's any.
+fn best_flag(usual: Flag, obstacles: [Area], others: [Flag], earlier: Flag?) -> Flag? {
+  var best: Flag? = none, least = F64.infinity(), row = 0
+  while (row_step * outward(row)).abs() < min(least, bottom - top) {
+    var column = 0
+    loop {
+      (across, down) = (column_step * outward(column), row_step * outward(row))
+      flag = Flag { ..usual, at: Point { x: usual.at.x + across, y: usual.at.y + down } }
+      distance = flag.at.distance_to(usual.at)
+      if distance >= least or across.abs() > right - left - usual.width { break }
+
+      if flag.fits(obstacles, others) {
+        cost = distance + flag.drawbacks(others, earlier)
+        if cost < least {
+          best = flag
+          least = cost
+        }
+      }
+
+      column += 1
+    }
+
+    row += 1
+  }
+
+  best
+}
+
+fn stone_areas(stones: [Marked], frame: Int) -> List<Area> {
+  stones.filter_map(stone => stone.places[frame]).map(at => Area {
+    left: at.x - stone_room,
+    top: at.y - stone_room,
+    right: at.x + stone_room,
+    bottom: at.y + stone_room,
+  })
+}
+
+// Turns the flags of the frame before into this frame's. A name stays where it is for as long as
+// its stone does. The others are put up anew, and those that will stay the longest choose first.
+fn update(edit flags: List<Flag?>, stones: [Marked], frame: Int, obstacles: [Area]) {
+  var standing = List<Flag>(), waiting = List<(Int, Point, Int)>()
+  for index, stone in stones {
+    place = stone.places[frame] else continue
+    if flags[index] is some(flag) and is_same_spot(place, flag.stone) {
+      if index < max_kept_apart { standing.push(flag) }
+    } else {
+      waiting.push((index, place, stone.end_of_stay(frame, place)))
+    }
+  }
+
+  for (index, place, last_frame) in waiting.sorted_by(((_, _, last)) => -last) {
+    usual = usual_flag(stones[index].name, index, place)
+    if index >= max_kept_apart {
+      flags[index] = best_flag(usual, [], [], none) else usual
+      continue
+    }
+
+    // It covers no marked stone, nor one that will come to lie there.
+    first = stones.first_items(max_kept_apart)
+    taken = obstacles + stone_areas(first, frame) + stone_areas(first, last_frame)
+    flag = best_flag(usual, taken, standing, flags[index]) else usual
+    flags[index] = flag
+    standing.push(flag)
+  }
+}
+
+// Returns each stone's flags, one for each frame since it fell. They stay clear of the obstacles.
+pub fn place(stones: [Marked], frame_count: Size, obstacles: [Area]) -> List<List<Flag>> {
+  var current: List<Flag?> = List.filled(stones.size, none)
+  var all = List.filled(stones.size, List<Flag>())
+  for frame in 0..frame_count {
+    update(edit current, stones, frame, obstacles)
+    for index, entry in current {
+      if entry is some(flag) and stones[index].places[frame] is some(stone) {
+        all[index].push(Flag { ..flag, stone })
+      }
+    }
+  }
+
+  all
+}
+
+// Draws a stone with its pole and its name, all measured from the stone's center.
+pub fn draw(name: Str, color: Str, flags: [Flag], timeline: Timeline, first_frame: Size) -> Html {
+  poles: List<Text> = flags.map(flag => {
+    end = flag.pole_end()
+    "M0 0l{Point { x: end.x - flag.stone.x, y: end.y - flag.stone.y }.text()}"
+  })
+
+  text: Html = "<text class='name'>{name}</text>"
+  """
+    <g stroke='{color}'>{timeline.morph("pole", poles, first_frame)}</g><circle class='marked' r='5' fill='{color}'/>
+    {timeline.move(flags.map(flag => flag.offset()), text, first_frame)}
+    """
+}
