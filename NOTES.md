@@ -81,7 +81,8 @@ None.
   place nearby, which can be below.
 - A name stays where it is until its stone has moved a pixel, so a passing stone's name gives way.
   Names glide between frames, and can cross as they do.
-- The first 16 marked stones' names are kept apart, where the scene has room. Any others may overlap.
+- The first 16 marked stones' names are kept apart, and any others may overlap. If one of the 16 finds
+  no room, all the names are set smaller, down to 40%.
 - The snowfall's and the warmth's scales have 1 to 3 decimals: the fewest at which unequal ends read
   differently, and neither reads as zero unless it is. If none will do they have 3, and never -0.000.
 - The chart of the glacier's length is level if its ends read the same, in whole meters.

@@ -33,11 +33,15 @@ fn Marked.end_of_stay(self, frame: Int, spot: Point) -> Int {
 
 // A name as it's put up: where its stone is, and the middle of its baseline. Its pole may end up to
 // `reach` from that middle, which is within the letters even if their width was guessed.
-pub type Flag { stone: Point, at: Point, width: F64, reach: F64 }
+pub type Flag { stone: Point, at: Point, width: F64, reach: F64, scale: F64 }
 
 fn Flag.area(self) -> Area {
-  half = @width / 2.0
-  Area { left: @at.x - half, top: @at.y - ascent, right: @at.x + half, bottom: @at.y + descent }
+  Area {
+    left: @at.x - @width / 2.0,
+    top: @at.y - ascent * @scale,
+    right: @at.x + @width / 2.0,
+    bottom: @at.y + descent * @scale,
+  }
 }
 
 fn Flag.offset(self) -> Point { Point { x: @at.x - @stone.x, y: @at.y - @stone.y } }
@@ -47,7 +51,7 @@ fn Flag.hangs(self) -> Bool { @at.y > @stone.y }
 fn Flag.pole_end(self) -> Point {
   Point {
     x: @stone.x.clamp(@at.x - @reach, @at.x + @reach),
-    y: @at.y + if @hangs() { -12.0 } else { 3.0 },
+    y: @at.y + @scale * if @hangs() { -12.0 } else { 3.0 },
   }
 }
 
@@ -55,15 +59,15 @@ fn Flag.pole_crosses(self, other: Flag) -> Bool { other.area().is_crossed(@stone
 
 // Flags take turns among three heights, so that stones which pass each other seldom have to move
 // their names. A name shifts sideways where it would run out of the scene.
-fn usual_flag(name: Str, turn: Int, stone: Point) -> Flag {
-  width = min(room_for(name, font_size) + 4.0, right - left - 2.0)
+fn usual_flag(name: Str, turn: Int, stone: Point, scale: F64) -> Flag {
+  width = min((room_for(name, font_size) + 4.0) * scale, right - left - 2.0)
   margin = width / 2.0 + 1.0
   at = Point {
     x: min(max(stone.x, left + margin), right - margin),
     y: stone.y - F64(12 + 15 * (turn % 3)),
   }
 
-  Flag { stone, at: at.rounded(), width, reach: text_width(name, font_size) / 4.0 }
+  Flag { stone, at: at.rounded(), width, reach: text_width(name, font_size) * scale / 4.0, scale }
 }
 
 // A name has to be wholly above or below its stone, or the pole would run through its letters.
@@ -134,8 +138,15 @@ fn stone_areas(stones: [Marked], frame: Int) -> List<Area> {
 
 // Turns the flags of the frame before into this frame's. A name stays where it is for as long as
 // its stone does. The others are put up anew, and those that will stay the longest choose first.
-fn update(edit flags: List<Flag?>, stones: [Marked], frame: Int, obstacles: [Area]) {
-  var standing = List<Flag>(), waiting = List<(Int, Point, Int)>()
+// Returns whether they all found room.
+fn update(
+  edit flags: List<Flag?>,
+  stones: [Marked],
+  frame: Int,
+  obstacles: [Area],
+  scale: F64,
+) -> Bool {
+  var standing = List<Flag>(), waiting = List<(Int, Point, Int)>(), has_room = true
   for index, stone in stones {
     place = stone.places[frame] else continue
     if flags[index] is some(flag) and is_same_spot(place, flag.stone) {
@@ -146,7 +157,7 @@ fn update(edit flags: List<Flag?>, stones: [Marked], frame: Int, obstacles: [Are
   }
 
   for (index, place, last_frame) in waiting.sorted_by(((_, _, last)) => -last) {
-    usual = usual_flag(stones[index].name, index, place)
+    usual = usual_flag(stones[index].name, index, place, scale)
     if index >= max_kept_apart {
       flags[index] = best_flag(usual, [], [], none) else usual
       continue
@@ -155,18 +166,31 @@ fn update(edit flags: List<Flag?>, stones: [Marked], frame: Int, obstacles: [Are
     // It covers no marked stone, nor one that will come to lie there.
     first = stones.first_items(max_kept_apart)
     taken = obstacles + stone_areas(first, frame) + stone_areas(first, last_frame)
-    flag = best_flag(usual, taken, standing, flags[index]) else usual
-    flags[index] = flag
-    standing.push(flag)
+    best = best_flag(usual, taken, standing, flags[index])
+    if best is none { has_room = false }
+    flags[index] = best else usual
+    standing.push(best else usual)
   }
+
+  has_room
 }
 
-// Returns each stone's flags, one for each frame since it fell. They stay clear of the obstacles.
-pub fn place(stones: [Marked], frame_count: Size, obstacles: [Area]) -> List<List<Flag>> {
+// The names all shrink if one finds no room. Eight of the widest have needed 0.55, in a scene full
+// of signs and notes.
+const scales: List<F64> = [1.0, 0.85, 0.7, 0.55, 0.4]
+
+fn place_at_scale(
+  stones: [Marked],
+  frame_count: Size,
+  obstacles: [Area],
+  scale: F64,
+) -> List<List<Flag>>? {
   var current: List<Flag?> = List.filled(stones.size, none)
   var all = List.filled(stones.size, List<Flag>())
   for frame in 0..frame_count {
-    update(edit current, stones, frame, obstacles)
+    has_room = update(edit current, stones, frame, obstacles, scale)
+    if not has_room and scale != scales.last() { return none }
+
     for index, entry in current {
       if entry is some(flag) and stones[index].places[frame] is some(stone) {
         all[index].push(Flag { ..flag, stone })
@@ -177,6 +201,15 @@ pub fn place(stones: [Marked], frame_count: Size, obstacles: [Area]) -> List<Lis
   all
 }
 
+// Returns each stone's flags, one for each frame since it fell. They stay clear of the obstacles.
+pub fn place(stones: [Marked], frame_count: Size, obstacles: [Area]) -> List<List<Flag>> {
+  for scale in scales {
+    if place_at_scale(stones, frame_count, obstacles, scale) is some(flags) { return flags }
+  }
+
+  panic("the least scale is always taken")
+}
+
 // Draws a stone with its pole and its name, all measured from the stone's center.
 pub fn draw(name: Str, color: Str, flags: [Flag], timeline: Timeline, first_frame: Size) -> Html {
   poles: List<Text> = flags.map(flag => {
@@ -184,7 +217,7 @@ pub fn draw(name: Str, color: Str, flags: [Flag], timeline: Timeline, first_fram
     "M0 0l{Point { x: end.x - flag.stone.x, y: end.y - flag.stone.y }.text()}"
   })
 
-  text: Html = "<text class='name'>{name}</text>"
+  text: Html = "<text class='name' transform='scale({flags[0].scale})'>{name}</text>"
   """
     <g stroke='{color}'>{timeline.morph("pole", poles, first_frame)}</g><circle class='marked' r='5' fill='{color}'/>
     {timeline.move(flags.map(flag => flag.offset()), text, first_frame)}

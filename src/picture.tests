@@ -88,8 +88,11 @@ const glyph_widths: List<Int> = [
   278, 889, 611, 611, 611, 611, 389, 556, 333, 611, 556, 778, 556, 556, 500, 389, 280, 389, 584,
 ]
 
+// The tests' only other letter is square.
 fn set_width(text: Str, size: F64) -> F64 {
-  F64(text.bytes.sum(byte => glyph_widths[Int(byte) - 32])) / 1000.0 * size
+  widths =
+    text.char_list().map(char => if char == '氷' { 1000 } else { glyph_widths[Int(char) - 32] })
+  F64(widths.sum()) / 1000.0 * size
 }
 
 // Draws a valley under the widest years, with a stone at the given distance.
@@ -555,6 +558,22 @@ test "eight of the widest names fit in one place, beside twelve of the widest si
   posts = "landmark {distance} {"@".repeat(30)}\n".repeat(12)
   stones = "stone 2 {distance} {"@".repeat(20)}\n".repeat(8)
   check_names(scenario_of(profile + history + posts + stones))
+}
+
+test "names are set smaller if a scene is too full for them" {
+  plateau = "ground 0 3000\nground 4900 3000\nground 5000 2000\nclimate 0 3 20\nclimate 20 3 20\n"
+  posts = "landmark 2000 {"氷".repeat(30)}\n".repeat(12)
+  words = "{"氷".repeat(12)} ".repeat(20).char_list()
+  notes = List
+    .filled_by(20, year => {
+      "note {year} {year} {words[..8 * year + 8].map(char => "{char}").join("")}\n"
+    })
+    .join("")
+
+  stones = List.filled_by(8, at => "stone {2 * at} {600 * at} {"氷".repeat(20)}\n").join("")
+  scenario = scenario_of(plateau + posts + notes + stones)
+  check_names(scenario)
+  expect draw(chronicle.record(scenario, 20, 3), false).contains("class='name' transform='scale(0.")
 }
 
 test "the names of stones in one ridge don't hide each other" {
