@@ -1,6 +1,6 @@
 // These tests run the real main on a simulated machine.
 import server/scenarios { CommandResult, read_file, run_command }
-import ./samples { long_ramp, pausing_twice, returning }
+import ./samples { big_valley, long_ramp, pausing_twice, returning }
 
 const short_valley = """
   title Short
@@ -555,6 +555,38 @@ test "an older ridge of the same heap isn't counted among the earlier stones" wi
 
     """
   check_report(pausing_twice, expected, " --from 600")
+}
+
+test "a big glacier's ridge is reported, though its retreat leaves none" with scenarios {
+  expected = """
+    The glacier's conveyor belt, 1600 to 2000
+    The front is 13,805 m from the valley's head.
+
+    Ice, in cubic meters for each meter of the valley's width:
+      at the start       4,226,857
+      fell as snow      24,000,000
+      melted            25,553,999
+      left the valley            0
+      remains            2,672,858
+
+    Stones, of 303 that have fallen:
+      on the ice                 9
+      inside the ice            17
+      on the ground            277
+
+    Ridges, where the front paused:
+      298 to 1577: 210 stones at 20,502 m
+
+    Marked stones:
+      A fell at 2,400 m in 400, was buried in 400, came out in 662, and was left at 20,503 m in 673.
+      B fell at 2,400 m in 800, was buried in 800, came out in 1062, and was left at 20,503 m in 1073.
+      C fell at 2,400 m in 1200, was buried in 1200, came out in 1462, and was left at 20,503 m in 1473.
+
+    """
+  with_tool(() => {
+    expect run_command("- --from 1600 --report", input: big_valley)
+      == CommandResult { stdout: expected }
+  })
 }
 
 test "a note that clashes is refused with its line" with scenarios {
