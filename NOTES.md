@@ -1,7 +1,8 @@
 # Notes
 
 ## Open questions
-None.
+- Should the seventh and eighth marked stones have colors of their own? Eight names are kept apart,
+  but there are six colors, so those two share the first two's.
 
 ## Rules that must always hold
 1. Ice is never less than nothing thick.
