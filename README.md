@@ -16,7 +16,8 @@ Open the time-lapse in a web browser, where it loops every 50 seconds, unless no
 that can't animate shows its last year. `--from` starts later, `--year` stops the history early, and
 `--ridge-stones` sets how many stones make a ridge (15 by default). Without `-o` the output is
 printed, and `-` reads the valley from standard input. The exit code is 2 for bad input, and 3 if
-the output can't be written. A closed pipe exits 141.
+the output can't be written. A closed pipe exits 141. `-o` may not name the valley file, even if that
+comes by `<`.
 
 The caption says that the front has paused only if it moves under 3 m a year, and would take over
 ten years to cross a 120th of the valley. Otherwise it gives the front's direction and speed. The
@@ -62,7 +63,7 @@ or is a comment that begins with `#`.
 | `climate YEAR SNOWFALL WARMTH` | Snowfall in meters of ice a year (0 to 50), and the summer's °C at the foot (-50 to 50). Give two or more, in order, from the years -100000 to 100000. The climate changes evenly between them. |
 | `title WORDS` | Optional. |
 | `rockfall FROM TO STONES` | Up to 10000 stones fall between two distances, evenly over the history. With no such line, 300 fall on the upper valley. |
-| `stone YEAR DISTANCE NAME` | A marked stone, with its own trail and story, in one of six colors. With no such line, three are marked for you. Its trail is faint and dashed while it lies on the ground. Up to eight, with names of up to 20 characters, have their names clear of all other writing. More are accepted, but their names may overlap. |
+| `stone YEAR DISTANCE NAME` | A marked stone, with its own trail and story, in one of six colors, which later ones share. With no such line, three are marked for you. Its trail is faint and dashed while it lies on the ground. Up to eight, with names of up to 20 characters, have their names clear of all other writing. More are accepted, but their names may overlap. |
 | `landmark DISTANCE NAME` | A place that visitors know. Give up to 12, with names of up to 30 characters. |
 | `note FROM TO WORDS` | Up to 160 characters to show in those years of the history, both included. Give up to 20, in any order. No two may share a year. |
 
@@ -130,8 +131,8 @@ Only tested:
 - That a trail starts where the ice first carried its stone, and follows the stone's real path.
 - That each frame has the ice and stones that were simulated for its year, whatever `--from`, the
   landmarks and the notes are. That a late start opens on the earlier layers and trails.
-- That landmarks' names and notes are in the scene or below it, and clear of what they must be, going
-  by Helvetica's widths. Other letters than ASCII's are given room by a guess. That each note is up
+- That landmarks' names and notes are in the scene or below it, and clear of each other, the labels
+  and the key, going by Helvetica's widths. Other letters than ASCII's are given room by a guess. That each note is up
   in just its years, and for five seconds.
 - That in every frame, eight marked stones' names are in the scene, joined to their stones and clear
   of all other writing, and that a name stays put while its stone does.
