@@ -1,4 +1,6 @@
 // These tests run the real main on a simulated machine.
+import codec
+import sha256
 import server/scenarios { CommandResult, read_file, run_command }
 import ./samples { big_valley, long_ramp, pausing_twice, returning }
 
@@ -10,9 +12,11 @@ const short_valley = """
   climate 1910 2 2
   """
 
-fn with_tool(scene: fn()) {
-  scenarios.run(main, autostart: false, files: [("short", short_valley)], scene)
+fn with_file(name: Str, text: Str, scene: fn()) {
+  scenarios.run(main, autostart: false, files: [(name, text)], scene)
 }
+
+fn with_tool(scene: fn()) { with_file("short", short_valley, scene) }
 
 fn refusal(message: Str) -> CommandResult {
   CommandResult { exit_code: 2, stderr: "glacier: {message}\n" }
@@ -370,10 +374,6 @@ const bear_valley = """
 
   """
 
-fn with_bear(text: Str, scene: fn()) {
-  scenarios.run(main, autostart: false, files: [("bear.valley", text)], scene)
-}
-
 test "a talk is reported and drawn for its own years" with scenarios {
   expected = """
     Bear Glacier, 1850 to 2025
@@ -407,7 +407,7 @@ test "a talk is reported and drawn for its own years" with scenarios {
       Visitor center at 6,500 m: not under ice in these years.
 
     """
-  with_bear(bear_valley, () => {
+  with_file("bear.valley", bear_valley, () => {
     talk = "bear.valley --from 1850 --year 2025"
     expect run_command("{talk} --report") == CommandResult { stdout: expected }
     expect run_command("{talk} -o talk.svg") == CommandResult {}
@@ -492,7 +492,7 @@ test "the report says how many of a growing ridge's stones came before --from" w
       C fell at 640 m in 1820, was buried in 1820, and is now inside the ice at 3,545 m.
 
     """
-  with_bear(bear_valley.cut_text("landmark").0, () => {
+  with_file("bear.valley", bear_valley.cut_text("landmark").0, () => {
     for (from, expected) in [(1700, from_1700), (1883, from_1883), (1884, from_1884)] {
       expect run_command("bear.valley --from {from} --year 1900 --report")
         == CommandResult { stdout: expected }
@@ -590,15 +590,180 @@ test "a big glacier's ridge is reported, though its retreat leaves none" with sc
 }
 
 test "a note that clashes is refused with its line" with scenarios {
-  with_bear(bear_valley + "note 1870 1880 Warmer summers begin.\n", () => {
+  with_file("bear.valley", bear_valley + "note 1870 1880 Warmer summers begin.\n", () => {
     expect run_command("bear.valley --report")
       == refusal("bear.valley:23: this shares a year with the note for 1850 to 1870")
   })
 }
 
 test "a landmark beyond the foot is refused with its line" with scenarios {
-  with_bear(bear_valley.cut_text("landmark").0 + "landmark 8001 Car park\n", () => {
+  with_file("bear.valley", bear_valley.cut_text("landmark").0 + "landmark 8001 Car park\n", () => {
     expect run_command("bear.valley --report")
       == refusal("bear.valley:16: the valley is only 8000 meters long")
+  })
+}
+
+const dry_gulch = """
+  title Dry Gulch
+  ground 0 900
+  ground 1200 600
+  climate 1900 0 9
+  climate 1920 0 9
+  rockfall 100 300 4
+  stone 1903 500 Ann
+  stone 1915 700 Bo
+  landmark 600 Hut
+
+  """
+
+test "a valley that never has ice is reported" with scenarios {
+  expected = """
+    Dry Gulch, 1900 to 1910
+    There is no ice.
+
+    Ice, in cubic meters for each meter of the valley's width:
+      fell as snow               0
+      melted                     0
+      left the valley            0
+      remains                    0
+
+    Stones, of 4 that have fallen:
+      on the ice                 0
+      inside the ice             0
+      on the ground              4
+
+    There is no ridge of 15 or more stones.
+
+    Marked stones:
+      Ann fell at 500 m in 1903, and lies where it fell.
+      Bo won't fall until 1915.
+
+    Landmarks:
+      Hut at 600 m: not under ice in these years.
+
+    """
+  with_tool(() => {
+    expect run_command("- --report --year 1910", input: dry_gulch)
+      == CommandResult { stdout: expected }
+  })
+}
+
+test "a refused run names its fault, and leaves the valley file as it was" with scenarios {
+  with_file("gulch.valley", dry_gulch, () => {
+    for (options, exit_code, fault) in [
+      ("--still --report", 2, "--still"),
+      ("--year 1921", 2, "--year"),
+      ("-o gulch.valley", 2, "itself"),
+      ("-o missing/gulch.svg", 3, "missing"),
+    ] {
+      refused = run_command("gulch.valley {options}")
+      expect refused.exit_code == exit_code and refused.stdout == ""
+      expect refused.stderr.contains(fault) and read_file("gulch.valley") == dry_gulch
+    }
+  })
+}
+
+test "a level plain keeps all its snow, in a file from a Windows editor" with scenarios {
+  plain = """
+    # A level plain, where nothing melts
+    title  Ice   Plain
+
+    ground 0 500
+    ground 120000 500
+    climate -5 3 -20
+    climate 5 3 -20
+    rockfall 0 0 0
+    stone -5 60500 Old one
+    stone 2 30500 Middle
+    stone 5 500 New
+    landmark 45000 Cairn
+
+    """
+  expected = """
+    Ice Plain, -5 to 5
+    The front is 120,000 m from the valley's head.
+
+    Ice, in cubic meters for each meter of the valley's width:
+      fell as snow       3,600,000
+      melted                     0
+      left the valley            0
+      remains            3,600,000
+
+    Stones, of 3 that have fallen:
+      on the ice                 1
+      inside the ice             2
+      on the ground              0
+
+    There is no ridge of 15 or more stones.
+
+    Marked stones:
+      Old one fell at 60,500 m in -5, was buried in -2, and is now inside the ice at 60,500 m.
+      Middle fell at 30,500 m in 2, was buried in 2, and is now inside the ice at 30,500 m.
+      New fell at 500 m in 5, and is now on the ice at 500 m.
+
+    Landmarks:
+      Cairn at 45,000 m: under ice -4 to 5; up to 30 m deep.
+
+    """
+  with_file("plain.valley", plain.replace("\n", "\r\n"), () => {
+    expect run_command("plain.valley --report") == CommandResult { stdout: expected }
+  })
+}
+
+test "ice that leaves the valley takes its stones to the foot" with scenarios {
+  spill = """
+    ground 0 1600
+    ground 3000 1000
+    climate 0 3 -9
+    climate 150 3 -9
+    rockfall 2000 2500 30
+    stone 60 2400 Drifter
+
+    """
+  expected = """
+    The glacier's conveyor belt, 0 to 150
+    The front is 3,000 m from the valley's head.
+
+    Ice, in cubic meters for each meter of the valley's width:
+      fell as snow       1,350,000
+      melted                     0
+      left the valley    1,033,943
+      remains              316,057
+
+    Stones, of 31 that have fallen:
+      on the ice                 0
+      inside the ice             1
+      on the ground             30
+
+    There is no ridge of 15 or more stones.
+
+    Marked stones:
+      Drifter fell at 2,400 m in 60, was buried in 60, and was carried to the valley's foot.
+
+    """
+  with_file("spill.valley", spill, () => {
+    expect run_command("spill.valley --report") == CommandResult { stdout: expected }
+  })
+}
+
+// The picture is 4 MB, so only its digest is kept. A change that's meant to alter it needs a new
+// one, which `sha256sum` gives.
+test "a talk with eight marked stones is drawn the same, byte for byte" with scenarios {
+  stones = """
+    stone 1550 600 Ruby
+    stone 1600 700 Amber
+    stone 1650 500 Jade
+    stone 1700 900 Pearl
+    stone 1800 640 Opal
+    stone 1860 1200 Onyx
+    stone 1900 800 Topaz
+    stone 1950 400 The great boulder
+
+    """
+  with_file("crowd.valley", bear_valley + stones, () => {
+    expect run_command("crowd.valley --from 1850 --year 2025 -o crowd.svg") == CommandResult {}
+    svg = read_file("crowd.svg") else panic("it was saved")
+    expect codec.hex(sha256.sha256(svg))
+      == "9fe131f2a7ac8aa8cb77015541bcf2889900b862abd72a07c98f81880e244d49"
   })
 }
