@@ -1,7 +1,5 @@
-import ./chronicle
 import ./glacier { Glacier }
-import ./samples { Rough, big_valley, larch, ramp, scenario_of }
-import ./valley_file { Scenario }
+import ./samples { Rough, big_valley, larch, ramp, record_until, scenario_of, whole_record }
 
 // Works out the fastest surface speed from the glacier's shape alone.
 fn speed_by_law(record: Chronicle, frame: Frame) -> F64 {
@@ -15,7 +13,7 @@ fn speed_by_law(record: Chronicle, frame: Frame) -> F64 {
 }
 
 test "the captions set the front's motion beside the ice's" {
-  record = chronicle.record(larch(), 1850, 15)
+  record = record_until(larch, 1850, 15)
   for (year, front) in [(1620, "is advancing"), (1800, "has paused"), (1850, "is melting back")] {
     frame = record.frames.first_where(each => each.year == year) else panic("there's a frame")
     caption = frame_caption(record, frame)
@@ -28,8 +26,7 @@ test "the captions set the front's motion beside the ice's" {
 }
 
 test "starting later changes no year's caption" {
-  (later, in_full) =
-    (chronicle.record(larch(), 1850, 15, 1725), chronicle.record(larch(), 1850, 15))
+  (later, in_full) = (record_until(larch, 1850, 15, 1725), record_until(larch, 1850, 15))
   for frame in later.frames {
     if in_full.frames.first_where(each => each.year == frame.year) is some(same) {
       expect frame_caption(later, frame).text() == frame_caption(in_full, same).text()
@@ -38,7 +35,7 @@ test "starting later changes no year's caption" {
 }
 
 test "ice that fills the valley isn't said to have paused" {
-  record = chronicle.record(ramp("climate 0 3 -9\nclimate 40 3 -9"), 40, 15)
+  record = whole_record(ramp("climate 0 3 -9\nclimate 40 3 -9"), 15)
   expect frame_caption(record, record.frames[40]).text().contains("runs on out of the valley")
 }
 
@@ -49,7 +46,7 @@ test "the front's speed is in meters a year, up to both ends of the history" {
 
 test "a front that stands still between a first snow and a sudden thaw is said to have paused" {
   thaw = ramp("climate 0 4 5\nclimate 20 4 5\nclimate 21 0 15\nclimate 26 0 15")
-  record = chronicle.record(thaw, 26, 15)
+  record = whole_record(thaw, 15)
   expect record.fronts[1..22].all(front => front.is_near(1062.0, 1.0))
   for frame in record.frames[1..21] {
     expect frame_caption(record, frame).text().contains("The front has paused")
@@ -59,7 +56,7 @@ test "a front that stands still between a first snow and a sudden thaw is said t
 }
 
 test "a big glacier's steady retreat isn't called a pause" {
-  record = chronicle.record(scenario_of(big_valley), 2000, 15, 1600)
+  record = whole_record(big_valley, 15, 1600)
   expect record.frames.size == 81
   for frame in record.frames {
     expect frame_caption(record, frame).text().contains("◄ The front is melting back")
@@ -67,14 +64,14 @@ test "a big glacier's steady retreat isn't called a pause" {
 }
 
 test "a big glacier that has settled is said to have paused" {
-  record = chronicle.record(scenario_of(big_valley), 1400, 15)
+  record = record_until(big_valley, 1400, 15)
   last = record.frames[record.frames.size - 1]
   expect frame_caption(record, last).text().contains("■ The front has paused")
 }
 
 // A caption is on show while its year passes, and the last one follows the year before it.
 test "in any valley, the front's caption agrees with what it's seen to do" (rough: Rough) {
-  record = chronicle.record(rough.scenario(), 12, 3)
+  record = whole_record(rough.text(), 3)
   limit = min(3.0, record.glacier.terrain.cell_width / 10.0)
   for frame in record.frames {
     year = min(frame.year, 11)
@@ -97,7 +94,7 @@ test "in a valley of any length, a moving front isn't called paused, and a still
 ) {
   profile = "ground 0 3000\nground {1000 * length} 2000\nrockfall 0 0 0"
   history = "climate 0 1 3.9\nclimate 40 1 {3.9 + F64(warming) / 100.0}"
-  record = chronicle.record(scenario_of("{profile}\n{history}"), 40, 15)
+  record = whole_record("{profile}\n{history}", 15)
   limit = min(3.0, F64(1000 * length) / 120.0 / 10.0)
   for frame in record.frames[5..36] {
     fronts = record.fronts[frame.year - 4..frame.year + 5]
@@ -110,22 +107,22 @@ test "in a valley of any length, a moving front isn't called paused, and a still
 }
 
 test "ice that runs fastest toward the valley's head has an arrow that way" {
-  divide = scenario_of("""
+  divide = """
     ground 0 2000
     ground 5000 3000
     ground 6000 2000
     climate 0 3 7.2
     climate 150 3 7.2
-    """)
-  record = chronicle.record(divide, 150, 15)
+    """
+  record = whole_record(divide, 15)
   caption = frame_caption(record, record.frames[record.frames.size - 1])
   expect caption.text().contains(">◄ The ice is flowing downhill at up to 21 m a year<")
 }
 
 // A frame's caption is of the step that led up to it.
-fn check_arrows(scenario: Scenario) {
-  record = chronicle.record(scenario, 12, 3)
-  var glacier = Glacier(scenario), travels = List<F64>()
+fn check_arrows(valley: Str) {
+  record = whole_record(valley, 3)
+  var glacier = Glacier(scenario_of(valley)), travels = List<F64>()
   for frame in record.frames[1..] {
     glacier.pass_year((motion, _, _) => {
       travels = List.filled_by(120, cell => motion.travel_below(cell))
@@ -144,12 +141,12 @@ fn check_arrows(scenario: Scenario) {
 }
 
 test "in any valley, the ice's arrow points the way that the fastest ice goes" (rough: Rough) {
-  check_arrows(rough.scenario())
+  check_arrows(rough.text())
 }
 
 type Peak = Int where 1 <= it <= 11
 
 test "wherever a divide is, the arrow is that of its faster side" (peak: Peak) {
   profile = "ground 0 2000\nground {500 * peak} 3000\nground 6000 2000"
-  check_arrows(scenario_of("{profile}\nclimate 0 8 6\nclimate 12 8 6"))
+  check_arrows("{profile}\nclimate 0 8 6\nclimate 12 8 6")
 }

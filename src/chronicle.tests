@@ -1,9 +1,7 @@
-import ./samples { Lasting, Rough, Spell, ever_near, ramp }
-import ./stone { distance_of }
-
-fn whole_record(scenario: Scenario, min_stones: MinStones) -> Chronicle {
-  record(scenario, scenario.valley.last_year(), min_stones)
+import ./samples {
+  Lasting, Rough, Spell, Tenths, ever_near, ramp, record_until, watch, whole_record,
 }
+import ./stone { distance_of }
 
 // Returns how many of the years that a ridge's dates span began with the front this near to it.
 fn years_near(chronicle: Chronicle, ridge: Ridge, cells: F64) -> Int {
@@ -73,8 +71,8 @@ test "a front that melts steadily back through a clump of stones leaves no ridge
   expect chronicle.ridges.filter(ridge => ridge.first_year >= 300) == []
 }
 
-fn check_pauses(scenario: Scenario) {
-  chronicle = whole_record(scenario, 5)
+fn check_pauses(valley: Str) {
+  chronicle = whole_record(valley, 5)
   expect chronicle.ridges == ridges.find(chronicle.glacier.stones, chronicle.margins, 5)
     .filter(heap => least_move_at(chronicle, heap) < 1.0)
 }
@@ -83,7 +81,7 @@ test "in any valley that falls all the way, a ridge is just where the front stoo
   lasting: Lasting,
 ) {
   set_time_limit(120s)
-  check_pauses(lasting.scenario())
+  check_pauses(lasting.text())
 }
 
 test "ice that stops running out of the valley hasn't paused at the foot" {
@@ -96,17 +94,15 @@ test "ice that stops running out of the valley hasn't paused at the foot" {
     rockfall: (0, 1),
   }
 
-  expect whole_record(lasting.scenario(), 5).ridges == []
-  check_pauses(lasting.scenario())
+  expect whole_record(lasting.text(), 5).ridges == []
+  check_pauses(lasting.text())
 }
-
-type Tenths = Int where 0 <= it <= 10
 
 // Stones heap up on bare ground, an advance carries them off in a clump, and the climate wanders.
 // So the front may drop them at any pace.
 data Wandering { spot: Tenths, cold: Tenths, warmths: [Tenths; 3] }
 
-fn Wandering.scenario(self) -> Scenario {
+fn Wandering.text(self) -> Text {
   (spot, cold) = (300 + 100 * @spot, 4.8 + 0.04 * F64(@cold))
   var text = "rockfall {spot} {spot} 200\nclimate 0 4 9\nclimate 100 4 9\n"
   text.add("climate 101 4 {cold}\nclimate 190 4 {cold}\n")
@@ -119,11 +115,11 @@ fn Wandering.scenario(self) -> Scenario {
 
 test "however the front wanders, a heap is a ridge just if it paused there" (wandering: Wandering) {
   set_time_limit(120s)
-  check_pauses(wandering.scenario())
+  check_pauses(wandering.text())
 }
 
 test "the upper piece of a broken glacier leaves a ridge too" {
-  broken = samples.scenario_of("""
+  broken = """
     ground 0 1600
     ground 1500 1000
     ground 2500 1650
@@ -131,7 +127,7 @@ test "the upper piece of a broken glacier leaves a ridge too" {
     climate 0 6 3.5
     climate 300 6 3.5
     rockfall 50 150 200
-    """)
+    """
   chronicle = whole_record(broken, 15)
   expect chronicle.ridges.any(
     ridge => ridge.to < 60_000_000 and years_near(chronicle, ridge, 20.0) == 0
@@ -144,22 +140,22 @@ test "in any valley, starting later only leaves out the earlier frames" (
   rough: Rough,
   from: Start,
 ) {
-  (later, in_full) = (record(rough.scenario(), 12, 3, from), record(rough.scenario(), 12, 3))
+  (later, in_full) = (whole_record(rough.text(), 3, from), whole_record(rough.text(), 3))
   expect later.frames == in_full.frames[from..]
   expect later.ridges == in_full.ridges and later.fronts == in_full.fronts
 }
 
 test "frames and layers are spaced by the years shown" {
-  scenario = ramp("climate 0 0 5\nclimate 3000 0 5")
-  late = record(scenario, 3000, 15, 2849)
+  valley = ramp("climate 0 0 5\nclimate 3000 0 5")
+  late = whole_record(valley, 15, 2849)
   expect late.frames[..3].map(frame => frame.year) == [2849, 2850, 2852]
     and late.layering.layer_years == 1
-  expect record(scenario, 3000, 15, 2000).layering.layer_years == 2
+  expect whole_record(valley, 15, 2000).layering.layer_years == 2
 }
 
 test "a note has a frame as it goes up, and one as it comes down" {
   notes = "note 0 900 A\nnote 1011 1011 B\nnote 1013 1039 C\nnote 1999 2500 D"
-  years = record(ramp("climate 0 0 5\nclimate 3000 0 5\n{notes}"), 2000, 15, 1001).frames
+  years = record_until(ramp("climate 0 0 5\nclimate 3000 0 5\n{notes}"), 2000, 15, 1001).frames
     .map(frame => frame.year)
   expect years[..9] == [1001, 1010, 1011, 1012, 1013, 1020, 1030, 1040, 1050]
   expect years.last_items(3) == [1990, 1999, 2000]
@@ -171,10 +167,9 @@ test "landmarks, notes and a later start change no year's ice or stones" (
 ) {
   set_time_limit(120s)
   talk = "landmark 900 Hut\nnote -99 -99 A\nnote -61 -34 B\n"
-  told = samples.scenario_of(lasting.text() + talk)
-  chronicle = record(told, told.valley.last_year(), 5, 6 * from - 99)
+  chronicle = whole_record(lasting.text() + talk, 5, 6 * from - 99)
   var frames_seen = 0
-  _ = samples.watch(lasting.scenario(), now => {
+  _ = watch(lasting.text(), now => {
     if chronicle.frames.first_where(each => each.year == now.year) is some(frame) {
       expect frame.thickness == now.ice.all_meters() and frame.stones == now.stones
       frames_seen += 1

@@ -1,4 +1,4 @@
-import ./samples { Lasting, Rough, at_end, larch, ramp, watch }
+import ./samples { Lasting, Rough, at_end, larch, ramp, scenario_of, watch }
 import ./stone { distance_of }
 
 // A slow model of the ramp in floats, by tiny explicit steps. It shares nothing with the solver.
@@ -30,10 +30,10 @@ test "a growing glacier matches a plain model" {
 }
 
 test "a glacier settles under a steady climate, retreats in warmth, and can vanish" {
-  scenario =
+  valley =
     ramp("climate 0 4 5.4\nclimate 700 4 5.4\nclimate 701 4 6\nclimate 750 4 6\nclimate 790 0 12")
   var fronts: List<F64> = [0.0]
-  glacier = watch(scenario, now => fronts.push(now.front()))
+  glacier = watch(valley, now => fronts.push(now.front()))
   expect fronts[50] < fronts[100] and (fronts[700] - fronts[680]).abs() < 1.0
   expect fronts[750] < fronts[700] - 300.0
   expect glacier.front() == 0.0 and glacier.ice.melted == glacier.ice.snowed
@@ -48,21 +48,21 @@ test "in deep cold all the snow ends up leaving by the foot" {
 }
 
 test "ice fills a deep hollow with a smooth surface, and spills over its lip" {
-  glacier = at_end(samples.scenario_of("""
+  glacier = at_end("""
     ground 0 2000
     ground 800 1000
     ground 1600 1500
     ground 3000 1200
     climate 0 5 -5
     climate 200 5 -5
-    """))
+    """)
   surface = List.filled_by(120, cell => glacier.terrain.bed[cell] + glacier.ice.meters(cell))
   expect glacier.ice.meters(32) > 500.0 and glacier.ice.departed > 0
   for cell in 1..120 { expect surface[cell] < surface[cell - 1] }
 }
 
 test "in any valley, the ice is what fell, less what melted or left" (rough: Rough) {
-  _ = watch(rough.scenario(), glacier => {
+  _ = watch(rough.text(), glacier => {
     ice = glacier.ice
     expect ice.thickness.all(amount => amount >= 0)
     expect ice.thickness.sum() == ice.snowed - ice.melted - ice.departed
@@ -70,7 +70,7 @@ test "in any valley, the ice is what fell, less what melted or left" (rough: Rou
 }
 
 test "in any valley, every stone that has fallen is somewhere" (rough: Rough) {
-  _ = watch(rough.scenario(), glacier => {
+  _ = watch(rough.text(), glacier => {
     for index, fall in glacier.falls {
       expect (glacier.stones[index] is not none) == (fall.year <= glacier.year)
       if glacier.stones[index] is some(stone) and stone.place is not :on_ground(_) {
@@ -81,8 +81,8 @@ test "in any valley, every stone that has fallen is somewhere" (rough: Rough) {
 }
 
 test "while the front retreats, the stones in the ice still go downhill" {
-  var before = Glacier(larch()), retreating_years = 0
-  _ = watch(larch(), now => {
+  var before = Glacier(scenario_of(larch)), retreating_years = 0
+  _ = watch(larch, now => {
     var moved = 0
     for index, earlier in before.stones {
       if earlier is some(was) and now.stones[index] is some(stone) {
@@ -104,7 +104,7 @@ test "while the front retreats, the stones in the ice still go downhill" {
 
 test "in any valley that falls all the way, ice and stones only go down it" (lasting: Lasting) {
   set_time_limit(120s)
-  var glacier = Glacier(lasting.scenario())
+  var glacier = Glacier(scenario_of(lasting.text()))
   while glacier.year < glacier.valley.last_year() {
     before = copy glacier
     glacier.pass_year((motion, _, _) => { expect motion.crossed.all(meters => meters >= 0.0) })
@@ -124,7 +124,7 @@ test "in any valley that falls all the way, ice and stones only go down it" (las
 }
 
 test "stones on the two sides of a hump are carried apart" {
-  hump = samples.scenario_of("""
+  hump = """
     ground 0 1200
     ground 1000 1600
     ground 3000 1000
@@ -133,17 +133,17 @@ test "stones on the two sides of a hump are carried apart" {
     rockfall 0 0 0
     stone 20 700 behind
     stone 20 1400 ahead
-    """)
+    """
   distances =
     at_end(hump).stones.filter_map(stone => stone?.position).map(at => distance_of(at, 25.0))
   expect distances[0] < 600.0 and distances[1] > 1500.0
 }
 
 test "in a settled glacier, the higher a stone lands, the deeper it goes and the later it's out" {
-  scenario = ramp("climate 0 4 5.4\nclimate 700 4 5.4\nstone 400 200 high\nstone 400 700 low")
+  valley = ramp("climate 0 4 5.4\nclimate 700 4 5.4\nstone 400 200 high\nstone 400 700 low")
   var lowest = [1.0, 1.0], uncovered = [0, 0]
   glacier = watch(
-    scenario,
+    valley,
     now => for index in 0..2 {
       if now.stones[300 + index] is some(stone) and stone.place is :in_ice(_) {
         lowest[index] = min(lowest[index], stone.height())

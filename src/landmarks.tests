@@ -1,13 +1,13 @@
-type Tenths = Int where 1000 <= it <= 10_000_000
+type Decimeters = Int where 1000 <= it <= 10_000_000
 
 // Reads ten-thousandths of a meter as the valley file would.
 fn meters(amount: Int) -> F64 {
   "{amount / 10_000}.{(amount % 10_000).zero_pad(4)}".to_float() else panic("it's a number")
 }
 
-test "in a valley of any length, a boundary belongs to the cell below it" (tenths: Tenths) {
+test "in a valley of any length, a boundary belongs to the cell below it" (decimeters: Decimeters) {
   // The cells of this valley end at whole ten-thousandths of a meter.
-  width = tenths / 3 * 25
+  width = decimeters / 3 * 25
   length = meters(120 * width)
   for cell in 1..120 {
     expect cell_at(meters(cell * width), length) == cell

@@ -1,13 +1,12 @@
 import ./glacier { Glacier }
-import ./samples { Rough, ramp }
+import ./samples { Rough, ramp, scenario_of }
 import ./stone { per_cell }
 import ./valley { blend }
-import ./valley_file { Scenario }
 
 // Runs a history with a layer laid every `spacing` years, and calls `check` after each year.
-fn watch_layers(scenario: Scenario, spacing: Int, check: fn(Glacier, [Layer])) {
-  var glacier = Glacier(scenario), layers = Layers()
-  while glacier.year < scenario.valley.last_year() {
+fn watch_layers(valley: Str, spacing: Int, check: fn(Glacier, [Layer])) {
+  var glacier = Glacier(scenario_of(valley)), layers = Layers()
+  while glacier.year < glacier.valley.last_year() {
     if glacier.year % spacing == 0 { layers.lay(glacier.year, glacier.ice) }
     glacier.pass_year((motion, ice, _) => layers.follow(motion, ice))
     check(glacier, layers.oldest_first)
@@ -15,7 +14,7 @@ fn watch_layers(scenario: Scenario, spacing: Int, check: fn(Glacier, [Layer])) {
 }
 
 test "in still ice, each layer is one year's snow" {
-  flat = samples.scenario_of("ground 0 9\nground 9000 9\nclimate 0 2 -9\nclimate 4 2 -9")
+  flat = "ground 0 9\nground 9000 9\nclimate 0 2 -9\nclimate 4 2 -9"
   watch_layers(flat, 1, (glacier, layers) => if glacier.year == 4 {
     expect layers.map(layer => (layer.year, layer.heights[60])) == [(1, 2.0), (2, 4.0), (3, 6.0)]
   })
@@ -23,7 +22,7 @@ test "in still ice, each layer is one year's snow" {
 
 test "in any valley, the layers stay in order inside the ice" (rough: Rough) {
   watch_layers(
-    rough.scenario(),
+    rough.text(),
     2,
     (glacier, layers) => for cell in 0..cell_count {
       var below = 0.0
@@ -39,9 +38,8 @@ test "in any valley, the layers stay in order inside the ice" (rough: Rough) {
 test "in any valley, the flow itself loses none of a layer's ice, and crosses no two" (
   rough: Rough,
 ) {
-  scenario = rough.scenario()
-  var glacier = Glacier(scenario)
-  while glacier.year < scenario.valley.last_year() {
+  var glacier = Glacier(scenario_of(rough.text()))
+  while glacier.year < glacier.valley.last_year() {
     glacier.pass_year((motion, _, _) => {
       var below = List.filled(cell_count, 0.0)
       for share in [0.1, 0.5, 0.9, 1.0] {
@@ -67,8 +65,8 @@ test "in any valley, the flow itself loses none of a layer's ice, and crosses no
 // Stones and layers are moved by different methods, so each is a check on the other.
 test "a buried stone stays in the layer of the year that it fell" {
   var years_buried = 0
-  scenario = ramp("climate 0 4 5.4\nclimate 450 4 5.4\nrockfall 0 0 0\nstone 300 400 a")
-  watch_layers(scenario, 50, (glacier, layers) => {
+  valley = ramp("climate 0 4 5.4\nclimate 450 4 5.4\nrockfall 0 0 0\nstone 300 400 a")
+  watch_layers(valley, 50, (glacier, layers) => {
     if glacier.stones[0] is some(stone) and stone.place is :in_ice(_) {
       layer = layers.first_where(each => each.year == 300) else panic("the stone's layer is there")
 

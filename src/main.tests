@@ -2,7 +2,7 @@
 import codec
 import sha256
 import server/scenarios { CommandResult, read_file, run_command }
-import ./samples { big_valley, long_ramp, pausing_twice, returning }
+import ./samples { bear, big_valley, long_ramp, pausing_twice, returning }
 
 const short_valley = """
   title Short
@@ -112,10 +112,9 @@ const four_landmarks = """
   landmark 0 Pass
   """
 
-fn check_report(history: Str, expected: Str, options: Str = "") {
+fn check_report(valley: Str, expected: Str, options: Str = "") {
   with_tool(() => {
-    expect run_command("- --report{options}", input: long_ramp(history))
-      == CommandResult { stdout: expected }
+    expect run_command("- --report{options}", input: valley) == CommandResult { stdout: expected }
   })
 }
 
@@ -189,7 +188,7 @@ test "two visits to one place leave two ridges, if each has enough stones" with 
 }
 
 test "a front that wobbles by less than three columns divides no ridge" with scenarios {
-  history = """
+  valley = long_ramp("""
     climate 0 3 6.24
     climate 250 3 6.24
     climate 260 3 6.3
@@ -198,7 +197,7 @@ test "a front that wobbles by less than three columns divides no ridge" with sce
     climate 500 3 6.4
     climate 510 3 6.31
     climate 590 3 6.31
-    """
+    """)
   expected = """
     The glacier's conveyor belt, 0 to 590
     The front is 3,997 m from the valley's head.
@@ -224,11 +223,11 @@ test "a front that wobbles by less than three columns divides no ridge" with sce
       C fell at 400 m in 354, was buried in 354, came out in 458, and was left at 4,000 m in 554.
 
     """
-  check_report(history, expected)
+  check_report(valley, expected)
 }
 
 test "a great ridge that was put down in under ten years is listed" with scenarios {
-  history = """
+  valley = long_ramp("""
     climate 0 3 6.42
     climate 250 3 6.42
     climate 260 3 6.46
@@ -237,7 +236,7 @@ test "a great ridge that was put down in under ten years is listed" with scenari
     climate 500 3 6.55
     climate 510 3 6.23
     climate 590 3 6.23
-    """
+    """)
   expected = """
     The glacier's conveyor belt, 0 to 590
     The front is 4,120 m from the valley's head.
@@ -262,9 +261,9 @@ test "a great ridge that was put down in under ten years is listed" with scenari
       C fell at 400 m in 354, was buried in 354, came out in 455, and was left at 4,125 m in 581.
 
     """
-  check_report(history, expected)
+  check_report(valley, expected)
   with_tool(() => {
-    expect run_command("- --report --year 582", input: long_ramp(history)).stdout
+    expect run_command("- --report --year 582", input: valley).stdout
       .contains("paused:\n  581 to 581: 75 stones at 4,125 m\n\n")
   })
 }
@@ -348,31 +347,8 @@ test "the report of a single year counts only that year's ice" with scenarios {
   check_report(returning + four_landmarks, expected, " --from 320 --year 320")
 }
 
-const bear_valley = """
-  title Bear Glacier
-  ground 0 3200
-  ground 1000 2850
-  ground 2500 2650
-  ground 3200 2300
-  ground 5000 2100
-  ground 8000 1800
-  climate 1400 2.5 7
-  climate 1850 2.5 7
-  climate 1900 2.4 7.6
-  climate 1930 2.4 7.5
-  climate 1950 2.3 8.2
-  climate 1985 2.4 8.0
-  climate 2025 2.2 9.8
-  climate 2100 2.0 11.5
-  landmark 4300 Old bridge
-  landmark 6500 Visitor center
-  landmark 1500 High hut
-  landmark 3500 Lookout
-  note 1850 1870 The ice has stood at its great ridge for 250 years.
-  note 1911 1911 Stone C comes out on top, after 91 years inside the ice.
-  note 1990 2025 Watch the stones: they still ride downhill as the front melts back.
-
-  """
+// Bear Glacier without its landmarks and notes.
+const plain_bear: Text = bear.cut_text("\nlandmark ").0 + "\n"
 
 test "a talk is reported and drawn for its own years" with scenarios {
   expected = """
@@ -407,7 +383,7 @@ test "a talk is reported and drawn for its own years" with scenarios {
       Visitor center at 6,500 m: not under ice in these years.
 
     """
-  with_file("bear.valley", bear_valley, () => {
+  with_file("bear.valley", bear, () => {
     talk = "bear.valley --from 1850 --year 2025"
     expect run_command("{talk} --report") == CommandResult { stdout: expected }
     expect run_command("{talk} -o talk.svg") == CommandResult {}
@@ -492,7 +468,7 @@ test "the report says how many of a growing ridge's stones came before --from" w
       C fell at 640 m in 1820, was buried in 1820, and is now inside the ice at 3,545 m.
 
     """
-  with_file("bear.valley", bear_valley.cut_text("landmark").0, () => {
+  with_file("bear.valley", plain_bear, () => {
     for (from, expected) in [(1700, from_1700), (1883, from_1883), (1884, from_1884)] {
       expect run_command("bear.valley --from {from} --year 1900 --report")
         == CommandResult { stdout: expected }
@@ -590,16 +566,18 @@ test "a big glacier's ridge is reported, though its retreat leaves none" with sc
 }
 
 test "a note that clashes is refused with its line" with scenarios {
-  with_file("bear.valley", bear_valley + "note 1870 1880 Warmer summers begin.\n", () => {
+  with_file("bear.valley", bear + "note 1870 1880 Warmer summers begin.\n", () => {
+    line = bear.lines().size + 1
     expect run_command("bear.valley --report")
-      == refusal("bear.valley:23: this shares a year with the note for 1850 to 1870")
+      == refusal("bear.valley:{line}: this shares a year with the note for 1850 to 1870")
   })
 }
 
 test "a landmark beyond the foot is refused with its line" with scenarios {
-  with_file("bear.valley", bear_valley.cut_text("landmark").0 + "landmark 8001 Car park\n", () => {
+  with_file("bear.valley", plain_bear + "landmark 8001 Car park\n", () => {
+    line = plain_bear.lines().size + 1
     expect run_command("bear.valley --report")
-      == refusal("bear.valley:16: the valley is only 8000 meters long")
+      == refusal("bear.valley:{line}: the valley is only 8000 meters long")
   })
 }
 
@@ -760,7 +738,7 @@ test "a talk with eight marked stones is drawn the same, byte for byte" with sce
     stone 1950 400 The great boulder
 
     """
-  with_file("crowd.valley", bear_valley + stones, () => {
+  with_file("crowd.valley", bear + stones, () => {
     expect run_command("crowd.valley --from 1850 --year 2025 -o crowd.svg") == CommandResult {}
     svg = read_file("crowd.svg") else panic("it was saved")
     expect codec.hex(sha256.sha256(svg))

@@ -236,7 +236,7 @@ type Warmth = Int where -2 <= it <= 8
 // A generated valley with humps and hollows, in a climate that keeps changing.
 data Rolling { rises: [Rise; 5], climates: [(Snowfall, Warmth); 4] }
 
-fn Rolling.scenario(self) -> Scenario {
+fn Rolling.text(self) -> Text {
   var text = "ground 0 3000\n", height = 3000
   for index, rise in @rises {
     height += rise * 70 - 20
@@ -249,19 +249,20 @@ fn Rolling.scenario(self) -> Scenario {
   }
 
   // The marked stone falls too late to move, and only keeps the usual three away.
-  scenario_of(text + "rockfall 0 5000 60\nstone {history_years} 0 late")
+  text + "rockfall 0 5000 60\nstone {history_years} 0 late"
 }
 
 test "in any valley and changing climate, ice, layers and stones match the model" (
   rolling: Rolling,
 ) {
   set_time_limit(120s)
-  _ = compare(rolling.scenario())
+  _ = compare(scenario_of(rolling.text()))
 }
 
 test "they match where ice runs both ways from a hump, fills a hollow and then thaws" {
-  hump =
-    Rolling { rises: [2, 2, -4, 2, -4], climates: [(0, -2), (0, 0), (2, 3), (5, 8)] }.scenario()
+  hump = scenario_of(
+    Rolling { rises: [2, 2, -4, 2, -4], climates: [(0, -2), (0, 0), (2, 3), (5, 8)] }.text()
+  )
   model = compare(hump)
   moves =
     List.filled_by(60, index => model.pebbles[index].x - hump.falls[index].distance / model.width)
@@ -270,11 +271,10 @@ test "they match where ice runs both ways from a hump, fills a hollow and then t
 }
 
 test "they match where stones land on about a meter of ice, or gather at a changing tip" {
-  _ = compare(
-    each(
-      Rolling { rises: [-3, 0, -4, 0, 1], climates: [(4, 4); 4] },
-      Rolling { rises: [-3; 5], climates: [(2, 6), (2, 7), (4, 8), (4, 7)] },
-      Rolling { rises: [-2, -3, -4, -4, -4], climates: [(3, 0), (2, 2), (4, 8), (3, 4)] },
-    ).scenario()
+  rolling = each(
+    Rolling { rises: [-3, 0, -4, 0, 1], climates: [(4, 4); 4] },
+    Rolling { rises: [-3; 5], climates: [(2, 6), (2, 7), (4, 8), (4, 7)] },
+    Rolling { rises: [-2, -3, -4, -4, -4], climates: [(3, 0), (2, 2), (4, 8), (3, 4)] },
   )
+  _ = compare(scenario_of(rolling.text()))
 }

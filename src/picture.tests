@@ -1,11 +1,9 @@
-import ./chronicle
 import ./playback { Movie, y_at }
 import ./samples {
-  Bumpy, Lasting, Rough, ages, basin, bear, larch, larch_with_pearl, long_ramp, pausing_twice, ramp,
-  scenario_of,
+  Bumpy, Lasting, Rough, ages, basin, bear, larch, larch_with_pearl, lines_of, long_ramp,
+  pausing_twice, ramp, record_until, scenario_of, whole_record,
 }
 import ./valley { Year }
-import ./valley_file { Scenario }
 import ./view { Area, Point }
 
 fn attribute(tag: Str, name: Str) -> Text {
@@ -26,7 +24,7 @@ const separators = ascii_set(" -MlHVZ")
 // A browser drops an animation whose times are wrong, and jumps between paths of different forms.
 test "in any valley, every animation is one that a browser can play" (rough: Rough) {
   set_time_limit(120s)
-  svg = draw(chronicle.record(rough.scenario(), 12, 3), false)
+  svg = draw(whole_record(rough.text(), 3), false)
   expect not svg.contains("NaN") and not svg.contains("Infinity")
   for part in svg.split_text("<animate").list()[1..] {
     tag = part.cut('>').0
@@ -42,40 +40,40 @@ test "in any valley, every animation is one that a browser can play" (rough: Rou
 }
 
 test "a title or a stone's name can't add markup" {
-  scenario = ramp("title <script>&\nclimate 0 4 5\nclimate 3 4 5\nstone 1 9 </text><script>")
-  svg = draw(chronicle.record(scenario, 3, 15), false)
+  valley = ramp("title <script>&\nclimate 0 4 5\nclimate 3 4 5\nstone 1 9 </text><script>")
+  svg = draw(whole_record(valley, 15), false)
   expect not svg.contains("<script") and svg.contains("&lt;script&gt;&amp;")
 }
 
 test "each year's layer is drawn, and a long history's key says how many years a layer is" {
-  still = draw(chronicle.record(ramp("climate 0 4 5\nclimate 25 4 5"), 25, 15), true)
+  still = draw(whole_record(ramp("climate 0 4 5\nclimate 25 4 5"), 15), true)
   expect still.count("class='layer'") == 24 and still.count("class='ice") == 3
   expect still.contains("is 1 year of snow, and each band is 10.")
 
-  long = draw(chronicle.record(ramp("climate -600 0 5\nclimate 600 0 5"), 600, 15), true)
+  long = draw(whole_record(ramp("climate -600 0 5\nclimate 600 0 5"), 15), true)
   expect long.contains("is 5 years of snow, and each band is 50.")
 }
 
 test "ice that's far older than a late start has bands too, and the key says how wide" {
   // This ice hardly moves and never melts, so it keeps every band.
-  cold = scenario_of("""
+  cold = """
     ground 0 9
     ground 900000 9
     climate 0 0.05 -9
     climate 1300 0.05 -9
     rockfall 0 0 0
-    """)
-  still = draw(chronicle.record(cold, 1300, 15, 1290), true)
+    """
+  still = draw(whole_record(cold, 15, 1290), true)
   expect still.count("class='layer'") == 60 and still.count("class='ice") == 6 + 101
   expect still.contains("is 1 year of snow, and each band is 10.")
   expect still.contains("In ice from before 290, each band is 50 years.")
 
-  younger = draw(chronicle.record(cold, 1000, 15, 990), true)
+  younger = draw(record_until(cold, 1000, 15, 990), true)
   expect younger.count("class='ice") == 100 and not younger.contains("In ice from before")
 }
 
 test "the key explains the trails" {
-  still = draw(chronicle.record(ramp("climate 0 4 5\nclimate 5 4 5"), 5, 15), true)
+  still = draw(whole_record(ramp("climate 0 4 5\nclimate 5 4 5"), 15), true)
   expect still.contains("path, dashed while it lies on the ground.")
 }
 
@@ -98,8 +96,8 @@ fn set_width(text: Str, size: F64) -> F64 {
 // Draws a valley under the widest years, with a stone at the given distance.
 fn movie_with(title: Str, name: Str, distance: Int) -> Movie {
   history = "climate -100000 0 5\nclimate -99999 0 5\nrockfall 0 0 0"
-  scenario = ramp("title {title}\n{history}\nstone -100000 {distance} {name}")
-  Movie(draw(chronicle.record(scenario, -99999, 15), false))
+  valley = ramp("title {title}\n{history}\nstone -100000 {distance} {name}")
+  Movie(draw(whole_record(valley, 15), false))
 }
 
 fn check_title(title: Str) {
@@ -146,9 +144,8 @@ fn half_width_of_label(movie: Movie, label: Int) -> F64 {
 }
 
 // The two labels are in the scene, and are more than a space apart.
-fn check_two_labels(history: Str) {
-  scenario = scenario_of(long_ramp(history))
-  movie = Movie(draw(chronicle.record(scenario, scenario.valley.last_year(), 15), true))
+fn check_two_labels(valley: Str) {
+  movie = Movie(draw(whole_record(valley, 15), true))
   spans = movie.all("class", "ridge").map(label => {
     half = half_width_of_label(movie, label)
     [-half, half].map(x => movie.place(label, none, Point { x, y: 0.0 }).x)
@@ -162,12 +159,12 @@ test "the labels of two ridges in one heap don't run together" { check_two_label
 
 test "labels side by side can be read, however long their years and counts" {
   (start, stones) = each((1000, 100), (-100_000, 100), (0, 2000))
-  climates = pausing_twice.lines().map(line => {
+  climates = lines_of(pausing_twice, "climate").lines().map(line => {
     (year, rest) = line.trim_prefix("climate ").cut(' ')
     "climate {start + (year.to_int() else panic("it's a year"))} {rest else ""}\n"
   })
 
-  check_two_labels("{climates.join("")}rockfall 150 1500 {stones}")
+  check_two_labels(long_ramp("{climates.join("")}rockfall 150 1500 {stones}"))
 }
 
 fn unescaped(text: Str) -> Text {
@@ -217,7 +214,7 @@ fn is_below(ground: [Point], area: Area) -> Bool {
 }
 
 test "a label beside a basin is on the rock" {
-  movie = Movie(draw(chronicle.record(scenario_of(basin), 2000, 15), each(false, true)))
+  movie = Movie(draw(whole_record(basin, 15), each(false, true)))
   ground = movie.corners(movie.only("stroke", "#6b5a4b"), none)
   expect movie.all("class", "leader").size == 3
   for id in movie.labels() {
@@ -228,8 +225,8 @@ test "a label beside a basin is on the rock" {
 
 // Whatever a label says, it's in the scene and on plain rock, which no leader crosses. It's clear
 // of all that the others ever say. Returns how many labels there are.
-fn check_wordings(scenario: Scenario, min_stones: Int) -> Int {
-  movie = Movie(draw(chronicle.record(scenario, scenario.valley.last_year(), min_stones), false))
+fn check_wordings(valley: Str, min_stones: Int) -> Int {
+  movie = Movie(draw(whole_record(valley, min_stones), false))
   lines = movie.labels().flat_map(id => {
     at = movie.place(id, none)
     [(at, area_of_text(movie, id + 1, 16.0, 0.5)), (at, area_of_text(movie, id + 2, 12.5, 0.5))]
@@ -253,8 +250,8 @@ fn check_wordings(scenario: Scenario, min_stones: Int) -> Int {
 }
 
 test "a growing label fits by the valley's foot, and beside another of its heap" {
-  expect check_wordings(larch(), 15) == 3
-  expect check_wordings(scenario_of(long_ramp(pausing_twice)), 15) == 2
+  expect check_wordings(larch, 15) == 3
+  expect check_wordings(pausing_twice, 15) == 2
 }
 
 test "growing labels fit when there are too many to set at their full size" {
@@ -271,18 +268,19 @@ test "over centuries in any falling valley, both of a label's wordings can be re
   lasting: Lasting,
 ) {
   set_time_limit(120s)
-  _ = check_wordings(lasting.scenario(), 3)
+  _ = check_wordings(lasting.text(), 3)
 }
 
 test "over any humps and basins, both of a label's wordings can be read" (bumpy: Bumpy) {
   set_time_limit(120s)
-  _ = check_wordings(scenario_of(bumpy.text()), 3)
+  _ = check_wordings(bumpy.text(), 3)
 }
 
 // Each post stands on the ground, in front of the ice and the mounds. A line joins it to its name,
 // which is in the scene and clear of the others, the labels and the key.
-fn check_landmarks(scenario: Scenario) {
-  movie = Movie(draw(chronicle.record(scenario, scenario.valley.last_year(), 3), false))
+fn check_landmarks(valley: Str) {
+  movie = Movie(draw(whole_record(valley, 3), false))
+  scenario = scenario_of(valley)
   (posts, signs) = (movie.all("class", "post"), movie.all("class", "sign"))
   expect posts.size == scenario.landmarks.size and signs.size == posts.size
   ground = movie.corners(movie.only("stroke", "#6b5a4b"), none)
@@ -324,13 +322,13 @@ test "in any valley, every landmark has its post, and a name that can be read" (
   rough: Rough,
   posts: Posts,
 ) {
-  check_landmarks(scenario_of(rough.text() + posts.lines(rough.scenario().valley.length())))
+  check_landmarks(rough.text() + posts.lines(scenario_of(rough.text()).valley.length()))
 }
 
 test "twelve of the widest names fit at the head, by the ridges' labels, or under the key" {
   posts = "landmark {each(0, 4000, 5000)} {"@".repeat(30)}\n".repeat(12)
   profile = each(long_ramp(""), "ground 0 2000\nground 4500 3000\nground 5000 2000\n")
-  check_landmarks(scenario_of("{profile}{pausing_twice}\n{posts}"))
+  check_landmarks(profile + lines_of(pausing_twice, "climate") + posts)
 }
 
 fn notes_in(movie: Movie) -> List<Int> {
@@ -342,12 +340,13 @@ fn words_of(movie: Movie, note: Int) -> Text {
 }
 
 // Each note is up just while the clock shows one of its years, and that's for five seconds or more.
-fn check_note_times(scenario: Scenario, from: Year, last_year: Year) {
-  movie = Movie(draw(chronicle.record(scenario, last_year, 3, from), false))
+fn check_note_times(valley: Str, from: Year, last_year: Year) {
+  movie = Movie(draw(record_until(valley, last_year, 3, from), false))
   (clocks, drawn) = (movie.all("class", "large end"), notes_in(movie))
   loop_seconds = movie.seconds else panic("it's animated")
   times = clocks.map(clock => movie.entrance(clock)) + [1.0]
-  expected = scenario.notes.filter(note => note.first_year <= last_year and note.last_year >= from)
+  expected = scenario_of(valley).notes
+    .filter(note => note.first_year <= last_year and note.last_year >= from)
   expect drawn.map(id => words_of(movie, id)) == expected.map(note => note.words.replace(" ", ""))
   for index, note in expected {
     var seconds = 0.0
@@ -392,12 +391,12 @@ test "twenty notes of a year each all get their time in a long history" {
 }
 
 test "the example talk's notes and landmarks can all be read" {
-  check_note_times(bear(), 1850, 2025)
-  check_landmarks(bear())
+  check_note_times(bear, 1850, 2025)
+  check_landmarks(bear)
 }
 
 test "a still has its year's note, and no other" {
-  scenario = ramp("climate 0 4 5\nclimate 9 4 5\nnote 1 2 One <b> & two\nnote 4 4 Four")
+  valley = ramp("climate 0 4 5\nclimate 9 4 5\nnote 1 2 One <b> & two\nnote 4 4 Four")
   for (year, words) in [
     (0, ""),
     (1, "One<b>&two"),
@@ -406,18 +405,18 @@ test "a still has its year's note, and no other" {
     (4, "Four"),
     (9, ""),
   ] {
-    still = Movie(draw(chronicle.record(scenario, year, 15), true))
+    still = Movie(draw(record_until(valley, year, 15), true))
     expect notes_in(still).map(id => words_of(still, id)).join("") == words
   }
 }
 
-// Checks that the scenario's one note is all there, and covers nothing at any time. Returns whether
+// Checks that the valley's one note is all there, and covers nothing at any time. Returns whether
 // it's in the rock.
-fn check_note_place(scenario: Scenario) -> Bool {
-  record = chronicle.record(scenario, scenario.valley.last_year(), 3)
+fn check_note_place(valley: Str) -> Bool {
+  record = whole_record(valley, 3)
   movie = Movie(draw(record, false))
   [note] = notes_in(movie) else panic("there's one note")
-  expect words_of(movie, note) == scenario.notes[0].words.replace(" ", "")
+  expect words_of(movie, note) == scenario_of(valley).notes[0].words.replace(" ", "")
   lines = movie.children(note).map(line => area_of_text(movie, line, 18.0, 0.0))
   if not lines.all(line => is_in_scene(line)) {
     // It's between the scale of distances and the charts' titles, and the charts are on the page.
@@ -459,27 +458,28 @@ test "in any valley, a note of any words is set where it covers nothing" (
 ) {
   set_time_limit(120s)
   words = "{[u8(glyph)].utf8_lossy().repeat(word_length)} ".repeat(80)
-  landmarks = posts.lines(rough.scenario().valley.length())
-  _ = check_note_place(scenario_of("{rough.text()}{landmarks}note 3 12 {words[..length]}"))
+  landmarks = posts.lines(scenario_of(rough.text()).valley.length())
+  _ = check_note_place("{rough.text()}{landmarks}note 3 12 {words[..length]}")
 }
 
 test "a long note is in the rock if there's room, and otherwise below the scene" {
   note = "note 0 5 {"WWWWWWW ".repeat(20)}"
-  expect check_note_place(scenario_of(long_ramp("{pausing_twice}\n{note}")))
+  expect check_note_place(pausing_twice + note)
 
   history = "climate 0 3 1\nclimate 10 3 1\n{note}"
-  expect check_note_place(scenario_of("ground 0 9\nground 900 800\nground 1200 9\n{history}"))
-  expect not check_note_place(scenario_of("ground 0 9\nground 1200 9\n{history}"))
+  expect check_note_place("ground 0 9\nground 900 800\nground 1200 9\n{history}")
+  expect not check_note_place("ground 0 9\nground 1200 9\n{history}")
 }
 
 // In every frame, each marked stone's name is in the scene, has a line to its stone, and is clear
 // of the other names, the signs, the labels, the notes and the key. It stays put while its stone
 // does.
-fn check_names(scenario: Scenario, is_still: Bool = false) {
-  movie = Movie(draw(chronicle.record(scenario, scenario.valley.last_year(), 3), is_still))
+fn check_names(valley: Str, is_still: Bool = false) {
+  movie = Movie(draw(whole_record(valley, 3), is_still))
   (names, stones) = (movie.all("class", "name"), movie.all("class", "marked"))
   poles = movie.all("class", "pole")
-  expect names.map(id => unescaped(movie.text(id))) == scenario.falls.filter_map(fall => fall.name)
+  expect names.map(id => unescaped(movie.text(id)))
+    == scenario_of(valley).falls.filter_map(fall => fall.name)
 
   signs = movie.all("class", "sign").map(sign => area_of_text(movie, sign + 2, 13.0, 0.5))
   notes = notes_in(movie).flat_map(note => movie.children(note))
@@ -512,7 +512,7 @@ fn check_names(scenario: Scenario, is_still: Bool = false) {
 
 test "the examples' names can be read in every frame" {
   set_time_limit(120s)
-  check_names(each(larch_with_pearl(), bear(), ages()))
+  check_names(each(larch_with_pearl, bear, ages))
 }
 
 type NameLength = Int where 1 <= it <= 20
@@ -537,10 +537,10 @@ test "in any valley, eight names can be read among the landmarks and notes" (
   is_still: Bool,
 ) {
   set_time_limit(120s)
-  meters = rough.scenario().valley.length()
+  meters = scenario_of(rough.text()).valley.length()
   notes = "note 0 4 {"WWWWWWW ".repeat(20)}\nnote 9 12 Watch the stones.\n"
   talk = posts.lines(meters) + notes + marked_lines(stones, 12, meters)
-  check_names(scenario_of(rough.text() + talk), is_still)
+  check_names(rough.text() + talk, is_still)
 }
 
 test "over any humps and basins, eight names can be read as their stones travel" (
@@ -548,7 +548,7 @@ test "over any humps and basins, eight names can be read as their stones travel"
   stones: [Marked; 8],
 ) {
   set_time_limit(120s)
-  check_names(scenario_of(bumpy.text() + marked_lines(stones, 505, F64(bumpy.meters()) / 2.0)))
+  check_names(bumpy.text() + marked_lines(stones, 505, F64(bumpy.meters()) / 2.0))
 }
 
 test "eight of the widest names fit in one place, beside twelve of the widest signs" {
@@ -557,7 +557,7 @@ test "eight of the widest names fit in one place, beside twelve of the widest si
   history = "climate 0 3 {each(5, 20)}\nclimate 20 3 20\nnote 0 20 {"WWWWWWW ".repeat(20)}\n"
   posts = "landmark {distance} {"@".repeat(30)}\n".repeat(12)
   stones = "stone 2 {distance} {"@".repeat(20)}\n".repeat(8)
-  check_names(scenario_of(profile + history + posts + stones))
+  check_names(profile + history + posts + stones)
 }
 
 test "names are set smaller if a scene is too full for them" {
@@ -571,37 +571,37 @@ test "names are set smaller if a scene is too full for them" {
     .join("")
 
   stones = List.filled_by(8, at => "stone {2 * at} {600 * at} {"氷".repeat(20)}\n").join("")
-  scenario = scenario_of(plateau + posts + notes + stones)
-  check_names(scenario)
-  expect draw(chronicle.record(scenario, 20, 3), false).contains("class='name' transform='scale(0.")
+  valley = plateau + posts + notes + stones
+  check_names(valley)
+  expect draw(whole_record(valley, 3), false).contains("class='name' transform='scale(0.")
 }
 
 test "the names of stones in one ridge don't hide each other" {
   set_time_limit(120s)
-  still = Movie(draw(chronicle.record(each(larch_with_pearl(), ages()), 2000, 15), true))
+  still = Movie(draw(whole_record(each(larch_with_pearl, ages), 15), true))
   names = still.all("class", "name").map(id => area_of_text(still, id, 14.0, 0.5))
   for index, name in names { expect names[..index].all(other => are_clear(name, other)) }
 }
 
 // Returns the top and the bottom of each chart's scale.
-fn chart_scales(scenario: Scenario) -> List<Text> {
-  movie = Movie(draw(chronicle.record(scenario, scenario.valley.last_year(), 15), true))
+fn chart_scales(valley: Str) -> List<Text> {
+  movie = Movie(draw(whole_record(valley, 15), true))
   movie.all("x", "-6").map(id => movie.text(id))
 }
 
 test "the charts are of the years shown, and a settled glacier's length is level" {
-  scenario = ramp("climate 0 9 5\nclimate 100 4 5.4\nclimate 1500 4 5.4\nclimate 1600 3 7")
-  late = Movie(draw(chronicle.record(scenario, 1550, 15, 1400), true))
+  valley = ramp("climate 0 9 5\nclimate 100 4 5.4\nclimate 1500 4 5.4\nclimate 1600 3 7")
+  late = Movie(draw(record_until(valley, 1550, 15, 1400), true))
   expect late.all("x", "-6")[..4].map(id => late.text(id)) == ["4.0", "3.5", "6.2", "5.4"]
   expect late.all("y", "89").map(id => late.text(id))[..2] == ["1400", "1550"]
 
-  settled = Movie(draw(chronicle.record(scenario, 1000, 15, 700), true))
+  settled = Movie(draw(record_until(valley, 1000, 15, 700), true))
   line = settled.corners(settled.all("class", "plot")[2], none)
   expect line.all(corner => corner.y == line[0].y)
 }
 
 test "a dry valley's snowfall doesn't read as none" {
-  dry = scenario_of(long_ramp("climate 0 0.04 1\nclimate 500 0.02 1"))
+  dry = long_ramp("climate 0 0.04 1\nclimate 500 0.02 1")
   expect chart_scales(dry)[..4] == ["0.04", "0.02", "1.0", "1.0"]
 }
 

@@ -1,7 +1,7 @@
-import ./chronicle
-import ./samples { Lasting, Rough, larch, left_before, ramp, scenario_of, watch }
+import ./samples {
+  Lasting, Rough, larch, left_before, ramp, record_until, scenario_of, watch, whole_record,
+}
 import ./valley { Year }
-import ./valley_file { Scenario }
 
 // Returns the number that a line ends with.
 fn figure(text: Str, label: Str) -> F64 {
@@ -10,7 +10,7 @@ fn figure(text: Str, label: Str) -> F64 {
 }
 
 test "in any valley, the report's accounts are the glacier's, and add up" (rough: Rough) {
-  record = chronicle.record(rough.scenario(), 12, 3)
+  record = whole_record(rough.text(), 3)
   (text, glacier) = (report(record), record.glacier)
   figures =
     ["fell as snow", "melted", "left the valley", "remains"].map(label => figure(text, label))
@@ -27,9 +27,8 @@ test "in any valley, the report's accounts are the glacier's, and add up" (rough
 
 // From the ice that remains on, a later start's report is the whole history's, but for the counts
 // of the ridges that were then partly built.
-fn check_stones_and_ridges(scenario: Scenario, from: Year) {
-  last_year = scenario.valley.last_year()
-  record = chronicle.record(scenario, last_year, 3)
+fn check_stones_and_ridges(valley: Str, from: Year) {
+  record = whole_record(valley, 3)
   var expected = report(record).lines().map(line => "{line}")
   for index, ridge in record.ridges {
     if not (ridge.first_year < from <= ridge.last_year) { continue }
@@ -39,7 +38,7 @@ fn check_stones_and_ridges(scenario: Scenario, from: Year) {
     expected[heading + 1 + index].add(", {earlier} of them before {from}")
   }
 
-  text = report(chronicle.record(scenario, last_year, 3, from))
+  text = report(whole_record(valley, 3, from))
   expect text.cut_text("remains").1 == "{expected.join("\n")}\n".cut_text("remains").1
 }
 
@@ -49,16 +48,16 @@ test "a later start counts the ice from then on, and the stones as before" (
   rough: Rough,
   from: Start,
 ) {
-  text = report(chronicle.record(rough.scenario(), 12, 3, from))
-  until_then = report(chronicle.record(rough.scenario(), from, 3))
-  in_full = report(chronicle.record(rough.scenario(), 12, 3))
+  text = report(whole_record(rough.text(), 3, from))
+  until_then = report(record_until(rough.text(), from, 3))
+  in_full = report(whole_record(rough.text(), 3))
   expect text.lines()[0].ends_with(", {from} to 12")
   expect figure(text, "at the start") == figure(until_then, "remains")
   for label in ["fell as snow", "melted", "left the valley"] {
     expect figure(text, label).is_near(figure(in_full, label) - figure(until_then, label), 1.001)
   }
 
-  check_stones_and_ridges(rough.scenario(), from)
+  check_stones_and_ridges(rough.text(), from)
 }
 
 test "over centuries, just the ridges that were partly built say how far they had got" (
@@ -66,8 +65,8 @@ test "over centuries, just the ridges that were partly built say how far they ha
   start: Percent,
 ) {
   set_time_limit(120s)
-  scenario = lasting.scenario()
-  check_stones_and_ridges(scenario, -100 + (scenario.valley.last_year() + 100) * start / 100)
+  last_year = scenario_of(lasting.text()).valley.last_year()
+  check_stones_and_ridges(lasting.text(), -100 + (last_year + 100) * start / 100)
 }
 
 // The example is 4 km long.
@@ -75,8 +74,8 @@ fn meters(position: Int) -> Text { ((position + 15_000) / 30_000).with_commas() 
 
 test "the example's ridges and stories are told as they happened" {
   var places = List<List<Place?>>()
-  glacier = watch(larch(), now => places.push(now.stones[400..].map(stone => stone?.place)))
-  record = chronicle.record(larch(), 2000, 15)
+  glacier = watch(larch, now => places.push(now.stones[400..].map(stone => stone?.place)))
+  record = whole_record(larch, 15)
   lines = report(record).lines().map(line => "{line.trim()}")
   for ridge in record.ridges {
     years = "{ridge.first_year} to {ridge.last_year}"
@@ -102,10 +101,10 @@ test "the example's ridges and stories are told as they happened" {
 }
 
 test "a stone that the ice never took, or took out of the valley, is said to be" {
-  bare = report(chronicle.record(ramp("climate 0 0 9\nclimate 5 0 9\nstone 1 80 Ann"), 5, 15))
+  bare = report(whole_record(ramp("climate 0 0 9\nclimate 5 0 9\nstone 1 80 Ann"), 15))
   expect bare.contains("Ann fell at 80 m in 1, and lies where it fell.\n")
 
-  cold = report(chronicle.record(ramp("climate 0 9 -9\nclimate 30 9 -9\nstone 9 2900 Bo"), 30, 15))
+  cold = report(whole_record(ramp("climate 0 9 -9\nclimate 30 9 -9\nstone 9 2900 Bo"), 15))
   expect cold.contains(", and was carried to the valley's foot.\n")
 }
 
@@ -130,16 +129,16 @@ test "over centuries, a landmark is said to be under ice in just the shown years
   ends: [Percent; 2],
 ) {
   set_time_limit(120s)
-  valley = lasting.scenario().valley
+  valley = scenario_of(lasting.text()).valley
   length = valley.length().to_int() else panic("it's whole")
   distances = places.map(place => length * place / 100).sorted()
   years = ends.map(end => -100 + (valley.last_year() + 100) * end / 100).sorted()
   posts = distances.map(distance => "landmark {distance} Post\n").join("")
-  text = report(chronicle.record(scenario_of(lasting.text() + posts), years[1], 5, years[0]))
+  text = report(record_until(lasting.text() + posts, years[1], 5, years[0]))
 
   // This glacier knows nothing of the landmarks or of the later start.
   var shown = List<(Int, List<F64>)>()
-  _ = watch(lasting.scenario(), now => {
+  _ = watch(lasting.text(), now => {
     if years[0] <= now.year <= years[1] { shown.push((now.year, now.ice.all_meters())) }
   })
 

@@ -1,8 +1,9 @@
-import ./chronicle
 import ./glacier { Glacier }
 import ./ice { Ice }
 import ./rockfall
-import ./samples { Lasting, ever_near, larch, ramp, watch }
+import ./samples {
+  Lasting, Tenths, ever_near, larch, ramp, scenario_of, watch, watch_scenario, whole_record,
+}
 import ./stone { Arrival, distance_of }
 import ./valley { ClimatePoint }
 import ./valley_file { Scenario }
@@ -35,11 +36,11 @@ fn find_undivided(stones: [Stone?], min_stones: MinStones) -> List<Ridge> {
   find(stones, everywhere, min_stones)
 }
 
-// Like `watch`, but returns where the ice has ended too.
+// Like `watch_scenario`, but returns where the ice has ended too.
 fn watch_margins(scenario: Scenario, check: fn(Glacier)) -> (Glacier, Margins) {
   var margins = Margins(scenario.valley.first_year())
   margins.note(Ice.new())
-  glacier = watch(scenario, now => {
+  glacier = watch_scenario(scenario, now => {
     margins.note(now.ice)
     check(now)
   })
@@ -86,7 +87,7 @@ test "ridges are listed from the foot up, in whatever order the stones come" {
 
 test "the example's three ridges are where its front stood in their years" {
   var fronts = Map<Int, F64>()
-  (glacier, margins) = watch_margins(larch(), now => fronts[now.year] = now.front())
+  (glacier, margins) = watch_margins(scenario_of(larch), now => fronts[now.year] = now.front())
   ridges = find(glacier.stones, margins, usual_min_stones)
   expect ridges.size == 3
   for ridge in ridges {
@@ -101,7 +102,7 @@ test "the example's three ridges are where its front stood in their years" {
 
 test "a front that settles leaves a ridge, in any valley" (lasting: Lasting) {
   set_time_limit(120s)
-  var scenario = lasting.scenario(), fronts = List<F64>()
+  var scenario = scenario_of(lasting.text()), fronts = List<F64>()
   last = scenario.valley.history[scenario.valley.history.size - 1]
   scenario.valley.history.push(ClimatePoint { ..last, year: last.year + 300 })
   scenario.falls = rockfall.scatter(scenario.valley, 200.0, 300.0, 300)
@@ -122,7 +123,8 @@ test "a front that settles leaves a ridge, in any valley" (lasting: Lasting) {
 }
 
 test "two pauses of centuries, 100 m apart, leave two ridges" {
-  steps = ramp("climate 0 4 5.4\nclimate 500 4 5.4\nclimate 501 4 5.45\nclimate 800 4 5.45")
+  steps =
+    scenario_of(ramp("climate 0 4 5.4\nclimate 500 4 5.4\nclimate 501 4 5.45\nclimate 800 4 5.45"))
   var fronts = List<F64>()
   (glacier, margins) = watch_margins(steps, now => fronts.push(now.front()))
   expect fronts[300..500].all(front => 2275.0 < front <= 2300.0)
@@ -133,9 +135,10 @@ test "two pauses of centuries, 100 m apart, leave two ridges" {
 
 test "a glacier that advances over its ridge wipes it out" {
   pause = "climate 0 4 5.5\nclimate 400 4 5.5\nclimate 410 4 6\nclimate 480 4 6\n"
-  (paused, margins) = watch_margins(ramp(pause), _ => {})
+  (paused, margins) = watch_margins(scenario_of(ramp(pause)), _ => {})
   expect find(paused.stones, margins, usual_min_stones).size >= 1
-  (advanced, _) = watch_margins(ramp(pause + "climate 490 4 0\nclimate 600 4 0"), _ => {})
+  (advanced, _) =
+    watch_margins(scenario_of(ramp(pause + "climate 490 4 0\nclimate 600 4 0")), _ => {})
   expect advanced.ice.departed > 0 and heaps(advanced.stones) == []
 }
 
@@ -260,10 +263,10 @@ fn has_pause(visit: [Deposit], edges: [List<F64>]) -> Bool {
   false
 }
 
-fn check_visits(scenario: Scenario, min_stones: MinStones) {
+fn check_visits(valley: Str, min_stones: MinStones) {
   var edges: List<List<F64>> = [[]]
-  glacier = watch(scenario, now => edges.push(edges_of(now.ice)))
-  labels = chronicle.record(scenario, glacier.year, min_stones).ridges.map(ridge => Label {
+  glacier = watch(valley, now => edges.push(edges_of(now.ice)))
+  labels = whole_record(valley, min_stones).ridges.map(ridge => Label {
     first_year: ridge.first_year,
     last_year: ridge.last_year,
     stones: ridge.stones,
@@ -276,14 +279,13 @@ fn check_visits(scenario: Scenario, min_stones: MinStones) {
       .map(visit => label_of(visit))
 }
 
-type Tenths = Int where 0 <= it <= 10
 type Warming = Int where -4 <= it <= 10
 
 // The front pauses, melts back by anything from a wobble to hundreds of meters, and advances
 // again to about where it was. It may stop short of its old stones, among them or past them.
 data Returning { thaw: Tenths, thaw_years: Tenths, warmth: Warming, stay: Tenths }
 
-fn Returning.scenario(self) -> Scenario {
+fn Returning.text(self) -> Text {
   (thaw, back) = (6.2 - 0.07 * F64(@thaw), 5.43 + 0.015 * F64(@warmth))
   turn = 255 - 4 * @thaw_years
   ramp("""
@@ -301,5 +303,5 @@ test "however the front retreats and returns, the ridges are the visits in which
   returning: Returning,
 ) {
   set_time_limit(120s)
-  check_visits(returning.scenario(), 3)
+  check_visits(returning.text(), 3)
 }

@@ -1,30 +1,24 @@
-// Valleys that the tests of several modules share.
+// Valleys that the tests of several modules share, and ways to run them. Every sample is the text
+// of a valley file, so a test can add lines to it or give it to the command. A generated one has
+// that as its `text()`.
+import ./chronicle { Chronicle }
 import ./glacier { Glacier }
 import ./ice { Ice }
 import ./margins { Margins }
-import ./ridges { Ridge }
+import ./ridges { MinStones, Ridge }
+import ./valley { Year }
 import ./valley_file { Scenario }
 
-const larch_file: [u8] = embed "../examples/larch.valley"
-const bear_file: [u8] = embed "../examples/bear.valley"
-
-pub fn scenario_of(text: Str) -> Scenario {
-  valley_file.parse(text) catch e { panic("a sample valley is valid") }
-}
-
-pub fn larch() -> Scenario { scenario_of(larch_file.utf8_lossy()) }
+pub const larch: Str = embed "../examples/larch.valley"
+pub const bear: Str = embed "../examples/bear.valley"
 
 // Pearl ends up in the same ridge as Ruby.
-pub fn larch_with_pearl() -> Scenario {
-  scenario_of("{larch_file.utf8_lossy()}stone 1550 600 Pearl")
-}
-
-pub fn bear() -> Scenario { scenario_of(bear_file.utf8_lossy()) }
+pub const larch_with_pearl: Text = "{larch}stone 1550 600 Pearl"
 
 // An even slope, 3 km long, under the given climate lines.
-pub fn ramp(lines: Str) -> Scenario { scenario_of("ground 0 1600\nground 3000 1000\n{lines}") }
+pub fn ramp(lines: Str) -> Text { "ground 0 1600\nground 3000 1000\n{lines}" }
 
-// The same for a slope of 5 km, as a file.
+// The same for a slope of 5 km.
 pub fn long_ramp(lines: Str) -> Text { "ground 0 3000\nground 5000 2000\n{lines}" }
 
 // Its columns are 250 m wide. The front settles by 1400, and melts back steadily from 1600 on.
@@ -36,37 +30,28 @@ pub const big_valley = """
   climate 2000 2 15
   """
 
-const bears_ground = """
-  ground 0 3200
-  ground 1000 2850
-  ground 2500 2650
-  ground 3200 2300
-  ground 5000 2100
-  ground 8000 1800
-
-  """
+// Returns a valley's lines of one kind, such as its ground.
+pub fn lines_of(valley: Str, keyword: Str) -> Text {
+  valley.lines().filter(line => line.starts_with(keyword)).map(line => "{line}\n").join("")
+}
 
 // Its frames are 50 years apart, and a stone can cross the icefall between two of them.
-pub fn long_history() -> Scenario {
-  scenario_of("""
-    {bears_ground}
-    climate 0 2.5 7
-    climate 1850 2.5 7
-    climate 2025 2.5 8
-    stone 1801 640 Ruby
-    """)
-}
+pub const long_history: Text = """
+  {lines_of(bear, "ground")}
+  climate 0 2.5 7
+  climate 1850 2.5 7
+  climate 2025 2.5 8
+  stone 1801 640 Ruby
+  """
 
 // Its frames are 200 years apart, and each marked stone makes its whole journey between two.
-pub fn ages() -> Scenario {
-  scenario_of("""
-    {bears_ground}
-    climate -10000 2.5 7
-    climate 2000 2.5 8
-    stone 1610 600 Ruby
-    stone 1850 600 Jade
-    """)
-}
+pub const ages: Text = """
+  {lines_of(bear, "ground")}
+  climate -10000 2.5 7
+  climate 2000 2.5 8
+  stone 1610 600 Ruby
+  stone 1850 600 Jade
+  """
 
 // One of its ridges is on the lip of a basin.
 pub const basin = """
@@ -83,8 +68,8 @@ pub const basin = """
   climate 2000 3 5.2
   """
 
-// On the long ramp, the front pauses, melts far back, and comes most of the way again.
-pub const returning = """
+// The front pauses, melts far back, and comes most of the way again.
+pub const returning: Text = long_ramp("""
   climate 0 3 6.3
   climate 250 3 6.3
   climate 260 3 7.2
@@ -93,10 +78,10 @@ pub const returning = """
   climate 500 3 6.5
   stone 100 400 X
 
-  """
+  """)
 
-// On the long ramp, the front pauses at 4,000 m, melts far back, and returns to pause there again.
-pub const pausing_twice = """
+// The front pauses at 4,000 m, melts far back, and returns to pause there again.
+pub const pausing_twice: Text = long_ramp("""
   climate 0 3 6.33
   climate 250 3 6.33
   climate 260 3 7.09
@@ -107,41 +92,8 @@ pub const pausing_twice = """
   climate 620 3 6.32
   climate 630 3 7.27
   climate 670 3 7.27
-  """
 
-// Calls `check` after each year of the history, and returns the glacier at its end.
-pub fn watch(scenario: Scenario, check: fn(Glacier)) -> Glacier {
-  var glacier = Glacier(scenario)
-  while glacier.year < scenario.valley.last_year() {
-    glacier.pass_year((_, _, _) => {})
-    check(glacier)
-  }
-
-  glacier
-}
-
-pub fn at_end(scenario: Scenario) -> Glacier {
-  watch(scenario, _ => {})
-}
-
-// A plain model of a growing ridge's count. The glacier is as its history ends.
-pub fn left_before(year: Int, ridge: Ridge, glacier: Glacier) -> Int {
-  dates = glacier.stones.filter_map(entry => {
-    stone = try entry
-    :on_ground(:deposited(date)) = stone.place else return none
-    if ridge.from <= stone.position <= ridge.to { date } else { none }
-  })
-
-  dates.count(date => ridge.first_year <= date < min(year, ridge.last_year + 1))
-}
-
-// Ice that has an edge in every cell from the year 0 to 2000, so that no heap is divided.
-pub fn ever_near() -> Margins {
-  var ice = Ice.new(), margins = Margins(0)
-  for cell in 0..60 { ice.weather(2 * cell, 1, 0) }
-  for _ in 0..=2000 { margins.note(ice) }
-  margins
-}
+  """)
 
 type Rise = Int where -6 <= it <= 2
 type Snowfall = Int where 0 <= it <= 12
@@ -172,9 +124,7 @@ pub fn Rough.text(self) -> Text {
   text
 }
 
-pub fn Rough.scenario(self) -> Scenario { scenario_of(@text()) }
-
-type Tenths = Int where 0 <= it <= 10
+pub type Tenths = Int where 0 <= it <= 10
 
 // A spell of steady climate: how long it lasts, and how high its snow line is.
 pub data Spell { length: Tenths, warmth: Tenths }
@@ -211,8 +161,6 @@ pub fn Lasting.text(self) -> Text {
   text + "rockfall {from} {from + spacing * @rockfall.1 / 5} 300\n"
 }
 
-pub fn Lasting.scenario(self) -> Scenario { scenario_of(@text()) }
-
 // A generated valley with humps, basins and cliffs, whose ice is quick enough to cross some of them
 // between frames. Its glacier grows, and then has two more spells, and its history ends in 505.
 pub data Bumpy { length: Tenths, rises: [Rise; 7], warmths: [Tenths; 3], rockfall: Tenths }
@@ -237,4 +185,61 @@ pub fn Bumpy.text(self) -> Text {
   }
 
   text + "rockfall 0 {@meters() * @rockfall / 10} 60\n"
+}
+
+pub fn scenario_of(valley: Str) -> Scenario {
+  valley_file.parse(valley) catch e { panic("a sample valley is valid") }
+}
+
+pub fn record_until(
+  valley: Str,
+  last_year: Year,
+  min_stones: MinStones,
+  from: Year? = none,
+) -> Chronicle {
+  chronicle.record(scenario_of(valley), last_year, min_stones, from)
+}
+
+// Records a valley's history to its end.
+pub fn whole_record(valley: Str, min_stones: MinStones, from: Year? = none) -> Chronicle {
+  scenario = scenario_of(valley)
+  chronicle.record(scenario, scenario.valley.last_year(), min_stones, from)
+}
+
+// Calls `check` after each year of the history, and returns the glacier at its end.
+pub fn watch(valley: Str, check: fn(Glacier)) -> Glacier {
+  watch_scenario(scenario_of(valley), check)
+}
+
+pub fn watch_scenario(scenario: Scenario, check: fn(Glacier)) -> Glacier {
+  var glacier = Glacier(scenario)
+  while glacier.year < scenario.valley.last_year() {
+    glacier.pass_year((_, _, _) => {})
+    check(glacier)
+  }
+
+  glacier
+}
+
+pub fn at_end(valley: Str) -> Glacier {
+  watch(valley, _ => {})
+}
+
+// A plain model of a growing ridge's count. The glacier is as its history ends.
+pub fn left_before(year: Int, ridge: Ridge, glacier: Glacier) -> Int {
+  dates = glacier.stones.filter_map(entry => {
+    stone = try entry
+    :on_ground(:deposited(date)) = stone.place else return none
+    if ridge.from <= stone.position <= ridge.to { date } else { none }
+  })
+
+  dates.count(date => ridge.first_year <= date < min(year, ridge.last_year + 1))
+}
+
+// Ice that has an edge in every cell from the year 0 to 2000, so that no heap is divided.
+pub fn ever_near() -> Margins {
+  var ice = Ice.new(), margins = Margins(0)
+  for cell in 0..60 { ice.weather(2 * cell, 1, 0) }
+  for _ in 0..=2000 { margins.note(ice) }
+  margins
 }

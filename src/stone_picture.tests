@@ -1,5 +1,4 @@
-import ./chronicle
-import ./samples { larch }
+import ./samples { larch, record_until, whole_record }
 import ./stone { valley_end }
 
 fn level_view() -> View {
@@ -38,7 +37,7 @@ test "a great heap spreads out, and stones that reached the foot make none" {
 
 test "no stone in the example's picture ever goes back up the valley" {
   var xs = List.filled(403, 0.0)
-  record = chronicle.record(larch(), 2000, 15)
+  record = whole_record(larch, 15)
   rests = rests_of(record.glacier.stones, 2.4)
   for frame in record.frames {
     for index, entry in arrange(level_view(), frame, rests, 2.4).points {
@@ -69,7 +68,7 @@ test "labels are moved apart, and kept in the scene" {
 }
 
 test "the example's picture has every stone, and a label for just its ridges" {
-  record = chronicle.record(larch(), 2000, 35)
+  record = whole_record(larch, 35)
   stones = draw_ground_and_stones(level_view(), record, Timeline.still(), []).text()
   expect stones.count("class='stone'") == 400 and stones.count("class='marked'") == 3
 
@@ -97,7 +96,7 @@ test "labels keep their ridges' order from left to right, so no leaders cross" (
 }
 
 test "a label that a deeper one's leader would cross goes down beside it" {
-  ridge = chronicle.record(larch(), 1750, 15).ridges[0]
+  ridge = record_until(larch, 1750, 15).ridges[0]
   var labels = [(490.0, 400.0, 300.0), (530.0, 500.0, 220.0), (700.0, 700.0, 220.0)].map(
     ((foot, x, y)) => {
       Label {

@@ -4,10 +4,9 @@ import ./glacier { Glacier }
 import ./picture
 import ./playback { Movie, number_in, y_at }
 import ./samples {
-  Bumpy, Lasting, Rough, Spell, ages, bear, larch, left_before, long_history, long_ramp,
-  pausing_twice, returning, scenario_of, watch,
+  Bumpy, Lasting, Rough, Spell, Tenths, ages, bear, larch, left_before, long_history, long_ramp,
+  pausing_twice, record_until, returning, scenario_of, watch, whole_record,
 }
-import ./valley_file { Scenario }
 import ./view { Point }
 
 // Outlines are drawn in steps of a quarter pixel, and the scales are read to a tenth.
@@ -459,13 +458,13 @@ fn Visit.check_frames(self) {
 }
 
 test "the example's time-lapse shows what happened" {
-  visit = Visit(chronicle.record(larch(), each(1723, 2000), 15))
+  visit = Visit(record_until(larch, each(1723, 2000), 15))
   visit.check()
   visit.check_no_stone_goes_back()
 }
 
 test "two ridges of one heap each count their own stones" {
-  visit = Visit(chronicle.record(scenario_of(long_ramp(pausing_twice)), 670, 15))
+  visit = Visit(whole_record(pausing_twice, 15))
   expect visit.record.ridges.map(ridge => ridge.last_year) == [255, 634]
   visit.check_labels()
   visit.check_no_label_is_empty()
@@ -478,7 +477,7 @@ fn Visit.labels_in(self, year: Int) -> List<Text> {
 }
 
 test "Bear's great ridge is counted as it grows" {
-  visit = Visit(chronicle.record(bear(), 1900, 15, 1700))
+  visit = Visit(record_until(bear, 1900, 15, 1700))
   for (year, count) in [(1700, 85), (1850, 150), (1882, 163)] {
     expect visit.labels_in(year) == ["since 1603 / ridge of {count} stones so far"]
   }
@@ -489,14 +488,14 @@ test "Bear's great ridge is counted as it grows" {
 }
 
 test "a late start can open on a finished ridge, beside one that's growing" {
-  visit = Visit(chronicle.record(scenario_of(long_ramp(pausing_twice)), 670, 15, 600))
+  visit = Visit(whole_record(pausing_twice, 15, 600))
   expect visit.labels_in(600)
     == ["194 to 255 / ridge of 65 stones", "since 529 / ridge of 159 stones so far"]
   visit.check_labels()
 }
 
 test "year by year, a label goes up with the stone that makes a ridge, even if that's the first" {
-  visit = Visit(chronicle.record(scenario_of(long_ramp(returning)), 280, each(1, 15, 97), 180))
+  visit = Visit(record_until(returning, 280, each(1, 15, 97), 180))
   expect visit.record.frames.size == 101
   expect visit.labels_in(189) == []
   expect visit.labels_in(265).has("189 to 264 / ridge of 97 stones")
@@ -505,13 +504,13 @@ test "year by year, a label goes up with the stone that makes a ridge, even if t
 }
 
 test "a still's label is a finished one, even while the front still stands there" {
-  still = Movie(picture.draw(chronicle.record(bear(), 1850, 15), true))
+  still = Movie(picture.draw(record_until(bear, 1850, 15), true))
   expect still.labels().flat_map(id => [still.text(id + 1), still.text(id + 2)])
     == ["1603 to 1849", "ridge of 150 stones"]
 }
 
 test "a trail is dashed while its stone lies, and whole again when the ice takes that back" {
-  visit = Visit(chronicle.record(scenario_of(long_ramp(pausing_twice)), 670, 15))
+  visit = Visit(whole_record(pausing_twice, 15))
   visit.check_marked_stones()
   trails = visit.times.filter_map(time => visit.trails(time).first())
   var classes = trails.map(trail => visit.movie.attribute(trail, "class"))
@@ -521,7 +520,7 @@ test "a trail is dashed while its stone lies, and whole again when the ice takes
 
 test "in any valley, the time-lapse shows what happened" (rough: Rough) {
   set_time_limit(120s)
-  Visit(chronicle.record(rough.scenario(), 12, 3)).check()
+  Visit(whole_record(rough.text(), 3)).check()
 }
 
 type Start = Int where 0 <= it <= 11
@@ -531,18 +530,18 @@ test "in any valley, a time-lapse that starts later shows what happened" (
   from: Start,
 ) {
   set_time_limit(120s)
-  Visit(chronicle.record(rough.scenario(), 12, 3, from)).check()
+  Visit(whole_record(rough.text(), 3, from)).check()
 }
 
 test "the example can open on its retreat, with the ridges that it has by then" {
-  visit = Visit(chronicle.record(larch(), 2000, 15, 1841))
+  visit = Visit(whole_record(larch, 15, 1841))
   visit.check()
   visit.check_no_stone_goes_back()
   expect visit.movie.all("class", "ridge").count(id => visit.movie.is_shown(id, 0.0)) == 2
 }
 
 test "the example talk opens with A and B in their heap, and everything slows together" {
-  visit = Visit(chronicle.record(bear(), 2025, 15, 1850))
+  visit = Visit(record_until(bear, 2025, 15, 1850))
   visit.check_frames()
   visit.check_no_stone_goes_back()
 
@@ -572,7 +571,7 @@ fn distance_to(line: [Point], point: Point) -> F64 {
 
 test "a later start opens on trails that go wherever the ice has carried their stones" {
   // By 560 the ice has all gone, so the trails are far higher than anything else.
-  scenario = scenario_of("""
+  valley = """
     ground 0 2100
     ground 5000 2000
     climate 0 3 1.9
@@ -581,14 +580,14 @@ test "a later start opens on trails that go wherever the ice has carried their s
     climate 600 0 9
     rockfall 0 0 0
     stone 200 400 X
-    """)
-  visit = Visit(chronicle.record(scenario, 600, 15, each(300, 560)))
+    """
+  visit = Visit(whole_record(valley, 15, each(300, 560)))
   visit.check_marked_stones()
   trail = visit.movie.corners(visit.trails(0.0)[0], 0.0)
   expect trail.all(corner => corner.y > 96.0)
 
   var years_carried = 0
-  _ = watch(scenario, now => {
+  _ = watch(valley, now => {
     if now.year < visit.record.frames[0].year
         and now.stones[0] is some(stone)
         and stone.place is not :on_ground(_) {
@@ -620,16 +619,17 @@ fn Visit.carried_place(self, glacier: Glacier, index: Int) -> Point? {
 
 // Each trail starts where its stone fell, which is where the ice first carried it, and passes every
 // place that the ice had it as a year began. It's all in the scene.
-fn Visit.check_trails_are_true(self, scenario: Scenario) {
+fn Visit.check_trails_are_true(self, valley: Str) {
+  falls = scenario_of(valley).falls
   lines = @trails(none).map(trail => @movie.corners(trail, none))
   expect lines.size == @record.stories.size
   for at, story in @record.stories {
-    expect lines[at][0].x.is_near(@across.at(scenario.falls[story.index].distance), 9.0)
+    expect lines[at][0].x.is_near(@across.at(falls[story.index].distance), 9.0)
     expect lines[at].all(corner => corner.y > 96.0)
   }
 
   _ = watch(
-    scenario,
+    valley,
     now => for at, story in @record.stories {
       if @carried_place(now, story.index) is some(place) {
         expect distance_to(lines[at], place) < 5.0
@@ -639,7 +639,6 @@ fn Visit.check_trails_are_true(self, scenario: Scenario) {
 }
 
 type BumpyYear = Int where 0 <= it <= 505
-type Tenths = Int where 0 <= it <= 10
 
 test "over any ground, and whatever years are shown, a trail is its stone's real path" (
   bumpy: Bumpy,
@@ -648,30 +647,30 @@ test "over any ground, and whatever years are shown, a trail is its stone's real
 ) {
   set_time_limit(120s)
   stones = falls.map(((year, spot)) => "stone {year} {bumpy.meters() * spot / 10} X\n")
-  scenario = scenario_of(bumpy.text() + stones.join(""))
-  visit = Visit(chronicle.record(scenario, 505, 3, from))
-  visit.check_trails_are_true(scenario)
+  valley = bumpy.text() + stones.join("")
+  visit = Visit(whole_record(valley, 3, from))
+  visit.check_trails_are_true(valley)
   visit.check_marked_stones()
   visit.check_trails_keep_up()
   visit.check_no_stone_strays(visit.moments(3))
 }
 
 test "a trail starts where its stone lay, even if the ice takes that far away within a year" {
-  steep = scenario_of("""
+  steep = """
     ground 0 300
     ground 100 0
     climate 0 50 -9
     climate 3 50 -9
     rockfall 0 0 0
     stone 0 50 X
-    """)
-  Visit(chronicle.record(steep, 3, 15, each(0, 2))).check_trails_are_true(steep)
+    """
+  Visit(whole_record(steep, 15, each(0, 2))).check_trails_are_true(steep)
 }
 
 test "in a long history, a trail starts where its stone fell" {
   set_time_limit(120s)
-  (scenario, meters, is_still) = each((long_history(), 640.0, false), (ages(), 600.0, true))
-  record = chronicle.record(scenario, scenario.valley.last_year(), 15)
+  (valley, meters, is_still) = each((long_history, 640.0, false), (ages, 600.0, true))
+  record = whole_record(valley, 15)
   movie = Movie(picture.draw(record, is_still))
   trails = movie.all("class", "trail old")
   expect trails.size == record.stories.size
@@ -681,7 +680,7 @@ test "in a long history, a trail starts where its stone fell" {
 }
 
 test "between the frames of a long history, no stone is in the air or in the rock" {
-  visit = Visit(chronicle.record(long_history(), 2025, 15))
+  visit = Visit(whole_record(long_history, 15))
   visit.check_no_stone_strays(visit.moments(7) + [41.75 / 50.0])
   visit.check_stones_glide(3)
   visit.check_trails_keep_up()
@@ -689,7 +688,7 @@ test "between the frames of a long history, no stone is in the air or in the roc
 }
 
 test "no stone strays in Bear Glacier's whole history" {
-  visit = Visit(chronicle.record(bear(), 2100, 15))
+  visit = Visit(whole_record(bear, 15))
   visit.check_no_stone_strays(visit.moments(5))
 }
 
@@ -700,21 +699,21 @@ test "over any humps and basins, stones keep to the ice and the ground at every 
   parts: Parts,
 ) {
   set_time_limit(120s)
-  visit = Visit(chronicle.record(scenario_of(bumpy.text()), 505, 3))
+  visit = Visit(whole_record(bumpy.text(), 3))
   visit.check_no_stone_strays(visit.moments(parts))
   visit.check_stones_glide(parts)
 }
 
 test "the examples' files are at most half as big again as when stones went in straight lines" {
-  for (scenario, old_size) in [(larch(), 5_019_151), (bear(), 2_879_253)] {
-    record = chronicle.record(scenario, scenario.valley.last_year(), 15)
+  for (valley, old_size) in [(larch, 5_019_151), (bear, 2_879_253)] {
+    record = whole_record(valley, 15)
     expect picture.draw(record, false).size <= old_size * 3 / 2
   }
 }
 
 fn watch_lasting(lasting: Lasting) {
-  scenario = lasting.scenario()
-  visit = Visit(chronicle.record(scenario, scenario.valley.last_year(), 5))
+  valley = lasting.text()
+  visit = Visit(whole_record(valley, 5))
   visit.check()
   visit.check_no_stone_goes_back()
   visit.check_no_stone_strays(visit.moments(2))
@@ -737,7 +736,7 @@ test "stones stay where they lie when the ice takes part of their mound" {
 }
 
 test "a still is the time-lapse's last frame" {
-  record = chronicle.record(larch(), each(1723, 2000), 15)
+  record = record_until(larch, each(1723, 2000), 15)
   (still, movie) = (Movie(picture.draw(record, true)), Movie(picture.draw(record, false)))
   for class in [
     "stone", "marked", "ridge", "leader", "surface", "rubble", "layer", "ice", "ice blue", "trail",
@@ -748,8 +747,8 @@ test "a still is the time-lapse's last frame" {
 }
 
 test "a later start has as many layers, bands and stones as the whole history left" {
-  later = Movie(picture.draw(chronicle.record(larch(), 1700, 15, 1700), false))
-  in_full = Movie(picture.draw(chronicle.record(larch(), 1700, 15), true))
+  later = Movie(picture.draw(record_until(larch, 1700, 15, 1700), false))
+  in_full = Movie(picture.draw(record_until(larch, 1700, 15), true))
   for class in ["stone", "marked", "layer", "ice", "ice blue"] {
     expect look_at(later, class, none).size == look_at(in_full, class, none).size
   }
@@ -762,8 +761,8 @@ fn look_at(movie: Movie, class: Str, time: F64?) -> List<(Point, List<Point>)> {
 }
 
 test "a great mound at the valley's head stays below the caption" {
-  bare = scenario_of(long_ramp("climate 0 3 10\nclimate 100 3 10\nrockfall 100 150 450"))
-  Visit(chronicle.record(bare, 100, 15)).check_mounds()
+  bare = long_ramp("climate 0 3 10\nclimate 100 3 10\nrockfall 100 150 450")
+  Visit(whole_record(bare, 15)).check_mounds()
 }
 
 type Spot = Int where 0 <= it <= 10
@@ -772,15 +771,15 @@ type Twenties = Int where 1 <= it <= 30
 // Stones fall in one place on bare ground, and three marked ones land on top of them.
 fn pile(spot: Spot, stones: Int, is_level: Bool) -> Visit {
   distance = 100 * spot
-  scenario = scenario_of("""
+  valley = """
     ground 0 3000
     ground 1000 {if is_level { 3000 } else { 2000 }}
     climate 0 0 10
     climate 4 0 10
     rockfall {distance} {distance} {stones}
     {"stone 3 {distance} Top\n".repeat(3)}
-    """)
-  Visit(chronicle.record(scenario, 4, 15))
+    """
+  Visit(whole_record(valley, 15))
 }
 
 test "wherever a mound is and however great, it's low and inside the scene" (
