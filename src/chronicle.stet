@@ -37,7 +37,7 @@ fn Story.extend_trail(edit self, year: Year, stones: [Stone?], bed: [F64], ice: 
   }
 
   x = x_of(stone.position)
-  height = sample(bed, x) + stone.height() * sample(ice.all_meters(), x)
+  height = sample(bed, x) + stone.level() * sample(ice.all_meters(), x)
   @trail.push(Waypoint { year, stone, height })
 }
 

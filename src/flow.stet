@@ -147,18 +147,18 @@ pub fn step(edit ice: Ice, terrain: Terrain, ticks_left: Int) -> Motion {
 // carries the top along fastest.
 const sliding_share = 0.4
 
-// Returns the speed at a height, as a multiple of the mean speed. Heights here are shares of the
+// Returns the speed at a level, as a multiple of the mean speed. A level is a share of the
 // thickness, from 0 at the bed to 1 at the surface.
-pub fn speed_at(height: F64) -> F64 {
-  claim if 0.0 <= height <= 1.0 { 0.0 < result < 2.0 }
+pub fn speed_at(level: F64) -> F64 {
+  claim if 0.0 <= level <= 1.0 { 0.0 < result < 2.0 }
 
-  sliding_share + (1.0 - sliding_share) * 1.25 * (1.0 - (1.0 - height).powi(4))
+  sliding_share + (1.0 - sliding_share) * 1.25 * (1.0 - (1.0 - level).powi(4))
 }
 
-// Returns the share of the flux that passes below a height, which is the integral of `speed_at`.
-pub fn flux_below(height: F64) -> F64 {
-  bending = 1.25 * height - 0.25 * (1.0 - (1.0 - height).powi(5))
-  sliding_share * height + (1.0 - sliding_share) * bending
+// Returns the share of the flux that passes below a level, which is the integral of `speed_at`.
+pub fn flux_below(level: F64) -> F64 {
+  bending = 1.25 * level - 0.25 * (1.0 - (1.0 - level).powi(5))
+  sliding_share * level + (1.0 - sliding_share) * bending
 }
 
 // Returns how many cells the ice traveled, on average over its depth, at a cell's lower edge.
@@ -194,9 +194,9 @@ pub fn Motion.top_velocity(self) -> F64 {
   farthest * speed_at(1.0) / @years()
 }
 
-// Returns where ice that was at `height` is after the step, in meters above the bed. It rests on
+// Returns where ice that was at `level` is after the step, in meters above the bed. It rests on
 // what was below it, along with what flowed in below it.
-pub fn Motion.meters_above_bed(self, cell: Cell, height: F64) -> F64 {
+pub fn Motion.meters_above_bed(self, cell: Cell, level: F64) -> F64 {
   entered = if cell == 0 { 0.0 } else { @crossed[cell - 1] }
-  height * @before[cell] + flux_below(height) * (entered - @crossed[cell])
+  level * @before[cell] + flux_below(level) * (entered - @crossed[cell])
 }

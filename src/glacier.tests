@@ -146,7 +146,7 @@ test "in a settled glacier, the higher a stone lands, the deeper it goes and the
     valley,
     now => for index in 0..2 {
       if now.stones[300 + index] is some(stone) and stone.place is :in_ice(_) {
-        lowest[index] = min(lowest[index], stone.height())
+        lowest[index] = min(lowest[index], stone.level())
         uncovered[index] = stone.position
       }
     },

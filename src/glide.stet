@@ -1,10 +1,10 @@
 // How a stone gets from one frame to the next. A straight line would take it through the air over a
-// hollow and through the rock of a hump, so it's given turns along the way.
+// hollow and through the rock of a hump, so it's given bends along the way.
 import ./valley { blend, cell_count }
 import ./view { Point, View, lengths_along, sample }
 
 // Where a stone is, at `share` of the time from one frame to the next.
-pub data Turn { share: F64, at: Point }
+pub data Bend { share: F64, at: Point }
 
 // How many pixels of ice and of rubble a frame shows in each cell.
 pub data Cover { ice: List<F64>, mounds: List<F64> }
@@ -35,17 +35,17 @@ fn Gap.settle(self, at: Point, share: F64) -> Point {
   Point { x: at.x, y: at.y.clamp(highest, ground) }
 }
 
-// A turn is left out if the stone then passes within this many pixels of it, at the same moment.
+// A bend is left out if the stone then passes within this many pixels of it, at the same moment.
 const tolerance = 0.75
 
-// Returns the turns that are needed between the first of these and the last.
-fn needed(turns: [Turn]) -> List<Turn> {
-  (first, last) = (turns[0], turns[turns.size - 1])
+// Returns the bends that are needed between the first of these and the last.
+fn needed(bends: [Bend]) -> List<Bend> {
+  (first, last) = (bends[0], bends[bends.size - 1])
   var worst: Int? = none, most = tolerance
-  for index in 1..turns.size - 1 {
-    turn = turns[index]
-    straight = first.at.toward(last.at, (turn.share - first.share) / (last.share - first.share))
-    miss = straight.distance_to(turn.at)
+  for index in 1..bends.size - 1 {
+    bend = bends[index]
+    straight = first.at.toward(last.at, (bend.share - first.share) / (last.share - first.share))
+    miss = straight.distance_to(bend.at)
     if miss > most {
       worst = index
       most = miss
@@ -53,25 +53,25 @@ fn needed(turns: [Turn]) -> List<Turn> {
   }
 
   index = worst else return []
-  needed(turns[..index + 1]) + [turns[index]] + needed(turns[index..])
+  needed(bends[..index + 1]) + [bends[index]] + needed(bends[index..])
 }
 
-// Returns the turns that take a stone along a route, as nearly as the ice and the ground allow. The
+// Returns the bends that take a stone along a route, as nearly as the ice and the ground allow. The
 // route gives a place for each share of the time, and crosses `pixels` of the page at an even pace.
-fn Gap.turns(self, pixels: F64, route: fn(F64) -> Point) -> List<Turn> {
+fn Gap.bends(self, pixels: F64, route: fn(F64) -> Point) -> List<Bend> {
   // In each step the stone goes a pixel at most, and the cover changes by two.
   steps = (pixels + @change / 2.0).to_int_clamped(0) + 1
   needed(List.filled_by(steps + 1, step => {
     share = F64(step) / F64(steps)
-    Turn { share, at: @settle(route(share), share) }
+    Bend { share, at: @settle(route(share), share) }
   }))
 }
 
-// Returns the turns of a stone that goes along a line, and so stays at the end of a growing trail.
-pub fn Gap.go_along(self, line: [Point]) -> List<Turn> {
+// Returns the bends of a stone that goes along a line, and so stays at the end of a growing trail.
+pub fn Gap.go_along(self, line: [Point]) -> List<Bend> {
   lengths = lengths_along(line)
   whole = lengths[line.size - 1]
-  @turns(whole, share => {
+  @bends(whole, share => {
     next = lengths.partition_point(length => length <= share * whole)
     if next == line.size { return line[next - 1] }
 
@@ -83,12 +83,12 @@ pub fn Gap.go_along(self, line: [Point]) -> List<Turn> {
 // Where a stone is in a frame. `level` is the share of the ice's thickness that it rides at.
 pub data Stance { at: Point, level: F64 }
 
-// Returns the turns of a stone that rides with the ice, and so rises and falls with its bed.
-pub fn Gap.ride(self, from: Stance, to: Stance) -> List<Turn> {
+// Returns the bends of a stone that rides with the ice, and so rises and falls with its bed.
+pub fn Gap.ride(self, from: Stance, to: Stance) -> List<Bend> {
   // What the levels leave out, such as a mound, comes on gradually.
   first_lift = @y_at(from.at.x, from.level, 0.0) - from.at.y
   last_lift = @y_at(to.at.x, to.level, 1.0) - to.at.y
-  @turns((to.at.x - from.at.x).abs(), share => {
+  @bends((to.at.x - from.at.x).abs(), share => {
     (x, level) = (blend(from.at.x, to.at.x, share), blend(from.level, to.level, share))
     Point { x, y: @y_at(x, level, share) - blend(first_lift, last_lift, share) }
   })

@@ -4,7 +4,7 @@ import ./valley { Cell, cell_count }
 
 // Returns the cell that's this far along a valley. A boundary belongs to the cell farther from the
 // head, and the foot to the last.
-pub fn cell_at(distance: F64, length: F64) -> Cell {
+pub fn cell_at_distance(distance: F64, length: F64) -> Cell {
   // A boundary that's written in decimals can come out a rounding error short.
   (distance * F64(cell_count) / length + 1e-12).floor().to_int_clamped(0, cell_count - 1)
 }

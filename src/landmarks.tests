@@ -10,13 +10,13 @@ test "in a valley of any length, a boundary belongs to the cell below it" (decim
   width = decimeters / 3 * 25
   length = meters(120 * width)
   for cell in 1..120 {
-    expect cell_at(meters(cell * width), length) == cell
-    expect cell_at(meters(cell * width - 1), length) == cell - 1
+    expect cell_at_distance(meters(cell * width), length) == cell
+    expect cell_at_distance(meters(cell * width - 1), length) == cell - 1
   }
 
-  expect cell_at(0.0, length) == 0 and cell_at(length, length) == 119
+  expect cell_at_distance(0.0, length) == 0 and cell_at_distance(length, length) == 119
 }
 
 test "a boundary of cells that are no whole number of meters wide" {
-  for cell in 0..120 by 3 { expect cell_at(F64(cell / 3 * 125), 5000.0) == cell }
+  for cell in 0..120 by 3 { expect cell_at_distance(F64(cell / 3 * 125), 5000.0) == cell }
 }

@@ -13,8 +13,9 @@ fn skyline(view: View, rise: F64, phase: F64) -> Text {
   peaks = 54
   points = List.filled_by(peaks + 1, index => {
     x = blend(left, right, F64(index) / F64(peaks))
-    turn = F64(index) + phase
-    crags = 34.0 * (turn * 0.37).sin().abs() + 13.0 * (turn * 1.1).sin() + 5.0 * (turn * 2.9).sin()
+    angle = F64(index) + phase
+    crags =
+      34.0 * (angle * 0.37).sin().abs() + 13.0 * (angle * 1.1).sin() + 5.0 * (angle * 2.9).sin()
     Point { x, y: blend(view.ground_y(x), top + 120.0, 0.3) - rise + crags }
   })
 

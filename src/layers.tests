@@ -72,12 +72,12 @@ test "a buried stone stays in the layer of the year that it fell" {
 
       // A cell's ice is what crosses its lower edge, so the stone is between two cells' heights.
       cell = stone.cell()
-      height = blend(
+      level = blend(
         layer.heights[cell - 1] / glacier.ice.meters(cell - 1),
         layer.heights[cell] / glacier.ice.meters(cell),
         F64(stone.position % per_cell) / F64(per_cell),
       )
-      expect (height - stone.height()).abs() < 0.05
+      expect (level - stone.level()).abs() < 0.05
       years_buried += 1
     }
   })

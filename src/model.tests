@@ -16,12 +16,12 @@ fn read_off(points: [(F64, F64)], at: F64) -> F64 {
 }
 
 // The speed at a share of the thickness, as a multiple of the mean: sliding, and then bending.
-fn speed(height: F64) -> F64 {
-  depth = 1.0 - height
+fn speed(level: F64) -> F64 {
+  depth = 1.0 - level
   0.4 + 0.75 * (1.0 - depth * depth * depth * depth)
 }
 
-// The share of the flow that passes between two heights, by Simpson's rule.
+// The share of the flow that passes between two levels, by Simpson's rule.
 fn flow_between(low: F64, high: F64) -> F64 {
   step = (high - low) / 4.0
   ends = speed(low) + speed(high)
@@ -29,10 +29,10 @@ fn flow_between(low: F64, high: F64) -> F64 {
     / 3.0
 }
 
-// `x` is in cells from the head, and `height` is a share of the thickness.
-data Pebble { x: F64, height: F64, is_carried: Bool }
+// `x` is in cells from the head, and `level` is a share of the thickness.
+data Pebble { x: F64, level: F64, is_carried: Bool }
 
-fn cell_at(x: F64) -> Int { x.floor().to_int_clamped(0, 119) }
+fn cell_of(x: F64) -> Int { x.floor().to_int_clamped(0, 119) }
 
 // The ice is kept as slabs, one for each span of years, and a layer is the top of a slab. Amounts
 // are in meters of thickness.
@@ -98,15 +98,15 @@ fn Model.move_slabs(edit self, crossing: [F64]) {
 
 fn Model.drop_pebble(edit self, distance: F64) {
   x = distance / @width
-  @pebbles.push(Pebble { x, height: 1.0, is_carried: @ice[cell_at(x)] >= 1.0 })
+  @pebbles.push(Pebble { x, level: 1.0, is_carried: @ice[cell_of(x)] >= 1.0 })
 }
 
 fn Model.move_pebbles(edit self, crossing: [F64], before: [F64]) {
   for edit pebble in @pebbles {
-    cell = cell_at(pebble.x)
+    cell = cell_of(pebble.x)
     if not pebble.is_carried {
       if pebble.x < 120.0 and @ice[cell] >= 10.0 {
-        pebble = Pebble { ..pebble, height: 0.05, is_carried: true }
+        pebble = Pebble { ..pebble, level: 0.05, is_carried: true }
       }
 
       continue
@@ -117,15 +117,15 @@ fn Model.move_pebbles(edit self, crossing: [F64], before: [F64]) {
       crossing[edge] / before[if crossing[edge] > 0.0 { edge - 1 } else { edge }]
     })
 
-    meters = pebble.height * before[cell]
-      + flow_between(0.0, pebble.height) * (crossing[cell] - crossing[cell + 1])
+    meters = pebble.level * before[cell]
+      + flow_between(0.0, pebble.level) * (crossing[cell] - crossing[cell + 1])
     across = pebble.x - F64(cell)
     pebble.x = min(
-      pebble.x + speed(pebble.height) * (travels[0] * (1.0 - across) + travels[1] * across),
+      pebble.x + speed(pebble.level) * (travels[0] * (1.0 - across) + travels[1] * across),
       120.0,
     )
-    pebble.height = min(meters / @ice[cell], 1.0)
-    pebble.is_carried = pebble.x < 120.0 and @ice[cell_at(pebble.x)] >= 1.0
+    pebble.level = min(meters / @ice[cell], 1.0)
+    pebble.is_carried = pebble.x < 120.0 and @ice[cell_of(pebble.x)] >= 1.0
   }
 }
 
@@ -194,9 +194,9 @@ fn compare_stones(glacier: Glacier, model: Model) {
 
     // Both heights are taken in the same ice, whose own error has been measured already.
     thickness = glacier.ice.meters(stone.cell())
-    meters = if pebble.is_carried { pebble.height * thickness } else { 0.0 }
+    meters = if pebble.is_carried { pebble.level * thickness } else { 0.0 }
     is_close = pebble.x.is_near(F64(stone.position) / 1e6, 0.1 + 0.03 * traveled)
-      and meters.is_near(stone.height() * thickness, 2.0 + 0.03 * thickness)
+      and meters.is_near(stone.level() * thickness, 2.0 + 0.03 * thickness)
     if not is_close { strays += 1 }
   }
 

@@ -57,14 +57,15 @@ fn Flag.pole_end(self) -> Point {
 
 fn Flag.pole_crosses(self, other: Flag) -> Bool { other.area().is_crossed(@stone, @pole_end()) }
 
-// Flags take turns among three heights, so that stones which pass each other seldom have to move
-// their names. A name shifts sideways where it would run out of the scene.
-fn usual_flag(name: Str, turn: Int, stone: Point, scale: F64) -> Flag {
+// `rank` counts the marked stones from 0. Their flags take turns among three heights, so that
+// stones which pass each other seldom have to move their names. A name shifts sideways where it
+// would run out of the scene.
+fn usual_flag(name: Str, rank: Int, stone: Point, scale: F64) -> Flag {
   width = min((room_for(name, font_size) + 4.0) * scale, right - left - 2.0)
   margin = width / 2.0 + 1.0
   at = Point {
     x: min(max(stone.x, left + margin), right - margin),
-    y: stone.y - F64(12 + 15 * (turn % 3)),
+    y: stone.y - F64(12 + 15 * (rank % 3)),
   }
 
   Flag { stone, at: at.rounded(), width, reach: text_width(name, font_size) * scale / 4.0, scale }

@@ -62,11 +62,12 @@ pub fn Rock.new(view: View) -> Rock {
   rock
 }
 
-fn cell_at(x: F64) -> Cell { ((x - left) / cell_pixels).to_int_clamped(0, cell_count - 1) }
+// Returns the cell that's drawn this many pixels across the page.
+fn cell_at_pixel(x: F64) -> Cell { ((x - left) / cell_pixels).to_int_clamped(0, cell_count - 1) }
 
 // Gives up an area, and all that's above it.
 pub fn Rock.leave_area(edit self, area: Area) {
-  for cell in cell_at(area.left)..=cell_at(area.right) {
+  for cell in cell_at_pixel(area.left)..=cell_at_pixel(area.right) {
     @tops[cell] = max(@tops[cell], area.bottom)
   }
 }
@@ -75,7 +76,7 @@ pub fn Rock.leave_area(edit self, area: Area) {
 pub fn Rock.leave_line(edit self, points: [Point]) {
   for index in 1..points.size {
     (from, to) = (points[index - 1], points[index])
-    (first, last) = (cell_at(min(from.x, to.x)), cell_at(max(from.x, to.x)))
+    (first, last) = (cell_at_pixel(min(from.x, to.x)), cell_at_pixel(max(from.x, to.x)))
     for cell in first..=last {
       // A straight line is lowest at one of the cell's edges, or where it ends.
       for edge in [cell, cell + 1] {
@@ -98,7 +99,8 @@ fn Rock.find_room(self, width: F64, height: F64) -> Point? {
     x = left + F64(first) * cell_pixels + margin
     if x + width + margin > right { break }
 
-    ceiling = @tops[first..cell_at(x + width + margin) + 1].max() else panic("a block has a width")
+    ceiling =
+      @tops[first..cell_at_pixel(x + width + margin) + 1].max() else panic("a block has a width")
     spare = bottom - ceiling - height
     if spare >= 2.0 * margin { return Point { x, y: ceiling + spare / 2.0 } }
   }

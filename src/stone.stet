@@ -8,9 +8,10 @@ pub const per_cell = 1_000_000
 pub const valley_end = cell_count * per_cell
 pub type Position = Int where 0 <= it < valley_end
 
-// A buried stone's height above the bed, in millionths of the ice's thickness.
+// A level is a share of the ice's thickness, up from the bed. A buried stone keeps its own in
+// millionths.
 const surface_level = 1_000_000
-pub type Level = Int where 0 < it < surface_level
+pub type BuriedLevel = Int where 0 < it < surface_level
 
 // Thinner ice than this can't carry a stone. It takes much more to pick one up again, so that a
 // winter's snow doesn't carry off a ridge.
@@ -18,7 +19,7 @@ const carrying_thickness = per_meter
 const plucking_thickness = 10 * per_meter
 const plucked_level = surface_level / 20
 
-pub type Place = on_ice | in_ice(Level) | on_ground(Arrival)
+pub type Place = on_ice | in_ice(BuriedLevel) | on_ground(Arrival)
 
 // How a stone came to be on the ground. Only a deposited one was left by melting ice.
 pub type Arrival = fell | deposited(Year) | reached_foot
@@ -68,22 +69,22 @@ pub fn Stone.fallen_at(position: Position, ice: Ice) -> Stone {
   Stone { position, place: if has_ice { :on_ice } else { :on_ground(:fell) } }
 }
 
-// Returns the stone's height as a share of the ice's thickness: 0 at the bed, and 1 on top.
-pub fn Stone.height(self) -> F64 {
+// Returns 0 for a stone at the bed, and 1 for one on top of the ice.
+pub fn Stone.level(self) -> F64 {
   claim 0.0 <= result <= 1.0
 
   match @place {
     :on_ice => 1.0
-    :in_ice(level) => F64(level) / F64(surface_level)
+    :in_ice(millionths) => F64(millionths) / F64(surface_level)
     :on_ground(_) => 0.0
   }
 }
 
-fn place_at(height: F64) -> Place {
+fn place_at(level: F64) -> Place {
   claim result is not :on_ground(_)
 
-  level = (height * F64(surface_level)).round().to_int_clamped(1, surface_level)
-  if level == surface_level { :on_ice } else { :in_ice(level) }
+  millionths = (level * F64(surface_level)).round().to_int_clamped(1, surface_level)
+  if millionths == surface_level { :on_ice } else { :in_ice(millionths) }
 }
 
 // Returns the position that a carried stone reaches in a step, which may be past the valley's end.
@@ -92,7 +93,7 @@ fn Stone.drift(self, motion: Motion) -> Int {
   claim if result > @position { flow.ran_down(motion, @position / per_cell) }
 
   share = F64(@position % per_cell) / F64(per_cell)
-  cells = motion.travel(@cell(), share) * flow.speed_at(@height())
+  cells = motion.travel(@cell(), share) * flow.speed_at(@level())
   distance = (cells * F64(per_cell)).round().to_int() else panic("ice moves a finite distance")
 
   // The valley's head is a wall, which no ice crosses.
@@ -140,6 +141,6 @@ pub fn Stone.after_step(self, motion: Motion, ice: Ice, year: Year) -> Stone {
 
   // The weather only adds or takes ice at the top, so it leaves a stone's meters above the bed as
   // they were. Snow buries it, and melting brings the surface down to it.
-  meters = motion.meters_above_bed(cell, @height())
+  meters = motion.meters_above_bed(cell, @level())
   Stone { position, place: place_at(meters / ice.meters(cell)) }
 }

@@ -1,7 +1,7 @@
 // Draws the stones, the paths of the marked ones, and the ridges' labels.
 import markup
 import ./chronicle { Chronicle, Frame, Story }
-import ./glide { Cover, Gap, Stance, Turn }
+import ./glide { Cover, Gap, Stance, Bend }
 import ./landscape { ground }
 import ./name_picture { Marked }
 import ./ridges { Ridge }
@@ -45,13 +45,21 @@ data Mounds {
   heights: List<F64> = List.filled(cell_count, 0.0),
 }
 
-// Each stone on the ground brings some rubble, which spreads at least this many pixels to either
-// side, and farther from the top of a high pile.
+// Each stone on the ground brings a low triangle of rubble, whose area is this many times the
+// square of the stone's radius. That's a little under the stone's own, so a mound is about as big
+// as the stones that are drawn on it.
+const rubble_area = 2.8
+
+// The rubble spreads at least this many pixels to either side.
 const min_rubble_reach = 24.0
 
+// From the top of a high pile it spreads this far for each pixel of height. That's a slope of 35°,
+// about the steepest at which loose rock rests.
+const reach_per_height = 1.4
+
 fn Mounds.add_rubble(edit self, x: F64, radius: F64) {
-  reach = max(min_rubble_reach, 1.4 * sample(@piled, x))
-  peak = 2.8 * radius * radius / reach
+  reach = max(min_rubble_reach, reach_per_height * sample(@piled, x))
+  peak = rubble_area * radius * radius / reach
   for cell in 0..cell_count {
     away = (left + (F64(cell) + 0.5) * cell_pixels - x).abs()
     if away < reach {
@@ -76,6 +84,11 @@ fn is_heaped(stone: Stone) -> Bool { stone.place is :on_ground(:fell) | :on_grou
 // A stone as the history leaves it, and where across the page it then lies.
 data Rest { stone: Stone, x: F64 }
 
+// Returns how far a stone tumbles, as a share of its mound's height. It looks like chance, but is
+// the same in every run. Since 101 is prime, any 101 stones in a row get each hundredth from 0 to
+// 1, and steps of 37 put each far from the one before.
+fn tumble_share(index: Int) -> F64 { F64(index * 37 % 101) / 100.0 }
+
 // Stones tumble down a mound's far side, so that they don't stand in a column. One that will be
 // picked up again doesn't, since it would then seem to go back uphill. For the same reason, how far
 // is worked out just once: a mound shrinks when the ice takes some of it.
@@ -87,7 +100,7 @@ fn rests_of(at_end: [Stone?], radius: F64) -> List<Rest?> {
     if not is_heaped(stone) { continue }
 
     dropped = x_of(stone.position)
-    tumbled = dropped + F64(index * 37 % 101) / 100.0 * sample(mounds.heights, dropped)
+    tumbled = dropped + tumble_share(index) * sample(mounds.heights, dropped)
     x = max(dropped, min(tumbled, right - marked_reach))
     rests[index] = Rest { stone, x }
     mounds.add_rubble(x, radius)
@@ -116,7 +129,7 @@ fn arrange(view: View, frame: Frame, rests: [Rest?], radius: F64) -> Arrangement
       :on_ground(_) => radius + sample(mounds.heights, x)
     }
 
-    height = sample(view.bed, x) + stone.height() * sample(frame.thickness, x)
+    height = sample(view.bed, x) + stone.level() * sample(frame.thickness, x)
     points[index] = Point { x, y: view.y(height) - lift }
     if is_heaped(stone) { mounds.add_rubble(x, radius) }
   }
@@ -151,24 +164,24 @@ fn gaps_between(
   List.filled_by(frames.size - 1, index => Gap(view, covers[index], covers[index + 1], radius))
 }
 
-// Returns the turns that a plain stone takes between two frames.
-fn ride(gap: Gap, before: Stone?, from: Point, after: Stone?, to: Point) -> List<Turn> {
+// Returns the bends that a plain stone takes between two frames.
+fn ride(gap: Gap, before: Stone?, from: Point, after: Stone?, to: Point) -> List<Bend> {
   (some(was), some(stone)) = (before, after) else panic("it has fallen")
   if stone == was and stone.place is :on_ground(_) { return [] }
 
   // A stone is put down where the ice melts away under it, so it gets there on top.
-  level = if stone.place is :on_ground(:deposited(_)) { 1.0 } else { stone.height() }
-  gap.ride(Stance { at: from, level: was.height() }, Stance { at: to, level })
+  level = if stone.place is :on_ground(:deposited(_)) { 1.0 } else { stone.level() }
+  gap.ride(Stance { at: from, level: was.level() }, Stance { at: to, level })
 }
 
 // Shows the content from the frame in which a stone has fallen, and moves it along the stone's
-// track. `turns_after` is given a frame, and which of the track's points is that frame's.
+// track. `bends_after` is given a frame, and which of the track's points is that frame's.
 fn follow(
   timeline: Timeline,
   frame_count: Size,
   track: [Point],
   content: Html,
-  turns_after: fn(Int, Int) -> List<Turn>,
+  bends_after: fn(Int, Int) -> List<Bend>,
 ) -> Html {
   first = frame_count - track.size
   var instants = List<Instant>(), places = List<Point>()
@@ -178,9 +191,9 @@ fn follow(
     places.push(place)
     if timeline.is_still() or index + 1 == track.size { continue }
 
-    for turn in turns_after(frame, index) {
-      instants.push(Instant { frame, share: turn.share })
-      places.push(turn.at)
+    for bend in bends_after(frame, index) {
+      instants.push(Instant { frame, share: bend.share })
+      places.push(bend.at)
     }
   }
 
@@ -278,16 +291,16 @@ fn draw_marked(
 
   flags = name_picture.place(stones, frames.size, obstacles)
   var trails = List<Html>(), marks = List<Html>()
-  for turn, story in stories {
-    color = marked_colors[turn % marked_colors.size]
+  for rank, story in stories {
+    color = marked_colors[rank % marked_colors.size]
     is_lying = frames
       .filter_map(frame => frame.stones[story.index]?.place)
       .map(place => place is :on_ground(_))
     trail = trail_of(view, story, frames, arrangements, radius)
     trails.push(trail.draw(timeline, frames.size, is_lying, color))
 
-    track = stones[turn].places.filter_map(place => place)
-    mark = name_picture.draw(story.name, color, flags[turn], timeline, frames.size - track.size)
+    track = stones[rank].places.filter_map(place => place)
+    mark = name_picture.draw(story.name, color, flags[rank], timeline, frames.size - track.size)
     marks.push(follow(timeline, frames.size, track, mark, (frame, stop) => {
       gaps[frame].go_along(trail.leg(stop))
     }))
@@ -366,6 +379,13 @@ fn spread(wanted: [F64], gap: F64) -> List<F64> {
   xs
 }
 
+// How far the baselines of a label's two lines are below its top.
+const dates_baseline = 17.0
+const count_baseline = 33.0
+
+// This leaves room for the tails of the count's letters.
+const label_height = count_baseline + 5.0
+
 // `at` is the middle of a label's top.
 data Label { ridge: Ridge, foot: Point, at: Point, width: F64, scale: F64 }
 
@@ -374,7 +394,7 @@ fn Label.area(self) -> Area {
     left: @at.x - @width / 2.0,
     top: @at.y,
     right: @at.x + @width / 2.0,
-    bottom: @at.y + 38.0 * @scale,
+    bottom: @at.y + label_height * @scale,
   }
 }
 
@@ -420,8 +440,8 @@ pub fn leaders(view: View, chronicle: Chronicle) -> List<List<Point>> {
 fn Label.draw_wording(self, class: Str, wording: Wording) -> Html {
   """
     <g class='{class}' transform='translate({@at.text()}) scale({@scale.round_to(2)})'>
-    <text y='17' class='dates'>{wording.dates}</text>
-    <text y='33' class='small'>{wording.count}</text></g>
+    <text y='{dates_baseline}' class='dates'>{wording.dates}</text>
+    <text y='{count_baseline}' class='small'>{wording.count}</text></g>
     """
 }
 

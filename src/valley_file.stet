@@ -1,5 +1,5 @@
 // Reads the ranger's file, which has one fact on each line. README.md describes it.
-import ./landmarks { Landmark, cell_at }
+import ./landmarks { Landmark, cell_at_distance }
 import ./notes { Note }
 import ./rockfall { Fall, StoneCount }
 import ./valley { Climate, ClimatePoint, GroundPoint, Valley, Year }
@@ -175,7 +175,7 @@ fn parse_landmark(valley: Valley, words: [Str]) -> Landmark {
     }
   }
 
-  Landmark { name, distance, cell: cell_at(distance, valley.length()) }
+  Landmark { name, distance, cell: cell_at_distance(distance, valley.length()) }
 }
 
 fn parse_note(valley: Valley, words: [Str], earlier: [Note]) -> Note {

@@ -591,7 +591,7 @@ test "a later start opens on trails that go wherever the ice has carried their s
     if now.year < visit.record.frames[0].year
         and now.stones[0] is some(stone)
         and stone.place is not :on_ground(_) {
-      meters = now.terrain.bed[stone.cell()] + stone.height() * now.ice.meters(stone.cell())
+      meters = now.terrain.bed[stone.cell()] + stone.level() * now.ice.meters(stone.cell())
       at = Point { x: visit.x_of(stone.position), y: visit.up.at(meters) }
       expect distance_to(trail, at) < 6.0
       years_carried += 1
@@ -610,7 +610,7 @@ fn Visit.carried_place(self, glacier: Glacier, index: Int) -> Point? {
   middles = (F64(stone.position) / 1e6 - 0.5).clamp(0.0, 118.999999)
   cell = middles.to_int() else panic("it's a column")
   heights = [cell, cell + 1].map(each => {
-    glacier.terrain.bed[each] + stone.height() * glacier.ice.meters(each)
+    glacier.terrain.bed[each] + stone.level() * glacier.ice.meters(each)
   })
 
   meters = heights[0] + (heights[1] - heights[0]) * (middles - F64(cell))
