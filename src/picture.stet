@@ -4,6 +4,7 @@ import ./captions
 import ./charts
 import ./chronicle { Chronicle, Frame }
 import ./ice_picture
+import ./label_picture { Label }
 import ./landmark_picture { Signpost }
 import ./landscape
 import ./note_picture { Block, Rock }
@@ -37,14 +38,18 @@ fn place_notes(
   view: View,
   chronicle: Chronicle,
   frames: [Frame],
+  labels: [Label],
   signposts: [Signpost],
 ) -> List<Block> {
   notes = chronicle.notes.filter(note => frames.any(frame => note.has_year(frame.year)))
   if notes.is_empty() { return [] }
 
   var rock = Rock(view)
-  for area in stone_picture.ridge_label_areas(view, chronicle) { rock.leave_area(area) }
-  for line in stone_picture.leaders(view, chronicle) { rock.leave_line(line) }
+  for label in labels {
+    rock.leave_area(label.area())
+    rock.leave_line(label.leader())
+  }
+
   for line in stone_picture.trail_lines(view, chronicle) { rock.leave_line(line) }
   for signpost in signposts {
     rock.leave_area(signpost.sign)
@@ -63,11 +68,12 @@ pub fn draw(chronicle: Chronicle, is_still: Bool) -> Text {
   }
 
   // Each kind of writing keeps clear of those before it, and the stones' names come last.
-  var taken = stone_picture.ridge_label_areas(view, chronicle)
+  labels = label_picture.place(view, chronicle.ridges)
+  var taken = labels.map(label => label.area())
   taken.push(captions.key_area(view, chronicle))
   signposts = landmark_picture.place(view, chronicle, taken)
-  notes =
-    place_notes(view, chronicle, if is_still { frames.last_items(1) } else { frames }, signposts)
+  drawn_frames = if is_still { frames.last_items(1) } else { frames }
+  notes = place_notes(view, chronicle, drawn_frames, labels, signposts)
   taken += signposts.map(signpost => signpost.sign) + notes.map(note => note.area())
   gap = note_picture.room_below(notes)
   page_height = usual_page_height + gap
@@ -82,7 +88,7 @@ pub fn draw(chronicle: Chronicle, is_still: Bool) -> Text {
     {ice_picture.draw(view, chronicle, timeline)}
     </g>
     {stone_picture.draw_ground_and_stones(view, chronicle, timeline, taken)}
-    {stone_picture.draw_ridge_labels(view, chronicle, timeline)}
+    {label_picture.draw(labels, chronicle, timeline)}
     {landmark_picture.draw(signposts)}
     {note_picture.draw(notes, frames, timeline)}
     {landscape.scales(view)}
