@@ -1,5 +1,6 @@
 // Puts each marked stone's name where it can be read, on a pole that joins it to the stone.
 import markup
+import ./stone_layout { Marked }
 import ./timeline { Timeline }
 import ./view { Area, Point, bottom, left, right, room_for, text_width, top }
 
@@ -15,18 +16,15 @@ const stone_room = 6.0
 // Any later names take no notice of what's there, since a search of a full scene is slow.
 const max_kept_apart = 16
 
-// `places` has where a marked stone is in each frame, if it has fallen.
-pub data Marked { name: Text, places: List<Point?> }
-
 // A stone that has moved less than a pixel hasn't been seen to move.
 fn is_same_spot(place: Point?, spot: Point) -> Bool {
   place is some(at) and at.distance_to(spot) < 1.0
 }
 
 // Returns the last frame in which the stone is still at this spot, from `frame` on.
-fn Marked.end_of_stay(self, frame: Int, spot: Point) -> Int {
+fn end_of_stay(stone: Marked, frame: Int, spot: Point) -> Int {
   var last = frame
-  while last + 1 < @places.size and is_same_spot(@places[last + 1], spot) { last += 1 }
+  while last + 1 < stone.places.size and is_same_spot(stone.places[last + 1], spot) { last += 1 }
 
   last
 }
@@ -153,12 +151,12 @@ fn update(
     if flags[index] is some(flag) and is_same_spot(place, flag.stone) {
       if index < max_kept_apart { standing.push(flag) }
     } else {
-      waiting.push((index, place, stone.end_of_stay(frame, place)))
+      waiting.push((index, place, end_of_stay(stone, frame, place)))
     }
   }
 
   for (index, place, last_frame) in waiting.sorted_by(((_, _, last)) => -last) {
-    usual = usual_flag(stones[index].name, index, place, scale)
+    usual = usual_flag(stones[index].story.name, index, place, scale)
     if index >= max_kept_apart {
       flags[index] = best_flag(usual, [], [], none) else usual
       continue
@@ -212,15 +210,15 @@ pub fn place(stones: [Marked], frame_count: Size, obstacles: [Area]) -> List<Lis
 }
 
 // Draws a stone with its pole and its name, all measured from the stone's center.
-pub fn draw(name: Str, color: Str, flags: [Flag], timeline: Timeline, first_frame: Size) -> Html {
+pub fn draw(stone: Marked, flags: [Flag], timeline: Timeline, first_frame: Size) -> Html {
   poles: List<Text> = flags.map(flag => {
     end = flag.pole_end()
     "M0 0l{Point { x: end.x - flag.stone.x, y: end.y - flag.stone.y }.text()}"
   })
 
-  text: Html = "<text class='name' transform='scale({flags[0].scale})'>{name}</text>"
+  text: Html = "<text class='name' transform='scale({flags[0].scale})'>{stone.story.name}</text>"
   """
-    <g stroke='{color}'>{timeline.morph("pole", poles, first_frame)}</g><circle class='marked' r='5' fill='{color}'/>
+    <g stroke='{stone.color}'>{timeline.morph("pole", poles, first_frame)}</g><circle class='marked' r='5' fill='{stone.color}'/>
     {timeline.move(flags.map(flag => flag.offset()), text, first_frame)}
     """
 }

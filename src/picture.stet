@@ -2,14 +2,17 @@
 import markup
 import ./captions
 import ./charts
-import ./chronicle { Chronicle, Frame }
+import ./chronicle { Chronicle }
 import ./ice_picture
 import ./label_picture { Label }
 import ./landmark_picture { Signpost }
 import ./landscape
+import ./name_picture { Flag }
 import ./note_picture { Block, Rock }
+import ./stone_layout { StoneLayout }
 import ./stone_picture
 import ./timeline { Timeline }
+import ./trail_picture { Trail }
 import ./view { View, bottom, left, page_width, right, top }
 
 const style: Html = embed "style.html"
@@ -33,30 +36,53 @@ fn view_of(chronicle: Chronicle) -> View {
   View { bed, length: chronicle.glacier.valley.length(), low, high }
 }
 
-// Places the notes that are up in any of these frames.
-fn place_notes(
-  view: View,
-  chronicle: Chronicle,
-  frames: [Frame],
-  labels: [Label],
-  signposts: [Signpost],
-) -> List<Block> {
-  notes = chronicle.notes.filter(note => frames.any(frame => note.has_year(frame.year)))
-  if notes.is_empty() { return [] }
-
+// Returns the plain rock that's left for notes, below all that's drawn in it.
+fn rock_under(view: View, labels: [Label], trails: [Trail], signposts: [Signpost]) -> Rock {
   var rock = Rock(view)
   for label in labels {
     rock.leave_area(label.area())
     rock.leave_line(label.leader())
   }
 
-  for line in stone_picture.trail_lines(view, chronicle) { rock.leave_line(line) }
+  for trail in trails { rock.leave_line(trail.points) }
   for signpost in signposts {
     rock.leave_area(signpost.sign)
     rock.leave_line(signpost.tether())
   }
 
-  notes.map(note => note_picture.place(note, rock))
+  rock
+}
+
+// Where everything goes that has to make room for something else. `trails` and `flags` have an item
+// for each of the marked stones.
+data Layout {
+  stones: StoneLayout,
+  trails: List<Trail>,
+  labels: List<Label>,
+  signposts: List<Signpost>,
+  notes: List<Block>,
+  flags: List<List<Flag>>,
+}
+
+fn lay_out(view: View, chronicle: Chronicle, is_still: Bool) -> Layout {
+  frames = chronicle.frames
+  stones = stone_layout.place(view, chronicle)
+  trails = stones.marked.map(stone => trail_picture.place(view, frames, stone, stones.radius))
+
+  // Each kind of writing keeps clear of those before it, and the stones' names come last.
+  labels = label_picture.place(view, chronicle.ridges)
+  var taken = labels.map(label => label.area())
+  taken.push(captions.key_area(view, chronicle))
+  signposts = landmark_picture.place(view, chronicle, taken)
+
+  drawn_frames = if is_still { frames.last_items(1) } else { frames }
+  due = chronicle.notes.filter(note => drawn_frames.any(frame => note.has_year(frame.year)))
+  rock = rock_under(view, labels, trails, signposts)
+  notes = due.map(note => note_picture.place(note, rock))
+
+  taken += signposts.map(signpost => signpost.sign) + notes.map(note => note.area())
+  flags = name_picture.place(stones.marked, frames.size, taken)
+  Layout { stones, trails, labels, signposts, notes, flags }
 }
 
 pub fn draw(chronicle: Chronicle, is_still: Bool) -> Text {
@@ -67,16 +93,13 @@ pub fn draw(chronicle: Chronicle, is_still: Bool) -> Text {
     Timeline.through(frames.map(frame => Int(frame.year)), chronicle.notes)
   }
 
-  // Each kind of writing keeps clear of those before it, and the stones' names come last.
-  labels = label_picture.place(view, chronicle.ridges)
-  var taken = labels.map(label => label.area())
-  taken.push(captions.key_area(view, chronicle))
-  signposts = landmark_picture.place(view, chronicle, taken)
-  drawn_frames = if is_still { frames.last_items(1) } else { frames }
-  notes = place_notes(view, chronicle, drawn_frames, labels, signposts)
-  taken += signposts.map(signpost => signpost.sign) + notes.map(note => note.area())
+  Layout { stones, trails, labels, signposts, notes, flags } = lay_out(view, chronicle, is_still)
   gap = note_picture.room_below(notes)
   page_height = usual_page_height + gap
+
+  // A mound is filled down to the bottom of the scene, so the ground goes over it.
+  ground: Html = "{stone_picture.draw_mounds(view, stones, timeline)}{landscape.ground(view)}"
+  moving = stone_picture.draw(view, chronicle, timeline, stones, trails, flags)
   page: Html = """
     <svg xmlns='http://www.w3.org/2000/svg' viewBox='0 0 {page_width} {page_height}'>
     <title>{chronicle.glacier.valley.title}</title>
@@ -87,7 +110,7 @@ pub fn draw(chronicle: Chronicle, is_still: Bool) -> Text {
     {landscape.backdrop(view, frames, timeline)}
     {ice_picture.draw(view, chronicle, timeline)}
     </g>
-    {stone_picture.draw_ground_and_stones(view, chronicle, timeline, taken)}
+    {ground}{trail_picture.draw(trails, frames, timeline)}{moving}
     {label_picture.draw(labels, chronicle, timeline)}
     {landmark_picture.draw(signposts)}
     {note_picture.draw(notes, frames, timeline)}

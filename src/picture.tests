@@ -644,3 +644,8 @@ test "a scale has the fewest decimals that tell its ends from each other and fro
   expect scales[..4] == fitting_scale(snows) + fitting_scale(warmths)
   expect not scales[4].contains(".")
 }
+
+test "the example's picture has every stone" {
+  still = draw(whole_record(larch, 35), true)
+  expect still.count("class='stone'") == 400 and still.count("class='marked'") == 3
+}

@@ -62,9 +62,3 @@ test "a stone is drawn on the ice, inside it or on the ground, as it is" {
       .map(point => point.map(at => ground - at.y))
     == [102.0, 25.0, 2.0, none]
 }
-
-test "the example's picture has every stone" {
-  record = whole_record(larch, 35)
-  stones = draw_ground_and_stones(level_view(), record, Timeline.still(), []).text()
-  expect stones.count("class='stone'") == 400 and stones.count("class='marked'") == 3
-}
