@@ -13,9 +13,6 @@ const descent = 4.5
 // A name keeps this far from the center of a marked stone.
 const stone_room = 6.0
 
-// Any later names take no notice of what's there, since a search of a full scene is slow.
-const max_kept_apart = 16
-
 // A stone that has moved less than a pixel hasn't been seen to move.
 fn is_same_spot(place: Point?, spot: Point) -> Bool {
   place is some(at) and at.distance_to(spot) < 1.0
@@ -135,78 +132,99 @@ fn stone_areas(stones: [Marked], frame: Int) -> List<Area> {
   })
 }
 
-// Turns the flags of the frame before into this frame's. A name stays where it is for as long as
-// its stone does. The others are put up anew, and those that will stay the longest choose first.
-// Returns whether they all found room.
-fn update(
-  edit flags: List<Flag?>,
+// One stone's name through the frames so far. `flags` has one for each since the stone fell, and
+// `standing` is the latest as it was put up.
+data Placing { flags: List<Flag> = [], standing: Flag? = none }
+
+// A name stays where it is for as long as its stone does. Returns its flag if it's staying.
+fn Placing.stay(edit self, place: Point) -> Flag? {
+  flag = try @standing
+  if not is_same_spot(place, flag.stone) { return none }
+
+  @flags.push(Flag { ..flag, stone: place })
+  flag
+}
+
+fn Placing.put_up(edit self, flag: Flag) {
+  @flags.push(flag)
+  @standing = flag
+}
+
+// Adds a frame for names that are kept apart. Those that have to move are put up anew, and those
+// that will then stay the longest choose first. Returns whether they all found room.
+fn add_frame(
+  edit placings: List<Placing>,
   stones: [Marked],
   frame: Int,
   obstacles: [Area],
   scale: F64,
 ) -> Bool {
   var standing = List<Flag>(), waiting = List<(Int, Point, Int)>(), has_room = true
-  for index, stone in stones {
+  for rank, stone in stones {
     place = stone.places[frame] else continue
-    if flags[index] is some(flag) and is_same_spot(place, flag.stone) {
-      if index < max_kept_apart { standing.push(flag) }
+    if placings[rank].stay(place) is some(flag) {
+      standing.push(flag)
     } else {
-      waiting.push((index, place, end_of_stay(stone, frame, place)))
+      waiting.push((rank, place, end_of_stay(stone, frame, place)))
     }
   }
 
-  for (index, place, last_frame) in waiting.sorted_by(((_, _, last)) => -last) {
-    usual = usual_flag(stones[index].story.name, index, place, scale)
-    if index >= max_kept_apart {
-      flags[index] = best_flag(usual, [], [], none) else usual
-      continue
-    }
-
+  for (rank, place, last_frame) in waiting.sorted_by(((_, _, last)) => -last) {
     // It covers no marked stone, nor one that will come to lie there.
-    first = stones.first_items(max_kept_apart)
-    taken = obstacles + stone_areas(first, frame) + stone_areas(first, last_frame)
-    best = best_flag(usual, taken, standing, flags[index])
+    taken = obstacles + stone_areas(stones, frame) + stone_areas(stones, last_frame)
+    usual = usual_flag(stones[rank].story.name, rank, place, scale)
+    best = best_flag(usual, taken, standing, placings[rank].standing)
     if best is none { has_room = false }
-    flags[index] = best else usual
+    placings[rank].put_up(best else usual)
     standing.push(best else usual)
   }
 
   has_room
 }
 
-// The names all shrink if one finds no room. Eight of the widest have needed 0.55, in a scene full
-// of signs and notes.
+// Eight of the widest names have needed 0.55, in a scene full of signs and notes.
 const scales: List<F64> = [1.0, 0.85, 0.7, 0.55, 0.4]
 
-fn place_at_scale(
-  stones: [Marked],
-  frame_count: Size,
-  obstacles: [Area],
-  scale: F64,
-) -> List<List<Flag>>? {
-  var current: List<Flag?> = List.filled(stones.size, none)
-  var all = List.filled(stones.size, List<Flag>())
-  for frame in 0..frame_count {
-    has_room = update(edit current, stones, frame, obstacles, scale)
-    if not has_room and scale != scales.last() { return none }
-
-    for index, entry in current {
-      if entry is some(flag) and stones[index].places[frame] is some(stone) {
-        all[index].push(Flag { ..flag, stone })
-      }
+// Keeps the names clear of each other and of the obstacles. If one finds no room, they all start
+// again at the next scale, for as long as there is one. Returns their flags, and their scale.
+fn place_apart(stones: [Marked], frame_count: Size, obstacles: [Area]) -> (List<List<Flag>>, F64) {
+  var placings = List.filled(stones.size, Placing {}), frame = 0, attempt = 0
+  while frame < frame_count {
+    has_room = add_frame(edit placings, stones, frame, obstacles, scales[attempt])
+    frame += 1
+    if not has_room and attempt + 1 < scales.size {
+      placings = List.filled(stones.size, Placing {})
+      frame = 0
+      attempt += 1
     }
   }
 
-  all
+  (placings.map(placing => placing.flags), scales[attempt])
 }
 
-// Returns each stone's flags, one for each frame since it fell. They stay clear of the obstacles.
-pub fn place(stones: [Marked], frame_count: Size, obstacles: [Area]) -> List<List<Flag>> {
-  for scale in scales {
-    if place_at_scale(stones, frame_count, obstacles, scale) is some(flags) { return flags }
+// Keeps a name in the scene, and takes no notice of what else is there.
+fn place_alone(stone: Marked, rank: Int, scale: F64) -> List<Flag> {
+  var placing = Placing {}
+  for place in stone.places.filter_map(each => each) {
+    if placing.stay(place) is not none { continue }
+
+    usual = usual_flag(stone.story.name, rank, place, scale)
+    placing.put_up(best_flag(usual, [], [], none) else usual)
   }
 
-  panic("the least scale is always taken")
+  placing.flags
+}
+
+// Any later names are placed alone, since a search of a full scene is slow.
+const max_kept_apart = 16
+
+// Returns each stone's flags, one for each frame since it fell.
+pub fn place(stones: [Marked], frame_count: Size, obstacles: [Area]) -> List<List<Flag>> {
+  (apart, scale) = place_apart(stones.first_items(max_kept_apart), frame_count, obstacles)
+  var flags = apart
+  for rank in flags.size..stones.size { flags.push(place_alone(stones[rank], rank, scale)) }
+
+  flags
 }
 
 // Draws a stone with its pole and its name, all measured from the stone's center.
