@@ -1,7 +1,7 @@
 // The words above the scene, which set the front's motion beside the ice's.
 import markup
 import ./chronicle { Chronicle, Frame }
-import ./report { whole }
+import ./numbers { whole }
 import ./timeline { Timeline }
 import ./valley { cell_count }
 import ./view { Area, View, left, right, text_width, top }

@@ -6,6 +6,7 @@ import ./layering { Layering }
 import ./layers { Layer, Layers, are_stacked }
 import ./margins { Margins }
 import ./notes { Note }
+import ./numbers { round_step }
 import ./ridges {
   MinStones, Ridge, are_apart, came_before, is_compact, is_one_visit, is_true_to, lies_in,
 }
@@ -13,7 +14,7 @@ import ./rockfall { Fall }
 import ./stone { Stone, per_cell }
 import ./valley { Year, cell_count }
 import ./valley_file { Scenario }
-import ./view { round_step, sample, x_of }
+import ./view { sample, x_of }
 
 // A place that the ice carried a stone through in a year. Its height is in meters above the sea.
 pub data Waypoint { year: Year, stone: Stone, height: F64 }

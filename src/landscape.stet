@@ -1,12 +1,10 @@
 // Draws the sky, the mountains, the ground and its scales.
 import markup
 import ./chronicle { Frame }
-import ./report { whole }
+import ./numbers { round_step, whole }
 import ./timeline { Timeline }
 import ./valley { blend, cell_count }
-import ./view {
-  Point, View, bottom, filled, left, number, outline_scale, path_through, right, round_step, top,
-}
+import ./view { Point, View, bottom, filled, left, number, outline_scale, path_through, right, top }
 
 // A made-up skyline, which follows the valley `rise` pixels above it.
 fn skyline(view: View, rise: F64, phase: F64) -> Text {

@@ -1,6 +1,6 @@
 // Which years' layers are followed through the ice, and which of them are lines or begin bands.
+import ./numbers { round_step }
 import ./valley { Year }
-import ./view { round_step }
 
 // If more years than this are shown, there's a layer only every few years.
 const max_layers = 500

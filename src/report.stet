@@ -2,9 +2,8 @@
 import ./chronicle { Chronicle, Story }
 import ./glacier { Glacier }
 import ./ice { Ice, to_meters }
+import ./numbers { whole }
 import ./stone { Place, distance_of }
-
-pub fn whole(number: F64) -> Text { number.to_fixed(0).with_commas() }
 
 fn row(label: Str, value: Str) -> Text { "  {label.pad_end(16)}{value.pad_start(12)}\n" }
 

@@ -157,20 +157,6 @@ pub fn View.outline(self, heights: [F64], cells: Int = cell_count) -> Text {
 // Closes an outline along the bottom of the scene, so that it can be filled.
 pub fn filled(outline: Str) -> Text { "{outline}V{steps(bottom)}H{steps(left)}Z" }
 
-// Returns the smallest of 1, 2, 5, 10, 20, 50 and so on that's at least `wanted`.
-pub fn round_step(wanted: F64) -> Int {
-  var power = 1
-  loop {
-    for digit in [1, 2, 5] {
-      if F64(digit * power) >= wanted { return digit * power }
-    }
-
-    power *= 10
-  }
-}
-
-expect [0.0, 1.1, 5.0, 501.0].map(wanted => round_step(wanted)) == [1, 2, 5, 1000]
-
 test "an outline and a sample agree on where the ground is" {
   view = View {
     bed: List.filled_by(cell_count, cell => F64(cell % 2)),
