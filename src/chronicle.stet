@@ -12,40 +12,9 @@ import ./ridges {
 }
 import ./rockfall { Fall }
 import ./stone { Stone, per_cell }
+import ./story { Story, stories_for }
 import ./valley { Year, cell_count }
 import ./valley_file { Scenario }
-import ./view { sample, x_of }
-
-// A place that the ice carried a stone through in a year. Its height is in meters above the sea.
-pub data Waypoint { year: Year, stone: Stone, height: F64 }
-
-const waypoint_gap = per_cell / 4
-
-// When a marked stone was first buried, and when it first came back to the surface.
-pub data Story {
-  index: Int,
-  name: Text,
-  buried: Year? = none,
-  uncovered: Year? = none,
-  trail: List<Waypoint> = [],
-}
-
-fn Story.extend_trail(edit self, year: Year, stones: [Stone?], bed: [F64], ice: Ice) {
-  stone = stones[@index] else return
-  if stone.place is :on_ground(_) { return }
-  if @trail.last() is some(last) and (stone.position - last.stone.position).abs() < waypoint_gap {
-    return
-  }
-
-  x = x_of(stone.position)
-  height = sample(bed, x) + stone.level() * sample(ice.all_meters(), x)
-  @trail.push(Waypoint { year, stone, height })
-}
-
-fn Story.observe(edit self, stone: Stone, year: Year) {
-  if stone.place is :in_ice(_) and @buried is none { @buried = year }
-  if stone.place is :on_ice and @buried is not none and @uncovered is none { @uncovered = year }
-}
 
 // The valley as a year begins. Thicknesses and heights are in meters.
 pub data Frame {
@@ -251,12 +220,8 @@ pub fn record(
     has_depths_of(result.depths, result.frames[0].year, scenario.landmarks, glacier)
   }
 
-  var glacier = Glacier(scenario), layers = Layers(), stories = List<Story>()
-  for index, fall in scenario.falls {
-    if fall.name is some(name) { stories.push(Story { index, name }) }
-  }
-
-  (first_shown, bed) = (from else glacier.year, scenario.valley.bed())
+  var glacier = Glacier(scenario), layers = Layers(), stories = stories_for(scenario.falls)
+  first_shown = from else glacier.year
   frame_years = round_step(F64(last_year - first_shown) / F64(max_frame_gaps))
   layering = Layering(glacier.year, first_shown, last_year)
   var frames = List<Frame>(), opening: Ice? = none, fronts = List<F64>(), ice_velocity = 0.0
@@ -310,18 +275,16 @@ pub fn record(
     if layering.has_layer(year) { layers.lay(year, glacier.ice) }
 
     // A trail begins where a stone has just fallen, and quick ice can take it far within a year.
-    for edit story in stories { story.extend_trail(year, glacier.stones, bed, glacier.ice) }
+    for edit story in stories { story.extend_trail(year, glacier.stones, glacier.ice) }
     glacier.pass_year((motion, ice, stones) => {
-      for edit story in stories { story.extend_trail(year, stones, bed, ice) }
+      for edit story in stories { story.extend_trail(year, stones, ice) }
       layers.follow(motion, ice)
       ice_velocity = motion.top_velocity() * scenario.valley.cell_width()
     })
 
     prove are_stacked(layers.oldest_first, glacier.ice.all_meters())
     proof keeps_deposits(frames, before, glacier.stones, year)
-    for edit story in stories {
-      if glacier.stones[story.index] is some(stone) { story.observe(stone, year) }
-    }
+    for edit story in stories { story.observe(year, glacier.stones) }
   }
 
   // The loop is left partway through, so its invariant doesn't cover the last frame.

@@ -1,4 +1,4 @@
-import ./chronicle { Story }
+import ./story { Story }
 
 fn marked(name: Str, places: [Point?]) -> Marked {
   Marked { story: Story { index: 0, name }, color: "red", places }

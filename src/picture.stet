@@ -30,7 +30,7 @@ fn view_of(chronicle: Chronicle) -> View {
   }
 
   for story in chronicle.stories {
-    for waypoint in story.trail { high = max(high, waypoint.height) }
+    for waypoint in story.trail { high = max(high, trail_picture.height_of(waypoint, bed)) }
   }
 
   View { bed, length: chronicle.glacier.valley.length(), low, high }

@@ -1,9 +1,10 @@
 // Tells the glacier's story in plain text.
-import ./chronicle { Chronicle, Story }
+import ./chronicle { Chronicle }
 import ./glacier { Glacier }
 import ./ice { Ice, to_meters }
 import ./numbers { whole }
 import ./stone { Place, distance_of }
+import ./story { Story }
 
 fn row(label: Str, value: Str) -> Text { "  {label.pad_end(16)}{value.pad_start(12)}\n" }
 

@@ -1,6 +1,7 @@
 // Works out where each stone is drawn in each frame, and piles those on the ground into mounds.
-import ./chronicle { Chronicle, Frame, Story }
+import ./chronicle { Chronicle, Frame }
 import ./stone { Stone }
+import ./story { Story }
 import ./valley { cell_count }
 import ./view { Point, View, bottom, cell_pixels, left, right, sample, top, x_of }
 

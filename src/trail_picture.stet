@@ -2,8 +2,15 @@
 import markup
 import ./chronicle { Frame }
 import ./stone_layout { Marked }
+import ./story { Waypoint }
 import ./timeline { Timeline }
-import ./view { Point, View, lengths_along, number, path_through, x_of }
+import ./view { Point, View, lengths_along, number, path_through, sample, x_of }
+
+// Returns a waypoint's meters above the sea, going by the ice and the ground as they're drawn.
+pub fn height_of(waypoint: Waypoint, bed: [F64]) -> F64 {
+  x = x_of(waypoint.stone.position)
+  sample(bed, x) + waypoint.stone.level() * sample(waypoint.thickness, x, waypoint.first_cell)
+}
 
 // A marked stone's whole path, which can cut through a hump of the ground. The other two lists have
 // an item for each frame since it fell: which point it's at, and whether it's on the ground.
@@ -21,7 +28,11 @@ pub fn place(view: View, frames: [Frame], stone: Marked, radius: F64) -> Trail {
     stop = stone.places[index] else continue
     while stone.story.trail.get(passed) is some(waypoint) and waypoint.year < frame.year {
       lift = if waypoint.stone.place is :on_ice { radius } else { 0.0 }
-      at = Point { x: x_of(waypoint.stone.position), y: view.y(waypoint.height) - lift }
+      at = Point {
+        x: x_of(waypoint.stone.position),
+        y: view.y(height_of(waypoint, view.bed)) - lift,
+      }
+
       trail.points.push(at.rounded())
       passed += 1
     }

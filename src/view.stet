@@ -1,6 +1,6 @@
 // Where things in the valley go in the picture.
 import ./stone { valley_end }
-import ./valley { blend, cell_count }
+import ./valley { Cell, blend, cell_count }
 
 pub const page_width = 1200.0
 
@@ -111,11 +111,12 @@ pub fn View.y(self, height: F64) -> F64 {
   bottom - ground_room - (height - @low) * @pixels_per_meter()
 }
 
-// Reads a value that's given for the middle of each cell, as the drawn outlines do.
-pub fn sample(values: [F64], x: F64) -> F64 {
+// Reads a value that's given for the middle of each cell from `first_cell` on, as the drawn
+// outlines do.
+pub fn sample(values: [F64], x: F64, first_cell: Cell = 0) -> F64 {
   place = ((x - left) / cell_pixels - 0.5).clamp(0.0, F64(cell_count - 1))
   cell = place.floor().to_int_clamped(0, cell_count - 2)
-  blend(values[cell], values[cell + 1], place - F64(cell))
+  blend(values[cell - first_cell], values[cell - first_cell + 1], place - F64(cell))
 }
 
 pub fn View.ground_y(self, x: F64) -> F64 { @y(sample(@bed, x)) }
