@@ -1,6 +1,7 @@
 // The words above the scene, which set the front's motion beside the ice's.
 import markup
-import ./chronicle { Chronicle, Frame }
+import ./chronicle { Chronicle }
+import ./frames { Frame }
 import ./numbers { whole }
 import ./timeline { Timeline }
 import ./valley { cell_count }

@@ -1,49 +1,20 @@
 // Runs the history, and keeps what the report and the picture need from along the way.
-import ./glacier { Glacier, may_follow }
+import ./filming { Filming }
+import ./frames { Frame, Schedule, are_in_order, has_deposits_of, has_every_stone }
+import ./glacier { Glacier }
 import ./ice { Ice }
 import ./landmarks { Landmark, Span, has_year, spans_under_ice }
 import ./layering { Layering }
-import ./layers { Layer, Layers, are_stacked }
+import ./layers { are_stacked }
+import ./logbook { Logbook, has_depths_of }
 import ./margins { Margins }
 import ./notes { Note }
-import ./numbers { round_step }
 import ./ridges {
   MinStones, Ridge, are_apart, came_before, is_compact, is_one_visit, is_true_to, lies_in,
 }
-import ./rockfall { Fall }
-import ./stone { Stone, per_cell }
-import ./story { Story, stories_for }
-import ./valley { Year, cell_count }
+import ./story { Story }
+import ./valley { Year }
 import ./valley_file { Scenario }
-
-// The valley as a year begins. Thicknesses and heights are in meters.
-pub data Frame {
-  year: Year,
-  thickness: List<F64>,
-  layers: List<Layer>,
-  stones: List<Stone?>,
-  snow_line: F64? = none,
-  ice_velocity: F64 = 0.0,  // of the fastest ice, in meters a year toward the foot
-}
-
-// Many years shown have a frame only every few years, and the picture glides between them.
-const max_frame_gaps = 100
-
-fn frame_of(glacier: Glacier, layers: Layers, ice_velocity: F64) -> Frame {
-  claim has_every_stone(result, glacier.falls)
-  claim if are_stacked(layers.oldest_first, glacier.ice.all_meters()) {
-    are_stacked(result.layers, result.thickness)
-  }
-
-  Frame {
-    year: glacier.year,
-    thickness: glacier.ice.all_meters(),
-    layers: layers.oldest_first,
-    stones: glacier.stones,
-    snow_line: glacier.weather().snow_line(),
-    ice_velocity,
-  }
-}
 
 pub type Chronicle {
   pub readonly glacier: Glacier,     // as it is at the end
@@ -75,53 +46,6 @@ pub type Chronicle {
   claim @frames.last() is some(last)
     and last.year == @glacier.year
     and last.stones == @glacier.stones
-
-spec fn are_in_order(frames: [Frame]) -> Bool {
-  every later in 0..frames.size {
-    every earlier in 0..later { frames[earlier].year <= frames[later].year }
-  }
-}
-
-// The frame has just the stones that have fallen by its year, and none is hanging where it shows
-// less than a meter of ice.
-spec fn has_every_stone(frame: Frame, falls: [Fall]) -> Bool {
-  frame.stones.size == falls.size
-    and frame.thickness.size == cell_count
-    and every index in 0..falls.size {
-      if frame.stones[index] is some(stone) {
-        falls[index].year <= frame.year
-          and (stone.place is :on_ground(_) or frame.thickness[stone.position / per_cell] >= 1.0)
-      } else {
-        falls[index].year > frame.year
-      }
-    }
-}
-
-// Each of these stones that was deposited before the frame's year is already lying there in it.
-spec fn has_deposits_of(frame: Frame, stones: [Stone?]) -> Bool {
-  frame.stones.size == stones.size and every index in 0..stones.size {
-    if stones[index] is some(stone)
-        and stone.place is :on_ground(:deposited(date))
-        and date < frame.year {
-      frame.stones[index] == stones[index]
-    }
-  }
-}
-
-// A year's deposits are dated to it, so they change nothing that an earlier frame has to show.
-proof fn keeps_deposits(frames: [Frame], before: [Stone?], after: [Stone?], year: Int) {
-  require before.size == after.size
-  require every frame in frames { frame.year <= year and has_deposits_of(frame, before) }
-  require every index in 0..after.size { may_follow(before[index], after[index], year) }
-
-  require every index in 0..after.size {
-    if before[index] is none and after[index] is some(stone) {
-      stone.place is :on_ice | :on_ground(:fell)
-    }
-  }
-
-  claim every frame in frames { has_deposits_of(frame, after) }
-}
 
 // Returns the count on a ridge's label in each frame. It has no label until enough of its stones
 // have come to make a ridge.
@@ -170,29 +94,6 @@ pub fn Chronicle.years_under_ice(self, landmark: Size) -> List<Span> {
   spans_under_ice(@depths.map(year => year[landmark]), @frames[0].year)
 }
 
-fn depths_at(landmarks: [Landmark], ice: Ice) -> List<Int> {
-  claim are_depths_of(result, landmarks, ice.thickness)
-
-  landmarks.map(landmark => ice.thickness[landmark.cell])
-}
-
-spec fn are_depths_of(depths: [Int], landmarks: [Landmark], thickness: [Int]) -> Bool {
-  depths.size == landmarks.size
-    and every index in 0..landmarks.size { thickness.get(landmarks[index].cell) == depths[index] }
-}
-
-// If the glacier's year is shown, its depths at the landmarks were kept.
-spec fn has_depths_of(
-  depths: [List<Int>],
-  first_shown: Int,
-  landmarks: [Landmark],
-  glacier: Glacier,
-) -> Bool {
-  glacier.year < first_shown
-    or (glacier.year - first_shown < depths.size
-      and are_depths_of(depths[glacier.year - first_shown], landmarks, glacier.ice.thickness))
-}
-
 // The years before `from` happen all the same, but have no frames.
 pub fn record(
   scenario: Scenario,
@@ -220,89 +121,42 @@ pub fn record(
     has_depths_of(result.depths, result.frames[0].year, scenario.landmarks, glacier)
   }
 
-  var glacier = Glacier(scenario), layers = Layers(), stories = stories_for(scenario.falls)
-  first_shown = from else glacier.year
-  frame_years = round_step(F64(last_year - first_shown) / F64(max_frame_gaps))
-  layering = Layering(glacier.year, first_shown, last_year)
-  var frames = List<Frame>(), opening: Ice? = none, fronts = List<F64>(), ice_velocity = 0.0
-  var margins = Margins(glacier.year), depths = List<List<Int>>()
-  loop {
-    invariant identical(glacier.falls, scenario.falls)
-    invariant identical(glacier.valley, scenario.valley) and glacier.year <= last_year
-    invariant Glacier.pass_year.calls.size == glacier.year - scenario.valley.first_year()
-    invariant are_stacked(layers.oldest_first, glacier.ice.all_meters())
-    invariant every frame in frames { are_stacked(frame.layers, frame.thickness) }
-    invariant if glacier.year <= first_shown {
-      frames.size == 0
-    } else {
-      frames.size > 0 and frames[0].year == first_shown
-    }
+  first_shown = from else scenario.valley.first_year()
+  var filming = Filming(scenario, Schedule(first_shown, last_year, scenario.notes))
+  var logbook = Logbook(filming.glacier, first_shown, scenario.landmarks)
+  while filming.glacier.year < last_year {
+    // It's the scenario's glacier, and it has been through each year so far.
+    invariant identical(filming.glacier.falls, scenario.falls)
+    invariant identical(filming.glacier.valley, scenario.valley)
+      and filming.glacier.year <= last_year
+    invariant Glacier.pass_year.calls.size == filming.glacier.year - scenario.valley.first_year()
 
-    invariant depths.size == max(glacier.year - first_shown, 0)
-    invariant every each in depths { each.size == scenario.landmarks.size }
+    // The logbook has the depths of each year shown so far.
+    invariant logbook.depths.size == max(filming.glacier.year - first_shown + 1, 0)
     invariant every Glacier.new(_) returned earlier {
-      (earlier.year == glacier.year and earlier.ice.thickness == glacier.ice.thickness)
-        or has_depths_of(depths, first_shown, scenario.landmarks, earlier)
+      has_depths_of(logbook.depths, first_shown, scenario.landmarks, earlier)
     }
 
     invariant every Glacier.pass_year(earlier, _) returned _ {
-      (earlier.year == glacier.year and earlier.ice.thickness == glacier.ice.thickness)
-        or has_depths_of(depths, first_shown, scenario.landmarks, earlier)
+      has_depths_of(logbook.depths, first_shown, scenario.landmarks, earlier)
     }
 
-    invariant every frame in frames { has_every_stone(frame, glacier.falls) }
-    invariant every frame in frames { frame.year <= glacier.year }
-    invariant are_in_order(frames)
-    invariant every frame in frames { has_deposits_of(frame, glacier.stones) }
-
-    year = glacier.year
-    fronts.push(glacier.front())
-    margins.note(glacier.ice)
-    if year == from { opening = glacier.ice }
-    if year >= first_shown {
-      depths.push(depths_at(scenario.landmarks, glacier.ice))
-      has_frame = year == first_shown
-        or year == last_year
-        or year % frame_years == 0
-        or scenario.notes.any(note => note.turns_in(year))
-      if has_frame { frames.push(frame_of(glacier, layers, ice_velocity)) }
-    }
-
-    prove every frame in frames { has_deposits_of(frame, glacier.stones) }
-    if year == last_year { break }
-
-    spec before = glacier.stones
-    if layering.has_layer(year) { layers.lay(year, glacier.ice) }
-
-    // A trail begins where a stone has just fallen, and quick ice can take it far within a year.
-    for edit story in stories { story.extend_trail(year, glacier.stones, glacier.ice) }
-    glacier.pass_year((motion, ice, stones) => {
-      for edit story in stories { story.extend_trail(year, stones, ice) }
-      layers.follow(motion, ice)
-      ice_velocity = motion.top_velocity() * scenario.valley.cell_width()
-    })
-
-    prove are_stacked(layers.oldest_first, glacier.ice.all_meters())
-    proof keeps_deposits(frames, before, glacier.stones, year)
-    for edit story in stories { story.observe(year, glacier.stones) }
+    filming.pass_year()
+    logbook.note(filming.glacier)
   }
 
-  // The loop is left partway through, so its invariant doesn't cover the last frame.
-  prove every frame in frames { are_stacked(frame.layers, frame.thickness) }
-
-  found =
-    ridges.find(glacier.stones, margins, min_stones).filter(ridge => margins.has_paused_at(ridge))
+  found = ridges.find_at_pauses(filming.glacier.stones, logbook.margins, min_stones)
   Chronicle {
-    glacier,
-    frames,
-    opening,
-    fronts,
-    margins,
-    layering,
-    stories,
+    glacier: filming.glacier,
+    frames: filming.frames,
+    opening: if from is none { none } else { logbook.opening },
+    fronts: logbook.fronts,
+    margins: logbook.margins,
+    layering: filming.layering,
+    stories: filming.stories,
     notes: scenario.notes,
     landmarks: scenario.landmarks,
-    depths,
+    depths: logbook.depths,
     ridges: found,
     min_stones,
   }

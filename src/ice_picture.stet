@@ -1,6 +1,7 @@
 // Draws the ice, with a fine line for each layer and a colored band for every ten.
 import markup
-import ./chronicle { Chronicle, Frame }
+import ./chronicle { Chronicle }
+import ./frames { Frame }
 import ./layers { Layer }
 import ./timeline { Timeline }
 import ./valley { Cell, cell_count }

@@ -1,6 +1,6 @@
 // Draws the sky, the mountains, the ground and its scales.
 import markup
-import ./chronicle { Frame }
+import ./frames { Frame }
 import ./numbers { round_step, whole }
 import ./timeline { Timeline }
 import ./valley { blend, cell_count }

@@ -1,7 +1,7 @@
 // Sets the ranger's notes in the plain rock under the glacier, or else below the scene.
 import markup
 import unicode
-import ./chronicle { Frame }
+import ./frames { Frame }
 import ./notes { Note }
 import ./timeline { Timeline }
 import ./valley { Cell, blend, cell_count }

@@ -295,3 +295,8 @@ pub fn find(stones: [Stone?], margins: Margins, min_stones: MinStones) -> List<R
 
   ridges
 }
+
+// Leaves out those that the ice only swept past, or melted steadily back through.
+pub fn find_at_pauses(stones: [Stone?], margins: Margins, min_stones: MinStones) -> List<Ridge> {
+  find(stones, margins, min_stones).filter(ridge => margins.has_paused_at(ridge))
+}

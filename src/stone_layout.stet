@@ -1,5 +1,6 @@
 // Works out where each stone is drawn in each frame, and piles those on the ground into mounds.
-import ./chronicle { Chronicle, Frame }
+import ./chronicle { Chronicle }
+import ./frames { Frame }
 import ./stone { Stone }
 import ./story { Story }
 import ./valley { cell_count }

@@ -1,6 +1,7 @@
 // Draws the mounds and the stones where the layout has them, and moves them from frame to frame.
 import markup
-import ./chronicle { Chronicle, Frame }
+import ./chronicle { Chronicle }
+import ./frames { Frame }
 import ./glide { Bend, Cover, Gap, Stance }
 import ./name_picture { Flag }
 import ./stone { Stone }

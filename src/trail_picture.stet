@@ -1,6 +1,6 @@
 // Draws each marked stone's trail, which grows as the ice carries the stone.
 import markup
-import ./chronicle { Frame }
+import ./frames { Frame }
 import ./stone_layout { Marked }
 import ./story { Waypoint }
 import ./timeline { Timeline }

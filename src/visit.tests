@@ -1,5 +1,6 @@
 // These tests watch the finished time-lapse, and set what it shows beside what was simulated.
-import ./chronicle { Chronicle, Frame }
+import ./chronicle { Chronicle }
+import ./frames { Frame }
 import ./glacier { Glacier }
 import ./picture
 import ./playback { Movie, number_in, y_at }
