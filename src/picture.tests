@@ -1,3 +1,8 @@
+import ./geometry { are_clear, has_point, is_below }
+import ./lettering {
+  Writing, area_of_text, key_and_labels, label_areas, note_areas, set_width, sign_areas, unescaped,
+}
+import ./page { scene }
 import ./playback { Movie, y_at }
 import ./samples {
   Bumpy, Lasting, Rough, ages, basin, bear, larch, larch_with_pearl, lines_of, long_ramp,
@@ -77,41 +82,30 @@ test "the key explains the trails" {
   expect still.contains("path, dashed while it lies on the ground.")
 }
 
-// Helvetica Bold's widths from ' ' to '~', in thousandths of its size. Arial's are the same.
-const glyph_widths: List<Int> = [
-  278, 333, 474, 556, 556, 889, 722, 238, 333, 333, 389, 584, 278, 333, 278, 278, 556, 556, 556,
-  556, 556, 556, 556, 556, 556, 556, 333, 333, 584, 584, 584, 611, 975, 722, 722, 722, 722, 667,
-  611, 778, 722, 278, 556, 722, 611, 833, 722, 778, 667, 778, 722, 667, 611, 722, 667, 944, 667,
-  667, 611, 333, 278, 333, 584, 556, 333, 556, 611, 556, 611, 556, 333, 611, 611, 278, 278, 556,
-  278, 889, 611, 611, 611, 611, 389, 556, 333, 611, 556, 778, 556, 556, 500, 389, 280, 389, 584,
-]
-
-// The tests' only other letter is square.
-fn set_width(text: Str, size: F64) -> F64 {
-  widths =
-    text.char_list().map(char => if char == '氷' { 1000 } else { glyph_widths[Int(char) - 32] })
-  F64(widths.sum()) / 1000.0 * size
-}
-
 // Draws a valley under the widest years, with a stone at the given distance.
 fn movie_with(title: Str, name: Str, distance: Int) -> Movie {
   history = "climate -100000 0 5\nclimate -99999 0 5\nrockfall 0 0 0"
   valley = ramp("title {title}\n{history}\nstone -100000 {distance} {name}")
-  Movie(draw(whole_record(valley, 15), false))
+  page.play(whole_record(valley, 15))
 }
 
 fn check_title(title: Str) {
   movie = movie_with(title, "A", 0)
-  end = movie.place(movie.only("class", "large"), none, Point { x: set_width(title, 30.0), y: 0.0 })
-  for year in movie.all("class", "large end") {
-    expect end.x < movie.number(year, "x") - set_width(movie.text(year), 30.0)
+  end = movie.place(page.title(movie), none, Point {
+    x: set_width(title, Writing.title.size),
+    y: 0.0,
+  })
+
+  for year in page.clocks(movie) {
+    expect end.x < movie.number(year, "x") - set_width(movie.text(year), Writing.clock.size)
   }
 }
 
 fn check_name(name: Str, distance: Int) {
   movie = movie_with("A", name, distance)
-  (middle, half) = (movie.place(movie.only("class", "name"), none).x, set_width(name, 14.0) / 2.0)
-  expect middle - half >= 0.0 and middle + half <= 1200.0
+  middle = movie.place(movie.only("class", "name"), none).x
+  half = set_width(name, Writing.stone_name.size) / 2.0
+  expect middle - half >= 0.0 and middle + half <= page.width
   expect (middle - movie.place(movie.only("class", "marked"), none).x).abs() < half + 20.0
 }
 
@@ -137,22 +131,26 @@ test "whatever the ranger writes can be read in full" (
   check_name(words, distance)
 }
 
+// The width of "ridge of" and "stones" with their spaces, in the plain font at a size of 1.
+const count_words_width = 6.837
+
 // A count is in the plain font, whose digits and comma are as wide as the bold one's.
-fn half_width_of_label(movie: Movie, label: Int) -> F64 {
-  count = movie.text(label + 2).trim_prefix("ridge of ").trim_suffix(" stones")
-  max(set_width(movie.text(label + 1), 16.0), 6.837 * 12.5 + set_width(count, 12.5)) / 2.0
+fn half_width_of_label(movie: Movie, text: page.LabelText) -> F64 {
+  digits = movie.text(text.count).trim_prefix("ridge of ").trim_suffix(" stones")
+  count_width = (count_words_width + set_width(digits, 1.0)) * Writing.ridge_count.size
+  max(set_width(movie.text(text.dates), Writing.ridge_dates.size), count_width) / 2.0
 }
 
 // The two labels are in the scene, and are more than a space apart.
 fn check_two_labels(valley: Str) {
-  movie = Movie(draw(whole_record(valley, 15), true))
-  spans = movie.all("class", "ridge").map(label => {
-    half = half_width_of_label(movie, label)
-    [-half, half].map(x => movie.place(label, none, Point { x, y: 0.0 }).x)
+  movie = page.still(whole_record(valley, 15))
+  spans = page.label_texts(movie).map(text => {
+    half = half_width_of_label(movie, text)
+    [-half, half].map(x => movie.place(text.group, none, Point { x, y: 0.0 }).x)
   })
 
   [first, second] = spans.sorted_by(span => span[0]) else panic("there are two ridges")
-  expect 80.0 <= first[0] and first[1] + 5.0 < second[0] and second[1] <= 1160.0
+  expect scene.left <= first[0] and first[1] + 5.0 < second[0] and second[1] <= scene.right
 }
 
 test "the labels of two ridges in one heap don't run together" { check_two_labels(pausing_twice) }
@@ -167,79 +165,32 @@ test "labels side by side can be read, however long their years and counts" {
   check_two_labels(long_ramp("{climates.join("")}rockfall 150 1500 {stones}"))
 }
 
-fn unescaped(text: Str) -> Text {
-  text
-    .replace("&lt;", "<")
-    .replace("&gt;", ">")
-    .replace("&quot;", "\"")
-    .replace("&#39;", "'")
-    .replace("&amp;", "&")
-}
-
-// Returns where a line of text is on the page. `anchor` is the share of it that's left of its x.
-fn area_of_text(movie: Movie, id: Int, size: F64, anchor: F64, time: F64? = none) -> Area {
-  (x, y) = (movie.number(id, "x"), movie.number(id, "y"))
-  width = set_width(unescaped(movie.text(id)), size)
-  from = movie.place(id, time, Point { x: x - anchor * width, y: y - 0.9 * size })
-  to = movie.place(id, time, Point { x: x + (1.0 - anchor) * width, y: y + 0.22 * size })
-  Area { left: from.x, top: from.y, right: to.x, bottom: to.y }
-}
-
-fn are_clear(one: Area, other: Area) -> Bool {
-  max(one.left, other.left) >= min(one.right, other.right)
-    or max(one.top, other.top) >= min(one.bottom, other.bottom)
-}
-
-fn has_point(area: Area, point: Point) -> Bool {
-  area.left < point.x < area.right and area.top < point.y < area.bottom
-}
-
-fn is_in_scene(area: Area) -> Bool {
-  80.0 <= area.left and area.right <= 1160.0 and 96.0 <= area.top and area.bottom <= 640.0
-}
-
-// Returns each line of the key and of the ridges' labels, in all their wordings.
-fn key_and_labels(movie: Movie) -> List<Area> {
-  key = movie.all("x", "1148").map(id => area_of_text(movie, id, 12.5, 1.0))
-  expect key.size >= 4
-  key + movie.labels().flat_map(label => {
-    [area_of_text(movie, label + 1, 16.0, 0.5), area_of_text(movie, label + 2, 12.5, 0.5)]
-  })
-}
-
-fn is_below(ground: [Point], area: Area) -> Bool {
-  y_at(ground, area.left) < area.top
-    and y_at(ground, area.right) < area.top
-    and ground.all(corner => corner.y < area.top or not (area.left < corner.x < area.right))
-}
-
 test "a label beside a basin is on the rock" {
-  movie = Movie(draw(whole_record(basin, 15), each(false, true)))
-  ground = movie.corners(movie.only("stroke", "#6b5a4b"), none)
+  movie = page.play(whole_record(basin, 15), each(false, true))
+  ground = page.ground(movie)
   expect movie.all("class", "leader").size == 3
-  for id in movie.labels() {
-    expect is_below(ground, area_of_text(movie, id + 1, 16.0, 0.5))
-    expect is_below(ground, area_of_text(movie, id + 2, 12.5, 0.5))
+  for text in page.label_texts(movie) {
+    expect label_areas(movie, text).all(line => is_below(ground, line))
   }
 }
 
 // Whatever a label says, it's in the scene and on plain rock, which no leader crosses. It's clear
 // of all that the others ever say. Returns how many labels there are.
 fn check_wordings(valley: Str, min_stones: Int) -> Int {
-  movie = Movie(draw(whole_record(valley, min_stones), false))
-  lines = movie.labels().flat_map(id => {
-    at = movie.place(id, none)
-    [(at, area_of_text(movie, id + 1, 16.0, 0.5)), (at, area_of_text(movie, id + 2, 12.5, 0.5))]
+  movie = page.play(whole_record(valley, min_stones))
+  lines = page.label_texts(movie).flat_map(text => {
+    at = movie.place(text.group, none)
+    label_areas(movie, text).map(line => (at, line))
   })
 
-  ground = movie.corners(movie.only("stroke", "#6b5a4b"), none)
+  ground = page.ground(movie)
   leaders = movie.all("class", "leader").flat_map(id => {
     [foot, end] = movie.corners(id, none) else panic("a leader is one line")
     List.filled_by(101, step => foot.toward(end, F64(step) / 100.0))
   })
 
   for (at, line) in lines {
-    expect is_in_scene(line) and is_below(ground, line)
+    expect page.is_in_scene(line) and is_below(ground, line)
     expect not leaders.any(point => has_point(line, point))
     expect lines.all(((other_at, other)) => other_at == at or are_clear(line, other))
   }
@@ -279,25 +230,26 @@ test "over any humps and basins, both of a label's wordings can be read" (bumpy:
 // Each post stands on the ground, in front of the ice and the mounds. A line joins it to its name,
 // which is in the scene and clear of the others, the labels and the key.
 fn check_landmarks(valley: Str) {
-  movie = Movie(draw(whole_record(valley, 3), false))
+  movie = page.play(whole_record(valley, 3))
   scenario = scenario_of(valley)
-  (posts, signs) = (movie.all("class", "post"), movie.all("class", "sign"))
-  expect posts.size == scenario.landmarks.size and signs.size == posts.size
-  ground = movie.corners(movie.only("stroke", "#6b5a4b"), none)
+  signs = page.signs(movie)
+  expect signs.size == scenario.landmarks.size
+  ground = page.ground(movie)
   var taken = key_and_labels(movie)
   for index, landmark in scenario.landmarks {
-    foot = movie.corners(posts[index], none)[0]
-    x = 80.0 + 1080.0 * (landmark.distance / scenario.valley.length())
+    sign = signs[index]
+    foot = movie.corners(sign.post, none)[0]
+    x = page.x_at(landmark.distance / scenario.valley.length())
     expect foot.x.is_near(x, 0.1)
     expect y_at(ground, x).is_near(foot.y, 0.2)
-    expect posts[index] > max(movie.only("class", "surface"), movie.only("class", "rubble"))
+    expect sign.post > max(movie.only("class", "surface"), movie.only("class", "rubble"))
 
-    name = area_of_text(movie, signs[index] + 2, 13.0, 0.5)
-    expect unescaped(movie.text(signs[index] + 2)) == landmark.name
-    expect is_in_scene(name) and taken.all(other => are_clear(name, other))
+    name = area_of_text(movie, sign.name, :sign)
+    expect unescaped(movie.text(sign.name)) == landmark.name
+    expect page.is_in_scene(name) and taken.all(other => are_clear(name, other))
     taken.push(name)
 
-    [start, end] = movie.corners(posts[index] - 1, none) else panic("a tether is one line")
+    [start, end] = movie.corners(sign.tether, none) else panic("a tether is one line")
     expect start.x == foot.x and name.top < end.y < name.bottom
     expect name.left - 5.0 < end.x < name.right + 5.0
   }
@@ -331,18 +283,14 @@ test "twelve of the widest names fit at the head, by the ridges' labels, or unde
   check_landmarks(profile + lines_of(pausing_twice, "climate") + posts)
 }
 
-fn notes_in(movie: Movie) -> List<Int> {
-  (movie.all("class", "note on-rock") + movie.all("class", "note")).sorted()
-}
-
 fn words_of(movie: Movie, note: Int) -> Text {
   movie.children(note).map(line => unescaped(movie.text(line))).join("").replace(" ", "")
 }
 
 // Each note is up just while the clock shows one of its years, and that's for five seconds or more.
 fn check_note_times(valley: Str, from: Year, last_year: Year) {
-  movie = Movie(draw(record_until(valley, last_year, 3, from), false))
-  (clocks, drawn) = (movie.all("class", "large end"), notes_in(movie))
+  movie = page.play(record_until(valley, last_year, 3, from))
+  (clocks, drawn) = (page.clocks(movie), page.notes(movie))
   loop_seconds = movie.seconds else panic("it's animated")
   times = clocks.map(clock => movie.entrance(clock)) + [1.0]
   expected = scenario_of(valley).notes
@@ -405,8 +353,8 @@ test "a still has its year's note, and no other" {
     (4, "Four"),
     (9, ""),
   ] {
-    still = Movie(draw(record_until(valley, year, 15), true))
-    expect notes_in(still).map(id => words_of(still, id)).join("") == words
+    still = page.still(record_until(valley, year, 15))
+    expect page.notes(still).map(id => words_of(still, id)).join("") == words
   }
 }
 
@@ -414,22 +362,23 @@ test "a still has its year's note, and no other" {
 // it's in the rock.
 fn check_note_place(valley: Str) -> Bool {
   record = whole_record(valley, 3)
-  movie = Movie(draw(record, false))
-  [note] = notes_in(movie) else panic("there's one note")
+  movie = page.play(record)
+  [note] = page.notes(movie) else panic("there's one note")
   expect words_of(movie, note) == scenario_of(valley).notes[0].words.replace(" ", "")
-  lines = movie.children(note).map(line => area_of_text(movie, line, 18.0, 0.0))
-  if not lines.all(line => is_in_scene(line)) {
+  lines = note_areas(movie, note)
+  if not lines.all(line => page.is_in_scene(line)) {
     // It's between the scale of distances and the charts' titles, and the charts are on the page.
     charts_top = movie.place(movie.all("class", "plot")[0], none).y
-    expect lines.all(line => 80.0 <= line.left and line.right <= 1160.0)
-    expect lines.all(line => 663.0 < line.top and line.bottom < charts_top - 26.0)
-    expect charts_top + 95.0 < movie.number(movie.only("fill", "#faf7f0"), "height")
+    (end_of_scale, titles_top, charts_bottom) =
+      (scene.bottom + 23.0, charts_top - 26.0, charts_top + 95.0)
+    expect lines.all(line => scene.left <= line.left and line.right <= scene.right)
+    expect lines.all(line => end_of_scale < line.top and line.bottom < titles_top)
+    expect charts_bottom < page.height(movie)
     return false
   }
 
-  ground = movie.corners(movie.only("stroke", "#6b5a4b"), none)
-  signs = movie.all("class", "sign").map(sign => area_of_text(movie, sign + 2, 13.0, 0.5))
-  var taken = key_and_labels(movie) + signs
+  ground = page.ground(movie)
+  var taken = key_and_labels(movie) + sign_areas(movie)
   for line in lines {
     expect is_below(ground, line)
     expect taken.all(other => are_clear(line, other))
@@ -475,16 +424,15 @@ test "a long note is in the rock if there's room, and otherwise below the scene"
 // of the other names, the signs, the labels, the notes and the key. It stays put while its stone
 // does.
 fn check_names(valley: Str, is_still: Bool = false) {
-  movie = Movie(draw(whole_record(valley, 3), is_still))
+  movie = page.play(whole_record(valley, 3), is_still)
   (names, stones) = (movie.all("class", "name"), movie.all("class", "marked"))
   poles = movie.all("class", "pole")
   expect names.map(id => unescaped(movie.text(id)))
     == scenario_of(valley).falls.filter_map(fall => fall.name)
 
-  signs = movie.all("class", "sign").map(sign => area_of_text(movie, sign + 2, 13.0, 0.5))
-  notes = notes_in(movie).flat_map(note => movie.children(note))
-  fixed = key_and_labels(movie) + signs + notes.map(line => area_of_text(movie, line, 18.0, 0.0))
-  var times: List<F64?> = movie.all("class", "large end").map(clock => some(movie.entrance(clock)))
+  notes = page.notes(movie).flat_map(note => note_areas(movie, note))
+  fixed = key_and_labels(movie) + sign_areas(movie) + notes
+  var times: List<F64?> = page.clocks(movie).map(clock => some(movie.entrance(clock)))
   times.push(none)
   var before: List<(Point, Area)?> = List.filled(names.size, none)
   for time in times {
@@ -493,8 +441,8 @@ fn check_names(valley: Str, is_still: Bool = false) {
       expect movie.is_shown(id, time) == movie.is_shown(stones[index], time)
       if not movie.is_shown(id, time) { continue }
 
-      (stone, name) = (movie.place(stones[index], time), area_of_text(movie, id, 14.0, 0.5, time))
-      expect is_in_scene(name) and taken.all(other => are_clear(name, other))
+      (stone, name) = (movie.place(stones[index], time), area_of_text(movie, id, :stone_name, time))
+      expect page.is_in_scene(name) and taken.all(other => are_clear(name, other))
       taken.push(name)
 
       [start, end] = movie.corners(poles[index], time) else panic("a pole is one line")
@@ -578,31 +526,25 @@ test "names are set smaller if a scene is too full for them" {
 
 test "the names of stones in one ridge don't hide each other" {
   set_time_limit(120s)
-  still = Movie(draw(whole_record(each(larch_with_pearl, ages), 15), true))
-  names = still.all("class", "name").map(id => area_of_text(still, id, 14.0, 0.5))
+  still = page.still(whole_record(each(larch_with_pearl, ages), 15))
+  names = still.all("class", "name").map(id => area_of_text(still, id, :stone_name))
   for index, name in names { expect names[..index].all(other => are_clear(name, other)) }
-}
-
-// Returns the top and the bottom of each chart's scale.
-fn chart_scales(valley: Str) -> List<Text> {
-  movie = Movie(draw(whole_record(valley, 15), true))
-  movie.all("x", "-6").map(id => movie.text(id))
 }
 
 test "the charts are of the years shown, and a settled glacier's length is level" {
   valley = ramp("climate 0 9 5\nclimate 100 4 5.4\nclimate 1500 4 5.4\nclimate 1600 3 7")
-  late = Movie(draw(record_until(valley, 1550, 15, 1400), true))
-  expect late.all("x", "-6")[..4].map(id => late.text(id)) == ["4.0", "3.5", "6.2", "5.4"]
-  expect late.all("y", "89").map(id => late.text(id))[..2] == ["1400", "1550"]
+  late = page.still(record_until(valley, 1550, 15, 1400))
+  expect page.chart_scales(late)[..4] == ["4.0", "3.5", "6.2", "5.4"]
+  expect page.chart_years(late)[..2] == ["1400", "1550"]
 
-  settled = Movie(draw(record_until(valley, 1000, 15, 700), true))
+  settled = page.still(record_until(valley, 1000, 15, 700))
   line = settled.corners(settled.all("class", "plot")[2], none)
   expect line.all(corner => corner.y == line[0].y)
 }
 
 test "a dry valley's snowfall doesn't read as none" {
   dry = long_ramp("climate 0 0.04 1\nclimate 500 0.02 1")
-  expect chart_scales(dry)[..4] == ["0.04", "0.02", "1.0", "1.0"]
+  expect page.chart_scales(page.still(whole_record(dry, 15)))[..4] == ["0.04", "0.02", "1.0", "1.0"]
 }
 
 // Returns what the ends of a scale should read, given in ten-thousandths.
@@ -640,7 +582,8 @@ test "a scale has the fewest decimals that tell its ends from each other and fro
     "climate {year} {(F64(snows[year]) / 1e4).to_fixed(4)} {(F64(warmths[year]) / 1e4).to_fixed(4)}\n"
   })
 
-  scales = chart_scales(ramp("{lines.join("")}rockfall 0 0 0"))
+  valley = ramp("{lines.join("")}rockfall 0 0 0")
+  scales = page.chart_scales(page.still(whole_record(valley, 15)))
   expect scales[..4] == fitting_scale(snows) + fitting_scale(warmths)
   expect not scales[4].contains(".")
 }

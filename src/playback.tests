@@ -101,11 +101,6 @@ pub fn Movie.only(self, attribute: Str, value: Str) -> Int {
   id
 }
 
-// Returns every wording of the ridges' labels, whenever it's shown. Its two lines come next.
-pub fn Movie.labels(self) -> List<Int> {
-  (@all("class", "ridge growing") + @all("class", "ridge")).sorted()
-}
-
 pub fn Movie.children(self, parent: Int) -> List<Int> {
   List.filled_by(@elements.size, id => id).filter(id => @elements[id].parent == parent)
 }

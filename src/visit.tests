@@ -1,7 +1,10 @@
 // These tests watch the finished time-lapse, and set what it shows beside what was simulated.
 import ./chronicle { Chronicle }
 import ./frames { Frame }
+import ./geometry { distance_to }
 import ./glacier { Glacier }
+import ./lettering { Writing }
+import ./page { scene }
 import ./picture
 import ./playback { Movie, number_in, y_at }
 import ./samples {
@@ -20,10 +23,7 @@ fn Scale.at(self, meters: F64) -> F64 {
   @pixels.0 + (@pixels.1 - @pixels.0) * (meters - @meters.0) / (@meters.1 - @meters.0)
 }
 
-fn scale_of(movie: Movie, class: Str, axis: Str) -> Scale {
-  // Each number comes just after its tick.
-  ticks = movie.all("class", "tick")
-  marks = movie.all("class", class).filter(id => ticks.has(id - 1))
+fn scale_of(movie: Movie, marks: [Int], axis: Str) -> Scale {
   (first, last) = (marks[0], marks[marks.size - 1])
   meters = [first, last].map(id => number_in(movie.text(id).trim_suffix(" m").replace(",", "")))
   Scale {
@@ -32,39 +32,45 @@ fn scale_of(movie: Movie, class: Str, axis: Str) -> Scale {
   }
 }
 
-data Visit {
+data Viewing {
   record: Chronicle,
   movie: Movie,
   across: Scale,
   up: Scale,
   ground: List<Point>,
-  times: List<F64>,  // at which the caption turns to each frame's year
+  times: List<F64>,  // at which the clock turns to each frame's year
 }
 
-fn Visit.new(record: Chronicle) -> Visit {
-  movie = Movie(picture.draw(record, false))
-  captions = movie.all("class", "large end")
-  expect captions.map(id => movie.text(id)) == record.frames.map(frame => "{frame.year}")
-  Visit {
-    across: scale_of(movie, "small middle", "x"),
-    up: scale_of(movie, "small end", "y"),
-    ground: movie.corners(movie.only("stroke", "#6b5a4b"), none),
-    times: captions.map(id => movie.entrance(id)),
+fn Viewing.new(record: Chronicle) -> Viewing {
+  movie = page.play(record)
+  clocks = page.clocks(movie)
+  expect clocks.map(id => movie.text(id)) == record.frames.map(frame => "{frame.year}")
+  Viewing {
+    across: scale_of(movie, page.distance_marks(movie), "x"),
+    up: scale_of(movie, page.height_marks(movie), "y"),
+    ground: page.ground(movie),
+    times: clocks.map(id => movie.entrance(id)),
     record,
     movie,
   }
 }
 
-fn Visit.x_of(self, position: Int) -> F64 {
+fn Viewing.x_of(self, position: Int) -> F64 {
   @across.at(F64(position) / 120e6 * @record.glacier.valley.length())
 }
 
-fn Visit.outline(self, class: Str, time: F64?) -> List<Point> {
-  @movie.corners(@movie.only("class", class), time)
+// Returns the top of the ice, which is the ground where there's none.
+fn Viewing.surface(self, time: F64?) -> List<Point> {
+  @movie.corners(@movie.only("class", "surface"), time)
+}
+
+// The same for the mounds.
+fn Viewing.rubble(self, time: F64?) -> List<Point> {
+  page.head_to_foot(@movie.corners(@movie.only("class", "rubble"), time))
 }
 
 // Checks each frame at its time, and the last one as a viewer that can't animate shows it too.
-fn Visit.each_frame(self, check: fn(Frame, F64?)) {
+fn Viewing.each_frame(self, check: fn(Frame, F64?)) {
   for index, frame in @record.frames { check(frame, @times[index]) }
 
   last = @record.frames[@record.frames.size - 1]
@@ -72,9 +78,9 @@ fn Visit.each_frame(self, check: fn(Frame, F64?)) {
   check(last, none)
 }
 
-fn Visit.check_ice(self) {
+fn Viewing.check_ice(self) {
   @each_frame((frame, time) => {
-    surface = @outline("surface", time)
+    surface = @surface(time)
     for cell, bed in @record.glacier.terrain.bed {
       x = @x_of(cell * 1_000_000 + 500_000)
       expect y_at(@ground, x).is_near(@up.at(bed), slack)
@@ -84,7 +90,7 @@ fn Visit.check_ice(self) {
 }
 
 // The history takes the first 45 of the loop's 50 seconds, at an even pace.
-fn Visit.check_pace(self) {
+fn Viewing.check_pace(self) {
   expect @movie.seconds == 50.0
   (first_year, last_year) = (@record.frames[0].year, @record.glacier.year)
   for index, frame in @record.frames {
@@ -92,33 +98,35 @@ fn Visit.check_pace(self) {
     expect @times[index].is_near(0.9 * share, 1e-5)
   }
 
-  captions = @movie.all("class", "large end")
+  clocks = page.clocks(@movie)
   @each_frame((frame, time) => {
-    shown = captions.filter(id => @movie.is_shown(id, time))
+    shown = clocks.filter(id => @movie.is_shown(id, time))
     expect shown.map(id => @movie.text(id)) == ["{frame.year}"]
   })
 }
 
 // Returns the lines or the bands that are showing, as their heights on the page in each cell that
 // they reach.
-fn Visit.showing(self, ids: [Int], time: F64) -> List<List<F64>> {
+fn Viewing.showing(self, ids: [Int], time: F64) -> List<List<F64>> {
   ids.filter(id => @movie.is_shown(id, time)).map(id => {
     corners = @movie.corners(id, time)
-    end = corners.find_where(corner => corner.y == 640.0) else corners.size  // A band's bottom.
-    corners[1..min(end, 121)].map(corner => corner.y)
+
+    // A band's bottom.
+    end = corners.find_where(corner => corner.y == scene.bottom) else corners.size
+    page.cell_middles(corners[..end]).map(corner => corner.y)
   })
 }
 
 // The layers stay in order between the ground and the surface, even as they glide. There are many,
 // so this looks at only every fifth frame, and halfway to the next.
-fn Visit.check_layer_order(self) {
+fn Viewing.check_layer_order(self) {
   lines = @movie.all("class", "layer")
   bands = (@movie.all("class", "ice") + @movie.all("class", "ice blue")).sorted().reversed()
   for index in 0..@times.size - 1 by 5 {
     for time in [@times[index], (@times[index] + @times[index + 1]) / 2.0] {
-      surface = @outline("surface", time)
+      surface = @surface(time)
       for oldest_first in [lines, bands] {
-        var floor = @ground[1..121].map(corner => corner.y)
+        var floor = page.cell_middles(@ground).map(corner => corner.y)
         for ys in @showing(oldest_first, time) {
           for cell, y in ys {
             expect surface[cell + 1].y - slack < y < floor[cell] + slack
@@ -132,7 +140,7 @@ fn Visit.check_layer_order(self) {
 
 // Each of the newest layers that's well inside the ice somewhere is drawn, just where it is. Frames
 // may be ten layers apart, so the oldest ten of the 60 may be gone already.
-fn Visit.check_layer_heights(self) {
+fn Viewing.check_layer_heights(self) {
   (lines, bed) = (@movie.all("class", "layer"), @record.glacier.terrain.bed)
   for index in 0..@times.size by 5 {
     (frame, drawn) = (@record.frames[index], @showing(lines, @times[index]))
@@ -151,7 +159,7 @@ fn Visit.check_layer_heights(self) {
 }
 
 // Returns each stone that falls, as its index and its circle. The marked ones come last in both.
-fn Visit.circles(self) -> List<(Int, Int)> {
+fn Viewing.circles(self) -> List<(Int, Int)> {
   stones = @record.glacier.stones
   fallen = List.filled_by(stones.size, index => index).filter(index => stones[index] is not none)
   circles = @movie.all("class", "stone") + @movie.all("class", "marked")
@@ -160,10 +168,10 @@ fn Visit.circles(self) -> List<(Int, Int)> {
 }
 
 // Each stone is shown from its fall on, and is on the ice, inside it or on the ground.
-fn Visit.check_stones(self) {
-  (circles, last_rubble) = (@circles(), @outline("rubble", none))
+fn Viewing.check_stones(self) {
+  (circles, last_rubble) = (@circles(), @rubble(none))
   @each_frame((frame, time) => {
-    (surface, rubble) = (@outline("surface", time), @outline("rubble", time))
+    (surface, rubble) = (@surface(time), @rubble(time))
     for (index, circle) in circles {
       expect @movie.is_shown(circle, time) == (@record.glacier.falls[index].year <= frame.year)
       stone = frame.stones[index] else continue
@@ -188,10 +196,10 @@ fn Visit.check_stones(self) {
 }
 
 // Whenever it's stopped, each stone is within 5 pixels of the ice, a mound or the ground's surface.
-fn Visit.check_no_stone_strays(self, times: [F64]) {
+fn Viewing.check_no_stone_strays(self, times: [F64]) {
   circles = @circles()
   for time in times {
-    (surface, rubble) = (@outline("surface", time), @outline("rubble", time)[..122])
+    (surface, rubble) = (@surface(time), @rubble(time))
     for (_, circle) in circles {
       if not @movie.is_shown(circle, time) { continue }
 
@@ -203,7 +211,7 @@ fn Visit.check_no_stone_strays(self, times: [F64]) {
 }
 
 // Returns the times that divide each gap between frames into equal parts.
-fn Visit.moments(self, parts: Int) -> List<F64> {
+fn Viewing.moments(self, parts: Int) -> List<F64> {
   List.filled_by((@times.size - 1) * parts + 1, index => {
     (from, to) = (@times[index / parts], @times[index.ceil_div(parts)])
     from + (to - from) * F64(index % parts) / F64(parts)
@@ -211,7 +219,7 @@ fn Visit.moments(self, parts: Int) -> List<F64> {
 }
 
 // A plain stone crosses the page at an even pace from one frame to the next, so it never jumps.
-fn Visit.check_stones_glide(self, parts: Int) {
+fn Viewing.check_stones_glide(self, parts: Int) {
   times = @moments(parts)
   for circle in @movie.all("class", "stone") {
     xs = times.map(time => @movie.place(circle, time).x)
@@ -222,29 +230,30 @@ fn Visit.check_stones_glide(self, parts: Int) {
   }
 }
 
-// The scene is from 96 to 640 down the page. Each mound is inside it, and no taller than a
+// Each mound is inside the scene, and no taller than a
 // fifteenth of it, up to the tops of its stones. None of them tumbles over the scene's side, or has
 // its name above it.
-fn Visit.check_mounds(self) {
-  (circles, tallest) = (@circles(), (640.0 - 96.0) / 15.0)
+fn Viewing.check_mounds(self) {
+  (circles, tallest) = (@circles(), (scene.bottom - scene.top) / 15.0)
   names = @movie.all("class", "name")
   @each_frame((frame, time) => {
-    for corner in @outline("rubble", time)[..122] {
-      expect corner.y >= 96.0 and y_at(@ground, corner.x) - corner.y <= tallest
+    for corner in @rubble(time) {
+      expect corner.y >= scene.top and y_at(@ground, corner.x) - corner.y <= tallest
     }
 
     for (index, circle) in circles {
       stone = frame.stones[index] else continue
       if stone.place is not :on_ground(_) { continue }
 
-      // A marked stone has a white rim, and its name comes next.
-      name = names.first_where(id => circle < id <= circle + 2)
+      // A marked stone has a white rim.
+      name = page.name_of(names, circle)
       radius = @movie.number(circle, "r") + if name is none { 0.0 } else { 0.75 }
       at = @movie.place(circle, time)
-      expect at.y - radius >= 96.0 and y_at(@ground, at.x) - (at.y - radius) <= tallest
-      expect 80.0 <= at.x < max(1160.0 - radius, @x_of(stone.position)) + slack
+      expect at.y - radius >= scene.top and y_at(@ground, at.x) - (at.y - radius) <= tallest
+      expect scene.left <= at.x < max(scene.right - radius, @x_of(stone.position)) + slack
       if name is some(id) {
-        expect @movie.place(id, time).y + @movie.number(id, "y") - 14.0 > 96.0 - slack
+        expect @movie.place(id, time).y + @movie.number(id, "y") - Writing.stone_name.size
+          > scene.top - slack
       }
     }
   })
@@ -254,7 +263,7 @@ fn Visit.check_mounds(self) {
 fn rests_on(stone: Point, low: F64, high: F64) -> Bool { high - 2.4 - slack < stone.y < low }
 
 // Looks at each frame and halfway to the next. This is for valleys whose ice only runs down.
-fn Visit.check_no_stone_goes_back(self) {
+fn Viewing.check_no_stone_goes_back(self) {
   times = @moments(2)
   for (_, circle) in @circles() {
     shown = times.filter(time => @movie.is_shown(circle, time))
@@ -262,34 +271,9 @@ fn Visit.check_no_stone_goes_back(self) {
   }
 }
 
-// Returns the point that's `length` along a line.
-fn along(line: [Point], length: F64) -> Point {
-  var left = length
-  for index in 1..line.size {
-    (from, to) = (line[index - 1], line[index])
-    step = (to.x - from.x).hypot(to.y - from.y)
-    if left < step {
-      return Point {
-        x: from.x + (to.x - from.x) * left / step,
-        y: from.y + (to.y - from.y) * left / step,
-      }
-    }
-
-    left -= step
-  }
-
-  line[line.size - 1]
-}
-
-// Returns the trails that are showing, which are one for each marked stone that has fallen.
-fn Visit.trails(self, time: F64?) -> List<Int> {
-  (@movie.all("class", "trail") + @movie.all("class", "trail old")).sorted()
-    .filter(id => @movie.is_shown(id, time))
-}
-
 // A marked stone carries its own name, and its trail's dashes end where the stone is. They're short
 // and faint just while it's on the ground.
-fn Visit.check_marked_stones(self) {
+fn Viewing.check_marked_stones(self) {
   falls = @record.glacier.falls
   marked = @circles().filter(((index, _)) => falls[index].name is not none)
   names = @movie.all("class", "name")
@@ -297,22 +281,18 @@ fn Visit.check_marked_stones(self) {
   for at, (index, circle) in marked {
     expect @movie.text(names[at]) == falls[index].name
     @each_frame((frame, time) => {
-      trails = @trails(time)
+      trails = page.trails(@movie, time)
       fallen = marked.filter(((each, _)) => frame.stones[each] is not none)
       expect trails.size == fallen.size
       trail = trails[fallen.find((index, circle)) else return]
       expect @movie.attribute(trail, "stroke") == @movie.attribute(circle, "fill")
 
-      // The last gap is longer than the whole trail.
-      pattern = @movie.attribute(trail, "stroke-dasharray").words().map(word => number_in(word))
-      dashes = pattern[..pattern.size - 1]
-      expect pattern.size % 2 == 0 and pattern[dashes.size] > dashes.sum()
+      dashes = page.dashes(@movie, trail)
       is_lying = frame.stones[index]?.place is some(:on_ground(_))
       expect (@movie.attribute(trail, "class") == "trail old") == is_lying
       expect if is_lying { dashes.all(length => length <= 9.0) } else { dashes.size == 1 }
 
-      drawn = dashes.sum() - @movie.number(trail, "stroke-dashoffset", time)
-      (stone, end) = (@movie.place(circle, time), along(@movie.corners(trail, time), drawn))
+      (stone, end) = (@movie.place(circle, time), page.end_of_trail(@movie, trail, time))
       expect (end.x - stone.x).hypot(end.y - stone.y) < 1.0
     })
   }
@@ -320,14 +300,12 @@ fn Visit.check_marked_stones(self) {
 
 // Between frames, a marked stone keeps pace with its trail's end. It's only above or below that
 // where the ice, as it's then drawn, doesn't hold the trail.
-fn Visit.check_trails_keep_up(self) {
+fn Viewing.check_trails_keep_up(self) {
   for time in @moments(3) {
-    surface = @outline("surface", time)
+    surface = @surface(time)
     circles = @movie.all("class", "marked").filter(id => @movie.is_shown(id, time))
-    for at, trail in @trails(time) {
-      pattern = @movie.attribute(trail, "stroke-dasharray").words().map(word => number_in(word))
-      drawn = pattern[..pattern.size - 1].sum() - @movie.number(trail, "stroke-dashoffset", time)
-      (stone, end) = (@movie.place(circles[at], time), along(@movie.corners(trail, time), drawn))
+    for at, trail in page.trails(@movie, time) {
+      (stone, end) = (@movie.place(circles[at], time), page.end_of_trail(@movie, trail, time))
       is_held = y_at(surface, end.x) < end.y < y_at(@ground, end.x)
         and [surface, @ground].all(line => distance_to(line, end) > 2.0)
       expect stone.x.is_near(end.x, 2.0) and (stone.y.is_near(end.y, 2.0) or not is_held)
@@ -336,18 +314,19 @@ fn Visit.check_trails_keep_up(self) {
 }
 
 // Returns the wordings of a leader's label that are showing. They come between it and the next.
-fn Visit.wordings(self, leader: Int, time: F64?) -> List<Int> {
+fn Viewing.wordings(self, leader: Int, time: F64?) -> List<page.LabelText> {
   next = @movie.all("class", "leader").first_where(id => id > leader) else Int.max_value()
-  @movie.labels().filter(id => leader < id < next and @movie.is_shown(id, time))
+  page.label_texts(@movie)
+    .filter(text => leader < text.group < next and @movie.is_shown(text.group, time))
 }
 
-fn Visit.lines_of(self, wording: Int) -> Text {
-  "{@movie.text(wording + 1)} / {@movie.text(wording + 2)}"
+fn Viewing.lines_of(self, wording: page.LabelText) -> Text {
+  "{@movie.text(wording.dates)} / {@movie.text(wording.count)}"
 }
 
 // Each ridge has a label, which points at it from one place. It's shown from when enough of its
 // stones have come, and counts them until the last one has.
-fn Visit.check_labels(self) {
+fn Viewing.check_labels(self) {
   leaders = @movie.all("class", "leader")
   expect leaders.size == @record.ridges.size and @movie.all("class", "ridge").size == leaders.size
   for index, ridge in @record.ridges {
@@ -367,8 +346,8 @@ fn Visit.check_labels(self) {
       }
 
       shown = @wordings(leader, time)
-      expect shown.map(id => @lines_of(id)) == expected
-      expect shown.all(id => @movie.place(id, time) == end)
+      expect shown.map(text => @lines_of(text)) == expected
+      expect shown.all(text => @movie.place(text.group, time) == end)
       expect @movie.is_shown(leader, time) == not shown.is_empty()
     })
   }
@@ -377,22 +356,23 @@ fn Visit.check_labels(self) {
 // This goes by the picture alone: whatever a label says, the stones that it counts are lying within
 // three cells of where it points, or have tumbled from there, and they never move again. Once it's
 // up it stays, and its count never falls.
-fn Visit.check_no_label_is_empty(self) {
-  (circles, rubble) = (@circles(), @outline("rubble", none))
+fn Viewing.check_no_label_is_empty(self) {
+  (circles, rubble) = (@circles(), @rubble(none))
+  cell = page.x_at(1.0 / 120.0) - scene.left
   for leader in @movie.all("class", "leader") {
     x = @movie.corners(leader, none)[0].x
     tumble =
-      rubble.filter(at => (at.x - x).abs() < 36.0).map(at => y_at(@ground, at.x) - at.y).max()
+      rubble.filter(at => (at.x - x).abs() < 4.0 * cell).map(at => y_at(@ground, at.x) - at.y).max()
     var last_said = 0.0
     for time in @times.filter(each => each >= @movie.entrance(leader)) {
       [wording] = @wordings(leader, time) else panic("a label has one wording at a time")
-      said = number_in(@movie.text(wording + 2).words().list()[2].replace(",", ""))
+      said = number_in(@movie.text(wording.count).words().list()[2].replace(",", ""))
       if said == last_said { continue }
 
       lying = circles.count(((_, circle)) => {
         at = @movie.place(circle, time)
         @movie.is_shown(circle, time)
-          and x - 27.0 < at.x < x + 27.0 + (tumble else 0.0)
+          and x - 3.0 * cell < at.x < x + 3.0 * cell + (tumble else 0.0)
           and at.x == @movie.place(circle, none).x
       })
 
@@ -404,7 +384,7 @@ fn Visit.check_no_label_is_empty(self) {
 
 // The third chart is of the glacier's length, from its least to its greatest in the years shown, or
 // level if those are the same in whole meters. The cursors keep pace.
-fn Visit.check_charts(self) {
+fn Viewing.check_charts(self) {
   (cursors, plots) = (@movie.all("class", "cursor"), @movie.all("class", "plot"))
   expect cursors.size == 3 and plots.size == 3
   first_year = @record.frames[0].year
@@ -428,24 +408,24 @@ fn Visit.check_charts(self) {
 }
 
 // The mountains are white down to where a year's snow just melts, if that's in the scene.
-fn Visit.check_snow_line(self) {
-  (snow, valley) = (@movie.only("fill", "url(#snow)"), @record.glacier.valley)
+fn Viewing.check_snow_line(self) {
+  (snow, valley) = (page.snow(@movie), @record.glacier.valley)
   @each_frame((frame, time) => {
     climate = valley.climate_in(frame.year)
     y = @up.at(valley.foot().height + (climate.warmth - climate.snowfall / 1.6) / 0.0065)
-    if climate.snowfall > 0.0 and 96.0 < y < 640.0 {
+    if climate.snowfall > 0.0 and scene.top < y < scene.bottom {
       expect @movie.place(snow, time).y.is_near(y, slack)
     }
   })
 }
 
-fn Visit.check(self) {
+fn Viewing.check(self) {
   @check_pace()
   @check_frames()
 }
 
 // This is all but the pace, which notes change.
-fn Visit.check_frames(self) {
+fn Viewing.check_frames(self) {
   @check_ice()
   @check_layer_order()
   @check_layer_heights()
@@ -459,69 +439,71 @@ fn Visit.check_frames(self) {
 }
 
 test "the example's time-lapse shows what happened" {
-  visit = Visit(record_until(larch, each(1723, 2000), 15))
-  visit.check()
-  visit.check_no_stone_goes_back()
+  viewing = Viewing(record_until(larch, each(1723, 2000), 15))
+  viewing.check()
+  viewing.check_no_stone_goes_back()
 }
 
 test "two ridges of one heap each count their own stones" {
-  visit = Visit(whole_record(pausing_twice, 15))
-  expect visit.record.ridges.map(ridge => ridge.last_year) == [255, 634]
-  visit.check_labels()
-  visit.check_no_label_is_empty()
+  viewing = Viewing(whole_record(pausing_twice, 15))
+  expect viewing.record.ridges.map(ridge => ridge.last_year) == [255, 634]
+  viewing.check_labels()
+  viewing.check_no_label_is_empty()
 }
 
 // Returns what the labels say while the clock shows a year.
-fn Visit.labels_in(self, year: Int) -> List<Text> {
+fn Viewing.labels_in(self, year: Int) -> List<Text> {
   index = @record.frames.find_where(frame => frame.year == year) else panic("it has a frame")
-  @movie.labels().filter(id => @movie.is_shown(id, @times[index])).map(id => @lines_of(id))
+  page.label_texts(@movie)
+    .filter(text => @movie.is_shown(text.group, @times[index]))
+    .map(text => @lines_of(text))
 }
 
 test "Bear's great ridge is counted as it grows" {
-  visit = Visit(record_until(bear, 1900, 15, 1700))
+  viewing = Viewing(record_until(bear, 1900, 15, 1700))
   for (year, count) in [(1700, 85), (1850, 150), (1882, 163)] {
-    expect visit.labels_in(year) == ["since 1603 / ridge of {count} stones so far"]
+    expect viewing.labels_in(year) == ["since 1603 / ridge of {count} stones so far"]
   }
 
   for year in [1884, 1900] {
-    expect visit.labels_in(year) == ["1603 to 1883 / ridge of 166 stones"]
+    expect viewing.labels_in(year) == ["1603 to 1883 / ridge of 166 stones"]
   }
 }
 
 test "a late start can open on a finished ridge, beside one that's growing" {
-  visit = Visit(whole_record(pausing_twice, 15, 600))
-  expect visit.labels_in(600)
+  viewing = Viewing(whole_record(pausing_twice, 15, 600))
+  expect viewing.labels_in(600)
     == ["194 to 255 / ridge of 65 stones", "since 529 / ridge of 159 stones so far"]
-  visit.check_labels()
+  viewing.check_labels()
 }
 
 test "year by year, a label goes up with the stone that makes a ridge, even if that's the first" {
-  visit = Visit(record_until(returning, 280, each(1, 15, 97), 180))
-  expect visit.record.frames.size == 101
-  expect visit.labels_in(189) == []
-  expect visit.labels_in(265).has("189 to 264 / ridge of 97 stones")
-  visit.check_labels()
-  visit.check_no_label_is_empty()
+  viewing = Viewing(record_until(returning, 280, each(1, 15, 97), 180))
+  expect viewing.record.frames.size == 101
+  expect viewing.labels_in(189) == []
+  expect viewing.labels_in(265).has("189 to 264 / ridge of 97 stones")
+  viewing.check_labels()
+  viewing.check_no_label_is_empty()
 }
 
 test "a still's label is a finished one, even while the front still stands there" {
-  still = Movie(picture.draw(record_until(bear, 1850, 15), true))
-  expect still.labels().flat_map(id => [still.text(id + 1), still.text(id + 2)])
+  still = page.still(record_until(bear, 1850, 15))
+  expect page.label_texts(still).flat_map(text => [still.text(text.dates), still.text(text.count)])
     == ["1603 to 1849", "ridge of 150 stones"]
 }
 
 test "a trail is dashed while its stone lies, and whole again when the ice takes that back" {
-  visit = Visit(whole_record(pausing_twice, 15))
-  visit.check_marked_stones()
-  trails = visit.times.filter_map(time => visit.trails(time).first())
-  var classes = trails.map(trail => visit.movie.attribute(trail, "class"))
+  viewing = Viewing(whole_record(pausing_twice, 15))
+  viewing.check_marked_stones()
+  trails = viewing.times.filter_map(time => page.trails(viewing.movie, time).first())
+  var classes = trails.map(trail => viewing.movie.attribute(trail, "class"))
   classes.dedup()
   expect classes == ["trail", "trail old", "trail", "trail old"]
 }
 
 test "in any valley, the time-lapse shows what happened" (rough: Rough) {
   set_time_limit(120s)
-  Visit(whole_record(rough.text(), 3)).check()
+  Viewing(whole_record(rough.text(), 3)).check()
 }
 
 type Start = Int where 0 <= it <= 11
@@ -531,43 +513,29 @@ test "in any valley, a time-lapse that starts later shows what happened" (
   from: Start,
 ) {
   set_time_limit(120s)
-  Visit(whole_record(rough.text(), 3, from)).check()
+  Viewing(whole_record(rough.text(), 3, from)).check()
 }
 
 test "the example can open on its retreat, with the ridges that it has by then" {
-  visit = Visit(whole_record(larch, 15, 1841))
-  visit.check()
-  visit.check_no_stone_goes_back()
-  expect visit.movie.all("class", "ridge").count(id => visit.movie.is_shown(id, 0.0)) == 2
+  viewing = Viewing(whole_record(larch, 15, 1841))
+  viewing.check()
+  viewing.check_no_stone_goes_back()
+  expect viewing.movie.all("class", "ridge").count(id => viewing.movie.is_shown(id, 0.0)) == 2
 }
 
 test "the example talk opens with A and B in their heap, and everything slows together" {
-  visit = Visit(record_until(bear, 2025, 15, 1850))
-  visit.check_frames()
-  visit.check_no_stone_goes_back()
+  viewing = Viewing(record_until(bear, 2025, 15, 1850))
+  viewing.check_frames()
+  viewing.check_no_stone_goes_back()
 
-  movie = visit.movie
+  movie = viewing.movie
   expect movie.seconds is some(seconds) and seconds > 54.0
   expect movie.all("class", "post").size == 4 and movie.all("class", "note on-rock").size == 3
-  expect visit.trails(0.0).map(id => movie.attribute(id, "class"))
+  expect page.trails(viewing.movie, 0.0).map(id => movie.attribute(id, "class"))
     == ["trail old", "trail old", "trail"]
   for stone in movie.all("class", "marked")[..2] {
     expect movie.place(stone, 0.0) == movie.place(stone, none)
   }
-}
-
-// Returns how far a point is from the nearest part of a line.
-fn distance_to(line: [Point], point: Point) -> F64 {
-  var least = (line[0].x - point.x).hypot(line[0].y - point.y)
-  for index in 1..line.size {
-    (from, to) = (line[index - 1], line[index])
-    (across, down) = (to.x - from.x, to.y - from.y)
-    reach = (point.x - from.x) * across + (point.y - from.y) * down
-    share = (reach / max(across * across + down * down, 1e-9)).clamp(0.0, 1.0)
-    least = min(least, (from.x + share * across - point.x).hypot(from.y + share * down - point.y))
-  }
-
-  least
 }
 
 test "a later start opens on trails that go wherever the ice has carried their stones" {
@@ -582,18 +550,18 @@ test "a later start opens on trails that go wherever the ice has carried their s
     rockfall 0 0 0
     stone 200 400 X
     """
-  visit = Visit(whole_record(valley, 15, each(300, 560)))
-  visit.check_marked_stones()
-  trail = visit.movie.corners(visit.trails(0.0)[0], 0.0)
-  expect trail.all(corner => corner.y > 96.0)
+  viewing = Viewing(whole_record(valley, 15, each(300, 560)))
+  viewing.check_marked_stones()
+  trail = viewing.movie.corners(page.trails(viewing.movie, 0.0)[0], 0.0)
+  expect trail.all(corner => corner.y > scene.top)
 
   var years_carried = 0
   _ = watch(valley, now => {
-    if now.year < visit.record.frames[0].year
+    if now.year < viewing.record.frames[0].year
         and now.stones[0] is some(stone)
         and stone.place is not :on_ground(_) {
       meters = now.terrain.bed[stone.cell()] + stone.level() * now.ice.meters(stone.cell())
-      at = Point { x: visit.x_of(stone.position), y: visit.up.at(meters) }
+      at = Point { x: viewing.x_of(stone.position), y: viewing.up.at(meters) }
       expect distance_to(trail, at) < 6.0
       years_carried += 1
     }
@@ -603,7 +571,7 @@ test "a later start opens on trails that go wherever the ice has carried their s
 }
 
 // Returns where a stone really is, if the ice has it.
-fn Visit.carried_place(self, glacier: Glacier, index: Int) -> Point? {
+fn Viewing.carried_place(self, glacier: Glacier, index: Int) -> Point? {
   stone = try glacier.stones[index]
   if stone.place is :on_ground(_) { return none }
 
@@ -620,13 +588,13 @@ fn Visit.carried_place(self, glacier: Glacier, index: Int) -> Point? {
 
 // Each trail starts where its stone fell, which is where the ice first carried it, and passes every
 // place that the ice had it as a year began. It's all in the scene.
-fn Visit.check_trails_are_true(self, valley: Str) {
+fn Viewing.check_trails_are_true(self, valley: Str) {
   falls = scenario_of(valley).falls
-  lines = @trails(none).map(trail => @movie.corners(trail, none))
+  lines = page.trails(@movie, none).map(trail => @movie.corners(trail, none))
   expect lines.size == @record.stories.size
   for at, story in @record.stories {
     expect lines[at][0].x.is_near(@across.at(falls[story.index].distance), 9.0)
-    expect lines[at].all(corner => corner.y > 96.0)
+    expect lines[at].all(corner => corner.y > scene.top)
   }
 
   _ = watch(
@@ -649,11 +617,11 @@ test "over any ground, and whatever years are shown, a trail is its stone's real
   set_time_limit(120s)
   stones = falls.map(((year, spot)) => "stone {year} {bumpy.meters() * spot / 10} X\n")
   valley = bumpy.text() + stones.join("")
-  visit = Visit(whole_record(valley, 3, from))
-  visit.check_trails_are_true(valley)
-  visit.check_marked_stones()
-  visit.check_trails_keep_up()
-  visit.check_no_stone_strays(visit.moments(3))
+  viewing = Viewing(whole_record(valley, 3, from))
+  viewing.check_trails_are_true(valley)
+  viewing.check_marked_stones()
+  viewing.check_trails_keep_up()
+  viewing.check_no_stone_strays(viewing.moments(3))
 }
 
 test "a trail starts where its stone lay, even if the ice takes that far away within a year" {
@@ -665,32 +633,32 @@ test "a trail starts where its stone lay, even if the ice takes that far away wi
     rockfall 0 0 0
     stone 0 50 X
     """
-  Visit(whole_record(steep, 15, each(0, 2))).check_trails_are_true(steep)
+  Viewing(whole_record(steep, 15, each(0, 2))).check_trails_are_true(steep)
 }
 
 test "in a long history, a trail starts where its stone fell" {
   set_time_limit(120s)
   (valley, meters, is_still) = each((long_history, 640.0, false), (ages, 600.0, true))
   record = whole_record(valley, 15)
-  movie = Movie(picture.draw(record, is_still))
+  movie = page.play(record, is_still)
   trails = movie.all("class", "trail old")
   expect trails.size == record.stories.size
   for trail in trails {
-    expect movie.corners(trail, none)[0].x.is_near(80.0 + 1080.0 * meters / 8000.0, 0.1)
+    expect movie.corners(trail, none)[0].x.is_near(page.x_at(meters / 8000.0), 0.1)
   }
 }
 
 test "between the frames of a long history, no stone is in the air or in the rock" {
-  visit = Visit(whole_record(long_history, 15))
-  visit.check_no_stone_strays(visit.moments(7) + [41.75 / 50.0])
-  visit.check_stones_glide(3)
-  visit.check_trails_keep_up()
-  visit.check_no_stone_goes_back()
+  viewing = Viewing(whole_record(long_history, 15))
+  viewing.check_no_stone_strays(viewing.moments(7) + [41.75 / 50.0])
+  viewing.check_stones_glide(3)
+  viewing.check_trails_keep_up()
+  viewing.check_no_stone_goes_back()
 }
 
 test "no stone strays in Bear Glacier's whole history" {
-  visit = Visit(whole_record(bear, 15))
-  visit.check_no_stone_strays(visit.moments(5))
+  viewing = Viewing(whole_record(bear, 15))
+  viewing.check_no_stone_strays(viewing.moments(5))
 }
 
 type Parts = Int where 2 <= it <= 9
@@ -700,9 +668,9 @@ test "over any humps and basins, stones keep to the ice and the ground at every 
   parts: Parts,
 ) {
   set_time_limit(120s)
-  visit = Visit(whole_record(bumpy.text(), 3))
-  visit.check_no_stone_strays(visit.moments(parts))
-  visit.check_stones_glide(parts)
+  viewing = Viewing(whole_record(bumpy.text(), 3))
+  viewing.check_no_stone_strays(viewing.moments(parts))
+  viewing.check_stones_glide(parts)
 }
 
 test "the examples' files are at most half as big again as when stones went in straight lines" {
@@ -714,10 +682,10 @@ test "the examples' files are at most half as big again as when stones went in s
 
 fn watch_lasting(lasting: Lasting) {
   valley = lasting.text()
-  visit = Visit(whole_record(valley, 5))
-  visit.check()
-  visit.check_no_stone_goes_back()
-  visit.check_no_stone_strays(visit.moments(2))
+  viewing = Viewing(whole_record(valley, 5))
+  viewing.check()
+  viewing.check_no_stone_goes_back()
+  viewing.check_no_stone_strays(viewing.moments(2))
 }
 
 test "over centuries in any falling valley, no stone is seen to go back" (lasting: Lasting) {
@@ -738,7 +706,7 @@ test "stones stay where they lie when the ice takes part of their mound" {
 
 test "a still is the time-lapse's last frame" {
   record = record_until(larch, each(1723, 2000), 15)
-  (still, movie) = (Movie(picture.draw(record, true)), Movie(picture.draw(record, false)))
+  (still, movie) = (page.still(record), page.play(record))
   for class in [
     "stone", "marked", "ridge", "leader", "surface", "rubble", "layer", "ice", "ice blue", "trail",
     "trail old",
@@ -748,8 +716,8 @@ test "a still is the time-lapse's last frame" {
 }
 
 test "a later start has as many layers, bands and stones as the whole history left" {
-  later = Movie(picture.draw(record_until(larch, 1700, 15, 1700), false))
-  in_full = Movie(picture.draw(record_until(larch, 1700, 15), true))
+  later = page.play(record_until(larch, 1700, 15, 1700))
+  in_full = page.still(record_until(larch, 1700, 15))
   for class in ["stone", "marked", "layer", "ice", "ice blue"] {
     expect look_at(later, class, none).size == look_at(in_full, class, none).size
   }
@@ -763,14 +731,14 @@ fn look_at(movie: Movie, class: Str, time: F64?) -> List<(Point, List<Point>)> {
 
 test "a great mound at the valley's head stays below the caption" {
   bare = long_ramp("climate 0 3 10\nclimate 100 3 10\nrockfall 100 150 450")
-  Visit(whole_record(bare, 15)).check_mounds()
+  Viewing(whole_record(bare, 15)).check_mounds()
 }
 
 type Spot = Int where 0 <= it <= 10
 type Twenties = Int where 1 <= it <= 30
 
 // Stones fall in one place on bare ground, and three marked ones land on top of them.
-fn pile(spot: Spot, stones: Int, is_level: Bool) -> Visit {
+fn pile(spot: Spot, stones: Int, is_level: Bool) -> Viewing {
   distance = 100 * spot
   valley = """
     ground 0 3000
@@ -780,7 +748,7 @@ fn pile(spot: Spot, stones: Int, is_level: Bool) -> Visit {
     rockfall {distance} {distance} {stones}
     {"stone 3 {distance} Top\n".repeat(3)}
     """
-  Visit(whole_record(valley, 15))
+  Viewing(whole_record(valley, 15))
 }
 
 test "wherever a mound is and however great, it's low and inside the scene" (
@@ -788,17 +756,17 @@ test "wherever a mound is and however great, it's low and inside the scene" (
   twenties: Twenties,
   is_level: Bool,
 ) {
-  visit = pile(spot, 20 * twenties, is_level)
-  visit.check_mounds()
-  visit.check_stones()
-  visit.check_marked_stones()
+  viewing = pile(spot, 20 * twenties, is_level)
+  viewing.check_mounds()
+  viewing.check_stones()
+  viewing.check_marked_stones()
 }
 
 test "a fuller heap looks bigger" {
   var last_height = 0.0, last_area = 0.0
   for stones in [5, 15, 30, 60, 120, 240, 440] {
-    visit = pile(5, stones, false)
-    heights = visit.outline("rubble", none)[1..121].map(at => y_at(visit.ground, at.x) - at.y)
+    viewing = pile(5, stones, false)
+    heights = page.cell_middles(viewing.rubble(none)).map(at => y_at(viewing.ground, at.x) - at.y)
     (height, area) = (heights.max() else 0.0, heights.sum())
     expect height > last_height and area > 1.3 * last_area
     last_height = height
