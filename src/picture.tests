@@ -1,12 +1,12 @@
 import ./geometry { are_clear, has_point, is_below }
 import ./lettering {
-  Writing, area_of_text, key_and_labels, label_areas, note_areas, set_width, sign_areas, unescaped,
+  Writing, area_of_text, key_and_labels, note_areas, set_width, sign_areas, unescaped,
 }
 import ./page { scene }
 import ./playback { Movie, y_at }
 import ./samples {
-  Bumpy, Lasting, Rough, ages, basin, bear, larch, larch_with_pearl, lines_of, long_ramp,
-  pausing_twice, ramp, record_until, scenario_of, whole_record,
+  Bumpy, Rough, ages, bear, larch, larch_with_pearl, lines_of, long_ramp, pausing_twice, ramp,
+  record_until, scenario_of, whole_record,
 }
 import ./valley { Year }
 import ./view { Area, Point }
@@ -129,102 +129,6 @@ test "whatever the ranger writes can be read in full" (
   words = glyphs.map(glyph => u8(glyph)).utf8_lossy().repeat(repeats)
   check_title(words)
   check_name(words, distance)
-}
-
-// The width of "ridge of" and "stones" with their spaces, in the plain font at a size of 1.
-const count_words_width = 6.837
-
-// A count is in the plain font, whose digits and comma are as wide as the bold one's.
-fn half_width_of_label(movie: Movie, text: page.LabelText) -> F64 {
-  digits = movie.text(text.count).trim_prefix("ridge of ").trim_suffix(" stones")
-  count_width = (count_words_width + set_width(digits, 1.0)) * Writing.ridge_count.size
-  max(set_width(movie.text(text.dates), Writing.ridge_dates.size), count_width) / 2.0
-}
-
-// The two labels are in the scene, and are more than a space apart.
-fn check_two_labels(valley: Str) {
-  movie = page.still(whole_record(valley, 15))
-  spans = page.label_texts(movie).map(text => {
-    half = half_width_of_label(movie, text)
-    [-half, half].map(x => movie.place(text.group, none, Point { x, y: 0.0 }).x)
-  })
-
-  [first, second] = spans.sorted_by(span => span[0]) else panic("there are two ridges")
-  expect scene.left <= first[0] and first[1] + 5.0 < second[0] and second[1] <= scene.right
-}
-
-test "the labels of two ridges in one heap don't run together" { check_two_labels(pausing_twice) }
-
-test "labels side by side can be read, however long their years and counts" {
-  (start, stones) = each((1000, 100), (-100_000, 100), (0, 2000))
-  climates = lines_of(pausing_twice, "climate").lines().map(line => {
-    (year, rest) = line.trim_prefix("climate ").cut(' ')
-    "climate {start + (year.to_int() else panic("it's a year"))} {rest else ""}\n"
-  })
-
-  check_two_labels(long_ramp("{climates.join("")}rockfall 150 1500 {stones}"))
-}
-
-test "a label beside a basin is on the rock" {
-  movie = page.play(whole_record(basin, 15), each(false, true))
-  ground = page.ground(movie)
-  expect movie.all("class", "leader").size == 3
-  for text in page.label_texts(movie) {
-    expect label_areas(movie, text).all(line => is_below(ground, line))
-  }
-}
-
-// Whatever a label says, it's in the scene and on plain rock, which no leader crosses. It's clear
-// of all that the others ever say. Returns how many labels there are.
-fn check_wordings(valley: Str, min_stones: Int) -> Int {
-  movie = page.play(whole_record(valley, min_stones))
-  lines = page.label_texts(movie).flat_map(text => {
-    at = movie.place(text.group, none)
-    label_areas(movie, text).map(line => (at, line))
-  })
-
-  ground = page.ground(movie)
-  leaders = movie.all("class", "leader").flat_map(id => {
-    [foot, end] = movie.corners(id, none) else panic("a leader is one line")
-    List.filled_by(101, step => foot.toward(end, F64(step) / 100.0))
-  })
-
-  for (at, line) in lines {
-    expect page.is_in_scene(line) and is_below(ground, line)
-    expect not leaders.any(point => has_point(line, point))
-    expect lines.all(((other_at, other)) => other_at == at or are_clear(line, other))
-  }
-
-  places = Set.of(lines.map(((at, _)) => at.text()))
-  expect places.size == movie.all("class", "leader").size
-  places.size
-}
-
-test "a growing label fits by the valley's foot, and beside another of its heap" {
-  expect check_wordings(larch, 15) == 3
-  expect check_wordings(pausing_twice, 15) == 2
-}
-
-test "growing labels fit when there are too many to set at their full size" {
-  // Each warm spell sends the front back, and the cooler years after it make it pause.
-  spells = List.filled_by(9, step => {
-    (year, warmth) = (150 * step, 5.2 + 0.1 * F64(step))
-    "climate {year} 4 {warmth + 0.2}\nclimate {year + 30} 4 {warmth}\nclimate {year + 149} 4 {warmth}\n"
-  })
-
-  expect check_wordings(ramp("rockfall 100 500 600\n{spells.join("")}"), 3) == 8
-}
-
-test "over centuries in any falling valley, both of a label's wordings can be read" (
-  lasting: Lasting,
-) {
-  set_time_limit(120s)
-  _ = check_wordings(lasting.text(), 3)
-}
-
-test "over any humps and basins, both of a label's wordings can be read" (bumpy: Bumpy) {
-  set_time_limit(120s)
-  _ = check_wordings(bumpy.text(), 3)
 }
 
 // Each post stands on the ground, in front of the ice and the mounds. A line joins it to its name,

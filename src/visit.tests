@@ -1,82 +1,17 @@
 // These tests watch the finished time-lapse, and set what it shows beside what was simulated.
-import ./chronicle { Chronicle }
-import ./frames { Frame }
 import ./geometry { distance_to }
 import ./glacier { Glacier }
+import ./label_picture { check_labels, check_no_label_is_empty }
 import ./lettering { Writing }
 import ./page { scene }
 import ./picture
-import ./playback { Movie, number_in, y_at }
+import ./playback { Movie, y_at }
 import ./samples {
-  Bumpy, Lasting, Rough, Spell, Tenths, ages, bear, larch, left_before, long_history, long_ramp,
-  pausing_twice, record_until, returning, scenario_of, watch, whole_record,
+  Bumpy, Lasting, Rough, Spell, Tenths, ages, bear, larch, long_history, long_ramp, pausing_twice,
+  record_until, scenario_of, watch, whole_record,
 }
 import ./view { Point }
-
-// Outlines are drawn in steps of a quarter pixel, and the scales are read to a tenth.
-const slack = 0.5
-
-// One of the picture's two scales, as its first and last marks give it.
-data Scale { meters: (F64, F64), pixels: (F64, F64) }
-
-fn Scale.at(self, meters: F64) -> F64 {
-  @pixels.0 + (@pixels.1 - @pixels.0) * (meters - @meters.0) / (@meters.1 - @meters.0)
-}
-
-fn scale_of(movie: Movie, marks: [Int], axis: Str) -> Scale {
-  (first, last) = (marks[0], marks[marks.size - 1])
-  meters = [first, last].map(id => number_in(movie.text(id).trim_suffix(" m").replace(",", "")))
-  Scale {
-    meters: (meters[0], meters[1]),
-    pixels: (movie.number(first, axis), movie.number(last, axis)),
-  }
-}
-
-data Viewing {
-  record: Chronicle,
-  movie: Movie,
-  across: Scale,
-  up: Scale,
-  ground: List<Point>,
-  times: List<F64>,  // at which the clock turns to each frame's year
-}
-
-fn Viewing.new(record: Chronicle) -> Viewing {
-  movie = page.play(record)
-  clocks = page.clocks(movie)
-  expect clocks.map(id => movie.text(id)) == record.frames.map(frame => "{frame.year}")
-  Viewing {
-    across: scale_of(movie, page.distance_marks(movie), "x"),
-    up: scale_of(movie, page.height_marks(movie), "y"),
-    ground: page.ground(movie),
-    times: clocks.map(id => movie.entrance(id)),
-    record,
-    movie,
-  }
-}
-
-fn Viewing.x_of(self, position: Int) -> F64 {
-  @across.at(F64(position) / 120e6 * @record.glacier.valley.length())
-}
-
-// Returns the top of the ice, which is the ground where there's none.
-fn Viewing.surface(self, time: F64?) -> List<Point> {
-  @movie.corners(@movie.only("class", "surface"), time)
-}
-
-// The same for the mounds.
-fn Viewing.rubble(self, time: F64?) -> List<Point> {
-  page.head_to_foot(@movie.corners(@movie.only("class", "rubble"), time))
-}
-
-// Checks each frame at its time, and the last one as a viewer that can't animate shows it too.
-fn Viewing.each_frame(self, check: fn(Frame, F64?)) {
-  for index, frame in @record.frames { check(frame, @times[index]) }
-
-  last = @record.frames[@record.frames.size - 1]
-  check(last, 0.999)
-  check(last, none)
-}
+import ./viewing { Viewing, slack }
 
 fn Viewing.check_ice(self) {
   @each_frame((frame, time) => {
@@ -158,15 +93,6 @@ fn Viewing.check_layer_heights(self) {
   }
 }
 
-// Returns each stone that falls, as its index and its circle. The marked ones come last in both.
-fn Viewing.circles(self) -> List<(Int, Int)> {
-  stones = @record.glacier.stones
-  fallen = List.filled_by(stones.size, index => index).filter(index => stones[index] is not none)
-  circles = @movie.all("class", "stone") + @movie.all("class", "marked")
-  expect circles.size == fallen.size
-  List.filled_by(fallen.size, at => (fallen[at], circles[at]))
-}
-
 // Each stone is shown from its fall on, and is on the ice, inside it or on the ground.
 fn Viewing.check_stones(self) {
   (circles, last_rubble) = (@circles(), @rubble(none))
@@ -208,14 +134,6 @@ fn Viewing.check_no_stone_strays(self, times: [F64]) {
         or [surface, rubble, @ground].any(line => distance_to(line, at) < 5.0)
     }
   }
-}
-
-// Returns the times that divide each gap between frames into equal parts.
-fn Viewing.moments(self, parts: Int) -> List<F64> {
-  List.filled_by((@times.size - 1) * parts + 1, index => {
-    (from, to) = (@times[index / parts], @times[index.ceil_div(parts)])
-    from + (to - from) * F64(index % parts) / F64(parts)
-  })
 }
 
 // A plain stone crosses the page at an even pace from one frame to the next, so it never jumps.
@@ -313,75 +231,6 @@ fn Viewing.check_trails_keep_up(self) {
   }
 }
 
-// Returns the wordings of a leader's label that are showing. They come between it and the next.
-fn Viewing.wordings(self, leader: Int, time: F64?) -> List<page.LabelText> {
-  next = @movie.all("class", "leader").first_where(id => id > leader) else Int.max_value()
-  page.label_texts(@movie)
-    .filter(text => leader < text.group < next and @movie.is_shown(text.group, time))
-}
-
-fn Viewing.lines_of(self, wording: page.LabelText) -> Text {
-  "{@movie.text(wording.dates)} / {@movie.text(wording.count)}"
-}
-
-// Each ridge has a label, which points at it from one place. It's shown from when enough of its
-// stones have come, and counts them until the last one has.
-fn Viewing.check_labels(self) {
-  leaders = @movie.all("class", "leader")
-  expect leaders.size == @record.ridges.size and @movie.all("class", "ridge").size == leaders.size
-  for index, ridge in @record.ridges {
-    leader = leaders[index]
-    [foot, end] = @movie.corners(leader, none) else panic("a leader is one line")
-    expect foot.x.is_near(@x_of(ridge.middle), slack)
-    expect 0.0 < foot.y - y_at(@ground, foot.x) < 3.0
-    @each_frame((frame, time) => {
-      count = left_before(frame.year, ridge, @record.glacier)
-      noun = if count == 1 { "stone" } else { "stones" }
-      expected: List<Text> = if frame.year > ridge.last_year {
-        ["{ridge.first_year} to {ridge.last_year} / ridge of {ridge.stones.with_commas()} stones"]
-      } else if count >= @record.min_stones {
-        ["since {ridge.first_year} / ridge of {count.with_commas()} {noun} so far"]
-      } else {
-        []
-      }
-
-      shown = @wordings(leader, time)
-      expect shown.map(text => @lines_of(text)) == expected
-      expect shown.all(text => @movie.place(text.group, time) == end)
-      expect @movie.is_shown(leader, time) == not shown.is_empty()
-    })
-  }
-}
-
-// This goes by the picture alone: whatever a label says, the stones that it counts are lying within
-// three cells of where it points, or have tumbled from there, and they never move again. Once it's
-// up it stays, and its count never falls.
-fn Viewing.check_no_label_is_empty(self) {
-  (circles, rubble) = (@circles(), @rubble(none))
-  cell = page.x_at(1.0 / 120.0) - scene.left
-  for leader in @movie.all("class", "leader") {
-    x = @movie.corners(leader, none)[0].x
-    tumble =
-      rubble.filter(at => (at.x - x).abs() < 4.0 * cell).map(at => y_at(@ground, at.x) - at.y).max()
-    var last_said = 0.0
-    for time in @times.filter(each => each >= @movie.entrance(leader)) {
-      [wording] = @wordings(leader, time) else panic("a label has one wording at a time")
-      said = number_in(@movie.text(wording.count).words().list()[2].replace(",", ""))
-      if said == last_said { continue }
-
-      lying = circles.count(((_, circle)) => {
-        at = @movie.place(circle, time)
-        @movie.is_shown(circle, time)
-          and x - 3.0 * cell < at.x < x + 3.0 * cell + (tumble else 0.0)
-          and at.x == @movie.place(circle, none).x
-      })
-
-      expect F64(lying) >= said >= F64(@record.min_stones) and said > last_said
-      last_said = said
-    }
-  }
-}
-
 // The third chart is of the glacier's length, from its least to its greatest in the years shown, or
 // level if those are the same in whole meters. The cursors keep pace.
 fn Viewing.check_charts(self) {
@@ -432,8 +281,8 @@ fn Viewing.check_frames(self) {
   @check_stones()
   @check_mounds()
   @check_marked_stones()
-  @check_labels()
-  @check_no_label_is_empty()
+  check_labels(self)
+  check_no_label_is_empty(self)
   @check_charts()
   @check_snow_line()
 }
@@ -442,54 +291,6 @@ test "the example's time-lapse shows what happened" {
   viewing = Viewing(record_until(larch, each(1723, 2000), 15))
   viewing.check()
   viewing.check_no_stone_goes_back()
-}
-
-test "two ridges of one heap each count their own stones" {
-  viewing = Viewing(whole_record(pausing_twice, 15))
-  expect viewing.record.ridges.map(ridge => ridge.last_year) == [255, 634]
-  viewing.check_labels()
-  viewing.check_no_label_is_empty()
-}
-
-// Returns what the labels say while the clock shows a year.
-fn Viewing.labels_in(self, year: Int) -> List<Text> {
-  index = @record.frames.find_where(frame => frame.year == year) else panic("it has a frame")
-  page.label_texts(@movie)
-    .filter(text => @movie.is_shown(text.group, @times[index]))
-    .map(text => @lines_of(text))
-}
-
-test "Bear's great ridge is counted as it grows" {
-  viewing = Viewing(record_until(bear, 1900, 15, 1700))
-  for (year, count) in [(1700, 85), (1850, 150), (1882, 163)] {
-    expect viewing.labels_in(year) == ["since 1603 / ridge of {count} stones so far"]
-  }
-
-  for year in [1884, 1900] {
-    expect viewing.labels_in(year) == ["1603 to 1883 / ridge of 166 stones"]
-  }
-}
-
-test "a late start can open on a finished ridge, beside one that's growing" {
-  viewing = Viewing(whole_record(pausing_twice, 15, 600))
-  expect viewing.labels_in(600)
-    == ["194 to 255 / ridge of 65 stones", "since 529 / ridge of 159 stones so far"]
-  viewing.check_labels()
-}
-
-test "year by year, a label goes up with the stone that makes a ridge, even if that's the first" {
-  viewing = Viewing(record_until(returning, 280, each(1, 15, 97), 180))
-  expect viewing.record.frames.size == 101
-  expect viewing.labels_in(189) == []
-  expect viewing.labels_in(265).has("189 to 264 / ridge of 97 stones")
-  viewing.check_labels()
-  viewing.check_no_label_is_empty()
-}
-
-test "a still's label is a finished one, even while the front still stands there" {
-  still = page.still(record_until(bear, 1850, 15))
-  expect page.label_texts(still).flat_map(text => [still.text(text.dates), still.text(text.count)])
-    == ["1603 to 1849", "ridge of 150 stones"]
 }
 
 test "a trail is dashed while its stone lies, and whole again when the ice takes that back" {
