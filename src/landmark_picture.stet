@@ -115,14 +115,3 @@ fn Signpost.draw_sign(self) -> Html {
 pub fn draw(signposts: [Signpost]) -> Html {
   "{signposts.map(each => each.draw_post())}{signposts.map(each => each.draw_sign())}"
 }
-
-test "signs that can't all fit are set smaller" {
-  at = Point { x: 600.0, y: 400.0 }
-  posts = List.filled(12, Post { name: "W".repeat(30), foot: at, wanted: at })
-  crowded = Area { left, top: top + 50.0, right, bottom }
-  signs = place_signs(posts, [crowded])
-  for index, sign in signs {
-    expect left < sign.left and sign.right < right and top < sign.top and sign.bottom <= crowded.top
-    expect not signs[..index].any(other => sign.overlaps(other))
-  }
-}

@@ -160,17 +160,3 @@ pub fn draw(blocks: [Block], frames: [Frame], timeline: Timeline) -> Html {
 
   "{shown}"
 }
-
-test "a note is wrapped at its spaces, and a word is only broken if it must be" {
-  expect wrap("12 45 789 1234567", 52.0) == ["12 45", "789", "12345", "67"]
-  expect wrap("氷河e\u{301}", 50.0) == ["氷河", "e\u{301}"]
-}
-
-test "a note keeps below a line that cuts through the rock" {
-  var rock = Rock(View { bed: List.filled(cell_count, 424.0), length: 1.0, low: 0.0, high: 424.0 })
-  expect rock.find_room(100.0, 400.0) == Point { x: 92.0, y: 228.0 }
-
-  rock.leave_line([Point { x: 1160.0, y: 100.0 }, Point { x: 80.0, y: 640.0 }])
-  corner = rock.find_room(100.0, 100.0) else panic("there's room")
-  expect 6.0 < corner.y - (640.0 - (corner.x - 80.0) / 2.0) < 24.0
-}

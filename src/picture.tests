@@ -1,14 +1,15 @@
-import ./geometry { are_clear, has_point, is_below }
+import ./geometry { are_clear, has_point }
+import ./landmark_picture { check_landmarks }
 import ./lettering {
   Writing, area_of_text, key_and_labels, note_areas, set_width, sign_areas, unescaped,
 }
-import ./page { scene }
-import ./playback { Movie, y_at }
+import ./note_picture { check_note_times }
+import ./page
+import ./playback { Movie }
 import ./samples {
-  Bumpy, Rough, ages, bear, larch, larch_with_pearl, lines_of, long_ramp, pausing_twice, ramp,
-  record_until, scenario_of, whole_record,
+  Bumpy, Glyph, Posts, Repeats, Rough, Twentieths, ages, bear, larch, larch_with_pearl, long_ramp,
+  ramp, record_until, scenario_of, whole_record,
 }
-import ./valley { Year }
 import ./view { Area, Point }
 
 fn attribute(tag: Str, name: Str) -> Text {
@@ -117,8 +118,6 @@ test "the name of a stone at the valley's foot is all on the page" {
   check_name("The great granite boulder", 3000)
 }
 
-type Glyph = Int where 33 <= it <= 126
-type Repeats = Int where 1 <= it <= 30
 type Distance = Int where 0 <= it <= 3000
 
 test "whatever the ranger writes can be read in full" (
@@ -131,197 +130,9 @@ test "whatever the ranger writes can be read in full" (
   check_name(words, distance)
 }
 
-// Each post stands on the ground, in front of the ice and the mounds. A line joins it to its name,
-// which is in the scene and clear of the others, the labels and the key.
-fn check_landmarks(valley: Str) {
-  movie = page.play(whole_record(valley, 3))
-  scenario = scenario_of(valley)
-  signs = page.signs(movie)
-  expect signs.size == scenario.landmarks.size
-  ground = page.ground(movie)
-  var taken = key_and_labels(movie)
-  for index, landmark in scenario.landmarks {
-    sign = signs[index]
-    foot = movie.corners(sign.post, none)[0]
-    x = page.x_at(landmark.distance / scenario.valley.length())
-    expect foot.x.is_near(x, 0.1)
-    expect y_at(ground, x).is_near(foot.y, 0.2)
-    expect sign.post > max(movie.only("class", "surface"), movie.only("class", "rubble"))
-
-    name = area_of_text(movie, sign.name, :sign)
-    expect unescaped(movie.text(sign.name)) == landmark.name
-    expect page.is_in_scene(name) and taken.all(other => are_clear(name, other))
-    taken.push(name)
-
-    [start, end] = movie.corners(sign.tether, none) else panic("a tether is one line")
-    expect start.x == foot.x and name.top < end.y < name.bottom
-    expect name.left - 5.0 < end.x < name.right + 5.0
-  }
-}
-
-type Twentieths = Int where 0 <= it <= 20
-
-// Landmarks that are spread over a stretch of a valley, or share one place.
-data Posts { ends: [Twentieths; 2], names: [(Glyph, Repeats); 12] }
-
-fn Posts.lines(self, length: F64) -> Text {
-  var text = ""
-  for index, (glyph, repeats) in @names {
-    share = F64(@ends[0] * index + @ends[1] * (11 - index)) / 220.0
-    text.add("landmark {length * share} {[u8(glyph)].utf8_lossy().repeat(repeats)}\n")
-  }
-
-  text
-}
-
-test "in any valley, every landmark has its post, and a name that can be read" (
-  rough: Rough,
-  posts: Posts,
-) {
-  check_landmarks(rough.text() + posts.lines(scenario_of(rough.text()).valley.length()))
-}
-
-test "twelve of the widest names fit at the head, by the ridges' labels, or under the key" {
-  posts = "landmark {each(0, 4000, 5000)} {"@".repeat(30)}\n".repeat(12)
-  profile = each(long_ramp(""), "ground 0 2000\nground 4500 3000\nground 5000 2000\n")
-  check_landmarks(profile + lines_of(pausing_twice, "climate") + posts)
-}
-
-fn words_of(movie: Movie, note: Int) -> Text {
-  movie.children(note).map(line => unescaped(movie.text(line))).join("").replace(" ", "")
-}
-
-// Each note is up just while the clock shows one of its years, and that's for five seconds or more.
-fn check_note_times(valley: Str, from: Year, last_year: Year) {
-  movie = page.play(record_until(valley, last_year, 3, from))
-  (clocks, drawn) = (page.clocks(movie), page.notes(movie))
-  loop_seconds = movie.seconds else panic("it's animated")
-  times = clocks.map(clock => movie.entrance(clock)) + [1.0]
-  expected = scenario_of(valley).notes
-    .filter(note => note.first_year <= last_year and note.last_year >= from)
-  expect drawn.map(id => words_of(movie, id)) == expected.map(note => note.words.replace(" ", ""))
-  for index, note in expected {
-    var seconds = 0.0
-    for at, clock in clocks {
-      year = movie.text(clock).to_int() else panic("it's a year")
-      is_due = note.first_year <= year <= note.last_year
-      for time in [times[at], times[at + 1] - 1e-9] {
-        expect movie.is_shown(clock, time) and movie.is_shown(drawn[index], time) == is_due
-      }
-
-      if is_due { seconds += (times[at + 1] - times[at]) * loop_seconds }
-    }
-
-    expect seconds >= 5.0
-  }
-
-  expect 50.0 <= loop_seconds <= 50.0 + 5.02 * F64(expected.size)
-}
-
-type Gap = Int where 0 <= it <= 40
-
-test "wherever notes fall among the frames, each is up in its years, and for long enough" (
-  steps: [(Gap, Gap); 6],
-  from: Gap,
-  cut: Gap,
-) {
-  set_time_limit(120s)
-  var lines = "", year = -250
-  for index, (wait, length) in steps {
-    lines = "note {year + wait} {year + wait + length} Note {index}\n{lines}"
-    year += wait + length + 1
-  }
-
-  end = max(year - 1, -160)
-  history = "climate -250 0 5\nclimate {end} 0 5\nrockfall 0 0 0\n"
-  check_note_times(ramp(history + lines), from - 250, end - cut)
-}
-
-test "twenty notes of a year each all get their time in a long history" {
-  lines = List.filled_by(20, index => "note {index * index * 10} {index * index * 10} N{index}\n")
-  check_note_times(ramp("climate 0 0 5\nclimate 3610 0 5\n{lines.join("")}"), 0, 3610)
-}
-
 test "the example talk's notes and landmarks can all be read" {
   check_note_times(bear, 1850, 2025)
   check_landmarks(bear)
-}
-
-test "a still has its year's note, and no other" {
-  valley = ramp("climate 0 4 5\nclimate 9 4 5\nnote 1 2 One <b> & two\nnote 4 4 Four")
-  for (year, words) in [
-    (0, ""),
-    (1, "One<b>&two"),
-    (2, "One<b>&two"),
-    (3, ""),
-    (4, "Four"),
-    (9, ""),
-  ] {
-    still = page.still(record_until(valley, year, 15))
-    expect page.notes(still).map(id => words_of(still, id)).join("") == words
-  }
-}
-
-// Checks that the valley's one note is all there, and covers nothing at any time. Returns whether
-// it's in the rock.
-fn check_note_place(valley: Str) -> Bool {
-  record = whole_record(valley, 3)
-  movie = page.play(record)
-  [note] = page.notes(movie) else panic("there's one note")
-  expect words_of(movie, note) == scenario_of(valley).notes[0].words.replace(" ", "")
-  lines = note_areas(movie, note)
-  if not lines.all(line => page.is_in_scene(line)) {
-    // It's between the scale of distances and the charts' titles, and the charts are on the page.
-    charts_top = movie.place(movie.all("class", "plot")[0], none).y
-    (end_of_scale, titles_top, charts_bottom) =
-      (scene.bottom + 23.0, charts_top - 26.0, charts_top + 95.0)
-    expect lines.all(line => scene.left <= line.left and line.right <= scene.right)
-    expect lines.all(line => end_of_scale < line.top and line.bottom < titles_top)
-    expect charts_bottom < page.height(movie)
-    return false
-  }
-
-  ground = page.ground(movie)
-  var taken = key_and_labels(movie) + sign_areas(movie)
-  for line in lines {
-    expect is_below(ground, line)
-    expect taken.all(other => are_clear(line, other))
-    taken.push(line)
-  }
-
-  for stone in movie.all("class", "marked") {
-    for step in 0..=1000 {
-      at = movie.place(stone, F64(step) / 1000.0)
-      dot = Area { left: at.x - 6.0, top: at.y - 6.0, right: at.x + 6.0, bottom: at.y + 6.0 }
-      expect lines.all(line => are_clear(line, dot))
-    }
-  }
-
-  true
-}
-
-type WordLength = Int where 1 <= it <= 160
-
-test "in any valley, a note of any words is set where it covers nothing" (
-  rough: Rough,
-  posts: Posts,
-  glyph: Glyph,
-  word_length: WordLength,
-  length: WordLength,
-) {
-  set_time_limit(120s)
-  words = "{[u8(glyph)].utf8_lossy().repeat(word_length)} ".repeat(80)
-  landmarks = posts.lines(scenario_of(rough.text()).valley.length())
-  _ = check_note_place("{rough.text()}{landmarks}note 3 12 {words[..length]}")
-}
-
-test "a long note is in the rock if there's room, and otherwise below the scene" {
-  note = "note 0 5 {"WWWWWWW ".repeat(20)}"
-  expect check_note_place(pausing_twice + note)
-
-  history = "climate 0 3 1\nclimate 10 3 1\n{note}"
-  expect check_note_place("ground 0 9\nground 900 800\nground 1200 9\n{history}")
-  expect not check_note_place("ground 0 9\nground 1200 9\n{history}")
 }
 
 // In every frame, each marked stone's name is in the scene, has a line to its stone, and is clear

@@ -187,6 +187,25 @@ pub fn Bumpy.text(self) -> Text {
   text + "rockfall 0 {@meters() * @rockfall / 10} 60\n"
 }
 
+// A printable ASCII character, and how many of it make a name.
+pub type Glyph = Int where 33 <= it <= 126
+pub type Repeats = Int where 1 <= it <= 30
+
+pub type Twentieths = Int where 0 <= it <= 20
+
+// Landmarks that are spread over a stretch of a valley, or share one place.
+pub data Posts { ends: [Twentieths; 2], names: [(Glyph, Repeats); 12] }
+
+pub fn Posts.lines(self, length: F64) -> Text {
+  var text = ""
+  for index, (glyph, repeats) in @names {
+    share = F64(@ends[0] * index + @ends[1] * (11 - index)) / 220.0
+    text.add("landmark {length * share} {[u8(glyph)].utf8_lossy().repeat(repeats)}\n")
+  }
+
+  text
+}
+
 pub fn scenario_of(valley: Str) -> Scenario {
   valley_file.parse(valley) catch e { panic("a sample valley is valid") }
 }
