@@ -1,5 +1,11 @@
 import ./glacier { Glacier }
-import ./samples { Rough, big_valley, larch, ramp, record_until, scenario_of, whole_record }
+import ./lettering { Writing, set_width }
+import ./page
+import ./picture
+import ./samples {
+  Rough, big_valley, larch, ramp, record_until, scenario_of, whole_record, with_writing,
+}
+import ./view { Point }
 
 // Works out the fastest surface speed from the glacier's shape alone.
 fn speed_by_law(record: Chronicle, frame: Frame) -> F64 {
@@ -10,6 +16,45 @@ fn speed_by_law(record: Chronicle, frame: Frame) -> F64 {
   })
 
   speeds.max() else 0.0
+}
+
+type Kilometers = Int where 1 <= it <= 100
+
+type Hundredths = Int where -60 <= it <= 60
+
+// A frame's caption is of the step that led up to it.
+fn check_arrows(valley: Str) {
+  record = whole_record(valley, 3)
+  var glacier = Glacier(scenario_of(valley)), travels = List<F64>()
+  for frame in record.frames[1..] {
+    glacier.pass_year((motion, _, _) => {
+      travels = List.filled_by(120, cell => motion.travel_below(cell))
+    })
+
+    caption = frame_caption(record, frame)
+    if caption.text().contains("The ice is flowing") {
+      goes_up = travels.any(up => travels.all(other => -up > other))
+      expect caption.text().contains("{if goes_up { "◄" } else { "►" }} The ice is flowing")
+    } else {
+      // The longest step is an eighth of a year, and the surface is faster than the mean.
+      expect frame.thickness.all(meters => meters == 0.0)
+        or travels.all(cells => cells.abs() * glacier.terrain.cell_width * 8.0 < 0.05)
+    }
+  }
+}
+
+type Peak = Int where 1 <= it <= 11
+
+pub fn check_title(title: Str) {
+  movie = page.play(whole_record(with_writing(title, "A", 0), 15))
+  end = movie.place(page.title(movie), none, Point {
+    x: set_width(title, Writing.title.size),
+    y: 0.0,
+  })
+
+  for year in page.clocks(movie) {
+    expect end.x < movie.number(year, "x") - set_width(movie.text(year), Writing.clock.size)
+  }
 }
 
 test "the captions set the front's motion beside the ice's" {
@@ -83,9 +128,6 @@ test "in any valley, the front's caption agrees with what it's seen to do" (roug
   }
 }
 
-type Kilometers = Int where 1 <= it <= 100
-type Hundredths = Int where -60 <= it <= 60
-
 // The snow line starts halfway up the valley, and moves steadily. The ice is too thin to flow much,
 // so the front goes from a standstill to many meters a year.
 test "in a valley of any length, a moving front isn't called paused, and a still one is" (
@@ -119,34 +161,20 @@ test "ice that runs fastest toward the valley's head has an arrow that way" {
   expect caption.text().contains(">◄ The ice is flowing downhill at up to 21 m a year<")
 }
 
-// A frame's caption is of the step that led up to it.
-fn check_arrows(valley: Str) {
-  record = whole_record(valley, 3)
-  var glacier = Glacier(scenario_of(valley)), travels = List<F64>()
-  for frame in record.frames[1..] {
-    glacier.pass_year((motion, _, _) => {
-      travels = List.filled_by(120, cell => motion.travel_below(cell))
-    })
-
-    caption = frame_caption(record, frame)
-    if caption.text().contains("The ice is flowing") {
-      goes_up = travels.any(up => travels.all(other => -up > other))
-      expect caption.text().contains("{if goes_up { "◄" } else { "►" }} The ice is flowing")
-    } else {
-      // The longest step is an eighth of a year, and the surface is faster than the mean.
-      expect frame.thickness.all(meters => meters == 0.0)
-        or travels.all(cells => cells.abs() * glacier.terrain.cell_width * 8.0 < 0.05)
-    }
-  }
-}
-
 test "in any valley, the ice's arrow points the way that the fastest ice goes" (rough: Rough) {
   check_arrows(rough.text())
 }
 
-type Peak = Int where 1 <= it <= 11
-
 test "wherever a divide is, the arrow is that of its faster side" (peak: Peak) {
   profile = "ground 0 2000\nground {500 * peak} 3000\nground 6000 2000"
   check_arrows("{profile}\nclimate 0 8 6\nclimate 12 8 6")
+}
+
+test "a title in capitals stays clear of the year" {
+  check_title("THE GREAT WESTERN MOUNTAIN MEADOW GLACIER OF WYOMING")
+}
+
+test "the key explains the trails" {
+  still = picture.draw(whole_record(ramp("climate 0 4 5\nclimate 5 4 5"), 15), true)
+  expect still.contains("path, dashed while it lies on the ground.")
 }

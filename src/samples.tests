@@ -21,6 +21,12 @@ pub fn ramp(lines: Str) -> Text { "ground 0 1600\nground 3000 1000\n{lines}" }
 // The same for a slope of 5 km.
 pub fn long_ramp(lines: Str) -> Text { "ground 0 3000\nground 5000 2000\n{lines}" }
 
+// A bare valley in the years that are the widest to write, with a title and one marked stone.
+pub fn with_writing(title: Str, name: Str, distance: Int) -> Text {
+  history = "climate -100000 0 5\nclimate -99999 0 5\nrockfall 0 0 0"
+  ramp("title {title}\n{history}\nstone -100000 {distance} {name}")
+}
+
 // Its columns are 250 m wide. The front settles by 1400, and melts back steadily from 1600 on.
 pub const big_valley = """
   ground 0 3500
