@@ -1,15 +1,14 @@
 // These tests watch the finished time-lapse, and set what it shows beside what was simulated.
-import ./geometry { distance_to }
-import ./glacier { Glacier }
 import ./label_picture { check_labels, check_no_label_is_empty }
 import ./lettering { Writing }
 import ./page { scene }
 import ./picture
 import ./playback { Movie, y_at }
 import ./samples {
-  Bumpy, Lasting, Rough, Spell, Tenths, ages, bear, larch, long_history, long_ramp, pausing_twice,
-  record_until, scenario_of, watch, whole_record,
+  Bumpy, Lasting, Rough, Spell, bear, larch, long_history, long_ramp, record_until, whole_record,
 }
+import ./stone_picture { check_no_stone_strays }
+import ./trail_picture { check_marked_stones, check_trails_keep_up }
 import ./view { Point }
 import ./viewing { Viewing, slack }
 
@@ -121,21 +120,6 @@ fn Viewing.check_stones(self) {
   })
 }
 
-// Whenever it's stopped, each stone is within 5 pixels of the ice, a mound or the ground's surface.
-fn Viewing.check_no_stone_strays(self, times: [F64]) {
-  circles = @circles()
-  for time in times {
-    (surface, rubble) = (@surface(time), @rubble(time))
-    for (_, circle) in circles {
-      if not @movie.is_shown(circle, time) { continue }
-
-      at = @movie.place(circle, time)
-      expect min(y_at(surface, at.x), y_at(rubble, at.x)) - 4.0 < at.y < y_at(@ground, at.x) + 4.0
-        or [surface, rubble, @ground].any(line => distance_to(line, at) < 5.0)
-    }
-  }
-}
-
 // A plain stone crosses the page at an even pace from one frame to the next, so it never jumps.
 fn Viewing.check_stones_glide(self, parts: Int) {
   times = @moments(parts)
@@ -189,48 +173,6 @@ fn Viewing.check_no_stone_goes_back(self) {
   }
 }
 
-// A marked stone carries its own name, and its trail's dashes end where the stone is. They're short
-// and faint just while it's on the ground.
-fn Viewing.check_marked_stones(self) {
-  falls = @record.glacier.falls
-  marked = @circles().filter(((index, _)) => falls[index].name is not none)
-  names = @movie.all("class", "name")
-  expect names.size == marked.size
-  for at, (index, circle) in marked {
-    expect @movie.text(names[at]) == falls[index].name
-    @each_frame((frame, time) => {
-      trails = page.trails(@movie, time)
-      fallen = marked.filter(((each, _)) => frame.stones[each] is not none)
-      expect trails.size == fallen.size
-      trail = trails[fallen.find((index, circle)) else return]
-      expect @movie.attribute(trail, "stroke") == @movie.attribute(circle, "fill")
-
-      dashes = page.dashes(@movie, trail)
-      is_lying = frame.stones[index]?.place is some(:on_ground(_))
-      expect (@movie.attribute(trail, "class") == "trail old") == is_lying
-      expect if is_lying { dashes.all(length => length <= 9.0) } else { dashes.size == 1 }
-
-      (stone, end) = (@movie.place(circle, time), page.end_of_trail(@movie, trail, time))
-      expect (end.x - stone.x).hypot(end.y - stone.y) < 1.0
-    })
-  }
-}
-
-// Between frames, a marked stone keeps pace with its trail's end. It's only above or below that
-// where the ice, as it's then drawn, doesn't hold the trail.
-fn Viewing.check_trails_keep_up(self) {
-  for time in @moments(3) {
-    surface = @surface(time)
-    circles = @movie.all("class", "marked").filter(id => @movie.is_shown(id, time))
-    for at, trail in page.trails(@movie, time) {
-      (stone, end) = (@movie.place(circles[at], time), page.end_of_trail(@movie, trail, time))
-      is_held = y_at(surface, end.x) < end.y < y_at(@ground, end.x)
-        and [surface, @ground].all(line => distance_to(line, end) > 2.0)
-      expect stone.x.is_near(end.x, 2.0) and (stone.y.is_near(end.y, 2.0) or not is_held)
-    }
-  }
-}
-
 // The third chart is of the glacier's length, from its least to its greatest in the years shown, or
 // level if those are the same in whole meters. The cursors keep pace.
 fn Viewing.check_charts(self) {
@@ -280,7 +222,7 @@ fn Viewing.check_frames(self) {
   @check_layer_heights()
   @check_stones()
   @check_mounds()
-  @check_marked_stones()
+  check_marked_stones(self)
   check_labels(self)
   check_no_label_is_empty(self)
   @check_charts()
@@ -291,15 +233,6 @@ test "the example's time-lapse shows what happened" {
   viewing = Viewing(record_until(larch, each(1723, 2000), 15))
   viewing.check()
   viewing.check_no_stone_goes_back()
-}
-
-test "a trail is dashed while its stone lies, and whole again when the ice takes that back" {
-  viewing = Viewing(whole_record(pausing_twice, 15))
-  viewing.check_marked_stones()
-  trails = viewing.times.filter_map(time => page.trails(viewing.movie, time).first())
-  var classes = trails.map(trail => viewing.movie.attribute(trail, "class"))
-  classes.dedup()
-  expect classes == ["trail", "trail old", "trail", "trail old"]
 }
 
 test "in any valley, the time-lapse shows what happened" (rough: Rough) {
@@ -339,127 +272,17 @@ test "the example talk opens with A and B in their heap, and everything slows to
   }
 }
 
-test "a later start opens on trails that go wherever the ice has carried their stones" {
-  // By 560 the ice has all gone, so the trails are far higher than anything else.
-  valley = """
-    ground 0 2100
-    ground 5000 2000
-    climate 0 3 1.9
-    climate 400 3 1.9
-    climate 450 0 9
-    climate 600 0 9
-    rockfall 0 0 0
-    stone 200 400 X
-    """
-  viewing = Viewing(whole_record(valley, 15, each(300, 560)))
-  viewing.check_marked_stones()
-  trail = viewing.movie.corners(page.trails(viewing.movie, 0.0)[0], 0.0)
-  expect trail.all(corner => corner.y > scene.top)
-
-  var years_carried = 0
-  _ = watch(valley, now => {
-    if now.year < viewing.record.frames[0].year
-        and now.stones[0] is some(stone)
-        and stone.place is not :on_ground(_) {
-      meters = now.terrain.bed[stone.cell()] + stone.level() * now.ice.meters(stone.cell())
-      at = Point { x: viewing.x_of(stone.position), y: viewing.up.at(meters) }
-      expect distance_to(trail, at) < 6.0
-      years_carried += 1
-    }
-  })
-
-  expect years_carried >= 100
-}
-
-// Returns where a stone really is, if the ice has it.
-fn Viewing.carried_place(self, glacier: Glacier, index: Int) -> Point? {
-  stone = try glacier.stones[index]
-  if stone.place is :on_ground(_) { return none }
-
-  // The ice and the ground are drawn straight from the middle of one column to the next.
-  middles = (F64(stone.position) / 1e6 - 0.5).clamp(0.0, 118.999999)
-  cell = middles.to_int() else panic("it's a column")
-  heights = [cell, cell + 1].map(each => {
-    glacier.terrain.bed[each] + stone.level() * glacier.ice.meters(each)
-  })
-
-  meters = heights[0] + (heights[1] - heights[0]) * (middles - F64(cell))
-  Point { x: @x_of(stone.position), y: @up.at(meters) }
-}
-
-// Each trail starts where its stone fell, which is where the ice first carried it, and passes every
-// place that the ice had it as a year began. It's all in the scene.
-fn Viewing.check_trails_are_true(self, valley: Str) {
-  falls = scenario_of(valley).falls
-  lines = page.trails(@movie, none).map(trail => @movie.corners(trail, none))
-  expect lines.size == @record.stories.size
-  for at, story in @record.stories {
-    expect lines[at][0].x.is_near(@across.at(falls[story.index].distance), 9.0)
-    expect lines[at].all(corner => corner.y > scene.top)
-  }
-
-  _ = watch(
-    valley,
-    now => for at, story in @record.stories {
-      if @carried_place(now, story.index) is some(place) {
-        expect distance_to(lines[at], place) < 5.0
-      }
-    },
-  )
-}
-
-type BumpyYear = Int where 0 <= it <= 505
-
-test "over any ground, and whatever years are shown, a trail is its stone's real path" (
-  bumpy: Bumpy,
-  falls: [(BumpyYear, Tenths); 3],
-  from: BumpyYear,
-) {
-  set_time_limit(120s)
-  stones = falls.map(((year, spot)) => "stone {year} {bumpy.meters() * spot / 10} X\n")
-  valley = bumpy.text() + stones.join("")
-  viewing = Viewing(whole_record(valley, 3, from))
-  viewing.check_trails_are_true(valley)
-  viewing.check_marked_stones()
-  viewing.check_trails_keep_up()
-  viewing.check_no_stone_strays(viewing.moments(3))
-}
-
-test "a trail starts where its stone lay, even if the ice takes that far away within a year" {
-  steep = """
-    ground 0 300
-    ground 100 0
-    climate 0 50 -9
-    climate 3 50 -9
-    rockfall 0 0 0
-    stone 0 50 X
-    """
-  Viewing(whole_record(steep, 15, each(0, 2))).check_trails_are_true(steep)
-}
-
-test "in a long history, a trail starts where its stone fell" {
-  set_time_limit(120s)
-  (valley, meters, is_still) = each((long_history, 640.0, false), (ages, 600.0, true))
-  record = whole_record(valley, 15)
-  movie = page.play(record, is_still)
-  trails = movie.all("class", "trail old")
-  expect trails.size == record.stories.size
-  for trail in trails {
-    expect movie.corners(trail, none)[0].x.is_near(page.x_at(meters / 8000.0), 0.1)
-  }
-}
-
 test "between the frames of a long history, no stone is in the air or in the rock" {
   viewing = Viewing(whole_record(long_history, 15))
-  viewing.check_no_stone_strays(viewing.moments(7) + [41.75 / 50.0])
+  check_no_stone_strays(viewing, viewing.moments(7) + [41.75 / 50.0])
   viewing.check_stones_glide(3)
-  viewing.check_trails_keep_up()
+  check_trails_keep_up(viewing)
   viewing.check_no_stone_goes_back()
 }
 
 test "no stone strays in Bear Glacier's whole history" {
   viewing = Viewing(whole_record(bear, 15))
-  viewing.check_no_stone_strays(viewing.moments(5))
+  check_no_stone_strays(viewing, viewing.moments(5))
 }
 
 type Parts = Int where 2 <= it <= 9
@@ -470,7 +293,7 @@ test "over any humps and basins, stones keep to the ice and the ground at every 
 ) {
   set_time_limit(120s)
   viewing = Viewing(whole_record(bumpy.text(), 3))
-  viewing.check_no_stone_strays(viewing.moments(parts))
+  check_no_stone_strays(viewing, viewing.moments(parts))
   viewing.check_stones_glide(parts)
 }
 
@@ -486,7 +309,7 @@ fn watch_lasting(lasting: Lasting) {
   viewing = Viewing(whole_record(valley, 5))
   viewing.check()
   viewing.check_no_stone_goes_back()
-  viewing.check_no_stone_strays(viewing.moments(2))
+  check_no_stone_strays(viewing, viewing.moments(2))
 }
 
 test "over centuries in any falling valley, no stone is seen to go back" (lasting: Lasting) {
@@ -560,7 +383,7 @@ test "wherever a mound is and however great, it's low and inside the scene" (
   viewing = pile(spot, 20 * twenties, is_level)
   viewing.check_mounds()
   viewing.check_stones()
-  viewing.check_marked_stones()
+  check_marked_stones(viewing)
 }
 
 test "a fuller heap looks bigger" {
