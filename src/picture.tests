@@ -3,7 +3,7 @@ import ./landmark_picture { check_landmarks }
 import ./name_picture { check_name_is_on_page }
 import ./note_picture { check_note_times }
 import ./page
-import ./samples { Glyph, Repeats, Rough, bear, larch, long_ramp, ramp, record_until, whole_record }
+import ./samples { Glyph, Repeats, Rough, bear, long_ramp, ramp, record_until, whole_record }
 
 fn attribute(tag: Str, name: Str) -> Text {
   rest = tag.cut_text(" {name}='").1 else panic("the animation has that attribute")
@@ -143,9 +143,4 @@ test "a scale has the fewest decimals that tell its ends from each other and fro
   scales = page.chart_scales(page.still(whole_record(valley, 15)))
   expect scales[..4] == fitting_scale(snows) + fitting_scale(warmths)
   expect not scales[4].contains(".")
-}
-
-test "the example's picture has every stone" {
-  still = draw(whole_record(larch, 35), true)
-  expect still.count("class='stone'") == 400 and still.count("class='marked'") == 3
 }

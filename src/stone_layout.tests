@@ -1,8 +1,61 @@
-import ./samples { larch, whole_record }
+import ./lettering { Writing }
+import ./page { scene }
+import ./playback { y_at }
+import ./samples { Tenths, larch, long_ramp, whole_record }
 import ./stone { valley_end }
+import ./stone_picture { check_stones }
+import ./trail_picture { check_marked_stones }
+import ./viewing { Viewing, slack }
 
 fn level_view() -> View {
   View { bed: List.filled(cell_count, 0.0), length: 1200.0, low: 0.0, high: 424.0 }
+}
+
+// Each mound is inside the scene, and no taller than a
+// fifteenth of it, up to the tops of its stones. None of them tumbles over the scene's side, or has
+// its name above it.
+pub fn check_mounds(viewing: Viewing) {
+  (circles, tallest) = (viewing.circles(), (scene.bottom - scene.top) / 15.0)
+  names = viewing.movie.all("class", "name")
+  viewing.each_frame((frame, time) => {
+    for corner in viewing.rubble(time) {
+      expect corner.y >= scene.top and y_at(viewing.ground, corner.x) - corner.y <= tallest
+    }
+
+    for (index, circle) in circles {
+      stone = frame.stones[index] else continue
+      if stone.place is not :on_ground(_) { continue }
+
+      // A marked stone has a white rim.
+      name = page.name_of(names, circle)
+      radius = viewing.movie.number(circle, "r") + if name is none { 0.0 } else { 0.75 }
+      at = viewing.movie.place(circle, time)
+      expect at.y - radius >= scene.top and y_at(viewing.ground, at.x) - (at.y - radius) <= tallest
+      expect scene.left <= at.x < max(scene.right - radius, viewing.x_of(stone.position)) + slack
+      if name is some(id) {
+        expect viewing.movie.place(id, time).y
+            + viewing.movie.number(id, "y")
+            - Writing.stone_name.size
+          > scene.top - slack
+      }
+    }
+  })
+}
+
+type Twenties = Int where 1 <= it <= 30
+
+// Stones fall in one place on bare ground, and three marked ones land on top of them.
+fn pile(spot: Tenths, stones: Int, is_level: Bool) -> Viewing {
+  distance = 100 * spot
+  valley = """
+    ground 0 3000
+    ground 1000 {if is_level { 3000 } else { 2000 }}
+    climate 0 0 10
+    climate 4 0 10
+    rockfall {distance} {distance} {stones}
+    {"stone 3 {distance} Top\n".repeat(3)}
+    """
+  Viewing(whole_record(valley, 15))
 }
 
 test "stones that land in one place pile up, the latest on top" {
@@ -61,4 +114,32 @@ test "a stone is drawn on the ice, inside it or on the ground, as it is" {
   expect arrange(level_view(), frame, rests_of(stones, 2.0), 2.0).points
       .map(point => point.map(at => ground - at.y))
     == [102.0, 25.0, 2.0, none]
+}
+
+test "a great mound at the valley's head stays below the caption" {
+  bare = long_ramp("climate 0 3 10\nclimate 100 3 10\nrockfall 100 150 450")
+  check_mounds(Viewing(whole_record(bare, 15)))
+}
+
+test "wherever a mound is and however great, it's low and inside the scene" (
+  spot: Tenths,
+  twenties: Twenties,
+  is_level: Bool,
+) {
+  viewing = pile(spot, 20 * twenties, is_level)
+  check_mounds(viewing)
+  check_stones(viewing)
+  check_marked_stones(viewing)
+}
+
+test "a fuller heap looks bigger" {
+  var last_height = 0.0, last_area = 0.0
+  for stones in [5, 15, 30, 60, 120, 240, 440] {
+    viewing = pile(5, stones, false)
+    heights = page.cell_middles(viewing.rubble(none)).map(at => y_at(viewing.ground, at.x) - at.y)
+    (height, area) = (heights.max() else 0.0, heights.sum())
+    expect height > last_height and area > 1.3 * last_area
+    last_height = height
+    last_area = area
+  }
 }

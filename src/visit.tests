@@ -1,14 +1,12 @@
 // These tests watch the finished time-lapse, and set what it shows beside what was simulated.
 import ./label_picture { check_labels, check_no_label_is_empty }
-import ./lettering { Writing }
 import ./page { scene }
 import ./picture
 import ./playback { Movie, y_at }
-import ./samples {
-  Bumpy, Lasting, Rough, Spell, bear, larch, long_history, long_ramp, record_until, whole_record,
-}
-import ./stone_picture { check_no_stone_strays }
-import ./trail_picture { check_marked_stones, check_trails_keep_up }
+import ./samples { Lasting, Rough, Spell, bear, larch, record_until, whole_record }
+import ./stone_layout { check_mounds }
+import ./stone_picture { check_no_stone_goes_back, check_no_stone_strays, check_stones }
+import ./trail_picture { check_marked_stones }
 import ./view { Point }
 import ./viewing { Viewing, slack }
 
@@ -92,87 +90,6 @@ fn Viewing.check_layer_heights(self) {
   }
 }
 
-// Each stone is shown from its fall on, and is on the ice, inside it or on the ground.
-fn Viewing.check_stones(self) {
-  (circles, last_rubble) = (@circles(), @rubble(none))
-  @each_frame((frame, time) => {
-    (surface, rubble) = (@surface(time), @rubble(time))
-    for (index, circle) in circles {
-      expect @movie.is_shown(circle, time) == (@record.glacier.falls[index].year <= frame.year)
-      stone = frame.stones[index] else continue
-      at = @movie.place(circle, time)
-      (ground, top, mound) = (y_at(@ground, at.x), y_at(surface, at.x), y_at(rubble, at.x))
-      off = at.x - @x_of(stone.position)
-      match stone.place {
-        :on_ice => expect off.abs() < slack and rests_on(at, top, top)
-        :in_ice(level) => {
-          expect off.abs() < slack
-          expect at.y.is_near(ground + (top - ground) * F64(level) / 1e6, slack)
-        }
-        :on_ground(_) => {
-          // It may have tumbled down its mound, by no more than that comes to be high.
-          x = at.x - max(off, 0.0)
-          expect -slack < off < y_at(@ground, x) - y_at(last_rubble, x) + slack
-          expect rests_on(at, ground, mound)
-        }
-      }
-    }
-  })
-}
-
-// A plain stone crosses the page at an even pace from one frame to the next, so it never jumps.
-fn Viewing.check_stones_glide(self, parts: Int) {
-  times = @moments(parts)
-  for circle in @movie.all("class", "stone") {
-    xs = times.map(time => @movie.place(circle, time).x)
-    for index, x in xs {
-      (from, to) = (xs[index / parts * parts], xs[index.round_up(parts)])
-      expect x.is_near(from + (to - from) * F64(index % parts) / F64(parts), 1.0)
-    }
-  }
-}
-
-// Each mound is inside the scene, and no taller than a
-// fifteenth of it, up to the tops of its stones. None of them tumbles over the scene's side, or has
-// its name above it.
-fn Viewing.check_mounds(self) {
-  (circles, tallest) = (@circles(), (scene.bottom - scene.top) / 15.0)
-  names = @movie.all("class", "name")
-  @each_frame((frame, time) => {
-    for corner in @rubble(time) {
-      expect corner.y >= scene.top and y_at(@ground, corner.x) - corner.y <= tallest
-    }
-
-    for (index, circle) in circles {
-      stone = frame.stones[index] else continue
-      if stone.place is not :on_ground(_) { continue }
-
-      // A marked stone has a white rim.
-      name = page.name_of(names, circle)
-      radius = @movie.number(circle, "r") + if name is none { 0.0 } else { 0.75 }
-      at = @movie.place(circle, time)
-      expect at.y - radius >= scene.top and y_at(@ground, at.x) - (at.y - radius) <= tallest
-      expect scene.left <= at.x < max(scene.right - radius, @x_of(stone.position)) + slack
-      if name is some(id) {
-        expect @movie.place(id, time).y + @movie.number(id, "y") - Writing.stone_name.size
-          > scene.top - slack
-      }
-    }
-  })
-}
-
-// Whether a stone is drawn resting on something that's between two heights on the page.
-fn rests_on(stone: Point, low: F64, high: F64) -> Bool { high - 2.4 - slack < stone.y < low }
-
-// Looks at each frame and halfway to the next. This is for valleys whose ice only runs down.
-fn Viewing.check_no_stone_goes_back(self) {
-  times = @moments(2)
-  for (_, circle) in @circles() {
-    shown = times.filter(time => @movie.is_shown(circle, time))
-    expect shown.map(time => @movie.place(circle, time).x).is_sorted()
-  }
-}
-
 // The third chart is of the glacier's length, from its least to its greatest in the years shown, or
 // level if those are the same in whole meters. The cursors keep pace.
 fn Viewing.check_charts(self) {
@@ -220,8 +137,8 @@ fn Viewing.check_frames(self) {
   @check_ice()
   @check_layer_order()
   @check_layer_heights()
-  @check_stones()
-  @check_mounds()
+  check_stones(self)
+  check_mounds(self)
   check_marked_stones(self)
   check_labels(self)
   check_no_label_is_empty(self)
@@ -232,7 +149,7 @@ fn Viewing.check_frames(self) {
 test "the example's time-lapse shows what happened" {
   viewing = Viewing(record_until(larch, each(1723, 2000), 15))
   viewing.check()
-  viewing.check_no_stone_goes_back()
+  check_no_stone_goes_back(viewing)
 }
 
 test "in any valley, the time-lapse shows what happened" (rough: Rough) {
@@ -253,14 +170,14 @@ test "in any valley, a time-lapse that starts later shows what happened" (
 test "the example can open on its retreat, with the ridges that it has by then" {
   viewing = Viewing(whole_record(larch, 15, 1841))
   viewing.check()
-  viewing.check_no_stone_goes_back()
+  check_no_stone_goes_back(viewing)
   expect viewing.movie.all("class", "ridge").count(id => viewing.movie.is_shown(id, 0.0)) == 2
 }
 
 test "the example talk opens with A and B in their heap, and everything slows together" {
   viewing = Viewing(record_until(bear, 2025, 15, 1850))
   viewing.check_frames()
-  viewing.check_no_stone_goes_back()
+  check_no_stone_goes_back(viewing)
 
   movie = viewing.movie
   expect movie.seconds is some(seconds) and seconds > 54.0
@@ -270,31 +187,6 @@ test "the example talk opens with A and B in their heap, and everything slows to
   for stone in movie.all("class", "marked")[..2] {
     expect movie.place(stone, 0.0) == movie.place(stone, none)
   }
-}
-
-test "between the frames of a long history, no stone is in the air or in the rock" {
-  viewing = Viewing(whole_record(long_history, 15))
-  check_no_stone_strays(viewing, viewing.moments(7) + [41.75 / 50.0])
-  viewing.check_stones_glide(3)
-  check_trails_keep_up(viewing)
-  viewing.check_no_stone_goes_back()
-}
-
-test "no stone strays in Bear Glacier's whole history" {
-  viewing = Viewing(whole_record(bear, 15))
-  check_no_stone_strays(viewing, viewing.moments(5))
-}
-
-type Parts = Int where 2 <= it <= 9
-
-test "over any humps and basins, stones keep to the ice and the ground at every moment" (
-  bumpy: Bumpy,
-  parts: Parts,
-) {
-  set_time_limit(120s)
-  viewing = Viewing(whole_record(bumpy.text(), 3))
-  check_no_stone_strays(viewing, viewing.moments(parts))
-  viewing.check_stones_glide(parts)
 }
 
 test "the examples' files are at most half as big again as when stones went in straight lines" {
@@ -308,7 +200,7 @@ fn watch_lasting(lasting: Lasting) {
   valley = lasting.text()
   viewing = Viewing(whole_record(valley, 5))
   viewing.check()
-  viewing.check_no_stone_goes_back()
+  check_no_stone_goes_back(viewing)
   check_no_stone_strays(viewing, viewing.moments(2))
 }
 
@@ -351,49 +243,4 @@ fn look_at(movie: Movie, class: Str, time: F64?) -> List<(Point, List<Point>)> {
   movie.all("class", class)
     .filter(id => movie.is_shown(id, time))
     .map(id => (movie.place(id, time), movie.corners(id, time)))
-}
-
-test "a great mound at the valley's head stays below the caption" {
-  bare = long_ramp("climate 0 3 10\nclimate 100 3 10\nrockfall 100 150 450")
-  Viewing(whole_record(bare, 15)).check_mounds()
-}
-
-type Spot = Int where 0 <= it <= 10
-type Twenties = Int where 1 <= it <= 30
-
-// Stones fall in one place on bare ground, and three marked ones land on top of them.
-fn pile(spot: Spot, stones: Int, is_level: Bool) -> Viewing {
-  distance = 100 * spot
-  valley = """
-    ground 0 3000
-    ground 1000 {if is_level { 3000 } else { 2000 }}
-    climate 0 0 10
-    climate 4 0 10
-    rockfall {distance} {distance} {stones}
-    {"stone 3 {distance} Top\n".repeat(3)}
-    """
-  Viewing(whole_record(valley, 15))
-}
-
-test "wherever a mound is and however great, it's low and inside the scene" (
-  spot: Spot,
-  twenties: Twenties,
-  is_level: Bool,
-) {
-  viewing = pile(spot, 20 * twenties, is_level)
-  viewing.check_mounds()
-  viewing.check_stones()
-  check_marked_stones(viewing)
-}
-
-test "a fuller heap looks bigger" {
-  var last_height = 0.0, last_area = 0.0
-  for stones in [5, 15, 30, 60, 120, 240, 440] {
-    viewing = pile(5, stones, false)
-    heights = page.cell_middles(viewing.rubble(none)).map(at => y_at(viewing.ground, at.x) - at.y)
-    (height, area) = (heights.max() else 0.0, heights.sum())
-    expect height > last_height and area > 1.3 * last_area
-    last_height = height
-    last_area = area
-  }
 }
