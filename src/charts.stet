@@ -111,8 +111,3 @@ pub fn draw(chronicle: Chronicle, timeline: Timeline, gap: F64) -> Html {
   )
   "{charts}"
 }
-
-test "a plot fills its chart, and a steady one is level" {
-  expect path_through(plot([1.0, 3.0, 2.0], 1.0, 3.0)) == "M0 70L150 0L300 35"
-  expect path_through(plot([2.0, 2.0], 2.0, 2.0)) == "M0 35L300 35"
-}

@@ -120,10 +120,3 @@ pub fn draw(view: View, chronicle: Chronicle, timeline: Timeline) -> Html {
   parts.push(timeline.morph("surface", frames.map(frame => view.outline(frame.thickness))))
   "<g transform='scale({outline_scale})'>{parts}</g>"
 }
-
-test "the ice that's older than a year is all of it at first, and none of it at last" {
-  layers: List<Layer> = [Layer { year: 1910, heights: [1.0] }, Layer { year: 1911, heights: [2.0] }]
-  frame = Frame { year: 1912, thickness: [3.0], layers, stones: [] }
-  expect [1909, 1910, 1911, 1912, 1920].map(year => older_ice(frame, year)?.first() else 0.0)
-    == [0.0, 1.0, 2.0, 3.0, 3.0]
-}

@@ -1,25 +1,17 @@
 // These tests watch the finished time-lapse, and set what it shows beside what was simulated.
+import ./charts { check_charts }
+import ./ice_picture { check_ice, check_layer_heights, check_layer_order }
 import ./label_picture { check_labels, check_no_label_is_empty }
-import ./page { scene }
+import ./landscape { check_snow_line }
+import ./page
 import ./picture
-import ./playback { Movie, y_at }
+import ./playback { Movie }
 import ./samples { Lasting, Rough, Spell, bear, larch, record_until, whole_record }
 import ./stone_layout { check_mounds }
 import ./stone_picture { check_no_stone_goes_back, check_no_stone_strays, check_stones }
 import ./trail_picture { check_marked_stones }
 import ./view { Point }
-import ./viewing { Viewing, slack }
-
-fn Viewing.check_ice(self) {
-  @each_frame((frame, time) => {
-    surface = @surface(time)
-    for cell, bed in @record.glacier.terrain.bed {
-      x = @x_of(cell * 1_000_000 + 500_000)
-      expect y_at(@ground, x).is_near(@up.at(bed), slack)
-      expect y_at(surface, x).is_near(@up.at(bed + frame.thickness[cell]), slack)
-    }
-  })
-}
+import ./viewing { Viewing }
 
 // The history takes the first 45 of the loop's 50 seconds, at an even pace.
 fn Viewing.check_pace(self) {
@@ -37,96 +29,6 @@ fn Viewing.check_pace(self) {
   })
 }
 
-// Returns the lines or the bands that are showing, as their heights on the page in each cell that
-// they reach.
-fn Viewing.showing(self, ids: [Int], time: F64) -> List<List<F64>> {
-  ids.filter(id => @movie.is_shown(id, time)).map(id => {
-    corners = @movie.corners(id, time)
-
-    // A band's bottom.
-    end = corners.find_where(corner => corner.y == scene.bottom) else corners.size
-    page.cell_middles(corners[..end]).map(corner => corner.y)
-  })
-}
-
-// The layers stay in order between the ground and the surface, even as they glide. There are many,
-// so this looks at only every fifth frame, and halfway to the next.
-fn Viewing.check_layer_order(self) {
-  lines = @movie.all("class", "layer")
-  bands = (@movie.all("class", "ice") + @movie.all("class", "ice blue")).sorted().reversed()
-  for index in 0..@times.size - 1 by 5 {
-    for time in [@times[index], (@times[index] + @times[index + 1]) / 2.0] {
-      surface = @surface(time)
-      for oldest_first in [lines, bands] {
-        var floor = page.cell_middles(@ground).map(corner => corner.y)
-        for ys in @showing(oldest_first, time) {
-          for cell, y in ys {
-            expect surface[cell + 1].y - slack < y < floor[cell] + slack
-            floor[cell] = y
-          }
-        }
-      }
-    }
-  }
-}
-
-// Each of the newest layers that's well inside the ice somewhere is drawn, just where it is. Frames
-// may be ten layers apart, so the oldest ten of the 60 may be gone already.
-fn Viewing.check_layer_heights(self) {
-  (lines, bed) = (@movie.all("class", "layer"), @record.glacier.terrain.bed)
-  for index in 0..@times.size by 5 {
-    (frame, drawn) = (@record.frames[index], @showing(lines, @times[index]))
-    for layer in frame.layers.filter(
-      each => each.year > frame.year - 50 * @record.layering.layer_years
-    ) {
-      ys = List.filled_by(120, cell => @up.at(bed[cell] + layer.heights[cell]))
-      inside = List
-        .filled_by(120, cell => cell)
-        .filter(cell => 0.1 < layer.heights[cell] < frame.thickness[cell] - 0.1)
-      expect inside.is_empty() or drawn.any(line => {
-        inside.all(cell => line.get(cell) is some(y) and y.is_near(ys[cell], slack))
-      })
-    }
-  }
-}
-
-// The third chart is of the glacier's length, from its least to its greatest in the years shown, or
-// level if those are the same in whole meters. The cursors keep pace.
-fn Viewing.check_charts(self) {
-  (cursors, plots) = (@movie.all("class", "cursor"), @movie.all("class", "plot"))
-  expect cursors.size == 3 and plots.size == 3
-  first_year = @record.frames[0].year
-  fronts = @record.fronts.last_items(@record.glacier.year - first_year + 1)
-  lines = plots.map(plot => @movie.corners(plot, none))
-  @each_frame(
-    (frame, time) => for index, line in lines {
-      share = F64(frame.year - first_year) / F64(fronts.size - 1)
-      expect @movie.place(cursors[index], time).x.is_near(line[0].x + 300.0 * share, slack)
-    }
-  )
-
-  (shortest, longest) = (fronts.min() else 0.0, fronts.max() else 0.0)
-  floor = @movie.place(plots[2], none).y + 70.0
-  for index, corner in lines[2] {
-    front = fronts[index * (fronts.size - 1) / (lines[2].size - 1)]
-    is_level = shortest.round() == longest.round()
-    share = if is_level { 0.5 } else { (front - shortest) / (longest - shortest) }
-    expect (floor - corner.y).is_near(70.0 * share, slack)
-  }
-}
-
-// The mountains are white down to where a year's snow just melts, if that's in the scene.
-fn Viewing.check_snow_line(self) {
-  (snow, valley) = (page.snow(@movie), @record.glacier.valley)
-  @each_frame((frame, time) => {
-    climate = valley.climate_in(frame.year)
-    y = @up.at(valley.foot().height + (climate.warmth - climate.snowfall / 1.6) / 0.0065)
-    if climate.snowfall > 0.0 and scene.top < y < scene.bottom {
-      expect @movie.place(snow, time).y.is_near(y, slack)
-    }
-  })
-}
-
 fn Viewing.check(self) {
   @check_pace()
   @check_frames()
@@ -134,16 +36,16 @@ fn Viewing.check(self) {
 
 // This is all but the pace, which notes change.
 fn Viewing.check_frames(self) {
-  @check_ice()
-  @check_layer_order()
-  @check_layer_heights()
+  check_ice(self)
+  check_layer_order(self)
+  check_layer_heights(self)
   check_stones(self)
   check_mounds(self)
   check_marked_stones(self)
   check_labels(self)
   check_no_label_is_empty(self)
-  @check_charts()
-  @check_snow_line()
+  check_charts(self)
+  check_snow_line(self)
 }
 
 test "the example's time-lapse shows what happened" {
