@@ -9,8 +9,6 @@ import ./samples {
 import ./valley { cell_count }
 import ./viewing { Viewing, slack }
 
-type Pixel = Int where 80 <= it <= 1160
-
 // Returns the wordings of a leader's label that are showing. They come between it and the next.
 fn texts_showing(viewing: Viewing, leader: Int, time: F64?) -> List<page.LabelText> {
   next = viewing.movie.all("class", "leader").first_where(id => id > leader) else Int.max_value()
@@ -139,6 +137,8 @@ fn check_wordings(valley: Str, min_stones: Int) -> Int {
   expect places.size == movie.all("class", "leader").size
   places.size
 }
+
+type Pixel = Int where 80 <= it <= 1160
 
 test "labels are moved apart, and kept in the scene" {
   expect spread([1150.0, 1140.0, 600.0, 95.0, 90.0], 100.0) == [1110.0, 1010.0, 600.0, 230.0, 130.0]

@@ -77,7 +77,6 @@ fn check_note_place(valley: Str) -> Bool {
 }
 
 type Years = Int where 0 <= it <= 40
-
 type WordLength = Int where 1 <= it <= 160
 
 test "a note is wrapped at its spaces, and a word is only broken if it must be" {

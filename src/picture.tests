@@ -34,8 +34,6 @@ fn form_of(path: Str) -> (List<u8>, Int) {
 
 const separators = ascii_set(" -MlHVZ")
 
-type Distance = Int where 0 <= it <= 3000
-
 // The history takes the first 45 of the loop's 50 seconds, at an even pace.
 fn check_pace(viewing: Viewing) {
   expect viewing.movie.seconds == 50.0
@@ -72,8 +70,7 @@ fn check_all(viewing: Viewing) {
 }
 
 fn check_lasting(lasting: Lasting) {
-  valley = lasting.text()
-  viewing = Viewing(whole_record(valley, 5))
+  viewing = Viewing(whole_record(lasting.text(), 5))
   check_all(viewing)
   check_no_stone_goes_back(viewing)
   check_no_stone_strays(viewing, viewing.moments(2))
@@ -85,6 +82,7 @@ fn look_at(movie: Movie, class: Str, time: F64?) -> List<(Point, List<Point>)> {
     .map(id => (movie.place(id, time), movie.corners(id, time)))
 }
 
+type Distance = Int where 0 <= it <= 3000
 type Start = Int where 0 <= it <= 11
 
 // A browser drops an animation whose times are wrong, and jumps between paths of different forms.
@@ -160,7 +158,7 @@ test "the example talk opens with A and B in their heap, and everything slows to
   movie = viewing.movie
   expect movie.seconds is some(seconds) and seconds > 54.0
   expect movie.all("class", "post").size == 4 and movie.all("class", "note on-rock").size == 3
-  expect page.trails(viewing.movie, 0.0).map(id => movie.attribute(id, "class"))
+  expect page.trails(movie, 0.0).map(id => movie.attribute(id, "class"))
     == ["trail old", "trail old", "trail"]
   for stone in movie.all("class", "marked")[..2] {
     expect movie.place(stone, 0.0) == movie.place(stone, none)

@@ -11,9 +11,8 @@ fn level_view() -> View {
   View { bed: List.filled(cell_count, 0.0), length: 1200.0, low: 0.0, high: 424.0 }
 }
 
-// Each mound is inside the scene, and no taller than a
-// fifteenth of it, up to the tops of its stones. None of them tumbles over the scene's side, or has
-// its name above it.
+// Each mound is inside the scene, and no taller than a fifteenth of it, up to the tops of its
+// stones. None of them tumbles over the scene's side, or has its name above it.
 pub fn check_mounds(viewing: Viewing) {
   (circles, tallest) = (viewing.circles(), (scene.bottom - scene.top) / 15.0)
   names = viewing.movie.all("class", "name")

@@ -22,8 +22,12 @@ pub fn check_no_stone_strays(viewing: Viewing, times: [F64]) {
   }
 }
 
+const largest_radius = 2.4  // of a plain stone
+
 // Whether a stone is drawn resting on something that's between two heights on the page.
-fn rests_on(stone: Point, low: F64, high: F64) -> Bool { high - 2.4 - slack < stone.y < low }
+fn rests_on(stone: Point, low: F64, high: F64) -> Bool {
+  high - largest_radius - slack < stone.y < low
+}
 
 // Each stone is shown from its fall on, and is on the ice, inside it or on the ground.
 pub fn check_stones(viewing: Viewing) {
